@@ -1,0 +1,159 @@
+// The lemmas behind the claims in totals.stet. Each range here stops just before `to`.
+import ./months { Run }
+import ./totals { Effect, Part }
+import ./truth { is_possible, worked }
+
+spec fn in_core(parts: [Part], effect: Effect, month: Int) -> Bool {
+  any part in parts {
+    part.effect == effect and part.period.start.last <= month <= part.period.end.first
+  }
+}
+
+spec fn in_reach(parts: [Part], effect: Effect, month: Int) -> Bool {
+  any part in parts {
+    part.effect == effect and part.period.start.first <= month <= part.period.end.last
+  }
+}
+
+// The months that were worked however the dates are read.
+pub spec fn sure_count(parts: [Part], from: Int, to: Int) -> Int {
+  range_list(from, to).count(month => {
+    in_core(parts, :adds, month) and not in_reach(parts, :removes, month)
+  })
+}
+
+// The months that some job may cover, and that weren't surely spent on leave from it.
+pub spec fn possible_count(parts: [Part], from: Int, to: Int) -> Int {
+  range_list(from, to).count(month => {
+    may_be_in_job = in_reach(parts, :adds, month) or in_reach(parts, :may_add, month)
+    may_be_in_job and not in_core(parts, :removes, month)
+  })
+}
+
+pub spec fn removable_count(parts: [Part], from: Int, to: Int) -> Int {
+  range_list(from, to).count(month => in_reach(parts, :removes, month))
+}
+
+// The most months of a range that one part can add.
+pub spec fn room(part: Part, from: Int, to: Int) -> Int {
+  period = part.period
+  shared = min(to, period.end.last + 1) - max(from, period.start.first)
+  if part.effect is :adds | :may_add { max(0, min(shared, period.length.most)) } else { 0 }
+}
+
+pub spec fn is_floor(parts: [Part], from: Int, to: Int, floor: Int) -> Bool {
+  every real: List<Run> {
+    if is_possible(parts, real) { floor <= worked(parts, real, false, from, to) }
+  }
+}
+
+pub spec fn is_ceiling(parts: [Part], from: Int, to: Int, ceiling: Int) -> Bool {
+  every real: List<Run> {
+    if is_possible(parts, real) { ceiling >= worked(parts, real, true, from, to) }
+  }
+}
+
+pub proof fn floor_after_month(parts: [Part], from: Int, month: Int, floor: Int) {
+  require from <= month, is_floor(parts, from, month, floor)
+  claim is_floor(parts, from, month + 1, floor + sure_count(parts, month, month + 1))
+}
+
+pub proof fn ceiling_after_month(parts: [Part], from: Int, month: Int, ceiling: Int) {
+  require from <= month, is_ceiling(parts, from, month, ceiling)
+  claim is_ceiling(parts, from, month + 1, ceiling + possible_count(parts, month, month + 1))
+}
+
+// A job adds at least its shortest length to what came before its reach, less any leave.
+pub proof fn floor_after_job(parts: [Part], from: Int, i: Int, floor: Int) {
+  require 0 <= i < parts.size, parts[i].effect == :adds
+
+  spec first = parts[i].period.start.first
+  spec to = parts[i].period.end.last + 1
+  spec raised = floor + parts[i].period.length.least - removable_count(parts, first, to)
+
+  require from <= first <= to, is_floor(parts, from, first, floor)
+
+  claim is_floor(parts, from, to, raised)
+
+  prove every real: List<Run> {
+    if is_possible(parts, real) { raised <= worked(parts, real, false, from, to) }
+  } by {
+    worked_splits(parts, real, false, from, first, to)
+    job_is_worked(parts, real, i, first, to)
+  }
+}
+
+// The jobs can't add more in a range than each has room for.
+pub proof fn ceiling_after_run(parts: [Part], from: Int, first: Int, to: Int, ceiling: Int) {
+  spec raised = ceiling + parts.sum(part => room(part, first, to))
+
+  require from <= first <= to, is_ceiling(parts, from, first, ceiling)
+
+  claim is_ceiling(parts, from, to, raised)
+
+  prove every real: List<Run> {
+    if is_possible(parts, real) { raised >= worked(parts, real, true, from, to) }
+  } by {
+    worked_splits(parts, real, true, from, first, to)
+    worked_is_covered(parts, real, first, to)
+    covered_fits(parts, real, parts.size, first, to)
+  }
+}
+
+proof fn worked_splits(parts: [Part], real: [Run], doubtful: Bool, from: Int, at: Int, to: Int) {
+  require from <= at <= to
+  claim worked(parts, real, doubtful, from, to)
+    == worked(parts, real, doubtful, from, at) + worked(parts, real, doubtful, at, to)
+  decreases to - at
+
+  if at < to { worked_splits(parts, real, doubtful, from, at, to - 1) }
+}
+
+// Each month of a job was either worked, or within reach of some leave.
+proof fn job_is_worked(parts: [Part], real: [Run], i: Int, from: Int, to: Int) {
+  require is_possible(parts, real), 0 <= i < parts.size, parts[i].effect == :adds
+  require from <= to, from <= real[i].first
+  claim worked(parts, real, false, from, to) + removable_count(parts, from, to)
+    >= min(to, real[i].last + 1) - real[i].first
+  decreases to - from
+
+  if from < to { job_is_worked(parts, real, i, from, to - 1) }
+}
+
+// The months that are in a job among the first n parts.
+spec fn covered(parts: [Part], real: [Run], n: Int, from: Int, to: Int) -> Int {
+  range_list(from, to).count(month => any i in 0..min(n, min(parts.size, real.size)) {
+    (parts[i].effect is :adds | :may_add) and real[i].first <= month <= real[i].last
+  })
+}
+
+proof fn worked_is_covered(parts: [Part], real: [Run], from: Int, to: Int) {
+  require from <= to
+  claim worked(parts, real, true, from, to) <= covered(parts, real, parts.size, from, to)
+  decreases to - from
+
+  if from < to { worked_is_covered(parts, real, from, to - 1) }
+}
+
+proof fn covered_fits(parts: [Part], real: [Run], n: Int, from: Int, to: Int) {
+  require is_possible(parts, real), 0 <= n <= parts.size, from <= to
+  claim covered(parts, real, n, from, to) <= parts[..n].sum(part => room(part, from, to))
+  decreases n
+
+  if n > 0 {
+    covered_fits(parts, real, n - 1, from, to)
+    one_more_covers(parts, real, n - 1, from, to)
+  }
+}
+
+proof fn one_more_covers(parts: [Part], real: [Run], i: Int, from: Int, to: Int) {
+  require real.size == parts.size, 0 <= i < parts.size, from <= to
+
+  spec shared = max(0, min(to, real[i].last + 1) - max(from, real[i].first))
+  spec added = if parts[i].effect is :adds | :may_add { shared } else { 0 }
+  claim covered(parts, real, i + 1, from, to) <= covered(parts, real, i, from, to) + added
+
+  decreases to - from
+
+  if from < to { one_more_covers(parts, real, i, from, to - 1) }
+}
