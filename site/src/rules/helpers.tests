@@ -1,3 +1,5 @@
+import ./entry { Activity, Entry, Ward }
+import ./history { History }
 import ./months { Run, month_of }
 import ./period { Length, Period, between, fitted }
 
@@ -10,4 +12,17 @@ pub fn dated(start: Run, end: Run) -> Period { between(start, end) else panic("o
 // A period such as "six months in 2019".
 pub fn months_in(count: Int, window: Run) -> Period {
   fitted(window, window, Length { least: count, most: count }) else panic("too long")
+}
+
+pub fn on_ward(ward: Ward, start: Run, end: Run) -> Entry {
+  Entry { period: dated(start, end), activity: :nursing, wards: [ward] }
+}
+
+pub fn doing(activity: Activity, start: Run, end: Run) -> Entry {
+  Entry { period: dated(start, end), activity }
+}
+
+// In these tests, it's June 2026.
+pub fn history_of(take entries: List<Entry>) -> History {
+  History { entries, today: month_of(2026, 6) }
 }

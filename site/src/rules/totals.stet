@@ -5,8 +5,8 @@
 // improved wherever a period's reach ends, by what's known of its length.
 import ./months { Month, Run }
 import ./period { Period }
-import ./totals_proof { is_ceiling, is_floor, possible_count, removable_count, room, sure_count }
-import ./truth { is_possible, worked }
+import ./totals_proof { is_ceiling, is_floor, room }
+import ./truth { is_possible, possible_count, removable_count, sure_count, worked }
 
 // What a period does to one total. A job `may_add` if the words don't say whether it qualifies.
 pub type Effect = adds | may_add | removes | no_effect

@@ -23,3 +23,34 @@ spec fn is_in(parts: [Part], truth: [Run], effect: Effect, month: Int) -> Bool {
     parts[i].effect == effect and truth[i].first <= month <= truth[i].last
   }
 }
+
+spec fn in_core(parts: [Part], effect: Effect, month: Int) -> Bool {
+  any part in parts {
+    part.effect == effect and part.period.start.last <= month <= part.period.end.first
+  }
+}
+
+spec fn in_reach(parts: [Part], effect: Effect, month: Int) -> Bool {
+  any part in parts {
+    part.effect == effect and part.period.start.first <= month <= part.period.end.last
+  }
+}
+
+// The months that were worked however the dates are read.
+pub spec fn sure_count(parts: [Part], from: Int, to: Int) -> Int {
+  range_list(from, to).count(month => {
+    in_core(parts, :adds, month) and not in_reach(parts, :removes, month)
+  })
+}
+
+// The months that some job may cover, and that weren't surely spent on leave from it.
+pub spec fn possible_count(parts: [Part], from: Int, to: Int) -> Int {
+  range_list(from, to).count(month => {
+    may_be_in_job = in_reach(parts, :adds, month) or in_reach(parts, :may_add, month)
+    may_be_in_job and not in_core(parts, :removes, month)
+  })
+}
+
+pub spec fn removable_count(parts: [Part], from: Int, to: Int) -> Int {
+  range_list(from, to).count(month => in_reach(parts, :removes, month))
+}

@@ -1,0 +1,65 @@
+import ./period { Period }
+
+// `hue` is the ward's color on the timelines. The reds are kept for unexplained months.
+pub table Ward     | label: Str         | hue: Int {
+  intensive_care   | "Intensive care"   | 195
+  neonatal_icu     | "Neonatal ICU"     | 320
+  pediatric_icu    | "Pediatric ICU"    | 235
+  emergency        | "Emergency"        | 305
+  operating_room   | "Operating room"   | 150
+  recovery         | "Recovery room"    | 115
+  medical_surgical | "Medical-surgical" | 258
+  pediatrics       | "Pediatrics"       | 95
+  maternity        | "Maternity"        | 335
+  dialysis         | "Dialysis"         | 130
+  oncology         | "Oncology"         | 285
+  cardiac          | "Cardiac care"     | 345
+  mental_health    | "Mental health"    | 170
+  elderly_care     | "Elderly care"     | 80
+  orthopedics      | "Orthopedics"      | 220
+  outpatient       | "Outpatient"       | 272
+  community        | "Community health" | 140
+}
+
+// `unnamed_work` is a job that may or may not have been nursing. `personal` is time spent on
+// family, a job search or a visa, which unlike leave can go on while one works.
+pub table Activity | label: Str {
+  nursing          | "Nursing"
+  unnamed_work     | "Work, role not given"
+  other_work       | "Work outside nursing"
+  study            | "Study"
+  leave            | "Leave"
+  personal         | "Personal time"
+}
+
+pub type Load = full_time | part_time | unknown
+
+// One dated thing that the nurse did. With several wards, the time in each isn't known.
+pub data Entry { period: Period, activity: Activity, wards: List<Ward> = [], load: Load = :unknown }
+
+// The kind of experience to add up. With no wards, any nursing will do.
+pub data Scope { wards: List<Ward> = [], is_full_time: Bool = false }
+
+pub fn Scope.label(self) -> Text {
+  place = if @wards.is_empty() { "All nursing" } else { @wards.map(ward => ward.label).join(" + ") }
+  if @is_full_time { "{place}, full-time" } else { place }
+}
+
+pub fn Entry.label(self) -> Text {
+  if @activity != :nursing or @wards.is_empty() { return @activity.label }
+  @wards.map(ward => ward.label).join(" / ")
+}
+
+pub fn Entry.may_be_practice(self) -> Bool { @activity is :nursing | :unnamed_work }
+
+pub fn Entry.surely_counts(self, scope: Scope) -> Bool {
+  is_in_scope = not @wards.is_empty() and @wards.all(ward => scope.wards.has(ward))
+  has_hours = @load == :full_time or not scope.is_full_time
+  @activity == :nursing and (scope.wards.is_empty() or is_in_scope) and has_hours
+}
+
+pub fn Entry.may_count(self, scope: Scope) -> Bool {
+  touches_scope = @wards.any(ward => scope.wards.has(ward))
+  may_have_hours = @load != :part_time or not scope.is_full_time
+  @may_be_practice() and (scope.wards.is_empty() or touches_scope) and may_have_hours
+}

@@ -1,0 +1,103 @@
+// A whole career, and the verdict on a claim about it.
+import ./entry { Entry, Scope }
+import ./months { Month, Run }
+import ./totals { Effect, Part }
+import ./truth { is_possible, possible_count, sure_count, worked }
+
+pub data History { entries: List<Entry>, today: Month }
+
+pub data Total { lowest: Int, highest: Int }
+
+pub type Verdict = supported | undecided | unsupported
+
+// From the earliest month that's mentioned up to today. Months that are yet to come never count.
+pub fn History.career(self) -> Run {
+  claim result.last == @today
+  claim every entry in @entries { result.first <= entry.period.start.first }
+
+  Run(@entries.map(entry => entry.period.start.first).min() else (@today + 1), @today)
+}
+
+// Leave that was taken during a job, and not between two jobs.
+pub fn History.is_leave_from_job(self, entry: Entry) -> Bool {
+  entry.activity == :leave
+    and @entries.any(job => job.may_be_practice() and job.period.runs_beside(entry.period))
+}
+
+fn History.effect_of(self, entry: Entry, scope: Scope) -> Effect {
+  if entry.surely_counts(scope) { return :adds }
+  if entry.may_count(scope) { return :may_add }
+  if @is_leave_from_job(entry) { :removes } else { :no_effect }
+}
+
+pub fn History.parts(self, scope: Scope) -> List<Part> {
+  claim result.size == @entries.size
+  claim every i, entry in @entries { result[i].period == entry.period }
+
+  // Study, leave and work outside nursing add to neither total.
+  claim every i, entry in @entries {
+    if entry.activity is :study | :leave | :personal | :other_work {
+      result[i].effect is :removes | :no_effect
+    }
+  }
+
+  claim every i, entry in @entries {
+    if result[i].effect == :removes { entry.activity == :leave }
+  }
+
+  // All nursing counts toward nursing as a whole.
+  claim every i, entry in @entries {
+    if scope.wards.is_empty() and not scope.is_full_time {
+      (result[i].effect == :adds) == (entry.activity == :nursing)
+    }
+  }
+
+  // Time that may have been spent on another ward never props up the lowest total for this one.
+  claim every i, entry in @entries {
+    if result[i].effect == :adds and not scope.wards.is_empty() {
+      entry.wards.size > 0 and every ward in entry.wards { scope.wards.has(ward) }
+    }
+  }
+
+  @entries.map(entry => Part { period: entry.period, effect: @effect_of(entry, scope) })
+}
+
+pub fn History.total(self, scope: Scope) -> Total {
+  spec counted = @parts(scope)
+  spec from = @career().first
+  claim every real: List<Run> {
+    if is_possible(counted, real) {
+      result.lowest <= worked(counted, real, false, from, @today + 1)
+        and result.highest >= worked(counted, real, true, from, @today + 1)
+    }
+  }
+
+  // However many jobs there are, each calendar month up to today adds one month at the most.
+  claim result.highest <= possible_count(counted, from, @today + 1)
+  claim result.lowest >= sure_count(counted, from, @today + 1)
+
+  (parts, career) = (@parts(scope), @career())
+  Total { lowest: totals.lowest(parts, career), highest: totals.highest(parts, career) }
+}
+
+pub fn History.verdict(self, scope: Scope, needed: Int) -> Verdict {
+  claim (result == :supported) == (@total(scope).lowest >= needed)
+
+  // An employer who learns the exact dates never finds that a supported claim was false.
+  claim every real: List<Run> {
+    if result == :supported and is_possible(@parts(scope), real) {
+      worked(@parts(scope), real, false, @career().first, @today + 1) >= needed
+    }
+  }
+
+  // Nor is a nurse told that a claim is unsupported when the exact dates might bear it out.
+  claim every real: List<Run> {
+    if result == :unsupported and is_possible(@parts(scope), real) {
+      worked(@parts(scope), real, true, @career().first, @today + 1) < needed
+    }
+  }
+
+  total = @total(scope)
+  if total.lowest >= needed { return :supported }
+  if total.highest >= needed { :undecided } else { :unsupported }
+}
