@@ -55,3 +55,27 @@ pub fn Run.label(self) -> Text {
   if year_of(@first) == year_of(@last) { return "{abbreviation(@first)} – {short_name(@last)}" }
   "{short_name(@first)} – {short_name(@last)}"
 }
+
+// Gathers the months that pass a test into runs, each as long as it can be.
+pub fn Run.runs_where(self, passes: fn(Month) -> Bool) -> List<Run> {
+  claim every month: Month {
+    result.any(run => run.has(month)) == (@has(month) and passes(month))
+  }
+
+  var runs = List<Run>()
+  for month in @first..=@last {
+    invariant every run in runs { run.first <= run.last }
+    invariant every seen: Month {
+      runs.any(run => run.has(seen)) == (@first <= seen < month and passes(seen))
+    }
+
+    if not passes(month) { continue }
+    if runs.last()?.last == month - 1 {
+      runs[runs.size - 1].last = month
+    } else {
+      runs.push(Run(month, month))
+    }
+  }
+
+  runs
+}
