@@ -1,0 +1,54 @@
+import ./tokens { tokens_of }
+
+// The months that the whole text is read as.
+fn read(text: Str) -> Text {
+  words = tokens_of(text)
+  found = date_at(words, 0) else return "no date"
+  :known(run) = found.value else return "no year"
+  if found.next == words.size { run.label() } else { "{run.label()} and more" }
+}
+
+test "a month can be written in many ways" {
+  written = each(
+    "March 2018",
+    "Mar. 2018",
+    "march of 2018",
+    "March, 2018",
+    "March 15, 2018",
+    "Mar-2018",
+    "the 3rd of March 2018",
+    "15 March 2018",
+    "03/2018",
+    "3/15/2018",
+    "15/03/2018",
+    "2018-03",
+    "2018-03-15",
+  )
+  expect read(written) == "Mar 2018"
+}
+
+test "a vague date is every month that it could mean" {
+  expect read("2018") == "Jan – Dec 2018"
+  expect read("early 2018") == "Jan – Apr 2018"
+  expect read("mid-2018") == "May – Aug 2018"
+  expect read("late in 2018") == "Sep – Dec 2018"
+  expect read("the summer of 2018") == "Mar – Aug 2018"
+  expect read("the second half of 2018") == "Jul – Dec 2018"
+  expect read("around 2018") == "Jan 2017 – Dec 2019"
+  expect read("about January 2018") == "Nov 2017 – Mar 2018"
+  expect read("2017 or 2018") == "Jan 2017 – Dec 2018"
+  expect read("May or June 2018") == "May – Jun 2018"
+  expect read("03/06/2018") == "Mar – Jun 2018"
+}
+
+test "two years with a dash aren't a month" {
+  expect read("2010-11") == "Jan – Dec 2010 and more"
+  expect read("2010-11 to 2012-03") == "Nov 2010 and more"
+  expect read("2015-03/2018") == "Jan – Dec 2015 and more"
+}
+
+test "other numbers aren't dates" {
+  expect read(each("2000 patients", "2000-bed", "1900", "13/2018", "40", "99999999999999999999"))
+    == "no date"
+  expect read("may") == "no year"
+}
