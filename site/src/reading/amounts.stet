@@ -154,10 +154,20 @@ fn number_at(tokens: [Token], at: Int) -> Found<F64>? {
   if value < 1000.0 { with_half(tokens, Found { value, next: at + 1 }) } else { none }
 }
 
-pub data Hours { label: Text, load: Load }
+pub data Hours { label: Text, load: Load, has_figure: Bool = true }
+
+pub fn hours_at(tokens: [Token], at: Int) -> Found<Hours>? {
+  hours = match (text_at(tokens, at), text_at(tokens, at + 1)) {
+    ("full", "time") => Hours { label: "Full-time", load: :full_time, has_figure: false }
+    ("part", "time") => Hours { label: "Part-time", load: :part_time, has_figure: false }
+    else => return weekly_hours_at(tokens, at)
+  }
+
+  Found { value: hours, next: at + 2 }
+}
 
 // Reads "40 hours a week", "36-40 hrs/week", "a 48-hour week" or "three 12-hour shifts weekly".
-pub fn hours_at(tokens: [Token], at: Int) -> Found<Hours>? {
+fn weekly_hours_at(tokens: [Token], at: Int) -> Found<Hours>? {
   first = try number_at(tokens, at)
   is_range = text_at(tokens, first.next) is "-" | "to" | "or"
   (least, most, after) = match number_at(tokens, first.next + Int(is_range)) {

@@ -19,6 +19,7 @@ pub table Ward     | label: Str         | hue: Int {
   orthopedics      | "Orthopedics"      | 220
   outpatient       | "Outpatient"       | 272
   community        | "Community health" | 140
+  other            | "Other wards"      | 245
 }
 
 // `unnamed_work` is a job that may or may not have been nursing. `personal` is time spent on

@@ -1,0 +1,38 @@
+// Decides what a clause says that the nurse was doing.
+import ../rules/entry { Activity }
+import ./pieces { Piece, has_cue, nearest_first, wards_in }
+
+// The phrase that has the date decides, or else the nearest one that says anything. So "I worked
+// from 2019 to 2022 while studying" is a job.
+pub fn stated_activity(clause: [Piece]) -> Activity? {
+  stated = nearest_first(clause).filter_map(phrase => activity_in(phrase))
+  nearest = try stated.first()
+  if nearest == :unnamed_work { kind_of_work(clause) } else { nearest }
+}
+
+// What a line from a résumé suggests, such as "ICU, Makati Medical Center, 2019–2021".
+pub fn implied_activity(clause: [Piece]) -> Activity? {
+  is_job = not wards_in(clause).is_empty() or has_cue(clause, [:workplace])
+  if not is_job and has_cue(clause, [:school]) { return :study }
+  if is_job or has_cue(clause, [:start]) { kind_of_work(clause) } else { none }
+}
+
+// Given words about a job, says whether it was nursing.
+pub fn kind_of_work(pieces: [Piece]) -> Activity {
+  if has_cue(pieces, [:other_work]) { return :other_work }
+  is_nursing = has_cue(pieces, [:role, :title, :workplace]) or not wards_in(pieces).is_empty()
+  if is_nursing { :nursing } else { :unnamed_work }
+}
+
+// Where a phrase has several cues, those that add no practice come first, as in "I took leave from
+// my job as a staff nurse".
+fn activity_in(phrase: [Piece]) -> Activity? {
+  if has_cue(phrase, [:leave]) { return :leave }
+  if has_cue(phrase, [:study]) { return :study }
+  if has_cue(phrase, [:role]) { return :nursing }
+  if has_cue(phrase, [:other_work]) { return :other_work }
+  if has_cue(phrase, [:work]) { return :unnamed_work }
+  if has_cue(phrase, [:course]) { return :study }
+  if has_cue(phrase, [:personal]) { return :personal }
+  if has_cue(phrase, [:title]) { :nursing } else { none }
+}

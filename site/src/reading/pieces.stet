@@ -1,0 +1,173 @@
+// Turns a paragraph's tokens into pieces that mean something, and groups those into sentences and
+// phrases.
+import ../rules/entry { Ward }
+import ../rules/months { Run }
+import ./amounts { Amount, Hours, amount_at, hours_at }
+import ./dates { connectors, date_at, earliest_after, latest_before }
+import ./tokens { Found, Span, Token, text_at, tokens_of, word_set }
+import ./vocabulary { Cue, term_at }
+
+pub type Meaning =
+  | date(Run)
+  | present
+  | amount(Amount)
+  | hours(Hours)
+  | ward(Ward)
+  | cue(Cue)
+  | word(Text)
+
+pub data Piece { meaning: Meaning, span: Span }
+
+// This is empty unless the piece is a plain word or a punctuation mark.
+pub fn Piece.word(self) -> Str {
+  if @meaning is :word(word) { word } else { "" }
+}
+
+pub fn Piece.ward(self) -> Ward? {
+  if @meaning is :ward(ward) { ward } else { none }
+}
+
+pub fn Piece.is_date(self) -> Bool { @meaning is :date(_) | :present }
+
+pub fn word_at(pieces: [Piece], at: Int) -> Str {
+  if 0 <= at < pieces.size { pieces[at].word() } else { "" }
+}
+
+pub fn has_word(pieces: [Piece], words: Set<Text>) -> Bool {
+  pieces.any(piece => words.has(piece.word()))
+}
+
+pub fn has_cue(pieces: [Piece], cues: [Cue]) -> Bool {
+  pieces.any(piece => piece.meaning is :cue(cue) and cues.has(cue))
+}
+
+pub fn has_date(pieces: [Piece]) -> Bool { pieces.any(piece => piece.is_date()) }
+
+pub fn wards_in(pieces: [Piece]) -> List<Ward> {
+  var wards = List<Ward>()
+  for ward in pieces.filter_map(piece => piece.ward()) {
+    if not wards.has(ward) { wards.push(ward) }
+  }
+
+  wards
+}
+
+const full_stops = word_set(". ! ?")
+
+pub fn sentences_of(text: Str) -> List<List<Piece>> {
+  var sentences: List<List<Piece>> = [[]]
+  for piece in pieces_of(tokens_of(text)) {
+    if full_stops.has(piece.word()) or piece.word() == "\n" {
+      sentences.push([])
+    } else {
+      sentences[sentences.size - 1].push(piece)
+    }
+  }
+
+  sentences.filter(sentence => not sentence.is_empty())
+}
+
+const phrase_openers = word_set(", ; and but then while after before where when which including so")
+const aside_openers = word_set("after before while")
+
+// Cuts at commas and conjunctions, each of which begins the next phrase.
+pub fn phrases_of(pieces: [Piece]) -> List<List<Piece>> {
+  var phrases = List<List<Piece>>()
+  for at, piece in pieces {
+    if at == 0 or opens_phrase(pieces, at) { phrases.push([]) }
+    phrases[phrases.size - 1].push(piece)
+  }
+
+  phrases
+}
+
+// A clause's phrases, beginning with the one that has its date. An aside such as "after working
+// abroad" is about some other time, so it comes last.
+pub fn nearest_first(clause: [Piece]) -> List<List<Piece>> {
+  phrases = phrases_of(clause)
+  dated = phrases.find_where(phrase => has_date(phrase)) else 0
+  order = List.filled_by(phrases.size, at => at).sorted_by(at => {
+    is_aside = at != dated and has_word(phrases[at][..1], aside_openers)
+    (is_aside, (at - dated).abs())
+  })
+
+  order.map(at => phrases[at])
+}
+
+pub fn opens_phrase(pieces: [Piece], at: Int) -> Bool {
+  is_afterthought = word_at(pieces, at + 1) is "all" | "mostly" | "mainly"
+  phrase_openers.has(pieces[at].word()) and not is_afterthought and not is_in_ward_list(pieces, at)
+}
+
+const list_fillers = word_set(", and the in unit")
+
+// The commas and the "and" of "the ER, the ICU and dialysis" don't end a phrase.
+fn is_in_ward_list(pieces: [Piece], at: Int) -> Bool {
+  before = pieces[..=at].last_where(piece => not list_fillers.has(piece.word()))
+  after = pieces[at..].first_where(piece => not list_fillers.has(piece.word()))
+  before?.meaning is some(:ward(_)) and after?.meaning is some(:ward(_))
+}
+
+fn pieces_of(tokens: [Token]) -> List<Piece> {
+  var pieces = List<Piece>(), at = 0
+  while at < tokens.size {
+    found = meaning_at(tokens, at, pieces)
+    span = Span { from: tokens[at].span.from, to: tokens[found.next - 1].span.to }
+    pieces.push(Piece { meaning: found.value, span })
+    at = found.next
+  }
+
+  pieces
+}
+
+fn meaning_at(tokens: [Token], at: Int, earlier: [Piece]) -> Found<Meaning> {
+  if hours_at(tokens, at) is some(found) {
+    return Found { value: :hours(found.value), next: found.next }
+  }
+
+  if amount_at(tokens, at) is some(found) {
+    return Found { value: :amount(found.value), next: found.next }
+  }
+
+  if full_date_at(tokens, at, earlier) is some(found) {
+    return Found { value: :date(found.value), next: found.next }
+  }
+
+  if after_present(tokens, at) is some(next) { return Found { value: :present, next } }
+  found = term_at(tokens, at) else return Found { value: :word(tokens[at].text), next: at + 1 }
+  match found.value {
+    :ward(ward) => Found { value: :ward(ward), next: found.next }
+    :cue(cue) => Found { value: :cue(cue), next: found.next }
+  }
+}
+
+// A date with no year takes one from the other end of its range. By itself it's just a word, as
+// "may" usually is.
+fn full_date_at(tokens: [Token], at: Int, earlier: [Piece]) -> Found<Run>? {
+  Found { value, next } = try date_at(tokens, at)
+  months = match value {
+    :known(run) => return Found { value: run, next }
+    :yearless(run) => run
+  }
+
+  is_joined = connectors.has(text_at(tokens, next)) or text_at(tokens, next) == "and"
+  if is_joined and date_at(tokens, next + 1)?.value is some(:known(end)) {
+    return Found { value: latest_before(months, end), next }
+  }
+
+  :date(start) = (try earlier.get(earlier.size - 2)).meaning else return none
+  if connectors.has(text_at(tokens, at - 1)) {
+    Found { value: earliest_after(months, start), next }
+  } else {
+    none
+  }
+}
+
+// Reads the end of "to the present", "until now" or "to date".
+fn after_present(tokens: [Token], at: Int) -> Int? {
+  position = at + Int(text_at(tokens, at) == "the")
+  word = text_at(tokens, position)
+  is_now = word is "present" | "now" | "today" | "current" | "ongoing"
+    or (word == "date" and text_at(tokens, at - 2) != "up")
+  if is_now and connectors.has(text_at(tokens, at - 1)) { position + 1 } else { none }
+}

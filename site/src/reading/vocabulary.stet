@@ -1,0 +1,59 @@
+// The words and phrases that the page knows. Where two begin alike, the longer one wins, so
+// "maternity leave" isn't a ward and "student nurse" isn't a job.
+import ../rules/entry { Ward }
+import ./tokens { Found, Token }
+
+// What a phrase suggests about the dates near it. vocabulary.txt explains each.
+pub type Cue =
+  | role
+  | title
+  | work
+  | workplace
+  | other_work
+  | study
+  | course
+  | school
+  | leave
+  | personal
+  | start
+  | move
+  | end
+  | finish
+  | milestone
+  | plan
+  | false_friend
+
+pub type Term = ward(Ward) | cue(Cue)
+
+const source: [u8] = embed "vocabulary.txt"
+const terms = read_vocabulary()
+const longest_phrase = 4
+
+fn read_vocabulary() -> Map<Text, Term> {
+  var found = Map<Text, Term>()
+  for line in source.utf8_lossy().lines() {
+    if line.is_blank() or line.starts_with("#") { continue }
+    (name, some(phrases)) = line.cut(':') else panic("a line has no colon")
+    for phrase in phrases.split(',') { found[phrase.trim()] = term_named(name) }
+  }
+
+  found
+}
+
+fn term_named(name: Str) -> Term {
+  if Ward.from_name(name) is some(ward) { return :ward(ward) }
+  :cue(Cue.from_name(name) else panic("a line names neither a ward nor a cue"))
+}
+
+pub fn term_at(tokens: [Token], at: Int) -> Found<Term>? {
+  var phrase = "", longest: Found<Term>? = none
+  for last in at..min(at + longest_phrase, tokens.size) {
+    phrase.add(tokens[last].text)
+    if terms.get(phrase) is some(term) { longest = Found { value: term, next: last + 1 } }
+    phrase.add(" ")
+  }
+
+  longest
+}
+
+expect terms.all((phrase, _) => 0 < phrase.words().list().size <= longest_phrase)

@@ -1,0 +1,89 @@
+# Each line names a ward or a cue, and then lists phrases of up to four words that stand for it.
+# Write them as tokens.stet does: in lower case, with no hyphens, points or "'s".
+
+intensive_care: icu, icus, intensive care, critical care, micu, sicu, cvicu, itu, cardiac icu
+intensive_care: cardiac intensive care, medical surgical icu, medical surgical intensive care
+neonatal_icu: nicu, neonatal icu, neonatal intensive care, neonatal critical care
+neonatal_icu: newborn intensive care
+pediatric_icu: picu, pediatric icu, pediatric intensive care, pediatric critical care
+pediatric_icu: paediatric icu, paediatric intensive care, paediatric critical care
+emergency: emergency, emergency room, emergency department, er, e r, ED, a & e, trauma unit
+operating_room: operating room, operating theatre, operating theater, theatre, OR, o r
+operating_room: perioperative, scrub
+recovery: recovery room, pacu, post anesthesia, post anaesthesia
+medical_surgical: medical surgical, medical / surgical, medical and surgical, med surg, medsurg
+medical_surgical: med / surg, medical ward, surgical ward, general ward, medical wards
+medical_surgical: surgical wards, medical unit, surgical unit, internal medicine
+pediatrics: pediatric, pediatrics, paediatric, paediatrics, pedia, children ward
+maternity: maternity, obstetric, obstetrics, ob, ob gyn, ob gyne, delivery room, postnatal
+maternity: labor and delivery, labour and delivery, labor room, labour ward, postpartum
+dialysis: dialysis, hemodialysis, haemodialysis, renal, nephrology
+oncology: oncology, cancer ward, cancer unit, cancer care, chemotherapy unit
+cardiac: cardiology, cardiac care, cardiac ward, cardiac unit, coronary care, ccu, telemetry
+cardiac: cath lab
+mental_health: mental health, psychiatric, psychiatry
+elderly_care: elderly care, aged care, geriatric, geriatrics, nursing home, care home
+elderly_care: long term care
+orthopedics: orthopedic, orthopedics, orthopaedic, orthopaedics, ortho
+outpatient: outpatient, out patient, opd, ambulatory care
+community: community health, public health, rural health, barangay health, home care, home health
+other: other wards, other units, other departments, various wards, different wards
+
+# A post that's surely nursing.
+role: staff nurse, charge nurse, head nurse, senior nurse, volunteer nurse, ward nurse, duty nurse
+role: bedside nurse, school nurse, company nurse, clinic nurse, nurse supervisor, nurse manager
+role: relief nurse, agency nurse, nursing job
+
+# A nurse keeps these titles between jobs too.
+title: nurse, registered nurse, rn, practiced nursing, practised nursing
+
+# A job of some kind.
+work: work, worked, working, works, job, employed, served, serving, volunteered, volunteering
+work: assigned, deployed, contract, shifts, rotated, moonlighted, floated
+workplace: hospital, hospitals, clinic, medical center, medical centre, medical city, infirmary
+workplace: health center, health centre, ward, wards, patients, bedside
+
+other_work: call center, call centre, contact center, bpo, customer service, sales, cashier, retail
+other_work: restaurant, store, shop, business, farm, receptionist, secretary, clerk, teacher, tutor
+other_work: instructor, lecturer, virtual assistant, medical coder, medical coding, transcriptionist
+other_work: medical representative, caregiver, carer, nursing assistant, nursing aide, nurse aide
+other_work: nursing attendant, care assistant, healthcare assistant, ward assistant, orderly, porter
+other_work: technician, phlebotomist, outside nursing, outside of nursing, non nursing, non clinical
+
+study: study, studied, studying, studies, student, student nurse, nursing school, intern
+study: internship, trainee, practicum, observer, observership
+
+# These mean study only if nothing says that it was a job.
+course: course, training, trained, degree, bsn, msn, bachelor, master, masters, diploma, classes
+course: review, reviewed, reviewing, prepared for, preparing for, nclex, ielts, oet, exam, exams
+school: university, college, school, academy
+
+# Time when the nurse wasn't working.
+leave: leave, maternity leave, paternity leave, study leave, emergency leave, sick leave
+leave: career break, a break, month break, year break, sabbatical, hiatus, furlough, furloughed
+leave: time off, off work, out of work, away from work, unemployed, between jobs, not work
+leave: not worked, not working, not employed, never worked, unable to work, stopped working
+
+personal: my mother, my father, my parents, my family, my son, my daughter, my child, my children
+personal: my baby, my newborn, my husband, my wife, my grandmother, my grandfather, my lola, my lolo
+personal: my sick, my ill, my elderly, my first child, at home, looking for work, looked for work
+personal: looking for a job, looked for a job, job hunting, job search, applying for, waiting for
+personal: waited for, visa, recovering from, recovered from, illness, was ill, was sick
+personal: was a patient, was admitted, hospitalized, traveled, travelled, traveling, travelling
+
+# These say which end of a period a lone date is. A move ends one job and starts the next.
+start: joined, joining, started, starting, began, hired, enrolled, entered, returned, resumed
+start: rejoined, commenced
+move: moved, moving, transferred, transferring, switched, reassigned
+end: left, leaving, resigned, resigning, quit, ended, ending, retired, laid off
+finish: graduated, graduating, finished, completed
+
+# A date beside one of these is an event or a hope, and not a period.
+milestone: born, married, passed, passing, licensed, license, licence, certified, certificate
+milestone: certification, awarded, award, named, received, obtained, earned, became, promoted
+milestone: qualified, registered
+plan: will, i'll, plan to, hope to, intend to, want to, would like
+
+# These only look like the phrases above.
+false_friend: to leave, not leave, without a break, without leave, no leave, case studies
+false_friend: emergency response, emergency drugs
