@@ -34,5 +34,6 @@ fn activity_in(phrase: [Piece]) -> Activity? {
   if has_cue(phrase, [:work]) { return :unnamed_work }
   if has_cue(phrase, [:course]) { return :study }
   if has_cue(phrase, [:personal]) { return :personal }
-  if has_cue(phrase, [:title]) { :nursing } else { none }
+  joins_ward = has_cue(phrase, [:start, :move]) and not wards_in(phrase).is_empty()
+  if joins_ward or has_cue(phrase, [:title]) { :nursing } else { none }
 }

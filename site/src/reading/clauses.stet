@@ -79,7 +79,10 @@ fn best_cut(sentence: [Piece], from: Int, to: Int) -> Int {
 
 fn mention_in(clause: [Piece], first: Int, last: Int, today: Month) -> Mention {
   date = written(clause[first], today)
-  if has_cue(nearest_first(clause)[0], [:plan]) { return :lone(:event, date) }
+  phrase = nearest_first(clause)[0]
+  is_credential =
+    has_cue(phrase, [:milestone]) and not has_cue(phrase, [:work, :role, :start, :study, :course])
+  if is_credential or has_cue(phrase, [:plan]) { return :lone(:event, date) }
   if first == last {
     :lone(role_of(clause, first), date)
   } else {

@@ -27,6 +27,10 @@ pub fn Piece.ward(self) -> Ward? {
   if @meaning is :ward(ward) { ward } else { none }
 }
 
+pub fn Piece.amount(self) -> Amount? {
+  if @meaning is :amount(amount) { amount } else { none }
+}
+
 pub fn Piece.is_date(self) -> Bool { @meaning is :date(_) | :present }
 
 pub fn word_at(pieces: [Piece], at: Int) -> Str {
@@ -37,11 +41,16 @@ pub fn has_word(pieces: [Piece], words: Set<Text>) -> Bool {
   pieces.any(piece => words.has(piece.word()))
 }
 
+// Asking for a role finds a special one too.
 pub fn has_cue(pieces: [Piece], cues: [Cue]) -> Bool {
-  pieces.any(piece => piece.meaning is :cue(cue) and cues.has(cue))
+  pieces.any(piece => {
+    piece.meaning is :cue(cue) and (cues.has(cue) or (cue == :special_role and cues.has(:role)))
+  })
 }
 
 pub fn has_date(pieces: [Piece]) -> Bool { pieces.any(piece => piece.is_date()) }
+
+pub fn has_amount(pieces: [Piece]) -> Bool { pieces.any(piece => piece.meaning is :amount(_)) }
 
 pub fn wards_in(pieces: [Piece]) -> List<Ward> {
   var wards = List<Ward>()

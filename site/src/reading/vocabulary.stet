@@ -6,6 +6,7 @@ import ./tokens { Found, Token }
 // What a phrase suggests about the dates near it. vocabulary.txt explains each.
 pub type Cue =
   | role
+  | special_role
   | title
   | work
   | workplace

@@ -29,10 +29,10 @@ outpatient: outpatient, out patient, opd, ambulatory care
 community: community health, public health, rural health, barangay health, home care, home health
 other: other wards, other units, other departments, various wards, different wards
 
-# A post that's surely nursing.
-role: staff nurse, charge nurse, head nurse, senior nurse, volunteer nurse, ward nurse, duty nurse
-role: bedside nurse, school nurse, company nurse, clinic nurse, nurse supervisor, nurse manager
-role: relief nurse, agency nurse, nursing job
+# A post that's surely nursing. Years in a `special_role` aren't tracked.
+role: staff nurse, ward nurse, bedside nurse, nursing job
+special_role: charge nurse, head nurse, senior nurse, nurse supervisor, nurse manager, duty nurse
+special_role: volunteer nurse, school nurse, company nurse, clinic nurse, relief nurse, agency nurse
 
 # A nurse keeps these titles between jobs too.
 title: nurse, registered nurse, rn, practiced nursing, practised nursing

@@ -1,0 +1,148 @@
+// Reads what the page calls claims, such as "over four years in intensive care". In the code they
+// are assertions, since `claim` is one of Stet's words.
+import ../rules/entry { Scope }
+import ./activity { stated_activity }
+import ./pieces { Piece, has_amount, has_cue, has_date, has_word, phrases_of, wards_in, word_at }
+import ./stints { refers_back }
+import ./tokens { Span, word_set }
+
+// `scope` is none if it's about something that the page doesn't track, such as wound care. `stint`
+// is the position of the one job that it's about, unless it's about the whole career.
+pub data Assertion { span: Span, needed: Int, scope: Scope?, stint: Int? = none }
+
+// Returns what a sentence asserts about the whole career, and takes those words out of it, so that
+// an assertion is never read as a job that supports it.
+pub fn take_assertions(edit sentence: List<Piece>) -> List<Assertion> {
+  var found = List<Assertion>(), rest = List<Piece>()
+  for phrase in phrases_of(sentence) {
+    if not is_about_career(phrase, sentence) {
+      rest.extend(phrase)
+      continue
+    }
+
+    found.append(assertions_in(phrase, none))
+    if has_date(phrase) { rest.append(without_subject(phrase)) }
+  }
+
+  sentence = rest
+  found
+}
+
+const summing_up = word_set("experience total altogether combined background bring gained career")
+
+fn is_about_career(phrase: [Piece], sentence: [Piece]) -> Bool {
+  if not has_amount(phrase) or not may_be_about_nursing(phrase) { return false }
+  if has_word(phrase, summing_up) { return true }
+  if not has_date(sentence) { return not refers_back(sentence) }
+
+  // In "I worked there from 2015 to 2020 and spent two years in the ICU", not all of it was ICU.
+  is_afterword = has_cue(sentence, [:work, :role]) and not has_cue(phrase, [:work, :role])
+  is_afterword and not has_date(phrase) and not wards_in(phrase).is_empty()
+}
+
+fn may_be_about_nursing(phrase: [Piece]) -> Bool {
+  stated_activity(phrase) is none | some(:nursing | :unnamed_work) and not has_cue(phrase, [:plan])
+}
+
+fn without_subject(phrase: [Piece]) -> List<Piece> {
+  first = phrase.find_where(piece => piece.amount() is not none) else return phrase
+  phrase[..first] + phrase[first..].filter(piece => piece.meaning is not (:amount(_) | :ward(_)))
+}
+
+pub fn assertions_in(phrase: [Piece], stint: Int?) -> List<Assertion> {
+  var found = List<Assertion>()
+  for at, piece in phrase {
+    amount = piece.amount() else continue
+    before = if has_amount(phrase[..at]) { phrase[at..at] } else { phrase[..at] }
+    after = subject_in(phrase[at + 1..])
+    if amount.qualifier == :under or (stint is none and not is_about_work(before, after)) {
+      continue
+    }
+
+    scope = scope_of(before, after)
+    is_known = stint is not none or is_tracked(before, after)
+    last = after.last_where(word => not small_words.has(word.word())) else piece
+    found.push(Assertion {
+      span: Span { from: piece.span.from, to: last.span.to },
+      needed: amount.needed(),
+      scope: if is_known { some(scope) } else { none },
+      stint,
+    })
+  }
+
+  found
+}
+
+const small_words =
+  word_set("a an the of in on at as to for from since with between until , : ( ) -")
+
+const subject_enders = word_set("that has have taught gave made i to")
+
+fn subject_in(rest: [Piece]) -> [Piece] {
+  end = rest.find_where(piece => {
+    piece.meaning is :amount(_) | :date(_) or subject_enders.has(piece.word())
+  })
+
+  rest[..(end else rest.size)]
+}
+
+const work_words = word_set("experience nursing practice practiced practised career")
+
+// "I have been married for five years" asserts nothing that an employer would check.
+fn is_about_work(before: [Piece], after: [Piece]) -> Bool {
+  both = before + after
+  is_job = has_cue(both, [:work, :role, :title, :workplace]) or has_word(both, work_words)
+  is_job or not wards_in(both).is_empty() or word_at(after, 0) is "in" | "of" | "as" | "at"
+}
+
+const nursing_word = word_set("nursing")
+
+// "An ICU nurse with five years of experience" is about the ICU, unless it says "nursing".
+fn scope_of(before: [Piece], after: [Piece]) -> Scope {
+  names_own = not wards_in(after).is_empty() or has_word(after, nursing_word)
+  Scope {
+    wards: if names_own { wards_in(after) } else { wards_in(before) },
+    is_full_time: (before + after).any(
+      piece => piece.meaning is :hours(hours) and hours.load == :full_time
+    ),
+  }
+}
+
+const plain_words = word_set("""
+  a an the my of in as on at for with total all now ' ’ ( ) experience nursing clinical practice
+  professional hands direct patient care setting settings continuous combined post registration
+  solid extensive paid background service career since from
+  """)
+const narrowing_words = word_set("in at on")
+
+// Without a ward, it's only taken to be about nursing as a whole if no word could be narrowing it.
+// Otherwise "five years in wound care" would be supported by five years of anything.
+fn is_tracked(before: [Piece], after: [Piece]) -> Bool {
+  if not wards_in(after).is_empty() { return true }
+  if not after.all(is_plain) { return false }
+  if has_word(after, nursing_word) or not wards_in(before).is_empty() { return true }
+  narrowed = before.find_where(piece => narrowing_words.has(piece.word())) else before.size
+  is_narrowed = narrowed > 0 and not before[narrowed..].all(is_plain)
+  not is_narrowed and not names_specialty(before)
+}
+
+const compliments = word_set("filipino filipina dedicated experienced caring compassionate skilled")
+
+// Finds a "head nurse", a "dermatology nurse" or "burn patients".
+fn names_specialty(pieces: [Piece]) -> Bool {
+  for at, piece in pieces {
+    word = word_at(pieces, at - 1)
+    is_qualified = word != "" and not plain_words.has(word) and not compliments.has(word)
+    if is_qualified and piece.meaning is :cue(:title | :workplace) { return true }
+  }
+
+  has_cue(pieces, [:special_role])
+}
+
+fn is_plain(piece: Piece) -> Bool {
+  match piece.meaning {
+    :word(word) => plain_words.has(word)
+    :cue(cue) => cue is :title | :role | :work | :workplace
+    else => true
+  }
+}

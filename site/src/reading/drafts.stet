@@ -1,0 +1,126 @@
+// Follows a paragraph from clause to clause, and gathers what's said about each period. A job may
+// start in one sentence, get its hours in the next and end in a third.
+import ../rules/entry { Activity }
+import ../rules/months { Month, Run }
+import ./activity { implied_activity, stated_activity }
+import ./clauses { Clause, Role, Written, clauses_of }
+import ./pieces { Piece, has_amount, has_cue, has_word, wards_in }
+import ./tokens { word_set }
+
+pub data Draft {
+  start: Written? = none,
+  end: Written? = none,
+  // The whole period lies within `start`, as for "in 2019".
+  is_during: Bool = false,
+  is_since: Bool = false,
+  stated: Activity?,
+  // The clauses that have its dates, and the undated sentences on either side of them.
+  own: List<Piece>,
+  leading: List<Piece> = [],
+  trailing: List<List<Piece>> = [],
+}
+
+pub fn drafts_of(sentences: [List<Piece>], today: Month) -> List<Draft> {
+  var drafts = List<Draft>(), leading = List<Piece>()
+  for sentence in sentences {
+    var previous: Draft? = none
+    for clause in clauses_of(sentence, today) {
+      draft = draft_for(clause, previous)
+      match clause.mention {
+        :range(start, end) => drafts.push(Draft { ..draft, start, end })
+        :lone(:event, _) => continue
+        :lone(role, date) => add_lone_date(edit drafts, draft, role, date)
+        :undated if has_cue(clause.pieces, [:plan]) => continue
+        :undated if drafts.is_empty() => leading.extend(clause.pieces)
+        :undated => add_detail(edit drafts, clause.pieces)
+      }
+
+      previous = draft
+    }
+  }
+
+  if not drafts.is_empty() { drafts[0].leading = leading }
+  drafts
+}
+
+const new_subjects = word_set("i at as for with")
+
+// A clause with no verb of its own goes on from the one before, as in "I worked in the ICU from
+// 2015 to 2017, and again from 2019".
+fn draft_for(clause: Clause, previous: Draft?) -> Draft {
+  pieces = clause.pieces
+  draft = Draft { stated: stated_activity(pieces), own: pieces }
+  before = previous else return draft
+  if draft.stated is not none or has_cue(pieces, [:start, :move]) { return draft }
+
+  is_elsewhere = has_word(pieces, new_subjects) or implied_activity(pieces) is not none
+  carried = before.own.filter(piece => not is_elsewhere and piece.ward() is not none)
+  Draft { stated: before.stated, own: carried + pieces }
+}
+
+// A remark after some leave is still about the job that it interrupted.
+fn add_detail(edit drafts: List<Draft>, sentence: [Piece]) {
+  at = drafts.find_last_where(draft => draft.stated != :leave) else (drafts.size - 1)
+  drafts[at].trailing.push(sentence)
+}
+
+fn add_lone_date(edit drafts: List<Draft>, draft: Draft, role: Role, date: Written) {
+  says_something = draft.stated is not none or implied_activity(draft.own) is not none
+  match role {
+    :start | :since => drafts.push(Draft { ..draft, start: date, is_since: role == :since })
+    :move if says_something => add_move(edit drafts, draft, date)
+    :until | :end | :finish => add_end(edit drafts, draft, role, date)
+    :during if draft.stated is not none or (says_something and has_amount(draft.own)) =>
+      drafts.push(Draft { ..draft, start: date, is_during: true })
+    :throughout => {
+      (start, end) = (only(date, date.months.first), only(date, date.months.last))
+      drafts.push(Draft { ..draft, start, end })
+    }
+    else => return
+  }
+}
+
+fn only(date: Written, month: Month) -> Written { Written { ..date, months: Run(month, month) } }
+
+// A move ends the job before it. If that was said to go on for longer, the new one takes the rest.
+fn add_move(edit drafts: List<Draft>, take next: Draft, date: Written) {
+  next.start = date
+  if drafts.find_last_where(draft => draft.may_be_job() and not draft.is_during) is some(at) {
+    edit job = drafts[at]
+    if job.end.map(end => date.months.last < end.months.first) else true {
+      (next.end, next.is_since) = (job.end, job.is_since)
+      job.end = date
+    }
+  }
+
+  drafts.push(next)
+}
+
+fn add_end(edit drafts: List<Draft>, ending: Draft, role: Role, date: Written) {
+  if drafts.find_last_where(draft => draft.can_end_with(ending, role)) is some(at) {
+    drafts[at].end = date
+
+    // What follows "I left" is about where the nurse went next, apart from how long they'd stayed.
+    drafts[at].own.append(ending.own.filter(piece => role != :end or piece.meaning is :amount(_)))
+  } else if role != :finish or has_amount(ending.own) {
+    drafts.push(Draft { ..ending, end: date })
+  } else if (ending.stated else implied_activity(ending.own)) == :study {
+    // A graduation is a month of study, from which the wait for a first job can be seen.
+    drafts.push(Draft { ..ending, start: date, is_during: true })
+  }
+}
+
+// "I left" ends whatever is open, but "I completed my degree" doesn't end a job.
+fn Draft.can_end_with(self, ending: Draft, role: Role) -> Bool {
+  if @end is not none or (@is_during and role != :until) { return false }
+  if role == :end { return true }
+  if ending.stated is none {
+    role == :until or not @may_be_job()
+  } else {
+    ending.may_be_job() == @may_be_job()
+  }
+}
+
+pub fn Draft.may_be_job(self) -> Bool {
+  (@stated else implied_activity(@own)) is not some(:study | :leave | :personal)
+}

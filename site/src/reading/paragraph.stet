@@ -1,0 +1,88 @@
+// Everything that the page reads in one paragraph.
+import ../rules/months { Month }
+import ./assertions { Assertion, assertions_in, take_assertions }
+import ./drafts { Draft, drafts_of }
+import ./pieces { Piece, has_cue, has_word, sentences_of }
+import ./stints { Stint, Unread, phrases_on_length, stint_of }
+import ./tokens { Span, word_set }
+
+// Something that the nurse could write to be understood better. The span is that of the dates.
+pub type Hint =
+  | unread(Unread, Span)
+  | only_a_year(Span)
+  | no_role
+  | no_ward
+  | several_wards
+  | no_dates
+  | undated_leave
+
+pub data Reading {
+  pieces: List<Piece>,
+  stints: List<Stint> = [],
+  assertions: List<Assertion> = [],
+  hints: List<Hint> = [],
+}
+
+pub fn read_paragraph(text: Str, today: Month) -> Reading {
+  var sentences = sentences_of(text)
+  var reading = Reading { pieces: sentences.flat_map(sentence => sentence) }
+  for edit sentence in sentences { reading.assertions.append(take_assertions(edit sentence)) }
+
+  drafts = drafts_of(sentences, today)
+  for draft in drafts { reading.add(draft, today) }
+  if drafts.is_empty() and reading.assertions.is_empty() and tells_of_job(reading.pieces) {
+    reading.hints.push(:no_dates)
+  }
+
+  if has_cue(reading.pieces, [:leave]) and drafts.all(draft => draft.may_be_job()) {
+    reading.hints.push(:undated_leave)
+  }
+
+  reading.assertions.sort_by(assertion => assertion.span.from)
+  reading
+}
+
+fn Reading.add(edit self, draft: Draft, today: Month) {
+  stint = stint_of(draft, today) catch unread {
+    @hints.push(:unread(unread, dates_of(draft)))
+    return
+  }
+
+  // With both of a job's dates given, its stated length is something to check.
+  has_both_dates = stint.start is not none and (stint.end is not none or stint.is_ongoing)
+  if has_both_dates and stint.entry.may_be_practice() {
+    for phrase in phrases_on_length(draft) {
+      @assertions.append(assertions_in(phrase, @stints.size))
+    }
+  }
+
+  for hint in hints_for(stint) {
+    if not @hints.has(hint) { @hints.push(hint) }
+  }
+
+  @stints.push(stint)
+}
+
+fn hints_for(stint: Stint) -> List<Hint> {
+  entry = stint.entry
+  var hints = List<Hint>()
+  if stint.has_no_length() and stint.start is some(span) { hints.push(:only_a_year(span)) }
+  if entry.activity == :unnamed_work { hints.push(:no_role) }
+  if entry.activity == :nursing and entry.wards.is_empty() { hints.push(:no_ward) }
+  if entry.wards.size > 1 { hints.push(:several_wards) }
+  hints
+}
+
+fn dates_of(draft: Draft) -> Span {
+  first = draft.start else draft.end else panic("a draft has a date")
+  last = draft.end else first
+  Span { from: min(first.span.from, last.span.from), to: max(first.span.to, last.span.to) }
+}
+
+const past_job_words = word_set("was at")
+
+fn tells_of_job(pieces: [Piece]) -> Bool {
+  has_details =
+    pieces.any(piece => piece.meaning is :ward(_) | :hours(_)) or has_word(pieces, past_job_words)
+  has_details and has_cue(pieces, [:work, :role]) and not has_cue(pieces, [:plan])
+}

@@ -1,0 +1,154 @@
+// Settles what a draft means, or says why it can't be counted.
+import ../rules/entry { Activity, Entry, Ward }
+import ../rules/months { Month, Run }
+import ../rules/period { Period, between, ending, fitted, starting }
+import ./activity { implied_activity, kind_of_work, stated_activity }
+import ./amounts { Hours }
+import ./drafts { Draft }
+import ./pieces { Piece, has_cue, has_date, has_word, phrases_of, wards_in }
+import ./tokens { Span, word_set }
+
+// An entry, with where its dates are written. A date that was worked out has no span.
+pub data Stint {
+  entry: Entry,
+  hours: Hours?,
+  start: Span?,
+  end: Span?,
+  is_during: Bool,
+  is_ongoing: Bool,
+}
+
+// "I worked there in 2019" could be one month or twelve, and no single month would settle it.
+pub fn Stint.has_no_length(self) -> Bool {
+  @is_during and @entry.period.length.least == 1 and 1 < @entry.period.length.most
+}
+
+pub type Unread = no_start | no_end | out_of_order | no_activity | no_workplace | in_future
+
+pub fn stint_of(draft: Draft, today: Month) -> Stint {
+  activity = activity_of(draft) else fail Unread.no_activity
+  if (activity is :nursing | :unnamed_work) and is_summary(draft) { fail Unread.no_workplace }
+  is_ongoing = draft.end is none and not draft.is_during and goes_on(draft)
+  period = period_of(draft, is_ongoing, today) else fail Unread.out_of_order
+  if period.start.first > today { fail Unread.in_future }
+
+  hours = hours_in(draft.own) else hours_in(context_of(draft))
+  wards: List<Ward> = if activity == :nursing { wards_of(draft) } else { [] }
+  Stint {
+    entry: Entry { period, activity, wards, load: hours?.load else :unknown },
+    hours,
+    start: draft.start?.span,
+    end: draft.end?.span,
+    is_during: draft.is_during and draft.end is none,
+    is_ongoing,
+  }
+}
+
+fn context_of(draft: Draft) -> List<Piece> {
+  draft.leading + draft.trailing.flat_map(sentence => sentence)
+}
+
+fn activity_of(draft: Draft) -> Activity? {
+  context = context_of(draft)
+  own = draft.stated else implied_activity(draft.own)
+
+  // A hospital's name alone gives way to "I was an intern there" in the next sentence.
+  is_weak = draft.stated is none and wards_in(draft.own).is_empty()
+  if is_weak and has_cue(context, [:study]) and not has_cue(context, [:role, :work]) {
+    return :study
+  }
+
+  match own {
+    none => stated_activity(context) else implied_activity(context)
+    some(:unnamed_work) => kind_of_work(context)
+    else => own
+  }
+}
+
+const employer_words = word_set("at")
+
+// "I have been a nurse since 2014" describes no job, and would hide every gap if it counted.
+fn is_summary(draft: Draft) -> Bool {
+  names_job = has_cue(draft.own, [:role, :workplace]) or has_word(draft.own, employer_words)
+  draft.is_since and not names_job and wards_of(draft).is_empty()
+}
+
+const present_words = word_set("still currently presently current now since")
+const same_place = word_set("there here stayed remained lasted")
+
+fn goes_on(draft: Draft) -> Bool {
+  sentences = draft.trailing + [draft.own, draft.leading]
+  draft.is_since or sentences.flat_map(sentence => phrases_of(sentence)).any(phrase => {
+    is_about_job = has_cue(phrase, [:work, :role]) or has_word(phrase, same_place)
+    is_about_job and has_word(phrase, present_words)
+  })
+}
+
+// Whether an undated sentence such as "I stayed for two years" is about the job before it.
+pub fn refers_back(sentence: [Piece]) -> Bool { has_word(sentence, same_place) }
+
+// The phrases that may say how long it lasted.
+pub fn phrases_on_length(draft: Draft) -> List<List<Piece>> {
+  phrases = ([draft.own] + draft.trailing.filter(sentence => refers_back(sentence))).flat_map(
+    it => phrases_of(it)
+  )
+
+  // In "…and had three months of training", the three months aren't the job's.
+  phrases.filter(phrase => {
+    aside = stated_activity(phrase)
+    has_date(phrase) or aside == draft.stated or aside is not some(:study | :leave | :personal)
+  })
+}
+
+// This is none if the dates contradict each other.
+fn period_of(draft: Draft, is_ongoing: Bool, today: Month) -> Period? {
+  amounts = phrases_on_length(draft).flat_map(phrase => phrase.filter_map(piece => piece.amount()))
+  length = amounts.first()?.length()
+  last = if is_ongoing { some(Run(today, today)) } else { draft.end?.months }
+  match (draft.start?.months, last, length) {
+    (some(start), _, _) if start.first > today => fail Unread.in_future
+    (some(start), some(end), _) => between(start, end)
+    (some(start), none, some(lasted)) if draft.is_during and lasted.most < start.length() =>
+      fitted(start, start, lasted)
+    (some(start), none, some(lasted)) => starting(start, lasted)
+    (some(start), none, none) if draft.is_during => between(start, start)
+    (some(_), none, none) => fail Unread.no_end
+    (none, some(end), some(lasted)) => ending(end, lasted)
+    else => fail Unread.no_start
+  }
+}
+
+// A figure says more than "full-time" does.
+fn hours_in(pieces: [Piece]) -> Hours? {
+  found =
+    pieces.filter_map(piece => if piece.meaning is :hours(hours) { some(hours) } else { none })
+  found.first_where(hours => hours.has_figure) else found.first()
+}
+
+const changes = word_set("later eventually then now currently including mostly mainly partly")
+
+// A ward that's reached by an undated move, as in "I later moved to the ICU", can't claim the
+// whole job. So it shares the job with the ward before it, or else with other wards.
+fn wards_of(draft: Draft) -> List<Ward> {
+  after = phrases_after_start(draft.own) + draft.trailing.flat_map(sentence => phrases_of(sentence))
+  moves = after
+    .filter(phrase => has_cue(phrase, [:move]) or has_word(phrase, changes))
+    .flat_map(phrase => phrase)
+  named = if wards_in(draft.own).is_empty() { context_of(draft) } else { draft.own + moves }
+  wards = wards_in(named)
+  has_first_ward = named.any(piece => piece.ward() is not none and not moves.has(piece))
+  if wards is [ward] and ward != :other and not has_first_ward {
+    wards + [Ward.other]
+  } else {
+    wards
+  }
+}
+
+// The phrases that come once a clause has given both a date and a job.
+fn phrases_after_start(clause: [Piece]) -> List<List<Piece>> {
+  phrases = phrases_of(clause)
+  dated = phrases.find_where(phrase => has_date(phrase)) else return []
+  job = phrases.find_where(phrase => has_cue(phrase, [:work, :role, :title, :start, :move]))
+    else return []
+  phrases[max(dated, job) + 1..]
+}
