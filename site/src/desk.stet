@@ -1,0 +1,91 @@
+// The page's state: the saved statements, the one that's open, and its undo history.
+import json { Json }
+import storage
+import extra/undo { History }
+import ./sample
+import ./statement { Caret, Statement }
+
+// Keys that come closer together than this are undone as one step.
+const typing_pause = 2s
+
+// The newest statement is first.
+data Shelf { statements: List<Statement> }
+Shelf is Json
+
+live shelf = storage.slot(
+  "statements",
+  Shelf { statements: [Statement(1, sample.name, sample.text)] },
+  area: :unsent,
+  // Undo would otherwise erase what another tab has written.
+  on.outside_change: forget_steps(),
+)
+
+var steps = History<Statement>.new(max_steps: 200)
+var last_key: (Int, Moment)? = none
+
+pub live open = @shelf.value.statements.first() else Statement(1, "", "")
+pub live can_undo = @steps.can_undo()
+pub live can_redo = @steps.can_redo()
+
+fn save(changed: Statement) {
+  @shelf.change(shelf => {
+    match shelf.statements.find_where(it => it.id == changed.id) {
+      some(at) => shelf.statements[at] = changed
+      none => shelf.statements.insert(0, changed)
+    }
+  })
+}
+
+fn forget_steps() {
+  @steps.clear()
+  @last_key = none
+}
+
+// Edits the open statement, as one step that can be undone.
+pub fn change(make_change: fn(edit Statement)) {
+  var changed = copy @open
+  @steps.change(edit changed, make_change)
+  @last_key = none
+  save(changed)
+}
+
+// The same for an edit that says where the caret goes.
+pub fn change_at_caret(make_change: fn(edit Statement) -> Caret?) {
+  var caret: Caret? = none
+  change(it => caret = make_change(edit it))
+  if caret is some(place) { move_caret(place) }
+}
+
+pub fn move_caret(caret: Caret) {
+  Window.focus("text-{caret.paragraph}")
+  Window.place_caret("text-{caret.paragraph}", caret.after)
+}
+
+pub fn type_in(paragraph: Int, text: Str) {
+  now = Clock.now()
+  is_same_burst = @last_key is some((id, then)) and id == paragraph and now - then < typing_pause
+  if not is_same_burst { @steps.record(@open) }
+  @last_key = (paragraph, now)
+
+  var changed = copy @open
+  changed.write(paragraph, text)
+  save(changed)
+}
+
+pub fn rename(name: Str) { save(Statement { ..@open, name }) }
+
+pub fn undo() {
+  var earlier = copy @open
+  if @steps.undo(edit earlier) { restore(earlier) }
+}
+
+pub fn redo() {
+  var later = copy @open
+  if @steps.redo(edit later) { restore(later) }
+}
+
+// Renaming isn't a step, so the name stays as it is.
+fn restore(version: Statement) {
+  @last_key = none
+  save(Statement { ..@open, paragraphs: version.paragraphs })
+}

@@ -1,0 +1,31 @@
+.field { position: relative; min-width: 0 }
+
+/* The two have to wrap at exactly the same places. */
+.backdrop, textarea {
+  margin: 0;
+  padding: 0.25rem 0.5rem;
+  border: 0;
+  font: 1.125rem / 1.7 var(--font-prose);
+  letter-spacing: normal;
+  font-kerning: none;
+  font-variant-ligatures: none;
+  white-space: pre-wrap;
+  overflow-wrap: anywhere;
+}
+
+.backdrop { color: transparent; user-select: none }
+
+textarea {
+  position: absolute;
+  inset: 0;
+  width: 100%;
+  height: 100%;
+  min-height: 0;
+  max-height: none;
+  overflow: hidden;
+  resize: none;
+  background: none;
+  box-shadow: none;
+}
+
+textarea:focus { outline: 1px solid var(--input); outline-offset: 2px }

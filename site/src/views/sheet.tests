@@ -1,0 +1,56 @@
+import test_tabs { open_tab, wait }
+import ../helpers { paragraphs }
+
+with test_tabs
+
+test "what's typed is there after a reload" {
+  tab = open_tab("/")
+  tab.type("Nurse's name", "Ana Reyes")
+  tab.type("Paragraph 1", "Mabuhay!")
+  tab.reload()
+  expect tab.value("Nurse's name") == "Ana Reyes"
+  expect paragraphs(tab).size == 6 and tab.value("Paragraph 1") == "Mabuhay!"
+}
+
+test "Enter starts a paragraph, and Backspace takes it back" {
+  tab = open_tab("/")
+  tab.type("Paragraph 1", "Parañaque")
+  tab.press("enter")
+  expect paragraphs(tab)[..2] == ["Parañaque", ""] and tab.is_focused("Paragraph 2")
+  tab.press("up")
+  expect tab.is_focused("Paragraph 1")
+  tab.press("down")
+  tab.press("backspace")
+  expect paragraphs(tab).size == 6 and tab.is_focused("Paragraph 1")
+}
+
+test "a pasted statement becomes paragraphs" {
+  tab = open_tab("/")
+  tab.click("Add a paragraph")
+  tab.paste("Paragraph 7", "One.\n\nTwo.\nThree.")
+  expect paragraphs(tab)[6..] == ["One.", "Two.", "Three."]
+}
+
+test "Undo takes back a removal, and then each burst of typing" {
+  tab = open_tab("/")
+  tab.type("Paragraph 1", "First")
+  wait(5s)
+  tab.type("Paragraph 1", "Sec")
+  tab.type("Paragraph 1", "Second")
+  tab.click("Remove paragraph 1")
+  expect paragraphs(tab).size == 5
+  tab.click("Undo")
+  expect tab.value("Paragraph 1") == "Second"
+  tab.press_in("Paragraph 1", "ctrl+z")
+  expect tab.value("Paragraph 1") == "First"
+  tab.click("Redo")
+  expect tab.value("Paragraph 1") == "Second"
+}
+
+test "two tabs keep each other's writing, and neither can undo the other's" {
+  (first, second) = (open_tab("/"), open_tab("/"))
+  first.type("Paragraph 1", "From the first")
+  second.type("Paragraph 2", "From the second")
+  expect paragraphs(first)[..2] == ["From the first", "From the second"]
+  expect first.is_disabled("Undo")
+}
