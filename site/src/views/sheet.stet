@@ -2,21 +2,29 @@
 import icons { Icon }
 import extra/sortable { Sortable }
 import ../desk
-import ../statement { Paragraph }
+import ../findings
+import ../review/story { Passage }
+import ../review/wording
 import ./field { Field }
+import ./margin { Margin }
+import ./timeline { Years }
 
 pub view Sheet() {
   <section class="sheet panel" aria-label="Statement">
+    <header>
+      <h2>"Statement" <small>"Write it as you would say it."</small></h2>
+      <Years most={5} class="scale"/>
+    </header>
     <Sortable
       key={desk.open.id}
-      items={desk.open.paragraphs}
-      id={paragraph => paragraph.id}
-      name={paragraph => "paragraph {number_of(paragraph)}"}
+      items={findings.story.passages}
+      id={passage => passage.id}
+      name={passage => "paragraph {number_of(passage)}"}
       label="Paragraphs"
       by_handle_only={true}
       on.move={desk.change(it => value.apply(edit it.paragraphs, paragraph => paragraph.id))}
     >
-      view row(paragraph) { <Row paragraph={paragraph}/> }
+      view row(passage) { <Row passage={passage}/> }
     </Sortable>
     <button class="ghost add" on.click={desk.change_at_caret(it => it.add_after(none, ""))}>
       <Icon name={icons.plus}/>"Add a paragraph"
@@ -24,16 +32,22 @@ pub view Sheet() {
   </section>
 }
 
-fn number_of(paragraph: Paragraph) -> Int { (desk.open.position_of(paragraph.id) else 0) + 1 }
+fn number_of(passage: Passage) -> Int { (desk.open.position_of(passage.id) else 0) + 1 }
 
-view Row(paragraph: Paragraph) {
+view Row(passage: Passage) {
   <div class="passage">
-    <Field id={paragraph.id} number={number_of(paragraph)} text={paragraph.text}/>
+    <Field id={passage.id} number={number_of(passage)} text={passage.text}/>
+    <Margin passage={passage}/>
+    <div class="notes">
+      for at, hint in passage.reading.hints key at {
+        <p class="note hint"><Icon name={icons.pencil_line}/>{wording.advice_for(hint, passage)}</p>
+      }
+    </div>
     <button
       class="ghost icon small remove"
-      aria-label="Remove paragraph {number_of(paragraph)}"
+      aria-label="Remove paragraph {number_of(passage)}"
       data-tip="Remove this paragraph"
-      on.click={desk.change(it => it.remove(paragraph.id))}
+      on.click={desk.change(it => it.remove(passage.id))}
     >
       <Icon name={icons.x}/>
     </button>

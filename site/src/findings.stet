@@ -1,0 +1,27 @@
+// What the page has found in the open statement. All of it follows the text, and none is saved.
+import locale
+import time
+import ./desk
+import ./review/axis { Axis }
+import ./review/story { Story }
+import ./rules/gaps
+import ./rules/months { Month, month_of }
+
+pub var today = this_month()
+
+pub live story = Story(desk.open.paragraphs, @today)
+pub live axis = Axis(@story.history)
+pub live unexplained = gaps.unexplained(@story.history)
+
+fn this_month() -> Month {
+  date = locale.local_date(Clock.now()) else time.date(Clock.now())
+  month_of(date.year, date.month)
+}
+
+// A tab may be left open over the end of a month.
+task follow_calendar {
+  loop {
+    await sleep(1h)
+    @today = this_month()
+  }
+}

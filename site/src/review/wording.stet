@@ -1,0 +1,63 @@
+// The sentences that the page writes about what it has read.
+import ../reading/paragraph { Hint }
+import ../reading/stints { Stint, Unread }
+import ../reading/tokens { Span }
+import ../rules/months { Run, in_brief, short_name }
+import ./story { Passage }
+
+pub fn range_in_brief(lowest: Int, highest: Int) -> Text {
+  if lowest == highest { in_brief(lowest) } else { "{in_brief(lowest)} to {in_brief(highest)}" }
+}
+
+// An exact date is shown as the page understood it, and a vague one as it was written.
+pub fn dates_of(stint: Stint, passage: Passage) -> Text {
+  period = stint.entry.period
+  start = date_label(period.start, stint.start, passage)
+  end = if stint.is_ongoing { some("now") } else { date_label(period.end, stint.end, passage) }
+  match (start, end) {
+    (some(first), some(last)) => if first == last { first } else { "{first} – {last}" }
+    (some(first), none) => if stint.is_during { "in {first}" } else { "from {first}" }
+    (none, _) => "until {end else period.end.label()}"
+  }
+}
+
+fn date_label(window: Run, span: Span?, passage: Passage) -> Text? {
+  if window.length() == 1 { short_name(window.first) } else { passage.quote(try span) }
+}
+
+pub fn length_of(stint: Stint) -> Text {
+  period = stint.entry.period
+  range_in_brief(
+    max(period.length.least, period.core().length()),
+    min(period.length.most, period.reach().length()),
+  )
+}
+
+pub fn advice_for(hint: Hint, passage: Passage) -> Text {
+  match hint {
+    :unread(reason, span) =>
+      "“{shortened(passage.quote(span))}” isn't counted yet. {remedy_for(reason)}"
+    :only_a_year(span) =>
+      "“{passage.quote(span)}” may be as little as one month. Say which months, or how many."
+    :no_role =>
+      "Was this nursing? Name the role or the ward, or it counts only toward the highest total."
+    :no_ward => "This counts as nursing. Name the ward to have it count toward that ward too."
+    :several_wards => "This job is shared between wards, so none of them is sure of its months. Give each ward its own dates."
+    :no_dates => "If this is a job, give its dates, as in “from March 2018 to June 2020”."
+    :undated_leave => "This leave has no dates, so it hasn't been taken off any job."
+  }
+}
+
+table remedy_for(reason: Unread) -> Str {
+  :no_start     => "When did it start?"
+  :no_end       => "When did it end? If it hasn't, write “since” or “to the present”."
+  :out_of_order => "It ends before it starts."
+  :no_activity  => "Say whether you were nursing, studying, on leave or in other work."
+  :no_workplace => "If it's one job, name the ward or the hospital."
+  :in_future    => "It's in the future."
+}
+
+// A job's two dates may be sentences apart.
+fn shortened(quote: Str) -> Text {
+  if quote.size <= 48 { quote } else { "{quote.first_bytes(20)}…{quote.last_bytes(20)}" }
+}
