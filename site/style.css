@@ -23,3 +23,11 @@ html, body { background: var(--desk) }
 
 .note { display: flex; gap: 0.5rem; margin: 0; font-size: 0.8125rem; color: var(--muted-foreground) }
 .note > svg { flex: none; margin-top: 0.15em }
+
+.padded { display: grid; grid-template-columns: minmax(0, 1fr); gap: 0.625rem; padding: 1rem }
+button.quote { padding: 0; font: 1.0625rem / 1.3 var(--font-prose); text-align: start; overflow-wrap: anywhere }
+
+.is-supported { --tone: var(--good-color) }
+.is-undecided { --tone: var(--vague-color) }
+.is-unsupported { --tone: var(--gap-color) }
+.is-unchecked { --tone: var(--muted-foreground) }

@@ -1,6 +1,7 @@
 import site
 import widgets/tooltips
 import ./desk
+import ./views/claims { Claims }
 import ./views/sheet { Sheet }
 import ./views/toolbar { Toolbar }
 
@@ -10,9 +11,10 @@ const config = site.Config { base: "./", render: :in_browser }
 view Page() {
   <div class="page">
     <Toolbar/>
+    <input aria-label="Nurse's name" value={desk.open.name} on.input={desk.rename(value)}/>
     <main>
-      <input aria-label="Nurse's name" value={desk.open.name} on.input={desk.rename(value)}/>
       <div on.keydown={handle_undo_keys(event)}><Sheet/></div>
+      <aside><Claims/></aside>
     </main>
     <tooltips.Tooltips/>
   </div>

@@ -61,6 +61,12 @@ pub fn move_caret(caret: Caret) {
   Window.place_caret("text-{caret.paragraph}", caret.after)
 }
 
+// Puts the caret this many bytes into a paragraph.
+pub fn go_to(paragraph: Int, offset: Int) {
+  at = @open.position_of(paragraph) else return
+  move_caret(Caret { paragraph, after: @open.paragraphs[at].text.first_bytes(offset) })
+}
+
 pub fn type_in(paragraph: Int, text: Str) {
   now = Clock.now()
   is_same_burst = @last_key is some((id, then)) and id == paragraph and now - then < typing_pause

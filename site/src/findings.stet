@@ -3,6 +3,7 @@ import locale
 import time
 import ./desk
 import ./review/axis { Axis }
+import ./review/checks { checks_of }
 import ./review/story { Story }
 import ./rules/gaps
 import ./rules/months { Month, month_of }
@@ -10,6 +11,7 @@ import ./rules/months { Month, month_of }
 pub var today = this_month()
 
 pub live story = Story(desk.open.paragraphs, @today)
+pub live claims = checks_of(@story)
 pub live axis = Axis(@story.history)
 pub live unexplained = gaps.unexplained(@story.history)
 

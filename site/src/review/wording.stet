@@ -2,7 +2,8 @@
 import ../reading/paragraph { Hint }
 import ../reading/stints { Stint, Unread }
 import ../reading/tokens { Span }
-import ../rules/months { Run, in_brief, short_name }
+import ../rules/months { Run, in_brief, in_words, short_name }
+import ./checks { Outcome }
 import ./story { Passage }
 
 pub fn range_in_brief(lowest: Int, highest: Int) -> Text {
@@ -60,4 +61,16 @@ table remedy_for(reason: Unread) -> Str {
 // A job's two dates may be sentences apart.
 fn shortened(quote: Str) -> Text {
   if quote.size <= 48 { quote } else { "{quote.first_bytes(20)}…{quote.last_bytes(20)}" }
+}
+
+pub fn subject_of(outcome: Outcome) -> Text {
+  if outcome.is_about_one_job { "This job alone" } else { outcome.scope.label() }
+}
+
+pub fn reason_for(outcome: Outcome, needed: Int) -> Text {
+  (lowest, highest) = (outcome.total.lowest, outcome.total.highest)
+  if highest == 0 { return "No job with dates counts toward this." }
+  figures = "It needs {in_brief(needed)}. The dates give {range_in_brief(lowest, highest)}"
+  if outcome.verdict != :unsupported { return "{figures}." }
+  "{figures}, {if lowest < highest { "at least " } else { "" }}{in_words(needed - highest)} short."
 }

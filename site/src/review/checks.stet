@@ -1,0 +1,71 @@
+// Tests each claim in a statement against the jobs that it describes.
+import ../reading/assertions { Assertion }
+import ../reading/tokens { Span }
+import ../rules/entry { Scope }
+import ../rules/history { History, Total, Verdict }
+import ./story { Story }
+
+pub data Check { paragraph: Int, span: Span, quote: Text, needed: Int, outcome: Outcome? }
+
+// `evidence` is the history that the claim was tested against.
+pub data Outcome {
+  scope: Scope,
+  is_about_one_job: Bool,
+  evidence: History,
+  total: Total,
+  verdict: Verdict,
+}
+
+pub fn checks_of(story: Story) -> List<Check> {
+  var checks = List<Check>(), first_entry = 0
+  for passage in story.passages {
+    for assertion in passage.reading.assertions {
+      checks.push(Check {
+        paragraph: passage.id,
+        span: assertion.span,
+        quote: passage.quote(assertion.span),
+        needed: assertion.needed,
+        outcome: outcome_of(assertion, story.history, first_entry),
+      })
+    }
+
+    first_entry += passage.reading.stints.size
+  }
+
+  checks
+}
+
+fn outcome_of(assertion: Assertion, take evidence: History, first_entry: Int) -> Outcome? {
+  scope = try assertion.scope
+  if assertion.stint is some(stint) { set_other_jobs_aside(edit evidence, first_entry + stint) }
+  Outcome {
+    scope,
+    is_about_one_job: assertion.stint is not none,
+    total: evidence.total(scope),
+    verdict: evidence.verdict(scope, assertion.needed),
+    evidence,
+  }
+}
+
+// They stay in the list, so that each entry keeps its position.
+fn set_other_jobs_aside(edit history: History, job: Int) {
+  for at, edit entry in history.entries {
+    if at != job and entry.may_be_practice() { entry.activity = :other_work }
+  }
+}
+
+pub table Status | label: Str {
+  supported      | "Supported"
+  undecided      | "Not yet supported"
+  unsupported    | "Not supported"
+  unchecked      | "Not checked"
+}
+
+pub fn Check.status(self) -> Status {
+  match @outcome?.verdict {
+    some(:supported) => :supported
+    some(:undecided) => :undecided
+    some(:unsupported) => :unsupported
+    none => :unchecked
+  }
+}

@@ -1,0 +1,56 @@
+import test_tabs { css, open_tab }
+import ../helpers { place_of, tab_with }
+
+with test_tabs
+
+test "the example has a claim with each verdict" {
+  tab = open_tab("/")
+  expect tab.texts(css(".verdict")) == ["Supported", "Not yet supported", "Not supported"]
+  expect tab.texts(css(".subject")) == ["All nursing", "Intensive care", "Emergency"]
+
+  // There are 42 months up to June 2019, 46 to 60 in the ICU, and 25 since March 2025.
+  expect tab.texts(css(".claim .note")) == [
+    "It needs 7 yr 1 mo. The dates give 9 yr 5 mo to 10 yr 7 mo.",
+    "It needs 4 yr 1 mo. The dates give 3 yr 10 mo to 5 yr.",
+    "It needs 3 yr. The dates give 2 yr 4 mo, 8 months short.",
+  ]
+
+  // At 1.5% a month, these are 46, 49 and 60 months.
+  expect [".lowest", ".needed", ".highest"].map(part => place_of(tab, ".is-undecided {part}"))
+    == ["69", "73.5", "90"]
+}
+
+test "exactly four years isn't over four years" {
+  tab = tab_with([
+    "I have four years in the ICU. I have over four years in the ICU.",
+    "I worked in the ICU from January 2020 to December 2023.",
+  ])
+  expect tab.texts(css(".verdict")) == ["Supported", "Not supported"]
+}
+
+test "neither a second job nor study nor leave pads a claim" {
+  tab = tab_with([
+    "I have three years of nursing experience.",
+    "I worked in the ICU from January 2020 to December 2021.",
+    "I worked in another ICU from January 2021 to June 2022.",
+    "I studied critical care from July 2022 to June 2023, and was on leave from July 2023 to May 2024.",
+  ])
+  expect tab.texts(css(".claim .note"))
+    == ["It needs 3 yr. The dates give 2 yr 6 mo, 6 months short."]
+}
+
+test "other jobs don't support what's said of one job" {
+  tab = tab_with([
+    "I worked in the ICU from January 2005 to December 2015.",
+    "From January 2020 to December 2021 I worked in the ICU. I stayed three years.",
+  ])
+  expect tab.texts(css(".subject")) == ["This job alone"]
+  expect tab.texts(css(".claim .note")) == ["It needs 3 yr. The dates give 2 yr, 1 year short."]
+}
+
+test "a claim that can't be tested says so, and leads back to its words" {
+  tab = tab_with(["I worked in the ER from 2010 to 2020.", "I have two years in wound care."])
+  expect tab.texts(css(".verdict")) == ["Not checked"]
+  tab.click("“two years in wound care”")
+  expect tab.is_focused("Paragraph 2")
+}
