@@ -29,3 +29,9 @@ textarea {
 }
 
 textarea:focus { outline: 1px solid var(--input); outline-offset: 2px }
+
+mark { padding: 0; border-radius: 0; color: inherit; background: none }
+.date { border-bottom: 2px solid color-mix(in srgb, var(--primary-text) 55%, transparent) }
+.vague { border-bottom: 2px dashed var(--vague-color) }
+.detail { border-radius: 3px; background: light-dark(#e8eef7, #2b3442) }
+.assertion { border-radius: 3px; background: oklch(from var(--tone) 0.8 0.16 h / 0.28) }

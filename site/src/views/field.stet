@@ -1,11 +1,15 @@
 // The field that a paragraph is typed in. The fields act together as one document.
 import ../desk
+import ../findings
+import ../review/highlights { stretches_of }
+import ../review/story { Passage }
 import ../statement { Caret }
 
-pub view Field(id: Int, number: Int, text: Str) {
+pub view Field(passage: Passage, number: Int) {
+  (id, text) = (passage.id, passage.text)
+
   <div class="field">
-    // This copy of the text sets the field's height.
-    <div class="backdrop" aria-hidden="true">{text} "\n"</div>
+    <Backdrop passage={passage}/>
     <textarea
       id="text-{id}"
       aria-label="Paragraph {number}"
@@ -15,6 +19,23 @@ pub view Field(id: Int, number: Int, text: Str) {
       on.keydown={if handle_key(id, text, event) { event.prevent_default() }}
       on.paste={paste(id, event)}
     ></textarea>
+  </div>
+}
+
+// A textarea can't color its own words, so they're highlighted on an invisible copy behind it,
+// which also gives the field its height.
+view Backdrop(passage: Passage) {
+  <div class="backdrop" aria-hidden="true">
+    for at, stretch in stretches_of(passage, findings.claims) key at {
+      match stretch.highlight {
+        :plain => "{stretch.text}"
+        :date => <mark class="date">{stretch.text}</mark>
+        :vague_date => <mark class="vague">{stretch.text}</mark>
+        :detail => <mark class="detail">{stretch.text}</mark>
+        :assertion(status) => <mark class="assertion is-{status.name}">{stretch.text}</mark>
+      }
+    }
+    "\n"
   </div>
 }
 

@@ -36,7 +36,7 @@ fn number_of(passage: Passage) -> Int { (desk.open.position_of(passage.id) else 
 
 view Row(passage: Passage) {
   <div class="passage">
-    <Field id={passage.id} number={number_of(passage)} text={passage.text}/>
+    <Field passage={passage} number={number_of(passage)}/>
     <Margin passage={passage}/>
     <div class="notes">
       for at, hint in passage.reading.hints key at {
