@@ -1,7 +1,9 @@
 import site
+import widgets/toasts
 import widgets/tooltips
 import ./desk
 import ./views/claims { Claims }
+import ./views/pins { Pins }
 import ./views/sheet { Sheet }
 import ./views/toolbar { Toolbar }
 
@@ -14,8 +16,9 @@ view Page() {
     <input aria-label="Nurse's name" value={desk.open.name} on.input={desk.rename(value)}/>
     <main>
       <div on.keydown={handle_undo_keys(event)}><Sheet/></div>
-      <aside><Claims/></aside>
+      <aside><Claims/><Pins/></aside>
     </main>
+    <toasts.ToastList/>
     <tooltips.Tooltips/>
   </div>
 }

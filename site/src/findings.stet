@@ -4,6 +4,7 @@ import time
 import ./desk
 import ./review/axis { Axis }
 import ./review/checks { checks_of }
+import ./review/doubts { doubts_of }
 import ./review/story { Story }
 import ./rules/gaps
 import ./rules/months { Month, month_of }
@@ -12,6 +13,7 @@ pub var today = this_month()
 
 pub live story = Story(desk.open.paragraphs, @today)
 pub live claims = checks_of(@story)
+pub live vague_dates = doubts_of(@story, @claims)
 pub live axis = Axis(@story.history)
 pub live unexplained = gaps.unexplained(@story.history)
 

@@ -106,7 +106,7 @@ fn add_end(edit drafts: List<Draft>, ending: Draft, role: Role, date: Written) {
     drafts.push(Draft { ..ending, end: date })
   } else if (ending.stated else implied_activity(ending.own)) == :study {
     // A graduation is a month of study, from which the wait for a first job can be seen.
-    drafts.push(Draft { ..ending, start: date, is_during: true })
+    drafts.push(Draft { ..ending, start: date, end: date })
   }
 }
 

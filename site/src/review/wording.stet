@@ -4,6 +4,7 @@ import ../reading/stints { Stint, Unread }
 import ../reading/tokens { Span }
 import ../rules/months { Run, in_brief, in_words, short_name }
 import ./checks { Outcome }
+import ./doubts { Doubt }
 import ./story { Passage }
 
 pub fn range_in_brief(lowest: Int, highest: Int) -> Text {
@@ -73,4 +74,13 @@ pub fn reason_for(outcome: Outcome, needed: Int) -> Text {
   figures = "It needs {in_brief(needed)}. The dates give {range_in_brief(lowest, highest)}"
   if outcome.verdict != :unsupported { return "{figures}." }
   "{figures}, {if lowest < highest { "at least " } else { "" }}{in_words(needed - highest)} short."
+}
+
+pub fn stakes_of(doubt: Doubt) -> Text {
+  if doubt.waiting_claim is some(quote) { return "The claim of “{quote}” depends on it." }
+  if doubt.total_swing == 0 {
+    return "It leaves the total as it is, but may hide a gap or an overlap."
+  }
+
+  "It moves the total by up to {in_words(doubt.total_swing)}."
 }

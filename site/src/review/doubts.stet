@@ -1,0 +1,79 @@
+// The vague dates in a statement, with the one that's most worth pinning down first.
+import ../reading/tokens { Span }
+import ../rules/entry { Scope }
+import ../rules/months { Month, Run, full_name }
+import ../rules/swing { Edge, swing, window_of }
+import ../statement { Statement }
+import ./checks { Check }
+import ./story { Story }
+
+pub data Doubt {
+  paragraph: Int,
+  span: Span,
+  quote: Text,
+  // What the date is the start or the end of.
+  subject: Text,
+  edge: Edge,
+  window: Run,
+  // How many months it can move the undecided claims, and the total of all nursing.
+  claim_swing: Int,
+  total_swing: Int,
+  // The undecided claim that depends on it most.
+  waiting_claim: Text?,
+}
+
+pub fn doubts_of(story: Story, checks: [Check]) -> List<Doubt> {
+  var all = List<Doubt>()
+  for entry in 0..story.sources.size {
+    all.append(Edge.all.filter_map(edge => doubt_about(story, checks, entry, edge)))
+  }
+
+  // The date of a move is both an end and a start, and is asked for once.
+  var doubts = List<Doubt>()
+  for doubt in all.sorted_by(it => (-it.claim_swing, -it.total_swing)) {
+    if not doubts.any(it => it.paragraph == doubt.paragraph and it.span == doubt.span) {
+      doubts.push(doubt)
+    }
+  }
+
+  doubts
+}
+
+fn doubt_about(story: Story, checks: [Check], entry: Int, edge: Edge) -> Doubt? {
+  (paragraph, stint) = (story.sources[entry].paragraph, story.sources[entry].stint)
+  span = try (if edge == :start { stint.start } else { stint.end })
+  window = window_of(stint.entry.period, edge)
+  if window.length() == 1 or window.first > story.history.today or stint.has_no_length() {
+    return none
+  }
+
+  stakes = checks.map(check => (check.quote, stake_of(check, entry, edge))).filter(it => it.1 > 0)
+  Doubt {
+    paragraph,
+    span,
+    quote: (try story.passage(paragraph)).quote(span),
+    subject: stint.entry.label(),
+    edge,
+    window,
+    claim_swing: stakes.sum(it => it.1),
+    total_swing: swing(story.history, Scope {}, entry, edge),
+    waiting_claim: stakes.max_by(it => it.1).map(it => it.0),
+  }
+}
+
+fn stake_of(check: Check, entry: Int, edge: Edge) -> Int {
+  outcome = check.outcome else return 0
+  if outcome.verdict == :undecided {
+    swing(outcome.evidence, outcome.scope, entry, edge)
+  } else {
+    0
+  }
+}
+
+// Writes a month in place of the vague date. It does nothing if those words have since changed.
+pub fn pin(edit statement: Statement, doubt: Doubt, month: Month) {
+  at = statement.position_of(doubt.paragraph) else return
+  edit text = statement.paragraphs[at].text
+  if text.slice(doubt.span.from, doubt.span.to) != doubt.quote { return }
+  text = "{text[..doubt.span.from]}{full_name(month)}{text[doubt.span.to..]}"
+}

@@ -1,0 +1,51 @@
+import ../rules/months { month_of }
+import ./checks { checks_of }
+
+fn story_of(statement: Statement) -> Story { Story(statement.paragraphs, month_of(2026, 6)) }
+
+fn doubts_in(statement: Statement) -> List<Doubt> {
+  story = story_of(statement)
+  doubts_of(story, checks_of(story))
+}
+
+test "a date that a claim is waiting for comes before one that moves the total more" {
+  jobs =
+    "I worked in the ER from 2010 to May 2015. I worked in the ICU from early 2020 to March 2022."
+  expect doubts_in(Statement(1, "", jobs)).map(it => it.quote) == ["2010", "early 2020"]
+  with_claim = Statement(1, "", "{jobs} I have over two years in the ICU.")
+  expect doubts_in(with_claim).map(it => it.quote) == ["early 2020", "2010"]
+}
+
+test "pinning each date in turn narrows the range, and ends at one figure" {
+  var statement = Statement(
+    1,
+    "",
+    each(
+      "I worked in the ER, 2010–11.",
+      "I worked in the ER from early to mid-2018.",
+      "I joined the ER around 2015, moved to the ICU in 2018 and left in the summer of 2021.",
+      "In 2019 I spent six months in the ER.",
+      "I graduated from nursing school in 2014, and have worked in the ER since 2026.",
+    ),
+  )
+
+  picks_late = each(false, true)
+  for left in reverse 0..doubts_in(statement).size {
+    before = story_of(statement).history.total(Scope {})
+    doubt = doubts_in(statement)[0]
+    pin(edit statement, doubt, if picks_late { doubt.window.last } else { doubt.window.first })
+    after = story_of(statement).history.total(Scope {})
+    expect before.lowest <= after.lowest <= after.highest <= before.highest
+    expect doubts_in(statement).size == left
+  }
+
+  total = story_of(statement).history.total(Scope {})
+  expect 0 < total.lowest and total.lowest == total.highest
+}
+
+test "a stale prompt leaves the text alone" {
+  doubt = doubts_in(Statement(1, "", "ER, 2010 to May 2015"))[0]
+  var edited = Statement(1, "", "The ER, 2010 to May 2015")
+  pin(edit edited, doubt, doubt.window.first)
+  expect edited.text() == "The ER, 2010 to May 2015"
+}

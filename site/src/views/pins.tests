@@ -1,0 +1,37 @@
+import test_tabs { css, open_tab }
+import ../helpers { tab_with }
+
+with test_tabs
+
+test "the prompt asks for the date that decides the claim, and writes the answer in" {
+  tab = open_tab("/")
+  expect tab.texts(css(".doubt q")) == ["2024", "early 2020"]
+  expect tab.texts(css(".question"))
+    == ["Which month did it end? The claim of “over four years in intensive care” depends on it."]
+
+  // From April 2020, March 2024 makes 48 months and April 49.
+  tab.click("March 2024")
+  expect tab.texts(css(".verdict"))[1] == "Not yet supported"
+  tab.click("Undo")
+  tab.click("April 2024")
+  expect tab.texts(css(".verdict"))[1] == "Supported"
+  expect tab.value("Paragraph 4").starts_with("From early 2020 to April 2024 I worked")
+  expect tab.texts(css(".question"))
+    == ["Which month did it start? It moves the total by up to 3 months."]
+}
+
+test "another date can be answered first, with only the months that fit its words" {
+  tab = open_tab("/")
+  tab.click(css(".doubt:not(.asked) > button"))
+  expect tab.texts(css(".months button:enabled")) == ["Jan", "Feb", "Mar", "Apr"]
+  tab.click("February 2020")
+  tab.click("September 2024")
+  expect tab.value("Paragraph 4").starts_with("From February 2020 to September 2024 I")
+  expect tab.count(css(".doubt")) == 0
+}
+
+test "a double click answers only one question" {
+  tab = tab_with(["I worked in the ER from 2015 to 2018."])
+  tab.double_click("June 2015")
+  expect tab.value("Paragraph 1") == "I worked in the ER from June 2015 to 2018."
+}
