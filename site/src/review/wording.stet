@@ -2,6 +2,8 @@
 import ../reading/paragraph { Hint }
 import ../reading/stints { Stint, Unread }
 import ../reading/tokens { Span }
+import ../rules/gaps { Overlap }
+import ../rules/history { History }
 import ../rules/months { Run, in_brief, in_words, short_name }
 import ./checks { Outcome }
 import ./doubts { Doubt }
@@ -83,4 +85,20 @@ pub fn stakes_of(doubt: Doubt) -> Text {
   }
 
   "It moves the total by up to {in_words(doubt.total_swing)}."
+}
+
+pub fn describe_overlap(overlap: Overlap, history: History) -> Text {
+  (job, other) = (history.entries[overlap.job], history.entries[overlap.other])
+  months = overlap.months
+  when = if overlap.is_sure {
+    "in {months.label()} ({in_words(months.length())})"
+  } else {
+    "at some time in {months.label()}"
+  }
+
+  if other.activity == :leave {
+    return "Leave overlaps {job.label()} {when}, which isn't counted as practice."
+  }
+
+  "{other.label()} overlaps {job.label()} {when}, which is counted once."
 }

@@ -31,8 +31,6 @@ header {
   align-items: start;
 }
 
-.notes { grid-area: notes; display: grid; gap: 0.25rem; padding-inline: 0.5rem }
-.notes .hint { color: var(--vague-color) }
 .remove { grid-area: remove; margin-top: 0.25rem }
 .add { margin: 0.5rem 0 0 1.5rem; color: var(--muted-foreground) }
 

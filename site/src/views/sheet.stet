@@ -4,9 +4,9 @@ import extra/sortable { Sortable }
 import ../desk
 import ../findings
 import ../review/story { Passage }
-import ../review/wording
 import ./field { Field }
 import ./margin { Margin }
+import ./notes { Notes }
 import ./timeline { Years }
 
 pub view Sheet() {
@@ -38,11 +38,7 @@ view Row(passage: Passage) {
   <div class="passage">
     <Field passage={passage} number={number_of(passage)}/>
     <Margin passage={passage}/>
-    <div class="notes">
-      for at, hint in passage.reading.hints key at {
-        <p class="note hint"><Icon name={icons.pencil_line}/>{wording.advice_for(hint, passage)}</p>
-      }
-    </div>
+    <Notes passage={passage}/>
     <button
       class="ghost icon small remove"
       aria-label="Remove paragraph {number_of(passage)}"

@@ -1,0 +1,54 @@
+import test_tabs { css, open_tab }
+import ../helpers { tab_with }
+
+with test_tabs
+
+test "the example's gap and overlaps are spelled out" {
+  tab = open_tab("/")
+  expect tab.texts(css(".gap p")) == ["6 months unexplained: Jul – Dec 2019"]
+  expect tab.texts(css(".overlap")) == [
+    "Emergency overlaps Medical-surgical in Mar 2017 (1 month), which is counted once.",
+    "Dialysis overlaps Intensive care in Aug 2022 – Mar 2023 (8 months), which is counted once.",
+  ]
+}
+
+test "every reason closes the gap, and only a nursing job adds to the total" {
+  reason = Reason.all[each(0..Reason.all.size)]
+  tab = open_tab("/")
+  tab.click("Explain Jul – Dec 2019")
+  tab.click(reason.label)
+  expect tab.value("Paragraph 4") == "From July 2019 to December 2019 {reason.words}."
+  expect tab.is_focused("Paragraph 4") and tab.count(css(".gap")) == 0
+  total = if reason == :nursing { "9 yr 11 mo to 11 yr 1 mo" } else { "9 yr 5 mo to 10 yr 7 mo" }
+  expect tab.texts(css(".claim .note"))[0] == "It needs 7 yr 1 mo. The dates give {total}."
+}
+
+test "in a statement that runs backward, an explanation still goes between its two jobs" {
+  tab = tab_with([
+    "I have worked in the ICU since March 2020.",
+    "I worked in the ER from May 2015 to January 2020.",
+  ])
+  tab.click("Explain Feb 2020")
+  tab.click("Leave")
+  expect tab.value("Paragraph 2") == "In February 2020 I was on leave."
+  expect tab.count(css(".gap")) == 0
+}
+
+test "dates alone explain nothing" {
+  tab = tab_with([
+    "I worked in the ER from May 2015 to January 2026.",
+    "From February 2026 to now I was",
+  ])
+  expect tab.texts(css(".gap p")) == ["1 year 2 months unexplained: Feb 2026 – Mar 2027"]
+}
+
+test "leave during a job is pointed out, and comes off the total" {
+  tab = tab_with([
+    "I have two years in the ER. I worked in the ER from January 2020 to December 2021.",
+    "I took maternity leave from March to May 2021.",
+  ])
+  expect tab.texts(css(".overlap"))
+    == ["Leave overlaps Emergency in Mar – May 2021 (3 months), which isn't counted as practice."]
+  expect tab.texts(css(".claim .note"))
+    == ["It needs 2 yr. The dates give 1 yr 9 mo, 3 months short."]
+}
