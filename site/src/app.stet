@@ -3,6 +3,7 @@ import widgets/toasts
 import widgets/tooltips
 import ./desk
 import ./views/claims { Claims }
+import ./views/overview { Overview }
 import ./views/pins { Pins }
 import ./views/sheet { Sheet }
 import ./views/toolbar { Toolbar }
@@ -13,8 +14,8 @@ const config = site.Config { base: "./", render: :in_browser }
 view Page() {
   <div class="page">
     <Toolbar/>
-    <input aria-label="Nurse's name" value={desk.open.name} on.input={desk.rename(value)}/>
     <main>
+      <Overview/>
       <div on.keydown={handle_undo_keys(event)}><Sheet/></div>
       <aside><Claims/><Pins/></aside>
     </main>

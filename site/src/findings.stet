@@ -16,6 +16,8 @@ pub live claims = checks_of(@story)
 pub live vague_dates = doubts_of(@story, @claims)
 pub live axis = Axis(@story.history)
 pub live unexplained = gaps.unexplained(@story.history)
+pub live doubtful = gaps.doubtful(@story.history)
+pub live doubled = gaps.doubled(@story.history)
 pub live overlaps = gaps.overlaps(@story.history)
 
 fn this_month() -> Month {

@@ -1,4 +1,5 @@
 // Where months go on a timeline. Every timeline on the page has the same axis.
+import ../rules/entry { Entry }
 import ../rules/history { History }
 import ../rules/months { Run, month_of, year_of }
 
@@ -34,4 +35,21 @@ pub fn Axis.ticks(self, most: Int) -> List<Tick> {
   }
 
   ticks.filter(tick => tick.left <= 100.0 - 70.0 / F64(most))
+}
+
+// Gives each entry the first lane in which nothing runs beside it. The longest go first, so that
+// the top lane is the main line of the career.
+pub fn lanes_of(entries: [Entry]) -> List<Int> {
+  var lanes = List.filled(entries.size, 0), placed = List<Int>()
+  longest_first =
+    List.filled_by(entries.size, at => at).sorted_by(at => -entries[at].period.core().length())
+  for at in longest_first {
+    taken = placed
+      .filter(other => entries[other].period.runs_beside(entries[at].period))
+      .map(other => lanes[other])
+    while taken.has(lanes[at]) { lanes[at] += 1 }
+    placed.push(at)
+  }
+
+  lanes
 }

@@ -24,6 +24,12 @@ pub fn doubtful(history: History) -> List<Run> {
   })
 }
 
+// The months that were surely spent in more than one job.
+pub fn doubled(history: History) -> List<Run> {
+  jobs = history.entries.filter(entry => entry.may_be_practice())
+  history.career().runs_where(month => jobs.count(job => job.period.core().has(month)) > 1)
+}
+
 fn is_within_reach(history: History, month: Month) -> Bool {
   history.entries.any(entry => entry.period.reach().has(month))
 }

@@ -16,6 +16,7 @@ header {
   width: 1.75rem;
   min-width: 0;
   margin: 0.25rem 0 0;
+  padding: 0;
   color: var(--input);
 }
 

@@ -6,10 +6,10 @@ import ../rules/months { Run }
 const plain_nursing_hue = 245
 
 // A box that covers some months of the timeline that it's in.
-pub view Band(months: Run, ...div) {
+pub view Band(months: Run, children: view(), ...div) {
   place = findings.axis.place(months)
   if place.width > 0.0 {
-    <div class="band" style.left="{place.left}%" style.width="{place.width}%" ...></div>
+    <div class="band" style.left="{place.left}%" style.width="{place.width}%" ...>children()</div>
   }
 }
 
