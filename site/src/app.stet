@@ -3,6 +3,7 @@ import widgets/toasts
 import widgets/tooltips
 import ./desk
 import ./views/claims { Claims }
+import ./views/experience { Experience }
 import ./views/overview { Overview }
 import ./views/pins { Pins }
 import ./views/sheet { Sheet }
@@ -17,7 +18,7 @@ view Page() {
     <main>
       <Overview/>
       <div on.keydown={handle_undo_keys(event)}><Sheet/></div>
-      <aside><Claims/><Pins/></aside>
+      <aside><Claims/><Pins/><Experience/></aside>
     </main>
     <toasts.ToastList/>
     <tooltips.Tooltips/>
