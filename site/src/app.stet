@@ -1,4 +1,5 @@
 import site
+import widgets/dialog
 import widgets/toasts
 import widgets/tooltips
 import ./desk
@@ -12,6 +13,9 @@ import ./views/toolbar { Toolbar }
 // What's shown depends on the browser's storage and on today's date, so it can't be drawn ahead.
 const config = site.Config { base: "./", render: :in_browser }
 
+// Undo doesn't bring back a whole statement, so the page always asks first.
+claim before desk.delete(_) { dialog.confirm returned true }
+
 view Page() {
   <div class="page">
     <Toolbar/>
@@ -20,6 +24,7 @@ view Page() {
       <div on.keydown={handle_undo_keys(event)}><Sheet/></div>
       <aside><Claims/><Pins/><Experience/></aside>
     </main>
+    <dialog.ConfirmDialog/>
     <toasts.ToastList/>
     <tooltips.Tooltips/>
   </div>

@@ -20,12 +20,43 @@ live shelf = storage.slot(
   on.outside_change: forget_steps(),
 )
 
+// Each tab has its own open statement.
+live open_id = storage.slot("open", 0, area: :session)
+
 var steps = History<Statement>.new(max_steps: 200)
 var last_key: (Int, Moment)? = none
 
-pub live open = @shelf.value.statements.first() else Statement(1, "", "")
+pub live statements = @shelf.value.statements
+
+pub live open = @statements.first_where(it => it.id == @open_id.value)
+  else @statements.first()
+  else Statement(1, "", "")
+
 pub live can_undo = @steps.can_undo()
 pub live can_redo = @steps.can_redo()
+
+// This holds the tab to the statement that it opened with, even if another tab adds a newer one.
+task keep_to_first_statement { @open_id.set(@open.id) }
+
+pub fn switch_to(id: Int) {
+  @open_id.set(id)
+  forget_steps()
+}
+
+pub fn create(name: Str, text: Str) {
+  id = @shelf.change(shelf => {
+    fresh = (shelf.statements.map(it => it.id).max() else 0) + 1
+    shelf.statements.insert(0, Statement(fresh, name, text))
+    fresh
+  })
+
+  switch_to(id)
+}
+
+pub fn delete(id: Int) {
+  @shelf.change(shelf => shelf.statements.retain(it => it.id != id))
+  forget_steps()
+}
 
 fn save(changed: Statement) {
   @shelf.change(shelf => {

@@ -41,6 +41,10 @@ fn paragraphs_in(text: Str) -> List<Text> {
   texts
 }
 
+pub fn Statement.title(self) -> Text {
+  if @name.is_blank() { "Unnamed statement" } else { @name.trim() }
+}
+
 pub fn Statement.text(self) -> Text {
   @paragraphs.filter(it => not it.text.is_blank()).map(it => Text(it.text.trim())).join("\n\n")
 }

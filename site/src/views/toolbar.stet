@@ -1,5 +1,6 @@
 import icons { Icon }
 import ../desk
+import ./shelf { NewButton, ShelfMenu }
 
 pub view Toolbar() {
   <header class="toolbar">
@@ -25,6 +26,8 @@ pub view Toolbar() {
       >
         <Icon name={icons.redo_2}/>
       </button>
+      <ShelfMenu/>
+      <NewButton/>
     </div>
   </header>
 }
