@@ -31,3 +31,10 @@ button.quote { padding: 0; font: 1.0625rem / 1.3 var(--font-prose); text-align: 
 .is-undecided { --tone: var(--vague-color) }
 .is-unsupported { --tone: var(--gap-color) }
 .is-unchecked { --tone: var(--muted-foreground) }
+
+@media print {
+  :root { --desk: white; --paper: white; print-color-adjust: exact }
+  .page { padding: 0 }
+  .padded { break-inside: avoid }
+  .screen-only { display: none !important }
+}

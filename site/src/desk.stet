@@ -35,8 +35,12 @@ pub live open = @statements.first_where(it => it.id == @open_id.value)
 pub live can_undo = @steps.can_undo()
 pub live can_redo = @steps.can_redo()
 
-// This holds the tab to the statement that it opened with, even if another tab adds a newer one.
-task keep_to_first_statement { @open_id.set(@open.id) }
+// This holds the tab to the statement that it's showing, even if another tab adds a newer one.
+task remember_open_statement {
+  restart on @open.id
+
+  @open_id.set(@open.id)
+}
 
 pub fn switch_to(id: Int) {
   @open_id.set(id)

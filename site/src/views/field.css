@@ -35,3 +35,9 @@ mark { padding: 0; border-radius: 0; color: inherit; background: none }
 .vague { border-bottom: 2px dashed var(--vague-color) }
 .detail { border-radius: 3px; background: light-dark(#e8eef7, #2b3442) }
 .assertion { border-radius: 3px; background: oklch(from var(--tone) 0.8 0.16 h / 0.28) }
+
+/* A textarea can't run over onto the next sheet, so the copy is printed in its place. */
+@media print {
+  textarea { display: none }
+  .backdrop { color: inherit; font-size: 1rem; line-height: 1.5 }
+}

@@ -30,7 +30,7 @@ pub view Notes(passage: Passage) {
 view Gap(gap: Run, paragraph: Int) {
   <div class="gap">
     <p><strong>"{in_words(gap.length())} unexplained: "</strong>{gap.label()}</p>
-    <Menu id="explain-{gap.first}" class="small" aria-label="Explain {gap.label()}">
+    <Menu id="explain-{gap.first}" class="small screen-only" aria-label="Explain {gap.label()}">
       view label() { "Explain" <Icon name={icons.chevron_down}/> }
       for reason in Reason.all {
         <MenuItem

@@ -12,7 +12,7 @@ pub view Pins() {
   var chosen: (Int, Int)? = none
   live asked = findings.vague_dates.find_where(it => (it.paragraph, it.span.from) == @chosen) else 0
 
-  <section class="panel padded" aria-label="Dates to pin down" tabindex="-1">
+  <section class="panel padded screen-only" aria-label="Dates to pin down" tabindex="-1">
     <h2>"Dates to pin down"</h2>
     if findings.vague_dates.is_empty() {
       <p class="note">"None. A date such as “2019” or “early 2020” would be listed here."</p>

@@ -50,3 +50,8 @@ header {
 
   .passage :global(.margin) { padding: 0 0 0 0.5rem }
 }
+
+@media print {
+  .sheet :global(li) { break-inside: avoid }
+  .sheet :global(li > button) { visibility: hidden }
+}

@@ -12,7 +12,7 @@ import ./timeline { Years }
 pub view Sheet() {
   <section class="sheet panel" aria-label="Statement">
     <header>
-      <h2>"Statement" <small>"Write it as you would say it."</small></h2>
+      <h2>"Statement" <small class="screen-only">"Write it as you would say it."</small></h2>
       <Years most={5} class="scale"/>
     </header>
     <Sortable
@@ -26,7 +26,10 @@ pub view Sheet() {
     >
       view row(passage) { <Row passage={passage}/> }
     </Sortable>
-    <button class="ghost add" on.click={desk.change_at_caret(it => it.add_after(none, ""))}>
+    <button
+      class="ghost add screen-only"
+      on.click={desk.change_at_caret(it => it.add_after(none, ""))}
+    >
       <Icon name={icons.plus}/>"Add a paragraph"
     </button>
   </section>
@@ -40,7 +43,7 @@ view Row(passage: Passage) {
     <Margin passage={passage}/>
     <Notes passage={passage}/>
     <button
-      class="ghost icon small remove"
+      class="ghost icon small remove screen-only"
       aria-label="Remove paragraph {number_of(passage)}"
       data-tip="Remove this paragraph"
       on.click={desk.change(it => it.remove(passage.id))}

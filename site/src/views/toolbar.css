@@ -5,3 +5,9 @@ h1 em { font-weight: 400 }
 h1 em, h1 :global(svg) { color: var(--primary-text) }
 
 .tools { display: flex; gap: 0.125rem; margin-inline-start: auto }
+
+p { margin: 0; font-size: 0.8125rem; color: var(--muted-foreground) }
+
+@media (width < 76rem) {
+  p { display: none }
+}
