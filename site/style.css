@@ -6,6 +6,7 @@
   --font-prose: Charter, "Iowan Old Style", "Sitka Text", Cambria, Georgia, "Liberation Serif", serif;
   --desk: light-dark(#f5f2ea, #151413);
   --paper: light-dark(#fffefb, #1f1e1c);
+  --background: var(--paper);
   --gap-color: light-dark(#c8372d, #ff8577);
   --vague-color: light-dark(#96590a, #f0b654);
   --good-color: light-dark(#23733f, #74cf92);
@@ -19,13 +20,31 @@ html, body { background: var(--desk) }
 .panel { background: var(--paper); border: 1px solid var(--border); border-radius: 0.75rem }
 
 .panel h2 { margin: 0; font: 600 1.0625rem var(--font-prose); letter-spacing: 0 }
-.panel h2 small { margin-inline-start: 0.625rem; font: 0.8125rem var(--font-sans); color: var(--muted-foreground) }
 
-.note { display: flex; gap: 0.5rem; margin: 0; font-size: 0.8125rem; color: var(--muted-foreground) }
+.panel h2 small {
+  margin-inline-start: 0.625rem;
+  font: 0.8125rem var(--font-sans);
+  color: var(--muted-foreground);
+}
+
+.note {
+  display: flex;
+  gap: 0.5rem;
+  margin: 0;
+  font-size: 0.8125rem;
+  color: var(--muted-foreground);
+}
+
 .note > svg { flex: none; margin-top: 0.15em }
 
 .padded { display: grid; grid-template-columns: minmax(0, 1fr); gap: 0.625rem; padding: 1rem }
-button.quote { padding: 0; font: 1.0625rem / 1.3 var(--font-prose); text-align: start; overflow-wrap: anywhere }
+
+button.quote {
+  padding: 0;
+  font: 1.0625rem / 1.3 var(--font-prose);
+  text-align: start;
+  overflow-wrap: anywhere;
+}
 
 .is-supported { --tone: var(--good-color) }
 .is-undecided { --tone: var(--vague-color) }

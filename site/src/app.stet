@@ -22,7 +22,7 @@ view Page() {
     <main>
       <Overview/>
       <div on.keydown={handle_undo_keys(event)}><Sheet/></div>
-      <aside><Claims/><Pins/><Experience/></aside>
+      <aside><Pins/><Claims/><Experience/></aside>
     </main>
     <dialog.ConfirmDialog/>
     <toasts.ToastList/>

@@ -32,14 +32,18 @@ pub view Experience() {
 
   <section class="experience panel padded" aria-label="Experience">
     <h2>"Experience" <small>"The lowest is safe to claim"</small></h2>
-    <Table table={@table} label="Totals" empty="No nursing job has dates yet." cards={false}>
-      view cell(row, field) {
-        match field {
-          "lowest" => <strong>{in_brief(row.lowest)}</strong>
-          "highest" => "{in_brief(row.highest)}"
-          else => "{row.kind}"
+    if @tallies.is_empty() {
+      <p class="note">"No nursing job has dates yet."</p>
+    } else {
+      <Table table={@table} label="Totals" cards={false}>
+        view cell(row, field) {
+          match field {
+            "lowest" => <strong>{in_brief(row.lowest)}</strong>
+            "highest" => "{in_brief(row.highest)}"
+            else => "{row.kind}"
+          }
         }
-      }
-    </Table>
+      </Table>
+    }
   </section>
 }

@@ -36,6 +36,10 @@ mark { padding: 0; border-radius: 0; color: inherit; background: none }
 .detail { border-radius: 3px; background: light-dark(#e8eef7, #2b3442) }
 .assertion { border-radius: 3px; background: oklch(from var(--tone) 0.8 0.16 h / 0.28) }
 
+@media (width < 30rem) {
+  .backdrop, textarea { font-size: 1rem; line-height: 1.6 }
+}
+
 /* A textarea can't run over onto the next sheet, so the copy is printed in its place. */
 @media print {
   textarea { display: none }

@@ -1,4 +1,11 @@
-.margin { grid-area: margin; display: grid; gap: 0.625rem; align-content: start; padding-top: 0.5rem }
+.margin {
+  grid-area: margin;
+  display: grid;
+  gap: 0.625rem;
+  align-content: start;
+  padding-top: 0.5rem;
+}
+
 .margin:empty { padding: 0 }
 
 p {

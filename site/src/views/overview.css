@@ -20,6 +20,10 @@ dl div { display: block }
 dt { font-size: 0.75rem; color: var(--muted-foreground) }
 dd { margin: 0; font: 600 1.25rem var(--font-prose); color: var(--tone, inherit) }
 
+@media (width < 30rem) {
+  dl div:first-child { width: 100% }
+}
+
 .invitation {
   margin: 0;
   padding: 2.25rem 1rem;

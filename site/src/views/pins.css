@@ -1,4 +1,11 @@
-.doubt { display: grid; gap: 0.5rem; margin-inline: -0.5rem; padding: 0.125rem 0.5rem; border-radius: 0.5rem }
+.doubt {
+  display: grid;
+  gap: 0.5rem;
+  margin-inline: -0.5rem;
+  padding: 0.125rem 0.5rem;
+  border-radius: 0.5rem;
+}
+
 .asked { padding-block: 0.5rem; background: light-dark(#fcf3dc, #322a1a) }
 
 .doubt > button { display: flex; align-items: center; gap: 0.375rem; padding: 0; text-align: start }
@@ -11,4 +18,5 @@ small { font-size: 0.75rem; color: var(--muted-foreground) }
 
 .months { display: grid; grid-template-columns: repeat(6, 1fr); gap: 0.25rem }
 .months small { grid-column: 1 / -1 }
-.months button { padding-inline: 0 }
+.months button { padding-inline: 0; border: 1px solid var(--border) }
+.months button:not(:hover) { background: var(--paper) }

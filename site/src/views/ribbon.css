@@ -1,6 +1,16 @@
-.ribbon { position: relative; height: calc(var(--lanes) * 30px + 10px); border-bottom: 1px solid var(--border) }
+.ribbon {
+  position: relative;
+  height: calc(var(--lanes) * 30px + 10px);
+  border-bottom: 1px solid var(--border);
+}
 
-.segment { position: absolute; inset: calc(var(--lane) * 30px + 6px) 0 auto; height: 28px; pointer-events: none }
+.segment {
+  position: absolute;
+  inset: calc(var(--lane) * 30px + 6px) 0 auto;
+  height: 28px;
+  pointer-events: none;
+}
+
 .handle { container-type: inline-size }
 
 button {
@@ -13,15 +23,22 @@ button {
   overflow: hidden;
   background: none;
   color: inherit;
-  font-size: 0.75rem;
+  font-size: 0.6875rem;
   font-weight: 600;
   text-align: center;
   pointer-events: auto;
 }
 
-button span { display: block; padding-inline: 0.4rem; overflow: hidden; color: white; text-overflow: ellipsis; white-space: nowrap }
+button span {
+  display: block;
+  padding-inline: clamp(0px, 15cqw - 8px, 6px);
+  overflow: hidden;
+  color: white;
+  text-overflow: ellipsis;
+  white-space: nowrap;
+}
 
-@container (width < 3.25rem) {
+@container (width < 2.75rem) {
   button span { display: none }
 }
 
@@ -34,9 +51,27 @@ button span { display: block; padding-inline: 0.4rem; overflow: hidden; color: w
   color: var(--gap-color);
 }
 
-.legend { display: flex; flex-wrap: wrap; gap: 0.125rem 1.25rem; margin: 0; padding: 0; font-size: 0.75rem }
-.legend li { display: flex; align-items: center; gap: 0.375rem; margin: 0; color: var(--muted-foreground) }
+.legend {
+  display: flex;
+  flex-wrap: wrap;
+  gap: 0.125rem 1.25rem;
+  margin: 0;
+  padding: 0;
+  font-size: 0.75rem;
+}
+
+.legend li {
+  display: flex;
+  align-items: center;
+  gap: 0.375rem;
+  margin: 0;
+  color: var(--muted-foreground);
+}
+
 .legend i { width: 1rem; height: 0.625rem; border-radius: 2px }
 .sure { background: linear-gradient(90deg, oklch(0.52 0.1 195) 50%, oklch(0.52 0.1 305) 0) }
 .rest { background: var(--not-practice) }
-.possible { background: repeating-linear-gradient(120deg, currentColor 0 1.5px, transparent 1.5px 4px) }
+
+.possible {
+  background: repeating-linear-gradient(120deg, currentColor 0 1.5px, transparent 1.5px 4px);
+}

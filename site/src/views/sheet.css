@@ -10,13 +10,21 @@ header {
 
 /* The sortable list's rows are cards, and here they should read as one page. */
 .sheet :global(ul) { gap: 0 }
-.sheet :global(li) { align-items: start; gap: 0; padding: 0.5rem 0; border: 0; background: var(--paper) }
+
+.sheet :global(li) {
+  align-items: start;
+  gap: 0;
+  padding: 0.5rem 0;
+  border: 0;
+  background: var(--paper);
+}
 
 .sheet :global(li > button) {
-  width: 1.75rem;
+  width: 28px;
   min-width: 0;
   margin: 0.25rem 0 0;
-  padding: 0;
+  height: 32px;
+  padding: 7px 8px;
   color: var(--input);
 }
 

@@ -1,6 +1,19 @@
-.toolbar { display: flex; flex-wrap: wrap; align-items: center; gap: 0.25rem 1rem; padding: 0.75rem 0 }
+.toolbar {
+  display: flex;
+  flex-wrap: wrap;
+  align-items: center;
+  gap: 0.25rem 1rem;
+  padding: 0.75rem 0;
+}
 
-h1 { display: flex; align-items: center; gap: 0.5rem; margin: 0; font: 600 1.25rem var(--font-prose) }
+h1 {
+  display: flex;
+  align-items: center;
+  gap: 0.5rem;
+  margin: 0;
+  font: 600 1.25rem var(--font-prose);
+}
+
 h1 em { font-weight: 400 }
 h1 em, h1 :global(svg) { color: var(--primary-text) }
 
