@@ -59,7 +59,7 @@ table months_in_unit(word: Str) -> F64? {
   else                                 => none
 }
 
-const not_before_amount = word_set("aged ages age every within than next")
+const not_before_amount = word_set("aged ages age every within no than next")
 const not_after_amount = word_set("ago old later earlier")
 const before_a_year = word_set("for spent have has had with took stayed")
 

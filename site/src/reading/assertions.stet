@@ -14,7 +14,7 @@ pub data Assertion { span: Span, needed: Int, scope: Scope?, stint: Int? = none 
 // an assertion is never read as a job that supports it.
 pub fn take_assertions(edit sentence: List<Piece>) -> List<Assertion> {
   var found = List<Assertion>(), rest = List<Piece>()
-  for phrase in phrases_of(sentence) {
+  for phrase in with_opening_joined(phrases_of(sentence)) {
     if not is_about_career(phrase, sentence) {
       rest.extend(phrase)
       continue
@@ -26,6 +26,14 @@ pub fn take_assertions(edit sentence: List<Piece>) -> List<Assertion> {
 
   sentence = rest
   found
+}
+
+// The opening of "In intensive care, I have four years" says what the years were spent on.
+fn with_opening_joined(phrases: [List<Piece>]) -> List<List<Piece>> {
+  [opening, next, ..] = phrases else return phrases
+  joined = opening + next
+  is_subject = (word_at(opening, 0) is "in" | "as") and has_amount(next) and not has_date(joined)
+  if is_subject { [joined] + phrases[2..] } else { phrases }
 }
 
 const summing_up = word_set("experience total altogether combined background bring gained career")
@@ -109,21 +117,21 @@ fn scope_of(before: [Piece], after: [Piece]) -> Scope {
 }
 
 const plain_words = word_set("""
-  a an the my of in as on at for with total all now ' ’ ( ) experience nursing clinical practice
+  a an the my of in as on at for with total all now ' ’ ( ) , experience nursing clinical practice
   professional hands direct patient care setting settings continuous combined post registration
-  solid extensive paid background service career since from
+  solid extensive paid background service career since from i have
   """)
 const narrowing_words = word_set("in at on")
 
 // Without a ward, it's only taken to be about nursing as a whole if no word could be narrowing it.
 // Otherwise "five years in wound care" would be supported by five years of anything.
 fn is_tracked(before: [Piece], after: [Piece]) -> Bool {
-  if not wards_in(after).is_empty() { return true }
+  if not wards_in(after).is_empty() { return not has_cue(after, [:special_role]) }
   if not after.all(is_plain) { return false }
-  if has_word(after, nursing_word) or not wards_in(before).is_empty() { return true }
+  if has_word(after, nursing_word) { return true }
+  if not wards_in(before).is_empty() { return not has_cue(before, [:special_role]) }
   narrowed = before.find_where(piece => narrowing_words.has(piece.word())) else before.size
-  is_narrowed = narrowed > 0 and not before[narrowed..].all(is_plain)
-  not is_narrowed and not names_specialty(before)
+  before[narrowed..].all(is_plain) and not names_specialty(before)
 }
 
 const compliments = word_set("filipino filipina dedicated experienced caring compassionate skilled")

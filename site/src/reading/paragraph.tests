@@ -18,6 +18,7 @@ test "a claim's ward may come before its length or after it" {
     each(
       "I have over four years in intensive care.",
       "I bring more than 4 years' ICU experience to your hospital.",
+      "In intensive care, I have over four years of experience.",
       "I have worked in critical care for over four years.",
       "I am an ICU nurse with over four years of experience.",
       "Over four years in a busy ICU have taught me to stay calm in an emergency.",
@@ -43,6 +44,9 @@ test "a claim that the page can't scope isn't passed off as one about all nursin
       "I have five years of dermatology experience.",
       "I have worked in dermatology for five years.",
       "I was a head nurse for five years.",
+      "As a head nurse, I have five years of experience.",
+      "I have five years as head nurse in the ICU.",
+      "In dermatology, I have five years of experience.",
       "I have been a dermatology nurse for five years.",
       "I am an ICU nurse with five years of teaching experience.",
       "I spent five years at St. Luke's.",
@@ -61,6 +65,7 @@ test "other lengths aren't claims" {
   expect asserted(
     each(
       "I am 32 years old, and have been married for five years.",
+      "I have no more than two years in the ICU.",
       "I studied nursing for four years.",
       "I nursed children under five years in the ER.",
       "I hope to spend five years in your ICU.",

@@ -145,8 +145,19 @@ fn meaning_at(tokens: [Token], at: Int, earlier: [Piece]) -> Found<Meaning> {
   if after_present(tokens, at) is some(next) { return Found { value: :present, next } }
   found = term_at(tokens, at) else return Found { value: :word(tokens[at].text), next: at + 1 }
   match found.value {
+    :ward(_) if is_in_passing(tokens, at) => Found { value: :cue(:false_friend), next: found.next }
     :ward(ward) => Found { value: :ward(ward), next: found.next }
     :cue(cue) => Found { value: :cue(cue), next: found.next }
+  }
+}
+
+// Nobody worked in the ward of "I took patients to the ICU" or "but not in the ICU".
+fn is_in_passing(tokens: [Token], ward: Int) -> Bool {
+  at = ward - Int(text_at(tokens, ward - 1) == "the")
+  match (text_at(tokens, at - 2), text_at(tokens, at - 1)) {
+    ("patient" | "patients" | "them", "to" | "from") => true
+    ("not" | "never", "in" | "on") => true
+    else => false
   }
 }
 

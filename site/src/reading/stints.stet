@@ -74,13 +74,17 @@ fn is_summary(draft: Draft) -> Bool {
 }
 
 const present_words = word_set("still currently presently current now since")
+const continuing_words = word_set("still where")
 const same_place = word_set("there here stayed remained lasted")
 
+// After a job, "I still work there" keeps it going, but "I now work in Dubai" is another job.
 fn goes_on(draft: Draft) -> Bool {
-  sentences = draft.trailing + [draft.own, draft.leading]
-  draft.is_since or sentences.flat_map(sentence => phrases_of(sentence)).any(phrase => {
-    is_about_job = has_cue(phrase, [:work, :role]) or has_word(phrase, same_place)
-    is_about_job and has_word(phrase, present_words)
+  is_introduced_so =
+    has_cue(draft.leading, [:work, :role]) and has_word(draft.leading, present_words)
+  later = ([draft.own] + draft.trailing).flat_map(sentence => phrases_of(sentence))
+  draft.is_since or is_introduced_so or later.any(phrase => {
+    is_same_job = has_cue(phrase, [:work, :role]) and has_word(phrase, continuing_words)
+    (is_same_job or has_word(phrase, same_place)) and has_word(phrase, present_words)
   })
 }
 
@@ -125,7 +129,8 @@ fn hours_in(pieces: [Piece]) -> Hours? {
   found.first_where(hours => hours.has_figure) else found.first()
 }
 
-const changes = word_set("later eventually then now currently including mostly mainly partly")
+const changes =
+  word_set("later eventually then now currently including mostly mainly partly briefly year")
 
 // A ward that's reached by an undated move, as in "I later moved to the ICU", can't claim the
 // whole job. So it shares the job with the ward before it, or else with other wards.

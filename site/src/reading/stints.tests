@@ -36,6 +36,7 @@ test "a job that goes on" {
     )
   ) == "Emergency, May 2024 – Jun 2026"
   expect read("I joined the ER in May 2024. I now live in Cebu.") == "no_end"
+  expect read("I joined the ER in May 2024. I now work in a call center.") == "no_end"
 }
 
 test "a move ends one job and starts the next" {
@@ -53,6 +54,7 @@ test "a move with no date leaves the job shared between wards" {
   expect read(
     each(
       "I was a staff nurse from 2015 to 2020. I later moved to the ICU.",
+      "I was a staff nurse from 2015 to 2020. For the last year I was in the ICU.",
       "I was a staff nurse from 2015 to 2020, and later in the ICU.",
     )
   ) == "Intensive care / Other wards, Jan 2015 – Dec 2020"
@@ -61,6 +63,11 @@ test "a move with no date leaves the job shared between wards" {
 test "a ward that's only hoped for isn't the job's" {
   expect read("I was a staff nurse from 2015 to 2020. I hope to work in the ICU.")
     == "Nursing, Jan 2015 – Dec 2020"
+}
+
+test "a ward that's named in passing isn't the job's" {
+  remark = each(". I often took patients to the ICU.", ", but not in the ICU.")
+  expect read("I was a staff nurse from 2015 to 2020{remark}") == "Nursing, Jan 2015 – Dec 2020"
 }
 
 test "a second range goes on from the first" {

@@ -69,6 +69,7 @@ personal: my baby, my newborn, my husband, my wife, my grandmother, my grandfath
 personal: my sick, my ill, my elderly, my first child, at home, looking for work, looked for work
 personal: looking for a job, looked for a job, job hunting, job search, applying for, waiting for
 personal: waited for, visa, recovering from, recovered from, illness, was ill, was sick
+personal: dialysis patient, cancer patient
 personal: was a patient, was admitted, hospitalized, traveled, travelled, traveling, travelling
 
 # These say which end of a period a lone date is. A move ends one job and starts the next.
