@@ -150,8 +150,12 @@ fn number_at(tokens: [Token], at: Int) -> Found<F64>? {
 
   value = try (ones.find_where(name => name == word).map(n => F64(n)) else word.to_float())
 
+  // Formal letters write "four (4) years".
+  is_repeated = text_at(tokens, at + 1) == "(" and text_at(tokens, at + 3) == ")"
+  next = if is_repeated { at + 4 } else { at + 1 }
+
   // No career or working week needs four digits, and a year has them.
-  if value < 1000.0 { with_half(tokens, Found { value, next: at + 1 }) } else { none }
+  if value < 1000.0 { with_half(tokens, Found { value, next }) } else { none }
 }
 
 pub data Hours { label: Text, load: Load, has_figure: Bool = true }
@@ -160,7 +164,7 @@ pub fn hours_at(tokens: [Token], at: Int) -> Found<Hours>? {
   hours = match (text_at(tokens, at), text_at(tokens, at + 1)) {
     ("full", "time") => Hours { label: "Full-time", load: :full_time, has_figure: false }
     ("part", "time") => Hours { label: "Part-time", load: :part_time, has_figure: false }
-    else => return weekly_hours_at(tokens, at)
+    else => return weekly_hours_at(tokens, at) else daily_hours_at(tokens, at)
   }
 
   Found { value: hours, next: at + 2 }
@@ -176,26 +180,36 @@ fn weekly_hours_at(tokens: [Token], at: Int) -> Found<Hours>? {
     none => (first.value, first.value, first.next)
   }
 
-  next = try after_hours_a_week(tokens, after)
+  weekly(least, most, try after_rate(tokens, after, hour_words, week_words))
+}
+
+// Reads "8 hours a day, 5 days a week".
+fn daily_hours_at(tokens: [Token], at: Int) -> Found<Hours>? {
+  hours = try number_at(tokens, at)
+  joint = try after_rate(tokens, hours.next, hour_words, day_words)
+  days = try number_at(tokens, joint + Int(text_at(tokens, joint) is "," | "and" | "for"))
+  total = hours.value * days.value
+  weekly(total, total, try after_rate(tokens, days.next, day_words, week_words))
+}
+
+fn weekly(least: F64, most: F64, next: Int) -> Found<Hours>? {
   if not (0.0 < least <= most <= hours_in_a_week) { return none }
   figures = if least == most { figure(least) } else { "{figure(least)}–{figure(most)}" }
   Found { value: Hours { label: "{figures} h a week", load: load_of(least, most) }, next }
 }
 
-fn after_hours_a_week(tokens: [Token], at: Int) -> Int? {
-  var next = at + Int(text_at(tokens, at) is "-" | "+")
-  if text_at(tokens, next) is not ("hours" | "hour" | "hrs" | "hr" | "h") { return none }
-  next += 1
-  while text_at(tokens, next) is "shifts" | "shift" | "work" | "a" | "per" | "each" | "every"
-      | "/" {
-    next += 1
-  }
+const hour_words = word_set("hours hour hrs hr h")
+const day_words = word_set("day days daily")
+const week_words = word_set("week weeks wk weekly workweek")
+const rate_words = word_set("shifts shift work a per each every /")
 
-  if text_at(tokens, next) is "week" | "weeks" | "wk" | "weekly" | "workweek" {
-    next + 1
-  } else {
-    none
-  }
+// Skips a rate such as "hours a week", and returns where it ends.
+fn after_rate(tokens: [Token], at: Int, units: Set<Text>, periods: Set<Text>) -> Int? {
+  var next = at + Int(text_at(tokens, at) is "-" | "+")
+  if not units.has(text_at(tokens, next)) { return none }
+  next += 1
+  while rate_words.has(text_at(tokens, next)) { next += 1 }
+  if periods.has(text_at(tokens, next)) { next + 1 } else { none }
 }
 
 fn load_of(least: F64, most: F64) -> Load {

@@ -19,6 +19,7 @@ fn hours(text: Str) -> Text {
 test "a length can be written in figures or in words" {
   expect needed(each("four and a half years", "4.5 yrs", "4 years and 6 months", "54-month")) == 54
   expect needed("for a year and a half") == 18
+  expect needed("four (4) years") == 48
   expect needed("half a year") == 6
   expect needed("twenty-five years") == 300
   expect needed("for many years, four of them in the ER") == 48
@@ -46,6 +47,7 @@ test "ages and rates aren't lengths" {
 test "weekly hours say whether a job was full-time" {
   expect hours(each("40 hours a week", "forty hrs/wk", "40-hour week")) == "40 h a week, full_time"
   expect hours("three 12-hour shifts per week") == "36 h a week, full_time"
+  expect hours("8 hours a day, six days a week") == "48 h a week, full_time"
   expect hours("35 hours weekly") == "35 h a week, full_time"
   expect hours("34.5 hours weekly") == "34.5 h a week, part_time"
   expect hours("30-40 hours a week") == "30–40 h a week, unknown"

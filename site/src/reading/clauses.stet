@@ -1,6 +1,6 @@
 // Cuts a sentence into clauses that each have one date or range, and says what that date marks.
 import ../rules/months { Month, Run }
-import ./activity { stated_activity }
+import ./activity { implied_activity, stated_activity }
 import ./dates { connectors }
 import ./pieces { Piece, has_cue, nearest_first, opens_phrase, word_at }
 import ./tokens { Span }
@@ -10,7 +10,18 @@ import ./vocabulary { Cue }
 pub data Written { months: Run, span: Span }
 
 // What a lone date marks. An `event`, such as passing an exam, is no part of a period.
-pub type Role = start | since | move | until | end | finish | during | throughout | event
+pub type Role =
+  | start
+  | since
+  | appointment
+  | comeback
+  | move
+  | until
+  | end
+  | finish
+  | during
+  | throughout
+  | event
 
 pub type Mention = range(Written, Written) | lone(Role, Written) | undated
 
@@ -80,14 +91,19 @@ fn best_cut(sentence: [Piece], from: Int, to: Int) -> Int {
 fn mention_in(clause: [Piece], first: Int, last: Int, today: Month) -> Mention {
   date = written(clause[first], today)
   phrase = nearest_first(clause)[0]
-  is_credential =
-    has_cue(phrase, [:milestone]) and not has_cue(phrase, [:work, :role, :start, :study, :course])
-  if is_credential or has_cue(phrase, [:plan]) { return :lone(:event, date) }
+  if is_credential(phrase) or has_cue(phrase, [:plan]) { return :lone(:event, date) }
   if first == last {
     :lone(role_of(clause, first), date)
   } else {
     :range(date, written(clause[last], today))
   }
+}
+
+// Being "a licensed nurse since 2014" isn't a job, though being "a licensed ICU nurse" is.
+fn is_credential(phrase: [Piece]) -> Bool {
+  is_post = has_cue(phrase, [:title]) and implied_activity(phrase) == :nursing
+  is_activity = is_post or has_cue(phrase, [:work, :role, :start, :study, :course])
+  has_cue(phrase, [:milestone, :appointment]) and not is_activity
 }
 
 fn written(piece: Piece, today: Month) -> Written {
@@ -109,6 +125,8 @@ table role_after(second_last: Str, last: Str) -> Role? {
 
 table role_for(cue: Cue) -> Role? {
   :start              => :start
+  :appointment        => :appointment
+  :comeback           => :comeback
   :move               => :move
   :end                => :end
   :finish             => :finish

@@ -11,6 +11,7 @@ const hedges = word_set("around about approximately approx circa roughly")
 const counted_things = word_set("hours hrs h years months weeks days patients bed beds cases")
 const ordinal_endings = word_set("st nd rd th")
 
+// Gives the first and last month of a part of the year, and how many words name it.
 // The parts of a year are read generously, since a window that's too narrow could overstate the
 // lowest total. Summer has both the Philippine and the northern one.
 table part_of_year(word: Str, next: Str) -> (Int, Int, Int)? {
@@ -20,6 +21,10 @@ table part_of_year(word: Str, next: Str) -> (Int, Int, Int)? {
   "second"               | "quarter" => (4, 6, 2)
   "third"                | "quarter" => (7, 9, 2)
   "fourth" or "last"     | "quarter" => (10, 12, 2)
+  "q"                    | "1"       => (1, 3, 2)
+  "q"                    | "2"       => (4, 6, 2)
+  "q"                    | "3"       => (7, 9, 2)
+  "q"                    | "4"       => (10, 12, 2)
   "beginning" or "start" | "of"      => (1, 3, 1)
   "end"                  | "of"      => (10, 12, 1)
   "early"                | _         => (1, 4, 1)
@@ -80,10 +85,18 @@ pub fn earliest_after(yearless: Run, start: Run) -> Run {
   in_year(yearless, (start.first - yearless.last).ceil_div(12))
 }
 
-// Reads "March 2018", "15th March 2018", "March 15, 2018" or "the summer of 2018".
+// Reads "March 2018", "15th March 2018", "March 15, 2018", "Mar '18" or "the summer of 2018".
 fn worded_date_at(tokens: [Token], at: Int) -> Found<Date>? {
   months = try months_at(tokens, at + Int(text_at(tokens, at) == "the"))
   year_position = months.next + Int(text_at(tokens, months.next) is "of" | "," | "in" | "-")
+  if text_at(tokens, year_position) is "'" | "’" | "‘"
+      and small_number_at(tokens, year_position + 1) is some(short) {
+    return known(
+      in_year(months.value, if short < 50 { 2000 + short } else { 1900 + short }),
+      year_position + 2,
+    )
+  }
+
   match year_at(tokens, year_position) {
     some(year) => known(in_year(months.value, year), year_position + 1)
     none => Found { value: :yearless(months.value), next: months.next }

@@ -16,6 +16,7 @@ test "a month can be written in many ways" {
     "March, 2018",
     "March 15, 2018",
     "Mar-2018",
+    "Mar '18",
     "the 3rd of March 2018",
     "15 March 2018",
     "03/2018",
@@ -34,6 +35,7 @@ test "a vague date is every month that it could mean" {
   expect read("late in 2018") == "Sep – Dec 2018"
   expect read("the summer of 2018") == "Mar – Aug 2018"
   expect read("the second half of 2018") == "Jul – Dec 2018"
+  expect read("Q3 2018") == "Jul – Sep 2018"
   expect read("around 2018") == "Jan 2017 – Dec 2019"
   expect read("about January 2018") == "Nov 2017 – Mar 2018"
   expect read("2017 or 2018") == "Jan 2017 – Dec 2018"

@@ -4,7 +4,7 @@ import ../rules/entry { Activity }
 import ../rules/months { Month, Run }
 import ./activity { implied_activity, stated_activity }
 import ./clauses { Clause, Role, Written, clauses_of }
-import ./pieces { Piece, has_amount, has_cue, has_word, wards_in }
+import ./pieces { Piece, has_amount, has_cue, has_word }
 import ./tokens { word_set }
 
 pub data Draft {
@@ -51,7 +51,7 @@ fn draft_for(clause: Clause, previous: Draft?) -> Draft {
   pieces = clause.pieces
   draft = Draft { stated: stated_activity(pieces), own: pieces }
   before = previous else return draft
-  if draft.stated is not none or has_cue(pieces, [:start, :move]) { return draft }
+  if draft.stated is not none or has_cue(pieces, [:start, :comeback, :move]) { return draft }
 
   is_elsewhere = has_word(pieces, new_subjects) or implied_activity(pieces) is not none
   carried = before.own.filter(piece => not is_elsewhere and piece.ward() is not none)
@@ -68,6 +68,9 @@ fn add_lone_date(edit drafts: List<Draft>, draft: Draft, role: Role, date: Writt
   says_something = draft.stated is not none or implied_activity(draft.own) is not none
   match role {
     :start | :since => drafts.push(Draft { ..draft, start: date, is_since: role == :since })
+    // A promotion within a job changes none of its dates.
+    :appointment if not drafts.any(it => it.may_be_job()) => drafts.push(Draft { ..draft, start: date })
+    :comeback => add_comeback(edit drafts, draft, date)
     :move if says_something => add_move(edit drafts, draft, date)
     :until | :end | :finish => add_end(edit drafts, draft, role, date)
     :during if draft.stated is not none or (says_something and has_amount(draft.own)) =>
@@ -96,8 +99,21 @@ fn add_move(edit drafts: List<Draft>, take next: Draft, date: Written) {
   drafts.push(next)
 }
 
+// "I returned in September" ends the time away. It only starts a job if it says where.
+fn add_comeback(edit drafts: List<Draft>, draft: Draft, date: Written) {
+  away = drafts.find_last_where(it => not it.may_be_job() and it.end is none)
+  if away is some(at) { drafts[at].end = date }
+  if away is none or implied_activity(draft.own) is not none { drafts.push(Draft { ..draft, start: date }) }
+}
+
 fn add_end(edit drafts: List<Draft>, ending: Draft, role: Role, date: Written) {
-  if drafts.find_last_where(draft => draft.can_end_with(ending, role)) is some(at) {
+  last_job = drafts.last_where(draft => draft.may_be_job())
+  is_repeated = last_job is some(job) and job.end?.months == date.months
+  if role == :end and is_repeated { return }
+
+  // A period that was said to start is likelier to be the one that ends than one "in 2019".
+  started = drafts.find_last_where(draft => draft.can_end_with(ending, role) and not draft.is_during)
+  if (started else drafts.find_last_where(draft => draft.can_end_with(ending, role))) is some(at) {
     drafts[at].end = date
 
     // What follows "I left" is about where the nurse went next, apart from how long they'd stayed.
@@ -112,7 +128,7 @@ fn add_end(edit drafts: List<Draft>, ending: Draft, role: Role, date: Written) {
 
 // "I left" ends whatever is open, but "I completed my degree" doesn't end a job.
 fn Draft.can_end_with(self, ending: Draft, role: Role) -> Bool {
-  if @end is not none or (@is_during and role != :until) { return false }
+  if @end is not none or (@is_during and has_amount(@own)) { return false }
   if role == :end { return true }
   if ending.stated is none {
     role == :until or not @may_be_job()

@@ -75,6 +75,7 @@ fn is_summary(draft: Draft) -> Bool {
 
 const present_words = word_set("still currently presently current now since")
 const continuing_words = word_set("still where")
+const onward = word_set("onward onwards")
 const same_place = word_set("there here stayed remained lasted")
 
 // After a job, "I still work there" keeps it going, but "I now work in Dubai" is another job.
@@ -82,7 +83,8 @@ fn goes_on(draft: Draft) -> Bool {
   is_introduced_so =
     has_cue(draft.leading, [:work, :role]) and has_word(draft.leading, present_words)
   later = ([draft.own] + draft.trailing).flat_map(sentence => phrases_of(sentence))
-  draft.is_since or is_introduced_so or later.any(phrase => {
+  is_open_ended = draft.is_since or has_word(draft.own, onward)
+  is_open_ended or is_introduced_so or later.any(phrase => {
     is_same_job = has_cue(phrase, [:work, :role]) and has_word(phrase, continuing_words)
     (is_same_job or has_word(phrase, same_place)) and has_word(phrase, present_words)
   })

@@ -27,10 +27,29 @@ test "a job told over several sentences" {
   ) == "Dialysis, Mar 2015 – Jun 2018, 40 h a week; Leave, May – Jul 2017"
 }
 
+test "other ways to say the same job" {
+  expect read(
+    each(
+      "I became an ICU staff nurse in June 2015 and stayed until May 2018.",
+      "I was assigned to the ICU in June 2015. I left in May 2018.",
+      "I joined the ICU in June 2015, was promoted to charge nurse in 2017 and left in May 2018.",
+      "I worked in the ICU from June 2015 to May 2018. I left in May 2018.",
+      "From June 2015 to May 2018 I was a licensed ICU nurse training new staff.",
+      "From June 2015 to May 2018 I worked in the ICU mentoring student nurses.",
+    )
+  ) == "Intensive care, Jun 2015 – May 2018"
+}
+
+test "coming back ends the leave" {
+  expect read("I went on maternity leave in March 2020 and returned to work in July 2020.")
+    == "Leave, Mar – Jul 2020"
+}
+
 test "a job that goes on" {
   expect read(
     each(
       "I have worked in the ER since May 2024.",
+      "I worked in the ER from May 2024 onwards.",
       "I joined the ER in May 2024, and I still work there.",
       "I currently work in the ER. I started in May 2024.",
     )

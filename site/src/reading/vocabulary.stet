@@ -17,6 +17,8 @@ pub type Cue =
   | leave
   | personal
   | start
+  | appointment
+  | comeback
   | move
   | end
   | finish

@@ -73,18 +73,19 @@ personal: dialysis patient, cancer patient
 personal: was a patient, was admitted, hospitalized, traveled, travelled, traveling, travelling
 
 # These say which end of a period a lone date is. A move ends one job and starts the next.
-start: joined, joining, started, starting, began, hired, enrolled, entered, returned, resumed
-start: rejoined, commenced
+start: joined, joining, started, starting, began, hired, enrolled, entered, rejoined, commenced
+appointment: became, promoted, appointed
+comeback: returned, returning, resumed, came back, went back
 move: moved, moving, transferred, transferring, switched, reassigned
 end: left, leaving, resigned, resigning, quit, ended, ending, retired, laid off
 finish: graduated, graduating, finished, completed
 
 # A date beside one of these is an event or a hope, and not a period.
 milestone: born, married, passed, passing, licensed, license, licence, certified, certificate
-milestone: certification, awarded, award, named, received, obtained, earned, became, promoted
-milestone: qualified, registered
+milestone: certification, awarded, award, named, received, obtained, earned, qualified, registered
 plan: will, i'll, plan to, hope to, intend to, want to, would like
 
 # These only look like the phrases above.
 false_friend: to leave, not leave, without a break, without leave, no leave, case studies
-false_friend: emergency response, emergency drugs
+false_friend: emergency response, emergency drugs, student nurses, training hospital
+false_friend: training new, trained new, training junior, trained junior
