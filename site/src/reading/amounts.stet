@@ -1,10 +1,6 @@
-// Reads lengths of time, such as "over four years", and weekly hours.
-import ../rules/entry { Load }
+// Reads lengths of time, such as "over four years".
 import ../rules/period { Length }
 import ./tokens { Found, Token, text_at, word_set }
-
-const full_time_hours = 35.0
-const hours_in_a_week = 168.0
 
 pub type Qualifier = plain | at_least | over | about | nearly | under
 
@@ -138,7 +134,7 @@ const ones: List<Text> = [
 
 const tens: List<Text> = ["twenty", "thirty", "forty", "fifty", "sixty"]
 
-fn number_at(tokens: [Token], at: Int) -> Found<F64>? {
+pub fn number_at(tokens: [Token], at: Int) -> Found<F64>? {
   word = text_at(tokens, at)
   if tens.find_where(name => name == word) is some(index) {
     units = ones[..10].find_where(name => name == text_at(tokens, at + 1)) else 0
@@ -157,69 +153,3 @@ fn number_at(tokens: [Token], at: Int) -> Found<F64>? {
   // No career or working week needs four digits, and a year has them.
   if value < 1000.0 { with_half(tokens, Found { value, next }) } else { none }
 }
-
-pub data Hours { label: Text, load: Load, has_figure: Bool = true }
-
-pub fn hours_at(tokens: [Token], at: Int) -> Found<Hours>? {
-  hours = match (text_at(tokens, at), text_at(tokens, at + 1)) {
-    ("full", "time") => Hours { label: "Full-time", load: :full_time, has_figure: false }
-    ("part", "time") => Hours { label: "Part-time", load: :part_time, has_figure: false }
-    else => return weekly_hours_at(tokens, at) else daily_hours_at(tokens, at)
-  }
-
-  Found { value: hours, next: at + 2 }
-}
-
-// Reads "40 hours a week", "36-40 hrs/week", "a 48-hour week" or "three 12-hour shifts weekly".
-fn weekly_hours_at(tokens: [Token], at: Int) -> Found<Hours>? {
-  first = try number_at(tokens, at)
-  is_range = text_at(tokens, first.next) is "-" | "to" | "or"
-  (least, most, after) = match number_at(tokens, first.next + Int(is_range)) {
-    some(second) if is_range => (first.value, second.value, second.next)
-    some(shift) => (first.value * shift.value, first.value * shift.value, shift.next)
-    none => (first.value, first.value, first.next)
-  }
-
-  weekly(least, most, try after_rate(tokens, after, hour_words, week_words))
-}
-
-// Reads "8 hours a day, 5 days a week".
-fn daily_hours_at(tokens: [Token], at: Int) -> Found<Hours>? {
-  hours = try number_at(tokens, at)
-  joint = try after_rate(tokens, hours.next, hour_words, day_words)
-  days = try number_at(tokens, joint + Int(text_at(tokens, joint) is "," | "and" | "for"))
-  total = hours.value * days.value
-  weekly(total, total, try after_rate(tokens, days.next, day_words, week_words))
-}
-
-fn weekly(least: F64, most: F64, next: Int) -> Found<Hours>? {
-  if not (0.0 < least <= most <= hours_in_a_week) { return none }
-  figures = if least == most { figure(least) } else { "{figure(least)}–{figure(most)}" }
-  Found { value: Hours { label: "{figures} h a week", load: load_of(least, most) }, next }
-}
-
-const hour_words = word_set("hours hour hrs hr h")
-const day_words = word_set("day days daily")
-const week_words = word_set("week weeks wk weekly workweek")
-const rate_words = word_set("shifts shift work a per each every /")
-
-// Skips a rate such as "hours a week", and returns where it ends.
-fn after_rate(tokens: [Token], at: Int, units: Set<Text>, periods: Set<Text>) -> Int? {
-  var next = at + Int(text_at(tokens, at) is "-" | "+")
-  if not units.has(text_at(tokens, next)) { return none }
-  next += 1
-  while rate_words.has(text_at(tokens, next)) { next += 1 }
-  if periods.has(text_at(tokens, next)) { next + 1 } else { none }
-}
-
-fn load_of(least: F64, most: F64) -> Load {
-  if least >= full_time_hours {
-    :full_time
-  } else if most < full_time_hours {
-    :part_time
-  } else {
-    :unknown
-  }
-}
-
-fn figure(hours: F64) -> Text { hours.to_fixed(1).without_trailing_zeros() }

@@ -11,11 +11,6 @@ fn first_amount(text: Str) -> Amount? {
 
 fn needed(text: Str) -> Int? { first_amount(text)?.needed() }
 
-fn hours(text: Str) -> Text {
-  found = hours_at(tokens_of(text), 0) else return "none"
-  "{found.value.label}, {found.value.load.name}"
-}
-
 test "a length can be written in figures or in words" {
   expect needed(each("four and a half years", "4.5 yrs", "4 years and 6 months", "54-month")) == 54
   expect needed("for a year and a half") == 18
@@ -42,14 +37,4 @@ test "ages and rates aren't lengths" {
   expect needed(
     each("32 years old", "aged 5 years", "two years ago", "twice a year", "0 years", "nan years")
   ) is none
-}
-
-test "weekly hours say whether a job was full-time" {
-  expect hours(each("40 hours a week", "forty hrs/wk", "40-hour week")) == "40 h a week, full_time"
-  expect hours("three 12-hour shifts per week") == "36 h a week, full_time"
-  expect hours("8 hours a day, six days a week") == "48 h a week, full_time"
-  expect hours("35 hours weekly") == "35 h a week, full_time"
-  expect hours("34.5 hours weekly") == "34.5 h a week, part_time"
-  expect hours("30-40 hours a week") == "30–40 h a week, unknown"
-  expect hours(each("12-hour shifts", "8 hours a day", "400 hours a week")) == "none"
 }

@@ -69,7 +69,8 @@ fn add_lone_date(edit drafts: List<Draft>, draft: Draft, role: Role, date: Writt
   match role {
     :start | :since => drafts.push(Draft { ..draft, start: date, is_since: role == :since })
     // A promotion within a job changes none of its dates.
-    :appointment if not drafts.any(it => it.may_be_job()) => drafts.push(Draft { ..draft, start: date })
+    :appointment if not drafts.any(it => it.may_be_job()) =>
+      drafts.push(Draft { ..draft, start: date })
     :comeback => add_comeback(edit drafts, draft, date)
     :move if says_something => add_move(edit drafts, draft, date)
     :until | :end | :finish => add_end(edit drafts, draft, role, date)
@@ -103,7 +104,9 @@ fn add_move(edit drafts: List<Draft>, take next: Draft, date: Written) {
 fn add_comeback(edit drafts: List<Draft>, draft: Draft, date: Written) {
   away = drafts.find_last_where(it => not it.may_be_job() and it.end is none)
   if away is some(at) { drafts[at].end = date }
-  if away is none or implied_activity(draft.own) is not none { drafts.push(Draft { ..draft, start: date }) }
+  if away is none or implied_activity(draft.own) is not none {
+    drafts.push(Draft { ..draft, start: date })
+  }
 }
 
 fn add_end(edit drafts: List<Draft>, ending: Draft, role: Role, date: Written) {
@@ -112,7 +115,8 @@ fn add_end(edit drafts: List<Draft>, ending: Draft, role: Role, date: Written) {
   if role == :end and is_repeated { return }
 
   // A period that was said to start is likelier to be the one that ends than one "in 2019".
-  started = drafts.find_last_where(draft => draft.can_end_with(ending, role) and not draft.is_during)
+  started =
+    drafts.find_last_where(draft => draft.can_end_with(ending, role) and not draft.is_during)
   if (started else drafts.find_last_where(draft => draft.can_end_with(ending, role))) is some(at) {
     drafts[at].end = date
 

@@ -2,8 +2,9 @@
 // phrases.
 import ../rules/entry { Ward }
 import ../rules/months { Run }
-import ./amounts { Amount, Hours, amount_at, hours_at }
+import ./amounts { Amount, amount_at }
 import ./dates { connectors, date_at, earliest_after, latest_before }
+import ./hours { Hours, hours_at }
 import ./tokens { Found, Span, Token, text_at, tokens_of, word_set }
 import ./vocabulary { Cue, term_at }
 

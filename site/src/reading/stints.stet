@@ -3,8 +3,8 @@ import ../rules/entry { Activity, Entry, Ward }
 import ../rules/months { Month, Run }
 import ../rules/period { Period, between, ending, fitted, starting }
 import ./activity { implied_activity, kind_of_work, stated_activity }
-import ./amounts { Hours }
 import ./drafts { Draft }
+import ./hours { Hours }
 import ./pieces { Piece, has_cue, has_date, has_word, phrases_of, wards_in }
 import ./tokens { Span, word_set }
 
