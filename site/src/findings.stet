@@ -4,7 +4,7 @@ import time
 import ./desk
 import ./review/axis { Axis }
 import ./review/checks { checks_of }
-import ./review/doubts { doubts_of }
+import ./review/doubts { Doubt, doubts_of }
 import ./review/story { Story }
 import ./rules/gaps
 import ./rules/months { Month, month_of }
@@ -19,6 +19,12 @@ pub live unexplained = gaps.unexplained(@story.history)
 pub live doubtful = gaps.doubtful(@story.history)
 pub live doubled = gaps.doubled(@story.history)
 pub live overlaps = gaps.overlaps(@story.history)
+
+// The page asks about the most useful vague date, unless another has been chosen.
+var chosen: (Int, Int)? = none
+pub live asked = @vague_dates.first_where(it => it.place() == @chosen) else @vague_dates.first()
+
+pub fn ask_about(doubt: Doubt) { @chosen = doubt.place() }
 
 fn this_month() -> Month {
   date = locale.local_date(Clock.now()) else time.date(Clock.now())

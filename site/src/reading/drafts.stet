@@ -110,8 +110,7 @@ fn add_comeback(edit drafts: List<Draft>, draft: Draft, date: Written) {
 }
 
 fn add_end(edit drafts: List<Draft>, ending: Draft, role: Role, date: Written) {
-  last_job = drafts.last_where(draft => draft.may_be_job())
-  is_repeated = last_job is some(job) and job.end?.months == date.months
+  is_repeated = drafts.last_where(it => it.may_be_job())?.end?.months == date.months
   if role == :end and is_repeated { return }
 
   // A period that was said to start is likelier to be the one that ends than one "in 2019".

@@ -22,6 +22,9 @@ pub data Doubt {
   waiting_claim: Text?,
 }
 
+// Its paragraph and its offset there, which tell it from the others.
+pub fn Doubt.place(self) -> (Int, Int) { (@paragraph, @span.from) }
+
 pub fn doubts_of(story: Story, checks: [Check]) -> List<Doubt> {
   var all = List<Doubt>()
   for entry in 0..story.sources.size {
@@ -31,9 +34,7 @@ pub fn doubts_of(story: Story, checks: [Check]) -> List<Doubt> {
   // The date of a move is both an end and a start, and is asked for once.
   var doubts = List<Doubt>()
   for doubt in all.sorted_by(it => (-it.claim_swing, -it.total_swing)) {
-    if not doubts.any(it => it.paragraph == doubt.paragraph and it.span == doubt.span) {
-      doubts.push(doubt)
-    }
+    if not doubts.any(it => it.place() == doubt.place()) { doubts.push(doubt) }
   }
 
   doubts

@@ -1,6 +1,6 @@
 // Where a gap belongs in the statement, and the sentences that can fill it.
 import ../rules/months { Run, full_name }
-import ./story { Story }
+import ./story { Source, Story }
 
 pub table Reason | label: Str             | words: Str {
   study          | "Study or exam review" | "I was studying"
@@ -20,7 +20,8 @@ pub fn sentence_for(gap: Run, reason: Reason) -> Text {
 // the statement runs from newest to oldest there.
 pub fn paragraph_above(story: Story, gap: Run) -> Int? {
   earlier = try story.sources.last_where(it => it.stint.entry.period.end.last == gap.first - 1)
-  later = story.sources.first_where(it => it.stint.entry.period.start.first == gap.last + 1)
+  later: read Source? =
+    story.sources.first_where(it => it.stint.entry.period.start.first == gap.last + 1)
   at = try story.passages.find_where(it => it.id == earlier.paragraph)
   above = story.passages.get(at - 1)?.id
   if above is not none and above == later?.paragraph { above } else { earlier.paragraph }

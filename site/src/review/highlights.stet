@@ -6,19 +6,24 @@ import ./story { Passage }
 
 pub type Highlight = plain | date | vague_date | detail | assertion(Status)
 
-pub data Stretch { text: Text, highlight: Highlight }
+pub data Stretch { from: Int, text: Text, highlight: Highlight }
 
 pub fn stretches_of(passage: Passage, checks: [Check]) -> List<Stretch> {
   var stretches = List<Stretch>(), reached = 0
   for (span, highlight) in marks_of(passage, checks) {
     // A ward that's inside a claim is already highlighted.
     if span.from < reached { continue }
-    stretches.push(Stretch { text: passage.text[reached..span.from], highlight: :plain })
-    stretches.push(Stretch { text: passage.quote(span), highlight })
+    stretches.push(Stretch {
+      from: reached,
+      text: passage.text[reached..span.from],
+      highlight: :plain,
+    })
+
+    stretches.push(Stretch { from: span.from, text: passage.quote(span), highlight })
     reached = span.to
   }
 
-  stretches + [Stretch { text: passage.text[reached..], highlight: :plain }]
+  stretches + [Stretch { from: reached, text: passage.text[reached..], highlight: :plain }]
 }
 
 fn marks_of(passage: Passage, checks: [Check]) -> List<(Span, Highlight)> {

@@ -12,6 +12,9 @@ pub fn window_of(period: Period, edge: Edge) -> Run {
 
 // How many months the total moves between the earliest and the latest reading of an entry's date.
 pub fn swing(history: History, scope: Scope, entry: Int, edge: Edge) -> Int {
+  // Most dates have nothing to do with a given ward, and this runs at every key.
+  if history.parts(scope)[entry].effect == :no_effect { return 0 }
+
   window = window_of(history.entries[entry].period, edge)
   early = total_if_pinned(history, scope, entry, edge, window.first)
   late = total_if_pinned(history, scope, entry, edge, window.last)

@@ -33,8 +33,10 @@ textarea:focus { outline: 1px solid var(--input); outline-offset: 2px }
 mark { padding: 0; border-radius: 0; color: inherit; background: none }
 .date { border-bottom: 2px solid color-mix(in srgb, var(--primary-text) 55%, transparent) }
 .vague { border-bottom: 2px dashed var(--vague-color) }
+.asked { background: light-dark(#ffe58f, #5c4a12) }
 .detail { border-radius: 3px; background: light-dark(#e8eef7, #2b3442) }
 .assertion { border-radius: 3px; background: oklch(from var(--tone) 0.8 0.16 h / 0.28) }
+.assertion.is-unchecked { background: color-mix(in srgb, var(--tone) 18%, transparent) }
 
 @media (width < 30rem) {
   .backdrop, textarea { font-size: 1rem; line-height: 1.6 }

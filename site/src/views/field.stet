@@ -27,10 +27,11 @@ pub view Field(passage: Passage, number: Int) {
 view Backdrop(passage: Passage) {
   <div class="backdrop" aria-hidden="true">
     for at, stretch in stretches_of(passage, findings.claims) key at {
+      is_asked = findings.asked?.place() == (passage.id, stretch.from)
       match stretch.highlight {
         :plain => "{stretch.text}"
         :date => <mark class="date">{stretch.text}</mark>
-        :vague_date => <mark class="vague">{stretch.text}</mark>
+        :vague_date => <mark class="vague" class.asked={is_asked}>{stretch.text}</mark>
         :detail => <mark class="detail">{stretch.text}</mark>
         :assertion(status) => <mark class="assertion is-{status.name}">{stretch.text}</mark>
       }

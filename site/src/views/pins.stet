@@ -7,31 +7,40 @@ import ../review/doubts { Doubt, pin }
 import ../review/wording
 import ../rules/months { Month, abbreviation, full_name, month_of, year_of }
 
+// A longer list would push the claims out of sight.
+const listed_at_first = 3
+
 pub view Pins() {
-  // The paragraph and the offset of a date that was chosen over the first.
-  var chosen: (Int, Int)? = none
-  live asked = findings.vague_dates.find_where(it => (it.paragraph, it.span.from) == @chosen) else 0
+  var lists_all = false
+  live count = findings.vague_dates.size
 
   <section class="panel padded screen-only" aria-label="Dates to pin down" tabindex="-1">
     <h2>"Dates to pin down"</h2>
-    if findings.vague_dates.is_empty() {
-      <p class="note">"None. A date such as “2019” or “early 2020” would be listed here."</p>
+    if @count == 0 {
+      <p class="note">"None. A start or an end such as “early 2020” would be listed here."</p>
     }
-    for at, doubt in findings.vague_dates key (doubt.paragraph, doubt.span.from) {
-      <div class="doubt" class.asked={at == @asked}>
-        <button
-          class="plain"
-          aria-expanded={at == @asked}
-          on.click={@chosen = (doubt.paragraph, doubt.span.from)}
-        >
-          <Icon name={icons.pin}/>
-          <q>{doubt.quote}</q>
-          <small>"{doubt.subject}, {doubt.edge.name}"</small>
-        </button>
-        if at == @asked { <Question doubt={doubt}/> }
-      </div>
+    for at, doubt in findings.vague_dates key doubt.place() {
+      if at < listed_at_first or @lists_all or doubt == findings.asked { <Item doubt={doubt}/> }
+    }
+    if @count > listed_at_first {
+      <button class="ghost small" on.click={@lists_all = not @lists_all}>
+        if @lists_all { "Show fewer" } else { "Show all {@count}" }
+      </button>
     }
   </section>
+}
+
+view Item(doubt: Doubt) {
+  is_asked = doubt == findings.asked
+
+  <div class="doubt" class.asked={is_asked}>
+    <button class="plain" aria-expanded={is_asked} on.click={findings.ask_about(doubt)}>
+      <Icon name={icons.pin}/>
+      <q>{doubt.quote}</q>
+      <small>"{doubt.subject}, {doubt.edge.name}"</small>
+    </button>
+    if is_asked { <Question doubt={doubt}/> }
+  </div>
 }
 
 view Question(doubt: Doubt) {

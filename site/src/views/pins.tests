@@ -22,12 +22,21 @@ test "the prompt asks for the date that decides the claim, and writes the answer
 
 test "another date can be answered first, with only the months that fit its words" {
   tab = open_tab("/")
+  expect tab.texts(css("mark.asked")) == ["2024"]
   tab.click(css(".doubt:not(.asked) > button"))
+  expect tab.texts(css("mark.asked")) == ["early 2020"]
   expect tab.texts(css(".months button:enabled")) == ["Jan", "Feb", "Mar", "Apr"]
   tab.click("February 2020")
   tab.click("September 2024")
   expect tab.value("Paragraph 4").starts_with("From February 2020 to September 2024 I")
   expect tab.count(css(".doubt")) == 0
+}
+
+test "a long list of dates is folded" {
+  tab = tab_with(["I worked in the ER from 2015 to 2018, and in the ICU from 2019 to 2022."])
+  expect tab.count(css(".doubt")) == 3
+  tab.click("Show all 4")
+  expect tab.texts(css(".doubt q")) == ["2015", "2018", "2019", "2022"]
 }
 
 test "a double click answers only one question" {
