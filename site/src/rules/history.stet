@@ -59,6 +59,13 @@ pub fn History.parts(self, scope: Scope) -> List<Part> {
     }
   }
 
+  // But nursing on just that ward always counts, unless it has to be full-time and may not be.
+  claim every i, entry in @entries {
+    if entry.activity == :nursing and entry.wards is [ward] and scope.wards.has(ward) {
+      (result[i].effect == :adds) == (entry.load == :full_time or not scope.is_full_time)
+    }
+  }
+
   @entries.map(entry => Part { period: entry.period, effect: @effect_of(entry, scope) })
 }
 
