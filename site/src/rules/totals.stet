@@ -26,6 +26,7 @@ pub fn lowest(parts: [Part], frame: Run) -> Int {
   // At least `floors[n]` of the frame's first n months were worked.
   var floors: List<Int> = [0]
   for done in 0..frame.length() {
+    // There is a floor for no months, and one more for each month that is done.
     invariant floors.size == done + 1
     invariant floors[done] >= sure_count(parts, from, from + done)
     invariant every n in 0..=done { is_floor(parts, from, from + n, floors[n]) }

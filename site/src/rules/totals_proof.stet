@@ -47,7 +47,6 @@ pub proof fn floor_after_job(parts: [Part], from: Int, i: Int, floor: Int) {
   prove every real: List<Run> {
     if is_possible(parts, real) { raised <= worked(parts, real, false, from, to) }
   } by {
-    worked_splits(parts, real, false, from, first, to)
     job_is_worked(parts, real, i, first, to)
   }
 }
@@ -63,19 +62,8 @@ pub proof fn ceiling_after_run(parts: [Part], from: Int, first: Int, to: Int, ce
   prove every real: List<Run> {
     if is_possible(parts, real) { raised >= worked(parts, real, true, from, to) }
   } by {
-    worked_splits(parts, real, true, from, first, to)
-    worked_is_covered(parts, real, first, to)
     covered_fits(parts, real, parts.size, first, to)
   }
-}
-
-proof fn worked_splits(parts: [Part], real: [Run], doubtful: Bool, from: Int, at: Int, to: Int) {
-  require from <= at <= to
-  claim worked(parts, real, doubtful, from, to)
-    == worked(parts, real, doubtful, from, at) + worked(parts, real, doubtful, at, to)
-  decreases to - at
-
-  if at < to { worked_splits(parts, real, doubtful, from, at, to - 1) }
 }
 
 // Each month of a job was either worked, or within reach of some leave.
@@ -94,14 +82,6 @@ spec fn covered(parts: [Part], real: [Run], n: Int, from: Int, to: Int) -> Int {
   range_list(from, to).count(month => any i in 0..min(n, min(parts.size, real.size)) {
     (parts[i].effect is :adds | :may_add) and real[i].first <= month <= real[i].last
   })
-}
-
-proof fn worked_is_covered(parts: [Part], real: [Run], from: Int, to: Int) {
-  require from <= to
-  claim worked(parts, real, true, from, to) <= covered(parts, real, parts.size, from, to)
-  decreases to - from
-
-  if from < to { worked_is_covered(parts, real, from, to - 1) }
 }
 
 proof fn covered_fits(parts: [Part], real: [Run], n: Int, from: Int, to: Int) {
