@@ -58,7 +58,7 @@ It doesn't read dates such as "last year", or claims in hours.
 | Does part of a month count? | Yes. A job's first and last months count, and so does the current one. An employer who counts days may get up to two months less for a job. |
 | How much is "over four years"? | 49 months. "Four years" and "about four years" need 48. "Nearly" allows a month less for each year, from one month to three. |
 | Does part-time work count? | In full, unless the claim says "full-time", which takes 35 hours a week. Two part-time jobs don't make a full-time one. |
-| Does leave during a job count? | No, it comes off the total, even if there was a second job. Leave that could have begun as the job ended is taken to have done so. Study beside a job takes nothing off. |
+| Does leave during a job count? | No, it comes off the total, even if there was a second job. Leave that may run past a job's end, and could have begun as it ended, is taken to have followed it. Study beside a job takes nothing off. |
 | Are NICU, PICU and coronary care "intensive care"? | No. They have their own totals. |
 | What of "five years in wound care", or "as a head nurse"? | It's marked as not checked. But a claim that names a known ward is tested against every job on that ward, whatever hospital it names. |
 | What does "summer" or "early 2020" mean? | March to August, and January to April. "Around 2020" is 2019 to 2021, and 03/04/2020 is March or April. |
