@@ -54,3 +54,9 @@ test "a claim that can't be tested says so, and leads back to its words" {
   tab.click("“two years in wound care”")
   expect tab.is_focused("Paragraph 2")
 }
+
+test "with vague dates, a shortfall is measured from the highest total" {
+  tab = tab_with(["I have five years in the ER.", "I worked in the ER from 2015 to 2018."])
+  expect tab.texts(css(".claim .note"))
+    == ["It needs 5 yr. The dates give 2 yr 2 mo to 4 yr, at least 1 year short."]
+}

@@ -13,7 +13,7 @@ pub view Margin(passage: Passage) {
 
 view Strip(stint: Stint, passage: Passage) {
   entry = stint.entry
-  is_unfinished = entry.period.end.first > findings.today
+  is_unfinished = entry.period.end.last > findings.today
 
   <div class="strip">
     <p>

@@ -1,4 +1,4 @@
-import test_tabs { css, open_tab, wait }
+import test_tabs { css, open_blank_tab, open_tab, wait }
 import ../helpers { place_of, tab_with }
 
 with test_tabs
@@ -40,4 +40,22 @@ test "a current job grows when the month turns" {
   expect tab.texts(css(".length")) == ["3 mo"]
   wait(24h * 32)
   expect tab.texts(css(".length")) == ["4 mo"]
+}
+
+test "the month turns at midnight in Manila" {
+  tab = open_blank_tab()
+  tab.set_time_zone("Asia/Manila")
+  tab.visit("/")
+  tab.click("New statement")
+  tab.type("Paragraph 1", "I have worked in the ER since January 2027.")
+
+  // This reaches 19:00 on March 31 in UTC.
+  wait(24h * 30 + 10h)
+  expect tab.texts(css(".length")) == ["4 mo"]
+}
+
+test "a contract that may not have ended is counted only up to now" {
+  tab = tab_with(["My ICU contract runs from January 2026 to {each("2027", "May 2029")}."])
+  expect tab.texts(css(".length")) == ["counted up to now"]
+  expect tab.texts(css(".overview dd"))[0].ends_with("1 yr 3 mo")
 }

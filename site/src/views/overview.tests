@@ -39,3 +39,8 @@ test "the ribbon leads to a job's paragraph, and to a gap's menu" {
   tab.click("Unexplained, Jul – Dec 2019")
   expect tab.is_focused("Explain Jul – Dec 2019")
 }
+
+test "study beside a job isn't a second job" {
+  tab = tab_with(["I have worked in the ER since April 2025.", "I studied throughout 2026."])
+  expect tab.texts(css(".overview dd")) == ["2 yr", "None", "None", "None"]
+}
