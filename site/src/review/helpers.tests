@@ -1,0 +1,43 @@
+// These read a whole statement, as the page does. In these tests, it's June 2026.
+import ../rules/entry { Scope, Ward }
+import ../rules/months { Run, full_name, month_of }
+import ../statement { Statement }
+import ./checks { Check, Status, checks_of }
+import ./story { Story }
+
+pub fn told(text: Str) -> Story { Story(Statement(1, "", text).paragraphs, month_of(2026, 6)) }
+
+pub fn labels(text: Str) -> List<Text> { told(text).history.entries.map(entry => entry.label()) }
+
+// The lowest and the highest total, on one ward or else in all nursing.
+pub fn months(text: Str, ward: Ward? = none) -> (Int, Int) {
+  total = told(text).history.total(Scope { wards: Ward.all.filter(it => it == ward) })
+  (total.lowest, total.highest)
+}
+
+pub fn icu_months(text: Str) -> (Int, Int) { months(text, ward: :intensive_care) }
+
+// Tests "I have …", in a paragraph of its own, against the jobs.
+pub fn check_of(jobs: Str, words: Str) -> Check {
+  [check] = checks_of(told("{jobs}\n\nI have {words}.")) else panic("there isn't just one claim")
+  check
+}
+
+pub fn status_of(jobs: Str, words: Str) -> Status { check_of(jobs, words).status() }
+
+// Lets a generated number choose a wording.
+pub fn one_of(choices: [Str], pick: u8) -> Text { choices[pick % choices.size] }
+
+pub type Offset = Int where 0 <= it <= 60
+
+// The exact dates of a job, which lasts from two years to seven.
+pub data Dates { delay: Offset, extra: Offset }
+
+pub fn Dates.length(self) -> Int { 24 + @extra }
+
+pub fn Dates.run(self) -> Run {
+  first = month_of(2010, 1) + @delay
+  Run(first, first + @length() - 1)
+}
+
+pub fn Dates.words(self) -> Text { "from {full_name(@run().first)} to {full_name(@run().last)}" }
