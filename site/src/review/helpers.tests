@@ -26,7 +26,7 @@ pub fn check_of(jobs: Str, words: Str) -> Check {
 pub fn status_of(jobs: Str, words: Str) -> Status { check_of(jobs, words).status() }
 
 // Lets a generated number choose a wording.
-pub fn one_of(choices: [Str], pick: u8) -> Text { choices[pick % choices.size] }
+pub fn one_of(choices: [Text], pick: u8) -> Text { choices[pick % choices.size] }
 
 pub type Offset = Int where 0 <= it <= 60
 

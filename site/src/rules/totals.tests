@@ -103,3 +103,11 @@ test "for jobs with a start and a later end, both totals can really happen" (
   expect found.min() == lowest(parts, frame)
   expect found.max() == highest(parts, frame)
 }
+
+test "for a job with some leave inside it, both totals can really happen" (away: Sketch) {
+  parts = [job(dated(Run(0, 0), Run(30, 32))), leave(away.part().period)]
+  frame = Run(0, 40)
+  found = every_total(parts, false, frame)
+  expect found.min() == lowest(parts, frame)
+  expect found.max() == highest(parts, frame)
+}
