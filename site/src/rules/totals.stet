@@ -6,7 +6,7 @@
 import ./months { Month, Run }
 import ./period { Period }
 import ./totals_proof { is_ceiling, is_floor, room }
-import ./truth { is_possible, possible_count, removable_count, sure_count, worked }
+import ./truth { employed_count, is_possible, possible_count, removable_count, sure_count, worked }
 
 // What a period does to one total. A job `may_add` if the words don't say whether it qualifies.
 pub type Effect = adds | may_add | removes | no_effect
@@ -39,10 +39,15 @@ pub fn lowest(parts: [Part], frame: Run) -> Int {
       invariant is_floor(parts, from, month + 1, floor)
 
       reach = part.period.reach()
-      if part.effect == :adds and frame.first <= reach.first <= month and reach.last == month {
-        before = floors[reach.first - frame.first]
-        floor = max(floor, before + part.period.length.least - removable_months(parts, reach))
+      if not (frame.first <= reach.first <= month and reach.last == month) { continue }
+
+      before = floors[reach.first - frame.first]
+      if part.effect == :adds {
+        floor = max(floor, before + part.period.length.least - most_leave(parts, reach))
         proof totals_proof.floor_after_job(parts, from, i, before)
+      } else if part.effect == :removes {
+        floor = max(floor, before + employed_months(parts, reach) - most_leave(parts, reach))
+        proof totals_proof.floor_after_run(parts, from, reach.first, month + 1, before)
       }
     }
 
@@ -71,15 +76,19 @@ pub fn highest(parts: [Part], frame: Run) -> Int {
     month = frame.first + done
     var ceiling = ceilings[done] + Int(may_be_worked(parts, month))
     proof totals_proof.ceiling_after_month(parts, from, month, ceilings[done])
-    for part in parts {
+    for i, part in parts {
       invariant ceiling <= possible_count(parts, from, month + 1)
       invariant is_ceiling(parts, from, month + 1, ceiling)
 
       reach = part.period.reach()
-      if frame.first <= reach.first <= month and reach.last == month {
-        before = ceilings[reach.first - frame.first]
-        ceiling = min(ceiling, before + longest_end_to_end(parts, reach))
-        proof totals_proof.ceiling_after_run(parts, from, reach.first, month + 1, before)
+      if not (frame.first <= reach.first <= month and reach.last == month) { continue }
+
+      before = ceilings[reach.first - frame.first]
+      ceiling = min(ceiling, before + longest_end_to_end(parts, :jobs, reach))
+      proof totals_proof.ceiling_after_run(parts, from, reach.first, month + 1, before)
+      if part.effect == :removes {
+        ceiling = min(ceiling, before + reach.length() - part.period.length.least)
+        proof totals_proof.ceiling_after_leave(parts, from, i, before)
       }
     }
 
@@ -89,20 +98,43 @@ pub fn highest(parts: [Part], frame: Run) -> Int {
   ceilings[frame.length()]
 }
 
-fn Part.is_job(self) -> Bool { @effect is :adds | :may_add }
+pub type Group = jobs | leave
+
+pub fn Part.is_among(self, group: Group) -> Bool {
+  if group == :jobs { @effect is :adds | :may_add } else { @effect == :removes }
+}
 
 fn is_sure(parts: [Part], month: Month) -> Bool {
+  is_employed(parts, month) and not may_be_removed(parts, month)
+}
+
+fn is_employed(parts: [Part], month: Month) -> Bool {
   parts.any(part => part.effect == :adds and part.period.core().has(month))
-    and not may_be_removed(parts, month)
 }
 
 fn may_be_worked(parts: [Part], month: Month) -> Bool {
-  parts.any(part => part.is_job() and part.period.reach().has(month))
+  parts.any(part => part.is_among(:jobs) and part.period.reach().has(month))
     and not parts.any(part => part.effect == :removes and part.period.core().has(month))
 }
 
 fn may_be_removed(parts: [Part], month: Month) -> Bool {
   parts.any(part => part.effect == :removes and part.period.reach().has(month))
+}
+
+fn employed_months(parts: [Part], run: Run) -> Int {
+  claim result == employed_count(parts, run.first, run.last + 1)
+
+  var count = 0
+  for month in run.first..run.last + 1 {
+    if is_employed(parts, month) { count += 1 }
+  }
+
+  count
+}
+
+// Leave takes no more of `run` than it can reach, and no more than it lasted.
+fn most_leave(parts: [Part], run: Run) -> Int {
+  min(removable_months(parts, run), longest_end_to_end(parts, :leave, run))
 }
 
 fn removable_months(parts: [Part], run: Run) -> Int {
@@ -116,13 +148,13 @@ fn removable_months(parts: [Part], run: Run) -> Int {
   count
 }
 
-// How much of `run` the jobs could fill if none of them overlapped.
-fn longest_end_to_end(parts: [Part], run: Run) -> Int {
-  claim result == parts.sum(part => room(part, run.first, run.last + 1))
+// How much of `run` a group could fill if none of its parts overlapped.
+fn longest_end_to_end(parts: [Part], group: Group, run: Run) -> Int {
+  claim result == parts.sum(part => room(part, group, run.first, run.last + 1))
 
   var sum = 0
   for part in parts {
-    if part.is_job() {
+    if part.is_among(group) {
       sum += part.period.reach().shared_with(run).length().clamp(0, max(0, part.period.length.most))
     }
   }

@@ -1,13 +1,17 @@
 // The lemmas behind the claims in totals.stet. Each range here stops just before `to`.
 import ./months { Run }
-import ./totals { Part }
-import ./truth { is_possible, possible_count, removable_count, sure_count, worked }
+import ./totals { Group, Part }
+import ./truth { employed_count, is_possible, possible_count, removable_count, sure_count, worked }
 
-// The most months of a range that one part can add.
-pub spec fn room(part: Part, from: Int, to: Int) -> Int {
+// The most months of a range that one part of a group can cover.
+pub spec fn room(part: Part, group: Group, from: Int, to: Int) -> Int {
   period = part.period
   shared = min(to, period.end.last + 1) - max(from, period.start.first)
-  if part.effect is :adds | :may_add { max(0, min(shared, period.length.most)) } else { 0 }
+  if part.is_among(group) { max(0, min(shared, period.length.most)) } else { 0 }
+}
+
+spec fn total_room(parts: [Part], group: Group, from: Int, to: Int) -> Int {
+  parts.sum(part => room(part, group, from, to))
 }
 
 pub spec fn is_floor(parts: [Part], from: Int, to: Int, floor: Int) -> Bool {
@@ -38,7 +42,8 @@ pub proof fn floor_after_job(parts: [Part], from: Int, i: Int, floor: Int) {
 
   spec first = parts[i].period.start.first
   spec to = parts[i].period.end.last + 1
-  spec raised = floor + parts[i].period.length.least - removable_count(parts, first, to)
+  spec away = min(removable_count(parts, first, to), total_room(parts, :leave, first, to))
+  spec raised = floor + parts[i].period.length.least - away
 
   require from <= first <= to, is_floor(parts, from, first, floor)
 
@@ -48,12 +53,34 @@ pub proof fn floor_after_job(parts: [Part], from: Int, i: Int, floor: Int) {
     if is_possible(parts, real) { raised <= worked(parts, real, false, from, to) }
   } by {
     job_is_worked(parts, real, i, first, to)
+    leave_fits(parts, real, first, to)
   }
 }
 
-// The jobs can't add more in a range than each has room for.
-pub proof fn ceiling_after_run(parts: [Part], from: Int, first: Int, to: Int, ceiling: Int) {
-  spec raised = ceiling + parts.sum(part => room(part, first, to))
+// The months of a range that were surely in a job add to what came before it, less any leave.
+pub proof fn floor_after_run(parts: [Part], from: Int, first: Int, to: Int, floor: Int) {
+  spec away = min(removable_count(parts, first, to), total_room(parts, :leave, first, to))
+  spec raised = floor + employed_count(parts, first, to) - away
+
+  require from <= first <= to, is_floor(parts, from, first, floor)
+
+  claim is_floor(parts, from, to, raised)
+
+  prove every real: List<Run> {
+    if is_possible(parts, real) { raised <= worked(parts, real, false, from, to) }
+  } by {
+    employed_is_worked(parts, real, first, to)
+    leave_fits(parts, real, first, to)
+  }
+}
+
+// Some leave keeps at least its shortest length of its reach from being worked.
+pub proof fn ceiling_after_leave(parts: [Part], from: Int, i: Int, ceiling: Int) {
+  require 0 <= i < parts.size, parts[i].effect == :removes
+
+  spec first = parts[i].period.start.first
+  spec to = parts[i].period.end.last + 1
+  spec raised = ceiling + to - first - parts[i].period.length.least
 
   require from <= first <= to, is_ceiling(parts, from, first, ceiling)
 
@@ -62,47 +89,92 @@ pub proof fn ceiling_after_run(parts: [Part], from: Int, first: Int, to: Int, ce
   prove every real: List<Run> {
     if is_possible(parts, real) { raised >= worked(parts, real, true, from, to) }
   } by {
-    covered_fits(parts, real, parts.size, first, to)
+    leave_is_not_worked(parts, real, i, first, to)
   }
 }
 
-// Each month of a job was either worked, or within reach of some leave.
+// The jobs can't add more in a range than each has room for.
+pub proof fn ceiling_after_run(parts: [Part], from: Int, first: Int, to: Int, ceiling: Int) {
+  spec raised = ceiling + total_room(parts, :jobs, first, to)
+
+  require from <= first <= to, is_ceiling(parts, from, first, ceiling)
+
+  claim is_ceiling(parts, from, to, raised)
+
+  prove every real: List<Run> {
+    if is_possible(parts, real) { raised >= worked(parts, real, true, from, to) }
+  } by {
+    covered_fits(parts, real, :jobs, parts.size, first, to)
+  }
+}
+
+// Each month of a job was either worked, or spent on leave.
 proof fn job_is_worked(parts: [Part], real: [Run], i: Int, from: Int, to: Int) {
   require is_possible(parts, real), 0 <= i < parts.size, parts[i].effect == :adds
   require from <= to, from <= real[i].first
-  claim worked(parts, real, false, from, to) + removable_count(parts, from, to)
+  claim worked(parts, real, false, from, to) + covered(parts, real, :leave, parts.size, from, to)
     >= min(to, real[i].last + 1) - real[i].first
   decreases to - from
 
   if from < to { job_is_worked(parts, real, i, from, to - 1) }
 }
 
-// The months that are in a job among the first n parts.
-spec fn covered(parts: [Part], real: [Run], n: Int, from: Int, to: Int) -> Int {
+// So was each month that was surely in some job.
+proof fn employed_is_worked(parts: [Part], real: [Run], from: Int, to: Int) {
+  require is_possible(parts, real), from <= to
+  claim worked(parts, real, false, from, to) + covered(parts, real, :leave, parts.size, from, to)
+    >= employed_count(parts, from, to)
+  decreases to - from
+
+  if from < to { employed_is_worked(parts, real, from, to - 1) }
+}
+
+proof fn leave_is_not_worked(parts: [Part], real: [Run], i: Int, from: Int, to: Int) {
+  require is_possible(parts, real), 0 <= i < parts.size, parts[i].effect == :removes
+  require from <= to, from <= real[i].first
+  claim worked(parts, real, true, from, to) + max(0, min(to, real[i].last + 1) - real[i].first)
+    <= to - from
+  decreases to - from
+
+  if from < to { leave_is_not_worked(parts, real, i, from, to - 1) }
+}
+
+proof fn leave_fits(parts: [Part], real: [Run], from: Int, to: Int) {
+  require is_possible(parts, real), from <= to
+
+  spec away = covered(parts, real, :leave, parts.size, from, to)
+  claim away <= removable_count(parts, from, to)
+  claim away <= total_room(parts, :leave, from, to)
+
+  covered_fits(parts, real, :leave, parts.size, from, to)
+}
+
+// The months that a group covers, among the first n parts.
+spec fn covered(parts: [Part], real: [Run], group: Group, n: Int, from: Int, to: Int) -> Int {
   range_list(from, to).count(month => any i in 0..min(n, min(parts.size, real.size)) {
-    (parts[i].effect is :adds | :may_add) and real[i].first <= month <= real[i].last
+    parts[i].is_among(group) and real[i].first <= month <= real[i].last
   })
 }
 
-proof fn covered_fits(parts: [Part], real: [Run], n: Int, from: Int, to: Int) {
+proof fn covered_fits(parts: [Part], real: [Run], group: Group, n: Int, from: Int, to: Int) {
   require is_possible(parts, real), 0 <= n <= parts.size, from <= to
-  claim covered(parts, real, n, from, to) <= parts[..n].sum(part => room(part, from, to))
+  claim covered(parts, real, group, n, from, to) <= parts[..n].sum(part => room(part, group, from, to))
   decreases n
 
   if n > 0 {
-    covered_fits(parts, real, n - 1, from, to)
-    one_more_covers(parts, real, n - 1, from, to)
+    covered_fits(parts, real, group, n - 1, from, to)
+    one_more_covers(parts, real, group, n - 1, from, to)
   }
 }
 
-proof fn one_more_covers(parts: [Part], real: [Run], i: Int, from: Int, to: Int) {
+proof fn one_more_covers(parts: [Part], real: [Run], group: Group, i: Int, from: Int, to: Int) {
   require real.size == parts.size, 0 <= i < parts.size, from <= to
 
   spec shared = max(0, min(to, real[i].last + 1) - max(from, real[i].first))
-  spec added = if parts[i].effect is :adds | :may_add { shared } else { 0 }
-  claim covered(parts, real, i + 1, from, to) <= covered(parts, real, i, from, to) + added
+  spec added = if parts[i].is_among(group) { shared } else { 0 }
+  claim covered(parts, real, group, i + 1, from, to) <= covered(parts, real, group, i, from, to) + added
 
   decreases to - from
 
-  if from < to { one_more_covers(parts, real, i, from, to - 1) }
+  if from < to { one_more_covers(parts, real, group, i, from, to - 1) }
 }

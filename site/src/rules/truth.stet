@@ -51,6 +51,11 @@ pub spec fn possible_count(parts: [Part], from: Int, to: Int) -> Int {
   })
 }
 
+// The months that were surely in a job, whether at work or on leave.
+pub spec fn employed_count(parts: [Part], from: Int, to: Int) -> Int {
+  range_list(from, to).count(month => in_core(parts, :adds, month))
+}
+
 pub spec fn removable_count(parts: [Part], from: Int, to: Int) -> Int {
   range_list(from, to).count(month => in_reach(parts, :removes, month))
 }
