@@ -51,6 +51,18 @@ These are **only tested**.
 
 It doesn't read dates such as "last year", or claims in hours.
 
+## How it reads a sentence
+
+Each of these goes by keywords, so each has a limit.
+
+**Leave in a job's paragraph falls inside that job,** unless words such as "after that", "then" or
+"I resigned" put it before or after. With several jobs, it goes with the one in its sentence, or
+else the one told last. A stated length comes off both totals, with days and weeks rounded each way,
+to a month at the least. With no length, the job adds only to the highest totals, and a hint asks
+for the dates. *Limit:* undated leave in a paragraph of its own comes off no job, and "after that"
+is always taken to mean after the job. Where leave meets other leave or another vague period, the
+range may be wider than it has to be.
+
 ## Questions that the brief leaves open
 
 | Question | What the page does |

@@ -66,10 +66,11 @@ pub fn amount_at(tokens: [Token], at: Int) -> Found<Amount>? {
   is_age = after == "of" and text_at(tokens, found.next + 1) == "age"
   if is_age or not_before_amount.has(before) or not_after_amount.has(after) { return none }
 
-  // "Twice a year" is a rate.
+  // "Twice a year" is a rate, and "a year of leave" isn't.
+  is_leave = [0, 1, 2].any(ahead => text_at(tokens, found.next + ahead) == "leave")
   if text_at(tokens, at) == "a"
       and months_in_unit(text_at(tokens, at + 1)) is not none
-      and not before_a_year.has(before) {
+      and not (before_a_year.has(before) or is_leave) {
     return none
   }
 
@@ -80,6 +81,19 @@ pub fn amount_at(tokens: [Token], at: Int) -> Found<Amount>? {
     value: Amount { months, qualifier: if has_plus { :at_least } else { qualifier } },
     next: found.next,
   }
+}
+
+// Reads "105 days" or "six-week", as the whole numbers of months on either side of it.
+pub fn short_length_at(tokens: [Token], at: Int) -> Length? {
+  count = try number_at(tokens, at)
+  if number_at(tokens, at - 1) is not none or text_at(tokens, at - 1) == "hundred" { return none }
+  days = match text_at(tokens, count.next + Int(text_at(tokens, count.next) == "-")) {
+    "day" | "days" => try count.value.round().to_int()
+    "week" | "weeks" => try (count.value * 7.0).round().to_int()
+    else => return none
+  }
+
+  if days > 0 { Length { least: max(1, days / 30), most: days.ceil_div(30) } } else { none }
 }
 
 // Reads "four years", "5+ years", "6-month", "half a year" or "four of them".

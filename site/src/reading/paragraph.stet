@@ -2,6 +2,7 @@
 import ../rules/months { Month }
 import ./assertions { Assertion, assertions_in, take_assertions }
 import ./drafts { Draft, drafts_of }
+import ./leave { place_leave }
 import ./pieces { Piece, has_cue, has_word, sentences_of }
 import ./stints { Stint, Unread, phrases_on_length, stint_of }
 import ./tokens { Span, word_set }
@@ -15,6 +16,7 @@ pub type Hint =
   | several_wards
   | no_dates
   | undated_leave
+  | unmeasured_leave
 
 pub data Reading {
   pieces: List<Piece>,
@@ -24,17 +26,23 @@ pub data Reading {
 }
 
 pub fn read_paragraph(text: Str, today: Month) -> Reading {
-  var sentences = sentences_of(text)
+  sentences = sentences_of(text)
   var reading = Reading { pieces: sentences.flat_map(sentence => sentence) }
-  for edit sentence in sentences { reading.assertions.append(take_assertions(edit sentence)) }
+  var narrative = copy sentences
+  for edit sentence in narrative { reading.assertions.append(take_assertions(edit sentence)) }
 
-  drafts = drafts_of(sentences, today)
+  drafts = drafts_of(narrative, today)
   for draft in drafts { reading.add(draft, today) }
   if drafts.is_empty() and reading.assertions.is_empty() and tells_of_job(reading.pieces) {
     reading.hints.push(:no_dates)
   }
 
-  if has_cue(reading.pieces, [:leave]) and drafts.all(draft => draft.may_be_job()) {
+  place_leave(edit reading.stints, sentences, today)
+  is_leave_read = drafts.any(draft => not draft.may_be_job())
+    or reading.stints.any(stint => stint.entry.is_inside_job)
+  if reading.stints.any(stint => stint.entry.has_unmeasured_leave) {
+    reading.hints.push(:unmeasured_leave)
+  } else if has_cue(reading.pieces, [:leave]) and not is_leave_read {
     reading.hints.push(:undated_leave)
   }
 

@@ -93,8 +93,9 @@ test "hints say what's missing" {
   expect hints("I was a staff nurse from 2015 to 2018.") == [:no_ward]
   expect hints("I worked in the ER and the ICU from 2015 to 2018.") == [:several_wards]
   expect hints("I worked in the ER in 2019.") == [:only_a_year(Span { from: 22, to: 26 })]
-  expect hints("I worked in the ER from 2015 to 2018, and took six months of leave.")
-    == [:undated_leave]
+  expect hints("I worked in the ER from 2015 to 2018, and took six months of leave.") == []
+  expect hints("I worked in the ER from 2015 to 2018, and took leave.") == [:unmeasured_leave]
+  expect hints("I took six months of leave.") == [:undated_leave]
 }
 
 const fragments: List<Text> = (

@@ -6,7 +6,7 @@ import ./amounts { Amount, amount_at }
 import ./dates { connectors, date_at, earliest_after, latest_before }
 import ./hours { Hours, hours_at }
 import ./tokens { Found, Span, Token, text_at, tokens_of, word_set }
-import ./vocabulary { Cue, term_at }
+import ./vocabulary { Cue, is_case_of, term_at }
 
 pub type Meaning =
   | date(Run)
@@ -17,7 +17,8 @@ pub type Meaning =
   | cue(Cue)
   | word(Text)
 
-pub data Piece { meaning: Meaning, span: Span }
+// `text` has its tokens, with spaces between them.
+pub data Piece { meaning: Meaning, text: Text, span: Span }
 
 // This is empty unless the piece is a plain word or a punctuation mark.
 pub fn Piece.word(self) -> Str {
@@ -38,16 +39,21 @@ pub fn word_at(pieces: [Piece], at: Int) -> Str {
   if 0 <= at < pieces.size { pieces[at].word() } else { "" }
 }
 
+// This gives the text of any piece, and not just of a plain word.
+pub fn wording_at(pieces: [Piece], at: Int) -> Str {
+  if 0 <= at < pieces.size { pieces[at].text } else { "" }
+}
+
 pub fn has_word(pieces: [Piece], words: Set<Text>) -> Bool {
   pieces.any(piece => words.has(piece.word()))
 }
 
-// Asking for a role finds a special one too.
-pub fn has_cue(pieces: [Piece], cues: [Cue]) -> Bool {
-  pieces.any(piece => {
-    piece.meaning is :cue(cue) and (cues.has(cue) or (cue == :special_role and cues.has(:role)))
-  })
+// Asking for a cue finds its special cases too.
+pub fn Piece.is_cue(self, cues: [Cue]) -> Bool {
+  @meaning is :cue(cue) and cues.any(wanted => cue == wanted or is_case_of(cue, wanted))
 }
+
+pub fn has_cue(pieces: [Piece], cues: [Cue]) -> Bool { pieces.any(piece => piece.is_cue(cues)) }
 
 pub fn has_date(pieces: [Piece]) -> Bool { pieces.any(piece => piece.is_date()) }
 
@@ -91,6 +97,14 @@ pub fn phrases_of(pieces: [Piece]) -> List<List<Piece>> {
   phrases
 }
 
+// Where the phrase that has this piece begins, and where the next one does.
+pub fn phrase_around(pieces: [Piece], at: Int) -> (Int, Int) {
+  var from = at, to = at + 1
+  while from > 0 and not opens_phrase(pieces, from) { from -= 1 }
+  while to < pieces.size and not opens_phrase(pieces, to) { to += 1 }
+  (from, to)
+}
+
 // A clause's phrases, beginning with the one that has its date. An aside such as "after working
 // abroad" is about some other time, so it comes last.
 pub fn nearest_first(clause: [Piece]) -> List<List<Piece>> {
@@ -105,8 +119,20 @@ pub fn nearest_first(clause: [Piece]) -> List<List<Piece>> {
 }
 
 pub fn opens_phrase(pieces: [Piece], at: Int) -> Bool {
+  if adds_leave(pieces, at) and has_date(pieces[..at]) and has_cue(pieces[..at], [:work, :role, :title, :start]) { return true }
   is_afterthought = word_at(pieces, at + 1) is "all" | "mostly" | "mainly"
   phrase_openers.has(pieces[at].word()) and not is_afterthought and not is_in_ward_list(pieces, at)
+}
+
+pub const leave_openers = word_set("with including excluding except apart aside despite minus during")
+
+// Whether words such as "with six months of leave" begin here. They don't make a whole job leave.
+pub fn adds_leave(pieces: [Piece], at: Int) -> Bool {
+  is_bracketed_length = pieces[at].word() == "(" and pieces.get(at + 1)?.amount() is not none
+  if not leave_openers.has(pieces[at].word()) and not is_bracketed_length { return false }
+  rest = pieces[at + 1..]
+  end = rest.find_where(piece => piece.is_date() or phrase_openers.has(piece.word()))
+  has_cue(rest[..(end else rest.size)], [:leave])
 }
 
 const list_fillers = word_set(", and the in unit")
@@ -123,7 +149,8 @@ fn pieces_of(tokens: [Token]) -> List<Piece> {
   while at < tokens.size {
     found = meaning_at(tokens, at, pieces)
     span = Span { from: tokens[at].span.from, to: tokens[found.next - 1].span.to }
-    pieces.push(Piece { meaning: found.value, span })
+    text = tokens[at..found.next].map(token => token.text).join(" ")
+    pieces.push(Piece { meaning: found.value, text, span })
     at = found.next
   }
 
@@ -144,6 +171,12 @@ fn meaning_at(tokens: [Token], at: Int, earlier: [Piece]) -> Found<Meaning> {
   }
 
   if after_present(tokens, at) is some(next) { return Found { value: :present, next } }
+
+  // These are "a six-month break" and "six months off".
+  if tokens[at].text is "break" | "off" and earlier.last()?.amount() is not none {
+    return Found { value: :cue(:leave), next: at + 1 + Int(text_at(tokens, at + 1) == "work") }
+  }
+
   found = term_at(tokens, at) else return Found { value: :word(tokens[at].text), next: at + 1 }
   match found.value {
     :ward(_) if is_in_passing(tokens, at) => Found { value: :cue(:false_friend), next: found.next }

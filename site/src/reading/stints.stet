@@ -23,6 +23,9 @@ pub fn Stint.has_no_length(self) -> Bool {
   @is_during and @entry.period.length.least == 1 and 1 < @entry.period.length.most
 }
 
+// The offset of its first date, or else of the paragraph.
+pub fn Stint.position(self) -> Int { (@start else @end)?.from else 0 }
+
 pub type Unread = no_start | no_end | out_of_order | no_activity | no_workplace | in_future
 
 pub fn stint_of(draft: Draft, today: Month) -> Stint {

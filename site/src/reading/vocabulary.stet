@@ -15,6 +15,7 @@ pub type Cue =
   | course
   | school
   | leave
+  | not_working
   | personal
   | start
   | appointment
@@ -25,6 +26,13 @@ pub type Cue =
   | milestone
   | plan
   | false_friend
+
+// Some cues are a special case of another.
+pub table is_case_of(cue: Cue, wider: Cue) -> Bool {
+  :special_role | :role => true
+  :not_working | :leave => true
+  _ | _ => false
+}
 
 pub type Term = ward(Ward) | cue(Cue)
 

@@ -61,8 +61,11 @@ school: university, college, school, academy
 # Time when the nurse wasn't working.
 leave: leave, maternity leave, paternity leave, study leave, emergency leave, sick leave
 leave: career break, a break, month break, year break, sabbatical, hiatus, furlough, furloughed
-leave: time off, off work, out of work, away from work, unemployed, between jobs, not work
-leave: not worked, not working, not employed, never worked, unable to work, stopped working
+leave: time off, off work, out of work, away from work, unemployed, between jobs, unable to work
+leave: maternity leaves, sick leaves, two leaves, leaves of absence, career breaks
+
+# Without dates or a length, these aren't leave, as in "I didn't work weekends".
+not_working: not work, not worked, not working, not employed, never worked, stopped working
 
 personal: my mother, my father, my parents, my family, my son, my daughter, my child, my children
 personal: my baby, my newborn, my husband, my wife, my grandmother, my grandfather, my lola, my lolo
@@ -89,3 +92,5 @@ plan: will, i'll, plan to, hope to, intend to, want to, would like
 false_friend: to leave, not leave, without a break, without leave, no leave, case studies
 false_friend: emergency response, emergency drugs, student nurses, training hospital
 false_friend: training new, trained new, training junior, trained junior
+false_friend: leave requests, leave schedule, leave schedules, leave cover, would leave
+false_friend: without any leave, without career breaks, no career breaks

@@ -45,7 +45,7 @@ pub fn lanes_of(entries: [Entry]) -> List<Int> {
     List.filled_by(entries.size, at => at).sorted_by(at => -entries[at].period.core().length())
   for at in longest_first {
     taken = placed
-      .filter(other => entries[other].period.runs_beside(entries[at].period))
+      .filter(other => entries[other].runs_beside(entries[at]))
       .map(other => lanes[other])
     while taken.has(lanes[at]) { lanes[at] += 1 }
     placed.push(at)

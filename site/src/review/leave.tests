@@ -72,3 +72,82 @@ test "leave of unknown length takes its own job out of the lowest totals" (dates
     expect (text, months(career)) == (text, (12, 12 + dates.length()))
   }
 }
+
+test "leave that the words put before or after the job takes nothing off it" {
+  leave = each("a career break", "six months of leave")
+  text = each(
+    "{job}. Before that I took {leave}.",
+    "{job}. Then I took {leave}.",
+    "{job}. I am now on {leave}.",
+    "{job}. I took {leave} afterwards.",
+    "{job}. I took {leave} after resigning.",
+    "{job}. During the pandemic I resigned to take {leave}.",
+    "{job}. Before joining, I took {leave}.",
+    "{job}, and then took {leave}.",
+    "{job}, followed by {leave}.",
+    "{job}, after {leave}.",
+    "After {leave}, {job}.",
+    "I took {leave}. Then {job}.",
+    "I married in 2017 and took {leave}. {job}.",
+    "{job}.\n\nI took {leave}.",
+  )
+  expect icu_months(text) == (51, 51)
+}
+
+test "nor does leave that the nurse didn't take" {
+  remark = each(
+    "I never took sick leave",
+    "I covered for colleagues on maternity leave",
+    "I didn't work weekends",
+    "I approved leave requests",
+    "I was unemployed for six months",
+  )
+  expect icu_months("{job}. {remark}.") == (51, 51)
+}
+
+test "two spells of leave both come off, and one that's mentioned twice comes off once" {
+  remarks = each(
+    "I took four months of maternity leave and two months of sick leave",
+    "I took maternity leave, which lasted six months",
+    "I took maternity leave. The leave ran from March to August 2021",
+    "I was on maternity leave from March to August 2021. After my leave I worked nights",
+    "I took six months of leave. The leave ran from March to August 2021",
+    "My son was born in 2021, and I took six months off",
+  )
+  expect icu_months("{job}. {remarks}.") == (45, 45)
+}
+
+test "a length that can't be all of the leave isn't trusted" {
+  remarks = each(
+    "I took three months of maternity leave twice",
+    "I took two maternity leaves of three months",
+    "I took five years of leave",
+    "I was on leave from March 2021",
+    "I was on maternity leave in March 2021. I took sick leave",
+  )
+  expect icu_months("{job}. {remarks}.").0 == 0
+}
+
+test "leave that's said to be in a job comes off it, even in the year that the job ended" {
+  expect icu_months("{job}, with a two-month leave in 2023.") == (49, 49)
+}
+
+test "leave comes off the job that it's told with" {
+  text = "{job}. I took six months of leave. Throughout 2024 I worked in the ER, with a month off."
+  expect icu_months(text) == (45, 45)
+  expect months(text, ward: :emergency) == (11, 11)
+  named = "{job}. Throughout 2024 I worked in the ER. While in the ICU I took six months of leave."
+  expect icu_months(named) == (45, 45)
+  expect icu_months("ICU, January 2019 – March 2023, including a year of leave") == (39, 39)
+}
+
+test "leave in days or weeks is rounded both ways" {
+  leave = each("105 days of maternity leave", "a 105-day leave", "leave for fourteen weeks")
+  expect icu_months("{job}. I took {leave}.") == (47, 48)
+}
+
+test "'after that' is inside a job that hasn't ended yet" {
+  leave = "After that I took six months of leave."
+  expect icu_months("I joined the ICU in January 2019. {leave} I left in March 2023.") == (45, 45)
+  expect icu_months("I have worked in the ICU since January 2019. {leave}") == (84, 84)
+}

@@ -15,6 +15,7 @@ pub fn range_in_brief(lowest: Int, highest: Int) -> Text {
 
 // An exact date is shown as the page understood it, and a vague one as it was written.
 pub fn dates_of(stint: Stint, passage: Passage) -> Text {
+  if stint.start is none and stint.end is none { return "during the job" }
   period = stint.entry.period
   start = date_label(period.start, stint.start, passage)
   end = if stint.is_ongoing { some("now") } else { date_label(period.end, stint.end, passage) }
@@ -49,6 +50,7 @@ pub fn advice_for(hint: Hint, passage: Passage) -> Text {
     :several_wards => "This job is shared between wards, so none of them is sure of its months. Give each ward its own dates."
     :no_dates => "If this is a job, give its dates, as in “from March 2018 to June 2020”."
     :undated_leave => "This leave has no dates, so it hasn't been taken off any job."
+    :unmeasured_leave => "When was this leave? Give its dates or its length, or the job counts only toward the highest totals."
   }
 }
 

@@ -36,7 +36,16 @@ pub table Activity | label: Str {
 pub type Load = full_time | part_time | unknown
 
 // One dated thing that the nurse did. With several wards, the time in each isn't known.
-pub data Entry { period: Period, activity: Activity, wards: List<Ward> = [], load: Load = :unknown }
+pub data Entry {
+  period: Period,
+  activity: Activity,
+  wards: List<Ward> = [],
+  load: Load = :unknown,
+  // This is leave that the words put inside a job, though its dates may not show that.
+  is_inside_job: Bool = false,
+  // This job had leave of unknown length, so none of its months is sure.
+  has_unmeasured_leave: Bool = false,
+}
 
 // The kind of experience to add up. With no wards, any nursing will do.
 pub data Scope { wards: List<Ward> = [], is_full_time: Bool = false }
@@ -53,7 +62,16 @@ pub fn Entry.label(self) -> Text {
 
 pub fn Entry.may_be_practice(self) -> Bool { @activity is :nursing | :unnamed_work }
 
+pub fn Entry.runs_beside(self, other: Entry) -> Bool {
+  @period.runs_beside(other.period) or @is_put_inside(other) or other.is_put_inside(self)
+}
+
+fn Entry.is_put_inside(self, job: Entry) -> Bool {
+  @is_inside_job and job.period.reach().shared_with(@period.reach()) == @period.reach()
+}
+
 pub fn Entry.surely_counts(self, scope: Scope) -> Bool {
+  if @has_unmeasured_leave { return false }
   is_in_scope = not @wards.is_empty() and @wards.all(ward => scope.wards.has(ward))
   has_hours = @load == :full_time or not scope.is_full_time
   @activity == :nursing and (scope.wards.is_empty() or is_in_scope) and has_hours

@@ -20,8 +20,8 @@ pub fn History.career(self) -> Run {
 
 // Leave that was taken during a job, and not between two jobs.
 pub fn History.is_leave_from_job(self, entry: Entry) -> Bool {
-  entry.activity == :leave
-    and @entries.any(job => job.may_be_practice() and job.period.runs_beside(entry.period))
+  if entry.activity != :leave { return false }
+  entry.is_inside_job or @entries.any(job => job.may_be_practice() and job.runs_beside(entry))
 }
 
 fn History.effect_of(self, entry: Entry, scope: Scope) -> Effect {
@@ -45,9 +45,22 @@ pub fn History.parts(self, scope: Scope) -> List<Part> {
     if result[i].effect == :removes { entry.activity == :leave }
   }
 
-  // All nursing counts toward nursing as a whole.
+  // Leave that's said to be inside a job always comes off.
   claim every i, entry in @entries {
-    if scope.wards.is_empty() and not scope.is_full_time {
+    if entry.activity == :leave and entry.is_inside_job { result[i].effect == :removes }
+  }
+
+  // A job with leave of unknown length adds to no lowest total, but still to the highest.
+  claim every i, entry in @entries {
+    if entry.activity == :nursing and entry.has_unmeasured_leave {
+      result[i].effect == :may_add
+        or (result[i].effect == :no_effect and not entry.may_count(scope))
+    }
+  }
+
+  // All other nursing counts toward nursing as a whole.
+  claim every i, entry in @entries {
+    if scope.wards.is_empty() and not scope.is_full_time and not entry.has_unmeasured_leave {
       (result[i].effect == :adds) == (entry.activity == :nursing)
     }
   }
@@ -59,10 +72,12 @@ pub fn History.parts(self, scope: Scope) -> List<Part> {
     }
   }
 
-  // But nursing on just that ward always counts, unless it has to be full-time and may not be.
+  // But nursing on just that ward always counts, unless it has to be full-time and may not be, or
+  // it had leave of unknown length.
   claim every i, entry in @entries {
     if entry.activity == :nursing and entry.wards is [ward] and scope.wards.has(ward) {
-      (result[i].effect == :adds) == (entry.load == :full_time or not scope.is_full_time)
+      (result[i].effect == :adds)
+        == ((entry.load == :full_time or not scope.is_full_time) and not entry.has_unmeasured_leave)
     }
   }
 

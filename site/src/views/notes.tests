@@ -52,3 +52,16 @@ test "leave during a job is pointed out, and comes off the total" {
   expect tab.texts(css(".claim .note"))
     == ["It needs 2 yr. The dates give 1 yr 9 mo, 3 months short."]
 }
+
+test "leave with no dates is asked about, and is drawn once it has a length" {
+  job = "I worked in the ICU from January 2019 to March 2023. During that time I took"
+  tab = tab_with(["{job} maternity leave.", "I have over four years in intensive care."])
+  expect tab.has_text(css(".hint"), "When was this leave? Give its dates")
+  expect tab.texts(css(".verdict")) == ["Not yet supported"]
+
+  tab.type("Paragraph 1", "{job} six months of maternity leave.")
+  expect tab.count(css(".hint")) == 0 and tab.texts(css(".verdict")) == ["Not supported"]
+  expect tab.texts(css(".strip .when")) == ["Jan 2019 – Mar 2023", "during the job"]
+  expect tab.texts(css(".strip .length")) == ["4 yr 3 mo", "6 mo"]
+  expect tab.texts(css(".overview dd"))[0] == "3 yr 9 mo"
+}

@@ -1,0 +1,124 @@
+// Finds the leave that a paragraph puts inside one of its jobs.
+import ../rules/entry { Entry }
+import ../rules/months { Month, Run }
+import ../rules/period { Length, fitted }
+import ./clauses { clauses_of }
+import ./leave_words { Remark, Side, remarks_on_leave }
+import ./pieces { Piece, has_cue, nearest_first, wards_in }
+import ./stints { Stint }
+
+// Adds a stint for each job's undated leave, or else marks the job if that leave has no length.
+pub fn place_leave(edit stints: List<Stint>, sentences: [List<Piece>], today: Month) {
+  remarks = remarks_on_leave(sentences)
+  dated = remarks.filter(remark => dated_as(remark, stints, today) is not none)
+  measured = remarks.filter(remark => remark.length() is not none)
+  var undated = Map<Int, List<Length?>>()
+  for remark in remarks {
+    job = job_of(remark, stints) else continue
+    if not stints[job].entry.may_be_practice() { continue }
+    side = remark.side_of(stints[job].position(), sentences)
+    if dated_as(remark, stints, today) is some(leave) {
+      if side == :inside { confine(edit stints, leave, job) }
+    } else if falls_inside(remark, side, stints[job], today)
+        and not is_repeat(remark, dated, measured) {
+      undated.get_or_insert(job, []).push(remark.length())
+    }
+  }
+
+  for job, lengths in undated {
+    match leave_within(stints[job], lengths, today) {
+      some(leave) => stints.push(leave)
+      none => stints[job].entry.has_unmeasured_leave = true
+    }
+  }
+}
+
+// It's the last job before the remark, or else the next. But one whose date or ward is in the
+// remark's sentence comes first.
+fn job_of(remark: Remark, stints: [Stint]) -> Int? {
+  jobs = List.filled_by(stints.size, at => at).filter(at => {
+    stints[at].entry.activity is :nursing | :unnamed_work | :other_work
+  })
+
+  jobs.min_by(at => {
+    distance = stints[at].position() - remark.cue().span.from
+    is_named = wards_in(remark.sentence).any(ward => stints[at].entry.wards.has(ward))
+    (not has_date_of(remark.sentence, stints[at]), not is_named, distance > 0, distance.abs())
+  })
+}
+
+fn has_date_of(pieces: [Piece], stint: Stint) -> Bool {
+  pieces.any(piece => piece.span == stint.start or piece.span == stint.end)
+}
+
+fn clause_of(remark: Remark, today: Month) -> List<Piece> {
+  clause = clauses_of(remark.sentence, today).first_where(it => it.pieces.has(remark.cue()))
+  clause?.pieces else panic("a sentence's clauses cover it")
+}
+
+// The stint that was already read from these words. Other leave in that clause is part of it,
+// unless it has a length of its own.
+fn dated_as(remark: Remark, stints: [Stint], today: Month) -> Int? {
+  clause = clause_of(remark, today)
+  nearest = try nearest_first(clause).first_where(phrase => has_cue(phrase, [:leave]))
+  if not nearest.has(remark.cue()) and remark.length() is not none { return none }
+  stints.find_where(stint => stint.entry.activity == :leave and has_date_of(clause, stint))
+}
+
+fn falls_inside(remark: Remark, side: Side?, job: Stint, today: Month) -> Bool {
+  // "After that" is still inside a job that hasn't ended at that point of the story.
+  offset = remark.cue().span.from
+  is_open = job.position() < offset and (job.is_ongoing or offset < (job.end?.from else 0))
+  if side == :before or (side == :after and not is_open) { return false }
+
+  // "I married in 2014 and took a break" is no part of a job that began in 2015.
+  (clause, reach) = (clause_of(remark, today), job.entry.period.reach())
+  has_date_of(clause, job) or not clause.any(piece => {
+    piece.meaning is :date(run) and run.shared_with(reach).is_empty()
+  })
+}
+
+// Whether another remark says more about the same leave. That's so if the later one says "the
+// leave", or if it gives the first facts about it.
+fn is_repeat(remark: Remark, dated: [Remark], measured: [Remark]) -> Bool {
+  is_bare = remark.length() is none
+  fuller = dated + measured.filter(_ => is_bare)
+  fuller.any(other => {
+    is_later = other.cue().span.from > remark.cue().span.from
+    is_linked = if is_later { is_bare or other.is_definite() } else { remark.is_definite() }
+    is_linked and remark.may_be_same_as(other)
+  })
+}
+
+// "With two months of leave in 2023" means the part of 2023 that was in the job.
+fn confine(edit stints: List<Stint>, leave: Int, job: Int) {
+  reach = stints[job].entry.period.reach()
+  edit entry = stints[leave].entry
+  (start, end) = (entry.period.start.shared_with(reach), entry.period.end.shared_with(reach))
+  entry.period = fitted(start, end, entry.period.length) else return
+  entry.is_inside_job = true
+}
+
+// One spell of leave doesn't overlap another, so their lengths add up. This is none if a length is
+// missing, or the job is too short to hold them.
+fn leave_within(job: Stint, lengths: [Length?], today: Month) -> Stint? {
+  var total = Length { least: 0, most: 0 }
+  for stated in lengths {
+    length = try stated
+    total = Length { least: total.least + length.least, most: total.most + length.most }
+  }
+
+  so_far = Run(job.entry.period.start.first, min(job.entry.period.end.last, today))
+  Stint {
+    entry: Entry {
+      period: try fitted(so_far, so_far, total),
+      activity: :leave,
+      is_inside_job: true,
+    },
+    hours: none,
+    start: none,
+    end: none,
+    is_during: false,
+    is_ongoing: false,
+  }
+}
