@@ -1,4 +1,5 @@
-import ./helpers { check_of, status_of }
+import ./checks { checks_of }
+import ./helpers { Dates, check_of, one_of, status_of, told }
 
 const icu = "I worked in the ICU from January 2012 to March 2016."
 
@@ -30,4 +31,55 @@ test "'each' needs every ward to meet the amount" {
   expect status_of(jobs, "two years each in ICU and ER") == :unsupported
   expect status_of(jobs, "one year each in ICU and ER") == :supported
   expect status_of(jobs, "five years in ICU and ER") == :supported
+}
+
+type Needed = Int where 1 <= it <= 100
+
+const adjectives: List<Text> = [
+  "recent", "current", "continuous", "uninterrupted", "paid", "salaried", "continuous, paid",
+  "paid and continuous", "post-licensure", "hospital", "tertiary hospital", "bedside", "overseas",
+]
+
+const circumstances: List<Text> = [
+  "in the last five years", "within the past decade", "over the past 3 years", "since 2020",
+  "before 2013", "without a break", "after registration", "since I was licensed",
+  "in a government hospital", "at the bedside", "while abroad", "in Saudi Arabia",
+]
+
+test "a condition stops any claim from being checked, wherever it stands" (
+  dates: Dates,
+  needed: Needed,
+  picks: (u8, u8, u8),
+) {
+  job = "I worked in the ICU {dates.words()}."
+  subject = one_of(["ICU experience", "nursing experience", "work in critical care"], picks.0)
+  (adjective, circumstance) = (one_of(adjectives, picks.1), one_of(circumstances, picks.2))
+  plain = "{needed} months of {subject}"
+  expect status_of(job, plain) == if needed <= dates.length() { :supported } else { :unsupported }
+
+  for words in [
+    "{needed} months of {adjective} {subject}",
+    "{plain} {circumstance}",
+    "{plain}, {circumstance}",
+  ] {
+    expect (check_of(job, words).quote, status_of(job, words)) == (words, :unchecked)
+  }
+
+  for sentence in ["{circumstance} I gained {plain}", "{circumstance}, I gained {plain}"] {
+    checks = checks_of(told("{job}\n\n{sentence}."))
+    expect checks.map(it => (it.quote, it.status())) == [(sentence, :unchecked)]
+  }
+}
+
+test "'each' is supported just when both wards meet it" (a: Dates, b: Dates, needed: Needed) {
+  jobs = "I worked in the ICU {a.words()}.\n\nI worked in the ER {b.words()}."
+  is_met = needed <= a.length() and needed <= b.length()
+  for rest in [
+    "each in ICU and ER",
+    "in each of the ER and the ICU",
+    "of experience in ER and ICU each",
+  ] {
+    expect status_of(jobs, "{needed} months {rest}")
+      == if is_met { :supported } else { :unsupported }
+  }
 }
