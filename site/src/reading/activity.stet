@@ -5,7 +5,8 @@ import ./pieces { Piece, adds_leave, has_amount, has_cue, has_date, nearest_firs
 // The phrase that has the date decides, or else the nearest one that says anything. So "I worked
 // from 2019 to 2022 while studying" is a job.
 pub fn stated_activity(clause: [Piece]) -> Activity? {
-  phrases = nearest_first(clause).filter(phrase => not (has_date(clause) and is_interruption(phrase)))
+  phrases =
+    nearest_first(clause).filter(phrase => not (has_date(clause) and is_interruption(phrase)))
   stated = phrases.filter_map(phrase => activity_in(phrase))
   nearest = try stated.first()
   if nearest == :unnamed_work { kind_of_work(clause) } else { nearest }
@@ -13,7 +14,10 @@ pub fn stated_activity(clause: [Piece]) -> Activity? {
 
 // "ICU, 2019–2023, including six months of leave" is still a job.
 fn is_interruption(phrase: [Piece]) -> Bool {
-  adds_leave(phrase, 0) and phrase[0].word() != "during" and has_amount(phrase) and not has_date(phrase)
+  adds_leave(phrase, 0)
+    and phrase[0].word() != "during"
+    and has_amount(phrase)
+    and not has_date(phrase)
 }
 
 // What a line from a résumé suggests, such as "ICU, Makati Medical Center, 2019–2021".

@@ -57,6 +57,10 @@ table months_in_unit(word: Str) -> F64? {
 
 const not_before_amount = word_set("aged ages age every within no than next")
 const not_after_amount = word_set("ago old later earlier")
+
+const before_a_unit =
+  word_set("+ plus - full more consecutive continuous straight uninterrupted unbroken")
+
 const before_a_year = word_set("for spent have has had with took stayed")
 
 pub fn amount_at(tokens: [Token], at: Int) -> Found<Amount>? {
@@ -108,8 +112,7 @@ fn months_at(tokens: [Token], at: Int) -> Found<F64>? {
     return Found { value: count.value * 12.0, next: count.next + 2 }
   }
 
-  unit_position =
-    count.next + Int(text_at(tokens, count.next) is "+" | "plus" | "-" | "full" | "more")
+  unit_position = count.next + Int(before_a_unit.has(text_at(tokens, count.next)))
   unit = try months_in_unit(text_at(tokens, unit_position))
   whole = with_half(tokens, Found { value: count.value, next: unit_position + 1 })
   Found { value: whole.value * unit, next: whole.next }

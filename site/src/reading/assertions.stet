@@ -2,13 +2,51 @@
 // are assertions, since `claim` is one of Stet's words.
 import ../rules/entry { Scope }
 import ./activity { stated_activity }
-import ./pieces { Piece, has_amount, has_cue, has_date, has_word, phrases_of, wards_in, word_at }
+import ./conditions { Condition, conditions_in, is_window }
+import ./extent { extent_of, is_claimed, shared_conditions }
+import ./pieces {
+  Piece, has_amount, has_cue, has_date, has_word, phrase_around, phrases_of, wards_in, word_at,
+}
 import ./stints { refers_back }
 import ./tokens { Span, word_set }
 
 // `scope` is none if it's about something that the page doesn't track, such as wound care. `stint`
 // is the position of the one job that it's about, unless it's about the whole career.
-pub data Assertion { span: Span, needed: Int, scope: Scope?, stint: Int? = none }
+pub data Assertion {
+  span: Span,
+  needed: Int,
+  scope: Scope?,
+  stint: Int? = none,
+  conditions: List<Condition> = [],
+}
+
+// Reads the rest of the assertion's sentence. One with a condition grows to cover all of its words.
+pub fn Assertion.read_conditions(edit self, sentence: [Piece]) {
+  amount = sentence.find_where(piece => piece.span.from == @span.from)
+    else panic("it begins at its amount")
+  (from, to) = if @stint is none {
+    extent_of(sentence, amount)
+  } else {
+    phrase_around(sentence, amount)
+  }
+
+  words = sentence[from..to]
+  @conditions = if @stint is none {
+    shared_conditions(sentence, amount) + conditions_in(words, @span.from)
+  } else {
+    // For one job, the dates are what's tested, and its pay and place only say which job it is.
+    conditions_in(words.filter(piece => not piece.is_date()), @span.from)
+      .filter(it => it.topic is :when | :continuity)
+  }
+
+  if @conditions.is_empty() { return }
+  first = words.first_where(piece => not lead_ins.has(piece.word())) else sentence[amount]
+  last = words.last_where(piece => not small_words.has(piece.word()) or piece.word() == ")")
+    else sentence[amount]
+  @span = Span { from: first.span.from, to: last.span.to }
+}
+
+const lead_ins = word_set(", ; and but including with i i've have also")
 
 // Returns what a sentence asserts about the whole career, and takes those words out of it, so that
 // an assertion is never read as a job that supports it.
@@ -36,12 +74,18 @@ fn with_opening_joined(phrases: [List<Piece>]) -> List<List<Piece>> {
   if is_subject { [joined] + phrases[2..] } else { phrases }
 }
 
+const time_limits = word_set("since before after")
 const summing_up = word_set("experience total altogether combined background bring gained career")
 
 fn is_about_career(phrase: [Piece], sentence: [Piece]) -> Bool {
   if not has_amount(phrase) or not may_be_about_nursing(phrase) { return false }
   if has_word(phrase, summing_up) { return true }
   if not has_date(sentence) { return not refers_back(sentence) }
+
+  // "I have two years in the ICU since 2021" isn't a job that has gone on since then.
+  is_held = phrase.find_where(piece => piece.amount() is not none) is some(at)
+    and word_at(phrase, at - 1) == "have"
+  if is_held and has_word(sentence, time_limits) { return true }
 
   // In "I worked there from 2015 to 2020 and spent two years in the ICU", not all of it was ICU.
   is_afterword = has_cue(sentence, [:work, :role]) and not has_cue(phrase, [:work, :role])
@@ -59,9 +103,11 @@ fn without_subject(phrase: [Piece]) -> List<Piece> {
 
 pub fn assertions_in(phrase: [Piece], stint: Int?) -> List<Assertion> {
   var found = List<Assertion>()
+  claimed = List.filled_by(phrase.size, at => at).filter(at => is_claimed(phrase, at))
   for at, piece in phrase {
     amount = piece.amount() else continue
-    before = if has_amount(phrase[..at]) { phrase[at..at] } else { phrase[..at] }
+    if is_window(phrase, at) and not claimed.is_empty() { continue }
+    before = if claimed.any(other => other < at) { phrase[at..at] } else { phrase[..at] }
     after = subject_in(phrase[at + 1..])
     if amount.qualifier == :under or (stint is none and not is_about_work(before, after)) {
       continue

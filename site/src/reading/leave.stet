@@ -53,7 +53,8 @@ fn has_date_of(pieces: [Piece], stint: Stint) -> Bool {
 
 fn clause_of(remark: Remark, today: Month) -> List<Piece> {
   clause = clauses_of(remark.sentence, today).first_where(it => it.pieces.has(remark.cue()))
-  clause?.pieces else panic("a sentence's clauses cover it")
+    else panic("a sentence's clauses cover it")
+  clause.pieces
 }
 
 // The stint that was already read from these words. Other leave in that clause is part of it,

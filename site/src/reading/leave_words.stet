@@ -24,7 +24,10 @@ pub fn remarks_on_leave(sentences: [List<Piece>]) -> List<Remark> {
 }
 
 const denials = word_set("no not never without")
-const other_people = word_set("colleague colleagues coworker coworkers nurses staff patients who they their")
+
+const other_people =
+  word_set("colleague colleagues coworker coworkers nurses staff patients who they their")
+
 const covering = word_set("cover covered covering relieved relieving replaced replacing")
 
 // It wasn't in "I never took leave" or "I covered for colleagues on leave".
@@ -36,7 +39,9 @@ fn Remark.was_taken(self) -> Bool {
 
   lead = @sentence[@from..@at]
   subject = lead.find_last_where(piece => piece.word() is "i" | "my" | "me") else 0
-  not lead[subject..].any(it => denials.has(it.text) or other_people.has(it.text) or covering.has(it.text))
+  not lead[subject..].any(
+    it => denials.has(it.text) or other_people.has(it.text) or covering.has(it.text)
+  )
 }
 
 const before_a_length = word_set(", ( - : for of which that was lasted lasting")
@@ -46,13 +51,20 @@ const length_stoppers = word_set("i took went had got")
 // years of "after two years I took leave" aren't the leave's.
 pub fn Remark.length(self) -> Length? {
   for at in reverse @from..@at {
-    if length_stoppers.has(@sentence[at].word()) or leave_openers.has(@sentence[at].word()) { break }
+    if length_stoppers.has(@sentence[at].word()) or leave_openers.has(@sentence[at].word()) {
+      break
+    }
+
     if length_at(@sentence, at) is some(length) { return @unless_repeated(length) }
   }
 
   for at in @at + 1..@sentence.size {
     if length_at(@sentence, at) is some(length) {
-      return if before_a_length.has(word_at(@sentence, at - 1)) { @unless_repeated(length) } else { none }
+      return if before_a_length.has(word_at(@sentence, at - 1)) {
+        @unless_repeated(length)
+      } else {
+        none
+      }
     }
 
     if at >= @to and not before_a_length.has(@sentence[at].word()) { break }
@@ -70,7 +82,8 @@ fn Remark.unless_repeated(self, length: Length) -> Length? {
 }
 
 fn length_at(sentence: [Piece], at: Int) -> Length? {
-  sentence[at].amount()?.length() else short_length_at(sentence.map(it => Token { text: it.text, span: it.span }), at)
+  sentence[at].amount()?.length()
+    else short_length_at(sentence.map(it => Token { text: it.text, span: it.span }), at)
 }
 
 pub type Side = inside | before | after
@@ -86,7 +99,8 @@ pub fn Remark.side_of(self, job: Int, sentences: [List<Piece>]) -> Side? {
     (some(at), true) => @side_after_date(at)
     (some(_), false) => :before
     (none, true) if comes_next(@sentence) => :after
-    (none, false) if sentences.any(it => comes_next(it) and it.any(piece => piece.span.from == job)) => :before
+    (none, false)
+      if sentences.any(it => comes_next(it) and it.any(piece => piece.span.from == job)) => :before
     else => none
   }
 }
@@ -125,7 +139,8 @@ fn side_at(sentence: [Piece], at: Int) -> Side? {
 // It does in "I resigned to take a break", but not in "before I left I took leave" or "I left after
 // six months of leave".
 fn Remark.follows_leaving(self, verb: Int) -> Bool {
-  ends_contract = @sentence[verb].is_cue([:finish]) and wording_at(@sentence, verb - 1) == "contract"
+  ends_contract =
+    @sentence[verb].is_cue([:finish]) and wording_at(@sentence, verb - 1) == "contract"
   if not @sentence[verb].is_cue([:end]) and not ends_contract { return false }
   is_before = word_at(@sentence, phrase_around(@sentence, verb).0) is "before" | "prior"
   not is_before and (@from <= verb or word_at(@sentence, @from) != "after")

@@ -46,6 +46,12 @@ pub fn read_paragraph(text: Str, today: Month) -> Reading {
     reading.hints.push(:undated_leave)
   }
 
+  for edit assertion in reading.assertions {
+    sentence = sentences.last_where(it => it[0].span.from <= assertion.span.from)
+      else panic("it has a sentence")
+    assertion.read_conditions(sentence)
+  }
+
   reading.assertions.sort_by(assertion => assertion.span.from)
   reading
 }

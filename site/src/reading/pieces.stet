@@ -119,12 +119,18 @@ pub fn nearest_first(clause: [Piece]) -> List<List<Piece>> {
 }
 
 pub fn opens_phrase(pieces: [Piece], at: Int) -> Bool {
-  if adds_leave(pieces, at) and has_date(pieces[..at]) and has_cue(pieces[..at], [:work, :role, :title, :start]) { return true }
+  if adds_leave(pieces, at)
+      and has_date(pieces[..at])
+      and has_cue(pieces[..at], [:work, :role, :title, :start]) {
+    return true
+  }
+
   is_afterthought = word_at(pieces, at + 1) is "all" | "mostly" | "mainly"
   phrase_openers.has(pieces[at].word()) and not is_afterthought and not is_in_ward_list(pieces, at)
 }
 
-pub const leave_openers = word_set("with including excluding except apart aside despite minus during")
+pub const leave_openers =
+  word_set("with including excluding except apart aside despite minus during")
 
 // Whether words such as "with six months of leave" begin here. They don't make a whole job leave.
 pub fn adds_leave(pieces: [Piece], at: Int) -> Bool {

@@ -29,9 +29,9 @@ pub type Cue =
 
 // Some cues are a special case of another.
 pub table is_case_of(cue: Cue, wider: Cue) -> Bool {
-  :special_role | :role => true
-  :not_working | :leave => true
-  _ | _ => false
+  :special_role | :role  => true
+  :not_working  | :leave => true
+  _             | _      => false
 }
 
 pub type Term = ward(Ward) | cue(Cue)

@@ -93,4 +93,5 @@ false_friend: to leave, not leave, without a break, without leave, no leave, cas
 false_friend: emergency response, emergency drugs, student nurses, training hospital
 false_friend: training new, trained new, training junior, trained junior
 false_friend: leave requests, leave schedule, leave schedules, leave cover, would leave
-false_friend: without any leave, without career breaks, no career breaks
+false_friend: without any leave, without career breaks, no career breaks, no career break
+false_friend: without a career break, without any career break

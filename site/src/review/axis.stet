@@ -44,9 +44,8 @@ pub fn lanes_of(entries: [Entry]) -> List<Int> {
   longest_first =
     List.filled_by(entries.size, at => at).sorted_by(at => -entries[at].period.core().length())
   for at in longest_first {
-    taken = placed
-      .filter(other => entries[other].runs_beside(entries[at]))
-      .map(other => lanes[other])
+    taken =
+      placed.filter(other => entries[other].runs_beside(entries[at])).map(other => lanes[other])
     while taken.has(lanes[at]) { lanes[at] += 1 }
     placed.push(at)
   }

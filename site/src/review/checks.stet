@@ -1,11 +1,21 @@
 // Tests each claim in a statement against the jobs that it describes.
 import ../reading/assertions { Assertion }
+import ../reading/conditions { Condition }
 import ../reading/tokens { Span }
 import ../rules/entry { Scope }
 import ../rules/history { History, Total, Verdict }
 import ./story { Story }
 
-pub data Check { paragraph: Int, span: Span, quote: Text, needed: Int, outcome: Outcome? }
+pub type Check {
+  pub readonly paragraph: Int,
+  pub readonly span: Span,
+  pub readonly quote: Text,
+  pub readonly needed: Int,
+  pub readonly conditions: List<Condition>,
+  pub readonly outcome: Outcome?,
+}
+  // A claim with a condition that the page doesn't test gets no verdict.
+  claim @conditions.is_empty() or @outcome is none
 
 // `evidence` is the history that the claim was tested against.
 pub data Outcome {
@@ -25,6 +35,7 @@ pub fn checks_of(story: Story) -> List<Check> {
         span: assertion.span,
         quote: passage.quote(assertion.span),
         needed: assertion.needed,
+        conditions: assertion.conditions,
         outcome: outcome_of(assertion, story.history, first_entry),
       })
     }
@@ -36,6 +47,9 @@ pub fn checks_of(story: Story) -> List<Check> {
 }
 
 fn outcome_of(assertion: Assertion, take evidence: History, first_entry: Int) -> Outcome? {
+  claim (result is none) == (assertion.scope is none or not assertion.conditions.is_empty())
+
+  if not assertion.conditions.is_empty() { return none }
   scope = try assertion.scope
   if assertion.stint is some(stint) { set_other_jobs_aside(edit evidence, first_entry + stint) }
   Outcome {
@@ -62,6 +76,8 @@ pub table Status | label: Str {
 }
 
 pub fn Check.status(self) -> Status {
+  claim if not @conditions.is_empty() { result == :unchecked }
+
   match @outcome?.verdict {
     some(:supported) => :supported
     some(:undecided) => :undecided

@@ -1,4 +1,4 @@
-import ./checks { checks_of }
+import ./checks { Status, checks_of }
 import ./helpers { Dates, check_of, one_of, status_of, told }
 
 const icu = "I worked in the ICU from January 2012 to March 2016."
@@ -6,6 +6,10 @@ const icu = "I worked in the ICU from January 2012 to March 2016."
 test "a claim with a condition isn't checked, and is quoted whole" {
   (jobs, words) = each(
     (icu, "two years of ICU experience in the last five years"),
+    (icu, "two years in the ICU since 2021"),
+    (icu, "four consecutive years in the ICU"),
+    (icu, "four years of ward experience"),
+    (icu, "four years as a registered nurse"),
     (icu, "three years of recent ICU experience"),
     (icu, "been an ICU nurse for the past four years"),
     (
@@ -82,4 +86,36 @@ test "'each' is supported just when both wards meet it" (a: Dates, b: Dates, nee
     expect status_of(jobs, "{needed} months {rest}")
       == if is_met { :supported } else { :unsupported }
   }
+}
+
+test "words that put no condition on a claim leave it checked" {
+  sentence = each(
+    "I have four years of ICU experience at Philippine General Hospital",
+    "I have four years in the ICU at Al Noor International Hospital in Dubai",
+    "At Makati Medical Center, I gained four years of ICU experience",
+    "I bring four years of ICU experience to a hospital abroad",
+    "I have four years of ICU experience and want to work abroad",
+    "I have four years of ICU experience, a current license and good English",
+    "I spent three years in the ICU before moving abroad",
+    "I am a licensed nurse with four years of ICU experience",
+    "As a registered nurse, I currently have four years of ICU experience",
+    "I was licensed in 2011, and I have four years of ICU experience",
+    "I worked in a hospital abroad for two years, from January 2018 to December 2019",
+  )
+  expect checks_of(told("{icu}\n\n{sentence}.")).map(it => it.status()) == [:supported]
+}
+
+test "a condition is its own claim's, unless it opens the sentence" {
+  (sentence, statuses) = each(
+    ("I have four years in the ICU and two years of paid ER work", [Status.supported, :unchecked]),
+    (
+      "I have two years of recent ER work and four years in the ICU",
+      [Status.unchecked, :supported],
+    ),
+    (
+      "In the last five years I have gained one year in the ER and two years in the ICU",
+      [Status.unchecked, :unchecked],
+    ),
+  )
+  expect checks_of(told("{icu}\n\n{sentence}.")).map(it => it.status()) == statuses
 }

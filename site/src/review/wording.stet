@@ -1,11 +1,12 @@
 // The sentences that the page writes about what it has read.
+import ../reading/conditions { Topic }
 import ../reading/paragraph { Hint }
 import ../reading/stints { Stint, Unread }
 import ../reading/tokens { Span }
 import ../rules/gaps { Overlap }
 import ../rules/history { History }
 import ../rules/months { Run, in_brief, in_words, short_name }
-import ./checks { Outcome }
+import ./checks { Check, Outcome }
 import ./doubts { Doubt }
 import ./story { Passage }
 
@@ -78,6 +79,20 @@ pub fn reason_for(outcome: Outcome, needed: Int) -> Text {
   figures = "It needs {in_brief(needed)}. The dates give {range_in_brief(lowest, highest)}"
   if outcome.verdict != :unsupported { return "{figures}." }
   "{figures}, {if lowest < highest { "at least " } else { "" }}{in_words(needed - highest)} short."
+}
+
+pub fn why_unchecked(check: Check, passage: Passage) -> Text {
+  if check.conditions.is_empty() {
+    return "The page adds up only nursing as a whole and the wards that it knows."
+  }
+
+  named = Topic.all.filter_map(topic => {
+    quotes =
+      check.conditions.filter(it => it.topic == topic).map(it => "“{passage.quote(it.span)}”")
+    if quotes.is_empty() { none } else { some("{topic.label} ({quotes.join(", ")})") }
+  })
+
+  "The page doesn't test {named.join(" or ")}."
 }
 
 pub fn stakes_of(doubt: Doubt) -> Text {

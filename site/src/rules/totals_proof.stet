@@ -158,7 +158,8 @@ spec fn covered(parts: [Part], real: [Run], group: Group, n: Int, from: Int, to:
 
 proof fn covered_fits(parts: [Part], real: [Run], group: Group, n: Int, from: Int, to: Int) {
   require is_possible(parts, real), 0 <= n <= parts.size, from <= to
-  claim covered(parts, real, group, n, from, to) <= parts[..n].sum(part => room(part, group, from, to))
+  claim covered(parts, real, group, n, from, to)
+    <= parts[..n].sum(part => room(part, group, from, to))
   decreases n
 
   if n > 0 {
@@ -172,7 +173,8 @@ proof fn one_more_covers(parts: [Part], real: [Run], group: Group, i: Int, from:
 
   spec shared = max(0, min(to, real[i].last + 1) - max(from, real[i].first))
   spec added = if parts[i].is_among(group) { shared } else { 0 }
-  claim covered(parts, real, group, i + 1, from, to) <= covered(parts, real, group, i, from, to) + added
+  claim covered(parts, real, group, i + 1, from, to)
+    <= covered(parts, real, group, i, from, to) + added
 
   decreases to - from
 

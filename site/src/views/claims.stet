@@ -34,10 +34,8 @@ view Claim(check: Check) {
     if check.outcome is some(outcome) {
       <Meter total={outcome.total} needed={check.needed}/>
       <p class="note">{wording.reason_for(outcome, check.needed)}</p>
-    } else {
-      <p class="note">
-        "The page adds up only nursing as a whole and the wards that it knows. Check this one by hand."
-      </p>
+    } else if findings.story.passage(check.paragraph) is some(passage) {
+      <p class="note">"{wording.why_unchecked(check, passage)} Check this one by hand."</p>
     }
   </article>
 }

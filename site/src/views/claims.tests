@@ -60,3 +60,16 @@ test "with vague dates, a shortfall is measured from the highest total" {
   expect tab.texts(css(".claim .note"))
     == ["It needs 5 yr. The dates give 2 yr 2 mo to 4 yr, at least 1 year short."]
 }
+
+test "a claim with conditions is quoted whole, and its note names them" {
+  tab = tab_with([
+    "I worked in the ICU from January 2012 to March 2016.",
+    "I have two years of paid ICU experience in the last five years.",
+  ])
+  expect tab.texts(css(".verdict")) == ["Not checked"]
+  expect tab.texts(css(".claim .quote"))
+    == ["“two years of paid ICU experience in the last five years”"]
+  expect tab.texts(css(".claim .note")) == [
+    "The page doesn't test when it was (“last five years”) or pay (“paid”). Check this one by hand.",
+  ]
+}

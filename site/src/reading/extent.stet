@@ -1,0 +1,99 @@
+// How much of a sentence belongs to a claim, and so may put a condition on it.
+import ./conditions { Condition, conditions_in, is_window, topic_at }
+import ./pieces { Piece, has_cue, phrase_around, word_at }
+import ./tokens { word_set }
+
+// Given the position of a claim's amount, returns where its words begin, and where the rest do.
+pub fn extent_of(sentence: [Piece], amount: Int) -> (Int, Int) {
+  (start_of(sentence, amount), end_of(sentence, amount))
+}
+
+// In "Recently I have had two years in the ICU and one year in the ER", the opening is shared
+// with the second claim.
+pub fn shared_conditions(sentence: [Piece], amount: Int) -> List<Condition> {
+  subject = sentence[..amount].find_last_where(piece => piece.word() == "i") else return []
+  first =
+    subject + (sentence[subject..amount].find_where(it => it.amount() is not none) else return [])
+  conditions_in(
+    sentence[min(start_of(sentence, first), subject)..subject],
+    sentence[first].span.from,
+  )
+}
+
+const prepositions = word_set("""
+  in at on as over within during for from between since after before until while when with without
+  both gained
+  """)
+const conjunctions = word_set("since after before while when")
+
+// A claim takes in an opening such as "Since I was licensed,", but not "I am a hospital nurse
+// with".
+fn start_of(sentence: [Piece], amount: Int) -> Int {
+  if word_at(sentence, amount - 1) == "with" { return amount }
+  from = phrase_around(sentence, amount).0
+  opens = prepositions.has(sentence[0].word()) or (from == 1 and topic_at(sentence, 0) is not none)
+  own_words = if conjunctions.has(sentence[0].word()) and word_at(sentence, 1) == "i" {
+    2
+  } else {
+    0
+  }
+
+  if opens and not stands_alone(sentence, own_words, from) { 0 } else { from }
+}
+
+// Whether these words have a subject or a claim of their own.
+fn stands_alone(sentence: [Piece], from: Int, to: Int) -> Bool {
+  for at in from..to {
+    if sentence[at].word() == "i" or is_claimed(sentence, at) { return true }
+  }
+
+  false
+}
+
+pub fn is_claimed(sentence: [Piece], at: Int) -> Bool {
+  sentence[at].amount() is not none and not is_window(sentence, at)
+}
+
+fn end_of(sentence: [Piece], amount: Int) -> Int {
+  var to = phrase_around(sentence, amount).1
+  while to < sentence.size and goes_on(sentence, amount, to) { to = phrase_around(sentence, to).1 }
+  for at in amount + 1..to {
+    if turns_away(sentence, at) { return at }
+  }
+
+  to
+}
+
+const nouns = word_set("experience work practice nursing")
+
+// Whether the phrase that begins at `from` says more about the claim.
+fn goes_on(sentence: [Piece], amount: Int, from: Int) -> Bool {
+  (opener, to) = (sentence[from].word(), phrase_around(sentence, from).1)
+  joint = from + Int(opener == ",")
+  if conjunctions.has(word_at(sentence, joint)) or opener == "which" {
+    return not stands_alone(sentence, joint + 2, to)
+  }
+
+  if opener is not ("," | "and") or stands_alone(sentence, from, to) { return false }
+  if opener == "," and (to == from + 1 or prepositions.has(word_at(sentence, from + 1))) {
+    return true
+  }
+
+  // These are "of paid and continuous experience" and "here and abroad".
+  noun = sentence[amount..to].find_where(piece => nouns.has(piece.text))
+  (noun is some(at) and amount + at > from)
+    or (to == from + 2 and topic_at(sentence, from + 1) is not none)
+}
+
+// What follows is about the use of the experience, as in "to offer a hospital abroad".
+fn turns_away(sentence: [Piece], at: Int) -> Bool {
+  match sentence[at].word() {
+    "to" => not sentence[at - 1].is_date() and word_at(sentence, at - 1) is not ("prior" | "up")
+    "that" | "which" =>
+      word_at(sentence, at - 1) != "of" and word_at(sentence, at + 1) is not ("was" | "were" | "i")
+    "before" => has_cue(sentence[at..min(at + 3, sentence.size)], [:move, :start, :end])
+    "has" | "have" => word_at(sentence, at - 1) != "i"
+    "taught" | "gave" | "made" | "prepared" | "me" => true
+    else => sentence[at].is_cue([:plan]) or is_claimed(sentence, at)
+  }
+}
