@@ -70,6 +70,9 @@ condition, and a job's own length can only have one about when or continuity. *L
 in other words, or in another sentence, is missed, and "including two years in the ICU" doesn't take
 on those of the claim before it.
 
+**"Each" needs every ward that's named to meet the amount.** Without it, even with "both", the wards
+are added together. *Limit:* if the page doesn't know one of them, the claim is not checked.
+
 ## Questions that the brief leaves open
 
 | Question | What the page does |

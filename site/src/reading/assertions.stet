@@ -3,7 +3,7 @@
 import ../rules/entry { Scope }
 import ./activity { stated_activity }
 import ./conditions { Condition, conditions_in, is_window }
-import ./extent { extent_of, is_claimed, shared_conditions }
+import ./extent { extent_of, is_claimed, list_goes_on, shared_conditions }
 import ./pieces {
   Piece, has_amount, has_cue, has_date, has_word, phrase_around, phrases_of, wards_in, word_at,
 }
@@ -18,10 +18,12 @@ pub data Assertion {
   scope: Scope?,
   stint: Int? = none,
   conditions: List<Condition> = [],
+  // Every ward of the scope has to meet it alone.
+  is_for_each: Bool = false,
 }
 
 // Reads the rest of the assertion's sentence. One with a condition grows to cover all of its words.
-pub fn Assertion.read_conditions(edit self, sentence: [Piece]) {
+pub fn Assertion.qualify(edit self, sentence: [Piece]) {
   amount = sentence.find_where(piece => piece.span.from == @span.from)
     else panic("it begins at its amount")
   (from, to) = if @stint is none {
@@ -39,11 +41,30 @@ pub fn Assertion.read_conditions(edit self, sentence: [Piece]) {
       .filter(it => it.topic is :when | :continuity)
   }
 
+  if says_each(words) {
+    @is_for_each = true
+
+    // "Each" can't be tested on just those of its wards that the page knows.
+    if (@scope?.wards.size else 0) < 2 or list_goes_on(sentence, to) { @scope = none }
+  }
+
   if @conditions.is_empty() { return }
   first = words.first_where(piece => not lead_ins.has(piece.word())) else sentence[amount]
   last = words.last_where(piece => not small_words.has(piece.word()) or piece.word() == ")")
     else sentence[amount]
   @span = Span { from: first.span.from, to: last.span.to }
+}
+
+// The "each" of "two patients each shift" isn't about wards.
+fn says_each(words: [Piece]) -> Bool {
+  at = words.find_where(piece => piece.word() is "each" | "apiece") else return false
+  word_at(words, at + 1) is not ("shift" | "day" | "night" | "week" | "month" | "year" | "patient")
+}
+
+// The totals that have to meet it.
+pub fn Assertion.scopes(self) -> List<Scope> {
+  scope = @scope else return []
+  if @is_for_each { scope.wards.map(ward => Scope { ..scope, wards: [ward] }) } else { [scope] }
 }
 
 const lead_ins = word_set(", ; and but including with i i've have also")

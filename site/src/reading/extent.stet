@@ -97,3 +97,11 @@ fn turns_away(sentence: [Piece], at: Int) -> Bool {
     else => sentence[at].is_cue([:plan]) or is_claimed(sentence, at)
   }
 }
+
+// Whether a claim that ends at `to` is followed by another item, as in "the ER and wound care".
+pub fn list_goes_on(sentence: [Piece], to: Int) -> Bool {
+  from = to + Int(word_at(sentence, to) == "," and word_at(sentence, to + 1) == "and")
+  if word_at(sentence, from) is not ("," | "and") { return false }
+  end = phrase_around(sentence, from).1
+  2 <= end - from <= 4 and not stands_alone(sentence, from, end)
+}

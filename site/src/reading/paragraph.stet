@@ -49,7 +49,7 @@ pub fn read_paragraph(text: Str, today: Month) -> Reading {
   for edit assertion in reading.assertions {
     sentence = sentences.last_where(it => it[0].span.from <= assertion.span.from)
       else panic("it has a sentence")
-    assertion.read_conditions(sentence)
+    assertion.qualify(sentence)
   }
 
   reading.assertions.sort_by(assertion => assertion.span.from)

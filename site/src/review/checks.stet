@@ -17,9 +17,11 @@ pub type Check {
   // A claim with a condition that the page doesn't test gets no verdict.
   claim @conditions.is_empty() or @outcome is none
 
-// `evidence` is the history that the claim was tested against.
+// `evidence` is the history that the claim was tested against. If it's for each of several wards,
+// `scope` is the one that decides it.
 pub data Outcome {
   scope: Scope,
+  is_for_each: Bool,
   is_about_one_job: Bool,
   evidence: History,
   total: Total,
@@ -47,13 +49,21 @@ pub fn checks_of(story: Story) -> List<Check> {
 }
 
 fn outcome_of(assertion: Assertion, take evidence: History, first_entry: Int) -> Outcome? {
-  claim (result is none) == (assertion.scope is none or not assertion.conditions.is_empty())
+  claim (result is none) == (assertion.scopes().is_empty() or not assertion.conditions.is_empty())
+
+  // It's supported exactly when each total that it's about meets it, at the lowest.
+  claim if result is some(outcome) {
+    (outcome.verdict == :supported) == every scope in assertion.scopes() {
+      outcome.evidence.total(scope).lowest >= assertion.needed
+    }
+  }
 
   if not assertion.conditions.is_empty() { return none }
-  scope = try assertion.scope
   if assertion.stint is some(stint) { set_other_jobs_aside(edit evidence, first_entry + stint) }
+  scope = try evidence.weakest(assertion.scopes(), assertion.needed)
   Outcome {
     scope,
+    is_for_each: assertion.is_for_each,
     is_about_one_job: assertion.stint is not none,
     total: evidence.total(scope),
     verdict: evidence.verdict(scope, assertion.needed),

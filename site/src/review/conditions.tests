@@ -119,3 +119,10 @@ test "a condition is its own claim's, unless it opens the sentence" {
   )
   expect checks_of(told("{icu}\n\n{sentence}.")).map(it => it.status()) == statuses
 }
+
+test "with 'each', a ward that's surely short outweighs one that may be" {
+  jobs = "I worked in the ICU from 2019 to 2020. I worked in the ER throughout 2022."
+  expect status_of(jobs, "one year each in ICU and ER") == :undecided
+  expect status_of(jobs, "two years each in ICU and ER") == :unsupported
+  expect status_of(jobs, "two months each in ICU{each("", ", ER")} and wound care") == :unchecked
+}

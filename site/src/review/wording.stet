@@ -70,6 +70,7 @@ fn shortened(quote: Str) -> Text {
 }
 
 pub fn subject_of(outcome: Outcome) -> Text {
+  if outcome.is_for_each { return "{outcome.scope.label()}, the least of its wards" }
   if outcome.is_about_one_job { "This job alone" } else { outcome.scope.label() }
 }
 

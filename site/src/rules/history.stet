@@ -123,3 +123,21 @@ pub fn History.verdict(self, scope: Scope, needed: Int) -> Verdict {
   if total.lowest >= needed { return :supported }
   if total.highest >= needed { :undecided } else { :unsupported }
 }
+
+// Where each of several kinds of experience has to meet an amount, this is the one that decides.
+pub fn History.weakest(self, scopes: [Scope], needed: Int) -> Scope? {
+  claim (result is none) == scopes.is_empty()
+  claim if result is some(found) {
+    scopes.has(found) and every scope in scopes {
+      (@total(found).lowest < needed or @total(scope).lowest >= needed)
+        and (@total(found).highest < needed
+          or @total(scope).highest >= needed
+          or @total(scope).lowest >= needed)
+    }
+  }
+
+  scopes.min_by(scope => {
+    total = @total(scope)
+    (max(total.lowest, total.highest) >= needed, total.lowest)
+  })
+}

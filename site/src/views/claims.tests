@@ -73,3 +73,14 @@ test "a claim with conditions is quoted whole, and its note names them" {
     "The page doesn't test when it was (“last five years”) or pay (“paid”). Check this one by hand.",
   ]
 }
+
+test "a claim for each of two wards shows the one that falls short" {
+  tab = tab_with([
+    "I worked in the ICU from January 2019 to March 2023.",
+    "I worked in the ER from April 2023 to March 2024.",
+    "I have two years each in ICU and ER.",
+  ])
+  expect tab.texts(css(".verdict")) == ["Not supported"]
+  expect tab.texts(css(".subject")) == ["Emergency, the least of its wards"]
+  expect tab.texts(css(".claim .note")) == ["It needs 2 yr. The dates give 1 yr, 1 year short."]
+}
