@@ -1,4 +1,4 @@
-import ./helpers { icu_months, months, status_of }
+import ./helpers { Dates, icu_months, months, one_of, status_of }
 
 test "a job on an unknown ward and a known one is shared" {
   text = "I worked in the COVID ward and the ICU from January 2020 to December 2022."
@@ -17,4 +17,44 @@ test "neither occasional cover nor a step-down unit is sure to be intensive care
   )
   expect months(text) == (60, 60)
   expect icu_months(text).0 == 0
+}
+
+const unknown_wards: List<Text> = [
+  "the COVID-19 ward", "the burn unit", "an isolation ward", "the infectious diseases unit",
+  "the endoscopy department", "Ward 5", "the step-down unit", "the ICU step-down unit",
+]
+
+test "a job that was partly elsewhere is all nursing, and none of it is surely ICU" (
+  dates: Dates,
+  pick: u8,
+) {
+  other = one_of(unknown_wards, pick)
+  for text in [
+    "I worked in {other} and the ICU {dates.words()}.",
+    "I worked in the ICU and {other} {dates.words()}.",
+    "{dates.words()} I rotated between {other} and intensive care.",
+    "I worked in {other} {dates.words()}, and later in the ICU.",
+    "I worked in the ICU {dates.words()}. I later moved to {other}.",
+    "I worked in the ICU {dates.words()}. I also worked in {other}.",
+  ] {
+    expect (text, months(text)) == (text, (dates.length(), dates.length()))
+    expect (text, icu_months(text)) == (text, (0, dates.length()))
+  }
+}
+
+const cover: List<Text> = [
+  "sometimes worked in the ICU", "floated to intensive care", "covered the ICU and the OR",
+  "did occasional ICU shifts", "was pulled to the ICU", "helped out in critical care",
+  "worked in the ICU when needed", "worked in the ICU from time to time",
+]
+
+test "occasional cover leaves every lowest total as it was" (dates: Dates, picks: (u8, u8)) {
+  post = one_of(["as a staff nurse", "in the ER", "on the neuro ward"], picks.0)
+  job = "I worked {post} {dates.words()}"
+  for joint in [", and", " and", ". I", ". I also"] {
+    text = "{job}{joint} {one_of(cover, picks.1)}."
+    expect (text, icu_months(text)) == (text, (0, dates.length()))
+    expect (text, months(text, ward: :emergency)) == (text, months(job, ward: :emergency))
+    expect months(text) == months(job)
+  }
 }
