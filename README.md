@@ -73,6 +73,10 @@ on those of the claim before it.
 **"Each" needs every ward that's named to meet the amount.** Without it, even with "both", the wards
 are added together. *Limit:* if the page doesn't know one of them, the claim is not checked.
 
+**Any name before "ward", "unit" or "department" is a ward,** and so is a step-down unit, even with
+"ICU" in its name. These count under "Other wards", and share a job with any ward beside them. A
+claim that names one is not checked. *Limit:* an unknown name by itself, such as "neuro", is missed.
+
 ## Questions that the brief leaves open
 
 | Question | What the page does |

@@ -119,7 +119,7 @@ fn may_be_about_nursing(phrase: [Piece]) -> Bool {
 
 fn without_subject(phrase: [Piece]) -> List<Piece> {
   first = phrase.find_where(piece => piece.amount() is not none) else return phrase
-  phrase[..first] + phrase[first..].filter(piece => piece.meaning is not (:amount(_) | :ward(_)))
+  phrase[..first] + phrase[first..].filter(piece => piece.amount() is none and piece.ward() is none)
 }
 
 pub fn assertions_in(phrase: [Piece], stint: Int?) -> List<Assertion> {
@@ -193,12 +193,17 @@ const narrowing_words = word_set("in at on")
 // Without a ward, it's only taken to be about nursing as a whole if no word could be narrowing it.
 // Otherwise "five years in wound care" would be supported by five years of anything.
 fn is_tracked(before: [Piece], after: [Piece]) -> Bool {
-  if not wards_in(after).is_empty() { return not has_cue(after, [:special_role]) }
+  if not wards_in(after).is_empty() { return has_own_total(after) }
   if not after.all(is_plain) { return false }
   if has_word(after, nursing_word) { return true }
-  if not wards_in(before).is_empty() { return not has_cue(before, [:special_role]) }
+  if not wards_in(before).is_empty() { return has_own_total(before) }
   narrowed = before.find_where(piece => narrowing_words.has(piece.word())) else before.size
   before[narrowed..].all(is_plain) and not names_specialty(before)
+}
+
+// Years in "the burn unit" can't be told from those on any other ward that the page doesn't know.
+fn has_own_total(pieces: [Piece]) -> Bool {
+  not pieces.any(piece => piece.meaning is :unknown_ward | :cue(:special_role))
 }
 
 const compliments = word_set("filipino filipina dedicated experienced caring compassionate skilled")

@@ -96,7 +96,7 @@ fn dates_of(draft: Draft) -> Span {
 const past_job_words = word_set("was at")
 
 fn tells_of_job(pieces: [Piece]) -> Bool {
-  has_details =
-    pieces.any(piece => piece.meaning is :ward(_) | :hours(_)) or has_word(pieces, past_job_words)
+  has_details = pieces.any(piece => piece.meaning is :ward(_) | :unknown_ward | :hours(_))
+    or has_word(pieces, past_job_words)
   has_details and has_cue(pieces, [:work, :role]) and not has_cue(pieces, [:plan])
 }

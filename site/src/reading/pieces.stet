@@ -7,6 +7,7 @@ import ./dates { connectors, date_at, earliest_after, latest_before }
 import ./hours { Hours, hours_at }
 import ./tokens { Found, Span, Token, text_at, tokens_of, word_set }
 import ./vocabulary { Cue, is_case_of, term_at }
+import ./ward_names { with_unknown_wards }
 
 pub type Meaning =
   | date(Run)
@@ -14,6 +15,7 @@ pub type Meaning =
   | amount(Amount)
   | hours(Hours)
   | ward(Ward)
+  | unknown_ward
   | cue(Cue)
   | word(Text)
 
@@ -26,7 +28,11 @@ pub fn Piece.word(self) -> Str {
 }
 
 pub fn Piece.ward(self) -> Ward? {
-  if @meaning is :ward(ward) { ward } else { none }
+  match @meaning {
+    :ward(ward) => ward
+    :unknown_ward => :other
+    else => none
+  }
 }
 
 pub fn Piece.amount(self) -> Amount? {
@@ -80,7 +86,9 @@ pub fn sentences_of(text: Str) -> List<List<Piece>> {
     }
   }
 
-  sentences.filter(sentence => not sentence.is_empty())
+  sentences
+    .filter(sentence => not sentence.is_empty())
+    .map(sentence => without_passing_wards(with_unknown_wards(sentence)))
 }
 
 const phrase_openers = word_set(", ; and but then while after before where when which including so")
@@ -147,7 +155,7 @@ const list_fillers = word_set(", and the in unit")
 fn is_in_ward_list(pieces: [Piece], at: Int) -> Bool {
   before = pieces[..=at].last_where(piece => not list_fillers.has(piece.word()))
   after = pieces[at..].first_where(piece => not list_fillers.has(piece.word()))
-  before?.meaning is some(:ward(_)) and after?.meaning is some(:ward(_))
+  before?.ward() is not none and after?.ward() is not none
 }
 
 fn pieces_of(tokens: [Token]) -> List<Piece> {
@@ -185,16 +193,25 @@ fn meaning_at(tokens: [Token], at: Int, earlier: [Piece]) -> Found<Meaning> {
 
   found = term_at(tokens, at) else return Found { value: :word(tokens[at].text), next: at + 1 }
   match found.value {
-    :ward(_) if is_in_passing(tokens, at) => Found { value: :cue(:false_friend), next: found.next }
     :ward(ward) => Found { value: :ward(ward), next: found.next }
     :cue(cue) => Found { value: :cue(cue), next: found.next }
   }
 }
 
+fn without_passing_wards(take sentence: List<Piece>) -> List<Piece> {
+  for at in 0..sentence.size {
+    if sentence[at].ward() is not none and is_in_passing(sentence, at) {
+      sentence[at].meaning = :cue(:false_friend)
+    }
+  }
+
+  sentence
+}
+
 // Nobody worked in the ward of "I took patients to the ICU" or "but not in the ICU".
-fn is_in_passing(tokens: [Token], ward: Int) -> Bool {
-  at = ward - Int(text_at(tokens, ward - 1) == "the")
-  match (text_at(tokens, at - 2), text_at(tokens, at - 1)) {
+fn is_in_passing(sentence: [Piece], ward: Int) -> Bool {
+  at = ward - Int(word_at(sentence, ward - 1) == "the")
+  match (wording_at(sentence, at - 2), word_at(sentence, at - 1)) {
     ("patient" | "patients" | "them", "to" | "from") => true
     ("not" | "never", "in" | "on") => true
     else => false

@@ -10,6 +10,7 @@ pub type Cue =
   | title
   | work
   | workplace
+  | step_down
   | other_work
   | study
   | course

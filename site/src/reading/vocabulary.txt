@@ -29,6 +29,9 @@ outpatient: outpatient, out patient, opd, ambulatory care
 community: community health, public health, rural health, barangay health, home care, home health
 other: other wards, other units, other departments, various wards, different wards
 
+# These are wards of their own, even where "ICU" is part of the name.
+step_down: step down, stepdown, high dependency, hdu, intermediate care, progressive care
+
 # A post that's surely nursing. Years in a `special_role` aren't tracked.
 role: staff nurse, ward nurse, bedside nurse, nursing job
 special_role: charge nurse, head nurse, senior nurse, nurse supervisor, nurse manager, duty nurse
@@ -94,4 +97,4 @@ false_friend: emergency response, emergency drugs, student nurses, training hosp
 false_friend: training new, trained new, training junior, trained junior
 false_friend: leave requests, leave schedule, leave schedules, leave cover, would leave
 false_friend: without any leave, without career breaks, no career breaks, no career break
-false_friend: without a career break, without any career break
+false_friend: without a career break, without any career break, step down as, step down from

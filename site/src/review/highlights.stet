@@ -37,7 +37,7 @@ fn highlight_for(meaning: Meaning) -> Highlight {
   match meaning {
     :date(run) if run.length() > 1 => :vague_date
     :date(_) | :present => :date
-    :ward(_) | :hours(_) => :detail
+    :ward(_) | :unknown_ward | :hours(_) => :detail
     else => :plain
   }
 }

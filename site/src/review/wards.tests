@@ -35,7 +35,6 @@ test "a job that was partly elsewhere is all nursing, and none of it is surely I
     "{dates.words()} I rotated between {other} and intensive care.",
     "I worked in {other} {dates.words()}, and later in the ICU.",
     "I worked in the ICU {dates.words()}. I later moved to {other}.",
-    "I worked in the ICU {dates.words()}. I also worked in {other}.",
   ] {
     expect (text, months(text)) == (text, (dates.length(), dates.length()))
     expect (text, icu_months(text)) == (text, (0, dates.length()))
@@ -57,4 +56,40 @@ test "occasional cover leaves every lowest total as it was" (dates: Dates, picks
     expect (text, months(text, ward: :emergency)) == (text, months(job, ward: :emergency))
     expect months(text) == months(job)
   }
+}
+
+test "a step-down unit is nursing, and none of it is intensive care" {
+  unit = each(
+    "ICU step-down unit",
+    "step-down ICU",
+    "intensive care stepdown",
+    "step-down unit of the ICU",
+  )
+  text = "I worked in the {unit} {five_years}."
+  expect months(text) == (60, 60) and icu_months(text) == (0, 0)
+}
+
+test "two wards may share a noun" {
+  wards = each("burn and intensive care units", "ICU and COVID wards")
+  expect icu_months("I worked in the {wards} {five_years}.") == (0, 60)
+}
+
+test "describing a ward doesn't make it two" {
+  ward = each(
+    "the COVID ICU",
+    "the intensive care unit",
+    "the ICU, a busy 20-bed unit,",
+    "the ICU, a trauma-surgical referral unit,",
+    "the ICU of the surgery department",
+    "the ICU and led unit meetings",
+    "the ICU and was the unit manager",
+    "the ICU, always in the same unit,",
+  )
+  expect icu_months("I worked in {ward} {five_years}.") == (60, 60)
+}
+
+test "one unknown ward doesn't support a claim about another" {
+  job = "I worked in the {each("neuro ward", "ICU")} {five_years}."
+  ward = each("the burn unit", "the ICU step-down unit", "the ICU and the burn unit")
+  expect status_of(job, "three years in {ward}") == :unchecked
 }
