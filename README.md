@@ -77,6 +77,10 @@ are added together. *Limit:* if the page doesn't know one of them, the claim is 
 "ICU" in its name. These count under "Other wards", and share a job with any ward beside them. A
 claim that names one is not checked. *Limit:* an unknown name by itself, such as "neuro", is missed.
 
+**A ward that's named with a word such as "sometimes", "covered" or "floated" gets only a highest
+total.** The job's own ward keeps its months. *Limit:* the word has to be in the same phrase, and "I
+also worked in the ER" is taken for a second job with no dates, which changes nothing.
+
 ## Questions that the brief leaves open
 
 | Question | What the page does |

@@ -3,6 +3,7 @@ import ../rules/months { Month, Run }
 import ./activity { implied_activity, stated_activity }
 import ./dates { connectors }
 import ./pieces { Piece, has_cue, nearest_first, opens_phrase, word_at }
+import ./postings { with_wards_marked }
 import ./tokens { Span }
 import ./vocabulary { Cue }
 
@@ -29,14 +30,16 @@ pub data Clause { pieces: List<Piece>, mention: Mention }
 
 pub fn clauses_of(sentence: [Piece], today: Month) -> List<Clause> {
   groups = date_groups(sentence)
-  if groups.is_empty() { return [Clause { pieces: sentence, mention: :undated }] }
+  if groups.is_empty() {
+    return [Clause { pieces: with_wards_marked(sentence), mention: :undated }]
+  }
 
   var clauses = List<Clause>(), from = 0
   for index, (first, last) in groups {
     to = groups.get(index + 1).map(next => best_cut(sentence, last + 1, next.0)) else sentence.size
     part = sentence[from..to]
     clauses.push(Clause {
-      pieces: part,
+      pieces: with_wards_marked(part),
       mention: mention_in(part, first - from, last - from, today),
     })
 

@@ -20,7 +20,13 @@ pub type Meaning =
   | word(Text)
 
 // `text` has its tokens, with spaces between them.
-pub data Piece { meaning: Meaning, text: Text, span: Span }
+pub data Piece {
+  meaning: Meaning,
+  text: Text,
+  span: Span,
+  // postings.stet marks a ward that was only covered now and then.
+  is_occasional: Bool = false,
+}
 
 // This is empty unless the piece is a plain word or a punctuation mark.
 pub fn Piece.word(self) -> Str {

@@ -37,8 +37,9 @@ pub fn stint_of(draft: Draft, today: Month) -> Stint {
 
   hours = hours_in(draft.own) else hours_in(context_of(draft))
   wards: List<Ward> = if activity == :nursing { wards_of(draft) } else { [] }
+  covered: List<Ward> = if activity == :nursing { covered_by(draft) } else { [] }
   Stint {
-    entry: Entry { period, activity, wards, load: hours?.load else :unknown },
+    entry: Entry { period, activity, wards, covered, load: hours?.load else :unknown },
     hours,
     start: draft.start?.span,
     end: draft.end?.span,
@@ -144,7 +145,10 @@ fn wards_of(draft: Draft) -> List<Ward> {
   moves = after
     .filter(phrase => has_cue(phrase, [:move]) or has_word(phrase, changes))
     .flat_map(phrase => phrase)
-  named = if wards_in(draft.own).is_empty() { context_of(draft) } else { draft.own + moves }
+  own = draft.own.filter(piece => not piece.is_occasional)
+  named = (if wards_in(own).is_empty() { context_of(draft) } else { own + moves }).filter(
+    piece => not piece.is_occasional
+  )
   wards = wards_in(named)
   has_first_ward = named.any(piece => piece.ward() is not none and not moves.has(piece))
   if wards is [ward] and ward != :other and not has_first_ward {
@@ -152,6 +156,10 @@ fn wards_of(draft: Draft) -> List<Ward> {
   } else {
     wards
   }
+}
+
+fn covered_by(draft: Draft) -> List<Ward> {
+  wards_in((draft.own + context_of(draft)).filter(piece => piece.is_occasional))
 }
 
 // The phrases that come once a clause has given both a date and a job.

@@ -11,6 +11,9 @@ pub type Cue =
   | work
   | workplace
   | step_down
+  | occasional
+  | cover
+  | floating
   | other_work
   | study
   | course
@@ -30,9 +33,10 @@ pub type Cue =
 
 // Some cues are a special case of another.
 pub table is_case_of(cue: Cue, wider: Cue) -> Bool {
-  :special_role | :role  => true
-  :not_working  | :leave => true
-  _             | _      => false
+  :special_role | :role           => true
+  :floating     | :work or :cover => true
+  :not_working  | :leave          => true
+  _             | _               => false
 }
 
 pub type Term = ward(Ward) | cue(Cue)

@@ -42,9 +42,16 @@ title: nurse, registered nurse, rn, practiced nursing, practised nursing
 
 # A job of some kind.
 work: work, worked, working, works, job, employed, served, serving, volunteered, volunteering
-work: assigned, deployed, contract, shifts, rotated, moonlighted, floated
+work: assigned, deployed, contract, shifts, rotated, moonlighted
 workplace: hospital, hospitals, clinic, medical center, medical centre, medical city, infirmary
 workplace: health center, health centre, ward, wards, patients, bedside
+
+# A ward that's named with one of these was only covered now and then.
+occasional: sometimes, occasionally, occasional, rarely, at times, on occasion, from time to time
+occasional: now and then, once in a while, as needed, when needed, whenever needed, if needed
+cover: cover, covered, covering, relieved, relieving, relief, pulled, helped out, helping out
+cover: helped in, filled in, filling in
+floating: float, floated, floating, floater
 
 other_work: call center, call centre, contact center, bpo, customer service, sales, cashier, retail
 other_work: restaurant, store, shop, business, farm, receptionist, secretary, clerk, teacher, tutor

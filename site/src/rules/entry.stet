@@ -40,6 +40,8 @@ pub data Entry {
   period: Period,
   activity: Activity,
   wards: List<Ward> = [],
+  // The nurse covered these now and then, which adds only to their highest totals.
+  covered: List<Ward> = [],
   load: Load = :unknown,
   // This is leave that the words put inside a job, though its dates may not show that.
   is_inside_job: Bool = false,
@@ -78,7 +80,7 @@ pub fn Entry.surely_counts(self, scope: Scope) -> Bool {
 }
 
 pub fn Entry.may_count(self, scope: Scope) -> Bool {
-  touches_scope = @wards.any(ward => scope.wards.has(ward))
+  touches_scope = scope.wards.any(ward => @wards.has(ward) or @covered.has(ward))
   may_have_hours = @load != :part_time or not scope.is_full_time
   @may_be_practice() and (scope.wards.is_empty() or touches_scope) and may_have_hours
 }

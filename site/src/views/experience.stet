@@ -10,7 +10,8 @@ data Tally { kind: Text, lowest: Int, highest: Int }
 pub Tally is fields.Fields
 
 fn tallies_of(history: History) -> List<Tally> {
-  wards = Ward.all.filter(ward => history.entries.any(entry => entry.wards.has(ward)))
+  wards =
+    Ward.all.filter(ward => history.entries.any(entry => entry.may_count(Scope { wards: [ward] })))
   overall = [Scope {}, Scope { is_full_time: true }].map(scope => tally(history, scope))
   by_ward = wards.map(ward => tally(history, Scope { wards: [ward] }))
   (overall + by_ward.sorted_by(it => -it.lowest)).filter(it => it.highest > 0)

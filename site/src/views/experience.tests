@@ -34,3 +34,11 @@ test "study alone is no experience" {
   tab = tab_with(["I was a student nurse in the ICU from 2019 to 2023."])
   expect tab.is_visible("No nursing job has dates yet.")
 }
+
+test "a ward that was only covered has no lowest total" {
+  tab = tab_with([
+    "Throughout 2020 I worked on the neuro ward part-time, and sometimes covered the ICU.",
+  ])
+  expect rows(tab)
+    == ["All nursing | 1 yr | 1 yr", "Other wards | 1 yr | 1 yr", "Intensive care | 0 mo | 1 yr"]
+}
