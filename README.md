@@ -81,6 +81,11 @@ claim that names one is not checked. *Limit:* an unknown name by itself, such as
 total.** The job's own ward keeps its months. *Limit:* the word has to be in the same phrase, and "I
 also worked in the ER" is taken for a second job with no dates, which changes nothing.
 
+**Clinical rotations, OJT and RLE are study, and caring for one's own relative is personal time,**
+whatever ward or hospital is named. Supervising those students is work, and so is having "rotated
+between" wards. *Limit:* a relative is a word for kin after "my" or "our", or such as "an aunt". So
+one who's only given by name, or a friend, is taken for a patient.
+
 ## Questions that the brief leaves open
 
 | Question | What the page does |

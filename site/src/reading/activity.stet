@@ -1,6 +1,8 @@
 // Decides what a clause says that the nurse was doing.
 import ../rules/entry { Activity }
-import ./pieces { Piece, adds_leave, has_amount, has_cue, has_date, nearest_first, wards_in }
+import ./pieces {
+  Piece, adds_leave, has_amount, has_cue, has_date, nearest_first, phrases_of, wards_in, word_at,
+}
 
 // The phrase that has the date decides, or else the nearest one that says anything. So "I worked
 // from 2019 to 2022 while studying" is a job.
@@ -9,7 +11,28 @@ pub fn stated_activity(clause: [Piece]) -> Activity? {
     nearest_first(clause).filter(phrase => not (has_date(clause) and is_interruption(phrase)))
   stated = phrases.filter_map(phrase => activity_in(phrase))
   nearest = try stated.first()
-  if nearest == :unnamed_work { kind_of_work(clause) } else { nearest }
+  if nearest != :unnamed_work { return nearest }
+  if is_for_placement(clause) { :study } else { kind_of_work(clause) }
+}
+
+// Finds "during my clinical rotations" or "as part of my RLE".
+pub fn is_for_placement(clause: [Piece]) -> Bool {
+  has_cue(clause, [:placement]) and phrases_of(clause).any(phrase => {
+    opener = word_at(phrase, Int(phrase[0].word() == ","))
+    opener is "during" | "for" | "as" | "in" | "while" and has_cue(phrase, [:placement])
+  })
+}
+
+// "I worked nights to care for my mother" is a job, but "I left my job to care for her" isn't.
+fn is_family_care(phrase: [Piece]) -> Bool {
+  at = phrase.find_where(piece => piece.is_cue([:family_care])) else return false
+  lead = phrase[..at]
+  is_purpose = [2, 3, 4].any(
+    back => word_at(phrase, at - back) == "to" and not phrase[at - back + 1].is_date()
+  )
+  has_left =
+    has_cue(lead, [:end]) or lead.any(piece => piece.word() is "gave" | "stopped" | "paused")
+  has_left or not (is_purpose and has_cue(lead, [:work, :role]))
 }
 
 // "ICU, 2019–2023, including six months of leave" is still a job.
@@ -39,11 +62,13 @@ pub fn kind_of_work(pieces: [Piece]) -> Activity {
 fn activity_in(phrase: [Piece]) -> Activity? {
   if has_cue(phrase, [:leave]) { return :leave }
   if has_cue(phrase, [:study]) { return :study }
+  if is_family_care(phrase) { return :personal }
   if has_cue(phrase, [:role]) { return :nursing }
   if has_cue(phrase, [:other_work]) { return :other_work }
   if has_cue(phrase, [:work]) { return :unnamed_work }
   if has_cue(phrase, [:course]) { return :study }
   if has_cue(phrase, [:personal]) { return :personal }
   joins_ward = has_cue(phrase, [:start, :move]) and not wards_in(phrase).is_empty()
-  if joins_ward or has_cue(phrase, [:title]) { :nursing } else { none }
+  if joins_ward or has_cue(phrase, [:title]) { return :nursing }
+  if has_cue(phrase, [:relative]) { :personal } else { none }
 }

@@ -4,6 +4,7 @@ import ../rules/entry { Ward }
 import ../rules/months { Run }
 import ./amounts { Amount, amount_at }
 import ./dates { connectors, date_at, earliest_after, latest_before }
+import ./family { relative_at }
 import ./hours { Hours, hours_at }
 import ./tokens { Found, Span, Token, text_at, tokens_of, word_set }
 import ./vocabulary { Cue, is_case_of, term_at }
@@ -197,11 +198,32 @@ fn meaning_at(tokens: [Token], at: Int, earlier: [Piece]) -> Found<Meaning> {
     return Found { value: :cue(:leave), next: at + 1 + Int(text_at(tokens, at + 1) == "work") }
   }
 
-  found = term_at(tokens, at) else return Found { value: :word(tokens[at].text), next: at + 1 }
+  term = term_at(tokens, at)
+  if relative_at(tokens, at) is some(kin) and (kin.value == :family_care or term is none) {
+    return Found { value: :cue(kin.value), next: kin.next }
+  }
+
+  found = term else return Found { value: :word(tokens[at].text), next: at + 1 }
   match found.value {
+    :cue(:placement) if is_taught(tokens, at, found.next) => Found {
+      value: :cue(:false_friend),
+      next: found.next,
+    }
     :ward(ward) => Found { value: :ward(ward), next: found.next }
     :cue(cue) => Found { value: :cue(cue), next: found.next }
   }
+}
+
+const teaching = word_set("""
+  supervising supervised mentoring mentored precepting precepted teaching taught students their
+  """)
+
+// The placement in "supervising OJT students" isn't the nurse's own.
+fn is_taught(tokens: [Token], at: Int, next: Int) -> Bool {
+  is_own = text_at(tokens, at - 2) == "my"
+  is_followed =
+    text_at(tokens, next) is "students" | "trainees" | "preceptor" | "supervisor" | "coordinator"
+  is_followed or (teaching.has(text_at(tokens, at - 1)) and not is_own)
 }
 
 fn without_passing_wards(take sentence: List<Piece>) -> List<Piece> {

@@ -3,7 +3,8 @@
 import ../rules/entry { Ward }
 import ./tokens { Found, Token }
 
-// What a phrase suggests about the dates near it. vocabulary.txt explains each.
+// What a phrase suggests about the dates near it. vocabulary.txt explains each, apart from the two
+// that family.stet reads.
 pub type Cue =
   | role
   | special_role
@@ -16,11 +17,14 @@ pub type Cue =
   | floating
   | other_work
   | study
+  | placement
   | course
   | school
   | leave
   | not_working
   | personal
+  | family_care
+  | relative
   | start
   | appointment
   | comeback
@@ -34,6 +38,7 @@ pub type Cue =
 // Some cues are a special case of another.
 pub table is_case_of(cue: Cue, wider: Cue) -> Bool {
   :special_role | :role           => true
+  :placement    | :study          => true
   :floating     | :work or :cover => true
   :not_working  | :leave          => true
   _             | _               => false

@@ -63,9 +63,15 @@ other_work: technician, phlebotomist, outside nursing, outside of nursing, non n
 study: study, studied, studying, studies, student, student nurse, nursing school, intern
 study: internship, trainee, practicum, observer, observership
 
+# A student's time on a ward, which is study even if the nurse "worked" or "was assigned" there.
+placement: clinical rotation, clinical rotations, student rotation, student rotations, clinicals
+placement: clinical placement, clinical placements, ojt, ojts, on the job training, rle, rles
+placement: related learning experience, related learning experiences
+
 # These mean study only if nothing says that it was a job.
 course: course, training, trained, degree, bsn, msn, bachelor, master, masters, diploma, classes
 course: review, reviewed, reviewing, prepared for, preparing for, nclex, ielts, oet, exam, exams
+course: my rotation, my rotations
 school: university, college, school, academy
 
 # Time when the nurse wasn't working.

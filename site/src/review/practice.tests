@@ -86,3 +86,19 @@ test "caring for any relative is personal time, wherever it was" (
   did = "{one_of(caring, picks.0)} {one_of(relatives, picks.1)} {one_of(places, picks.2)}"
   expect_no_practice(did, dates, "Personal time")
 }
+
+test "a job that only mentions a placement or a relative is still a job" {
+  when = "from January 2018 to December 2022"
+  text = each(
+    "After my OJT in the ER, I worked in the ICU {when}.",
+    "I worked in the ICU {when} supervising OJT students.",
+    "I worked in the ICU {when}, where I had done my clinical rotations.",
+    "I rotated between day and night shifts in the ICU {when}.",
+    "I worked in the ICU {when} while caring for my aunt.",
+    "I worked nights in the ICU {when} to take care of my mother.",
+    "I was an ICU nurse {when} to support my brother.",
+    "I cared for a young mother in the ICU {when}.",
+    "I looked after my patients' relatives in the ICU {when}.",
+  )
+  expect icu_months(text) == (60, 60)
+}
