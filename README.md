@@ -86,6 +86,11 @@ whatever ward or hospital is named. Supervising those students is work, and so i
 between" wards. *Limit:* a relative is a word for kin after "my" or "our", or such as "an aunt". So
 one who's only given by name, or a friend, is taken for a patient.
 
+**Where a job names its ward, words about its patients add no other.** That's a ward's name just
+before a word such as "patients" or "failure", or after a word for patients or their care, unless
+it's given as a place of work, as by "in the ER". A job that names no ward still goes by its
+patients. *Limit:* "patients stabilized in the ER" still shares the job.
+
 ## Questions that the brief leaves open
 
 | Question | What the page does |

@@ -25,8 +25,9 @@ pub data Piece {
   meaning: Meaning,
   text: Text,
   span: Span,
-  // postings.stet marks a ward that was only covered now and then.
+  // postings.stet marks a ward that was only covered now and then, or that describes patients.
   is_occasional: Bool = false,
+  is_about_patients: Bool = false,
 }
 
 // This is empty unless the piece is a plain word or a punctuation mark.

@@ -145,10 +145,10 @@ fn wards_of(draft: Draft) -> List<Ward> {
   moves = after
     .filter(phrase => has_cue(phrase, [:move]) or has_word(phrase, changes))
     .flat_map(phrase => phrase)
-  own = draft.own.filter(piece => not piece.is_occasional)
-  named = (if wards_in(own).is_empty() { context_of(draft) } else { own + moves }).filter(
-    piece => not piece.is_occasional
-  )
+  has_ward = names_ward(draft, moves)
+  own = postings_in(draft.own, has_ward)
+  named =
+    postings_in(if wards_in(own).is_empty() { context_of(draft) } else { own + moves }, has_ward)
   wards = wards_in(named)
   has_first_ward = named.any(piece => piece.ward() is not none and not moves.has(piece))
   if wards is [ward] and ward != :other and not has_first_ward {
@@ -158,8 +158,27 @@ fn wards_of(draft: Draft) -> List<Ward> {
   }
 }
 
+// A job's patients stand in for its ward only if it names none.
+fn postings_in(pieces: [Piece], has_ward: Bool) -> List<Piece> {
+  pieces.filter(piece => not piece.is_occasional and not (has_ward and piece.is_about_patients))
+}
+
+// To outweigh the patients in the job's own clause, another sentence has to be about the job.
+fn names_ward(draft: Draft, moves: [Piece]) -> Bool {
+  has_patients = draft.own.any(piece => piece.is_about_patients)
+  remarks = ([draft.leading] + draft.trailing).filter(
+    it => not has_patients or has_cue(it, [:work, :role, :title])
+  )
+  postings_in(draft.own + remarks.flat_map(it => it), true)
+    .any(piece => piece.ward() is not none and not moves.has(piece))
+}
+
 fn covered_by(draft: Draft) -> List<Ward> {
-  wards_in((draft.own + context_of(draft)).filter(piece => piece.is_occasional))
+  wards_in(
+    (draft.own + context_of(draft)).filter(
+      piece => piece.is_occasional and not piece.is_about_patients
+    )
+  )
 }
 
 // The phrases that come once a clause has given both a date and a job.

@@ -59,3 +59,21 @@ test "words about the patients change no ward's total" (dates: Dates, picks: (u8
     }
   }
 }
+
+test "a second ward still shares the job, even after words about patients" {
+  rest = each(
+    "and in the ER",
+    "and then the ER",
+    "and later moved to the ER",
+    "and was an ER nurse",
+    "and handled the ER",
+  )
+  expect by_ward("{icu_job}, caring for patients on dialysis, {rest}.")
+    == [(:intensive_care, (0, 60)), (:emergency, (0, 60))]
+}
+
+test "a job's patients stand in for its ward only if it names none" {
+  job = "From January 2018 to December 2022 I was a staff nurse caring for dialysis patients."
+  expect by_ward(job) == [(:dialysis, (60, 60))]
+  expect by_ward("{job} I was assigned to the ICU.") == [(:intensive_care, (60, 60))]
+}
