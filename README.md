@@ -75,7 +75,8 @@ are added together. *Limit:* if the page doesn't know one of them, the claim is 
 
 **Any name before "ward", "unit" or "department" is a ward,** and so is a step-down unit, even with
 "ICU" in its name. These count under "Other wards", and share a job with any ward beside them. A
-claim that names one is not checked. *Limit:* an unknown name by itself, such as "neuro", is missed.
+claim that names one is not checked. *Limit:* an unknown name by itself, such as "neuro", is missed,
+and an office such as "the fraud unit" may be taken for a ward.
 
 **A ward that's named with a word such as "sometimes", "covered" or "floated" gets only a highest
 total.** The job's own ward keeps its months. *Limit:* the word has to be in the same phrase, and "I

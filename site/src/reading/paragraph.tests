@@ -100,7 +100,9 @@ test "hints say what's missing" {
 
 const fragments: List<Text> = (
   "I worked|from|to|-|since|in|and|,|.|2018|March 2019|late 2020|around 2026|June|present|21|"
-    + "joined|moved|left|graduated|the ICU|ER|leave|studied|six months|over two years|experience|there|throughout|40 hours a week|é"
+    + "joined|moved|left|graduated|the ICU|ER|leave|studied|six months|over two years|experience|there|throughout|40 hours a week|é|"
+    + "with|(|during|after|before|that|which|then|off|105 days|each|last|paid|hospital|at|a|the|I have|"
+    + "burn|unit|ward|department|step-down|sometimes|floated|patients|who|my|aunt|cared for|OJT"
 ).split('|')
   .list()
   .map(part => Text(part))

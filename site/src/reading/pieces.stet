@@ -85,8 +85,10 @@ pub fn wards_in(pieces: [Piece]) -> List<Ward> {
 const full_stops = word_set(". ! ?")
 
 pub fn sentences_of(text: Str) -> List<List<Piece>> {
+  pieces = pieces_of(tokens_of(text))
+  is_nursing = pieces.any(piece => piece.ward() is not none or piece.is_cue([:role, :title]))
   var sentences: List<List<Piece>> = [[]]
-  for piece in pieces_of(tokens_of(text)) {
+  for piece in take pieces {
     if full_stops.has(piece.word()) or piece.word() == "\n" {
       sentences.push([])
     } else {
@@ -96,7 +98,7 @@ pub fn sentences_of(text: Str) -> List<List<Piece>> {
 
   sentences
     .filter(sentence => not sentence.is_empty())
-    .map(sentence => without_passing_wards(with_unknown_wards(sentence)))
+    .map(sentence => without_passing_wards(with_unknown_wards(sentence, is_nursing)))
 }
 
 const phrase_openers = word_set(", ; and but then while after before where when which including so")
@@ -197,6 +199,12 @@ fn meaning_at(tokens: [Token], at: Int, earlier: [Piece]) -> Found<Meaning> {
   // These are "a six-month break" and "six months off".
   if tokens[at].text is "break" | "off" and earlier.last()?.amount() is not none {
     return Found { value: :cue(:leave), next: at + 1 + Int(text_at(tokens, at + 1) == "work") }
+  }
+
+  // "My ICU rotation" is read as "my rotation" is.
+  is_own_ward = earlier.last()?.ward() is not none and word_at(earlier, earlier.size - 2) == "my"
+  if tokens[at].text is "rotation" | "rotations" and is_own_ward {
+    return Found { value: :cue(:course), next: at + 1 }
   }
 
   term = term_at(tokens, at)

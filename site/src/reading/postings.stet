@@ -37,7 +37,8 @@ fn is_outside_work(clause: [Piece], ward: Int) -> Bool {
 // nights".
 fn is_occasional(clause: [Piece], ward: Int) -> Bool {
   (from, to) = phrase_around(clause, ward)
-  if has_cue(clause[from..ward], [:occasional, :cover]) { return true }
+  opens_with_it = from == 1 and clause[0].is_cue([:occasional])
+  if opens_with_it or has_cue(clause[from..ward], [:occasional, :cover]) { return true }
   rest = clause[ward..to].filter(
     piece => piece.ward() is none and piece.word() is not ("and" | "the" | "unit")
   )
@@ -85,7 +86,7 @@ fn is_about_nurse(clause: [Piece], at: Int) -> Bool {
   if clause[at].word() is "i" | "then" | "later" | "eventually" { return true }
   before = wording_at(clause, at - 1)
   is_theirs = patients.has(before) or before is "who" | "were" or word_at(clause, at + 1) == "from"
-  clause[at].is_cue([:work, :role, :title, :start, :move]) and not is_theirs
+  clause[at].is_cue([:work, :role, :title, :start, :move, :cover]) and not is_theirs
 }
 
 const in_a_list = word_set(", / & and the a an unit ward wards")

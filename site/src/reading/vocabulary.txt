@@ -110,4 +110,4 @@ false_friend: emergency response, emergency drugs, student nurses, training hosp
 false_friend: training new, trained new, training junior, trained junior
 false_friend: leave requests, leave schedule, leave schedules, leave cover, would leave
 false_friend: without any leave, without career breaks, no career breaks, no career break
-false_friend: without a career break, without any career break, step down as, step down from
+false_friend: without a career break, without any career break, step down as, step down from my

@@ -2,11 +2,13 @@
 import ./pieces { Meaning, Piece, word_at, wording_at }
 import ./tokens { Span, word_set }
 
-// Makes one piece of each such name in a sentence.
-pub fn with_unknown_wards(sentence: [Piece]) -> List<Piece> {
+// Makes one piece of each such name in a sentence. Any employer has departments, so those are wards
+// only in a paragraph that `is_nursing`.
+pub fn with_unknown_wards(sentence: [Piece], is_nursing: Bool) -> List<Piece> {
   var pieces = List<Piece>()
   for at, piece in sentence {
     pieces.push(piece)
+    if piece.text.starts_with("department") and not is_nursing { continue }
     if step_down_start(pieces) is some(from) {
       // A "telemetry step-down unit" is still cardiac care.
       is_known = pieces[from].ward() is not none and not is_intensive(pieces[from])
@@ -72,7 +74,7 @@ const before_a_name = word_set(", / & and in on at to between both")
 const not_names = word_set("""
   the a an this that these those my our its their each every any all one two same own home whole entire
   main only first new busy busiest large largest big biggest small modern adult acuity volume
-  pressure care referral specialist specialty blood service claims finance admin hr it records
+  pressure patient referral specialist specialty blood service claims finance admin hr it records
   """)
 
 fn is_name(word: Str) -> Bool {
@@ -84,22 +86,36 @@ fn is_name(word: Str) -> Bool {
       or before_a_name.has(word))
 }
 
-// Where the name begins that the last piece ends. "The ICU, a mixed unit" names just one ward.
+// Where the name begins that the last piece ends.
 fn name_start(pieces: [Piece]) -> Int? {
   last = pieces.size - 1
   if wording_at(pieces, last - 1) == "ward" { return last - 1 }
-  if not is_name(word_at(pieces, last - 1)) { return none }
+  if not is_name(word_at(pieces, last - 1 - Int(word_at(pieces, last - 1) == "care"))) {
+    return none
+  }
+
   for from in reverse max(0, last - 5)..last {
-    if pieces[from].word() is "" | "i" | "was" | "of" { return none }
+    if pieces[from].word() is "" | "i" | "was" | "of" | "with" { return none }
     opener = word_at(pieces, from - 1)
     if from == 0 or before_a_name.has(opener) { return from }
-    if not articles.has(opener) { continue }
-    is_aside = opener != "the" and word_at(pieces, from - 2) is "," | "(" | "-" | "was" | "is"
-    is_parent = word_at(pieces, from - 2) is "of" | "under" and pieces[last].text == "department"
-    return if is_aside or is_parent { none } else { from }
+    if articles.has(opener) {
+      return if is_own_place(pieces, from - 1) { from } else { none }
+    }
   }
 
   none
+}
+
+// It isn't in "the ICU, a mixed unit", "the ICU of the surgery department" or "reporting to the
+// quality unit".
+fn is_own_place(pieces: [Piece], article: Int) -> Bool {
+  match word_at(pieces, article - 1) {
+    "" | "in" | "on" | "at" | "and" | "between" | "as" => true
+    "to" => word_at(pieces, article - 2) is "" | "then" | "later" | "and" | "sent" | "posted"
+    "with" | "by" | "under" => false
+    "of" => pieces[pieces.size - 1].text != "department"
+    else => pieces[article].word() == "the"
+  }
 }
 
 // Finds the "burn" of "the burn and intensive care units".

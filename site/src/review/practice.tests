@@ -4,7 +4,8 @@ import ./helpers { Dates, icu_months, labels, months, one_of, told }
 fn gaps_in(text: Str) -> List<Text> { unexplained(told(text).history).map(gap => gap.label()) }
 
 test "clinical rotations and OJT are study" {
-  words = each("did my clinical rotations in the ICU", "had my OJT in the ER")
+  words =
+    each("did my clinical rotations in the ICU", "had my OJT in the ER", "did my ICU rotation")
   text = "From June 2014 to March 2015 I {words} at PGH."
   expect labels(text) == ["Study"]
   expect months(text) == (0, 0) and gaps_in(text) == ["Apr 2015 – Jun 2026"]

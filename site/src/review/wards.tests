@@ -13,6 +13,7 @@ test "neither occasional cover nor a step-down unit is sure to be intensive care
   text = each(
     "I worked as a staff nurse {five_years}, and sometimes covered the ICU.",
     "I worked as a staff nurse on the neuro ward {five_years}, and occasionally floated to the ICU.",
+    "I was a staff nurse {five_years}. Sometimes, I worked in the ICU.",
     "I worked in the ICU step-down unit {five_years}.",
   )
   expect months(text) == (60, 60)
@@ -20,8 +21,15 @@ test "neither occasional cover nor a step-down unit is sure to be intensive care
 }
 
 const unknown_wards: List<Text> = [
-  "the COVID-19 ward", "the burn unit", "an isolation ward", "the infectious diseases unit",
-  "the endoscopy department", "Ward 5", "the step-down unit", "the ICU step-down unit",
+  "the COVID-19 ward",
+  "the burn unit",
+  "an isolation ward",
+  "the infectious diseases unit",
+  "the palliative care ward",
+  "the endoscopy department",
+  "Ward 5",
+  "the step-down unit",
+  "the ICU step-down unit",
 ]
 
 test "a job that was partly elsewhere is all nursing, and none of it is surely ICU" (
@@ -81,6 +89,8 @@ test "describing a ward doesn't make it two" {
     "the ICU, a busy 20-bed unit,",
     "the ICU, a trauma-surgical referral unit,",
     "the ICU of the surgery department",
+    "the ICU, coordinating with the pharmacy department,",
+    "the ICU, mostly a cardiothoracic unit,",
     "the ICU and led unit meetings",
     "the ICU and was the unit manager",
     "the ICU, always in the same unit,",
@@ -92,4 +102,11 @@ test "one unknown ward doesn't support a claim about another" {
   job = "I worked in the {each("neuro ward", "ICU")} {five_years}."
   ward = each("the burn unit", "the ICU step-down unit", "the ICU and the burn unit")
   expect status_of(job, "three years in {ward}") == :unchecked
+}
+
+test "a department is a ward only beside some sign of nursing" {
+  expect months("I worked in the logistics department {five_years}.") == (0, 60)
+  expect icu_months(
+    "I worked in the ICU and {each("the endoscopy department", "step-down")} {five_years}."
+  ) == (0, 60)
 }
