@@ -66,7 +66,7 @@ range may be wider than it has to be.
 **A claim with a condition is not checked.** It's quoted whole, and its note names the condition.
 That's a date, or a keyword for when, continuity, pay, registration, setting or country, in the
 claim, in a phrase that carries it on, or in the opening of its sentence. A hospital's name isn't a
-condition, and a job's own length can only have one about when or continuity. *Limit:* a condition
+condition, and nor is the pay or place that's given with a job's own dates. *Limit:* a condition
 in other words, or in another sentence, is missed, and "including two years in the ICU" doesn't take
 on those of the claim before it.
 

@@ -36,9 +36,11 @@ pub fn Assertion.qualify(edit self, sentence: [Piece]) {
   @conditions = if @stint is none {
     shared_conditions(sentence, amount) + conditions_in(words, @span.from)
   } else {
-    // For one job, the dates are what's tested, and its pay and place only say which job it is.
-    conditions_in(words.filter(piece => not piece.is_date()), @span.from)
-      .filter(it => it.topic is :when | :continuity)
+    // For one job, the dates are what's tested. Its pay and place only say which job it is, unless
+    // they're claimed apart from those, as in "I had four years of paid work there".
+    conditions_in(words.filter(piece => not piece.is_date()), @span.from).filter(
+      it => it.topic is :when | :continuity or (it.span.from > @span.from and not has_date(words))
+    )
   }
 
   if says_each(words) {

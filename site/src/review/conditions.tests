@@ -126,3 +126,8 @@ test "with 'each', a ward that's surely short outweighs one that may be" {
   expect status_of(jobs, "two years each in ICU and ER") == :unsupported
   expect status_of(jobs, "two months each in ICU{each("", ", ER")} and wound care") == :unchecked
 }
+
+test "what's said of one job may have a condition too" {
+  checks = checks_of(told("{icu} I had four years of {each("paid", "continuous")} work there."))
+  expect checks.map(it => it.status()) == [:unchecked]
+}
