@@ -30,20 +30,25 @@ whenever they return an answer.
 - **A month worked in two jobs counts once.** No month after the current one counts at all.
 - **The real total lies between the lowest and the highest,** however the vague dates turn out. The
   lowest is at least the number of sure months, and the highest at most the number of possible ones.
-- **A claim is supported exactly when the lowest total meets it.** So no reading of the dates makes
-  a supported claim false, or an unsupported one true.
+- **A claim that's checked is supported exactly when the lowest total meets it,** with leave taken
+  off. So no reading of the dates makes a supported claim false, or an unsupported one true. With
+  "each", every total that was read from the claim has to meet it.
+- **A claim in which the page found a condition is never supported.** It's marked as not checked.
+- Leave that was read as inside a job always comes off. A nursing job with leave of unknown length
+  adds to no lowest total.
 - **Study and leave add no months of practice,** and nor do personal time and work outside nursing.
 - **A month is unexplained exactly when no period can cover it,** from the earliest period up to
   today. So study or leave explains a gap.
-- A job on one ward counts toward that ward, and a job that's shared with another ward adds nothing
-  to its lowest total.
+- Any other nursing job on one ward counts toward that ward. A job adds nothing to the lowest total
+  of a ward that it shares with another, or that it only covered.
 - A statement is deleted only after a yes.
 
 These are **only tested**.
 
-- Reading the sentences: which words are dates, wards, hours, study, leave or claims. The page goes
-  by English keywords, and if it misreads a sentence, the verdict can be wrong.
-- Deciding whether some leave was taken during a job, and so comes off it.
+- Reading the sentences: which words are dates, wards, hours, study, family care, leave, claims or
+  conditions. The page goes by English keywords, and if it misreads a sentence, the verdict can be
+  wrong.
+- Deciding whether some leave was taken during a job, and that it takes off no more than its length.
 - That both totals can really happen, where each job has a start and a later end. Otherwise the
   range may be wider than it has to be, as when one vague date ends a job and starts the next.
 - The overlaps, the possible gaps, the choice of date to pin down, editing, saving, and all that's
@@ -99,9 +104,10 @@ patients. *Limit:* "patients stabilized in the ER" still shares the job.
 | Does part of a month count? | Yes. A job's first and last months count, and so does the current one. An employer who counts days may get up to two months less for a job. |
 | How much is "over four years"? | 49 months. "Four years" and "about four years" need 48. "Nearly" allows a month less for each year, from one month to three. |
 | Does part-time work count? | In full, unless the claim says "full-time", which takes 35 hours a week. Two part-time jobs don't make a full-time one. |
-| Does leave during a job count? | No, it comes off the total, even if there was a second job. Leave that may run past a job's end, and could have begun as it ended, is taken to have followed it. Study beside a job takes nothing off. |
+| Does leave during a job count? | No, it comes off the total, even if there was a second job. Leave that may run past a job's end, and could have begun as it ended, is taken to have followed it, unless a word such as "during" or "with" puts it inside. Study beside a job takes nothing off. |
 | Are NICU, PICU and coronary care "intensive care"? | No. They have their own totals. |
 | What of "five years in wound care", or "as a head nurse"? | It's marked as not checked. But a claim that names a known ward is tested against every job on that ward, whatever hospital it names. |
+| Is "registered nurse" a condition? | It is in "four years as a registered nurse". Before the amount, as in "I have been a registered nurse for ten years", it's taken as a title, and the claim is tested against all nursing. |
 | What does "summer" or "early 2020" mean? | March to August, and January to April. "Around 2020" is 2019 to 2021, and 03/04/2020 is March or April. |
 | Is the time since the last job a gap? | Yes. The time before the first period isn't. |
 
@@ -111,7 +117,8 @@ It's in site/src.
 
 - rules/ has the months, totals, verdicts and gaps. truth.stet defines what a total means.
 - reading/ turns a paragraph into periods and claims. To teach it a ward's name or a phrase, add
-  that to vocabulary.txt.
+  that to vocabulary.txt. The words for conditions, relatives and patients are in conditions.stet,
+  family.stet and postings.stet.
 - review/ applies the rules to a whole statement, and words the results.
 - desk.stet and findings.stet hold the state, and views/ draws it.
 

@@ -27,7 +27,11 @@ pub view Help(on.close) {
         </li>
         <li>
           <strong>"Study and leave explain a gap, and add no practice. "</strong>
-          "Leave that was taken during a job comes off that job."
+          "Leave that was taken during a job comes off that job, so give its dates or its length."
+        </li>
+        <li>
+          <strong>"A claim with a condition isn't checked, "</strong>
+          "as when it says “recent”, “continuous”, “paid” or “abroad”."
         </li>
         <li>
           <strong>"Part-time months count in full, "</strong>
