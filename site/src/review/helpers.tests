@@ -1,9 +1,11 @@
 // These read a whole statement, as the page does. In these tests, it's June 2026.
 import ../rules/entry { Scope, Ward }
+import ../rules/gaps { unexplained }
 import ../rules/months { Run, full_name, month_of }
 import ../statement { Statement }
 import ./checks { Check, Status, checks_of }
 import ./story { Story }
+import ./wording { advice_for }
 
 pub fn told(text: Str) -> Story { Story(Statement(1, "", text).paragraphs, month_of(2026, 6)) }
 
@@ -16,6 +18,14 @@ pub fn months(text: Str, ward: Ward? = none) -> (Int, Int) {
 }
 
 pub fn icu_months(text: Str) -> (Int, Int) { months(text, ward: :intensive_care) }
+
+pub fn unexplained_months(text: Str) -> Int {
+  unexplained(told(text).history).sum(gap => gap.length())
+}
+
+pub fn hints(text: Str) -> List<Text> {
+  told(text).passages.flat_map(it => it.reading.hints.map(hint => advice_for(hint, it)))
+}
 
 // Tests "I have …", in a paragraph of its own, against the jobs.
 pub fn check_of(jobs: Str, words: Str) -> Check {

@@ -65,3 +65,21 @@ test "leave with no dates is asked about, and is drawn once it has a length" {
   expect tab.texts(css(".strip .length")) == ["4 yr 3 mo", "6 mo"]
   expect tab.texts(css(".overview dd"))[0] == "3 yr 9 mo"
 }
+
+test "the page asks when leave ended, until it's told" {
+  tab = tab_with([
+    "I have worked in the ICU since January 2023.",
+    "I went on maternity leave in June 2026.",
+    "I have four years in intensive care.",
+  ])
+  expect tab.texts(css(".hint")) == [
+    "When did the leave that began in “June 2026” end? Give its last month or its length, or the rest of the job counts only toward the highest totals.",
+  ]
+  expect tab.texts(css(".verdict")) == ["Not yet supported"]
+  expect tab.texts(css(".claim .note")) == ["It needs 4 yr. The dates give 3 yr 5 mo to 4 yr 2 mo."]
+  expect tab.texts(css(".strip .when")) == ["Jan 2023 – now", "from Jun 2026"]
+  expect tab.texts(css(".strip .length")) == ["4 yr 3 mo", "1 mo to 10 mo"]
+
+  tab.type("Paragraph 2", "I went on maternity leave in June 2026, until August 2026.")
+  expect tab.count(css(".hint")) == 0 and tab.texts(css(".verdict")) == ["Supported"]
+}
