@@ -68,6 +68,13 @@ for the dates. *Limit:* undated leave in a paragraph of its own comes off no job
 is always taken to mean after the job. Where leave meets other leave or another vague period, the
 range may be wider than it has to be.
 
+**Leave that's given just one month, inside a job, lasts from that month to anywhere up to the job's
+end,** whichever paragraph it's in. The job's earlier months stay sure, its later ones add only to
+the highest totals, and a hint asks when the leave ended. A month in a job's vague start is inside
+it. A length that says when, as in "after two years" or "eight months pregnant", isn't the leave's.
+*Limit:* leave in a year or a season is taken to lie within it, and leave "in April 2023" between
+jobs to last one month.
+
 **A claim with a condition is not checked.** It's quoted whole, and its note names the condition.
 That's a date, or a keyword for when, continuity, pay, registration, setting or country, in the
 claim, in a phrase that carries it on, or in the opening of its sentence. A hospital's name isn't a

@@ -4,7 +4,7 @@ import ../rules/entry { Activity }
 import ../rules/months { Month, Run }
 import ./activity { implied_activity, stated_activity }
 import ./clauses { Clause, Role, Written, clauses_of }
-import ./pieces { Piece, has_amount, has_cue, has_word }
+import ./pieces { Piece, has_amount, has_cue, has_word, word_at }
 import ./tokens { word_set }
 
 pub data Draft {
@@ -73,6 +73,9 @@ fn add_lone_date(edit drafts: List<Draft>, draft: Draft, role: Role, date: Writt
       drafts.push(Draft { ..draft, start: date })
     :comeback => add_comeback(edit drafts, draft, date)
     :move if says_something => add_move(edit drafts, draft, date)
+    // With no job that needs an end, "I left for maternity leave" says when the leave began.
+    :end if leaves_for_leave(draft.own) and not drafts.any(it => it.is_job_without_end()) =>
+      drafts.push(Draft { ..draft, start: date })
     :until | :end | :finish => add_end(edit drafts, draft, role, date)
     :during if draft.stated is not none or (says_something and has_amount(draft.own)) =>
       drafts.push(Draft { ..draft, start: date, is_during: true })
@@ -83,6 +86,14 @@ fn add_lone_date(edit drafts: List<Draft>, draft: Draft, role: Role, date: Writt
     else => return
   }
 }
+
+fn leaves_for_leave(clause: [Piece]) -> Bool {
+  verb = clause.find_where(piece => piece.text is "left" | "leaving") else return false
+  word_at(clause, verb + 1) is "for" | "on"
+    and has_cue(clause[verb..min(verb + 5, clause.size)], [:leave])
+}
+
+fn Draft.is_job_without_end(self) -> Bool { @may_be_job() and @end is none and not @is_since }
 
 fn only(date: Written, month: Month) -> Written { Written { ..date, months: Run(month, month) } }
 

@@ -11,16 +11,31 @@ pub fn Remark.cue(self) -> read Piece { @sentence[@at] }
 
 // Each mention of leave that the nurse may have taken from a job.
 pub fn remarks_on_leave(sentences: [List<Piece>]) -> List<Remark> {
+  sentences.flat_map(sentence => remarks_in(sentence)).filter(remark => remark.was_taken())
+}
+
+// Whether a clause about leave may tell of the nurse's going on it, from a job.
+pub fn may_begin_leave(clause: [Piece]) -> Bool {
+  remarks = remarks_in(clause)
+  remarks.is_empty()
+    or remarks.any(remark => remark.is_own() and not remark.is_jobless() and not remark.is_over())
+}
+
+// It is in "after my leave" or "back from maternity leave".
+fn Remark.is_over(self) -> Bool {
+  has_article = word_at(@sentence, @at - 1) is "a" | "my" | "the" | "that" | "this"
+  word_at(@sentence, @at - 1 - Int(has_article)) is "after" | "following" | "from"
+}
+
+fn remarks_in(sentence: [Piece]) -> List<Remark> {
   var remarks = List<Remark>()
-  for sentence in sentences {
-    for at, piece in sentence {
-      if not piece.is_cue([:leave]) { continue }
-      (from, to) = phrase_around(sentence, at)
-      remarks.push(Remark { sentence, at, from, to })
-    }
+  for at, piece in sentence {
+    if not piece.is_cue([:leave]) { continue }
+    (from, to) = phrase_around(sentence, at)
+    remarks.push(Remark { sentence, at, from, to })
   }
 
-  remarks.filter(remark => remark.was_taken())
+  remarks
 }
 
 const denials = word_set("no not never without")
@@ -30,13 +45,21 @@ const other_people =
 
 const covering = word_set("cover covered covering relieved relieving replaced replacing")
 
-// It wasn't in "I never took leave" or "I covered for colleagues on leave".
 fn Remark.was_taken(self) -> Bool {
-  if @cue().text is "unemployed" | "not employed" | "between jobs" | "out of work" { return false }
+  if @is_jobless() { return false }
   if @cue().is_cue([:not_working]) {
     return word_at(@sentence, @at + 1) == "for" and @length() is not none
   }
 
+  @is_own()
+}
+
+fn Remark.is_jobless(self) -> Bool {
+  @cue().text is "unemployed" | "not employed" | "between jobs" | "out of work"
+}
+
+// It isn't in "I never took leave" or "I covered for colleagues on leave".
+fn Remark.is_own(self) -> Bool {
   lead = @sentence[@from..@at]
   subject = lead.find_last_where(piece => piece.word() is "i" | "my" | "me") else 0
   not lead[subject..].any(

@@ -1,8 +1,10 @@
 // Everything that the page reads in one paragraph.
+import ../rules/entry { Entry }
 import ../rules/months { Month }
 import ./assertions { Assertion, assertions_in, take_assertions }
 import ./drafts { Draft, drafts_of }
 import ./leave { place_leave }
+import ./open_leave { to_end_of_job }
 import ./pieces { Piece, has_cue, has_word, sentences_of }
 import ./stints { Stint, Unread, phrases_on_length, stint_of }
 import ./tokens { Span, word_set }
@@ -17,6 +19,7 @@ pub type Hint =
   | no_dates
   | undated_leave
   | unmeasured_leave
+  | open_leave(Span)
 
 pub data Reading {
   pieces: List<Piece>,
@@ -54,6 +57,30 @@ pub fn read_paragraph(text: Str, today: Month) -> Reading {
 
   reading.assertions.sort_by(assertion => assertion.span.from)
   reading
+}
+
+// Takes the whole statement's jobs, since leave may be told in another paragraph than its job.
+pub fn Reading.settle_open_leave(edit self, jobs: [Entry], today: Month) {
+  for stint in @stints.filter(it => it.is_open) {
+    at = @stints.find(stint) else panic("it's one of them")
+    date = stint.start else panic("open leave has a start")
+    if to_end_of_job(stint.entry, jobs, today) is some(entry) {
+      @stints[at] = Stint { ..stint, entry, is_during: false }
+      @hints.retain(hint => hint != :only_a_year(date))
+      @hints.push(:open_leave(date))
+    } else if not stint.is_during {
+      // Outside a job, nothing bounds leave "from April 2023".
+      @remove(at)
+      @hints.push(:unread(:no_end, date))
+    }
+  }
+}
+
+fn Reading.remove(edit self, at: Int) {
+  _ = @stints.remove(at)
+  for edit assertion in @assertions {
+    assertion.stint = assertion.stint.map(job => job - Int(job > at))
+  }
 }
 
 fn Reading.add(edit self, draft: Draft, today: Month) {

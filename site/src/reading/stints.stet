@@ -1,10 +1,12 @@
 // Settles what a draft means, or says why it can't be counted.
 import ../rules/entry { Activity, Entry, Ward }
 import ../rules/months { Month, Run }
-import ../rules/period { Period, between, ending, fitted, starting }
+import ../rules/period { Length, Period, between, ending, fitted, starting }
 import ./activity { implied_activity, kind_of_work, stated_activity }
 import ./drafts { Draft }
 import ./hours { Hours }
+import ./lengths { time_away }
+import ./open_leave { gives_first_month }
 import ./pieces { Piece, has_cue, has_date, has_word, phrases_of, wards_in }
 import ./tokens { Span, word_set }
 
@@ -16,6 +18,8 @@ pub data Stint {
   end: Span?,
   is_during: Bool,
   is_ongoing: Bool,
+  // This is leave with a first month, but no end and no length.
+  is_open: Bool = false,
 }
 
 // "I worked there in 2019" could be one month or twelve, and no single month would settle it.
@@ -32,7 +36,16 @@ pub fn stint_of(draft: Draft, today: Month) -> Stint {
   activity = activity_of(draft) else fail Unread.no_activity
   if (activity is :nursing | :unnamed_work) and is_summary(draft) { fail Unread.no_workplace }
   is_ongoing = draft.end is none and not draft.is_during and goes_on(draft)
-  period = period_of(draft, is_ongoing, today) else fail Unread.out_of_order
+  length = stated_length(draft, activity)
+  is_open = activity == :leave
+    and draft.end is none
+    and not is_ongoing
+    and length is none
+    and gives_first_month(draft)
+
+  // Open leave has just its first month until the statement's jobs are known.
+  lasted = if is_open and not draft.is_during { some(Length { least: 1, most: 1 }) } else { length }
+  period = period_of(draft, lasted, is_ongoing, today) else fail Unread.out_of_order
   if period.start.first > today { fail Unread.in_future }
 
   hours = hours_in(draft.own) else hours_in(context_of(draft))
@@ -45,6 +58,7 @@ pub fn stint_of(draft: Draft, today: Month) -> Stint {
     end: draft.end?.span,
     is_during: draft.is_during and draft.end is none,
     is_ongoing,
+    is_open,
   }
 }
 
@@ -110,10 +124,14 @@ pub fn phrases_on_length(draft: Draft) -> List<List<Piece>> {
   })
 }
 
+fn stated_length(draft: Draft, activity: Activity) -> Length? {
+  phrases = phrases_on_length(draft)
+  if activity == :leave { return time_away(phrases.flat_map(phrase => phrase)) }
+  phrases.flat_map(phrase => phrase.filter_map(piece => piece.amount())).first()?.length()
+}
+
 // This is none if the dates contradict each other.
-fn period_of(draft: Draft, is_ongoing: Bool, today: Month) -> Period? {
-  amounts = phrases_on_length(draft).flat_map(phrase => phrase.filter_map(piece => piece.amount()))
-  length = amounts.first()?.length()
+fn period_of(draft: Draft, length: Length?, is_ongoing: Bool, today: Month) -> Period? {
   last = if is_ongoing { some(Run(today, today)) } else { draft.end?.months }
   match (draft.start?.months, last, length) {
     (some(start), _, _) if start.first > today => fail Unread.in_future

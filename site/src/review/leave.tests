@@ -122,7 +122,6 @@ test "a length that can't be all of the leave isn't trusted" {
     "I took three months of maternity leave twice",
     "I took two maternity leaves of three months",
     "I took five years of leave",
-    "I was on leave from March 2021",
     "I was on maternity leave in March 2021. I took sick leave",
   )
   expect icu_months("{job}. {remarks}.").0 == 0

@@ -1,6 +1,7 @@
 // Leave that's given a month, but no end and no length.
 import ../rules/months { full_name, year_of }
-import ./helpers { Dates, hints, icu_months, one_of, status_of, unexplained_months }
+import ./checks { checks_of }
+import ./helpers { Dates, hints, icu_months, one_of, status_of, told, unexplained_months }
 
 const job = "I worked in the ICU from January 2019 to March 2023"
 
@@ -96,4 +97,43 @@ test "the length of something else doesn't end the leave" (pick: u8) {
   expect asks_for_end(
     "{job}. I went on maternity leave in March 2021, and took {length} of sick leave."
   )
+}
+
+test "a month that's vague is still only a start" {
+  (date, total) = each(("on 03/04/2021", (26, 50)), ("around March 2021", (24, 50)))
+  text = "{job}. I went on maternity leave {date}."
+  expect icu_months(text) == total and asks_for_end(text)
+}
+
+test "leave in a year or a season stays within it" {
+  expect icu_months("{job}. I went on maternity leave in 2021.") == (39, 50)
+  expect icu_months("{job}. I went on maternity leave in early 2021.") == (47, 50)
+}
+
+test "a colleague's leave leaves the rest of the job sure" {
+  expect icu_months("{job}. I covered for a colleague on maternity leave from March 2021.")
+    == (51, 51)
+}
+
+test "leave that the words put in a job may run to that job's latest end" {
+  work = "I worked in the ICU for four years from 2019"
+  expect icu_months("{work}, with maternity leave in March 2023.").0 == 39
+  expect icu_months("{work}. In March 2023 I was on leave.") == (48, 48)
+}
+
+test "leave that starts outside any job still needs an end to be counted" {
+  text = "{job}. I was on leave from April 2023. I worked in the ER for two years, from June 2024 to now."
+  expect unexplained_months(text) == 14
+  expect hints(text) is [hint]
+    and hint.starts_with("“April 2023” isn't counted yet. When did it end?")
+  expect checks_of(told(text)).map(it => it.status()) == [:supported]
+}
+
+test "the month in which the nurse came back isn't taken for the start" {
+  remark = each(
+    "I returned from maternity leave in March 2021",
+    "I took maternity leave, and returned in March 2021",
+    "After my leave I started on nights in March 2021",
+  )
+  expect icu_months("{job}. {remark}.") == (0, 51)
 }

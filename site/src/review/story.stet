@@ -16,11 +16,16 @@ pub data Story { passages: List<Passage>, history: History, sources: List<Source
 pub data Source { paragraph: Int, stint: Stint }
 
 pub fn Story.new(paragraphs: [Paragraph], today: Month) -> Story {
-  passages = paragraphs.map(it => Passage {
+  var passages = paragraphs.map(it => Passage {
     id: it.id,
     text: it.text,
     reading: read_paragraph(it.text, today),
   })
+
+  jobs = passages
+    .flat_map(passage => passage.reading.stints.map(stint => stint.entry))
+    .filter(entry => entry.may_be_practice())
+  for edit passage in passages { passage.reading.settle_open_leave(jobs, today) }
 
   sources = passages.flat_map(passage => {
     passage.reading.stints.map(stint => Source { paragraph: passage.id, stint })

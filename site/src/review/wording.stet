@@ -52,6 +52,7 @@ pub fn advice_for(hint: Hint, passage: Passage) -> Text {
     :no_dates => "If this is a job, give its dates, as in “from March 2018 to June 2020”."
     :undated_leave => "This leave has no dates, so it hasn't been taken off any job."
     :unmeasured_leave => "When was this leave? Give its dates or its length, or the job counts only toward the highest totals."
+    :open_leave(span) => "When did the leave that began in “{passage.quote(span)}” end? Give its last month or its length, or the rest of the job counts only toward the highest totals."
   }
 }
 
