@@ -73,7 +73,7 @@ end,** whichever paragraph it's in. The job's earlier months stay sure, its late
 the highest totals, and a hint asks when the leave ended. A month in a job's vague start is inside
 it. A length that says when, as in "after two years" or "eight months pregnant", isn't the leave's.
 *Limit:* leave in a year or a season is taken to lie within it, and leave "in April 2023" between
-jobs to last one month.
+jobs to last one month. Its end or its length has to be in the leave's paragraph.
 
 **A claim with a condition is not checked.** It's quoted whole, and its note names the condition.
 That's a date, or a keyword for when, continuity, pay, registration, setting or country, in the

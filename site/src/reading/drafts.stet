@@ -4,7 +4,7 @@ import ../rules/entry { Activity }
 import ../rules/months { Month, Run }
 import ./activity { implied_activity, stated_activity }
 import ./clauses { Clause, Role, Written, clauses_of }
-import ./pieces { Piece, has_amount, has_cue, has_word, word_at }
+import ./pieces { Piece, has_amount, has_cue, has_word, nearest_first, word_at }
 import ./tokens { word_set }
 
 pub data Draft {
@@ -58,9 +58,12 @@ fn draft_for(clause: Clause, previous: Draft?) -> Draft {
   Draft { stated: before.stated, own: carried + pieces }
 }
 
-// A remark after some leave is still about the job that it interrupted.
+// A remark after some leave is still about the job that it interrupted, unless it's "It lasted…".
 fn add_detail(edit drafts: List<Draft>, sentence: [Piece]) {
-  at = drafts.find_last_where(draft => draft.stated != :leave) else (drafts.size - 1)
+  gives_length = word_at(sentence, 0) is "it" | "this" and word_at(sentence, 1) == "lasted"
+  at = drafts.find_last_where(
+    draft => draft.stated != :leave or (gives_length and draft.end is none)
+  ) else (drafts.size - 1)
   drafts[at].trailing.push(sentence)
 }
 
@@ -127,7 +130,10 @@ fn add_end(edit drafts: List<Draft>, ending: Draft, role: Role, date: Written) {
   // A period that was said to start is likelier to be the one that ends than one "in 2019".
   started =
     drafts.find_last_where(draft => draft.can_end_with(ending, role) and not draft.is_during)
-  if (started else drafts.find_last_where(draft => draft.can_end_with(ending, role))) is some(at) {
+  if (named_by(ending, role, drafts)
+        else started
+        else drafts.find_last_where(draft => draft.can_end_with(ending, role)))
+      is some(at) {
     drafts[at].end = date
 
     // What follows "I left" is about where the nurse went next, apart from how long they'd stayed.
@@ -138,6 +144,21 @@ fn add_end(edit drafts: List<Draft>, ending: Draft, role: Role, date: Written) {
     // A graduation is a month of study, from which the wait for a first job can be seen.
     drafts.push(Draft { ..ending, start: date, end: date })
   }
+}
+
+// Where a job and some leave from it both lack an end, "I left" means the job, and "my leave ended"
+// the leave.
+fn named_by(ending: Draft, role: Role, drafts: [Draft]) -> Int? {
+  if role != :end { return none }
+  if not ending.own.any(piece => piece.text is "ended" | "ending") {
+    at = try drafts.find_last_where(
+      it => it.stated != :leave and it.end is none and not it.is_during
+    )
+    return if drafts[at].may_be_job() { at } else { none }
+  }
+
+  if not has_cue(nearest_first(ending.own)[0], [:leave]) { return none }
+  drafts.find_last_where(it => it.stated == :leave and it.can_end_with(ending, role))
 }
 
 // "I left" ends whatever is open, but "I completed my degree" doesn't end a job.

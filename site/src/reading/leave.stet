@@ -1,7 +1,7 @@
 // Finds the leave that a paragraph puts inside one of its jobs.
 import ../rules/entry { Entry }
 import ../rules/months { Month, Run }
-import ../rules/period { Length, fitted }
+import ../rules/period { Length, fitted, starting }
 import ./clauses { clauses_of }
 import ./leave_words { Remark, Side, remarks_on_leave }
 import ./pieces { Piece, has_cue, nearest_first, wards_in }
@@ -12,6 +12,10 @@ pub fn place_leave(edit stints: List<Stint>, sentences: [List<Piece>], today: Mo
   remarks = remarks_on_leave(sentences)
   dated = remarks.filter(remark => dated_as(remark, stints, today) is not none)
   measured = remarks.filter(remark => remark.length() is not none)
+  for remark in dated {
+    measure(edit stints, remark, measured.filter(it => not dated.has(it)), today)
+  }
+
   var undated = Map<Int, List<Length?>>()
   for remark in remarks {
     job = job_of(remark, stints) else continue
@@ -31,6 +35,17 @@ pub fn place_leave(edit stints: List<Stint>, sentences: [List<Piece>], today: Mo
       none => stints[job].entry.has_unmeasured_leave = true
     }
   }
+}
+
+// Gives open leave its length, if that's told apart from it, as in "The leave lasted six months".
+fn measure(edit stints: List<Stint>, remark: Remark, measured: [Remark], today: Month) {
+  length =
+    measured.first_where(it => it.refers_to(remark) or remark.refers_to(it))?.length() else return
+  at = dated_as(remark, stints, today) else return
+  edit stint = stints[at]
+  if not stint.is_open { return }
+  stint.entry.period = starting(stint.entry.period.start, length) else panic("any length fits")
+  stint.is_open = false
 }
 
 // It's the last job before the remark, or else the next. But one whose date or ward is in the

@@ -194,3 +194,9 @@ pub fn Remark.may_be_same_as(self, other: Remark) -> Bool {
 const definite = word_set("the that this my")
 
 pub fn Remark.is_definite(self) -> Bool { has_word(@sentence[max(@from, @at - 2)..@at], definite) }
+
+// Whether it's "the leave" or "my maternity leave", after a remark that named at least as much.
+pub fn Remark.refers_to(self, other: Remark) -> Bool {
+  is_named = other.cue().span.from < @cue().span.from and other.cue().text.ends_with(@cue().text)
+  is_named and definite.has(word_at(@sentence, @at - 1)) and @may_be_same_as(other)
+}

@@ -137,3 +137,31 @@ test "the month in which the nurse came back isn't taken for the start" {
   )
   expect icu_months("{job}. {remark}.") == (0, 51)
 }
+
+test "an end or a length in another sentence settles it" {
+  leave = "I {each("went on", "started my")} maternity leave in March 2021. " + each(
+    "I returned in August 2021",
+    "My leave ended in August 2021",
+    "The leave lasted six months",
+    "It lasted six months",
+  )
+  (text, left) = each(
+    ("{job}. {leave}.", 45),
+    ("{job}.\n\n{leave}.", 45),
+    ("I have worked in the ICU since January 2019. {leave}.", 84),
+  )
+  expect icu_months(text) == (left, left) and hints(text) == []
+}
+
+test "a length may be told first, but it has to be of the same leave" {
+  expect icu_months("{job}. I took six months of maternity leave. The leave began in March 2021.")
+    == (45, 45)
+  expect asks_for_end(
+    "{job}. I went on maternity leave in March 2021. My annual leave was 15 days."
+  )
+}
+
+test "leaving ends the job, and not the leave from it" {
+  leave = "I {each("went on", "started my")} maternity leave in March 2021."
+  expect icu_months("I joined the ICU in January 2019. {leave} I left in March 2023.") == (26, 50)
+}
