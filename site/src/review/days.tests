@@ -1,6 +1,6 @@
 // Leave and study that have a date, and a length in days or weeks.
 import ../rules/gaps { doubtful }
-import ./helpers { hints, icu_months, status_of, told, unexplained_months }
+import ./helpers { hints, icu_months, labels, status_of, told, unexplained_months }
 
 const job = "I worked in the ICU from January 2019 to March 2023"
 
@@ -19,4 +19,46 @@ test "days or weeks of leave or study explain a gap" {
   expect unexplained_months(text) == 0
   expect doubtful(told(text).history).map(run => run.label()) == ["Jul 2023"]
   expect icu_months(text) == (51, 51) and helpers.months(text) == (86, 86)
+}
+
+// Each has LENGTH for "six weeks", or LONG for "six-week".
+const wordings: List<Text> = [
+  "{job}. I took LENGTH of maternity leave in March 2021.",
+  "{job}, with LENGTH of leave in 2021.",
+  "{job}. I went on leave in March 2021 for LENGTH.",
+  "{job}. I went on leave in March 2021. It lasted LENGTH.",
+  "{job}. I went on leave in March 2021 and came back after LENGTH.",
+  "{job}. My LONG leave ended in March 2021.",
+  "{job}.\n\nMaternity leave, March 2021 (LENGTH)",
+  "{job}.\n\nI took LENGTH off in March 2021.",
+  "{job}.\n\nI took a LONG break from April 2023.",
+  "{job}.\n\nI was on leave for LENGTH until May 2024.",
+  "{job}.\n\nFrom April 2023 I studied for LENGTH, three days a week.",
+  "{job}.\n\nI completed a LONG course in May 2024.",
+  "{job}.\n\nIn April 2023 I spent LENGTH at a language school.",
+  "{job}. I took a LONG course in March 2021.",
+  "I joined the ICU in January 2019. I took LENGTH of leave from March 2021. I left in March 2023.",
+  "ICU, January 2019 – March 2023, including LENGTH of leave",
+]
+
+fn with_length(wording: Str, count: Int, unit: Str) -> Text {
+  wording.replace("LENGTH", "{count} {unit}s").replace("LONG", "{count}-{unit}")
+}
+
+type Days = Int where 1 <= it <= 320
+
+test "days and weeks span the whole months on either side, in any wording" (
+  drawn: Days,
+  is_in_weeks: Bool,
+) {
+  (count, unit) = if is_in_weeks { (drawn.ceil_div(7), "week") } else { (Int(drawn), "day") }
+  days = if is_in_weeks { count * 7 } else { count }
+  for wording in wordings {
+    text = with_length(wording, count, unit)
+    shorter = with_length(wording, max(1, days / 30), "month")
+    longer = with_length(wording, days.ceil_div(30), "month")
+    expect (text, labels(text), hints(text)) == (text, labels(longer), hints(longer))
+    expect (text, helpers.months(text)) == (text, (icu_months(longer).0, icu_months(shorter).1))
+    expect (text, unexplained_months(text)) == (text, unexplained_months(longer))
+  }
 }
