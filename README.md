@@ -71,9 +71,14 @@ range may be wider than it has to be.
 **Leave that's given just one month, inside a job, lasts from that month to anywhere up to the job's
 end,** whichever paragraph it's in. The job's earlier months stay sure, its later ones add only to
 the highest totals, and a hint asks when the leave ended. A month in a job's vague start is inside
-it. A length that says when, as in "after two years" or "eight months pregnant", isn't the leave's.
+it. A length of something else, as in "after two years" or "36 weeks pregnant", doesn't end the
+leave, and nor does one that was "extended".
 *Limit:* leave in a year or a season is taken to lie within it, and leave "in April 2023" between
 jobs to last one month. Its end or its length has to be in the leave's paragraph.
+
+**With a date, days and weeks of leave or study work as months do.** They're rounded each way, at 30
+days to a month, so 105 days is 3 to 4 months. *Limit:* they aren't read as the length of a job or
+of personal time, or as a claim, and "working days" aren't read at all.
 
 **A claim with a condition is not checked.** It's quoted whole, and its note names the condition.
 That's a date, or a keyword for when, continuity, pay, registration, setting or country, in the

@@ -1,7 +1,7 @@
 // Decides what a clause says that the nurse was doing.
 import ../rules/entry { Activity }
 import ./pieces {
-  Piece, adds_leave, has_amount, has_cue, has_date, nearest_first, phrases_of, wards_in, word_at,
+  Piece, adds_leave, has_cue, has_date, has_length, nearest_first, phrases_of, wards_in, word_at,
 }
 
 // The phrase that has the date decides, or else the nearest one that says anything. So "I worked
@@ -39,7 +39,7 @@ fn is_family_care(phrase: [Piece]) -> Bool {
 fn is_interruption(phrase: [Piece]) -> Bool {
   adds_leave(phrase, 0)
     and phrase[0].word() != "during"
-    and has_amount(phrase)
+    and has_length(phrase)
     and not has_date(phrase)
 }
 

@@ -70,11 +70,9 @@ pub fn amount_at(tokens: [Token], at: Int) -> Found<Amount>? {
   is_age = after == "of" and text_at(tokens, found.next + 1) == "age"
   if is_age or not_before_amount.has(before) or not_after_amount.has(after) { return none }
 
-  // "Twice a year" is a rate, and "a year of leave" isn't.
-  is_leave = [0, 1, 2].any(ahead => text_at(tokens, found.next + ahead) == "leave")
   if text_at(tokens, at) == "a"
       and months_in_unit(text_at(tokens, at + 1)) is not none
-      and not (before_a_year.has(before) or is_leave) {
+      and not is_one_unit(tokens, at, found.next) {
     return none
   }
 
@@ -88,16 +86,63 @@ pub fn amount_at(tokens: [Token], at: Int) -> Found<Amount>? {
 }
 
 // Reads "105 days" or "six-week", as the whole numbers of months on either side of it.
-pub fn short_length_at(tokens: [Token], at: Int) -> Length? {
-  count = try number_at(tokens, at)
-  if number_at(tokens, at - 1) is not none or text_at(tokens, at - 1) == "hundred" { return none }
-  days = match text_at(tokens, count.next + Int(text_at(tokens, count.next) == "-")) {
-    "day" | "days" => try count.value.round().to_int()
-    "week" | "weeks" => try (count.value * 7.0).round().to_int()
-    else => return none
+pub fn short_length_at(tokens: [Token], at: Int) -> Found<Length>? {
+  (qualifier, words) = qualifier_of(text_at(tokens, at), text_at(tokens, at + 1))
+  Found { value: days, next } = try days_at(tokens, at + words)
+  after = text_at(tokens, next)
+  if not_after_amount.has(after) or after == "week" or is_rate(after, text_at(tokens, next + 1)) {
+    return none
   }
 
-  if days > 0 { Length { least: max(1, days / 30), most: days.ceil_div(30) } } else { none }
+  // "Over 100 days" needn't be over three whole months.
+  fewer = Amount {
+    months: max(1, days / 30),
+    qualifier: if qualifier == :over { :at_least } else { qualifier },
+  }
+
+  more = Amount { months: days.ceil_div(30), qualifier }
+  Found { value: Length { least: fewer.length().least, most: more.length().most }, next }
+}
+
+fn days_at(tokens: [Token], at: Int) -> Found<Int>? {
+  count = try count_of_days_at(tokens, at)
+  filler = text_at(tokens, count.next)
+  unit_position = count.next + Int(before_a_unit.has(filler) or filler == "calendar")
+  unit = try days_in_unit(text_at(tokens, unit_position))
+  days = try (count.value * unit).round().to_int()
+  if days > 0 { Found { value: days, next: unit_position + 1 } } else { none }
+}
+
+// Unlike a count of years, this may be "one hundred and five".
+fn count_of_days_at(tokens: [Token], at: Int) -> Found<F64>? {
+  is_article = text_at(tokens, at) == "a"
+  count = if is_article { Found { value: 1.0, next: at + 1 } } else { try number_at(tokens, at) }
+  if text_at(tokens, count.next) != "hundred" {
+    return if not is_article or is_one_unit(tokens, at, at + 2) { count } else { none }
+  }
+
+  next = count.next + 1
+  rest = number_at(tokens, next + Int(text_at(tokens, next) == "and"))
+    else Found { value: 0.0, next }
+  Found { value: count.value * 100.0 + rest.value, next: rest.next }
+}
+
+table days_in_unit(word: Str) -> F64? {
+  "day" or "days"                    => 1.0
+  "week" or "weeks" or "wk" or "wks" => 7.0
+  else                               => none
+}
+
+// "Twice a year" is a rate, and "a year of leave" isn't.
+fn is_one_unit(tokens: [Token], article: Int, next: Int) -> Bool {
+  before_a_year.has(text_at(tokens, article - 1))
+    or [0, 1, 2].any(ahead => text_at(tokens, next + ahead) == "leave")
+}
+
+pub table is_rate(word: Str, next: Str) -> Bool {
+  "a" or "per" or "each" or "every" or "/" | "week" or "month" or "year" => true
+  "weekly" or "monthly" or "yearly" or "annually" | _                    => true
+  _                                        | _                           => false
 }
 
 // Reads "four years", "5+ years", "6-month", "half a year" or "four of them".

@@ -224,6 +224,7 @@ fn names_specialty(pieces: [Piece]) -> Bool {
 fn is_plain(piece: Piece) -> Bool {
   match piece.meaning {
     :word(word) => plain_words.has(word)
+    :short_length(_) => false
     :cue(cue) => cue is :title | :role | :work | :workplace
     else => true
   }

@@ -4,7 +4,7 @@ import ../rules/entry { Activity }
 import ../rules/months { Month, Run }
 import ./activity { implied_activity, stated_activity }
 import ./clauses { Clause, Role, Written, clauses_of }
-import ./pieces { Piece, has_amount, has_cue, has_word, nearest_first, word_at }
+import ./pieces { Piece, has_amount, has_cue, has_length, has_word, nearest_first, word_at }
 import ./tokens { word_set }
 
 pub data Draft {
@@ -80,7 +80,7 @@ fn add_lone_date(edit drafts: List<Draft>, draft: Draft, role: Role, date: Writt
     :end if leaves_for_leave(draft.own) and not drafts.any(it => it.is_job_without_end()) =>
       drafts.push(Draft { ..draft, start: date })
     :until | :end | :finish => add_end(edit drafts, draft, role, date)
-    :during if draft.stated is not none or (says_something and has_amount(draft.own)) =>
+    :during if draft.stated is not none or (says_something and draft.gives_length()) =>
       drafts.push(Draft { ..draft, start: date, is_during: true })
     :throughout => {
       (start, end) = (only(date, date.months.first), only(date, date.months.last))
@@ -130,15 +130,13 @@ fn add_end(edit drafts: List<Draft>, ending: Draft, role: Role, date: Written) {
   // A period that was said to start is likelier to be the one that ends than one "in 2019".
   started =
     drafts.find_last_where(draft => draft.can_end_with(ending, role) and not draft.is_during)
-  if (named_by(ending, role, drafts)
-        else started
-        else drafts.find_last_where(draft => draft.can_end_with(ending, role)))
-      is some(at) {
+  likeliest = started else drafts.find_last_where(draft => draft.can_end_with(ending, role))
+  if (named_by(ending, role, drafts) else likeliest) is some(at) {
     drafts[at].end = date
 
     // What follows "I left" is about where the nurse went next, apart from how long they'd stayed.
-    drafts[at].own.append(ending.own.filter(piece => role != :end or piece.meaning is :amount(_)))
-  } else if role != :finish or has_amount(ending.own) {
+    drafts[at].own.append(ending.own.filter(piece => role != :end or piece.length() is not none))
+  } else if role != :finish or ending.gives_length() {
     drafts.push(Draft { ..ending, end: date })
   } else if (ending.stated else implied_activity(ending.own)) == :study {
     // A graduation is a month of study, from which the wait for a first job can be seen.
@@ -163,13 +161,18 @@ fn named_by(ending: Draft, role: Role, drafts: [Draft]) -> Int? {
 
 // "I left" ends whatever is open, but "I completed my degree" doesn't end a job.
 fn Draft.can_end_with(self, ending: Draft, role: Role) -> Bool {
-  if @end is not none or (@is_during and has_amount(@own)) { return false }
+  if @end is not none or (@is_during and @gives_length()) { return false }
   if role == :end { return true }
   if ending.stated is none {
     role == :until or not @may_be_job()
   } else {
     ending.may_be_job() == @may_be_job()
   }
+}
+
+fn Draft.gives_length(self) -> Bool {
+  is_away = (@stated else implied_activity(@own)) is some(:study | :leave)
+  if is_away { has_length(@own) } else { has_amount(@own) }
 }
 
 pub fn Draft.may_be_job(self) -> Bool {

@@ -45,7 +45,7 @@ fn measure(edit stints: List<Stint>, remark: Remark, measured: [Remark], today: 
   edit stint = stints[at]
   if not stint.is_open { return }
   stint.entry.period = starting(stint.entry.period.start, length) else panic("any length fits")
-  stint.is_open = false
+  (stint.is_open, stint.is_measured) = (false, true)
 }
 
 // It's the last job before the remark, or else the next. But one whose date or ward is in the

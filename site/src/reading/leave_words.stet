@@ -1,8 +1,7 @@
 // What the words around a mention of leave say about its length, and about when it fell.
 import ../rules/period { Length }
-import ./amounts { short_length_at }
 import ./pieces { Piece, has_cue, has_word, leave_openers, phrase_around, word_at, wording_at }
-import ./tokens { Token, word_set }
+import ./tokens { word_set }
 
 // `at` is the position of the word for leave, and its phrase runs from `from` to just before `to`.
 pub data Remark { sentence: List<Piece>, at: Int, from: Int, to: Int }
@@ -78,11 +77,11 @@ pub fn Remark.length(self) -> Length? {
       break
     }
 
-    if length_at(@sentence, at) is some(length) { return @unless_repeated(length) }
+    if @sentence[at].length() is some(length) { return @unless_repeated(length) }
   }
 
   for at in @at + 1..@sentence.size {
-    if length_at(@sentence, at) is some(length) {
+    if @sentence[at].length() is some(length) {
       return if before_a_length.has(word_at(@sentence, at - 1)) {
         @unless_repeated(length)
       } else {
@@ -102,11 +101,6 @@ const repeats = word_set("each twice thrice times every both per annually yearly
 fn Remark.unless_repeated(self, length: Length) -> Length? {
   is_plural = @cue().text.ends_with("leaves") or @cue().text.ends_with("breaks")
   if is_plural or has_word(@sentence[@from..@to], repeats) { none } else { length }
-}
-
-fn length_at(sentence: [Piece], at: Int) -> Length? {
-  sentence[at].amount()?.length()
-    else short_length_at(sentence.map(it => Token { text: it.text, span: it.span }), at)
 }
 
 pub type Side = inside | before | after

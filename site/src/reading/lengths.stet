@@ -1,19 +1,53 @@
-// Finds how long some dated leave lasted, among the lengths that are given with it.
+// Finds how long some dated leave or study lasted, among the lengths that are given with it.
 import ../rules/period { Length }
-import ./pieces { Piece, has_cue, nearest_first, phrase_around, word_at }
+import ./amounts { is_rate }
+import ./pieces { Piece, has_cue, has_date, has_length, nearest_first, phrase_around, word_at }
 import ./tokens { word_set }
 
 // `words` are those that may give its length, and they have its date.
 pub fn time_away(words: [Piece]) -> Length? {
-  for at, piece in words {
-    amount = piece.amount() else continue
-    if not says_when(words, at) and not is_other_leave(words, at) { return amount.length() }
-  }
+  own = List.filled_by(words.size, at => at).filter(at => {
+    words[at].length() is not none and is_about_it(words, at) and not says_when(words, at)
+  })
 
-  none
+  found = try (own.first_where(at => has_date(phrase_with(words, at))) else own.first())
+  if recurs(words, found) { none } else { whole_length(words, found) }
 }
 
-const landmarks = word_set("before after prior into early pregnant pregnancy gestation")
+fn phrase_with(words: [Piece], at: Int) -> [Piece] {
+  (from, to) = phrase_around(words, at)
+  words[from..to]
+}
+
+const fillers = word_set("""
+  , ; : - ( ) and but which that this it i was lasted lasting took stayed remained spent for after a
+  an the of total only just ran home away off out gone
+  """)
+
+// The phrase has the date, or names the same leave or study, or says nothing else. So neither
+// "five days in hospital" nor "a month of sick leave" is the length of some maternity leave.
+fn is_about_it(words: [Piece], at: Int) -> Bool {
+  phrase = phrase_with(words, at)
+  if kind_of_leave(phrase) is some(kind) {
+    return kind == nearest_first(words).filter_map(it => kind_of_leave(it)).first()
+  }
+
+  if has_date(phrase) or has_cue(phrase, [:leave, :study, :course, :school]) { return true }
+  lead = words[phrase_around(words, at).0..at]
+  lead.all(piece => fillers.has(piece.word()) or ends_it(piece))
+    and (word_at(words, at + 1) is not ("in" | "at" | "of" | "on")
+      or word_at(words, at + 2) is "all" | "total")
+}
+
+fn kind_of_leave(phrase: [Piece]) -> Text? {
+  phrase.first_where(piece => piece.is_cue([:leave]) and piece.text.ends_with(" leave"))?.text
+}
+
+fn ends_it(piece: Piece) -> Bool {
+  piece.is_cue([:comeback, :finish]) or piece.text is "back" | "ended"
+}
+
+const landmarks = word_set("before after prior into early pregnant pregnancy gestation notice")
 
 // The lengths in "after two years" and "a month before the birth" say when it began.
 fn says_when(words: [Piece], at: Int) -> Bool {
@@ -21,19 +55,37 @@ fn says_when(words: [Piece], at: Int) -> Bool {
     "for" | "of" | "lasted" | "lasting" => false
     "at" => true
     // But "I came back after six months" and "after six months of leave" say how long.
-    "after" => not has_cue(words[..at], [:comeback, :finish])
-      and not has_cue(words[at..min(at + 3, words.size)], [:leave])
-    else => landmarks.has(word_at(words, at + 1 + Int(word_at(words, at + 1) == "of")))
+    "after" =>
+      not words[..at].any(ends_it) and not has_cue(words[at..min(at + 3, words.size)], [:leave])
+    else => landmarks.has(word_at(words, at + 1 + Int(word_at(words, at + 1) is "of" | "'" | "’")))
   }
 }
 
-// A month of sick leave isn't the length of the maternity leave that's beside it.
-fn is_other_leave(words: [Piece], at: Int) -> Bool {
-  (from, to) = phrase_around(words, at)
-  kind = kind_of_leave(words[from..to]) else return false
-  kind != nearest_first(words).filter_map(phrase => kind_of_leave(phrase)).first()
+// "15 days of leave each year" is more than 15 days.
+fn recurs(words: [Piece], at: Int) -> Bool {
+  for later in at..phrase_around(words, at).1 {
+    if is_rate(word_at(words, later), word_at(words, later + 1)) { return has_cue(words, [:leave]) }
+  }
+
+  false
 }
 
-fn kind_of_leave(phrase: [Piece]) -> Text? {
-  phrase.first_where(piece => piece.is_cue([:leave]) and piece.text.ends_with(" leave"))?.text
+// Whether leave went on past its stated length.
+pub fn is_extended(clause: [Piece]) -> Bool {
+  leave = clause.find_where(piece => piece.is_cue([:leave])) else return false
+  rest = clause[leave..]
+  rest.any(piece => piece.word() is "extended" | "extension")
+    or (rest.find_where(piece => piece.word() == "plus") is some(plus) and has_length(rest[plus..]))
+}
+
+// Adds up "two months and two weeks", given either part.
+fn whole_length(words: [Piece], at: Int) -> Length? {
+  var sum = try words[at].length()
+  for step in [-1, 1] {
+    if word_at(words, at + step) != "and" { continue }
+    more = words.get(at + 2 * step)?.length() else continue
+    sum = Length { least: max(sum.least, more.least), most: sum.most + more.most }
+  }
+
+  sum
 }

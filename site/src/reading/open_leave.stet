@@ -26,9 +26,9 @@ fn names_month(date: Piece) -> Bool {
 // Lets the leave end in any month that's left of the job. It's none if it began in no job.
 pub fn to_end_of_job(leave: Entry, jobs: [Entry], today: Month) -> Entry? {
   last = try jobs.filter(job => may_begin_in(leave, job)).map(job => job.period.end.last).max()
-  start = leave.period.start
-  period = between(start, Run(start.first, max(start.last, min(last, today))))
-    else panic("it may end as it starts")
+  (start, end) = (leave.period.start, leave.period.end)
+  period = between(start, Run(end.first, max(end.last, min(last, today))))
+    else panic("its end has only moved later")
   Entry { ..leave, period, is_inside_job: true }
 }
 

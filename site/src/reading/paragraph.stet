@@ -68,7 +68,7 @@ pub fn Reading.settle_open_leave(edit self, jobs: [Entry], today: Month) {
       @stints[at] = Stint { ..stint, entry, is_during: false }
       @hints.retain(hint => hint != :only_a_year(date))
       @hints.push(:open_leave(date))
-    } else if not stint.is_during {
+    } else if not stint.is_during and not stint.is_measured {
       // Outside a job, nothing bounds leave "from April 2023".
       @remove(at)
       @hints.push(:unread(:no_end, date))

@@ -2,7 +2,8 @@
 // phrases.
 import ../rules/entry { Ward }
 import ../rules/months { Run }
-import ./amounts { Amount, amount_at }
+import ../rules/period { Length }
+import ./amounts { Amount, amount_at, is_rate, short_length_at }
 import ./dates { connectors, date_at, earliest_after, latest_before }
 import ./family { relative_at }
 import ./hours { Hours, hours_at }
@@ -14,6 +15,8 @@ pub type Meaning =
   | date(Run)
   | present
   | amount(Amount)
+  // A length in days or weeks. It may be that of leave or study, but not of a job or a claim.
+  | short_length(Length)
   | hours(Hours)
   | ward(Ward)
   | unknown_ward
@@ -47,6 +50,10 @@ pub fn Piece.amount(self) -> Amount? {
   if @meaning is :amount(amount) { amount } else { none }
 }
 
+pub fn Piece.length(self) -> Length? {
+  if @meaning is :short_length(length) { length } else { @amount()?.length() }
+}
+
 pub fn Piece.is_date(self) -> Bool { @meaning is :date(_) | :present }
 
 pub fn word_at(pieces: [Piece], at: Int) -> Str {
@@ -73,6 +80,8 @@ pub fn has_date(pieces: [Piece]) -> Bool { pieces.any(piece => piece.is_date()) 
 
 pub fn has_amount(pieces: [Piece]) -> Bool { pieces.any(piece => piece.meaning is :amount(_)) }
 
+pub fn has_length(pieces: [Piece]) -> Bool { pieces.any(piece => piece.length() is not none) }
+
 pub fn wards_in(pieces: [Piece]) -> List<Ward> {
   var wards = List<Ward>()
   for ward in pieces.filter_map(piece => piece.ward()) {
@@ -98,7 +107,7 @@ pub fn sentences_of(text: Str) -> List<List<Piece>> {
 
   sentences
     .filter(sentence => not sentence.is_empty())
-    .map(sentence => without_passing_wards(with_unknown_wards(sentence, is_nursing)))
+    .map(sentence => with_days_off(without_passing_wards(with_unknown_wards(sentence, is_nursing))))
 }
 
 const phrase_openers = word_set(", ; and but then while after before where when which including so")
@@ -152,7 +161,7 @@ pub const leave_openers =
 
 // Whether words such as "with six months of leave" begin here. They don't make a whole job leave.
 pub fn adds_leave(pieces: [Piece], at: Int) -> Bool {
-  is_bracketed_length = pieces[at].word() == "(" and pieces.get(at + 1)?.amount() is not none
+  is_bracketed_length = pieces[at].word() == "(" and pieces.get(at + 1)?.length() is not none
   if not leave_openers.has(pieces[at].word()) and not is_bracketed_length { return false }
   rest = pieces[at + 1..]
   end = rest.find_where(piece => piece.is_date() or phrase_openers.has(piece.word()))
@@ -188,6 +197,10 @@ fn meaning_at(tokens: [Token], at: Int, earlier: [Piece]) -> Found<Meaning> {
 
   if amount_at(tokens, at) is some(found) {
     return Found { value: :amount(found.value), next: found.next }
+  }
+
+  if short_length_at(tokens, at) is some(found) {
+    return Found { value: :short_length(found.value), next: found.next }
   }
 
   if full_date_at(tokens, at, earlier) is some(found) {
@@ -233,6 +246,31 @@ fn is_taught(tokens: [Token], at: Int, next: Int) -> Bool {
   is_followed =
     text_at(tokens, next) is "students" | "trainees" | "preceptor" | "supervisor" | "coordinator"
   is_followed or (teaching.has(text_at(tokens, at - 1)) and not is_own)
+}
+
+// With a date, "six weeks off" and "a six-week break" are leave. A job's "two days off" aren't.
+fn with_days_off(take sentence: List<Piece>) -> List<Piece> {
+  for at in 1..sentence.size {
+    if sentence[at - 1].meaning is not :short_length(_)
+        or sentence[at].word() is not ("break" | "off") {
+      continue
+    }
+
+    (from, to) = phrase_around(sentence, at)
+    (lead, next) = (sentence[from..at], word_at(sentence, at + 1))
+    is_in_job = has_cue(lead, [:work, :role, :title]) or not wards_in(lead).is_empty()
+    is_dated = if is_in_job {
+      next == "in" and sentence.get(at + 2)?.is_date() == true
+    } else {
+      has_date(sentence[from..to])
+    }
+
+    if is_dated and not is_rate(next, word_at(sentence, at + 2)) {
+      sentence[at].meaning = :cue(:leave)
+    }
+  }
+
+  sentence
 }
 
 fn without_passing_wards(take sentence: List<Piece>) -> List<Piece> {

@@ -5,7 +5,7 @@ import ../rules/period { Length, Period, between, ending, fitted, starting }
 import ./activity { implied_activity, kind_of_work, stated_activity }
 import ./drafts { Draft }
 import ./hours { Hours }
-import ./lengths { time_away }
+import ./lengths { is_extended, time_away }
 import ./open_leave { gives_first_month }
 import ./pieces { Piece, has_cue, has_date, has_word, phrases_of, wards_in }
 import ./tokens { Span, word_set }
@@ -18,13 +18,18 @@ pub data Stint {
   end: Span?,
   is_during: Bool,
   is_ongoing: Bool,
-  // This is leave with a first month, but no end and no length.
+  // This is leave with a first month, but no end and no whole length.
   is_open: Bool = false,
+  // This is leave or study whose length is stated.
+  is_measured: Bool = false,
 }
 
 // "I worked there in 2019" could be one month or twelve, and no single month would settle it.
 pub fn Stint.has_no_length(self) -> Bool {
-  @is_during and @entry.period.length.least == 1 and 1 < @entry.period.length.most
+  @is_during
+    and not @is_measured
+    and @entry.period.length.least == 1
+    and 1 < @entry.period.length.most
 }
 
 // The offset of its first date, or else of the paragraph.
@@ -40,11 +45,16 @@ pub fn stint_of(draft: Draft, today: Month) -> Stint {
   is_open = activity == :leave
     and draft.end is none
     and not is_ongoing
-    and length is none
+    and (length is none or is_extended(draft.own))
     and gives_first_month(draft)
 
-  // Open leave has just its first month until the statement's jobs are known.
-  lasted = if is_open and not draft.is_during { some(Length { least: 1, most: 1 }) } else { length }
+  // Open leave is as short as it can be until the statement's jobs are known.
+  lasted = if is_open and not draft.is_during {
+    some(length else Length { least: 1, most: 1 })
+  } else {
+    length
+  }
+
   period = period_of(draft, lasted, is_ongoing, today) else fail Unread.out_of_order
   if period.start.first > today { fail Unread.in_future }
 
@@ -59,6 +69,7 @@ pub fn stint_of(draft: Draft, today: Month) -> Stint {
     is_during: draft.is_during and draft.end is none,
     is_ongoing,
     is_open,
+    is_measured: length is not none and activity is :leave | :study,
   }
 }
 
@@ -125,9 +136,13 @@ pub fn phrases_on_length(draft: Draft) -> List<List<Piece>> {
 }
 
 fn stated_length(draft: Draft, activity: Activity) -> Length? {
-  phrases = phrases_on_length(draft)
-  if activity == :leave { return time_away(phrases.flat_map(phrase => phrase)) }
-  phrases.flat_map(phrase => phrase.filter_map(piece => piece.amount())).first()?.length()
+  words = phrases_on_length(draft).flat_map(phrase => phrase)
+  first_amount = words.filter_map(piece => piece.amount()).first()?.length()
+  match activity {
+    :leave => time_away(words)
+    :study => time_away(words) else first_amount
+    else => first_amount
+  }
 }
 
 // This is none if the dates contradict each other.

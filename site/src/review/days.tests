@@ -28,6 +28,8 @@ const wordings: List<Text> = [
   "{job}. I went on leave in March 2021 for LENGTH.",
   "{job}. I went on leave in March 2021. It lasted LENGTH.",
   "{job}. I went on leave in March 2021 and came back after LENGTH.",
+  "{job}. I went on leave in April 2023, for LENGTH without pay.",
+  "{job}. I enrolled in a review course in April 2023, which ran for LENGTH.",
   "{job}. My LONG leave ended in March 2021.",
   "{job}.\n\nMaternity leave, March 2021 (LENGTH)",
   "{job}.\n\nI took LENGTH off in March 2021.",
@@ -61,4 +63,47 @@ test "days and weeks span the whole months on either side, in any wording" (
     expect (text, helpers.months(text)) == (text, (icu_months(longer).0, icu_months(shorter).1))
     expect (text, unexplained_months(text)) == (text, unexplained_months(longer))
   }
+}
+
+test "days and weeks that measure something else leave its end open" {
+  remark = each(
+    "at 36 weeks",
+    "with two weeks' notice",
+    "and was in hospital for five days",
+    "two weeks before my due date",
+    "when I was 30 weeks pregnant",
+    "after a three-day stay in hospital",
+    "and gave birth two weeks later",
+    "and had therapy two days a week",
+    "and took five days of sick leave",
+  )
+  text = "{job}.\n\nI went on maternity leave in March 2021, {remark}."
+  expect icu_months(text) == (26, 50)
+}
+
+test "days and weeks are still no job's length, and a roster isn't leave" {
+  expect labels("I joined the ER in March 2015 for six weeks.") == []
+  roster =
+    each(", with two days off a week", " with three days off", ", four days on and four days off")
+  expect icu_months("{job}{roster}.") == (51, 51)
+}
+
+test "they may be spelled out, hedged or added to months" {
+  (length, total) = each(
+    ("a week", (50, 50)),
+    ("one hundred and five days", (47, 48)),
+    ("one hundred five (105) calendar days", (47, 48)),
+    ("up to 105 days", (47, 50)),
+    ("over eight weeks", (47, 50)),
+    ("two months and two weeks", (48, 49)),
+  )
+  leave = each("{length} of leave in March 2021", "leave in March 2021 for {length}")
+  expect icu_months("{job}. I took {leave}.") == total
+}
+
+test "a length that's only part of the leave doesn't end it" {
+  leave = "{job}. I took {each("60 days", "two months")} of leave"
+  expect icu_months("{leave} in March 2021, {each("and extended it", "plus 30 days unpaid")}.")
+    == (26, 49)
+  expect icu_months("{leave} each year from March 2021.") == (26, 50)
 }
