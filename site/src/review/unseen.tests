@@ -1,6 +1,6 @@
 // Claims whose amount has no unit of its own, or comes first in its sentence.
-import ./checks { Status, checks_of }
-import ./helpers { told }
+import ./checks { Outcome, Status, checks_of }
+import ./helpers { Dates, one_of, told }
 import ./wording { reason_for }
 
 const icu = "I worked in the ICU from January 2019 to March 2023."
@@ -41,4 +41,79 @@ test "with a date, it's still the length of a job" {
   expect story.history.entries.map(it => (it.label(), it.period.core().label()))
     == [("Emergency", "Feb 2016 – Jan 2019")]
   expect checks_of(story).is_empty()
+}
+
+// All that the page makes of a sentence's claims, apart from their quotes.
+fn outcomes(career: (Dates, Dates), sentence: Str) -> List<(Int, Outcome?)> {
+  text = "I worked in the ICU {career.0.words()}.\n\nI worked in the ER {career.1.words()}."
+  checks_of(told("{text}\n\n{sentence}.")).map(it => (it.needed, it.outcome))
+}
+
+type Count = Int where 1 <= it <= 90
+
+const qualifiers: List<Text> = ["", "over ", "nearly ", "at least ", "about "]
+
+test "leaving out a unit that's already been said changes no claim" (
+  career: (Dates, Dates),
+  count: Count,
+  picks: (u8, u8),
+) {
+  (unit, number) = if picks.0 % 2 == 0 { ("years", 1 + count % 9) } else { ("months", Int(count)) }
+  bare = "{one_of(qualifiers, picks.1)}{number}"
+  for wording in [
+    "I have 3 {unit} in ICU and # in ER",
+    "I have 3 {unit} in ICU, # in the ER, and # in dialysis",
+    "I have 3 {unit} of nursing experience, including # in a busy ER",
+    "I have 3 {unit} of ICU experience and # of full-time ER experience",
+    "I spent 3 {unit} in the ICU and another # as an ER nurse",
+    "I have 3 {unit} in ICU plus # in the burn unit",
+    "I have 3 {unit} of experience (# in ICU, # in ER)",
+    "I have 3 {unit} in dialysis and # each in ICU and ER",
+    "I worked in the ICU for 3 {unit} and in the ER for #",
+    "Recently I have had 3 {unit} in the ICU and # in the ER",
+    "I was a staff nurse from 2020 to 2025, and spent 3 {unit} in ICU and # in ER",
+  ] {
+    full = outcomes(career, wording.replace("#", "{bare} {unit}"))
+    expect (wording, outcomes(career, wording.replace("#", bare))) == (wording, full)
+    expect full.size == 1 + wording.bytes.count(it => it == '#')
+  }
+}
+
+const doings: List<Text> = [
+  "I have been an ICU nurse",
+  "I've worked in the ER",
+  "I worked full-time in the ICU and the ER",
+  "I have been a registered nurse",
+  "I was a head nurse",
+  "I worked in dermatology",
+  "I have been a calm and caring ICU nurse",
+  "I was an ICU nurse in Saudi Arabia",
+  "I have worked continuously in the ICU",
+  "I was assigned to the ICU abroad",
+  "I worked in the ICU at Makati Medical Center",
+  "my work has been in the ICU",
+  "I studied nursing",
+  "I lived in Cebu",
+  "I cared for my mother",
+]
+
+test "an amount gets the same verdict at either end of its sentence" (
+  career: (Dates, Dates),
+  count: Count,
+  picks: (u8, u8),
+) {
+  doing = one_of(doings, picks.0)
+  for amount in [
+    "for {one_of(qualifiers, picks.1)}{count} months",
+    "for {count} months now",
+    "for {count} consecutive months",
+    "for a total of {count} months",
+    "for the past {count} months",
+    "over the last {count} months",
+  ] {
+    at_end = outcomes(career, "{doing} {amount}")
+    for sentence in ["{amount} {doing}", "{amount}, {doing}", "{amount} {doing}, and I loved it"] {
+      expect (sentence, outcomes(career, sentence)) == (sentence, at_end)
+    }
+  }
 }
