@@ -87,6 +87,11 @@ condition, and nor is the pay or place that's given with a job's own dates. *Lim
 in other words, or in another sentence, is missed, and "including two years in the ICU" doesn't take
 on those of the claim before it.
 
+**A bare number with a ward, which carries on a claim, is a claim of its own in the same unit,** as in
+"three years in ICU and two in ER". After "three years and six months", that's years. *Limit:* it's
+missed if it has no ward, as in "two in wound care", if it's in another sentence, or once something
+else has been counted, as in "and two children".
+
 **"Each" needs every ward that's named to meet the amount.** Without it, even with "both", the wards
 are added together. *Limit:* if the page doesn't know one of them, the claim is not checked.
 

@@ -85,6 +85,23 @@ pub fn amount_at(tokens: [Token], at: Int) -> Found<Amount>? {
   }
 }
 
+// Reads "two" or "over two", given the months in the unit that goes without saying.
+pub fn bare_amount_at(tokens: [Token], at: Int, unit: F64) -> Found<Amount>? {
+  (qualifier, words) = qualifier_of(text_at(tokens, at), text_at(tokens, at + 1))
+  count = try number_at(tokens, at + words)
+  months = try (count.value * unit).round().to_int()
+  if months < 1 {
+    none
+  } else {
+    Found { value: Amount { months, qualifier }, next: count.next }
+  }
+}
+
+// The months in the first unit of an amount's text. "Four of them" is only ever read as years.
+pub fn unit_of(text: Str) -> F64 {
+  text.words().list().filter_map(word => months_in_unit(word)).first() else 12.0
+}
+
 // Reads "105 days" or "six-week", as the whole numbers of months on either side of it.
 pub fn short_length_at(tokens: [Token], at: Int) -> Found<Length>? {
   (qualifier, words) = qualifier_of(text_at(tokens, at), text_at(tokens, at + 1))

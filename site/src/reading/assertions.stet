@@ -74,9 +74,12 @@ const lead_ins = word_set(", ; and but including with i i've have also")
 // Returns what a sentence asserts about the whole career, and takes those words out of it, so that
 // an assertion is never read as a job that supports it.
 pub fn take_assertions(edit sentence: List<Piece>) -> List<Assertion> {
-  var found = List<Assertion>(), rest = List<Piece>()
+  var found = List<Assertion>(), rest = List<Piece>(), is_career = false
   for phrase in with_opening_joined(phrases_of(sentence)) {
-    if not is_about_career(phrase, sentence) {
+    // A bare number goes the way of the amount that it carries on.
+    amount = phrase.first_where(piece => piece.amount() is not none)
+    if amount?.is_carried_on == false { is_career = is_about_career(phrase, sentence) }
+    if amount is none or not is_career or not may_be_about_nursing(phrase) {
       rest.extend(phrase)
       continue
     }
@@ -101,7 +104,6 @@ const time_limits = word_set("since before after")
 const summing_up = word_set("experience total altogether combined background bring gained career")
 
 fn is_about_career(phrase: [Piece], sentence: [Piece]) -> Bool {
-  if not has_amount(phrase) or not may_be_about_nursing(phrase) { return false }
   if has_word(phrase, summing_up) { return true }
   if not has_date(sentence) { return not refers_back(sentence) }
 
@@ -115,7 +117,7 @@ fn is_about_career(phrase: [Piece], sentence: [Piece]) -> Bool {
   is_afterword and not has_date(phrase) and not wards_in(phrase).is_empty()
 }
 
-fn may_be_about_nursing(phrase: [Piece]) -> Bool {
+pub fn may_be_about_nursing(phrase: [Piece]) -> Bool {
   stated_activity(phrase) is none | some(:nursing | :unnamed_work) and not has_cue(phrase, [:plan])
 }
 

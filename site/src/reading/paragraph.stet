@@ -2,6 +2,7 @@
 import ../rules/entry { Entry }
 import ../rules/months { Month }
 import ./assertions { Assertion, assertions_in, take_assertions }
+import ./bare_numbers { with_units_carried_on }
 import ./drafts { Draft, drafts_of }
 import ./leave { place_leave }
 import ./open_leave { to_end_of_job }
@@ -29,7 +30,7 @@ pub data Reading {
 }
 
 pub fn read_paragraph(text: Str, today: Month) -> Reading {
-  sentences = sentences_of(text)
+  sentences = sentences_of(text).map(sentence => with_units_carried_on(sentence))
   var reading = Reading { pieces: sentences.flat_map(sentence => sentence) }
   var narrative = copy sentences
   for edit sentence in narrative { reading.assertions.append(take_assertions(edit sentence)) }

@@ -31,6 +31,8 @@ pub data Piece {
   // postings.stet marks a ward that was only covered now and then, or that describes patients.
   is_occasional: Bool = false,
   is_about_patients: Bool = false,
+  // bare_numbers.stet marks an amount that takes its unit from the one before.
+  is_carried_on: Bool = false,
 }
 
 // This is empty unless the piece is a plain word or a punctuation mark.

@@ -29,6 +29,13 @@ test "a number that counts something else isn't a claim" {
   expect verdicts("I have three years in ICU{rest}") == [("three years in ICU", :supported)]
 }
 
+test "a number that carries on a job's length leaves the job shared" {
+  story = told("From January 2015 to December 2019 I worked three years in ICU and two in ER.")
+  expect story.history.entries.map(it => it.label()) == ["Intensive care / Emergency"]
+  expect checks_of(story).map(it => it.status()) == [:undecided, :undecided]
+  expect verdicts("I hope to spend three years in ICU and two in ER") == []
+}
+
 test "an amount that opens its sentence is a claim" {
   expect verdicts("For six years I have been an ICU nurse") == [("six years", :unsupported)]
   expect verdicts("For four years I was an ICU nurse") == [("four years", :supported)]
