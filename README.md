@@ -88,9 +88,14 @@ in other words, or in another sentence, is missed, and "including two years in t
 on those of the claim before it.
 
 **A bare number with a ward, which carries on a claim, is a claim of its own in the same unit,** as in
-"three years in ICU and two in ER". After "three years and six months", that's years. *Limit:* it's
-missed if it has no ward, as in "two in wound care", if it's in another sentence, or once something
-else has been counted, as in "and two children".
+"three years in ICU and two in ER". That's the first unit of the amount just before it. *Limit:*
+it's missed if it has no ward, as in "two in wound care", if it's in another sentence, or once
+something else has been counted, as in "and two children".
+
+**An amount that opens its sentence is read as if it came at the end,** as in "For six years I have
+been an ICU nurse". So is one that opens a later clause. *Limit:* it needs "for" or words such as
+"the past" before it, or else "I" just after it, so "After six years…" is no claim. With a date in
+the same phrase, it's that job's length.
 
 **"Each" needs every ward that's named to meet the amount.** Without it, even with "both", the wards
 are added together. *Limit:* if the page doesn't know one of them, the claim is not checked.

@@ -4,6 +4,7 @@ import ../rules/entry { Scope }
 import ./activity { stated_activity }
 import ./conditions { Condition, conditions_in, is_window }
 import ./extent { extent_of, is_claimed, list_goes_on, shared_conditions }
+import ./openings { with_opening_last, with_openings_last }
 import ./pieces {
   Piece, has_amount, has_cue, has_date, has_word, phrase_around, phrases_of, wards_in, word_at,
 }
@@ -23,9 +24,10 @@ pub data Assertion {
 }
 
 // Reads the rest of the assertion's sentence. One with a condition grows to cover all of its words.
-pub fn Assertion.qualify(edit self, sentence: [Piece]) {
-  amount = sentence.find_where(piece => piece.span.from == @span.from)
-    else panic("it begins at its amount")
+pub fn Assertion.qualify(edit self, written: [Piece]) {
+  reworded = with_opening_last(written, @amount_in(written))
+  sentence: [Piece] = if reworded is some(pieces) { pieces } else { written }
+  amount = @amount_in(sentence)
   (from, to) = if @stint is none {
     extent_of(sentence, amount)
   } else {
@@ -38,9 +40,10 @@ pub fn Assertion.qualify(edit self, sentence: [Piece]) {
   } else {
     // For one job, the dates are what's tested. Its pay and place only say which job it is, unless
     // they're claimed apart from those, as in "I had four years of paid work there".
-    conditions_in(words.filter(piece => not piece.is_date()), @span.from).filter(
-      it => it.topic is :when | :continuity or (it.span.from > @span.from and not has_date(words))
-    )
+    conditions_in(words.filter(piece => not piece.is_date()), @span.from).filter(it => {
+      is_after = sentence[amount + 1..to].any(piece => piece.span.from == it.span.from)
+      it.topic is :when | :continuity or (is_after and not has_date(words))
+    })
   }
 
   if says_each(words) {
@@ -51,10 +54,15 @@ pub fn Assertion.qualify(edit self, sentence: [Piece]) {
   }
 
   if @conditions.is_empty() { return }
-  first = words.first_where(piece => not lead_ins.has(piece.word())) else sentence[amount]
-  last = words.last_where(piece => not small_words.has(piece.word()) or piece.word() == ")")
+  quoted = words.sorted_by(piece => piece.span.from)
+  first = quoted.first_where(piece => not lead_ins.has(piece.word())) else sentence[amount]
+  last = quoted.last_where(piece => not small_words.has(piece.word()) or piece.word() == ")")
     else sentence[amount]
   @span = Span { from: first.span.from, to: last.span.to }
+}
+
+fn Assertion.amount_in(self, sentence: [Piece]) -> Int {
+  sentence.find_where(piece => piece.span.from == @span.from) else panic("it begins at its amount")
 }
 
 // The "each" of "two patients each shift" isn't about wards.
@@ -75,7 +83,7 @@ const lead_ins = word_set(", ; and but including with i i've have also")
 // an assertion is never read as a job that supports it.
 pub fn take_assertions(edit sentence: List<Piece>) -> List<Assertion> {
   var found = List<Assertion>(), rest = List<Piece>(), is_career = false
-  for phrase in with_opening_joined(phrases_of(sentence)) {
+  for phrase in with_opening_joined(phrases_of(with_openings_last(sentence))) {
     // A bare number goes the way of the amount that it carries on.
     amount = phrase.first_where(piece => piece.amount() is not none)
     if amount?.is_carried_on == false { is_career = is_about_career(phrase, sentence) }

@@ -11,8 +11,8 @@ pub fn with_units_carried_on(sentence: [Piece]) -> List<Piece> {
   var pieces: List<Piece> = sentence[..at]
   var unit: F64? = none, end_of_claim = 0
   while at < sentence.size {
-    (from, to) = phrase_around(sentence, at)
     if sentence[at].amount() is not none and (unit is none or not is_window(sentence, at)) {
+      (from, to) = phrase_around(sentence, at)
       unit = if may_be_about_nursing(sentence[from..to]) {
         unit_of(sentence[at].text)
       } else {
@@ -21,10 +21,8 @@ pub fn with_units_carried_on(sentence: [Piece]) -> List<Piece> {
 
       end_of_claim = to
     } else if unit is some(months) and bare_amount_at(tokens, at, months) is some(found) {
-      if carries_on(
-        sentence[from..at],
-        sentence[found.next..phrase_around(sentence, found.next - 1).1],
-      ) {
+      (from, to) = (phrase_around(sentence, at).0, phrase_around(sentence, found.next - 1).1)
+      if carries_on(sentence[from..at], sentence[found.next..to]) {
         pieces.push(Piece {
           meaning: :amount(found.value),
           text: tokens[at..found.next].map(token => token.text).join(" "),
@@ -47,22 +45,27 @@ pub fn with_units_carried_on(sentence: [Piece]) -> List<Piece> {
   pieces
 }
 
-const joints = word_set(
-  ", ; : ( - & and but then plus with including another further for only just spent have had worked"
-)
+const joints = word_set("""
+  , ; : ( - & and but then also plus with including by as which another further for only just spent
+  have had worked
+  """)
 
 // Given the words of its phrase on either side of a number, says whether it's time on a ward.
 fn carries_on(before: [Piece], after: [Piece]) -> Bool {
   joint = wording_at(before, before.size - 1)
-  if not joints.has(joint) { return false }
   if after.is_empty() { return joint == "for" and not wards_in(before).is_empty() }
-  not wards_in(after).is_empty() and match after[0].text {
-    "in" | "at" | "as" | "each" | "working" | "i" => true
-    "more" | "+" | "plus" => word_at(after, 1) is "in" | "at" | "as" | "on"
+  joints.has(joint) and not wards_in(after).is_empty() and counts_nothing(after)
+}
+
+// Whether the words after a number leave it bare, as "in the ER" does and "ER nurses" doesn't.
+fn counts_nothing(after: [Piece]) -> Bool {
+  match (wording_at(after, 0), word_at(after, 1)) {
     // These are "one-on-one ICU care" and "one of the ER trainers".
-    "on" => word_at(after, 1) != "one"
-    "of" => word_at(after, 1) is "" | "them" | "which" | "those"
-      or after.any(it => it.text == "experience")
-    else => after is [_] or after[0].meaning is :hours(_)
+    ("on", "one") | ("of", "the" | "my" | "our" | "its" | "their") => false
+    ("in" | "at" | "as" | "on" | "each" | "working" | "i", _) => true
+    ("more" | "+" | "plus" | "was" | "were" | "spent", _) => counts_nothing(after[1..])
+    ("of", "" | "them" | "which" | "those") => true
+    ("of", _) => after.any(piece => piece.text is "experience" | "work" | "nursing")
+    else => after.size == 1 or after.first()?.meaning is some(:hours(_))
   }
 }

@@ -47,7 +47,7 @@ pub fn conditions_in(pieces: [Piece], amount: Int) -> List<Condition> {
     // "I have been a registered nurse" only says what the nurse is.
     is_title =
       topic == :registration and pieces[at..min(at + 3, pieces.size)].any(it => it.is_cue([:title]))
-    if is_title and piece.span.from < amount { continue }
+    if is_title and not pieces[..at].any(it => it.span.from == amount) { continue }
 
     last = if is_window(pieces, at + 1) { pieces[at + 1] } else { piece }
     found.push(Condition { topic, span: Span { from: piece.span.from, to: last.span.to } })

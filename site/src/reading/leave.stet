@@ -12,9 +12,8 @@ pub fn place_leave(edit stints: List<Stint>, sentences: [List<Piece>], today: Mo
   remarks = remarks_on_leave(sentences)
   dated = remarks.filter(remark => dated_as(remark, stints, today) is not none)
   measured = remarks.filter(remark => remark.length() is not none)
-  for remark in dated {
-    measure(edit stints, remark, measured.filter(it => not dated.has(it)), today)
-  }
+  told_apart = measured.filter(remark => not dated.any(it => it.cue() == remark.cue()))
+  for remark in dated { measure(edit stints, remark, told_apart, today) }
 
   var undated = Map<Int, List<Length?>>()
   for remark in remarks {

@@ -43,6 +43,14 @@ test "an amount that opens its sentence is a claim" {
   expect verdicts(sentence) == [(sentence, :unchecked)]
 }
 
+test "it's read past an aside, and up to the next claim" {
+  expect verdicts("For five years, as a staff nurse, I worked in the ICU")
+    == [("five years", :unsupported)]
+  expect verdicts("For four years, without a break, I was an ICU nurse") is [(_, :unchecked)]
+  expect verdicts("For six years I have been a nurse with one year in ER")
+    == [("six years", :unsupported), ("one year in ER", :supported)]
+}
+
 test "with a date, it's still the length of a job" {
   story = told("For three years from February 2016 I worked in the ER.")
   expect story.history.entries.map(it => (it.label(), it.period.core().label()))
@@ -73,6 +81,9 @@ test "leaving out a unit that's already been said changes no claim" (
     "I have 3 {unit} of nursing experience, including # in a busy ER",
     "I have 3 {unit} of ICU experience and # of full-time ER experience",
     "I spent 3 {unit} in the ICU and another # as an ER nurse",
+    "I have 3 {unit} in ICU as well as # of paid ER work",
+    "I have 3 {unit} of experience, of which # were in ER",
+    "For 3 {unit} I was an ICU nurse, and for # I was an ER nurse",
     "I have 3 {unit} in ICU plus # in the burn unit",
     "I have 3 {unit} of experience (# in ICU, # in ER)",
     "I have 3 {unit} in dialysis and # each in ICU and ER",
