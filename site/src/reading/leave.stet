@@ -74,6 +74,7 @@ fn clause_of(remark: Remark, today: Month) -> List<Piece> {
 // The stint that was already read from these words. Other leave in that clause is part of it,
 // unless it has a length of its own.
 fn dated_as(remark: Remark, stints: [Stint], today: Month) -> Int? {
+  if not stints.any(stint => stint.entry.activity == :leave) { return none }
   clause = clause_of(remark, today)
   nearest = try nearest_first(clause).first_where(phrase => has_cue(phrase, [:leave]))
   if not nearest.has(remark.cue()) and remark.length() is not none { return none }

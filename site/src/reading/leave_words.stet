@@ -4,7 +4,7 @@ import ./pieces { Piece, has_cue, has_word, leave_openers, phrase_around, word_a
 import ./tokens { word_set }
 
 // `at` is the position of the word for leave, and its phrase runs from `from` to just before `to`.
-pub data Remark { sentence: List<Piece>, at: Int, from: Int, to: Int }
+pub data Remark { sentence: [Piece], at: Int, from: Int, to: Int }
 
 pub fn Remark.cue(self) -> read Piece { @sentence[@at] }
 

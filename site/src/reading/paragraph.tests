@@ -102,14 +102,18 @@ const fragments: List<Text> = (
   "I worked|from|to|-|since|in|and|,|.|2018|March 2019|late 2020|around 2026|June|present|21|"
     + "joined|moved|left|graduated|the ICU|ER|leave|studied|six months|over two years|experience|there|throughout|40 hours a week|é|"
     + "with|(|during|after|before|that|which|then|off|105 days|each|last|paid|hospital|at|a|the|I have|"
-    + "burn|unit|ward|department|step-down|sometimes|floated|patients|who|my|aunt|cared for|OJT"
+    + "burn|unit|ward|department|step-down|sometimes|floated|patients|who|my|aunt|cared for|OJT|"
+    + "for|I|two|past|a week|hundred|It lasted|ended|extended|plus|break|as|03/04/2021"
 ).split('|')
   .list()
   .map(part => Text(part))
 
 test "any jumble of words reads to periods that make sense" (picks: List<u8>) {
+  set_time_limit(120s)
   text = picks.map(pick => fragments[pick % fragments.size]).join(" ")
-  reading = read_paragraph(text, today)
+  var reading = read_paragraph(text, today)
+  jobs = reading.stints.map(stint => stint.entry).filter(entry => entry.may_be_practice())
+  reading.settle_open_leave(jobs, today)
   for stint in reading.stints {
     period = stint.entry.period
     expect not period.start.is_empty() and not period.end.is_empty()
