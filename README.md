@@ -36,6 +36,7 @@ whenever they return an answer.
 - **A claim in which the page found a condition is never supported.** It's marked as not checked.
 - Leave that was read as inside a job always comes off. A nursing job with leave of unknown length
   adds to no lowest total.
+- Leave that's let run to the end of a job may end in any month that's left of it, up to today.
 - **Study and leave add no months of practice,** and nor do personal time and work outside nursing.
 - **A month is unexplained exactly when no period can cover it,** from the earliest period up to
   today. So study or leave explains a gap.
@@ -49,6 +50,7 @@ These are **only tested**.
   conditions. The page goes by English keywords, and if it misreads a sentence, the verdict can be
   wrong.
 - Deciding whether some leave was taken during a job, and that it takes off no more than its length.
+  Finding the leave that has only a starting month, and the jobs that it's set against.
 - That both totals can really happen, where each job has a start and a later end. Otherwise the
   range may be wider than it has to be, as when one vague date ends a job and starts the next.
 - The overlaps, the possible gaps, the choice of date to pin down, editing, saving, and all that's

@@ -25,6 +25,32 @@ fn names_month(date: Piece) -> Bool {
 
 // Lets the leave end in any month that's left of the job. It's none if it began in no job.
 pub fn to_end_of_job(leave: Entry, jobs: [Entry], today: Month) -> Entry? {
+  // It stays leave, comes off the totals, and may have any end that a job around it has room for.
+  claim if result is some(entry) { entry.activity == leave.activity and entry.is_inside_job }
+  claim every job in jobs {
+    if job.period.start.first
+        <= leave.period.start.last
+        <= min(job.period.end.first, job.period.end.last) {
+      result is some(entry) and every real: Run {
+        if leave.period.start.has(real.first)
+            and max(real.first, leave.period.end.first)
+              <= real.last
+              <= min(job.period.end.last, today) {
+          entry.period.allows(real)
+        }
+      }
+    }
+  }
+
+  // Leave that began outside every job is left alone.
+  claim if result is not none {
+    any job in jobs {
+      job.period.start.first
+        <= leave.period.start.last
+        <= max(job.period.end.first, job.period.end.last)
+    }
+  }
+
   last = try jobs.filter(job => may_begin_in(leave, job)).map(job => job.period.end.last).max()
   (start, end) = (leave.period.start, leave.period.end)
   period = between(start, Run(end.first, max(end.last, min(last, today))))
