@@ -84,3 +84,21 @@ test "a claim for each of two wards shows the one that falls short" {
   expect tab.texts(css(".subject")) == ["Emergency, the least of its wards"]
   expect tab.texts(css(".claim .note")) == ["It needs 2 yr. The dates give 1 yr, 1 year short."]
 }
+
+test "a bare number and an opening amount each get a card" {
+  tab = tab_with([
+    "I worked in the ICU from January 2019 to March 2023.",
+    "I worked in the ER from April 2023 to March 2024.",
+    "I have three years in ICU and two in ER.",
+    "For six years I have been an ICU nurse.",
+    "For the past four years I have been an ICU nurse.",
+  ])
+  expect tab.texts(css(".verdict"))
+    == ["Supported", "Not supported", "Not supported", "Not checked"]
+  expect tab.texts(css(".claim .note")) == [
+    "It needs 3 yr. The dates give 4 yr 3 mo.",
+    "It needs 2 yr. The dates give 1 yr, 1 year short.",
+    "It needs 6 yr. The dates give 4 yr 3 mo, 1 year 9 months short.",
+    "The page doesn't test when it was (“past four years”). Check this one by hand.",
+  ]
+}

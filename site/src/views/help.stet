@@ -27,7 +27,8 @@ pub view Help(on.close) {
         </li>
         <li>
           <strong>"Study and leave explain a gap, and add no practice. "</strong>
-          "Leave that was taken during a job comes off that job, so give its dates or its length."
+          "Leave that was taken during a job comes off that job, so give its dates or its length. "
+          "With only a starting month, it may have lasted for the rest of the job."
         </li>
         <li>
           <strong>"A claim with a condition isn't checked, "</strong>

@@ -83,3 +83,14 @@ test "the page asks when leave ended, until it's told" {
   tab.type("Paragraph 2", "I went on maternity leave in June 2026, until August 2026.")
   expect tab.count(css(".hint")) == 0 and tab.texts(css(".verdict")) == ["Supported"]
 }
+
+test "105 days of leave between two jobs are drawn as three to four months" {
+  tab = tab_with([
+    "I worked in the ICU from January 2019 to March 2023.",
+    "I took 105 days of maternity leave from April 2023.",
+    "I have worked in the ER since August 2023.",
+  ])
+  expect tab.texts(css(".strip .length")) == ["4 yr 3 mo", "3 mo to 4 mo", "3 yr 8 mo"]
+  expect tab.texts(css(".overview dd")) == ["7 yr 11 mo", "None", "1 mo", "None"]
+  expect tab.count(css(".hint")) == 0 and tab.count(css(".gap")) == 0
+}
