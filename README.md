@@ -36,7 +36,8 @@ whenever they return an answer.
 - **A claim in which the page found a condition is never supported.** It's marked as not checked.
 - Leave that was read as inside a job always comes off. A nursing job with leave of unknown length
   adds to no lowest total.
-- Leave that's let run to the end of a job may end in any month that's left of it, up to today.
+- Leave that was found to have only a starting month, inside a job, may end in any month that's left
+  of that job, up to today.
 - **Study and leave add no months of practice,** and nor do personal time and work outside nursing.
 - **A month is unexplained exactly when no period can cover it,** from the earliest period up to
   today. So study or leave explains a gap.
@@ -73,10 +74,10 @@ range may be wider than it has to be.
 **Leave that's given just one month, inside a job, lasts from that month to anywhere up to the job's
 end,** whichever paragraph it's in. The job's earlier months stay sure, its later ones add only to
 the highest totals, and a hint asks when the leave ended. A month in a job's vague start is inside
-it. A length of something else, as in "after two years" or "36 weeks pregnant", doesn't end the
-leave, and nor does one that was "extended".
-*Limit:* leave in a year or a season is taken to lie within it, and leave "in April 2023" between
-jobs to last one month. Its end or its length has to be in the leave's paragraph.
+it, unless it comes straight after another job. A length of something else, as in "after two years"
+or "36 weeks pregnant", doesn't end the leave, and nor does one that was "extended". *Limit:* leave
+in a year or a season is taken to lie within it, and leave "in April 2023" between jobs to last one
+month. Its end or its length has to be in the leave's paragraph.
 
 **With a date, days and weeks of leave or study work as months do.** They're rounded each way, at 30
 days to a month, so 105 days is 3 to 4 months. *Limit:* they aren't read as the length of a job or
@@ -89,15 +90,15 @@ condition, and nor is the pay or place that's given with a job's own dates. *Lim
 in other words, or in another sentence, is missed, and "including two years in the ICU" doesn't take
 on those of the claim before it.
 
-**A bare number with a ward, which carries on a claim, is a claim of its own in the same unit,** as in
-"three years in ICU and two in ER". That's the first unit of the amount just before it. *Limit:*
+**A bare number with a ward, which carries on a claim, is a claim of its own in the same unit,** as
+in "three years in ICU and two in ER". That's the first unit of the amount just before it. *Limit:*
 it's missed if it has no ward, as in "two in wound care", if it's in another sentence, or once
 something else has been counted, as in "and two children".
 
 **An amount that opens its sentence is read as if it came at the end,** as in "For six years I have
 been an ICU nurse". So is one that opens a later clause. *Limit:* it needs "for" or words such as
 "the past" before it, or else "I" just after it, so "After six years…" is no claim. With a date in
-the same phrase, it's that job's length.
+the same phrase, it's that job's length. Like any claim, it gives no job its ward.
 
 **"Each" needs every ward that's named to meet the amount.** Without it, even with "both", the wards
 are added together. *Limit:* if the page doesn't know one of them, the claim is not checked.

@@ -25,12 +25,14 @@ fn names_month(date: Piece) -> Bool {
 
 // Lets the leave end in any month that's left of the job. It's none if it began in no job.
 pub fn to_end_of_job(leave: Entry, jobs: [Entry], today: Month) -> Entry? {
+  spec month = leave.period.start.last
+
   // It stays leave, comes off the totals, and may have any end that a job around it has room for.
   claim if result is some(entry) { entry.activity == leave.activity and entry.is_inside_job }
   claim every job in jobs {
-    if job.period.start.first
-        <= leave.period.start.last
-        <= min(job.period.end.first, job.period.end.last) {
+    if job.period.reach().has(month)
+        and month <= job.period.end.first
+        and (job.period.start.last <= month or not jobs.any(it => it.period.end.has(month - 1))) {
       result is some(entry) and every real: Run {
         if leave.period.start.has(real.first)
             and max(real.first, leave.period.end.first)
@@ -43,23 +45,24 @@ pub fn to_end_of_job(leave: Entry, jobs: [Entry], today: Month) -> Entry? {
   }
 
   // Leave that began outside every job is left alone.
-  claim if result is not none {
-    any job in jobs {
-      job.period.start.first
-        <= leave.period.start.last
-        <= max(job.period.end.first, job.period.end.last)
-    }
-  }
+  claim if result is not none { jobs.any(job => job.period.reach().has(month)) }
 
-  last = try jobs.filter(job => may_begin_in(leave, job)).map(job => job.period.end.last).max()
+  follows_job = jobs.any(job => job.period.end.has(leave.period.start.last - 1))
+  last = try jobs
+    .filter(job => may_begin_in(leave, job, follows_job))
+    .map(job => job.period.end.last)
+    .max()
   (start, end) = (leave.period.start, leave.period.end)
   period = between(start, Run(end.first, max(end.last, min(last, today))))
     else panic("its end has only moved later")
   Entry { ..leave, period, is_inside_job: true }
 }
 
-// If the job may be over by then, the leave is taken to follow it, unless the words put it inside.
-fn may_begin_in(leave: Entry, job: Entry) -> Bool {
-  last = if leave.is_inside_job { job.period.end.last } else { job.period.end.first }
-  job.period.start.first <= leave.period.start.last <= last
+// Unless the words put it inside, leave follows a job that may be over. If it comes straight after
+// one, it's also before any job that may not have begun.
+fn may_begin_in(leave: Entry, job: Entry, follows_job: Bool) -> Bool {
+  (month, period) = (leave.period.start.last, job.period)
+  if not period.reach().has(month) { return false }
+  leave.is_inside_job
+    or (month <= period.end.first and (period.start.last <= month or not follows_job))
 }

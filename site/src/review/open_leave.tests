@@ -29,6 +29,11 @@ test "one month of leave between two jobs comes off neither, and raises no quest
   expect unexplained_months(text) == 0 and hints(text) == []
 }
 
+test "that holds when the second job's start is vague" {
+  text = "{job}. In April 2023 I was on leave. I have worked in the ER since spring 2023."
+  expect helpers.months(text, ward: :emergency) == (37, 40) and hints(text) == []
+}
+
 // Ways to say when leave began, and no more.
 fn beginnings(leave: Str, month: Str) -> List<Text> {
   [
