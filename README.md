@@ -34,8 +34,8 @@ whenever they return an answer.
   off. So no reading of the dates makes a supported claim false, or an unsupported one true. With
   "each", every total that was read from the claim has to meet it.
 - **A claim in which the page found a condition is never supported.** It's marked as not checked.
-- Leave that was read as inside a job always comes off. A nursing job with leave of unknown length
-  adds to no lowest total.
+- Leave that was read as inside a job always comes off. A nursing job with undated leave of unknown
+  length adds to no lowest total.
 - Leave that was found to have only a starting month, inside a job, may end in any month that's left
   of that job, up to today.
 - **Study and leave add no months of practice,** and nor do personal time and work outside nursing.
@@ -66,18 +66,19 @@ Each of these goes by keywords, so each has a limit.
 **Leave in a job's paragraph falls inside that job,** unless words such as "after that", "then" or
 "I resigned" put it before or after. With several jobs, it goes with the one in its sentence, or
 else the one told last. A stated length comes off both totals, with days and weeks rounded each way,
-to a month at the least. With no length, the job adds only to the highest totals, and a hint asks
-for the dates. *Limit:* undated leave in a paragraph of its own comes off no job, and "after that"
-is always taken to mean after the job. Where leave meets other leave or another vague period, the
-range may be wider than it has to be.
+to a month at the least. With no date or length, the job adds only to the highest totals, and a hint
+asks for the dates. *Limit:* undated leave in a paragraph of its own comes off no job, and "after
+that" is always taken to mean after the job. Where leave meets other leave or another vague period,
+the range may be wider than it has to be.
 
 **Leave that's given just one month, inside a job, lasts from that month to anywhere up to the job's
 end,** whichever paragraph it's in. The job's earlier months stay sure, its later ones add only to
 the highest totals, and a hint asks when the leave ended. A month in a job's vague start is inside
-it, unless it comes straight after another job. A length of something else, as in "after two years"
-or "36 weeks pregnant", doesn't end the leave, and nor does one that was "extended". *Limit:* leave
-in a year or a season is taken to lie within it, and leave "in April 2023" between jobs to last one
-month. Its end or its length has to be in the leave's paragraph.
+it, unless it comes straight after another job. One in its vague end follows it, unless a word such
+as "during" puts it inside. A length of something else, as in "after two years" or "36 weeks
+pregnant", doesn't end the leave, and nor does one that was "extended". *Limit:* leave in a year or
+a season is taken to lie within it, and leave "in April 2023" between jobs to last one month. Its
+end or its length has to be in the leave's paragraph.
 
 **With a date, days and weeks of leave or study work as months do.** They're rounded each way, at 30
 days to a month, so 105 days is 3 to 4 months. *Limit:* they aren't read as the length of a job or
@@ -98,7 +99,8 @@ something else has been counted, as in "and two children".
 **An amount that opens its sentence is read as if it came at the end,** as in "For six years I have
 been an ICU nurse". So is one that opens a later clause. *Limit:* it needs "for" or words such as
 "the past" before it, or else "I" just after it, so "After six years…" is no claim. With a date in
-the same phrase, it's that job's length. Like any claim, it gives no job its ward.
+its sentence, it's that job's length, or is missed, as it would be at the end. Like any claim, it
+gives no job its ward.
 
 **"Each" needs every ward that's named to meet the amount.** Without it, even with "both", the wards
 are added together. *Limit:* if the page doesn't know one of them, the claim is not checked.
