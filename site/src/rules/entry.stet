@@ -62,7 +62,12 @@ pub fn Entry.label(self) -> Text {
   @wards.map(ward => ward.label).join(" / ")
 }
 
-pub fn Entry.may_be_practice(self) -> Bool { @activity is :nursing | :unnamed_work }
+pub fn Entry.may_be_practice(self) -> Bool {
+  // The claims about jobs go by this, so it has one of its own.
+  claim result == (@activity is not (:other_work | :study | :leave | :personal))
+
+  @activity is :nursing | :unnamed_work
+}
 
 pub fn Entry.runs_beside(self, other: Entry) -> Bool {
   @period.runs_beside(other.period) or @is_put_inside(other) or other.is_put_inside(self)

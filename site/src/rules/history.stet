@@ -81,6 +81,41 @@ pub fn History.parts(self, scope: Scope) -> List<Part> {
     }
   }
 
+  // A job that's shared between wards counts toward those wards taken together.
+  claim every i, entry in @entries {
+    if entry.activity == :nursing and entry.wards.size > 0 and not entry.has_unmeasured_leave {
+      if every ward in entry.wards { scope.wards.has(ward) } {
+        (result[i].effect == :adds) == (entry.load == :full_time or not scope.is_full_time)
+      }
+    }
+  }
+
+  // Full-time nursing as a whole is sure of just the nursing that's known to be full-time.
+  claim every i, entry in @entries {
+    if scope.wards.is_empty() and scope.is_full_time {
+      (result[i].effect == :adds)
+        == (entry.activity == :nursing
+          and entry.load == :full_time
+          and not entry.has_unmeasured_leave)
+    }
+  }
+
+  // Work that may not have been nursing props up no lowest total.
+  claim every i, entry in @entries {
+    if result[i].effect == :adds { entry.activity == :nursing }
+  }
+
+  // A highest total has all that may have been nursing. For a ward, the job has to name that ward
+  // or have covered it, and for full-time work, it can't be known to be part-time.
+  claim every i, entry in @entries {
+    (result[i].effect is :adds | :may_add)
+      == ((entry.activity is :nursing | :unnamed_work)
+        and not (scope.is_full_time and entry.load == :part_time)
+        and (scope.wards.is_empty()
+          or (any ward in entry.wards { scope.wards.has(ward) })
+          or (any ward in entry.covered { scope.wards.has(ward) })))
+  }
+
   @entries.map(entry => Part { period: entry.period, effect: @effect_of(entry, scope) })
 }
 

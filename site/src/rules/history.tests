@@ -50,6 +50,23 @@ test "a full-time claim is sure only of jobs that are known to be full-time" {
   expect range(history, scope: Scope { is_full_time: true }) == (1, 3)
 }
 
+test "a ward's full-time total goes by both the ward and the hours" {
+  // The jobs last 1, 2, 4, 8 and 16 months, so a total shows which of them were counted.
+  history = history_of([
+    Entry { ..on_ward(:intensive_care, exactly(2015, 1), exactly(2015, 1)), load: :full_time },
+    Entry { ..on_ward(:intensive_care, exactly(2016, 1), exactly(2016, 2)), load: :unknown },
+    Entry { ..on_ward(:intensive_care, exactly(2017, 1), exactly(2017, 4)), load: :part_time },
+    Entry {
+      ..on_ward(:emergency, exactly(2018, 1), exactly(2018, 8)),
+      load: :full_time,
+      covered: [:intensive_care],
+    },
+    Entry { ..on_ward(:emergency, exactly(2019, 1), exactly(2020, 4)), load: :full_time },
+  ])
+  expect range(history, scope: Scope { ..icu, is_full_time: true }) == (1, 1 + 2 + 8)
+  expect range(history, scope: icu) == (1 + 2 + 4, 1 + 2 + 4 + 8)
+}
+
 test "work that may not be nursing raises only the highest total" {
   expect range(history_of([doing(:unnamed_work, exactly(2018, 1), exactly(2018, 6))])) == (0, 6)
 }
