@@ -14,6 +14,7 @@ pub type Verdict = supported | undecided | unsupported
 pub fn History.career(self) -> Run {
   claim result.last == @today
   claim every entry in @entries { result.first <= entry.period.start.first }
+  claim result.is_empty() or any entry in @entries { result.first == entry.period.start.first }
 
   Run(@entries.map(entry => entry.period.start.first).min() else (@today + 1), @today)
 }
@@ -132,7 +133,13 @@ pub fn History.total(self, scope: Scope) -> Total {
   // However many jobs there are, each calendar month up to today adds one month at the most.
   claim result.highest <= possible_count(counted, from, @today + 1)
   claim result.lowest >= sure_count(counted, from, @today + 1)
+  claim 0 <= result.lowest <= result.highest
 
+  // Some real total lies between the two, since each period may have been as early as it can be.
+  prove is_possible(
+    counted,
+    counted.map(part => Run(part.period.start.first, part.period.end.first)),
+  )
   (parts, career) = (@parts(scope), @career())
   Total { lowest: totals.lowest(parts, career), highest: totals.highest(parts, career) }
 }

@@ -3,9 +3,17 @@ import ./months { Month, Run }
 // How many months something lasted, at the least and at the most.
 pub data Length { least: Int, most: Int }
 
+spec fn Length.fits(self, run: Run) -> Bool { 1 <= @least <= run.last - run.first + 1 <= @most }
+
 // What the words say about when something happened. `start` has every month in which it may have
 // begun, so that's twelve months for "2018" and one for "March 2018".
-pub data Period { start: Run, end: Run, length: Length }
+pub type Period { pub readonly start: Run, pub readonly end: Run, pub readonly length: Length }
+  // Its dates can be read in some way, so a claim about every reading is never an empty one.
+  claim @start.first <= @start.last and @end.first <= @end.last
+  claim 1 <= @length.least <= @length.most
+  // Each month of either date agrees with some month of the other.
+  claim @start.first + @length.least - 1 <= @end.first <= @start.first + @length.most - 1
+  claim @start.last + @length.least - 1 <= @end.last <= @start.last + @length.most - 1
 
 // Whether the words could be describing exactly these months.
 pub spec fn Period.allows(self, run: Run) -> Bool {
@@ -15,14 +23,27 @@ pub spec fn Period.allows(self, run: Run) -> Bool {
 
 // This is none if the end has to come before the start.
 pub fn between(start: Run, end: Run) -> Period? {
+  claim every run: Run {
+    (result is some(period) and period.allows(run))
+      == (start.has(run.first) and end.has(run.last) and run.first <= run.last)
+  }
+
   fitted(start, end, Length { least: 1, most: end.last - start.first + 1 })
 }
 
 pub fn starting(start: Run, length: Length) -> Period? {
+  claim every run: Run {
+    (result is some(period) and period.allows(run)) == (start.has(run.first) and length.fits(run))
+  }
+
   fitted(start, Run(start.first, start.last + length.most), length)
 }
 
 pub fn ending(end: Run, length: Length) -> Period? {
+  claim every run: Run {
+    (result is some(period) and period.allows(run)) == (end.has(run.last) and length.fits(run))
+  }
+
   fitted(Run(end.first - length.most, end.last), end, length)
 }
 
@@ -30,20 +51,15 @@ pub fn ending(end: Run, length: Length) -> Period? {
 // they contradict each other.
 pub fn fitted(start: Run, end: Run, length: Length) -> Period? {
   // Narrowing neither loses a way to read the dates, nor adds one.
-  claim if length.least >= 1 {
-    every run: Run {
-      Period { start, end, length }.allows(run) == (result is some(period) and period.allows(run))
-    }
+  claim every run: Run {
+    (result is some(period) and period.allows(run))
+      == (start.has(run.first) and end.has(run.last) and length.fits(run))
   }
 
-  period = Period {
-    start: start.shared_with(Run(end.first - length.most + 1, end.last - length.least + 1)),
-    end: end.shared_with(Run(start.first + length.least - 1, start.last + length.most - 1)),
-    length,
-  }
-
-  if period.start.is_empty() or period.end.is_empty() { return none }
-  if 1 <= length.least <= length.most { period } else { none }
+  starts = start.shared_with(Run(end.first - length.most + 1, end.last - length.least + 1))
+  ends = end.shared_with(Run(start.first + length.least - 1, start.last + length.most - 1))
+  if starts.is_empty() or ends.is_empty() { return none }
+  if 1 <= length.least <= length.most { Period { start: starts, end: ends, length } } else { none }
 }
 
 // The months that it covers however its dates are read.
