@@ -150,3 +150,32 @@ test "'after that' is inside a job that hasn't ended yet" {
   expect icu_months("I joined the ICU in January 2019. {leave} I left in March 2023.") == (45, 45)
   expect icu_months("I have worked in the ICU since January 2019. {leave}") == (84, 84)
 }
+
+test "leave in a year that two jobs fill between them comes off" {
+  jobs = "I worked in the ICU from January 2019 to June 2021. "
+    + "I worked in another ICU from July 2021 to March 2023."
+  text = "{jobs}\n\nI took six months of maternity leave in 2021."
+  expect icu_months(text) == (45, 45)
+  expect status_of(text, "over four years in intensive care") == :unsupported
+  expect icu_months("{jobs}\n\nI took maternity leave in 2021.") == (39, 50)
+}
+
+test "leave stays between two jobs only if it fits there" {
+  // The jobs have 49 months. From June to September is four, with each job's own month.
+  jobs = "I worked in the ICU from January 2019 to June 2021. "
+    + "I worked in another ICU from September 2021 to March 2023."
+  expect icu_months("{jobs}\n\nI took four months of leave in 2021.") == (49, 49)
+  expect icu_months("{jobs}\n\nI took five months of leave in 2021.") == (44, 46)
+}
+
+test "leave in the month that one job ended and the month that the next began is between them" {
+  text = "{job}.\n\nI was on leave from March to April 2023.\n\nI have worked in the ER since April 2023."
+  expect months(text) == (90, 90)
+}
+
+test "leave in this year can't have followed a job that's still going on" {
+  text = "I have worked in the ICU since June 2022.{each(" ", "\n\n")}"
+    + "I took three months of maternity leave in 2026."
+  expect icu_months(text) == (46, 49)
+  expect status_of(text, "over four years in intensive care") == :undecided
+}

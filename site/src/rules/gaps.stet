@@ -44,7 +44,7 @@ pub fn overlaps(history: History) -> List<Overlap> {
   for job, first in history.entries {
     if not first.may_be_practice() { continue }
     for other, second in history.entries {
-      is_beside = first.runs_beside(second)
+      is_beside = first.runs_beside(second) or history.is_leave_from_unknown_job(second)
       is_second_job = job < other and second.may_be_practice()
       if not (is_second_job or (is_beside and second.activity == :leave)) { continue }
 

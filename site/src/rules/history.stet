@@ -1,6 +1,7 @@
 // A whole career, and the verdict on a claim about it.
 import ./entry { Entry, Scope }
 import ./months { Month, Run }
+import ./period { Period }
 import ./totals { Effect, Part }
 import ./truth { is_possible, possible_count, sure_count, worked }
 
@@ -21,8 +22,109 @@ pub fn History.career(self) -> Run {
 
 // Leave that was taken during a job, and not between two jobs.
 pub fn History.is_leave_from_job(self, entry: Entry) -> Bool {
+  spec is_leave = entry.activity == :leave
+  spec start = entry.period.start
+  spec end = entry.period.end
+  claim if result { is_leave }
+  claim if is_leave and entry.is_inside_job { result }
+
+  // Its dates are enough if they lie inside a job, or if it surely began before the job's last
+  // month and ended after its first.
+  claim every job in @entries {
+    if is_leave and job.may_be_practice() {
+      if (job.period.start.last <= start.first and end.last <= job.period.end.first)
+          or (start.last < job.period.end.first and job.period.start.last < end.first) {
+        result
+      }
+    }
+  }
+
+  // So are dates of three months or more that several jobs fill between them, up to today.
+  claim if is_leave and end.last - start.first >= 2 {
+    if every month in start.first..=min(end.last, @today) { @is_in_job(month) } { result }
+  }
+
+  // Leave that's left on the totals may really have fallen between the jobs.
+  claim if is_leave and not result {
+    any run: Run {
+      entry.period.allows(run) and run.first <= @today and every job in @entries {
+        if job.may_be_practice() and job.period.start.last < run.last {
+          job.period.end.first <= run.first and job.period.end.first < @today
+        }
+      }
+    }
+  }
+
+  // And a nurse loses nothing by a break that may only have met the jobs on either side of it.
+  claim every run: Run {
+    if entry.period.allows(run) and run.first + 1 < run.last <= @today and not entry.is_inside_job {
+      if every job in @entries { not job.may_be_practice() or only_meets(job.period, run) } {
+        not result
+      }
+    }
+  }
+
   if entry.activity != :leave { return false }
-  entry.is_inside_job or @entries.any(job => job.may_be_practice() and job.runs_beside(entry))
+  entry.is_inside_job or @is_beside_job(entry.period) or not @fits_between_jobs(entry.period)
+}
+
+// The job may have ended as the run began, or begun as it ended, and may have other months too.
+spec fn only_meets(job: Period, run: Run) -> Bool {
+  (job.start.first < run.first and job.end.first <= run.first)
+    or (run.last <= job.start.last and run.last < job.end.last)
+}
+
+// Leave that comes off, though there's no telling which job it was taken from.
+pub fn History.is_leave_from_unknown_job(self, entry: Entry) -> Bool {
+  @is_leave_from_job(entry) and not entry.is_inside_job and not @is_beside_job(entry.period)
+}
+
+fn History.is_beside_job(self, leave: Period) -> Bool {
+  @entries.any(job => job.may_be_practice() and job.period.runs_beside(leave))
+}
+
+// Vague leave may be clear of each job taken alone, and yet have no room between them.
+fn History.fits_between_jobs(self, leave: Period) -> Bool {
+  claim if result {
+    any run: Run { leave.allows(run) and @is_between_jobs(run) }
+  }
+
+  claim every run: Run {
+    if leave.allows(run) and @is_between_jobs(run) {
+      result == not @is_filled_by_jobs(leave.reach())
+    }
+  }
+
+  if @is_filled_by_jobs(leave.reach()) { return false }
+  for first in leave.start.first..leave.start.last + 1 {
+    shortest = Run(first, max(leave.end.first, first + leave.length.least - 1))
+    if @is_between_jobs(shortest) { return true }
+  }
+
+  false
+}
+
+// It may share the month in which a job began or ended, but can't follow one that's still going on.
+fn History.is_between_jobs(self, run: Run) -> Bool {
+  run.first <= @today and @entries.all(job => {
+    sure = job.period.core()
+    not job.may_be_practice()
+      or run.last <= sure.first
+      or (sure.last <= run.first and sure.last < @today)
+  })
+}
+
+// Two months aren't enough, since they may be just one job's last and the next one's first.
+fn History.is_filled_by_jobs(self, run: Run) -> Bool {
+  for month in run.first..min(run.last, @today) + 1 {
+    if not @is_in_job(month) { return false }
+  }
+
+  run.length() > 2
+}
+
+fn History.is_in_job(self, month: Month) -> Bool {
+  @entries.any(job => job.may_be_practice() and job.period.core().has(month))
 }
 
 fn History.effect_of(self, entry: Entry, scope: Scope) -> Effect {
@@ -45,6 +147,9 @@ pub fn History.parts(self, scope: Scope) -> List<Part> {
   claim every i, entry in @entries {
     if result[i].effect == :removes { entry.activity == :leave }
   }
+
+  // Whether leave comes off doesn't depend on the ward or the hours.
+  claim every i, entry in @entries { (result[i].effect == :removes) == @is_leave_from_job(entry) }
 
   // Leave that's said to be inside a job always comes off.
   claim every i, entry in @entries {

@@ -38,7 +38,9 @@ pub fn lowest(parts: [Part], frame: Run) -> Int {
       invariant floor >= sure_count(parts, from, month + 1)
       invariant is_floor(parts, from, month + 1, floor)
 
-      reach = part.period.reach()
+      // Leave that may run on past the frame still takes no more of it than it lasted.
+      var reach = part.period.reach()
+      if part.effect == :removes { reach.last = min(reach.last, frame.last) }
       if not (frame.first <= reach.first <= month and reach.last == month) { continue }
 
       before = floors[reach.first - frame.first]

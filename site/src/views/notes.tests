@@ -53,6 +53,19 @@ test "leave during a job is pointed out, and comes off the total" {
     == ["It needs 2 yr. The dates give 1 yr 9 mo, 3 months short."]
 }
 
+test "leave that may have been in either of two jobs is pointed out for both" {
+  tab = tab_with([
+    "I worked in the ER from January 2020 to June 2021.",
+    "I worked in the ICU from July 2021 to December 2022.",
+    "I took six months of maternity leave in 2021.",
+  ])
+  expect tab.texts(css(".overlap")) == [
+    "Leave overlaps Emergency at some time in Jan – Jun 2021, which isn't counted as practice.",
+    "Leave overlaps Intensive care at some time in Jul – Dec 2021, which isn't counted as practice.",
+  ]
+  expect tab.texts(css(".overview dd"))[0] == "2 yr 6 mo"
+}
+
 test "leave with no dates is asked about, and is drawn once it has a length" {
   job = "I worked in the ICU from January 2019 to March 2023. During that time I took"
   tab = tab_with(["{job} maternity leave.", "I have over four years in intensive care."])
