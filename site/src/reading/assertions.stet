@@ -73,6 +73,16 @@ fn says_each(words: [Piece]) -> Bool {
 
 // The totals that have to meet it.
 pub fn Assertion.scopes(self) -> List<Scope> {
+  claim if @scope is none { result.is_empty() }
+  claim if @scope is some(whole) and not @is_for_each { result == [whole] }
+
+  // With "each", no ward is left out, and none loses the claim's hours.
+  claim if @scope is some(whole) and @is_for_each {
+    result.size == whole.wards.size and every i, ward in whole.wards {
+      result[i].wards == [ward] and result[i].is_full_time == whole.is_full_time
+    }
+  }
+
   scope = @scope else return []
   if @is_for_each { scope.wards.map(ward => Scope { ..scope, wards: [ward] }) } else { [scope] }
 }

@@ -16,6 +16,8 @@ pub type Check {
 }
   // A claim with a condition that the page doesn't test gets no verdict.
   claim @conditions.is_empty() or @outcome is none
+  // The total that's shown with a verdict is its evidence's, and is the one that decided it.
+  claim if @outcome is some(outcome) { outcome.is_sound(@needed) }
 
 // `evidence` is the history that the claim was tested against. If it's for each of several wards,
 // `scope` is the one that decides it.
@@ -26,6 +28,12 @@ pub data Outcome {
   evidence: History,
   total: Total,
   verdict: Verdict,
+}
+
+spec fn Outcome.is_sound(self, needed: Int) -> Bool {
+  @total == @evidence.total(@scope)
+    and (@verdict == :supported) == (needed <= @total.lowest)
+    and (@verdict == :unsupported) == (@total.highest < needed)
 }
 
 pub fn checks_of(story: Story) -> List<Check> {
@@ -58,6 +66,17 @@ fn outcome_of(assertion: Assertion, take evidence: History, first_entry: Int) ->
     }
   }
 
+  // It's unsupported exactly when one of them falls short, even at the highest.
+  claim if result is some(outcome) {
+    (outcome.verdict == :unsupported) == any scope in assertion.scopes() {
+      outcome.evidence.total(scope).highest < assertion.needed
+    }
+  }
+
+  claim if result is some(outcome) {
+    assertion.scopes().has(outcome.scope) and outcome.is_sound(assertion.needed)
+  }
+
   if not assertion.conditions.is_empty() { return none }
   if assertion.stint is some(stint) { set_other_jobs_aside(edit evidence, first_entry + stint) }
   scope = try evidence.weakest(assertion.scopes(), assertion.needed)
@@ -87,6 +106,19 @@ pub table Status | label: Str {
 
 pub fn Check.status(self) -> Status {
   claim if not @conditions.is_empty() { result == :unchecked }
+  claim (result == :unchecked) == (@outcome is none)
+
+  // What the nurse is told agrees with the verdict, and with the figures beside it.
+  claim if @outcome is some(outcome) {
+    (result == :supported) == (outcome.verdict == :supported)
+      and (result == :unsupported) == (outcome.verdict == :unsupported)
+  }
+
+  claim if @outcome?.total is some(total) {
+    (result == :supported) == (@needed <= total.lowest)
+      and (result == :undecided) == (total.lowest < @needed <= total.highest)
+      and (result == :unsupported) == (total.highest < @needed)
+  }
 
   match @outcome?.verdict {
     some(:supported) => :supported
