@@ -36,6 +36,14 @@ spec fn Outcome.is_sound(self, needed: Int) -> Bool {
     and (@verdict == :unsupported) == (@total.highest < needed)
 }
 
+// Its evidence is the whole history, or else the one job that the assertion is about.
+spec fn Outcome.rests_on(self, whole: History, assertion: Assertion, first_entry: Int) -> Bool {
+  match assertion.stint {
+    none => @evidence == whole and not @is_about_one_job
+    some(stint) => is_evidence_for(@evidence, whole, first_entry + stint) and @is_about_one_job
+  }
+}
+
 pub fn checks_of(story: Story) -> List<Check> {
   var checks = List<Check>(), first_entry = 0
   for passage in story.passages {
@@ -77,6 +85,8 @@ fn outcome_of(assertion: Assertion, take evidence: History, first_entry: Int) ->
     assertion.scopes().has(outcome.scope) and outcome.is_sound(assertion.needed)
   }
 
+  claim if result is some(outcome) { outcome.rests_on(old evidence, assertion, first_entry) }
+
   if not assertion.conditions.is_empty() { return none }
   if assertion.stint is some(stint) { set_other_jobs_aside(edit evidence, first_entry + stint) }
   scope = try evidence.weakest(assertion.scopes(), assertion.needed)
@@ -90,9 +100,30 @@ fn outcome_of(assertion: Assertion, take evidence: History, first_entry: Int) ->
   }
 }
 
+// The job is as it was told, no other adds to any total, and just the same leave comes off.
+spec fn is_evidence_for(evidence: History, whole: History, job: Int) -> Bool {
+  evidence.today == whole.today
+    and evidence.entries.size == whole.entries.size
+    and every at, told in whole.entries {
+      kept = evidence.entries[at]
+      kept.period == told.period
+        and (if at == job and told.may_be_practice() {
+          kept == told
+        } else {
+          not kept.may_be_practice()
+        })
+        and evidence.is_leave_from_job(kept) == whole.is_leave_from_job(told)
+    }
+}
+
 // They stay in the list, so that each entry keeps its position.
 fn set_other_jobs_aside(edit history: History, job: Int) {
+  claim is_evidence_for(history, old history, job)
+
+  // It may be only the other jobs that show that some leave comes off.
+  comes_off = history.entries.map(entry => history.is_leave_from_job(entry))
   for at, edit entry in history.entries {
+    if comes_off[at] { entry.is_inside_job = true }
     if at != job and entry.may_be_practice() { entry.activity = :other_work }
   }
 }
