@@ -47,6 +47,21 @@ pub fn to_end_of_job(leave: Entry, jobs: [Entry], today: Month) -> Entry? {
   // Leave that began outside every job is left alone.
   claim if result is not none { jobs.any(job => job.period.reach().has(month)) }
 
+  // Leave that the words put inside a job may run to its end, even from that job's vague months.
+  claim every job in jobs {
+    if leave.is_inside_job and job.period.reach().has(month) {
+      result is some(entry) and entry.period.end.last >= min(job.period.end.last, today)
+    }
+  }
+
+  // It keeps its start, and is stretched no further than its job, so it hides no later gap.
+  claim if result?.period is some(stretched) {
+    stretched.start == leave.period.start and any job in jobs {
+      job.period.reach().has(month)
+        and stretched.end.last <= max(leave.period.end.last, min(job.period.end.last, today))
+    }
+  }
+
   follows_job = jobs.any(job => job.period.end.has(leave.period.start.last - 1))
   last = try jobs
     .filter(job => may_begin_in(leave, job, follows_job))

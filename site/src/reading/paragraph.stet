@@ -62,25 +62,59 @@ pub fn read_paragraph(text: Str, today: Month) -> Reading {
 
 // Takes the whole statement's jobs, since leave may be told in another paragraph than its job.
 pub fn Reading.settle_open_leave(edit self, jobs: [Entry], today: Month) {
-  for stint in @stints.filter(it => it.is_open) {
-    at = @stints.find(stint) else panic("it's one of them")
+  claim @is_settled_from(old self, jobs, today)
+
+  told = replace(edit @stints, [])
+  var positions = List<Int>()
+  for at, stint in told {
+    invariant @stints == told[..at].filter_map(it => settled(it, jobs, today))
+    invariant positions.size == at
+    invariant every i in 0..at { told[i].is_open or @stints.get(positions[i]) == told[i] }
+
+    positions.push(@stints.size)
+    if not stint.is_open {
+      @stints.push(stint)
+      continue
+    }
+
     date = stint.start else panic("open leave has a start")
     if to_end_of_job(stint.entry, jobs, today) is some(entry) {
-      @stints[at] = Stint { ..stint, entry, is_during: false }
+      @stints.push(Stint { ..stint, entry, is_during: false })
       @hints.retain(hint => hint != :only_a_year(date))
       @hints.push(:open_leave(date))
-    } else if not stint.is_during and not stint.is_measured {
+    } else if stint.is_during or stint.is_measured {
+      @stints.push(stint)
+    } else {
       // Outside a job, nothing bounds leave "from April 2023".
-      @remove(at)
       @hints.push(:unread(:no_end, date))
     }
   }
+
+  // A job moves up if some leave before it was left out.
+  for edit assertion in @assertions { assertion.stint = assertion.stint.map(job => positions[job]) }
 }
 
-fn Reading.remove(edit self, at: Int) {
-  _ = @stints.remove(at)
-  for edit assertion in @assertions {
-    assertion.stint = assertion.stint.map(job => job - Int(job > at))
+// Only open leave has changed, and each assertion is still about the same job.
+pub spec fn Reading.is_settled_from(self, told: Reading, jobs: [Entry], today: Month) -> Bool {
+  @stints == told.stints.filter_map(stint => settled(stint, jobs, today))
+    and @assertions.size == told.assertions.size
+    and every at, before in told.assertions {
+      after = @assertions[at]
+      after == Assertion { ..before, stint: after.stint }
+        and (after.stint is none) == (before.stint is none)
+        and if before.stint is some(job)
+            and told.stints.get(job) is some(stint)
+            and not stint.is_open {
+              after.stint is some(moved) and @stints.get(moved) == stint
+            }
+    }
+}
+
+spec fn settled(stint: Stint, jobs: [Entry], today: Month) -> Stint? {
+  if not stint.is_open { return stint }
+  match to_end_of_job(stint.entry, jobs, today) {
+    some(entry) => Stint { ..stint, entry, is_during: false }
+    none => if stint.is_during or stint.is_measured { stint } else { none }
   }
 }
 

@@ -170,3 +170,9 @@ test "leaving ends the job, and not the leave from it" {
   leave = "I {each("went on", "started my")} maternity leave in March 2021."
   expect icu_months("I joined the ICU in January 2019. {leave} I left in March 2023.") == (26, 50)
 }
+
+test "two spells of open leave are each set against their own job" {
+  text = "{job}.\n\nThroughout 2024 I worked in the ER.\n\n"
+    + "I went on maternity leave in March 2021. I was on leave from June 2023. I went on sick leave in May 2024."
+  expect icu_months(text) == (26, 50) and helpers.months(text, ward: :emergency) == (4, 11)
+}

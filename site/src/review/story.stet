@@ -1,7 +1,9 @@
 // A whole statement as the page reads it. This ties each entry of the history to its words.
+import ../reading/open_leave { to_end_of_job }
 import ../reading/paragraph { Reading, read_paragraph }
 import ../reading/stints { Stint }
 import ../reading/tokens { Span }
+import ../rules/entry { Entry }
 import ../rules/history { History }
 import ../rules/months { Month }
 import ../statement { Paragraph }
@@ -11,16 +13,71 @@ pub data Passage { key id: Int, text: Text, reading: Reading }
 pub fn Passage.quote(self, span: Span) -> Text { @text[span.from..span.to] }
 
 // `sources` has an item for each of the history's entries, in the same order.
-pub data Story { passages: List<Passage>, history: History, sources: List<Source> }
+pub type Story {
+  pub readonly passages: List<Passage>,
+  pub readonly history: History,
+  pub readonly sources: List<Source>,
+}
+  // The history that's counted is just what's drawn beside the paragraphs.
+  claim @history.entries == entries_in(@passages)
+  claim @history.entries == @sources.map(it => it.stint.entry)
+
+pub spec fn entries_in(passages: [Passage]) -> [Entry] {
+  passages.flat_map(passage => passage.reading.stints.map(stint => stint.entry))
+}
 
 pub data Source { paragraph: Int, stint: Stint }
 
+// Where a passage's entries begin in the history.
+pub spec fn first_entry_of(passages: [Passage], at: Int) -> Int {
+  require 0 <= at <= passages.size
+
+  passages[..at].sum(passage => passage.reading.stints.size)
+}
+
+pub proof fn entries_are_in_order(passages: [Passage]) {
+  claim entries_in(passages).size == first_entry_of(passages, passages.size)
+  claim every at, passage in passages {
+    every i, stint in passage.reading.stints {
+      entries_in(passages).get(first_entry_of(passages, at) + i) == stint.entry
+    }
+  }
+
+  if passages.size > 0 { entries_are_in_order(passages[..passages.size - 1]) }
+}
+
 pub fn Story.new(paragraphs: [Paragraph], today: Month) -> Story {
-  var passages = paragraphs.map(it => Passage {
+  passages = paragraphs.map(it => Passage {
     id: it.id,
     text: it.text,
     reading: read_paragraph(it.text, today),
   })
+
+  joined(passages, today)
+}
+
+// Takes the paragraphs as each was read alone. The proofs begin here.
+fn joined(take passages: List<Passage>, today: Month) -> Story {
+  spec told = old passages
+  spec every_job = entries_in(told).filter(entry => entry.may_be_practice())
+  claim result.history.today == today
+
+  // Each paragraph's open leave is set against the jobs of the whole statement.
+  claim result.passages.size == told.size and every at, passage in result.passages {
+    passage.id == told[at].id
+      and passage.reading.is_settled_from(told[at].reading, every_job, today)
+  }
+
+  // So the history has all that was read, and open leave is there as it was stretched.
+  claim every passage in told {
+    every stint in passage.reading.stints {
+      if not stint.is_open {
+        result.history.entries.has(stint.entry)
+      } else if to_end_of_job(stint.entry, every_job, today) is some(stretched) {
+        result.history.entries.has(stretched)
+      }
+    }
+  }
 
   jobs = passages
     .flat_map(passage => passage.reading.stints.map(stint => stint.entry))
@@ -31,11 +88,23 @@ pub fn Story.new(paragraphs: [Paragraph], today: Month) -> Story {
     passage.reading.stints.map(stint => Source { paragraph: passage.id, stint })
   })
 
+  proof sources_have_entries(passages)
+  proof entries_are_in_order(passages)
   Story {
     passages,
     history: History { entries: sources.map(it => it.stint.entry), today },
     sources,
   }
+}
+
+proof fn sources_have_entries(passages: [Passage]) {
+  spec sources = passages.flat_map(passage => {
+    passage.reading.stints.map(stint => Source { paragraph: passage.id, stint })
+  })
+
+  claim sources.map(it => it.stint.entry) == entries_in(passages)
+
+  if passages.size > 0 { sources_have_entries(passages[..passages.size - 1]) }
 }
 
 pub fn Story.passage(self, id: Int) -> read Passage? { @passages.first_where(it => it.id == id) }
