@@ -4,7 +4,7 @@ import ../reading/conditions { Condition }
 import ../reading/tokens { Span }
 import ../rules/entry { Scope }
 import ../rules/history { History, Total, Verdict }
-import ./story { Story }
+import ./story { Passage, Story, first_entry_of }
 
 pub type Check {
   pub readonly paragraph: Int,
@@ -44,47 +44,81 @@ spec fn Outcome.rests_on(self, whole: History, assertion: Assertion, first_entry
   }
 }
 
-pub fn checks_of(story: Story) -> List<Check> {
-  var checks = List<Check>(), first_entry = 0
-  for passage in story.passages {
-    for assertion in passage.reading.assertions {
-      checks.push(Check {
-        paragraph: passage.id,
-        span: assertion.span,
-        quote: passage.quote(assertion.span),
-        needed: assertion.needed,
-        conditions: assertion.conditions,
-        outcome: outcome_of(assertion, story.history, first_entry),
-      })
-    }
+// It's supported exactly when each total that it's about meets it at the lowest, and unsupported
+// exactly when one of them falls short even at the highest.
+spec fn Outcome.decides(self, assertion: Assertion) -> Bool {
+  (scopes, needed) = (assertion.scopes(), assertion.needed)
+  is_met = every scope in scopes { @evidence.total(scope).lowest >= needed }
+  falls_short = any scope in scopes { @evidence.total(scope).highest < needed }
+  scopes.has(@scope)
+    and (@verdict == :supported) == is_met
+    and (@verdict == :unsupported) == falls_short
+}
 
+spec fn Check.answers(self, assertion: Assertion, whole: History, first_entry: Int) -> Bool {
+  can_be_checked = assertion.conditions.is_empty() and not assertion.scopes().is_empty()
+  is_same =
+    @span == assertion.span and @needed == assertion.needed and @conditions == assertion.conditions
+  is_same and match @outcome {
+    none => not can_be_checked
+    some(outcome) => can_be_checked
+      and outcome.decides(assertion)
+      and outcome.rests_on(whole, assertion, first_entry)
+  }
+}
+
+// An assertion, with its paragraph and the position of that paragraph's first entry in the history.
+spec data Asked { paragraph: Int, first_entry: Int, assertion: Assertion }
+
+spec fn asked_in(passages: [Passage]) -> [Asked] {
+  last = passages.last() else return []
+  first_entry = first_entry_of(passages, passages.size - 1)
+  asked_in(passages[..passages.size - 1])
+    + last.reading.assertions.map(assertion => Asked { paragraph: last.id, first_entry, assertion })
+}
+
+spec fn are_answers(checks: [Check], questions: [Asked], whole: History) -> Bool {
+  checks.size == questions.size and every at, asked in questions {
+    checks[at].paragraph == asked.paragraph
+      and checks[at].answers(asked.assertion, whole, asked.first_entry)
+  }
+}
+
+pub fn checks_of(story: Story) -> List<Check> {
+  // Each assertion gets one check, in order, which is made against the statement's own history.
+  claim are_answers(result, asked_in(story.passages), story.history)
+
+  var checks = List<Check>(), first_entry = 0
+  for at, passage in story.passages {
+    invariant first_entry == first_entry_of(story.passages, at)
+    invariant are_answers(checks, asked_in(story.passages[..at]), story.history)
+
+    checks.append(
+      passage.reading.assertions.map(it => check_of(it, passage, story.history, first_entry))
+    )
     first_entry += passage.reading.stints.size
   }
 
   checks
 }
 
+fn check_of(assertion: Assertion, passage: Passage, whole: History, first_entry: Int) -> Check {
+  claim result.paragraph == passage.id and result.answers(assertion, whole, first_entry)
+
+  Check {
+    paragraph: passage.id,
+    span: assertion.span,
+    quote: passage.quote(assertion.span),
+    needed: assertion.needed,
+    conditions: assertion.conditions,
+    outcome: outcome_of(assertion, whole, first_entry),
+  }
+}
+
 fn outcome_of(assertion: Assertion, take evidence: History, first_entry: Int) -> Outcome? {
   claim (result is none) == (assertion.scopes().is_empty() or not assertion.conditions.is_empty())
-
-  // It's supported exactly when each total that it's about meets it, at the lowest.
-  claim if result is some(outcome) {
-    (outcome.verdict == :supported) == every scope in assertion.scopes() {
-      outcome.evidence.total(scope).lowest >= assertion.needed
-    }
-  }
-
-  // It's unsupported exactly when one of them falls short, even at the highest.
-  claim if result is some(outcome) {
-    (outcome.verdict == :unsupported) == any scope in assertion.scopes() {
-      outcome.evidence.total(scope).highest < assertion.needed
-    }
-  }
-
-  claim if result is some(outcome) {
-    assertion.scopes().has(outcome.scope) and outcome.is_sound(assertion.needed)
-  }
-
+  claim if result is some(outcome) { outcome.decides(assertion) }
+  claim if result is some(outcome) { outcome.is_sound(assertion.needed) }
   claim if result is some(outcome) { outcome.rests_on(old evidence, assertion, first_entry) }
 
   if not assertion.conditions.is_empty() { return none }
