@@ -16,12 +16,34 @@ pub fn unexplained(history: History) -> List<Run> {
 
 // The months that are a gap or not, depending on how a vague date is read.
 pub fn doubtful(history: History) -> List<Run> {
-  // The months before a career began are no gap.
-  begun = history.entries.map(entry => entry.period.start.last).min() else return []
-  Run(begun, history.today).runs_where(month => {
+  // Something may have ended before it, and something may cover it, but nothing surely does.
+  claim every month: Month {
+    result.any(gap => gap.has(month))
+      == (month <= history.today
+        and (any entry in history.entries { entry.period.end.first < month })
+        and (any entry in history.entries {
+          entry.period.start.first <= month <= entry.period.end.last
+        })
+        and (every entry in history.entries {
+          month < entry.period.start.last or entry.period.end.first < month
+        }))
+  }
+
+  // The months before a career began are no gap, so a gap has to follow some period's end.
+  first_end = history.entries.map(entry => entry.period.end.first).min() else return []
+  Run(first_end + 1, history.today).runs_where(month => {
     is_sure = history.entries.any(entry => entry.period.core().has(month))
     is_within_reach(history, month) and not is_sure
   })
+}
+
+// An employer who learns the exact dates never finds a gap that the page didn't mark in some way.
+pub proof fn no_gap_is_missed(history: History, real: [Run], month: Month) {
+  require history.allows(real), month <= history.today
+  require real.any(run => run.last < month), not real.any(run => run.has(month))
+
+  claim unexplained(history).any(gap => gap.has(month))
+    or doubtful(history).any(gap => gap.has(month))
 }
 
 // The months that were surely spent in more than one job.

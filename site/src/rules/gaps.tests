@@ -31,6 +31,14 @@ test "a change of job in a bare year may hide a gap" {
   expect labels(doubtful(history)) == ["Feb – Nov 2019"]
 }
 
+test "a short first job may have ended early in its year, and left a gap" {
+  history = history_of([
+    Entry { period: months_in(2, whole_year(2019)), activity: :nursing },
+    on_ward(:dialysis, exactly(2020, 1), exactly(2026, 6)),
+  ])
+  expect labels(doubtful(history)) == ["Mar – Dec 2019"]
+}
+
 test "jobs overlap with jobs and with leave, but not with study" {
   history = history_of(
     two_jobs() + [

@@ -11,6 +11,11 @@ pub data Total { lowest: Int, highest: Int }
 
 pub type Verdict = supported | undecided | unsupported
 
+// Whether the words could be describing exactly these months, with a run for each entry.
+pub spec fn History.allows(self, real: [Run]) -> Bool {
+  real.size == @entries.size and every at, entry in @entries { entry.period.allows(real[at]) }
+}
+
 // From the earliest month that's mentioned up to today. Months that are yet to come never count.
 pub fn History.career(self) -> Run {
   claim result.last == @today

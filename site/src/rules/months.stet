@@ -62,6 +62,12 @@ pub fn Run.runs_where(self, passes: fn(Month) -> Bool) -> List<Run> {
     result.any(run => run.has(month)) == (@has(month) and passes(month))
   }
 
+  // No run is empty or touches another, so adding up their lengths counts no month twice.
+  claim every run in result { run.first <= run.last }
+  claim every later in 0..result.size {
+    every earlier in 0..later { result[earlier].last + 1 < result[later].first }
+  }
+
   var runs = List<Run>()
   for month in @first..=@last {
     invariant every run in runs { run.first <= run.last }
