@@ -74,7 +74,9 @@ pub fn Entry.runs_beside(self, other: Entry) -> Bool {
 }
 
 fn Entry.is_put_inside(self, job: Entry) -> Bool {
-  @is_inside_job and job.period.reach().shared_with(@period.reach()) == @period.reach()
+  @activity == :leave
+    and @is_inside_job
+    and job.period.reach().shared_with(@period.reach()) == @period.reach()
 }
 
 pub fn Entry.surely_counts(self, scope: Scope) -> Bool {

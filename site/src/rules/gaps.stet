@@ -1,6 +1,8 @@
 // The months that a history leaves out, and the months that it describes twice.
+import ./entry { Entry }
 import ./history { History }
 import ./months { Month, Run }
+import ./period { Period }
 
 // The months that nothing can have covered.
 pub fn unexplained(history: History) -> List<Run> {
@@ -48,8 +50,18 @@ pub proof fn no_gap_is_missed(history: History, real: [Run], month: Month) {
 
 // The months that were surely spent in more than one job.
 pub fn doubled(history: History) -> List<Run> {
+  claim every month: Month {
+    result.any(run => run.has(month))
+      == (month <= history.today
+        and history.entries.count(entry => is_surely_at_work(entry, month)) >= 2)
+  }
+
   jobs = history.entries.filter(entry => entry.may_be_practice())
   history.career().runs_where(month => jobs.count(job => job.period.core().has(month)) > 1)
+}
+
+spec fn is_surely_at_work(entry: Entry, month: Int) -> Bool {
+  entry.may_be_practice() and entry.period.start.last <= month <= entry.period.end.first
 }
 
 fn is_within_reach(history: History, month: Month) -> Bool {
@@ -60,25 +72,93 @@ fn is_within_reach(history: History, month: Month) -> Bool {
 // months that they may share.
 pub data Overlap { job: Int, other: Int, months: Run, is_sure: Bool }
 
+// It names a job, and either a later one or leave that really comes off. Both of them may cover its
+// months, and they surely do if it says so.
+spec fn Overlap.is_true_of(self, history: History) -> Bool {
+  first = history.entries.get(@job) else return false
+  second = history.entries.get(@other) else return false
+  first.may_be_practice()
+    and ((@job < @other and second.may_be_practice()) or history.is_leave_from_job(second))
+    and @months.first <= @months.last <= history.today
+    and @is_within(first.period)
+    and @is_within(second.period)
+}
+
+spec fn Overlap.is_within(self, period: Period) -> Bool {
+  if @is_sure {
+    return period.start.last <= @months.first and @months.last <= period.end.first
+  }
+
+  period.start.first <= @months.first and @months.last <= period.end.last
+}
+
 // Finds each job that shares months with another job, or with leave from it.
 pub fn overlaps(history: History) -> List<Overlap> {
-  var found = List<Overlap>()
-  for job, first in history.entries {
-    if not first.may_be_practice() { continue }
-    for other, second in history.entries {
-      is_beside = first.runs_beside(second) or history.is_leave_from_unknown_job(second)
-      is_second_job = job < other and second.may_be_practice()
-      if not (is_second_job or (is_beside and second.activity == :leave)) { continue }
+  claim every overlap in result { overlap.is_true_of(history) }
 
-      sure = first.period.core().shared_with(second.period.core())
-      if sure.is_empty() and not is_beside { continue }
-      possible = first.period.reach().shared_with(second.period.reach())
-      months = history.career().shared_with(if sure.is_empty() { possible } else { sure })
-      if not months.is_empty() {
-        found.push(Overlap { job, other, months, is_sure: not sure.is_empty() })
+  claim every job in 0..history.entries.size {
+    every other in 0..history.entries.size { is_listed(result, history, job, other) }
+  }
+
+  var found = List<Overlap>()
+  for job in 0..history.entries.size {
+    invariant every overlap in found { overlap.is_true_of(history) }
+    invariant every done in 0..job {
+      every other in 0..history.entries.size { is_listed(found, history, done, other) }
+    }
+
+    for other in 0..history.entries.size {
+      invariant every overlap in found { overlap.is_true_of(history) }
+      invariant every done in 0..job {
+        every its in 0..history.entries.size { is_listed(found, history, done, its) }
       }
+
+      invariant every done in 0..other { is_listed(found, history, job, done) }
+
+      if overlap_of(history, job, other) is some(overlap) { found.push(overlap) }
     }
   }
 
   found.sorted_by(overlap => overlap.months.first)
+}
+
+spec fn is_listed(found: [Overlap], history: History, job: Int, other: Int) -> Bool {
+  require 0 <= job < history.entries.size, 0 <= other < history.entries.size
+
+  if overlap_of(history, job, other) is some(overlap) { found.has(overlap) }
+}
+
+fn overlap_of(history: History, job: Int, other: Int) -> Overlap? {
+  require 0 <= job < history.entries.size, 0 <= other < history.entries.size
+
+  spec work = history.entries[job]
+  spec rest = history.entries[other]
+  spec are_jobs = job < other and work.may_be_practice() and rest.may_be_practice()
+  spec is_its_leave = work.may_be_practice() and rest.activity == :leave and work.runs_beside(rest)
+  claim if result is some(it) {
+    it.job == job and it.other == other and it.is_true_of(history)
+  }
+
+  // Each month that a job surely shares with another, or with leave from it, is given as sure.
+  claim every month in work.period.start.last..=min(work.period.end.first, history.today) {
+    if (are_jobs or is_its_leave) and rest.period.start.last <= month <= rest.period.end.first {
+      result is some(it) and it.is_sure and it.months.has(month)
+    }
+  }
+
+  (first, second) = (history.entries[job], history.entries[other])
+  if not first.may_be_practice() { return none }
+  is_beside = first.runs_beside(second) or history.is_leave_from_unknown_job(second)
+  is_second_job = job < other and second.may_be_practice()
+  if not (is_second_job or (is_beside and second.activity == :leave)) { return none }
+
+  sure = first.period.core().shared_with(second.period.core())
+  if sure.is_empty() and not is_beside { return none }
+  possible = first.period.reach().shared_with(second.period.reach())
+  months = history.career().shared_with(if sure.is_empty() { possible } else { sure })
+  if months.is_empty() {
+    none
+  } else {
+    Overlap { job, other, months, is_sure: not sure.is_empty() }
+  }
 }

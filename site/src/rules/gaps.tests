@@ -57,3 +57,15 @@ test "an overlap whose months aren't known isn't called sure" {
   expect overlaps(history_of(two_jobs() + [side_job]))
     == [Overlap { job: 1, other: 2, months: whole_year(2017), is_sure: false }]
 }
+
+test "a month is doubled once, however many jobs it had, and only if it's sure and has come" {
+  history = history_of([
+    on_ward(:emergency, exactly(2018, 1), exactly(2027, 1)),
+    on_ward(:dialysis, whole_year(2018), whole_year(2020)),
+    doing(:unnamed_work, exactly(2019, 6), exactly(2020, 3)),
+    doing(:other_work, exactly(2022, 1), exactly(2022, 6)),
+    on_ward(:dialysis, exactly(2026, 5), exactly(2027, 1)),
+  ])
+  expect labels(doubled(history)) == ["Dec 2018 – Mar 2020", "May – Jun 2026"]
+  expect doubled(history_of([])) == []
+}
