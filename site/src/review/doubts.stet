@@ -2,7 +2,8 @@
 import ../reading/tokens { Span }
 import ../rules/entry { Scope }
 import ../rules/months { Month, Run, full_name }
-import ../rules/swing { Edge, swing, window_of }
+import ../rules/pinning { Edge, window_of }
+import ../rules/swing { swing }
 import ../statement { Statement }
 import ./checks { Check }
 import ./story { Story }

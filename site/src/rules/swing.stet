@@ -1,14 +1,7 @@
 // How much a total depends on one vague date.
 import ./entry { Scope }
-import ./history { History, Total }
-import ./months { Month, Run }
-import ./period { Period, fitted }
-
-pub type Edge = start | end
-
-pub fn window_of(period: Period, edge: Edge) -> Run {
-  if edge == :start { period.start } else { period.end }
-}
+import ./history { History }
+import ./pinning { Edge, window_of, with_date_pinned }
 
 // How many months the total moves between the earliest and the latest reading of an entry's date.
 pub fn swing(history: History, scope: Scope, entry: Int, edge: Edge) -> Int {
@@ -16,24 +9,7 @@ pub fn swing(history: History, scope: Scope, entry: Int, edge: Edge) -> Int {
   if history.parts(scope)[entry].effect == :no_effect { return 0 }
 
   window = window_of(history.entries[entry].period, edge)
-  early = total_if_pinned(history, scope, entry, edge, window.first)
-  late = total_if_pinned(history, scope, entry, edge, window.last)
+  early = with_date_pinned(history, entry, edge, window.first).total(scope)
+  late = with_date_pinned(history, entry, edge, window.last).total(scope)
   max((early.lowest - late.lowest).abs(), (early.highest - late.highest).abs())
-}
-
-fn total_if_pinned(
-  take history: History,
-  scope: Scope,
-  entry: Int,
-  edge: Edge,
-  month: Month,
-) -> Total {
-  edit period = history.entries[entry].period
-  pinned = match edge {
-    :start => fitted(Run(month, month), period.end, period.length)
-    :end => fitted(period.start, Run(month, month), period.length)
-  }
-
-  period = pinned else panic("a fitted period allows every month of its windows")
-  history.total(scope)
 }
