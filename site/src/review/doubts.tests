@@ -43,6 +43,22 @@ test "pinning each date in turn narrows the range, and ends at one figure" {
   expect 0 < total.lowest and total.lowest == total.highest
 }
 
+// This is the exception to the proof in pinning.stet, and README.md's first open question.
+test "leave that was taken to follow a job comes off it once an answer puts it inside" {
+  var statement = Statement(
+    1,
+    "",
+    "I worked in the ICU from January 2019 to March 2023.\n\n"
+      + "I was on leave from early 2023 to June 2023.\n\nI have over four years in the ICU.",
+  )
+  expect checks_of(story_of(statement))[0].status() == :supported
+
+  doubt = doubts_in(statement)[0]
+  expect doubt.total_swing == 3
+  pin(edit statement, doubt, month_of(2023, 1))
+  expect checks_of(story_of(statement))[0].status() == :unsupported
+}
+
 test "a stale prompt leaves the text alone" {
   doubt = doubts_in(Statement(1, "", "ER, 2010 to May 2015"))[0]
   var edited = Statement(1, "", "The ER, 2010 to May 2015")

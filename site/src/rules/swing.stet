@@ -1,15 +1,36 @@
 // How much a total depends on one vague date.
 import ./entry { Scope }
-import ./history { History }
+import ./history { History, Total }
+import ./months { Month }
+import ./period { Period }
 import ./pinning { Edge, window_of, with_date_pinned }
 
-// How many months the total moves between the earliest and the latest reading of an entry's date.
+// How many months the total moves between one reading of an entry's date and another.
 pub fn swing(history: History, scope: Scope, entry: Int, edge: Edge) -> Int {
-  // Most dates have nothing to do with a given ward, and this runs at every key.
-  if history.parts(scope)[entry].effect == :no_effect { return 0 }
+  // Most dates have nothing to do with a given ward, and this runs at every key. But the date of
+  // some leave may put it inside a job.
+  told = history.entries[entry]
+  if not told.may_count(scope) and told.activity != :leave { return 0 }
 
-  window = window_of(history.entries[entry].period, edge)
-  early = with_date_pinned(history, entry, edge, window.first).total(scope)
-  late = with_date_pinned(history, entry, edge, window.last).total(scope)
-  max((early.lowest - late.lowest).abs(), (early.highest - late.highest).abs())
+  totals = months_to_try(told.period, edge)
+    .map(month => with_date_pinned(copy history, entry, edge, month).total(scope))
+  max(spread(totals.map(it => it.lowest)), spread(totals.map(it => it.highest)))
+}
+
+// A period between two dates only grows or shrinks, so the earliest and the latest month will do.
+// One with a length slides, and may be clear of the other jobs only in the middle.
+fn months_to_try(period: Period, edge: Edge) -> List<Month> {
+  claim result.size > 0 and every month in result { window_of(period, edge).has(month) }
+
+  window = window_of(period, edge)
+  if period.length.least == 1 and period.length.most >= period.reach().length() {
+    return [window.first, window.last]
+  }
+
+  List.filled_by(window.length(), at => window.first + at)
+}
+
+fn spread(counts: [Int]) -> Int {
+  sorted = counts.sorted()
+  sorted[sorted.size - 1] - sorted[0]
 }
