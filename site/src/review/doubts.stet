@@ -49,7 +49,7 @@ fn doubt_about(story: Story, checks: [Check], entry: Int, edge: Edge) -> Doubt? 
     return none
   }
 
-  stakes = checks.map(check => (check.quote, stake_of(check, entry, edge))).filter(it => it.1 > 0)
+  stakes = stakes_in(checks, entry, edge)
   Doubt {
     paragraph,
     span,
@@ -63,13 +63,21 @@ fn doubt_about(story: Story, checks: [Check], entry: Int, edge: Edge) -> Doubt? 
   }
 }
 
-fn stake_of(check: Check, entry: Int, edge: Edge) -> Int {
-  outcome = check.outcome else return 0
-  if outcome.verdict == :undecided {
-    swing(outcome.evidence, outcome.scope, entry, edge)
-  } else {
-    0
+// The undecided claims that depend on a date, each with how many months it can move their total.
+fn stakes_in(checks: [Check], entry: Int, edge: Edge) -> List<(Text, Int)> {
+  var stakes = List<(Text, Int)>(), career_swings = Map<Scope, Int>()
+  for check in checks {
+    outcome = check.outcome else continue
+    if outcome.verdict != :undecided { continue }
+
+    // Claims about the same part of the whole career have the same swing, which is slow to find.
+    known = if outcome.is_about_one_job { none } else { career_swings.get(outcome.scope) }
+    months = known else swing(outcome.evidence, outcome.scope, entry, edge)
+    if not outcome.is_about_one_job { career_swings[outcome.scope] = months }
+    if months > 0 { stakes.push((check.quote, months)) }
   }
+
+  stakes
 }
 
 // Writes a month in place of the vague date. It does nothing if those words have since changed.

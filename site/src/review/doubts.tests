@@ -16,6 +16,16 @@ test "a date that a claim is waiting for comes before one that moves the total m
   expect doubts_in(with_claim).map(it => it.quote) == ["early 2020", "2010"]
 }
 
+test "a date's stakes add up over the claims that wait for it, and over no others" {
+  text = "I worked in the ICU from 2010 to May 2012. "
+    + "I worked in the ICU for two years, from early 2020 to January 2022.\n\n"
+    + "I have four years in the ICU. I have over four years in the ICU."
+
+  // The first job's start is nothing to the claim about the second job's length.
+  expect doubts_in(Statement(1, "", text)).map(it => (it.quote, it.claim_swing))
+    == [("2010", 11 + 11), ("early 2020", 3 + 3 + 3)]
+}
+
 test "pinning each date in turn narrows the range, and ends at one figure" {
   var statement = Statement(
     1,
