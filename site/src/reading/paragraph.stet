@@ -67,6 +67,7 @@ pub fn Reading.settle_open_leave(edit self, jobs: [Entry], today: Month) {
   told = replace(edit @stints, [])
   var positions = List<Int>()
   for at, stint in told {
+    // Those that are done are settled, and `positions` says where each has gone.
     invariant @stints == told[..at].filter_map(it => settled(it, jobs, today))
     invariant positions.size == at
     invariant every i in 0..at { told[i].is_open or @stints.get(positions[i]) == told[i] }
@@ -108,6 +109,21 @@ pub spec fn Reading.is_settled_from(self, told: Reading, jobs: [Entry], today: M
               after.stint is some(moved) and @stints.get(moved) == stint
             }
     }
+}
+
+pub proof fn settling_keeps(
+  after: Reading,
+  told: Reading,
+  stint: Stint,
+  jobs: [Entry],
+  today: Month,
+) {
+  require after.is_settled_from(told, jobs, today), told.stints.has(stint)
+
+  claim if not stint.is_open { after.stints.has(stint) }
+  claim if stint.is_open and to_end_of_job(stint.entry, jobs, today) is some(entry) {
+    after.stints.has(Stint { ..stint, entry, is_during: false })
+  }
 }
 
 spec fn settled(stint: Stint, jobs: [Entry], today: Month) -> Stint? {

@@ -1,6 +1,6 @@
 // A whole statement as the page reads it. This ties each entry of the history to its words.
 import ../reading/open_leave { to_end_of_job }
-import ../reading/paragraph { Reading, read_paragraph }
+import ../reading/paragraph { Reading, read_paragraph, settling_keeps }
 import ../reading/stints { Stint }
 import ../reading/tokens { Span }
 import ../rules/entry { Entry }
@@ -35,6 +35,7 @@ pub spec fn first_entry_of(passages: [Passage], at: Int) -> Int {
   passages[..at].sum(passage => passage.reading.stints.size)
 }
 
+// So the job that a claim is tested against is the one that it was written about.
 pub proof fn entries_are_in_order(passages: [Passage]) {
   claim entries_in(passages).size == first_entry_of(passages, passages.size)
   claim every at, passage in passages {
@@ -68,17 +69,6 @@ fn joined(take passages: List<Passage>, today: Month) -> Story {
       and passage.reading.is_settled_from(told[at].reading, every_job, today)
   }
 
-  // So the history has all that was read, and open leave is there as it was stretched.
-  claim every passage in told {
-    every stint in passage.reading.stints {
-      if not stint.is_open {
-        result.history.entries.has(stint.entry)
-      } else if to_end_of_job(stint.entry, every_job, today) is some(stretched) {
-        result.history.entries.has(stretched)
-      }
-    }
-  }
-
   jobs = passages
     .flat_map(passage => passage.reading.stints.map(stint => stint.entry))
     .filter(entry => entry.may_be_practice())
@@ -89,12 +79,26 @@ fn joined(take passages: List<Passage>, today: Month) -> Story {
   })
 
   proof sources_have_entries(passages)
-  proof entries_are_in_order(passages)
   Story {
     passages,
     history: History { entries: sources.map(it => it.stint.entry), today },
     sources,
   }
+}
+
+// So the history has all that a paragraph told, and its open leave is there as it was stretched.
+pub proof fn history_has_stint(story: Story, at: Int, told: Reading, stint: Stint, jobs: [Entry]) {
+  spec today = story.history.today
+
+  require 0 <= at < story.passages.size, told.stints.has(stint)
+  require story.passages[at].reading.is_settled_from(told, jobs, today)
+
+  claim if not stint.is_open { story.history.entries.has(stint.entry) }
+  claim if stint.is_open and to_end_of_job(stint.entry, jobs, today) is some(stretched) {
+    story.history.entries.has(stretched)
+  }
+
+  settling_keeps(story.passages[at].reading, told, stint, jobs, today)
 }
 
 proof fn sources_have_entries(passages: [Passage]) {

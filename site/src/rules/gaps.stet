@@ -102,17 +102,13 @@ pub fn overlaps(history: History) -> List<Overlap> {
 
   var found = List<Overlap>()
   for job in 0..history.entries.size {
-    invariant every overlap in found { overlap.is_true_of(history) }
-    invariant every done in 0..job {
-      every other in 0..history.entries.size { is_listed(found, history, done, other) }
-    }
-
     for other in 0..history.entries.size {
       invariant every overlap in found { overlap.is_true_of(history) }
       invariant every done in 0..job {
         every its in 0..history.entries.size { is_listed(found, history, done, its) }
       }
 
+      // Besides the earlier jobs' overlaps, it has this job's so far.
       invariant every done in 0..other { is_listed(found, history, job, done) }
 
       if overlap_of(history, job, other) is some(overlap) { found.push(overlap) }

@@ -46,7 +46,13 @@ pub fn History.is_leave_from_job(self, entry: Entry) -> Bool {
 
   // So are dates of three months or more that several jobs fill between them, up to today.
   claim if is_leave and end.last - start.first >= 2 {
-    if every month in start.first..=min(end.last, @today) { @is_in_job(month) } { result }
+    is_filled = every month in start.first..=min(end.last, @today) {
+      any job in @entries {
+        job.may_be_practice() and job.period.start.last <= month <= job.period.end.first
+      }
+    }
+
+    if is_filled { result }
   }
 
   // Leave that's left on the totals may really have fallen between the jobs.
