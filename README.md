@@ -24,38 +24,76 @@ The first visit shows an example. Choose **New statement**, and type or paste yo
 
 ## Its rules
 
-These are **proved**, for the periods that the page has read. The proofs cover the calculations
-whenever they return an answer.
+These are **proved**, whenever the calculations return an answer. The proofs begin with the periods
+and claims that were read from each paragraph, and stop at the values that the page draws.
+
+**Totals**
 
 - **A month worked in two jobs counts once.** No month after the current one counts at all.
-- **The real total lies between the lowest and the highest,** however the vague dates turn out. The
-  lowest is at least the number of sure months, and the highest at most the number of possible ones.
-- **A claim that's checked is supported exactly when the lowest total meets it,** with leave taken
-  off. So no reading of the dates makes a supported claim false, or an unsupported one true. With
-  "each", every total that was read from the claim has to meet it.
-- **A claim in which the page found a condition is never supported.** It's marked as not checked.
-- Leave that was read as inside a job always comes off. A nursing job with undated leave of unknown
-  length adds to no lowest total.
-- Leave that was found to have only a starting month, inside a job, may end in any month that's left
-  of that job, up to today.
+- **The real total lies between the lowest and the highest,** however the vague dates turn out, if
+  any leave that was taken to be between jobs really was (see the first open question). The lowest
+  is at least the number of sure months, and the highest at most the number of possible ones.
 - **Study and leave add no months of practice,** and nor do personal time and work outside nursing.
+- A job adds to a lowest total exactly when it's known to be nursing and had no leave of unknown
+  length. For full-time work, it has to be known to be full-time too. For wards, it has to name one,
+  and none outside them, so a job adds nothing to a ward that it shares or only covered.
+- A job adds to a highest total exactly when it may have been nursing. For full-time work, it can't
+  be known to be part-time. For wards, it has to name one of them or have covered it.
+
+**Leave**
+
+- **Leave comes off every total** if it was read as inside a job, if its dates lie within a job's
+  sure months, or if they have no room between the jobs. So does leave whose dates span three months
+  or more, if up to today those were all surely in jobs. Other leave may really have fallen between
+  jobs, sharing no sure month with one but its first or last.
+- Leave that was found to have only a starting month, inside a job in any paragraph, may end in any
+  month that's left of that job, up to today. It's stretched no further, and is counted that way.
+  Every period but leave with only a starting month is counted just as it was read.
+
+**Claims**
+
+- Each claim that was read gets one status. It's tested against the statement's own history, or if
+  it's about one job, against that job alone with all the same leave taken off.
+- **A claim that's checked is supported exactly when the lowest total meets it,** and unsupported
+  exactly when the highest falls short. Those are the totals that go with its status. With "each",
+  every ward that was read from the claim has to meet it.
+- **A claim in which the page found a condition is never supported.** It's marked as not checked.
+
+**Gaps and overlaps**
+
 - **A month is unexplained exactly when no period can cover it,** from the earliest period up to
   today. So study or leave explains a gap.
-- Any other nursing job on one ward counts toward that ward. A job adds nothing to the lowest total
-  of a ward that it shares with another, or that it only covered.
-- A statement is deleted only after a yes.
+- A month up to today is a possible gap exactly when some period may cover it, none surely does, and
+  one may have ended before it. **So every real gap is marked,** in one way or the other.
+- A month up to today is "in two jobs" exactly when two that may be nursing surely cover it.
+- The overlaps list every such month for each two jobs. Both periods may cover an overlap's months,
+  and surely do if it's called sure. Leave that's listed there really comes off.
+
+**Pinning a date down**
+
+- Each month of a vague date is a possible answer, and keeps just the readings that agree with it.
+- While the same leave comes off, **a supported claim never turns unsupported, nor the reverse.**
+  The months that were sure stay in the lowest total, and the highest gains no impossible ones.
+- With every date exact, and no doubt about which jobs count, the two totals are the same.
+
+A statement is deleted only after a yes. That proof trusts Stet's model of how a page runs.
 
 These are **only tested**.
 
 - Reading the sentences: which words are dates, wards, hours, study, family care, leave, claims or
   conditions. The page goes by English keywords, and if it misreads a sentence, the verdict can be
   wrong.
-- Deciding whether some leave was taken during a job, and that it takes off no more than its length.
-  Finding the leave that has only a starting month, and the jobs that it's set against.
+- Whether the words put some leave inside a job, or give only its starting month, and that it takes
+  off no more than its length.
 - That both totals can really happen, where each job has a start and a later end. Otherwise the
   range may be wider than it has to be, as when one vague date ends a job and starts the next.
-- The overlaps, the possible gaps, the choice of date to pin down, editing, saving, and all that's
-  drawn.
+- The choice of date to pin down, how far it moves a total, and writing the answer into its
+  sentence. That an answer never widens the range is tested on a few sentences only.
+- That an overlap is listed when its months aren't sure.
+- Editing, saving, and all that's worded or drawn.
+
+One test makes up careers, tells them vaguely and answers each prompt. At every step it compares the
+totals, the verdict and the gaps with a count by hand.
 
 It doesn't read dates such as "last year", or claims in hours.
 
@@ -126,12 +164,19 @@ patients. *Limit:* "patients stabilized in the ER" still shares the job.
 
 ## Questions that the brief leaves open
 
+**Should leave that may or may not have been inside a job come off the lowest total?** Today it
+doesn't, if it has room between the jobs and no word puts it inside. After a job from January 2019
+to March 2023, leave "from early 2023 to June 2023" is taken to follow it, so "over four years" is
+supported at 51 months. The page asks when the leave began, and says that it moves the total by up
+to 3 months. If the answer is January, that leaves 48, and the claim is not supported. Taking it off
+at once would be stricter, but would also hold back each nurse whose break did follow the job.
+
 | Question | What the page does |
 |-|-|
 | Does part of a month count? | Yes. A job's first and last months count, and so does the current one. An employer who counts days may get up to two months less for a job. |
 | How much is "over four years"? | 49 months. "Four years" and "about four years" need 48. "Nearly" allows a month less for each year, from one month to three. |
 | Does part-time work count? | In full, unless the claim says "full-time", which takes 35 hours a week. Two part-time jobs don't make a full-time one. |
-| Does leave during a job count? | No, it comes off the total, even if there was a second job. Leave that may run past a job's end, and could have begun as it ended, is taken to have followed it, unless a word such as "during" or "with" puts it inside. Study beside a job takes nothing off. |
+| Does leave during a job count? | No, it comes off the total, even if there was a second job. Leave that may run past a job's end, and could have begun as it ended, is taken to have followed it, unless a word such as "during" or "with" puts it inside. The same goes for leave before a job's start. But it has to have room there, so it can't follow a job that's still going on, or be too long for the time before the next, or lie in a year that two jobs fill. Study beside a job takes nothing off. |
 | Are NICU, PICU and coronary care "intensive care"? | No. They have their own totals. |
 | What of "five years in wound care", or "as a head nurse"? | It's marked as not checked. But a claim that names a known ward is tested against every job on that ward, whatever hospital it names. |
 | Is "registered nurse" a condition? | It is in "four years as a registered nurse". Before the amount, as in "I have been a registered nurse for ten years", it's taken as a title, and the claim is tested against all nursing. |
@@ -142,7 +187,7 @@ patients. *Limit:* "patients stabilized in the ER" still shares the job.
 
 It's in site/src.
 
-- rules/ has the months, totals, verdicts and gaps. truth.stet defines what a total means.
+- rules/ has the months, totals, verdicts, gaps and pinning. truth.stet defines what a total means.
 - reading/ turns a paragraph into periods and claims. To teach it a ward's name or a phrase, add
   that to vocabulary.txt. The words for conditions, relatives and patients are in conditions.stet,
   family.stet and postings.stet.
