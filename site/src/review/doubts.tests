@@ -1,5 +1,5 @@
 import ../rules/months { month_of }
-import ./checks { checks_of }
+import ./checks { Status, checks_of }
 
 fn story_of(statement: Statement) -> Story { Story(statement.paragraphs, month_of(2026, 6)) }
 
@@ -53,20 +53,20 @@ test "pinning each date in turn narrows the range, and ends at one figure" {
   expect 0 < total.lowest and total.lowest == total.highest
 }
 
-// This is the exception to the proof in pinning.stet, and README.md's first open question.
-test "leave that was taken to follow a job comes off it once an answer puts it inside" {
+test "a claim waits for the answer that says whether some leave was inside the job" {
   var statement = Statement(
     1,
     "",
     "I worked in the ICU from January 2019 to March 2023.\n\n"
       + "I was on leave from early 2023 to June 2023.\n\nI have over four years in the ICU.",
   )
-  expect checks_of(story_of(statement))[0].status() == :supported
+  expect checks_of(story_of(statement))[0].status() == :undecided
 
   doubt = doubts_in(statement)[0]
   expect doubt.total_swing == 3
-  pin(edit statement, doubt, month_of(2023, 1))
-  expect checks_of(story_of(statement))[0].status() == :unsupported
+  (month, status) = each((1, Status.unsupported), (3, Status.supported), (4, Status.supported))
+  pin(edit statement, doubt, month_of(2023, month))
+  expect checks_of(story_of(statement))[0].status() == status
 }
 
 test "a stale prompt leaves the text alone" {

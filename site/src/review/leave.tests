@@ -179,3 +179,10 @@ test "leave in this year can't have followed a job that's still going on" {
   expect icu_months(text) == (46, 49)
   expect status_of(text, "over four years in intensive care") == :undecided
 }
+
+test "leave in the year that a job ended may have been taken from it" {
+  text =
+    "I worked in the ICU from January 2019 to June 2023.\n\nI took six months of leave in 2023."
+  expect icu_months(text) == (48, 54)
+  expect status_of(text, "over four years in intensive care") == :undecided
+}
