@@ -67,6 +67,15 @@ spec fn is_more_exact(after: History, before: History) -> Bool {
     }
 }
 
+// No answers show that a supported claim was false, even if they put some leave inside a job.
+pub proof fn supported_claims_stand(before: History, after: History, scope: Scope, needed: Int) {
+  require is_more_exact(after, before)
+
+  claim if before.verdict(scope, needed) == :supported {
+    after.verdict(scope, needed) != :unsupported
+  }
+}
+
 // An answer may also move some leave into a job or out of one. This is about any number that don't.
 pub proof fn answers_overturn_nothing(before: History, after: History, scope: Scope, needed: Int) {
   require is_more_exact(after, before)
