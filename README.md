@@ -30,9 +30,8 @@ and claims that were read from each paragraph, and stop at the values that the p
 **Totals**
 
 - **A month worked in two jobs counts once.** No month after the current one counts at all.
-- **The real total lies between the lowest and the highest,** however the vague dates turn out, if
-  any leave that was taken to be between jobs really was (see the first open question). The lowest
-  is at least the number of sure months, and the highest at most the number of possible ones.
+- **The real total lies between the lowest and the highest,** however the vague dates turn out. The
+  lowest is at least the number of sure months, and the highest at most the number of possible ones.
 - **Study and leave add no months of practice,** and nor do personal time and work outside nursing.
 - A job adds to a lowest total exactly when it's known to be nursing and had no leave of unknown
   length. For full-time work, it has to be known to be full-time too. For wards, it has to name one,
@@ -46,6 +45,8 @@ and claims that were read from each paragraph, and stop at the values that the p
   sure months, or if they have no room between the jobs. So does leave whose dates span three months
   or more, if up to today those were all surely in jobs. Other leave may really have fallen between
   jobs, sharing no sure month with one but its first or last.
+- **Leave that may have been inside a job comes off the lowest total.** It stays on only if, however
+  the dates turn out, it shares no month with a job but the one in which they meet.
 - Leave that was found to have only a starting month, inside a job in any paragraph, may end in any
   month that's left of that job, up to today. It's stretched no further, and is counted that way.
   Every period but leave with only a starting month is counted just as it was read.
@@ -72,8 +73,10 @@ and claims that were read from each paragraph, and stop at the values that the p
 **Pinning a date down**
 
 - Each month of a vague date is a possible answer, and keeps just the readings that agree with it.
-- While the same leave comes off, **a supported claim never turns unsupported, nor the reverse.**
-  The months that were sure stay in the lowest total, and the highest gains no impossible ones.
+- However the periods' dates are narrowed, **a supported claim never turns unsupported,** and the
+  months that were sure stay in the lowest total.
+- Nor does the reverse happen, and the highest gains no impossible months, unless an answer shows
+  that some leave fell between two jobs.
 - With every date exact, and no doubt about which jobs count, the two totals are the same.
 
 A statement is deleted only after a yes. That proof trusts Stet's model of how a page runs.
@@ -164,19 +167,12 @@ patients. *Limit:* "patients stabilized in the ER" still shares the job.
 
 ## Questions that the brief leaves open
 
-**Should leave that may or may not have been inside a job come off the lowest total?** Today it
-doesn't, if it has room between the jobs and no word puts it inside. After a job from January 2019
-to March 2023, leave "from early 2023 to June 2023" is taken to follow it, so "over four years" is
-supported at 51 months. The page asks when the leave began, and says that it moves the total by up
-to 3 months. If the answer is January, that leaves 48, and the claim is not supported. Taking it off
-at once would be stricter, but would also hold back each nurse whose break did follow the job.
-
 | Question | What the page does |
 |-|-|
 | Does part of a month count? | Yes. A job's first and last months count, and so does the current one. An employer who counts days may get up to two months less for a job. |
 | How much is "over four years"? | 49 months. "Four years" and "about four years" need 48. "Nearly" allows a month less for each year, from one month to three. |
 | Does part-time work count? | In full, unless the claim says "full-time", which takes 35 hours a week. Two part-time jobs don't make a full-time one. |
-| Does leave during a job count? | No, it comes off the total, even if there was a second job. Leave that may run past a job's end, and could have begun as it ended, is taken to have followed it, unless a word such as "during" or "with" puts it inside. The same goes for leave before a job's start. But it has to have room there, so it can't follow a job that's still going on, or be too long for the time before the next, or lie in a year that two jobs fill. Study beside a job takes nothing off. |
+| Does leave during a job count? | No, it comes off the total, even if there was a second job. Leave that may run past a job's end, and could have begun as it ended, comes off only the lowest total, unless a word such as "during" or "with" puts it inside. The same goes for leave before a job's start. But it has to have room there, so it can't follow a job that's still going on, or be too long for the time before the next, or lie in a year that two jobs fill. Study beside a job takes nothing off. |
 | Are NICU, PICU and coronary care "intensive care"? | No. They have their own totals. |
 | What of "five years in wound care", or "as a head nurse"? | It's marked as not checked. But a claim that names a known ward is tested against every job on that ward, whatever hospital it names. |
 | Is "registered nurse" a condition? | It is in "four years as a registered nurse". Before the amount, as in "I have been a registered nurse for ten years", it's taken as a title, and the claim is tested against all nursing. |

@@ -2,8 +2,8 @@
 import ../reading/assertions { Assertion }
 import ../reading/conditions { Condition }
 import ../reading/tokens { Span }
-import ../rules/entry { Scope }
-import ../rules/history { History, Total, Verdict }
+import ../rules/entry { Entry, Scope }
+import ../rules/history { History, Total, Verdict, same_leave_comes_off }
 import ./story { Passage, Story, first_entry_of }
 
 pub type Check {
@@ -147,6 +147,7 @@ spec fn is_evidence_for(evidence: History, whole: History, job: Int) -> Bool {
           not kept.may_be_practice()
         })
         and evidence.is_leave_from_job(kept) == whole.is_leave_from_job(told)
+        and evidence.may_be_leave_from_job(kept) == whole.may_be_leave_from_job(told)
     }
 }
 
@@ -154,11 +155,27 @@ spec fn is_evidence_for(evidence: History, whole: History, job: Int) -> Bool {
 fn set_other_jobs_aside(edit history: History, job: Int) {
   claim is_evidence_for(history, old history, job)
 
+  spec whole = history
+  history.entries = List.filled_by(history.entries.size, at => as_evidence(history, at, job))
+  prove every at, kept in history.entries {
+    history.may_be_leave_from_job(kept) == whole.may_be_leave_from_job(whole.entries[at])
+      and history.is_leave_from_job(kept) == whole.is_leave_from_job(whole.entries[at])
+  } by {
+    same_leave_comes_off(history, whole, kept, whole.entries[at])
+  }
+}
+
+fn as_evidence(whole: History, at: Int, job: Int) -> Entry {
+  told = whole.entries[at]
+  if told.may_be_practice() {
+    return if at == job { told } else { Entry { ..told, activity: :other_work } }
+  }
+
   // It may be only the other jobs that show that some leave comes off.
-  comes_off = history.entries.map(entry => history.is_leave_from_job(entry))
-  for at, edit entry in history.entries {
-    if comes_off[at] { entry.is_inside_job = true }
-    if at != job and entry.may_be_practice() { entry.activity = :other_work }
+  Entry {
+    ..told,
+    is_inside_job: whole.is_leave_from_job(told),
+    may_be_inside_job: whole.may_be_leave_from_job(told),
   }
 }
 

@@ -160,11 +160,12 @@ test "leave in a year that two jobs fill between them comes off" {
   expect icu_months("{jobs}\n\nI took maternity leave in 2021.") == (39, 50)
 }
 
-test "leave stays between two jobs only if it fits there" {
+test "leave may be between two jobs only if it fits there" {
   // The jobs have 49 months. From June to September is four, with each job's own month.
   jobs = "I worked in the ICU from January 2019 to June 2021. "
     + "I worked in another ICU from September 2021 to March 2023."
-  expect icu_months("{jobs}\n\nI took four months of leave in 2021.") == (49, 49)
+  expect icu_months("{jobs}\n\nI took four months of leave in 2021.") == (45, 49)
+  expect icu_months("{jobs}\n\nI took four months of leave in June 2021.") == (49, 49)
   expect icu_months("{jobs}\n\nI took five months of leave in 2021.") == (44, 46)
 }
 

@@ -123,7 +123,7 @@ test "a colleague's leave leaves the rest of the job sure" {
 test "leave that the words put in a job may run to that job's latest end" {
   work = "I worked in the ICU for four years from 2019"
   expect icu_months("{work}, with maternity leave in March 2023.").0 == 39
-  expect icu_months("{work}. In March 2023 I was on leave.") == (48, 48)
+  expect icu_months("{work}. In March 2023 I was on leave.") == (47, 48)
 }
 
 test "leave that starts outside any job still needs an end to be counted" {

@@ -45,6 +45,8 @@ pub data Entry {
   load: Load = :unknown,
   // This is leave that the words put inside a job, though its dates may not show that.
   is_inside_job: Bool = false,
+  // This is leave that may have been inside a job which has been set aside.
+  may_be_inside_job: Bool = false,
   // This job had leave of unknown length, so none of its months is sure.
   has_unmeasured_leave: Bool = false,
 }

@@ -25,7 +25,7 @@ pub fn History.career(self) -> Run {
   Run(@entries.map(entry => entry.period.start.first).min() else (@today + 1), @today)
 }
 
-// Leave that was taken during a job, and not between two jobs.
+// Leave that was surely taken during a job, and not between two jobs.
 pub fn History.is_leave_from_job(self, entry: Entry) -> Bool {
   spec is_leave = entry.activity == :leave
   spec start = entry.period.start
@@ -55,7 +55,7 @@ pub fn History.is_leave_from_job(self, entry: Entry) -> Bool {
     if is_filled { result }
   }
 
-  // Leave that's left on the totals may really have fallen between the jobs.
+  // Leave that's left on the highest totals may really have fallen between the jobs.
   claim if is_leave and not result {
     any run: Run {
       entry.period.allows(run) and run.first <= @today and every job in @entries {
@@ -66,7 +66,7 @@ pub fn History.is_leave_from_job(self, entry: Entry) -> Bool {
     }
   }
 
-  // And a nurse loses nothing by a break that may only have met the jobs on either side of it.
+  // And those lose nothing by a break that may only have met the jobs on either side of it.
   claim every run: Run {
     if entry.period.allows(run) and run.first + 1 < run.last <= @today and not entry.is_inside_job {
       if every job in @entries { not job.may_be_practice() or only_meets(job.period, run) } {
@@ -83,6 +83,66 @@ pub fn History.is_leave_from_job(self, entry: Entry) -> Bool {
 spec fn only_meets(job: Period, run: Run) -> Bool {
   (job.start.first < run.first and job.end.first <= run.first)
     or (run.last <= job.start.last and run.last < job.end.last)
+}
+
+// Leave that comes off, or that would if the vague dates turned out one way.
+pub fn History.may_be_leave_from_job(self, entry: Entry) -> Bool {
+  claim if result { entry.activity == :leave }
+  claim if @is_leave_from_job(entry) { result }
+
+  // Exact dates leave no doubt.
+  claim if entry.period.is_exact() and not entry.may_be_inside_job {
+    if every job in @entries { job.period.is_exact() } { result == @is_leave_from_job(entry) }
+  }
+
+  // Any other leave at most met a job, whatever the real dates were.
+  claim every job in @entries {
+    if entry.activity == :leave and not result and job.may_be_practice() {
+      every away: Run {
+        every employed: Run {
+          if entry.period.allows(away) and job.period.allows(employed) {
+            away.last <= employed.first or employed.last <= away.first
+          }
+        }
+      }
+    }
+  }
+
+  if entry.activity != :leave { return false }
+  entry.is_inside_job or entry.may_be_inside_job or not @is_surely_between_jobs(entry.period)
+}
+
+fn History.is_surely_between_jobs(self, leave: Period) -> Bool {
+  claim if result { @fits_between_jobs(leave) and not @is_beside_job(leave) }
+
+  is_between = leave.start.last <= @today and @entries.all(job => {
+    not job.may_be_practice()
+      or leave.surely_precedes(job.period)
+      or (job.period.surely_precedes(leave) and job.period.end.last < @today)
+  })
+
+  // Its earliest reading is between the jobs, and has a month that none of them fills.
+  prove if is_between { leave.allows(Run(leave.start.first, leave.end.first)) }
+  prove if is_between { @is_between_jobs(Run(leave.start.first, leave.end.first)) }
+  prove if is_between and leave.start.first + 1 < leave.end.last {
+    not @is_in_job(min(leave.start.first + 1, @today))
+  }
+
+  is_between
+}
+
+// Leave that's marked as the whole history has it comes off in the same way with fewer jobs.
+pub proof fn same_leave_comes_off(fewer: History, whole: History, marked: Entry, told: Entry) {
+  require fewer.today == whole.today
+  require every job in fewer.entries { not job.may_be_practice() or whole.entries.has(job) }
+  require marked.period == told.period, (marked.activity == :leave) == (told.activity == :leave)
+  require if told.activity == :leave {
+    marked.is_inside_job == whole.is_leave_from_job(told)
+      and marked.may_be_inside_job == whole.may_be_leave_from_job(told)
+  }
+
+  claim fewer.is_leave_from_job(marked) == whole.is_leave_from_job(told)
+  claim fewer.may_be_leave_from_job(marked) == whole.may_be_leave_from_job(told)
 }
 
 // Leave that comes off, though there's no telling which job it was taken from.
@@ -141,7 +201,8 @@ fn History.is_in_job(self, month: Month) -> Bool {
 fn History.effect_of(self, entry: Entry, scope: Scope) -> Effect {
   if entry.surely_counts(scope) { return :adds }
   if entry.may_count(scope) { return :may_add }
-  if @is_leave_from_job(entry) { :removes } else { :no_effect }
+  if @is_leave_from_job(entry) { return :removes }
+  if @may_be_leave_from_job(entry) { :may_remove } else { :no_effect }
 }
 
 pub fn History.parts(self, scope: Scope) -> List<Part> {
@@ -151,7 +212,7 @@ pub fn History.parts(self, scope: Scope) -> List<Part> {
   // Study, leave and work outside nursing add to neither total.
   claim every i, entry in @entries {
     if entry.activity is :study | :leave | :personal | :other_work {
-      result[i].effect is :removes | :no_effect
+      result[i].effect is :removes | :may_remove | :no_effect
     }
   }
 
@@ -161,6 +222,11 @@ pub fn History.parts(self, scope: Scope) -> List<Part> {
 
   // Whether leave comes off doesn't depend on the ward or the hours.
   claim every i, entry in @entries { (result[i].effect == :removes) == @is_leave_from_job(entry) }
+
+  // The lowest total is without all the leave that may come off.
+  claim every i, entry in @entries {
+    (result[i].effect is :removes | :may_remove) == @may_be_leave_from_job(entry)
+  }
 
   // Leave that's said to be inside a job always comes off.
   claim every i, entry in @entries {

@@ -21,6 +21,10 @@ pub spec fn Period.allows(self, run: Run) -> Bool {
   @start.has(run.first) and @end.has(run.last) and @length.least <= lasted <= @length.most
 }
 
+pub spec fn Period.is_exact(self) -> Bool {
+  @start.first == @start.last and @end.first == @end.last
+}
+
 // This is none if the end has to come before the start.
 pub fn between(start: Run, end: Run) -> Period? {
   claim every run: Run {
@@ -89,6 +93,11 @@ pub fn Period.reach(self) -> Run {
 pub fn Period.runs_beside(self, other: Period) -> Bool {
   cannot_follow = @start.last < other.end.first and other.start.last < @end.first
   cannot_follow or @lies_within(other) or other.lies_within(self)
+}
+
+// However the dates are read, it ended before the other began, or else they only met.
+pub fn Period.surely_precedes(self, other: Period) -> Bool {
+  @end.last <= other.start.first and @start.last < other.start.first and @end.last < other.end.first
 }
 
 fn Period.lies_within(self, other: Period) -> Bool {

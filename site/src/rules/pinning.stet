@@ -71,73 +71,104 @@ spec fn is_more_exact(after: History, before: History) -> Bool {
 pub proof fn supported_claims_stand(before: History, after: History, scope: Scope, needed: Int) {
   require is_more_exact(after, before)
 
+  spec from = before.career().first
+  spec to = before.today + 1
+
+  // Months that were sure stay in the lowest total.
+  claim after.total(scope).lowest >= sure_count(before.parts(scope), from, to)
   claim if before.verdict(scope, needed) == :supported {
     after.verdict(scope, needed) != :unsupported
   }
+
+  prove every at in 0..before.entries.size {
+    if after.may_be_leave_from_job(after.entries[at]) {
+      before.may_be_leave_from_job(before.entries[at])
+    }
+  }
+
+  narrowing_keeps_floor(after.parts(scope), before.parts(scope), after.career().first, from, to)
 }
 
-// An answer may also move some leave into a job or out of one. This is about any number that don't.
-pub proof fn answers_overturn_nothing(before: History, after: History, scope: Scope, needed: Int) {
+// An answer may show that some leave fell between two jobs. This is about any number that don't.
+pub proof fn unsupported_claims_stand(before: History, after: History, scope: Scope, needed: Int) {
   require is_more_exact(after, before)
   require every at, told in before.entries {
-    after.is_leave_from_job(after.entries[at]) == before.is_leave_from_job(told)
+    if before.is_leave_from_job(told) { after.is_leave_from_job(after.entries[at]) }
   }
 
   spec from = before.career().first
   spec to = before.today + 1
 
-  // Months that were sure stay in the lowest total, and the highest gains none that were
-  // impossible.
-  claim after.total(scope).lowest >= sure_count(before.parts(scope), from, to)
+  // The highest total gains no months that were impossible.
   claim after.total(scope).highest <= possible_count(before.parts(scope), from, to)
-
-  // So a verdict never turns into its opposite.
-  claim if before.verdict(scope, needed) == :supported {
-    after.verdict(scope, needed) != :unsupported
-  }
-
   claim if before.verdict(scope, needed) == :unsupported {
     after.verdict(scope, needed) != :supported
   }
 
-  narrowing_keeps_bounds(after.parts(scope), before.parts(scope), after.career().first, from, to)
+  narrowing_keeps_ceiling(after.parts(scope), before.parts(scope), after.career().first, from, to)
 
-  // The two ranges meet, since both have the total of this reading.
-  spec real = after.parts(scope).map(part => Run(part.period.start.first, part.period.end.first))
-  spec least = worked(before.parts(scope), real, false, from, to)
-  spec most = worked(before.parts(scope), real, true, from, to)
-  prove least <= most
+  spec real = earliest(after.parts(scope))
+  prove before.total(scope).highest >= worked(before.parts(scope), real, true, from, to)
+}
+
+spec fn earliest(parts: [Part]) -> [Run] {
+  parts.map(part => Run(part.period.start.first, part.period.end.first))
 }
 
 // `begun` is where the narrower career begins.
-proof fn narrowing_keeps_bounds(after: [Part], before: [Part], begun: Int, from: Int, to: Int) {
-  require after.size == before.size, from <= begun
-  require every at, part in after {
-    part.effect == before[at].effect
+spec fn are_narrowed(after: [Part], before: [Part], begun: Int) -> Bool {
+  after.size == before.size and every at, part in after {
+    (part.effect == :adds) == (before[at].effect == :adds)
+      and (part.effect == :may_add) == (before[at].effect == :may_add)
       and is_narrowed(part.period, before[at].period)
       and begun <= part.period.start.first
   }
+}
 
-  spec real = after.map(part => Run(part.period.start.first, part.period.end.first))
-  claim sure_count(after, begun, to) >= sure_count(before, from, to)
-  claim possible_count(after, begun, to) <= possible_count(before, from, to)
-  claim is_possible(after, real) and is_possible(before, real)
-  claim every doubtful: Bool {
-    worked(after, real, doubtful, begun, to) == worked(before, real, doubtful, from, to)
+proof fn narrowing_keeps_floor(after: [Part], before: [Part], begun: Int, from: Int, to: Int) {
+  require are_narrowed(after, before, begun), from <= begun
+  require every at, part in after {
+    if part.is_among(:leave) { before[at].is_among(:leave) }
   }
+
+  spec real = earliest(after)
+  claim sure_count(after, begun, to) >= sure_count(before, from, to)
+  claim is_possible(after, real) and is_possible(before, real)
+  claim worked(after, real, true, begun, to) >= worked(before, real, false, from, to)
 
   decreases to - from
 
-  if from < to { narrowing_keeps_bounds(after, before, begun, from, to - 1) }
+  if from < to { narrowing_keeps_floor(after, before, begun, from, to - 1) }
+}
+
+proof fn narrowing_keeps_ceiling(after: [Part], before: [Part], begun: Int, from: Int, to: Int) {
+  require are_narrowed(after, before, begun), from <= begun
+  require every at, part in after {
+    if before[at].effect == :removes { part.effect == :removes }
+  }
+
+  spec real = earliest(after)
+  claim possible_count(after, begun, to) <= possible_count(before, from, to)
+  claim is_possible(after, real) and is_possible(before, real)
+  claim worked(after, real, false, begun, to) <= worked(before, real, true, from, to)
+
+  decreases to - from
+
+  if from < to { narrowing_keeps_ceiling(after, before, begun, from, to - 1) }
 }
 
 // With every date exact, and no doubt about which jobs count, there's just one total.
 pub proof fn exact_dates_give_one_total(history: History, scope: Scope) {
-  require every part in history.parts(scope) {
-    part.effect != :may_add
-      and part.period.start.first == part.period.start.last
-      and part.period.end.first == part.period.end.last
-  }
+  require every part in history.parts(scope) { part.effect != :may_add and part.period.is_exact() }
+
+  require every entry in history.entries { not entry.may_be_inside_job }
 
   claim history.total(scope).lowest == history.total(scope).highest
+
+  prove every entry in history.entries { entry.period.is_exact() }
+  prove every entry in history.entries {
+    history.may_be_leave_from_job(entry) == history.is_leave_from_job(entry)
+  }
+
+  prove every part in history.parts(scope) { part.effect != :may_remove }
 }

@@ -8,8 +8,9 @@ import ./period { Period }
 import ./totals_proof { is_ceiling, is_floor, room }
 import ./truth { employed_count, is_possible, possible_count, removable_count, sure_count, worked }
 
-// What a period does to one total. A job `may_add` if the words don't say whether it qualifies.
-pub type Effect = adds | may_add | removes | no_effect
+// What a period does to one total. A job `may_add` if the words don't say whether it qualifies,
+// and leave `may_remove` if they don't say whether it was taken from a job.
+pub type Effect = adds | may_add | removes | may_remove | no_effect
 
 pub data Part { period: Period, effect: Effect }
 
@@ -40,14 +41,14 @@ pub fn lowest(parts: [Part], frame: Run) -> Int {
 
       // Leave that may run on past the frame still takes no more of it than it lasted.
       var reach = part.period.reach()
-      if part.effect == :removes { reach.last = min(reach.last, frame.last) }
+      if part.is_among(:leave) { reach.last = min(reach.last, frame.last) }
       if not (frame.first <= reach.first <= month and reach.last == month) { continue }
 
       before = floors[reach.first - frame.first]
       if part.effect == :adds {
         floor = max(floor, before + part.period.length.least - most_leave(parts, reach))
         proof totals_proof.floor_after_job(parts, from, i, before)
-      } else if part.effect == :removes {
+      } else if part.is_among(:leave) {
         floor = max(floor, before + employed_months(parts, reach) - most_leave(parts, reach))
         proof totals_proof.floor_after_run(parts, from, reach.first, month + 1, before)
       }
@@ -103,7 +104,7 @@ pub fn highest(parts: [Part], frame: Run) -> Int {
 pub type Group = jobs | leave
 
 pub fn Part.is_among(self, group: Group) -> Bool {
-  if group == :jobs { @effect is :adds | :may_add } else { @effect == :removes }
+  if group == :jobs { @effect is :adds | :may_add } else { @effect is :removes | :may_remove }
 }
 
 fn is_sure(parts: [Part], month: Month) -> Bool {
@@ -120,7 +121,7 @@ fn may_be_worked(parts: [Part], month: Month) -> Bool {
 }
 
 fn may_be_removed(parts: [Part], month: Month) -> Bool {
-  parts.any(part => part.effect == :removes and part.period.reach().has(month))
+  parts.any(part => part.is_among(:leave) and part.period.reach().has(month))
 }
 
 fn employed_months(parts: [Part], run: Run) -> Int {

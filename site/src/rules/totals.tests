@@ -54,13 +54,13 @@ fn Sketch.part(self) -> Part {
 }
 
 // Tries every way to read the dates, and returns the totals that they give.
-fn every_total(parts: [Part], doubtful: Bool, frame: Run, chosen: List<Run> = []) -> List<Int> {
-  next = parts.get(chosen.size) else return [count_by_hand(parts, chosen, doubtful, frame)]
+fn every_total(parts: [Part], generous: Bool, frame: Run, chosen: List<Run> = []) -> List<Int> {
+  next = parts.get(chosen.size) else return [count_by_hand(parts, chosen, generous, frame)]
   var found = List<Int>()
   for first in next.period.start.first..=next.period.start.last {
     for last in next.period.end.first..=next.period.end.last {
       if next.period.length.least <= last - first + 1 <= next.period.length.most {
-        found.append(every_total(parts, doubtful, frame, chosen: chosen + [Run(first, last)]))
+        found.append(every_total(parts, generous, frame, chosen: chosen + [Run(first, last)]))
       }
     }
   }
@@ -68,12 +68,14 @@ fn every_total(parts: [Part], doubtful: Bool, frame: Run, chosen: List<Run> = []
   found
 }
 
-fn count_by_hand(parts: [Part], runs: [Run], doubtful: Bool, frame: Run) -> Int {
+fn count_by_hand(parts: [Part], runs: [Run], generous: Bool, frame: Run) -> Int {
   var in_job = Set<Int>(), away = Set<Int>()
   for i, part in parts {
     for month in runs[i].first..=runs[i].last {
-      if part.effect == :adds or (doubtful and part.effect == :may_add) { in_job.add(month) }
-      if part.effect == :removes { away.add(month) }
+      if part.effect == :adds or (generous and part.effect == :may_add) { in_job.add(month) }
+      if part.effect == :removes or (not generous and part.effect == :may_remove) {
+        away.add(month)
+      }
     }
   }
 

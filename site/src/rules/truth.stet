@@ -8,14 +8,16 @@ pub spec fn is_possible(parts: [Part], truth: [Run]) -> Bool {
 }
 
 // The real total, from `from` to just before `to`. It counts months and not jobs, so a month that
-// was worked in two jobs is counted once. `doubtful` says whether jobs that only may qualify do.
-pub spec fn worked(parts: [Part], truth: [Run], doubtful: Bool, from: Int, to: Int) -> Int {
-  range_list(from, to).count(month => is_worked(parts, truth, doubtful, month))
+// was worked in two jobs is counted once. If it's `generous`, the jobs that may add do, and the
+// leave that may come off doesn't.
+pub spec fn worked(parts: [Part], truth: [Run], generous: Bool, from: Int, to: Int) -> Int {
+  range_list(from, to).count(month => is_worked(parts, truth, generous, month))
 }
 
-spec fn is_worked(parts: [Part], truth: [Run], doubtful: Bool, month: Int) -> Bool {
+spec fn is_worked(parts: [Part], truth: [Run], generous: Bool, month: Int) -> Bool {
   if is_in(parts, truth, :removes, month) { return false }
-  is_in(parts, truth, :adds, month) or (doubtful and is_in(parts, truth, :may_add, month))
+  if not generous and is_in(parts, truth, :may_remove, month) { return false }
+  is_in(parts, truth, :adds, month) or (generous and is_in(parts, truth, :may_add, month))
 }
 
 spec fn is_in(parts: [Part], truth: [Run], effect: Effect, month: Int) -> Bool {
@@ -36,10 +38,14 @@ spec fn in_reach(parts: [Part], effect: Effect, month: Int) -> Bool {
   }
 }
 
+spec fn may_be_away(parts: [Part], month: Int) -> Bool {
+  in_reach(parts, :removes, month) or in_reach(parts, :may_remove, month)
+}
+
 // The months that were worked however the dates are read.
 pub spec fn sure_count(parts: [Part], from: Int, to: Int) -> Int {
   range_list(from, to).count(month => {
-    in_core(parts, :adds, month) and not in_reach(parts, :removes, month)
+    in_core(parts, :adds, month) and not may_be_away(parts, month)
   })
 }
 
@@ -57,5 +63,5 @@ pub spec fn employed_count(parts: [Part], from: Int, to: Int) -> Int {
 }
 
 pub spec fn removable_count(parts: [Part], from: Int, to: Int) -> Int {
-  range_list(from, to).count(month => in_reach(parts, :removes, month))
+  range_list(from, to).count(month => may_be_away(parts, month))
 }
