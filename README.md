@@ -125,6 +125,10 @@ end or its length has to be in the leave's paragraph.
 days to a month, so 105 days is 3 to 4 months. *Limit:* they aren't read as the length of a job or
 of personal time, or as a claim, and "working days" aren't read at all.
 
+**Every part of an amount counts,** as in "4½ years" or "6 years, 3 months". A job or leave of "two
+or three years" may be either, and a claim of that needs all three. *Limit:* of "six to eight weeks",
+only the eight is read.
+
 **A claim with a condition is not checked.** It's quoted whole, and its note names the condition.
 That's a date, or a keyword for when, continuity, pay, registration, setting or country, in the
 claim, in a phrase that carries it on, or in the opening of its sentence. A hospital's name isn't a

@@ -4,7 +4,8 @@ import ./tokens { Found, Token, text_at, word_set }
 
 pub type Qualifier = plain | at_least | over | about | nearly | under
 
-pub data Amount { months: Int, qualifier: Qualifier = :plain }
+// In "two or three years", `months` has the three and `lower_end` the two.
+pub data Amount { months: Int, qualifier: Qualifier = :plain, lower_end: Int? = none }
 
 // The fewest months that make it true as a claim.
 pub fn Amount.needed(self) -> Int {
@@ -20,6 +21,11 @@ pub fn Amount.needed(self) -> Int {
 
 // What it says about how long a job lasted.
 pub fn Amount.length(self) -> Length {
+  lower = Amount { ..self, months: @lower_end else @months }
+  Length { least: lower.qualified().least, most: @qualified().most }
+}
+
+fn Amount.qualified(self) -> Length {
   // "Over two years" stops short of three.
   ceiling = @months + min(@months, 11)
   match @qualifier {
@@ -34,18 +40,21 @@ fn Amount.leeway(self) -> Int { (@months / 12).clamp(1, 3) }
 
 // Gives the qualifier and how many words it has.
 table qualifier_of(word: Str, next: Str) -> (Qualifier, Int) {
-  "more" or "longer"   | "than"                           => (:over, 2)
-  "just" or "well"     | "over"                           => (:over, 2)
-  "over"               | _                                => (:over, 1)
-  "at"                 | "least"                          => (:at_least, 2)
-  "close"              | "to"                             => (:nearly, 2)
-  "just"               | "under"                          => (:nearly, 2)
-  "nearly" or "almost" | _                                => (:nearly, 1)
+  "no" or "not"                   | "less" or "fewer"     => (:at_least, 3)
+  "in"                            | "excess"              => (:over, 3)
+  "more" or "longer" or "greater" | "than"                => (:over, 2)
+  "just" or "well"                | "over"                => (:over, 2)
+  "exceeds" or "exceeding"        | _                     => (:over, 1)
+  "over" or "above" or ">"        | _                     => (:over, 1)
+  "at"                            | "least"               => (:at_least, 2)
+  "close"                         | "to"                  => (:nearly, 2)
+  "just"                          | "under"               => (:nearly, 2)
+  "nearly" or "almost"            | _                     => (:nearly, 1)
   "about" or "around" or "approximately" or "roughly" | _ => (:about, 1)
-  "less" or "fewer"    | "than"                           => (:under, 2)
-  "up"                 | "to"                             => (:under, 2)
-  "under"              | _                                => (:under, 1)
-  _                    | _                                => (:plain, 0)
+  "less" or "fewer"               | "than"                => (:under, 2)
+  "up"                            | "to"                  => (:under, 2)
+  "under"                         | _                     => (:under, 1)
+  _                               | _                     => (:plain, 0)
 }
 
 table months_in_unit(word: Str) -> F64? {
@@ -65,7 +74,8 @@ const before_a_year = word_set("for spent have has had with took stayed")
 
 pub fn amount_at(tokens: [Token], at: Int) -> Found<Amount>? {
   (qualifier, words) = qualifier_of(text_at(tokens, at), text_at(tokens, at + 1))
-  found = with_remainder(tokens, try months_at(tokens, at + words))
+  lower = lower_end_at(tokens, at + words)
+  found = with_remainder(tokens, try months_at(tokens, lower?.next else (at + words)))
   (before, after) = (text_at(tokens, at - 1), text_at(tokens, found.next))
   is_age = after == "of" and text_at(tokens, found.next + 1) == "age"
   if is_age or not_before_amount.has(before) or not_after_amount.has(after) { return none }
@@ -80,9 +90,29 @@ pub fn amount_at(tokens: [Token], at: Int) -> Found<Amount>? {
   if months < 1 { return none }
   has_plus = text_at(tokens, at + 1) is "+" | "plus"
   Found {
-    value: Amount { months, qualifier: if has_plus { :at_least } else { qualifier } },
+    value: Amount {
+      months,
+      qualifier: if has_plus { :at_least } else { qualifier },
+      lower_end: lower?.value,
+    },
     next: found.next,
   }
+}
+
+// Reads the "two or" of "two or three years", or the "six months to" of "six months to a year".
+fn lower_end_at(tokens: [Token], start: Int) -> Found<Int>? {
+  is_between = text_at(tokens, start) == "between"
+  at = start + Int(is_between)
+  with_unit = months_at(tokens, at)
+  lower = try (with_unit else number_at(tokens, at))
+  joint = text_at(tokens, lower.next)
+  if not (if is_between { joint == "and" } else { joint is "-" | "to" | "or" }) { return none }
+
+  next = lower.next + 1
+  upper = (try months_at(tokens, next)).value
+  unit = if with_unit is none { upper / (try number_at(tokens, next)).value } else { 1.0 }
+  months = try (lower.value * unit).round().to_int()
+  if 0.0 < F64(months) < upper { Found { value: months, next } } else { none }
 }
 
 // Reads "two" or "over two", given the months in the unit that goes without saying.
@@ -176,7 +206,7 @@ fn months_at(tokens: [Token], at: Int) -> Found<F64>? {
 
   unit_position = count.next + Int(before_a_unit.has(text_at(tokens, count.next)))
   unit = try months_in_unit(text_at(tokens, unit_position))
-  whole = with_half(tokens, Found { value: count.value, next: unit_position + 1 })
+  whole = with_fraction(tokens, Found { value: count.value, next: unit_position + 1 })
   Found { value: whole.value * unit, next: whole.next }
 }
 
@@ -189,21 +219,40 @@ fn refers_to_years(tokens: [Token], at: Int) -> Bool {
     == "years"
 }
 
-// Adds the months of "two years and six months".
+const other_matters = word_set("which them those it later earlier ago after before leave off")
+
+// Adds the months of "two years and six months", but not of "two years, six months of which…".
 fn with_remainder(tokens: [Token], years: Found<F64>) -> Found<F64> {
-  rest = months_at(tokens, years.next + Int(text_at(tokens, years.next) == "and")) else return years
-  if rest.value < 12.0 <= years.value {
+  joint = text_at(tokens, years.next)
+  rest = months_at(tokens, years.next + Int(joint is "and" | "&" | "," | "plus")) else return years
+  is_apart = joint is "," | "plus"
+    and [0, 1].any(ahead => other_matters.has(text_at(tokens, rest.next + ahead)))
+  if rest.value < 12.0 <= years.value and not is_apart {
     Found { value: years.value + rest.value, next: rest.next }
   } else {
     years
   }
 }
 
-fn with_half(tokens: [Token], count: Found<F64>) -> Found<F64> {
-  at = count.next
-  has_half =
-    (text_at(tokens, at), text_at(tokens, at + 1), text_at(tokens, at + 2)) is ("and", "a", "half")
-  if has_half { Found { value: count.value + 0.5, next: at + 3 } } else { count }
+// Adds the fraction of "4 1/2", "4½" or "four and a half".
+fn with_fraction(tokens: [Token], count: Found<F64>) -> Found<F64> {
+  at = count.next + Int(text_at(tokens, count.next) is "and" | "&" | "-")
+  (part, words) = fraction_of(text_at(tokens, at), text_at(tokens, at + 1), text_at(tokens, at + 2))
+    else return count
+  Found { value: count.value + part, next: at + words }
+}
+
+// Gives the fraction and how many tokens it has.
+table fraction_of(first: Str, second: Str, third: Str) -> (F64, Int)? {
+  "a" or "one" | "half"    | _   => (0.5, 2)
+  "a" or "one" | "quarter" | _   => (0.25, 2)
+  "1"          | "/"       | "2" => (0.5, 3)
+  "1"          | "/"       | "4" => (0.25, 3)
+  "3"          | "/"       | "4" => (0.75, 3)
+  "½"          | _         | _   => (0.5, 1)
+  "¼"          | _         | _   => (0.25, 1)
+  "¾"          | _         | _   => (0.75, 1)
+  _            | _         | _   => none
 }
 
 const ones: List<Text> = [
@@ -217,7 +266,7 @@ pub fn number_at(tokens: [Token], at: Int) -> Found<F64>? {
   word = text_at(tokens, at)
   if tens.find_where(name => name == word) is some(index) {
     units = ones[..10].find_where(name => name == text_at(tokens, at + 1)) else 0
-    return with_half(tokens, Found {
+    return with_fraction(tokens, Found {
       value: F64(20 + index * 10 + units),
       next: at + 1 + Int(units > 0),
     })
@@ -230,5 +279,5 @@ pub fn number_at(tokens: [Token], at: Int) -> Found<F64>? {
   next = if is_repeated { at + 4 } else { at + 1 }
 
   // No career or working week needs four digits, and a year has them.
-  if value < 1000.0 { with_half(tokens, Found { value, next }) } else { none }
+  if value < 1000.0 { with_fraction(tokens, Found { value, next }) } else { none }
 }

@@ -19,13 +19,13 @@ pub fn word_set(words: Str) -> Set<Text> {
 
 const kept_in_capitals = word_set("OR ED")
 const abbreviations = word_set("st sto sta dr gen inc no approx hr hrs yr yrs mo mos dept")
-const sentence_openers = word_set("i from in since then after the my between during")
+const sentence_openers = word_set("from in since then after the my between during")
 
 pub fn tokens_of(text: Str) -> List<Token> {
   all = cut(text)
   var kept = List<Token>()
   for at, token in all {
-    if not (joins_words(all, at) or ends_abbreviation(all, at)) { kept.push(token) }
+    if not (joins_words(all, at) or ends_abbreviation(text, all, at)) { kept.push(token) }
   }
 
   kept
@@ -104,12 +104,17 @@ fn joins_words(tokens: [Token], at: Int) -> Bool {
   tokens[at].text == "-" and touches_word(tokens, at) and month_number(tokens[at - 1].text) is none
 }
 
-fn ends_abbreviation(tokens: [Token], at: Int) -> Bool {
+fn ends_abbreviation(text: Str, tokens: [Token], at: Int) -> Bool {
   if tokens[at].text != "." or not touches_word(tokens, at) { return false }
   word = tokens[at - 1].text
   is_short_month = month_number(word) is some(number) and word.size < month_names[number - 1].size
   is_short = word.size == 1 or is_short_month or abbreviations.has(word)
-  is_short and not sentence_openers.has(text_at(tokens, at + 1))
+  is_short and not (tokens.get(at + 1) is some(next) and opens_sentence(text, next))
+}
+
+// The "in" of "5 yrs. in the ICU" has no capital.
+fn opens_sentence(text: Str, token: Token) -> Bool {
+  token.text == "i" or (sentence_openers.has(token.text) and text[token.span.from] is 'A'..='Z')
 }
 
 fn touches_word(tokens: [Token], at: Int) -> Bool {
