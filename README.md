@@ -129,6 +129,11 @@ of personal time, or as a claim, and "working days" aren't read at all.
 or three years" may be either, and a claim of that needs all three. *Limit:* of "six to eight weeks",
 only the eight is read.
 
+**A claim runs on to its ward and its hours,** past "assigned to", a list of adjectives, or a comma
+before words such as "specifically in" or "full-time". A line break ends no sentence that plainly
+goes on. Two wards with no word between them, as in "pediatric oncology", are not checked. *Limit:*
+a ward in the next sentence is missed, and the claim is then tested against all nursing.
+
 **A claim with a condition is not checked.** It's quoted whole, and its note names the condition.
 That's a date, or a keyword for when, continuity, pay, registration, setting or country, in the
 claim, in a phrase that carries it on, or in the opening of its sentence. A hospital's name isn't a

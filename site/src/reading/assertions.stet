@@ -1,6 +1,6 @@
 // Reads what the page calls claims, such as "over four years in intensive care". In the code they
 // are assertions, since `claim` is one of Stet's words.
-import ../rules/entry { Scope }
+import ../rules/entry { Scope, Ward }
 import ./activity { stated_activity }
 import ./conditions { Condition, conditions_in, is_window }
 import ./extent { extent_of, is_claimed, list_goes_on, shared_conditions }
@@ -8,7 +8,9 @@ import ./openings { with_opening_last, with_openings_last }
 import ./pieces {
   Piece, has_amount, has_cue, has_date, has_word, phrase_around, phrases_of, wards_in, word_at,
 }
+import ./postings { with_wards_marked }
 import ./stints { refers_back }
+import ./subjects { subject_of, with_subjects_joined }
 import ./tokens { Span, word_set }
 
 // `scope` is none if it's about something that the page doesn't track, such as wound care. `stint`
@@ -93,7 +95,8 @@ const lead_ins = word_set(", ; and but including with i i've have also")
 // an assertion is never read as a job that supports it.
 pub fn take_assertions(edit sentence: List<Piece>) -> List<Assertion> {
   var found = List<Assertion>(), rest = List<Piece>(), is_career = false
-  for phrase in with_opening_joined(phrases_of(with_openings_last(sentence))) {
+  phrases = with_opening_joined(phrases_of(with_openings_last(sentence)))
+  for phrase in with_subjects_joined(phrases) {
     // A bare number goes the way of the amount that it carries on.
     amount = phrase.first_where(piece => piece.amount() is not none)
     if amount?.is_carried_on == false { is_career = is_about_career(phrase, sentence) }
@@ -151,7 +154,7 @@ pub fn assertions_in(phrase: [Piece], stint: Int?) -> List<Assertion> {
     amount = piece.amount() else continue
     if is_window(phrase, at) and not claimed.is_empty() { continue }
     before = if claimed.any(other => other < at) { phrase[at..at] } else { phrase[..at] }
-    after = subject_in(phrase[at + 1..])
+    after = subject_of(phrase, at)
     if amount.qualifier == :under or (stint is none and not is_about_work(before, after)) {
       continue
     }
@@ -173,16 +176,6 @@ pub fn assertions_in(phrase: [Piece], stint: Int?) -> List<Assertion> {
 const small_words =
   word_set("a an the of in on at as to for from since with between until , : ( ) -")
 
-const subject_enders = word_set("that has have taught gave made i to")
-
-fn subject_in(rest: [Piece]) -> [Piece] {
-  end = rest.find_where(piece => {
-    piece.meaning is :amount(_) | :date(_) or subject_enders.has(piece.word())
-  })
-
-  rest[..(end else rest.size)]
-}
-
 const work_words = word_set("experience nursing practice practiced practised career")
 
 // "I have been married for five years" asserts nothing that an employer would check.
@@ -198,11 +191,17 @@ const nursing_word = word_set("nursing")
 fn scope_of(before: [Piece], after: [Piece]) -> Scope {
   names_own = not wards_in(after).is_empty() or has_word(after, nursing_word)
   Scope {
-    wards: if names_own { wards_in(after) } else { wards_in(before) },
+    wards: if names_own { claimed_wards(after) } else { claimed_wards(before) },
     is_full_time: (before + after).any(
       piece => piece.meaning is :hours(hours) and hours.load == :full_time
     ),
   }
+}
+
+// As with a job, the patients' wards count only if no other is named.
+fn claimed_wards(words: [Piece]) -> List<Ward> {
+  posts = wards_in(with_wards_marked(words).filter(piece => not piece.is_about_patients))
+  if posts.is_empty() { wards_in(words) } else { posts }
 }
 
 const plain_words = word_set("""
@@ -223,8 +222,13 @@ fn is_tracked(before: [Piece], after: [Piece]) -> Bool {
   before[narrowed..].all(is_plain) and not names_specialty(before)
 }
 
-// Years in "the burn unit" can't be told from those on any other ward that the page doesn't know.
+// Years in "the burn unit" can't be told from those on any other ward that the page doesn't know,
+// nor those in "pediatric oncology" from the rest of either.
 fn has_own_total(pieces: [Piece]) -> Bool {
+  for at in 1..pieces.size {
+    if wards_in(pieces[at - 1..=at]).size == 2 { return false }
+  }
+
   not pieces.any(piece => piece.meaning is :unknown_ward | :cue(:special_role))
 }
 

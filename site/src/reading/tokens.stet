@@ -25,7 +25,9 @@ pub fn tokens_of(text: Str) -> List<Token> {
   all = cut(text)
   var kept = List<Token>()
   for at, token in all {
-    if not (joins_words(all, at) or ends_abbreviation(text, all, at)) { kept.push(token) }
+    if not (joins_words(all, at) or ends_abbreviation(text, all, at) or wraps_line(text, all, at)) {
+      kept.push(token)
+    }
   }
 
   kept
@@ -115,6 +117,16 @@ fn ends_abbreviation(text: Str, tokens: [Token], at: Int) -> Bool {
 // The "in" of "5 yrs. in the ICU" has no capital.
 fn opens_sentence(text: Str, token: Token) -> Bool {
   token.text == "i" or (sentence_openers.has(token.text) and text[token.span.from] is 'A'..='Z')
+}
+
+const unfinished = word_set("a an the and of in on at as to from until since for with")
+
+// Text from a PDF or an e-mail has line breaks in the middle of its sentences.
+fn wraps_line(text: Str, tokens: [Token], at: Int) -> Bool {
+  if tokens[at].text != "\n" { return false }
+  next = tokens.get(at + 1) else return false
+  is_lower_case = text[next.span.from] is 'a'..='z' and next.text != "i"
+  is_lower_case or unfinished.has(text_at(tokens, at - 1))
 }
 
 fn touches_word(tokens: [Token], at: Int) -> Bool {

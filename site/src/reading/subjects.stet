@@ -1,0 +1,74 @@
+// Keeps a claim together with the words that say what its years were spent on.
+import ./assertions { may_be_about_nursing }
+import ./pieces { Piece, has_amount, has_cue, has_date, has_word, word_at, wording_at }
+import ./tokens { word_set }
+
+pub fn with_subjects_joined(phrases: [List<Piece>]) -> List<List<Piece>> {
+  var joined = List<List<Piece>>()
+  for at, phrase in phrases {
+    is_one_claim = joined.last() is some(last)
+      and (says_more(last, phrases[at..]) or introduces(last, phrase))
+      and may_be_about_nursing(last + phrase)
+    if is_one_claim { joined[joined.size - 1].extend(phrase) } else { joined.push(phrase) }
+  }
+
+  joined
+}
+
+// This is "I am an ICU nurse, with four years of experience".
+fn introduces(phrase: [Piece], next: [Piece]) -> Bool {
+  is_post = phrase[phrase.size - 1].is_cue([:title, :role]) and not has_amount(phrase)
+  is_post and word_at(next, 1) == "with" and has_amount(next) and not has_date(phrase + next)
+}
+
+const new_matters = word_set("i well")
+
+// Whether the first of the `later` phrases carries on the claim in this one.
+fn says_more(phrase: [Piece], later: [List<Piece>]) -> Bool {
+  amount = phrase.find_last_where(piece => piece.amount() is not none) else return false
+  (subject, next) = (phrase[amount + 1..], later[0])
+  if word_at(next, 0) is not ("," | "and") or has_word(next, new_matters) { return false }
+  if has_amount(next) or has_date(next) { return false }
+
+  // In "of solid, hands-on ICU experience", the noun is yet to come.
+  if word_at(subject, 0) is "of" | "'" | "’"
+      and not has_noun(subject)
+      and later[..min(2, later.size)].any(it => has_noun(it)) {
+    return true
+  }
+
+  word_at(next, 0) == "," and says_where_or_how(next[1..])
+}
+
+const nouns = word_set("experience work practice nursing service care")
+
+fn has_noun(words: [Piece]) -> Bool { words.any(piece => nouns.has(piece.text)) }
+
+const lead_ins = word_set("working specifically entirely exclusively solely wholly primarily")
+
+// These are "specifically in the ICU" and "working 40 hours a week".
+fn says_where_or_how(words: [Piece]) -> Bool {
+  first = words.first_where(piece => not lead_ins.has(piece.text)) else return false
+  first.meaning is :hours(_) or first.word() is "in" | "on" | "at" | "as"
+}
+
+const subject_enders = word_set("that has have taught gave made i to")
+const devoting = word_set("devoted dedicated")
+
+// The words of its phrase that say what an amount was spent on.
+pub fn subject_of(phrase: [Piece], amount: Int) -> [Piece] {
+  for at in amount + 1..phrase.size {
+    is_ender = subject_enders.has(phrase[at].word()) and not leads_to_post(phrase, amount, at)
+    if is_ender or phrase[at].meaning is :amount(_) | :date(_) { return phrase[amount + 1..at] }
+  }
+
+  phrase[amount + 1..]
+}
+
+// The "to" of "assigned to the ICU" and "devoted four years to the ICU" does, unlike that of "bring
+// four years to your ICU".
+fn leads_to_post(phrase: [Piece], amount: Int, at: Int) -> Bool {
+  before = wording_at(phrase, at - 1)
+  is_posted = before is "assigned" | "posted" | "deployed" | "attached" or devoting.has(before)
+  phrase[at].word() == "to" and (is_posted or devoting.has(word_at(phrase, amount - 1)))
+}
