@@ -164,6 +164,10 @@ and an office such as "the fraud unit" may be taken for a ward.
 total.** The job's own ward keeps its months. *Limit:* the word has to be in the same phrase, and "I
 also worked in the ER" is taken for a second job with no dates, which changes nothing.
 
+**A job that's given both full-time and part-time hours adds only to the highest full-time total.**
+The hours of study, of other people, or of what the nurse "also" did aren't the job's. *Limit:* that
+takes in its months before a dated change, and a change in another paragraph is missed.
+
 **Clinical rotations, OJT and RLE are study, and caring for one's own relative is personal time,**
 whatever ward or hospital is named. Supervising those students is work, and so is having "rotated
 between" wards. *Limit:* a relative is a word for kin after "my" or "our", or such as "an aunt". So

@@ -4,6 +4,8 @@ import ../rules/entry { Activity }
 import ../rules/months { Month, Run }
 import ./activity { implied_activity, stated_activity }
 import ./clauses { Clause, Role, Written, clauses_of }
+import ./hours { Hours }
+import ./job_hours { hours_in, is_second_job }
 import ./pieces { Piece, has_amount, has_cue, has_length, has_word, nearest_first, word_at }
 import ./tokens { word_set }
 
@@ -18,6 +20,8 @@ pub data Draft {
   own: List<Piece>,
   leading: List<Piece> = [],
   trailing: List<List<Piece>> = [],
+  // These have dates of their own, as in "In June 2020 I went part-time".
+  later_hours: List<Hours> = [],
 }
 
 pub fn drafts_of(sentences: [List<Piece>], today: Month) -> List<Draft> {
@@ -26,6 +30,7 @@ pub fn drafts_of(sentences: [List<Piece>], today: Month) -> List<Draft> {
     var previous: Draft? = none
     for clause in clauses_of(sentence, today) {
       draft = draft_for(clause, previous)
+      add_later_hours(edit drafts, clause, today)
       match clause.mention {
         :range(start, end) => drafts.push(Draft { ..draft, start, end })
         :lone(:event, _) => continue
@@ -41,6 +46,21 @@ pub fn drafts_of(sentences: [List<Piece>], today: Month) -> List<Draft> {
 
   if not drafts.is_empty() { drafts[0].leading = leading }
   drafts
+}
+
+// Hours that name no job of their own, and begin before the last job ended, may be that job's.
+fn add_later_hours(edit drafts: List<Draft>, clause: Clause, today: Month) {
+  date = match clause.mention {
+    :range(start, _) | :lone(_, start) => start
+    :undated => return
+  }
+
+  names_job = implied_activity(clause.pieces) == :nursing or has_cue(clause.pieces, [:role])
+  if names_job or is_second_job(clause.pieces) { return }
+  at = drafts.find_last_where(draft => draft.may_be_job()) else return
+  if date.months.first < (drafts[at].end?.months.last else today) {
+    drafts[at].later_hours.append(hours_in(clause.pieces))
+  }
 }
 
 const new_subjects = word_set("i at as for with")

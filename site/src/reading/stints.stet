@@ -5,6 +5,7 @@ import ../rules/period { Length, Period, between, ending, fitted, starting }
 import ./activity { implied_activity, kind_of_work, stated_activity }
 import ./drafts { Draft }
 import ./hours { Hours }
+import ./job_hours { hours_of }
 import ./lengths { is_extended, time_away }
 import ./open_leave { gives_first_month }
 import ./pieces { Piece, has_cue, has_date, has_word, phrases_of, wards_in }
@@ -58,7 +59,7 @@ pub fn stint_of(draft: Draft, today: Month) -> Stint {
   period = period_of(draft, lasted, is_ongoing, today) else fail Unread.out_of_order
   if period.start.first > today { fail Unread.in_future }
 
-  hours = hours_in(draft.own) else hours_in(context_of(draft))
+  hours = hours_of(draft)
   wards: List<Ward> = if activity == :nursing { wards_of(draft) } else { [] }
   covered: List<Ward> = if activity == :nursing { covered_by(draft) } else { [] }
   Stint {
@@ -159,13 +160,6 @@ fn period_of(draft: Draft, length: Length?, is_ongoing: Bool, today: Month) -> P
     (none, some(end), some(lasted)) => ending(end, lasted)
     else => fail Unread.no_start
   }
-}
-
-// A figure says more than "full-time" does.
-fn hours_in(pieces: [Piece]) -> Hours? {
-  found =
-    pieces.filter_map(piece => if piece.meaning is :hours(hours) { some(hours) } else { none })
-  found.first_where(hours => hours.has_figure) else found.first()
 }
 
 const changes =
