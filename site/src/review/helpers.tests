@@ -50,4 +50,6 @@ pub fn Dates.run(self) -> Run {
   Run(first, first + @length() - 1)
 }
 
-pub fn Dates.words(self) -> Text { "from {full_name(@run().first)} to {full_name(@run().last)}" }
+pub fn Dates.words(self) -> Text { from_to(@run().first, @run().last) }
+
+pub fn from_to(first: Int, last: Int) -> Text { "from {full_name(first)} to {full_name(last)}" }
