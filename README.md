@@ -173,6 +173,11 @@ whatever ward or hospital is named. Supervising those students is work, and so i
 between" wards. *Limit:* a relative is a word for kin after "my" or "our", or such as "an aunt". So
 one who's only given by name, or a friend, is taken for a patient.
 
+**A job that's sought or denied adds nothing.** "Looking for a nursing job" is personal time. "I could
+not find work", "I was away from the ward" and dates after "except" are leave. *Limit:* any other
+time at a hospital is taken for nursing, even under a title that the page doesn't know, such as
+"pharmacist" or "midwife", or one that's given only in the next sentence.
+
 **Where a job names its ward, words about its patients add no other.** That's a ward's name just
 before a word such as "patients" or "failure", or after a word for patients or their care, unless
 it's given as a place of work, as by "in the ER". A job that names no ward still goes by its

@@ -3,6 +3,7 @@ import ../rules/entry { Activity }
 import ./pieces {
   Piece, adds_leave, has_cue, has_date, has_length, nearest_first, phrases_of, wards_in, word_at,
 }
+import ./tokens { word_set }
 
 // The phrase that has the date decides, or else the nearest one that says anything. So "I worked
 // from 2019 to 2022 while studying" is a job.
@@ -35,6 +36,30 @@ fn is_family_care(phrase: [Piece]) -> Bool {
   has_left or not (is_purpose and has_cue(lead, [:work, :role]))
 }
 
+fn tells_of_job(piece: Piece) -> Bool {
+  piece.ward() is not none or piece.is_cue([:work, :role, :title, :workplace])
+}
+
+// "Waiting for a visa to work" does, but "I worked there waiting for a visa" doesn't.
+fn seeks_job(phrase: [Piece]) -> Bool {
+  has_cue(phrase[..(phrase.find_where(tells_of_job) else phrase.size)], [:seeking])
+    and not phrase.any(piece => piece.text == "worked")
+}
+
+const denials = word_set("not never no unable away")
+const after_a_denial = word_set("""
+  a an the any as in at on to from be been yet longer able find get have practice practise
+  practiced practised practicing practising
+  """)
+
+// These are "I was not a nurse" and "I could not find a job", but not "I never missed work".
+fn denies_job(phrase: [Piece]) -> Bool {
+  subject = phrase.find_where(piece => piece.word() is "i" | "i've") else return false
+  job = subject + (phrase[subject..].find_where(tells_of_job) else return false)
+  word = phrase[subject..job].last_where(piece => not after_a_denial.has(piece.word()))
+  word is some(nearest) and denials.has(nearest.word())
+}
+
 // "ICU, 2019–2023, including six months of leave" is still a job.
 fn is_interruption(phrase: [Piece]) -> Bool {
   adds_leave(phrase, 0)
@@ -60,9 +85,9 @@ pub fn kind_of_work(pieces: [Piece]) -> Activity {
 // Where a phrase has several cues, those that add no practice come first, as in "I took leave from
 // my job as a staff nurse".
 fn activity_in(phrase: [Piece]) -> Activity? {
-  if has_cue(phrase, [:leave]) { return :leave }
+  if has_cue(phrase, [:leave]) or denies_job(phrase) { return :leave }
   if has_cue(phrase, [:study]) { return :study }
-  if is_family_care(phrase) { return :personal }
+  if is_family_care(phrase) or seeks_job(phrase) { return :personal }
   if has_cue(phrase, [:role]) { return :nursing }
   if has_cue(phrase, [:other_work]) { return :other_work }
   if has_cue(phrase, [:work]) { return :unnamed_work }

@@ -63,6 +63,7 @@ fn add_later_hours(edit drafts: List<Draft>, clause: Clause, today: Month) {
   }
 }
 
+const exceptions = word_set("except excluding")
 const new_subjects = word_set("i at as for with")
 
 // A clause with no verb of its own goes on from the one before, as in "I worked in the ICU from
@@ -72,6 +73,10 @@ fn draft_for(clause: Clause, previous: Draft?) -> Draft {
   draft = Draft { stated: stated_activity(pieces), own: pieces }
   before = previous else return draft
   if draft.stated is not none or has_cue(pieces, [:start, :comeback, :move]) { return draft }
+
+  if has_word(pieces, exceptions) and implied_activity(pieces) is none {
+    return Draft { ..draft, stated: :leave }
+  }
 
   is_elsewhere = has_word(pieces, new_subjects) or implied_activity(pieces) is not none
   carried = before.own.filter(piece => not is_elsewhere and piece.ward() is not none)

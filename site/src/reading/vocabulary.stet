@@ -23,6 +23,7 @@ pub type Cue =
   | leave
   | not_working
   | personal
+  | seeking
   | family_care
   | relative
   | start
@@ -40,6 +41,7 @@ pub table is_case_of(cue: Cue, wider: Cue) -> Bool {
   :special_role | :role           => true
   :placement    | :study          => true
   :floating     | :work or :cover => true
+  :seeking      | :personal       => true
   :not_working  | :leave          => true
   _             | _               => false
 }

@@ -61,7 +61,7 @@ other_work: nursing attendant, care assistant, healthcare assistant, ward assist
 other_work: technician, phlebotomist, outside nursing, outside of nursing, non nursing, non clinical
 
 study: study, studied, studying, studies, student, student nurse, nursing school, intern
-study: internship, trainee, practicum, observer, observership
+study: internship, trainee, practicum, observer, observership, took up nursing
 
 # A student's time on a ward, which is study even if the nurse "worked" or "was assigned" there.
 placement: clinical rotation, clinical rotations, student rotation, student rotations, clinicals
@@ -71,8 +71,9 @@ placement: related learning experience, related learning experiences
 # These mean study only if nothing says that it was a job.
 course: course, training, trained, degree, bsn, msn, bachelor, master, masters, diploma, classes
 course: review, reviewed, reviewing, prepared for, preparing for, nclex, ielts, oet, exam, exams
-course: my rotation, my rotations
+course: my rotation, my rotations, bs nursing
 school: university, college, school, academy
+school: hospital college, hospital colleges, hospital school, medical center college
 
 # Time when the nurse wasn't working.
 leave: leave, maternity leave, paternity leave, study leave, emergency leave, sick leave
@@ -82,14 +83,19 @@ leave: maternity leaves, sick leaves, two leaves, leaves of absence, career brea
 
 # Without dates or a length, these aren't leave, as in "I didn't work weekends".
 not_working: not work, not worked, not working, not employed, never worked, stopped working
+not_working: stopped work
 
 personal: my mother, my father, my parents, my family, my son, my daughter, my child, my children
 personal: my baby, my newborn, my husband, my wife, my grandmother, my grandfather, my lola, my lolo
-personal: my sick, my ill, my elderly, my first child, at home, looking for work, looked for work
-personal: looking for a job, looked for a job, job hunting, job search, applying for, waiting for
-personal: waited for, visa, recovering from, recovered from, illness, was ill, was sick
+personal: my sick, my ill, my elderly, my first child, at home
+personal: was confined, visa, recovering from, recovered from, illness, was ill, was sick
 personal: dialysis patient, cancer patient
 personal: was a patient, was admitted, hospitalized, traveled, travelled, traveling, travelling
+
+# A job that's named after one of these is one that the nurse didn't have yet.
+seeking: looking for, looked for, searching for, searched for, seeking, job hunting, job search
+seeking: applying for, applying to, applied for jobs, applied to hospitals, waiting for, waited for
+seeking: waiting to, waited to
 
 # These say which end of a period a lone date is. A move ends one job and starts the next.
 start: joined, joining, started, starting, began, hired, enrolled, entered, rejoined, commenced
