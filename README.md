@@ -129,6 +129,10 @@ of personal time, or as a claim, and "working days" aren't read at all.
 or three years" may be either, and a claim of that needs all three. *Limit:* of "six to eight weeks",
 only the eight is read.
 
+**A job takes only its own length.** "After five years as a staff nurse, I joined the ICU in 2019"
+still needs an end, and "six months between 2018 and 2022" lasts six months. *Limit:* a contract's
+length is taken as served, unless the nurse gives the date of leaving, and "on and off" is missed.
+
 **A claim runs on to its ward and its hours,** past "assigned to", a list of adjectives, or a comma
 before words such as "specifically in" or "full-time". A line break ends no sentence that plainly
 goes on. Two wards with no word between them, as in "pediatric oncology", are not checked. *Limit:*

@@ -1,7 +1,9 @@
-// Finds how long some dated leave or study lasted, among the lengths that are given with it.
+// Finds how long a dated job, leave or study lasted, among the lengths that are given with it.
 import ../rules/period { Length }
 import ./amounts { is_rate }
-import ./pieces { Piece, has_cue, has_date, has_length, nearest_first, phrase_around, word_at }
+import ./pieces {
+  Piece, has_cue, has_date, has_length, nearest_first, phrase_around, word_at, wording_at,
+}
 import ./tokens { word_set }
 
 // `words` are those that may give its length, and they have its date.
@@ -12,6 +14,44 @@ pub fn time_away(words: [Piece]) -> Length? {
 
   found = try (own.first_where(at => has_date(phrase_with(words, at))) else own.first())
   if recurs(words, found) { none } else { whole_length(words, found) }
+}
+
+// The same for a job, or anything else, whose date is its start.
+pub fn time_in_job(words: [Piece]) -> Length? {
+  date = try words.find_where(piece => piece.is_date())
+  for at, piece in words {
+    if piece.amount() is some(amount) and not came_before(words, at, date) {
+      return amount.length()
+    }
+  }
+
+  none
+}
+
+fn came_before(words: [Piece], at: Int, date: Int) -> Bool {
+  // This is "I was a staff nurse for five years before moving to the ICU in 2019".
+  if at < phrase_around(words, date).0 and phrase_with(words, date).any(begins_another_job) {
+    return true
+  }
+
+  has_begun = date < at and has_cue(words[..at], [:work, :role, :title, :start, :move])
+  match word_at(words, at - 1) {
+    // But "I joined in 2019 and left after two years" says how long.
+    "after" | "following" => not (has_begun and has_cue(words[date..], [:end, :move, :finish]))
+    "," | "(" => word_at(words, at + 1) == "after"
+    else => looks_back(words[phrase_around(words, at).0..at])
+  }
+}
+
+// These are "having worked" and "after spending".
+fn looks_back(lead: [Piece]) -> Bool {
+  opener = Int(word_at(lead, 0) == ",")
+  word_at(lead, opener) == "having"
+    or (word_at(lead, opener) == "after" and wording_at(lead, opener + 1).ends_with("ing"))
+}
+
+fn begins_another_job(piece: Piece) -> Bool {
+  piece.is_cue([:start, :move, :comeback, :appointment]) and piece.text != "starting"
 }
 
 fn phrase_with(words: [Piece], at: Int) -> [Piece] {

@@ -142,7 +142,7 @@ fn Reading.add(edit self, draft: Draft, today: Month) {
 
   // With both of a job's dates given, its stated length is something to check.
   has_both_dates = stint.start is not none and (stint.end is not none or stint.is_ongoing)
-  if has_both_dates and stint.entry.may_be_practice() {
+  if has_both_dates and not stint.is_bounded and stint.entry.may_be_practice() {
     for phrase in phrases_on_length(draft) {
       @assertions.append(assertions_in(phrase, @stints.size))
     }

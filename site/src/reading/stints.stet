@@ -6,9 +6,9 @@ import ./activity { implied_activity, kind_of_work, stated_activity }
 import ./drafts { Draft }
 import ./hours { Hours }
 import ./job_hours { hours_of }
-import ./lengths { is_extended, time_away }
+import ./lengths { is_extended, time_away, time_in_job }
 import ./open_leave { gives_first_month }
-import ./pieces { Piece, has_cue, has_date, has_word, phrases_of, wards_in }
+import ./pieces { Piece, has_cue, has_date, has_word, phrases_of, wards_in, word_at }
 import ./tokens { Span, word_set }
 
 // An entry, with where its dates are written. A date that was worked out has no span.
@@ -21,6 +21,8 @@ pub data Stint {
   is_ongoing: Bool,
   // This is leave with a first month, but no end and no whole length.
   is_open: Bool = false,
+  // Its two dates aren't its own start and end, but it lies somewhere between them.
+  is_bounded: Bool = false,
   // This is leave or study whose length is stated.
   is_measured: Bool = false,
 }
@@ -56,7 +58,8 @@ pub fn stint_of(draft: Draft, today: Month) -> Stint {
     length
   }
 
-  period = period_of(draft, lasted, is_ongoing, today) else fail Unread.out_of_order
+  bounded = somewhere_between(draft, length)
+  period = bounded else period_of(draft, lasted, is_ongoing, today) else fail Unread.out_of_order
   if period.start.first > today { fail Unread.in_future }
 
   hours = hours_of(draft)
@@ -70,6 +73,7 @@ pub fn stint_of(draft: Draft, today: Month) -> Stint {
     is_during: draft.is_during and draft.end is none,
     is_ongoing,
     is_open,
+    is_bounded: bounded is not none,
     is_measured: length is not none and activity is :leave | :study,
   }
 }
@@ -142,8 +146,17 @@ fn stated_length(draft: Draft, activity: Activity) -> Length? {
   match activity {
     :leave => time_away(words)
     :study => time_away(words) else first_amount
-    else => first_amount
+    else => if draft.start is none { first_amount } else { time_in_job(words) }
   }
+}
+
+// "Six months between 2018 and 2022" is too short to have run from the one to the other.
+fn somewhere_between(draft: Draft, stated: Length?) -> Period? {
+  (start, end, length) = (try draft.start, try draft.end, try stated)
+  at = try draft.own.find_where(piece => piece.span == start.span)
+  whole = try between(start.months, end.months)
+  if word_at(draft.own, at - 1) != "between" or whole.core().length() <= length.most { return none }
+  fitted(whole.reach(), whole.reach(), length)
 }
 
 // This is none if the dates contradict each other.

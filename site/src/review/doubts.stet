@@ -43,6 +43,7 @@ pub fn doubts_of(story: Story, checks: [Check]) -> List<Doubt> {
 
 fn doubt_about(story: Story, checks: [Check], entry: Int, edge: Edge) -> Doubt? {
   (paragraph, stint) = (story.sources[entry].paragraph, story.sources[entry].stint)
+  if stint.is_bounded { return none }
   span = try (if edge == :start { stint.start } else { stint.end })
   window = window_of(stint.entry.period, edge)
   if window.length() == 1 or window.first > story.history.today or stint.has_no_length() {
