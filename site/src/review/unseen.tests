@@ -135,3 +135,12 @@ test "an amount gets the same verdict at either end of its sentence" (
     }
   }
 }
+
+test "a claim is seen beside words about study or plans" {
+  sentence = each(
+    "I will bring six years of ICU experience to your team",
+    "I am a BSN graduate with six years of ICU experience",
+    "I graduated in 2015 and have six years in the ICU",
+  )
+  expect verdicts(sentence) is [(_, :unsupported)]
+}
