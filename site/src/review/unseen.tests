@@ -144,3 +144,27 @@ test "a claim is seen beside words about study or plans" {
   )
   expect verdicts(sentence) is [(_, :unsupported)]
 }
+
+test "the words around a claim change neither its verdict nor the history" (
+  career: (Dates, Dates),
+  count: Count,
+) {
+  plain = outcomes(career, "I have {count} months in the ICU")
+  for wording in [
+    "I will bring # of ICU experience to your team",
+    "I would like to offer my # of ICU experience",
+    "I am applying for this post with # of ICU experience",
+    "I am seeking an ER post with # of experience in the ICU",
+    "I am a master's student with # of ICU experience",
+    "I have # of ICU experience with ACLS training",
+    "I graduated in 2009 and have # in the ICU",
+    "I passed the board exam in 2009 and now have # in the ICU",
+  ] {
+    expect (wording, outcomes(career, wording.replace("#", "{count} months"))) == (wording, plain)
+  }
+}
+
+test "experience that's yet to come isn't claimed" {
+  lead = each("I hope to gain", "I hope to have", "Soon I will have")
+  expect verdicts("{lead} six years of ICU experience") == []
+}
