@@ -138,6 +138,10 @@ before words such as "specifically in" or "full-time". A line break ends no sent
 goes on. Two wards with no word between them, as in "pediatric oncology", are not checked. *Limit:*
 a ward in the next sentence is missed, and the claim is then tested against all nursing.
 
+**Experience that a nurse has, brings or offers is a claim,** even beside words about study or plans,
+as in "a BSN graduate with six years of ICU experience". *Limit:* there it needs a word such as
+"experience" or "work". "I worked there for six years" is missed, unless it's in its job's paragraph.
+
 **A claim with a condition is not checked.** It's quoted whole, and its note names the condition.
 That's a date, or a keyword for when, continuity, pay, registration, setting or country, in the
 claim, in a phrase that carries it on, or in the opening of its sentence. A hospital's name isn't a

@@ -10,7 +10,7 @@ import ./pieces {
 }
 import ./postings { with_wards_marked }
 import ./stints { refers_back }
-import ./subjects { subject_of, with_subjects_joined }
+import ./subjects { subject_of, with_claim_apart, with_subjects_joined }
 import ./tokens { Span, word_set }
 
 // `scope` is none if it's about something that the page doesn't track, such as wound care. `stint`
@@ -96,7 +96,7 @@ const lead_ins = word_set(", ; and but including with i i've have also")
 pub fn take_assertions(edit sentence: List<Piece>) -> List<Assertion> {
   var found = List<Assertion>(), rest = List<Piece>(), is_career = false
   phrases = with_opening_joined(phrases_of(with_openings_last(sentence)))
-  for phrase in with_subjects_joined(phrases) {
+  for phrase in with_subjects_joined(phrases).flat_map(it => with_claim_apart(it)) {
     // A bare number goes the way of the amount that it carries on.
     amount = phrase.first_where(piece => piece.amount() is not none)
     if amount?.is_carried_on == false { is_career = is_about_career(phrase, sentence) }
@@ -128,10 +128,11 @@ fn is_about_career(phrase: [Piece], sentence: [Piece]) -> Bool {
   if has_word(phrase, summing_up) { return true }
   if not has_date(sentence) { return not refers_back(sentence) }
 
-  // "I have two years in the ICU since 2021" isn't a job that has gone on since then.
+  // "I have two years in the ICU since 2021" isn't a job that has gone on since then, and nor does
+  // such an amount take its date from another phrase.
   is_held = phrase.find_where(piece => piece.amount() is not none) is some(at)
     and word_at(phrase, at - 1) == "have"
-  if is_held and has_word(sentence, time_limits) { return true }
+  if is_held and (has_word(sentence, time_limits) or not has_date(phrase)) { return true }
 
   // In "I worked there from 2015 to 2020 and spent two years in the ICU", not all of it was ICU.
   is_afterword = has_cue(sentence, [:work, :role]) and not has_cue(phrase, [:work, :role])

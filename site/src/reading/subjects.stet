@@ -52,6 +52,27 @@ fn says_where_or_how(words: [Piece]) -> Bool {
   first.meaning is :hours(_) or first.word() is "in" | "on" | "at" | "as"
 }
 
+// Cuts "a BSN graduate with four years of ICU experience" so that the claim isn't taken for study.
+pub fn with_claim_apart(phrase: [Piece]) -> List<List<Piece>> {
+  amount = phrase.find_where(piece => piece.amount() is not none) else return [phrase]
+  if may_be_about_nursing(phrase) or not is_held(phrase, amount) { return [phrase] }
+
+  rest = phrase[amount..]
+  end = rest.find_where(piece => piece.word() is "with" | "plus" | "to") else rest.size
+  if not has_noun(rest[..end]) { return [phrase] }
+  parts: List<List<Piece>> = [phrase[..amount], rest[..end], rest[end..]]
+  parts.filter(part => not part.is_empty())
+}
+
+// The nurse has this much already, unlike in "I hope to have".
+fn is_held(phrase: [Piece], amount: Int) -> Bool {
+  match word_at(phrase, amount - 1) {
+    "with" | "my" | "bring" | "offer" => true
+    "have" => not has_cue(phrase[..amount], [:plan])
+    else => false
+  }
+}
+
 const subject_enders = word_set("that has have taught gave made i to")
 const devoting = word_set("devoted dedicated")
 
