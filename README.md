@@ -186,6 +186,10 @@ not find work", "I was away from the ward" and dates after "except" are leave. *
 time at a hospital is taken for nursing, even under a title that the page doesn't know, such as
 "pharmacist" or "midwife", or one that's given only in the next sentence.
 
+**A job doesn't take a ward that was only studied, applied to or denied,** or that's in the heading of
+a résumé's next entry. *Limit:* a heading begins at its post, so a line above that goes with the entry
+before, unless a blank line parts them.
+
 **Where a job names its ward, words about its patients add no other.** That's a ward's name just
 before a word such as "patients" or "failure", or after a word for patients or their care, unless
 it's given as a place of work, as by "in the ER". A job that names no ward still goes by its

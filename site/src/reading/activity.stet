@@ -53,10 +53,12 @@ const after_a_denial = word_set("""
   """)
 
 // These are "I was not a nurse" and "I could not find a job", but not "I never missed work".
-fn denies_job(phrase: [Piece]) -> Bool {
+pub fn denies_job(phrase: [Piece]) -> Bool {
   subject = phrase.find_where(piece => piece.word() is "i" | "i've") else return false
   job = subject + (phrase[subject..].find_where(tells_of_job) else return false)
-  word = phrase[subject..job].last_where(piece => not after_a_denial.has(piece.word()))
+  word = phrase[subject..job].last_where(
+    piece => not after_a_denial.has(piece.word()) and not piece.is_cue([:false_friend])
+  )
   word is some(nearest) and denials.has(nearest.word())
 }
 

@@ -6,7 +6,10 @@ import ./activity { implied_activity, stated_activity }
 import ./clauses { Clause, Role, Written, clauses_of }
 import ./hours { Hours }
 import ./job_hours { hours_in, is_second_job }
-import ./pieces { Piece, has_amount, has_cue, has_length, has_word, nearest_first, word_at }
+import ./pieces {
+  Piece, has_amount, has_cue, has_length, has_word, nearest_first, wards_in, word_at,
+}
+import ./stints { refers_back }
 import ./tokens { word_set }
 
 pub data Draft {
@@ -45,8 +48,30 @@ pub fn drafts_of(sentences: [List<Piece>], today: Month) -> List<Draft> {
   }
 
   if not drafts.is_empty() { drafts[0].leading = leading }
+  for at in 1..drafts.size { take_heading(edit drafts, at) }
   drafts
 }
+
+// The undated lines between two dates go with the first, unless they introduce the second.
+fn take_heading(edit drafts: List<Draft>, at: Int) {
+  between = copy drafts[at - 1].trailing
+  from = between.find_last_where(line => stated_activity(line) is not none)
+    else between.find_last_where(line => implied_activity(line) is not none)
+    else return
+
+  // In a résumé, each entry is laid out as the one before it is.
+  earlier = drafts[at - 1]
+  is_under_heading = earlier.is_bare()
+    and (stated_activity(earlier.leading) else implied_activity(earlier.leading)) is not none
+    and drafts[at].is_bare()
+  is_next_job = between[from].any(piece => piece.word() == "next") and refers_back(drafts[at].own)
+  if not is_under_heading and not is_next_job { return }
+
+  drafts[at].leading = between[from..].flat_map(line => line)
+  drafts[at - 1].trailing.truncate(from)
+}
+
+fn Draft.is_bare(self) -> Bool { @stated is none and wards_in(@own).is_empty() }
 
 // Hours that name no job of their own, and begin before the last job ended, may be that job's.
 fn add_later_hours(edit drafts: List<Draft>, clause: Clause, today: Month) {

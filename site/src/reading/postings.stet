@@ -1,5 +1,5 @@
 // Tells the wards that a nurse was posted to from the others that a clause names.
-import ./activity { is_for_placement, stated_activity }
+import ./activity { denies_job, is_for_placement, stated_activity }
 import ./pieces { Piece, has_cue, phrase_around, word_at, wording_at }
 import ./tokens { word_set }
 
@@ -7,7 +7,10 @@ pub fn with_wards_marked(clause: [Piece]) -> List<Piece> {
   List.filled_by(clause.size, at => {
     piece = clause[at]
     if piece.ward() is none { return piece }
-    if is_outside_work(clause, at) { return Piece { ..piece, meaning: :cue(:false_friend) } }
+    if is_outside_work(clause, at) or is_only_mentioned(clause, at) {
+      return Piece { ..piece, meaning: :cue(:false_friend) }
+    }
+
     Piece {
       ..piece,
       is_occasional: is_occasional(clause, at),
@@ -31,6 +34,20 @@ fn is_outside_work(clause: [Piece], ward: Int) -> Bool {
 
   if has_relative and stated_activity(words) == :personal { return true }
   has_cue(words, [:placement]) or is_for_placement(clause)
+}
+
+// Nor is one that was studied, applied to or never worked in.
+fn is_only_mentioned(clause: [Piece], ward: Int) -> Bool {
+  (from, to) = phrase_around(clause, ward)
+  words = clause[from..to]
+  if word_at(clause, ward - 1) == "no" { return true }
+  match stated_activity(words) {
+    some(:study) => not has_cue(words, [:move])
+    some(:leave) => denies_job(words) or has_cue(clause[max(from, ward - 3)..ward], [:not_working])
+    some(:personal) => has_cue(clause[from..ward], [:seeking])
+    none => words.any(piece => piece.text.starts_with("certif"))
+    else => false
+  }
 }
 
 // These are "sometimes covered the ICU" and "in the ICU when needed", but not "in the ICU covering
