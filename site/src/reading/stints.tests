@@ -58,6 +58,10 @@ test "a job that goes on" {
   expect read("I joined the ER in May 2024. I now work in a call center.") == "no_end"
 }
 
+test "a job that the nurse has left doesn't go on" {
+  expect read("I joined the ICU in March 2015. I no longer work there now.") == "no_end"
+}
+
 test "a move ends one job and starts the next" {
   expect read(
     each(
