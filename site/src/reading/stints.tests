@@ -62,6 +62,25 @@ test "a job that the nurse has left doesn't go on" {
   expect read("I joined the ICU in March 2015. I no longer work there now.") == "no_end"
 }
 
+test "a job goes on just if it's the nurse who is there now" {
+  (who, is_there) = each(
+    ("I work", true),
+    ("I am", true),
+    ("I have stayed", true),
+    ("I don't work", false),
+    ("I no longer work", false),
+    ("I am not", false),
+    ("I stopped working", false),
+    ("I have left", false),
+    ("I have resigned from", false),
+    ("My sister works", false),
+    ("My husband works", false),
+  )
+  sentence = each("{who} there now", "Currently {who} there", "{who} here presently")
+  expect (sentence, read("I joined the ER in May 2024. {sentence}."))
+    == (sentence, if is_there { "Emergency, May 2024 – Jun 2026" } else { "no_end" })
+}
+
 test "a move ends one job and starts the next" {
   expect read(
     each(
