@@ -120,8 +120,17 @@ fn goes_on(draft: Draft) -> Bool {
   is_open_ended = draft.is_since or has_word(draft.own, onward)
   is_open_ended or is_introduced_so or later.any(phrase => {
     is_same_job = has_cue(phrase, [:work, :role]) and has_word(phrase, continuing_words)
-    (is_same_job or has_word(phrase, same_place)) and has_word(phrase, present_words)
+    (is_same_job or has_word(phrase, same_place))
+      and has_word(phrase, present_words)
+      and not is_gone(phrase)
   })
+}
+
+// These are "I am not there now", "I have since left there" and "my sister works there now".
+fn is_gone(phrase: [Piece]) -> Bool {
+  lead = phrase[..(phrase.find_where(piece => same_place.has(piece.word())) else phrase.size)]
+  has_cue(lead, [:end, :not_working, :relative, :personal])
+    or lead.any(piece => piece.word() is "no" | "not")
 }
 
 // Whether an undated sentence such as "I stayed for two years" is about the job before it.
