@@ -54,3 +54,5 @@ test "other numbers aren't dates" {
     == "no date"
   expect read("may") == "no year"
 }
+
+test "the late 2010s aren't late in 2010" { expect read("the late 2010s") == "Jan 2016 – Dec 2019" }
