@@ -56,3 +56,25 @@ test "other numbers aren't dates" {
 }
 
 test "the late 2010s aren't late in 2010" { expect read("the late 2010s") == "Jan 2016 – Dec 2019" }
+
+type Year = Int where 1980 <= it <= 2029
+type Number = Int where 1 <= it <= 12
+
+test "any vague way to tell a month is read as a date that has it" (year: Year, number: Number) {
+  (thirds, decade) = (["early", "mid", "late"], year - year % 10)
+  for words in [
+    "{thirds[(number - 1) / 4]} {year}",
+    "Q{(number + 2) / 3} {year}",
+    "around {year + 1}",
+    "{year - 1} or {year}",
+    "the {decade}s",
+    "the {decade}'s",
+    "the {thirds[year % 10 * 3 / 10]} {decade}s",
+    "the {thirds[year % 10 * 3 / 10]}-{decade}s",
+  ] {
+    written = tokens_of(words)
+    found = date_at(written, 0)
+    has_month = found?.value is some(:known(run)) and run.has(month_of(year, number))
+    expect (words, has_month, found?.next) == (words, true, some(written.size))
+  }
+}
