@@ -206,7 +206,7 @@ patients. *Limit:* "patients stabilized in the ER" still shares the job.
 | Are NICU, PICU and coronary care "intensive care"? | No. They have their own totals. |
 | What of "five years in wound care", or "as a head nurse"? | It's marked as not checked. But a claim that names a known ward is tested against every job on that ward, whatever hospital it names. |
 | Is "registered nurse" a condition? | It is in "four years as a registered nurse". Before the amount, as in "I have been a registered nurse for ten years", it's taken as a title, and the claim is tested against all nursing. |
-| What does "summer" or "early 2020" mean? | March to August, and January to April. "Around 2020" is 2019 to 2021, and 03/04/2020 is March or April. |
+| What does "summer" or "early 2020" mean? | March to August, and January to April. "Around 2020" is 2019 to 2021, "the late 2010s" 2016 to 2019, and 03/04/2020 is March or April. |
 | Is the time since the last job a gap? | Yes. The time before the first period isn't. |
 
 ## The code

@@ -54,7 +54,7 @@ fn widened(run: Run) -> Run {
 }
 
 fn plain_date_at(tokens: [Token], at: Int) -> Found<Date>? {
-  found = try (worded_date_at(tokens, at) else figures_at(tokens, at))
+  found = try (decade_at(tokens, at) else worded_date_at(tokens, at) else figures_at(tokens, at))
   if text_at(tokens, found.next) != "or" { return found }
 
   // "2017 or 2018" and "May or June 2018" are each one date.
@@ -83,6 +83,27 @@ pub fn latest_before(yearless: Run, end: Run) -> Run {
 // Gives "February" its year in "November 2020 until February".
 pub fn earliest_after(yearless: Run, start: Run) -> Run {
   in_year(yearless, (start.first - yearless.last).ceil_div(12))
+}
+
+// Gives the first and last year of a part of a decade. These are read generously too.
+table part_of_decade(word: Str) -> (Int, Int)? {
+  "early" => (0, 4)
+  "mid"   => (3, 7)
+  "late"  => (6, 9)
+  else    => none
+}
+
+// Reads "the 2010s" or "the late 1990's".
+fn decade_at(tokens: [Token], start: Int) -> Found<Date>? {
+  after_article = start + Int(text_at(tokens, start) == "the")
+  part = part_of_decade(text_at(tokens, after_article))
+  at = after_article + Int(part is not none)
+  year = try year_at(tokens, at)
+  ending = at + 1 + Int(text_at(tokens, at + 1) is "'" | "’")
+  if year % 10 != 0 or text_at(tokens, ending) != "s" { return none }
+
+  (first, last) = part else (0, 9)
+  known(Run(month_of(year + first, 1), month_of(year + last, 12)), ending + 1)
 }
 
 // Reads "March 2018", "15th March 2018", "March 15, 2018", "Mar '18" or "the summer of 2018".
