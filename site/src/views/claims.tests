@@ -102,3 +102,8 @@ test "a bare number and an opening amount each get a card" {
     "The page doesn't test when it was (“past four years”). Check this one by hand.",
   ]
 }
+
+test "a claim is still drawn halfway through typing 'at my last hospital'" {
+  tab = tab_with(["Two years I worked in the ICU at my last"])
+  expect tab.texts(css(".claim .verdict")) == ["Not checked"]
+}
