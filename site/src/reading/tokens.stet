@@ -2,7 +2,7 @@
 import ../rules/months { month_names }
 
 // A part of a paragraph, in bytes.
-pub data Span { from: Int, to: Int }
+pub data Span { from: Int, to: Int } where from <= to
 
 // `text` is in lower case, apart from the abbreviations that would then be ordinary words.
 pub data Token { text: Text, span: Span }
