@@ -60,7 +60,7 @@ pub fn Assertion.qualify(edit self, written: [Piece]) {
   first = quoted.first_where(piece => not lead_ins.has(piece.word())) else sentence[amount]
   last = quoted.last_where(piece => not small_words.has(piece.word()) or piece.word() == ")")
     else sentence[amount]
-  @span = Span { from: first.span.from, to: last.span.to }
+  @span = first.span.through(last.span)
 }
 
 fn Assertion.amount_in(self, sentence: [Piece]) -> Int {
@@ -164,7 +164,7 @@ pub fn assertions_in(phrase: [Piece], stint: Int?) -> List<Assertion> {
     is_known = stint is not none or is_tracked(before, after)
     last = after.last_where(word => not small_words.has(word.word())) else piece
     found.push(Assertion {
-      span: Span { from: piece.span.from, to: last.span.to },
+      span: piece.span.through(last.span),
       needed: amount.needed(),
       scope: if is_known { some(scope) } else { none },
       stint,

@@ -3,7 +3,7 @@ import ./amounts { bare_amount_at, unit_of }
 import ./assertions { may_be_about_nursing }
 import ./conditions { is_window }
 import ./pieces { Piece, phrase_around, wards_in, word_at, wording_at }
-import ./tokens { Span, Token, word_set }
+import ./tokens { Token, word_set }
 
 pub fn with_units_carried_on(sentence: [Piece]) -> List<Piece> {
   var at = sentence.find_where(piece => piece.amount() is not none) else return sentence
@@ -26,7 +26,7 @@ pub fn with_units_carried_on(sentence: [Piece]) -> List<Piece> {
         pieces.push(Piece {
           meaning: :amount(found.value),
           text: tokens[at..found.next].map(token => token.text).join(" "),
-          span: Span { from: tokens[at].span.from, to: tokens[found.next - 1].span.to },
+          span: tokens[at].span.through(tokens[found.next - 1].span),
           is_carried_on: true,
         })
 

@@ -50,7 +50,7 @@ pub fn conditions_in(pieces: [Piece], amount: Int) -> List<Condition> {
     if is_title and not pieces[..at].any(it => it.span.from == amount) { continue }
 
     last = if is_window(pieces, at + 1) { pieces[at + 1] } else { piece }
-    found.push(Condition { topic, span: Span { from: piece.span.from, to: last.span.to } })
+    found.push(Condition { topic, span: piece.span.through(last.span) })
   }
 
   found

@@ -168,7 +168,7 @@ fn hints_for(stint: Stint) -> List<Hint> {
 fn dates_of(draft: Draft) -> Span {
   first = draft.start else draft.end else panic("a draft has a date")
   last = draft.end else first
-  Span { from: min(first.span.from, last.span.from), to: max(first.span.to, last.span.to) }
+  first.span.through(last.span)
 }
 
 const past_job_words = word_set("was at")

@@ -183,7 +183,7 @@ fn pieces_of(tokens: [Token]) -> List<Piece> {
   var pieces = List<Piece>(), at = 0
   while at < tokens.size {
     found = meaning_at(tokens, at, pieces)
-    span = Span { from: tokens[at].span.from, to: tokens[found.next - 1].span.to }
+    span = tokens[at].span.through(tokens[found.next - 1].span)
     text = tokens[at..found.next].map(token => token.text).join(" ")
     pieces.push(Piece { meaning: found.value, text, span })
     at = found.next

@@ -4,6 +4,11 @@ import ../rules/months { month_names }
 // A part of a paragraph, in bytes.
 pub data Span { from: Int, to: Int } where from <= to
 
+// Covers both in either order, since a sentence's pieces may have been reordered.
+pub fn Span.through(self, other: Span) -> Span {
+  Span { from: min(@from, other.from), to: max(@to, other.to) }
+}
+
 // `text` is in lower case, apart from the abbreviations that would then be ordinary words.
 pub data Token { text: Text, span: Span }
 

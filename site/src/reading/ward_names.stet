@@ -1,6 +1,6 @@
 // Finds the wards that vocabulary.txt doesn't list, such as "the COVID ward".
 import ./pieces { Meaning, Piece, word_at, wording_at }
-import ./tokens { Span, word_set }
+import ./tokens { word_set }
 
 // Makes one piece of each such name in a sentence. Any employer has departments, so those are wards
 // only in a paragraph that `is_nursing`.
@@ -24,7 +24,7 @@ pub fn with_unknown_wards(sentence: [Piece], is_nursing: Bool) -> List<Piece> {
 }
 
 fn join(edit pieces: List<Piece>, from: Int, take meaning: Meaning) {
-  span = Span { from: pieces[from].span.from, to: pieces[pieces.size - 1].span.to }
+  span = pieces[from].span.through(pieces[pieces.size - 1].span)
   text = pieces[from..].map(piece => piece.text).join(" ")
   pieces.truncate(from)
   pieces.push(Piece { meaning, text, span })
