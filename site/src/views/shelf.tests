@@ -1,4 +1,4 @@
-import test_tabs { open_tab }
+import test_tabs { BrowserTab, open_tab }
 import ../helpers { paragraphs }
 
 with test_tabs
@@ -40,4 +40,19 @@ test "deleting asks first, and the last one leaves a blank page that saves" {
   tab.type("Paragraph 1", "A new start")
   tab.reload()
   expect paragraphs(tab) == ["A new start"]
+}
+
+fn ask_to_delete_in(tab: BrowserTab) {
+  tab.click("Statements")
+  tab.click("Delete this statement…")
+}
+
+test "a yes to deleting a statement that has already gone deletes no other" {
+  (first, second) = (open_tab("/"), open_tab("/"))
+  ask_to_delete_in(first)
+  ask_to_delete_in(second)
+  second.click("Delete")
+  second.type("Paragraph 1", "Bea's career")
+  first.click("Delete")
+  expect paragraphs(second) == ["Bea's career"]
 }
