@@ -12,6 +12,21 @@ const typing_pause = 2s
 data Shelf { statements: List<Statement> }
 Shelf is Json
 
+fn Shelf.next_id(self) -> Int {
+  claim every statement in @statements { statement.id < result }
+
+  (@statements.map(it => it.id).max() else 0) + 1
+}
+
+fn Shelf.remove(edit self, id: Int) {
+  claim @statements == (old @statements).filter(it => it.id != id)
+
+  // No id is given out again, since another tab may still be asking about it.
+  claim @next_id() >= (old self).next_id()
+
+  @statements.retain(it => it.id != id)
+}
+
 live shelf = storage.slot(
   "statements",
   Shelf { statements: [Statement(1, sample.name, sample.text)] },
@@ -49,7 +64,7 @@ pub fn switch_to(id: Int) {
 
 pub fn create(name: Str, text: Str) {
   id = @shelf.change(shelf => {
-    fresh = (shelf.statements.map(it => it.id).max() else 0) + 1
+    fresh = shelf.next_id()
     shelf.statements.insert(0, Statement(fresh, name, text))
     fresh
   })
@@ -58,7 +73,7 @@ pub fn create(name: Str, text: Str) {
 }
 
 pub fn delete(id: Int) {
-  @shelf.change(shelf => shelf.statements.retain(it => it.id != id))
+  @shelf.change(shelf => shelf.remove(id))
   forget_steps()
 }
 
