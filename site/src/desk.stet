@@ -8,14 +8,14 @@ import ./statement { Caret, Statement }
 // Keys that come closer together than this are undone as one step.
 const typing_pause = 2s
 
-// The newest statement is first.
-data Shelf { statements: List<Statement> }
+// The newest statement is first. Every id below `used_below` has been given out.
+data Shelf { statements: List<Statement>, used_below: Int = 1 }
 Shelf is Json
 
 fn Shelf.next_id(self) -> Int {
   claim every statement in @statements { statement.id < result }
 
-  (@statements.map(it => it.id).max() else 0) + 1
+  max(@used_below, (@statements.map(it => it.id).max() else 0) + 1)
 }
 
 fn Shelf.remove(edit self, id: Int) {
@@ -24,6 +24,7 @@ fn Shelf.remove(edit self, id: Int) {
   // No id is given out again, since another tab may still be asking about it.
   claim @next_id() >= (old self).next_id()
 
+  @used_below = @next_id()
   @statements.retain(it => it.id != id)
 }
 
@@ -45,7 +46,7 @@ pub live statements = @shelf.value.statements
 
 pub live open = @statements.first_where(it => it.id == @open_id.value)
   else @statements.first()
-  else Statement(1, "", "")
+  else Statement(@shelf.value.next_id(), "", "")
 
 pub live can_undo = @steps.can_undo()
 pub live can_redo = @steps.can_redo()
