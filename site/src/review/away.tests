@@ -64,6 +64,10 @@ test "a job that only has such words near it is still a job" {
     "I worked in the ICU {when} waiting for my visa.",
     "While looking for a job abroad, I was an ICU nurse {when}.",
     "With no hospital experience I became an ICU staff nurse {when}.",
+    "ICU, {when}, nursing people waiting to have surgery",
+    "I was an ICU nurse for people seeking asylum {when}.",
+    "{when}, although I was not a head nurse, I worked in the ICU.",
+    "I worked in the ICU {when}. In 2020 I had no patients fall.",
     "I was not only an ICU nurse {when}.",
     "ICU, {when}, but not as a head nurse.",
     "I worked in the ICU {when}. In 2020 I never missed a day of work.",

@@ -35,6 +35,9 @@ test "a job's own length stands in for either date" (dates: Dates) {
     "I joined the ICU in {first}, and after {length} I resigned.",
     "I worked in the ICU for {length}, starting in {first}.",
     "After two years in Dubai, I joined the ICU in {first} and stayed for {length}.",
+    "I worked in the ICU for {length}, having started in {first}.",
+    "For {length}, I worked in the ICU, which I joined in {first}.",
+    "I have {length} in the ICU, starting in {first}.",
     "After {length} in the ICU, I resigned in {last}.",
     "From {first} I worked in the ICU for {length} before moving abroad.",
     "I joined the ICU in {first} and stayed {length} before moving abroad.",
@@ -55,4 +58,14 @@ test "a short job between two dates lasts just its length" (dates: Dates, pick: 
     // Neither date is the job's own, so no answer could be written in its place.
     expect doubts_of(told(text), []) == []
   }
+}
+
+test "the length of something else leaves a job all the time between its dates" {
+  rest = each(
+    ", with six months as charge nurse",
+    ", and was on nights for six months",
+    " on six-month contracts",
+    " with children under two years",
+  )
+  expect icu_months("I worked in the ICU between January 2018 and December 2022{rest}.") == (60, 60)
 }

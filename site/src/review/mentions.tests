@@ -56,3 +56,12 @@ test "the next job may be named a sentence before its dates" {
   text = "I was a staff nurse from 2015 to 2019. My next job was in the ICU. I worked there throughout 2020."
   expect labels(text) == ["Nursing", "Intensive care"]
 }
+
+test "neither a résumé's title nor its lack of capitals joins its entries" {
+  text = each(
+    "Ana Reyes, RN\nJan 2015 - Dec 2016\nStaff Nurse, ICU\nJan 2017 - Dec 2022\nStaff Nurse",
+    "icu nurse, jan 2015 - dec 2016\nstaff nurse, jan 2017 - dec 2022",
+    "staff nurse, jan 2010 - dec 2014\nicu nurse, jan 2015 - dec 2016",
+  )
+  expect icu_months(text) == (24, 24)
+}

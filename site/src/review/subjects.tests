@@ -64,9 +64,15 @@ test "a ward that's another matter leaves a claim about all nursing" {
   rest = each(
     " to offer your ICU",
     ", including the ICU",
+    ", in Manila and Cebu",
+    ", in addition to my ICU certificate",
     ", as well as an ICU certificate",
     " and some ICU experience",
     ", and hope to work in the ICU",
   )
   expect status_of(in_er, "four years of nursing experience{rest}") == :supported
+}
+
+test "a claim that has its ward takes no other from after a comma" {
+  expect status_of(in_er, "four years in the ICU, on top of my ER work") == :unsupported
 }
