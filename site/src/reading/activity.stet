@@ -56,6 +56,7 @@ const after_a_denial = word_set("""
 pub fn denies_job(phrase: [Piece]) -> Bool {
   subject = phrase.find_where(piece => piece.word() is "i" | "i've") else return false
   job = subject + (phrase[subject..].find_where(tells_of_job) else return false)
+  if phrase[job].is_cue([:special_role]) or phrase[job].text == "patients" { return false }
   word = phrase[subject..job].last_where(
     piece => not after_a_denial.has(piece.word()) and not piece.is_cue([:false_friend])
   )

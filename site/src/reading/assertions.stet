@@ -128,11 +128,15 @@ fn is_about_career(phrase: [Piece], sentence: [Piece]) -> Bool {
   if has_word(phrase, summing_up) { return true }
   if not has_date(sentence) { return not refers_back(sentence) }
 
-  // "I have two years in the ICU since 2021" isn't a job that has gone on since then, and nor does
-  // such an amount take its date from another phrase.
+  // "I have two years in the ICU since 2021" isn't a job that has gone on since then.
   is_held = phrase.find_where(piece => piece.amount() is not none) is some(at)
     and word_at(phrase, at - 1) == "have"
-  if is_held and (has_word(sentence, time_limits) or not has_date(phrase)) { return true }
+  if is_held and has_word(sentence, time_limits) { return true }
+
+  // Nor is "I graduated in 2015 and have six years in the ICU" one that ended then.
+  if is_held and word_at(phrase, 0) == "and" and not has_date(phrase) {
+    return not refers_back(phrase)
+  }
 
   // In "I worked there from 2015 to 2020 and spent two years in the ICU", not all of it was ICU.
   is_afterword = has_cue(sentence, [:work, :role]) and not has_cue(phrase, [:work, :role])

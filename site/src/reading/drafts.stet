@@ -59,11 +59,14 @@ fn take_heading(edit drafts: List<Draft>, at: Int) {
     else between.find_last_where(line => implied_activity(line) is not none)
     else return
 
-  // In a résumé, each entry is laid out as the one before it is.
+  // In a résumé, each entry is laid out as the one before it is, and as the last one is.
+  ends_with_post = drafts[drafts.size - 1].trailing.first() is some(line)
+    and has_cue(line, [:role, :title, :study])
   earlier = drafts[at - 1]
   is_under_heading = earlier.is_bare()
     and (stated_activity(earlier.leading) else implied_activity(earlier.leading)) is not none
     and drafts[at].is_bare()
+    and not ends_with_post
   is_next_job = between[from].any(piece => piece.word() == "next") and refers_back(drafts[at].own)
   if not is_under_heading and not is_next_job { return }
 

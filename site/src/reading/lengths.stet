@@ -30,7 +30,7 @@ pub fn time_in_job(words: [Piece]) -> Length? {
 
 fn came_before(words: [Piece], at: Int, date: Int) -> Bool {
   // This is "I was a staff nurse for five years before moving to the ICU in 2019".
-  if at < phrase_around(words, date).0 and phrase_with(words, date).any(begins_another_job) {
+  if at < phrase_around(words, date).0 and begins_another_job(phrase_with(words, date)) {
     return true
   }
 
@@ -50,8 +50,9 @@ fn looks_back(lead: [Piece]) -> Bool {
     or (word_at(lead, opener) == "after" and wording_at(lead, opener + 1).ends_with("ing"))
 }
 
-fn begins_another_job(piece: Piece) -> Bool {
-  piece.is_cue([:start, :move, :comeback, :appointment]) and piece.text != "starting"
+fn begins_another_job(phrase: [Piece]) -> Bool {
+  has_cue(phrase, [:start, :move, :comeback, :appointment])
+    and not phrase.any(piece => piece.text is "starting" | "having" | "which" | "where")
 }
 
 fn phrase_with(words: [Piece], at: Int) -> [Piece] {

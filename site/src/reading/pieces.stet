@@ -7,6 +7,7 @@ import ./amounts { Amount, amount_at, is_rate, short_length_at }
 import ./dates { connectors, date_at, earliest_after, latest_before }
 import ./family { relative_at }
 import ./hours { Hours, hours_at }
+import ./postings { patients }
 import ./tokens { Found, Span, Token, text_at, tokens_of, word_set }
 import ./vocabulary { Cue, is_case_of, term_at }
 import ./ward_names { with_unknown_wards }
@@ -230,6 +231,11 @@ fn meaning_at(tokens: [Token], at: Int, earlier: [Piece]) -> Found<Meaning> {
   found = term else return Found { value: :word(tokens[at].text), next: at + 1 }
   match found.value {
     :cue(:placement) if is_taught(tokens, at, found.next) => Found {
+      value: :cue(:false_friend),
+      next: found.next,
+    }
+    // In "people seeking care", it isn't the nurse who seeks.
+    :cue(:seeking) if patients.has(text_at(tokens, at - 1)) => Found {
       value: :cue(:false_friend),
       next: found.next,
     }

@@ -64,7 +64,7 @@ fn is_occasional(clause: [Piece], ward: Int) -> Bool {
     or (next.is_cue([:occasional]) and word_at(rest, 1) is "" | "from" | "between" | "too" | ")")
 }
 
-const patients = word_set("""
+pub const patients = word_set("""
   patient patients case cases client clients adults children babies infants mothers people those
   victims admission admissions transfers referrals
   """)

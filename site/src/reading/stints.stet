@@ -8,7 +8,9 @@ import ./hours { Hours }
 import ./job_hours { hours_of }
 import ./lengths { is_extended, time_away, time_in_job }
 import ./open_leave { gives_first_month }
-import ./pieces { Piece, has_cue, has_date, has_word, phrases_of, wards_in, word_at }
+import ./pieces {
+  Piece, has_cue, has_date, has_word, phrase_around, phrases_of, wards_in, word_at, wording_at,
+}
 import ./tokens { Span, word_set }
 
 // An entry, with where its dates are written. A date that was worked out has no span.
@@ -165,7 +167,15 @@ fn somewhere_between(draft: Draft, stated: Length?) -> Period? {
   at = try draft.own.find_where(piece => piece.span == start.span)
   whole = try between(start.months, end.months)
   if word_at(draft.own, at - 1) != "between" or whole.core().length() <= length.most { return none }
-  fitted(whole.reach(), whole.reach(), length)
+  if says_how_long(draft.own) { fitted(whole.reach(), whole.reach(), length) } else { none }
+}
+
+// Whether the first length goes with the main verb, unlike in "…, with six months on nights".
+fn says_how_long(clause: [Piece]) -> Bool {
+  at = clause.find_where(piece => piece.length() is not none) else return false
+  subject = clause.find_where(piece => piece.word() == "i") else return false
+  phrase_around(clause, at).0 <= subject
+    and wording_at(clause, at - 1) is "for" | "spent" | "worked" | "took" | "only"
 }
 
 // This is none if the dates contradict each other.

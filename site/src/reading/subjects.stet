@@ -1,6 +1,6 @@
 // Keeps a claim together with the words that say what its years were spent on.
 import ./assertions { may_be_about_nursing }
-import ./pieces { Piece, has_amount, has_cue, has_date, has_word, word_at, wording_at }
+import ./pieces { Piece, has_amount, has_cue, has_date, has_word, wards_in, word_at, wording_at }
 import ./tokens { word_set }
 
 pub fn with_subjects_joined(phrases: [List<Piece>]) -> List<List<Piece>> {
@@ -21,7 +21,7 @@ fn introduces(phrase: [Piece], next: [Piece]) -> Bool {
   is_post and word_at(next, 1) == "with" and has_amount(next) and not has_date(phrase + next)
 }
 
-const new_matters = word_set("i well")
+const new_matters = word_set("i well addition top")
 
 // Whether the first of the `later` phrases carries on the claim in this one.
 fn says_more(phrase: [Piece], later: [List<Piece>]) -> Bool {
@@ -37,7 +37,7 @@ fn says_more(phrase: [Piece], later: [List<Piece>]) -> Bool {
     return true
   }
 
-  word_at(next, 0) == "," and says_where_or_how(next[1..])
+  word_at(next, 0) == "," and says_where_or_how(next[1..], not wards_in(subject).is_empty())
 }
 
 const nouns = word_set("experience work practice nursing service care")
@@ -47,9 +47,17 @@ fn has_noun(words: [Piece]) -> Bool { words.any(piece => nouns.has(piece.text)) 
 const lead_ins = word_set("working specifically entirely exclusively solely wholly primarily")
 
 // These are "specifically in the ICU" and "working 40 hours a week".
-fn says_where_or_how(words: [Piece]) -> Bool {
+fn says_where_or_how(words: [Piece], has_ward: Bool) -> Bool {
   first = words.first_where(piece => not lead_ins.has(piece.text)) else return false
-  first.meaning is :hours(_) or first.word() is "in" | "on" | "at" | "as"
+  if first.meaning is not :hours(_) and first.word() is not ("in" | "on" | "at" | "as") {
+    return false
+  }
+
+  words.any(
+    piece => piece.meaning is :hours(_)
+      or piece.is_cue([:role])
+      or (piece.ward() is not none and not has_ward)
+  )
 }
 
 // Cuts "a BSN graduate with four years of ICU experience" so that the claim isn't taken for study.

@@ -130,8 +130,12 @@ const unfinished = word_set("a an the and of in on at as to from until since for
 fn wraps_line(text: Str, tokens: [Token], at: Int) -> Bool {
   if tokens[at].text != "\n" { return false }
   next = tokens.get(at + 1) else return false
+  if unfinished.has(text_at(tokens, at - 1)) { return true }
+
+  // A résumé's lines may have no capitals, but nor do they have a subject.
+  is_prose = tokens[..at].last_where(token => token.text is "i" | ".")?.text == "i"
   is_lower_case = text[next.span.from] is 'a'..='z' and next.text != "i"
-  is_lower_case or unfinished.has(text_at(tokens, at - 1))
+  is_lower_case and (is_prose or unfinished.has(next.text))
 }
 
 fn touches_word(tokens: [Token], at: Int) -> Bool {
