@@ -76,10 +76,11 @@ and claims that were read from each paragraph, and stop at the values that the p
 - However the periods' dates are narrowed, **a supported claim never turns unsupported,** and the
   months that were sure stay in the lowest total.
 - Nor does the reverse happen, and the highest gains no impossible months, unless an answer shows
-  that some leave fell between two jobs.
+  that leave which came off may have fallen between two jobs.
 - With every date exact, and no doubt about which jobs count, the two totals are the same.
 
-A statement is deleted only after a yes. That proof trusts Stet's model of how a page runs.
+A statement is deleted only after a yes. That proof trusts Stet's model of how a page runs. Deleting
+it removes no other, and doesn't free its id for a new one.
 
 These are **only tested**.
 
@@ -91,7 +92,8 @@ These are **only tested**.
 - That both totals can really happen, where each job has a start and a later end. Otherwise the
   range may be wider than it has to be, as when one vague date ends a job and starts the next.
 - The choice of date to pin down, how far it moves a total, and writing the answer into its
-  sentence. That an answer never widens the range is tested on a few sentences only.
+  sentence. That an answer doesn't widen the range is tested on a few sentences only, and the third
+  open question is an exception. For leave in days, the prompt may overstate the move by a month.
 - That an overlap is listed when its months aren't sure.
 - Editing, saving, and all that's worded or drawn.
 
@@ -196,6 +198,25 @@ it's given as a place of work, as by "in the ER". A job that names no ward still
 patients. *Limit:* "patients stabilized in the ER" still shares the job.
 
 ## Questions that the brief leaves open
+
+The first four can leave a claim supported that an employer would dispute.
+
+1. **Does a dated spell on another ward, or at home, interrupt a job?** Today it runs beside it. Four
+   years in the ICU stay four with "from March 2020 to March 2021 I was assigned to the ER", or a year
+   "at home to care for my mother". Nor does a move end a job that's in another paragraph, or one
+   whose own end may be in the same month. Taking those months off the lowest total would be
+   stricter, but would hold back each nurse who had a second job.
+2. **Should undated leave in a paragraph of its own lower the totals?** Today it only gets a hint.
+   It could come off the lowest total, as leave with vague dates does.
+3. **How long is leave that's given one month, in a job's vague start or end?** If it may have been
+   between jobs, it lasts that month. An answer that puts it inside the job lets it run on, so a
+   supported claim can go back to "Not yet supported". The page could ask for its end at once.
+4. **Is "four years in the ICU and the ER" true of a nurse who was only in the ER?** Today it's
+   supported, since the wards are added together. It could need some time in each.
+5. **Has a job that ends this month ended?** It counts as still going on, so leave that starts this
+   month takes one month off it.
+6. **Which March is "from March to early 2019"?** It's March 2019, which gives the lower total.
+   March 2018 is likelier, but would add a year on a guess.
 
 | Question | What the page does |
 |-|-|

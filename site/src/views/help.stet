@@ -28,7 +28,8 @@ pub view Help(on.close) {
         <li>
           <strong>"Study and leave explain a gap, and add no practice. "</strong>
           "Leave that was taken during a job comes off that job, so give its dates or its length. "
-          "With only a starting month, it may have lasted for the rest of the job."
+          "With only a starting month, it may have lasted for the rest of the job. "
+          "If vague dates may put it inside a job, it comes off the lowest total."
         </li>
         <li>
           <strong>"A claim with a condition isn't checked, "</strong>
