@@ -128,8 +128,8 @@ days to a month, so 105 days is 3 to 4 months. *Limit:* they aren't read as the 
 of personal time, or as a claim, and "working days" aren't read at all.
 
 **Every part of an amount counts,** as in "4½ years" or "6 years, 3 months". A job or leave of "two
-or three years" may be either, and a claim of that needs all three. *Limit:* of "six to eight weeks",
-only the eight is read.
+or three years" may be either, and a claim of that needs all three. *Limit:* of "six to eight
+weeks", only the eight is read.
 
 **A job takes only its own length.** "After five years as a staff nurse, I joined the ICU in 2019"
 still needs an end, and "six months between 2018 and 2022" lasts six months. *Limit:* a contract's
@@ -140,9 +140,10 @@ before words such as "specifically in" or "full-time". A line break ends no sent
 goes on. Two wards with no word between them, as in "pediatric oncology", are not checked. *Limit:*
 a ward in the next sentence is missed, and the claim is then tested against all nursing.
 
-**Experience that a nurse has, brings or offers is a claim,** even beside words about study or plans,
-as in "a BSN graduate with six years of ICU experience". *Limit:* there it needs a word such as
-"experience" or "work". "I worked there for six years" is missed, unless it's in its job's paragraph.
+**Experience that a nurse has, brings or offers is a claim,** even beside words about study or
+plans, as in "a BSN graduate with six years of ICU experience". *Limit:* there it needs a word such
+as "experience" or "work". "I worked there for six years" is missed, unless it's in its job's
+paragraph.
 
 **A claim with a condition is not checked.** It's quoted whole, and its note names the condition.
 That's a date, or a keyword for when, continuity, pay, registration, setting or country, in the
@@ -183,14 +184,14 @@ whatever ward or hospital is named. Supervising those students is work, and so i
 between" wards. *Limit:* a relative is a word for kin after "my" or "our", or such as "an aunt". So
 one who's only given by name, or a friend, is taken for a patient.
 
-**A job that's sought or denied adds nothing.** "Looking for a nursing job" is personal time. "I could
-not find work", "I was away from the ward" and dates after "except" are leave. *Limit:* any other
-time at a hospital is taken for nursing, even under a title that the page doesn't know, such as
-"pharmacist" or "midwife", or one that's given only in the next sentence.
+**A job that's sought or denied adds nothing.** "Looking for a nursing job" is personal time. "I
+could not find work", "I was away from the ward" and dates after "except" are leave. *Limit:* any
+other time at a hospital is taken for nursing, even under a title that the page doesn't know, such
+as "pharmacist" or "midwife", or one that's given only in the next sentence.
 
-**A job doesn't take a ward that was only studied, applied to or denied,** or that's in the heading of
-a résumé's next entry. *Limit:* a heading begins at its post, so a line above that goes with the entry
-before, unless a blank line parts them.
+**A job doesn't take a ward that was only studied, applied to or denied,** or that's in the heading
+of a résumé's next entry. *Limit:* a heading begins at its post, so a line above that goes with the
+entry before, unless a blank line parts them.
 
 **Where a job names its ward, words about its patients add no other.** That's a ward's name just
 before a word such as "patients" or "failure", or after a word for patients or their care, unless
@@ -201,10 +202,10 @@ patients. *Limit:* "patients stabilized in the ER" still shares the job.
 
 The first four can leave a claim supported that an employer would dispute.
 
-1. **Does a dated spell on another ward, or at home, interrupt a job?** Today it runs beside it. Four
-   years in the ICU stay four with "from March 2020 to March 2021 I was assigned to the ER", or a year
-   "at home to care for my mother". Nor does a move end a job that's in another paragraph, or one
-   whose own end may be in the same month. Taking those months off the lowest total would be
+1. **Does a dated spell on another ward, or at home, interrupt a job?** Today it runs beside it.
+   Four years in the ICU stay four with "from March 2020 to March 2021 I was assigned to the ER", or
+   a year "at home to care for my mother". Nor does a move end a job that's in another paragraph, or
+   one whose own end may be in the same month. Taking those months off the lowest total would be
    stricter, but would hold back each nurse who had a second job.
 2. **Should undated leave in a paragraph of its own lower the totals?** Today it only gets a hint.
    It could come off the lowest total, as leave with vague dates does.

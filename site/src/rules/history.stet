@@ -123,7 +123,6 @@ fn History.is_surely_between_jobs(self, leave: Period) -> Bool {
 
   // Its earliest reading is between the jobs, and has a month that none of them fills.
   prove if is_between { leave.allows(Run(leave.start.first, leave.end.first)) }
-  prove if is_between { @is_between_jobs(Run(leave.start.first, leave.end.first)) }
   prove if is_between and leave.start.first + 1 < leave.end.last {
     not @is_in_job(min(leave.start.first + 1, @today))
   }

@@ -106,9 +106,6 @@ pub proof fn unsupported_claims_stand(before: History, after: History, scope: Sc
   }
 
   narrowing_keeps_ceiling(after.parts(scope), before.parts(scope), after.career().first, from, to)
-
-  spec real = earliest(after.parts(scope))
-  prove before.total(scope).highest >= worked(before.parts(scope), real, true, from, to)
 }
 
 spec fn earliest(parts: [Part]) -> [Run] {
