@@ -77,7 +77,7 @@ and claims that were read from each paragraph, and stop at the values that the p
   months that were sure stay in the lowest total.
 - Nor does the reverse happen, and the highest gains no impossible months, unless an answer shows
   that leave which came off may have fallen between two jobs.
-- With every date exact, and no doubt about which jobs count, the two totals are the same.
+- With every date exact, and no doubt about which jobs count, a career's two totals are the same.
 
 A statement is deleted only after a yes. That proof trusts Stet's model of how a page runs. Deleting
 it removes no other, and doesn't free its id for a new one.
