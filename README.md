@@ -175,6 +175,16 @@ and an office such as "the fraud unit" may be taken for a ward.
 total.** The job's own ward keeps its months. *Limit:* the word has to be in the same phrase, and "I
 also worked in the ER" is taken for a second job with no dates, which changes nothing.
 
+**A move to another ward interrupts an earlier job,** in any paragraph. That's a ward after
+"assigned", "moved", "transferred", "redeployed" or the like, with no "also" before it. If a job on
+another ward may have been going on, the spell's months after its first leave that ward's lowest
+total, and a hint says so. With no end, even "in 2021", it runs to that job's end. A lone "moved" or
+"transferred" in the job's own paragraph ends the job there, and an undated move shares it.
+*Limit:* the months come off even if a second job was on the old ward, and they're still shown as in
+two jobs. A move in a job's last month or vague end needs an end of its own, and so does one whose
+return is told in another paragraph. An undated move is missed outside its job's paragraph, and "I
+was assigned to the ER for a year" is only a claim.
+
 **A job that's given both full-time and part-time hours adds only to the highest full-time total.**
 The hours of study, of other people, or of what the nurse "also" did aren't the job's. *Limit:* that
 takes in its months before a dated change, and a change in another paragraph is missed.

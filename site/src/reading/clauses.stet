@@ -2,6 +2,7 @@
 import ../rules/months { Month, Run }
 import ./activity { implied_activity, stated_activity }
 import ./dates { connectors }
+import ./moves { tells_of_move }
 import ./pieces { Piece, has_cue, nearest_first, opens_phrase, word_at }
 import ./postings { with_wards_marked }
 import ./tokens { Span }
@@ -82,7 +83,9 @@ table strength_of_break(word: Str, next: Str) -> Int {
 
 // Finds the strongest break between two dates, and of those the last.
 fn best_cut(sentence: [Piece], from: Int, to: Int) -> Int {
-  var best = from, strongest = 0
+  // The move has the first date in "In March 2020 I moved to the ER until June 2020".
+  ends_move = word_at(sentence, to - 1) is "until" | "till" and tells_of_move(sentence[from..to])
+  var best = if ends_move { to - 1 } else { from }, strongest = 0
   for at in from..to {
     strength = strength_of_break(word_at(sentence, at), word_at(sentence, at + 1))
     if opens_phrase(sentence, at) and strength >= strongest { (best, strongest) = (at, strength) }

@@ -6,6 +6,8 @@ import ./activity { implied_activity, stated_activity }
 import ./clauses { Clause, Role, Written, clauses_of }
 import ./hours { Hours }
 import ./job_hours { hours_in, is_second_job }
+import ./lengths { time_in_job }
+import ./moves { tells_of_move }
 import ./pieces {
   Piece, has_amount, has_cue, has_length, has_word, nearest_first, wards_in, word_at,
 }
@@ -153,12 +155,21 @@ fn Draft.is_job_without_end(self) -> Bool { @may_be_job() and @end is none and n
 
 fn only(date: Written, month: Month) -> Written { Written { ..date, months: Run(month, month) } }
 
-// A move ends the job before it. If that was said to go on for longer, the new one takes the rest.
+// The words for a move may be in another sentence, if that's what gives the job its ward.
+pub fn Draft.is_move(self) -> Bool {
+  if not wards_in(@own).is_empty() { return tells_of_move(@own) }
+  ([@leading] + @trailing).first_where(it => not wards_in(it).is_empty()) is some(words)
+    and tells_of_move(words)
+}
+
+// A move ends the job before it. If that was said to go on for longer, the new one takes the rest,
+// unless it has a length of its own.
 fn add_move(edit drafts: List<Draft>, take next: Draft, date: Written) {
   next.start = date
   if drafts.find_last_where(draft => draft.may_be_job() and not draft.is_during) is some(at) {
     edit job = drafts[at]
-    if job.end.map(end => date.months.last < end.months.first) else true {
+    takes_rest = time_in_job(next.own) is none
+    if job.end.map(end => takes_rest and date.months.last < end.months.first) else true {
       (next.end, next.is_since) = (job.end, job.is_since)
       job.end = date
     }
@@ -167,16 +178,46 @@ fn add_move(edit drafts: List<Draft>, take next: Draft, date: Written) {
   drafts.push(next)
 }
 
+// Its end was written before its start, for the job that it moved from.
+fn Draft.has_taken_rest(self) -> Bool {
+  (some(start), some(end)) = (@start, @end) else return false
+  end.span.from < start.span.from
+}
+
 // "I returned in September" ends the time away. It only starts a job if it says where.
 fn add_comeback(edit drafts: List<Draft>, draft: Draft, date: Written) {
-  away = drafts.find_last_where(it => not it.may_be_job() and it.end is none)
+  if drafts.last() is some(last) and last.has_taken_rest() and draft.moves_back_from(last) {
+    add_move(edit drafts, draft, date)
+    return
+  }
+
+  away = drafts.find_last_where(
+    it => it.end is none and (not it.may_be_job() or draft.moves_back_from(it))
+  )
   if away is some(at) { drafts[at].end = date }
   if away is none or implied_activity(draft.own) is not none {
     drafts.push(Draft { ..draft, start: date })
   }
 }
 
+fn Draft.moves_back_from(self, spell: Draft) -> Bool {
+  spell.is_move() and wards_in(@own).any(ward => not wards_in(spell.own).has(ward))
+}
+
+// "In March 2020 I moved to the ER until June 2020" gives the rest back to the job that it left.
+fn cut_move_short(edit drafts: List<Draft>, date: Written) -> Bool {
+  move = drafts.last() else return false
+  if not move.has_taken_rest() or date.months.last >= (move.end?.months.first else 0) {
+    return false
+  }
+
+  job = drafts.find_where(it => it.end == move.start) else return false
+  drafts[job].end = replace(edit drafts[drafts.size - 1].end, date)
+  true
+}
+
 fn add_end(edit drafts: List<Draft>, ending: Draft, role: Role, date: Written) {
+  if role == :until and ending.may_be_job() and cut_move_short(edit drafts, date) { return }
   is_repeated = drafts.last_where(it => it.may_be_job())?.end?.months == date.months
   if role == :end and is_repeated { return }
 

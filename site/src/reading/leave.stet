@@ -51,7 +51,7 @@ fn measure(edit stints: List<Stint>, remark: Remark, measured: [Remark], today: 
 // remark's sentence comes first.
 fn job_of(remark: Remark, stints: [Stint]) -> Int? {
   jobs = List.filled_by(stints.size, at => at).filter(at => {
-    stints[at].entry.activity is :nursing | :unnamed_work | :other_work
+    stints[at].entry.activity is :nursing | :unnamed_work | :other_work and not stints[at].is_open
   })
 
   jobs.min_by(at => {

@@ -1,10 +1,11 @@
 // Everything that the page reads in one paragraph.
-import ../rules/entry { Entry }
+import ../rules/entry { Entry, Ward }
 import ../rules/months { Month }
 import ./assertions { Assertion, assertions_in, take_assertions }
 import ./bare_numbers { with_units_carried_on }
 import ./drafts { Draft, drafts_of }
 import ./leave { place_leave }
+import ./moves { rest_of_job }
 import ./open_leave { to_end_of_job }
 import ./pieces { Piece, has_cue, has_word, sentences_of }
 import ./stints { Stint, Unread, phrases_on_length, stint_of }
@@ -21,6 +22,8 @@ pub type Hint =
   | undated_leave
   | unmeasured_leave
   | open_leave(Span)
+  | open_move(Span)
+  | moved_away(Span, Ward)
 
 pub data Reading {
   pieces: List<Piece>,
@@ -60,8 +63,8 @@ pub fn read_paragraph(text: Str, today: Month) -> Reading {
   reading
 }
 
-// Takes the whole statement's jobs, since leave may be told in another paragraph than its job.
-pub fn Reading.settle_open_leave(edit self, jobs: [Entry], today: Month) {
+// Takes the whole statement's jobs, since leave or a move may be told in another paragraph.
+pub fn Reading.settle_open_ends(edit self, jobs: [Entry], today: Month) {
   claim @is_settled_from(old self, jobs, today)
 
   told = replace(edit @stints, [])
@@ -78,11 +81,11 @@ pub fn Reading.settle_open_leave(edit self, jobs: [Entry], today: Month) {
       continue
     }
 
-    date = stint.start else panic("open leave has a start")
-    if to_end_of_job(stint.entry, jobs, today) is some(entry) {
+    date = stint.start else panic("an open period has a start")
+    if stretched(stint.entry, jobs, today) is some(entry) {
       @stints.push(Stint { ..stint, entry, is_during: false })
       @hints.retain(hint => hint != :only_a_year(date))
-      @hints.push(:open_leave(date))
+      @hints.push(if entry.is_move { :open_move(date) } else { :open_leave(date) })
     } else if stint.is_during or stint.is_measured {
       @stints.push(stint)
     } else {
@@ -91,11 +94,15 @@ pub fn Reading.settle_open_leave(edit self, jobs: [Entry], today: Month) {
     }
   }
 
-  // A job moves up if some leave before it was left out.
+  // A job moves up if an open period before it was left out.
   for edit assertion in @assertions { assertion.stint = assertion.stint.map(job => positions[job]) }
 }
 
-// Only open leave has changed, and each assertion is still about the same job.
+pub fn stretched(open: Entry, jobs: [Entry], today: Month) -> Entry? {
+  if open.is_move { rest_of_job(open, jobs) } else { to_end_of_job(open, jobs, today) }
+}
+
+// Only what was open has changed, and each assertion is still about the same job.
 pub spec fn Reading.is_settled_from(self, told: Reading, jobs: [Entry], today: Month) -> Bool {
   @stints == told.stints.filter_map(stint => settled(stint, jobs, today))
     and @assertions.size == told.assertions.size
@@ -121,14 +128,14 @@ pub proof fn settling_keeps(
   require after.is_settled_from(told, jobs, today), told.stints.has(stint)
 
   claim if not stint.is_open { after.stints.has(stint) }
-  claim if stint.is_open and to_end_of_job(stint.entry, jobs, today) is some(entry) {
+  claim if stint.is_open and stretched(stint.entry, jobs, today) is some(entry) {
     after.stints.has(Stint { ..stint, entry, is_during: false })
   }
 }
 
 spec fn settled(stint: Stint, jobs: [Entry], today: Month) -> Stint? {
   if not stint.is_open { return stint }
-  match to_end_of_job(stint.entry, jobs, today) {
+  match stretched(stint.entry, jobs, today) {
     some(entry) => Stint { ..stint, entry, is_during: false }
     none => if stint.is_during or stint.is_measured { stint } else { none }
   }

@@ -113,7 +113,7 @@ test "any jumble of words reads to periods that make sense" (picks: List<u8>) {
   text = picks.map(pick => fragments[pick % fragments.size]).join(" ")
   var reading = read_paragraph(text, today)
   jobs = reading.stints.map(stint => stint.entry).filter(entry => entry.may_be_practice())
-  reading.settle_open_leave(jobs, today)
+  reading.settle_open_ends(jobs, today)
   for stint in reading.stints {
     period = stint.entry.period
     expect not period.start.is_empty() and not period.end.is_empty()

@@ -7,6 +7,7 @@ import ./drafts { Draft }
 import ./hours { Hours }
 import ./job_hours { hours_of }
 import ./lengths { is_extended, time_away, time_in_job }
+import ./moves { tells_of_move }
 import ./open_leave { gives_first_month }
 import ./pieces {
   Piece, has_cue, has_date, has_word, phrase_around, phrases_of, wards_in, word_at, wording_at,
@@ -21,7 +22,7 @@ pub data Stint {
   end: Span?,
   is_during: Bool,
   is_ongoing: Bool,
-  // This is leave with a first month, but no end and no whole length.
+  // This is leave with a first month, or a move, that has no end and no whole length.
   is_open: Bool = false,
   // Its two dates aren't its own start and end, but it lies somewhere between them.
   is_bounded: Bool = false,
@@ -42,18 +43,24 @@ pub fn Stint.position(self) -> Int { (@start else @end)?.from else 0 }
 
 pub type Unread = no_start | no_end | out_of_order | no_activity | no_workplace | in_future
 
+// "During 2021 I was assigned to the ER" ends in 2021.
+const within = word_set("during month")
+
 pub fn stint_of(draft: Draft, today: Month) -> Stint {
   activity = activity_of(draft) else fail Unread.no_activity
   if (activity is :nursing | :unnamed_work) and is_summary(draft) { fail Unread.no_workplace }
   is_ongoing = draft.end is none and not draft.is_during and goes_on(draft)
   length = stated_length(draft, activity)
-  is_open = activity == :leave
-    and draft.end is none
+  is_move = activity == :nursing and draft.is_move()
+  is_open = draft.end is none
     and not is_ongoing
-    and (length is none or is_extended(draft.own))
-    and gives_first_month(draft)
+    and if activity == :leave {
+      (length is none or is_extended(draft.own)) and gives_first_month(draft)
+    } else {
+      is_move and length is none and not has_word(draft.own, within)
+    }
 
-  // Open leave is as short as it can be until the statement's jobs are known.
+  // An open period is as short as it can be until the statement's jobs are known.
   lasted = if is_open and not draft.is_during {
     some(length else Length { least: 1, most: 1 })
   } else {
@@ -68,7 +75,7 @@ pub fn stint_of(draft: Draft, today: Month) -> Stint {
   wards: List<Ward> = if activity == :nursing { wards_of(draft) } else { [] }
   covered: List<Ward> = if activity == :nursing { covered_by(draft) } else { [] }
   Stint {
-    entry: Entry { period, activity, wards, covered, load: hours?.load else :unknown },
+    entry: Entry { period, activity, wards, covered, load: hours?.load else :unknown, is_move },
     hours,
     start: draft.start?.span,
     end: draft.end?.span,
@@ -202,7 +209,11 @@ const changes =
 fn wards_of(draft: Draft) -> List<Ward> {
   after = phrases_after_start(draft.own) + draft.trailing.flat_map(sentence => phrases_of(sentence))
   moves = after
-    .filter(phrase => has_cue(phrase, [:move]) or has_word(phrase, changes))
+    .filter(phrase => {
+      has_cue(phrase, [:move])
+        or has_word(phrase, changes)
+        or (tells_of_move(phrase) and not wards_in(postings_in(draft.own, true)).is_empty())
+    })
     .flat_map(phrase => phrase)
   has_ward = names_ward(draft, moves)
   own = postings_in(draft.own, has_ward)

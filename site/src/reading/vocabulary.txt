@@ -42,7 +42,7 @@ title: nurse, registered nurse, rn, practiced nursing, practised nursing
 
 # A job of some kind.
 work: work, worked, working, works, job, employed, served, serving, volunteered, volunteering
-work: assigned, deployed, contract, shifts, rotated, moonlighted
+work: assigned, deployed, redeployed, seconded, contract, shifts, rotated, moonlighted
 workplace: hospital, hospitals, clinic, medical center, medical centre, medical city, infirmary
 workplace: health center, health centre, ward, wards, patients, bedside
 

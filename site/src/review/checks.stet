@@ -134,13 +134,16 @@ fn outcome_of(assertion: Assertion, take evidence: History, first_entry: Int) ->
   }
 }
 
-// The job is as it was told, no other adds to any total, and just the same leave comes off.
+// The job is as it was told, no other adds to any total, just the same leave comes off, and each
+// move is still one.
 spec fn is_evidence_for(evidence: History, whole: History, job: Int) -> Bool {
   evidence.today == whole.today
     and evidence.entries.size == whole.entries.size
     and every at, told in whole.entries {
       kept = evidence.entries[at]
       kept.period == told.period
+        and kept.is_move == told.is_move
+        and kept.wards == told.wards
         and (if at == job and told.may_be_practice() {
           kept == told
         } else {

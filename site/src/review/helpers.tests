@@ -24,7 +24,8 @@ pub fn unexplained_months(text: Str) -> Int {
 }
 
 pub fn hints(text: Str) -> List<Text> {
-  told(text).passages.flat_map(it => it.reading.hints.map(hint => advice_for(hint, it)))
+  story = told(text)
+  story.passages.flat_map(it => story.hints_on(it).map(hint => advice_for(hint, it)))
 }
 
 // Tests "I have …", in a paragraph of its own, against the jobs.

@@ -1,7 +1,8 @@
 // A spell on another ward, which the nurse was moved to during a job.
 import ../rules/entry { Scope }
 import ../rules/months as calendar { full_name, year_of }
-import ./helpers { Dates, from_to, icu_months, months, one_of, status_of, told }
+import ./checks { checks_of }
+import ./helpers { Dates, from_to, hints, icu_months, months, one_of, status_of, told }
 
 const job = "I worked in the ICU from January 2019 to December 2022."
 const four_years = "four years of ICU experience"
@@ -93,4 +94,63 @@ test "no move during a job changes the total for all nursing, however vague the 
       expect (text, months(text)) == (text, months(work))
     }
   }
+}
+
+test "a hint says why months came off, and is given only if some did" {
+  expect hints("{job}\n\nFrom March 2020 to March 2021 I was assigned to the ER.") == [
+    "The months after the move in “March 2020” come off the lowest total for intensive care. If this was a second job, write “also”.",
+  ]
+  expect hints("{job}\n\nIn January 2021 I moved to the ER.") is [open, _]
+    and open.starts_with("The move in “January 2021” has no end")
+  expect hints("I joined the ICU in 2015, moved to the ER in 2018 and left in 2021.") == []
+}
+
+test "a move takes nothing from a job that had ended, came later or was on the same ward" {
+  move = each(
+    "From December 2022 to June 2023 I was assigned to the ER",
+    "From March 2018 to March 2020 I was assigned to the ER",
+    "From March 2020 to March 2021 I was assigned to the ICU",
+    "From March 2020 to March 2021 I was sometimes assigned to the ER",
+    "From March 2020 to March 2021 I worked in the ER, where I was assigned to triage",
+  )
+  expect (move, icu_months("{job}\n\n{move}.")) == (move, (48, 48))
+}
+
+test "a move that follows its job still needs an end" {
+  text = "{job}\n\nIn {each("December 2022", "March 2023")} I moved to the ER."
+  expect months(text, ward: :emergency) == (0, 0)
+  expect hints(text) is [hint] and hint.contains("When did it end?")
+}
+
+test "a move may be told in other words, or with a vague date" {
+  (move, lowest) = each(
+    ("I was transferred to the ER. I stayed there from March 2020 to March 2021", 36),
+    ("From March 2020 to March 2021 I was moved from the ICU to the COVID ward", 36),
+    ("From March 2020 to March 2021 I was assigned to the ER and the ICU", 36),
+    ("During 2021 I was assigned to the ER", 37),
+    ("In 2021 I spent six months assigned to the ER", 43),
+    ("In 2021 I moved to the ER", 25),
+  )
+  expect (move, icu_months("{job}\n\n{move}.")) == (move, (lowest, 48))
+}
+
+test "coming back to the old ward ends the move" {
+  text = "{job}{each(" ", "\n\n")}In January 2021 I {each("moved", "was assigned")} to the ER. "
+    + "In January 2022 I returned to the ICU."
+  expect months(text, ward: :emergency) == (13, 13) and months(text) == (48, 48)
+  expect 36 <= icu_months(text).0 <= 37
+}
+
+test "a move with no date may have taken any month of its paragraph's job" {
+  expect icu_months("{job} I {one_of(verbs, each(0, 1, 2, 3))} to the ER.") == (0, 48)
+  expect icu_months("{job} I was also assigned to the ER.") == (48, 48)
+  expect icu_months(
+    "I was a staff nurse from January 2019 to December 2022. I was assigned to the ICU."
+  ) == (48, 48)
+}
+
+test "a move comes off what's said of one job" {
+  text = "I worked in the ICU for four years, from January 2019 to December 2022.\n\n"
+    + "From March 2020 to March 2021 I was assigned to the ER."
+  expect checks_of(told(text)).map(it => it.status()) == [:undecided]
 }

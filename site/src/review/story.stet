@@ -1,11 +1,10 @@
 // A whole statement as the page reads it. This ties each entry of the history to its words.
-import ../reading/open_leave { to_end_of_job }
-import ../reading/paragraph { Reading, read_paragraph, settling_keeps }
+import ../reading/paragraph { Hint, Reading, read_paragraph, settling_keeps, stretched }
 import ../reading/stints { Stint }
 import ../reading/tokens { Span }
-import ../rules/entry { Entry }
+import ../rules/entry { Entry, Scope, Ward }
 import ../rules/history { History }
-import ../rules/months { Month }
+import ../rules/months { Month, Run }
 import ../statement { Paragraph }
 
 pub data Passage { key id: Int, text: Text, reading: Reading }
@@ -63,7 +62,7 @@ fn joined(take passages: List<Passage>, today: Month) -> Story {
   spec every_job = entries_in(told).filter(entry => entry.may_be_practice())
   claim result.history.today == today
 
-  // Each paragraph's open leave is set against the jobs of the whole statement.
+  // Each paragraph's open leave and moves are set against the jobs of the whole statement.
   claim result.passages.size == told.size and every at, passage in result.passages {
     passage.id == told[at].id
       and passage.reading.is_settled_from(told[at].reading, every_job, today)
@@ -72,7 +71,7 @@ fn joined(take passages: List<Passage>, today: Month) -> Story {
   jobs = passages
     .flat_map(passage => passage.reading.stints.map(stint => stint.entry))
     .filter(entry => entry.may_be_practice())
-  for edit passage in passages { passage.reading.settle_open_leave(jobs, today) }
+  for edit passage in passages { passage.reading.settle_open_ends(jobs, today) }
 
   sources = passages.flat_map(passage => {
     passage.reading.stints.map(stint => Source { paragraph: passage.id, stint })
@@ -86,7 +85,7 @@ fn joined(take passages: List<Passage>, today: Month) -> Story {
   }
 }
 
-// So the history has all that a paragraph told, and its open leave is there as it was stretched.
+// So the history has all that a paragraph told, and what was open is there as it was stretched.
 pub proof fn history_has_stint(story: Story, at: Int, told: Reading, stint: Stint, jobs: [Entry]) {
   spec today = story.history.today
 
@@ -94,8 +93,8 @@ pub proof fn history_has_stint(story: Story, at: Int, told: Reading, stint: Stin
   require story.passages[at].reading.is_settled_from(told, jobs, today)
 
   claim if not stint.is_open { story.history.entries.has(stint.entry) }
-  claim if stint.is_open and to_end_of_job(stint.entry, jobs, today) is some(stretched) {
-    story.history.entries.has(stretched)
+  claim if stint.is_open and stretched(stint.entry, jobs, today) is some(entry) {
+    story.history.entries.has(entry)
   }
 
   settling_keeps(story.passages[at].reading, told, stint, jobs, today)
@@ -112,3 +111,27 @@ proof fn sources_have_entries(passages: [Passage]) {
 }
 
 pub fn Story.passage(self, id: Int) -> read Passage? { @passages.first_where(it => it.id == id) }
+
+// A paragraph's own hints, and those that say why it takes months off a job that's told anywhere.
+pub fn Story.hints_on(self, passage: Passage) -> List<Hint> {
+  var hints = copy passage.reading.hints
+  for stint in passage.reading.stints {
+    entry = stint.entry
+    date = stint.start else stint.end else continue
+    away = Run(entry.period.start.first + 1, entry.period.end.last)
+    for ward in Ward.all {
+      scope = Scope { wards: [ward] }
+      if @history.moves_away(entry, scope) and @relies_on(away, scope) {
+        hints.push(:moved_away(date, ward))
+      }
+    }
+  }
+
+  hints
+}
+
+fn Story.relies_on(self, months: Run, scope: Scope) -> Bool {
+  @history.entries.any(job => {
+    job.surely_counts(scope) and not job.period.relied_on().shared_with(months).is_empty()
+  })
+}

@@ -3,6 +3,7 @@ import ../reading/conditions { Topic }
 import ../reading/paragraph { Hint }
 import ../reading/stints { Stint, Unread }
 import ../reading/tokens { Span }
+import ../rules/entry { Ward }
 import ../rules/gaps { Overlap }
 import ../rules/history { History }
 import ../rules/months { Run, in_brief, in_words, short_name }
@@ -53,8 +54,13 @@ pub fn advice_for(hint: Hint, passage: Passage) -> Text {
     :undated_leave => "This leave has no dates, so it hasn't been taken off any job."
     :unmeasured_leave => "When was this leave? Give its dates or its length, or the job counts only toward the highest totals."
     :open_leave(span) => "When did the leave that began in “{passage.quote(span)}” end? Give its last month or its length, or the rest of the job counts only toward the highest totals."
+    :open_move(span) => "The move in “{passage.quote(span)}” has no end, so it runs to the end of the job that it began in. If it didn't, give its last month."
+    :moved_away(span, ward) => "The months after the move in “{passage.quote(span)}” come off the lowest total for {name_of(ward)}. If this was a second job, write “also”."
   }
 }
+
+// A ward's name, as it's written inside a sentence.
+fn name_of(ward: Ward) -> Text { "{ward.label[..1].lower_ascii()}{ward.label[1..]}" }
 
 table remedy_for(reason: Unread) -> Str {
   :no_start     => "When did it start?"

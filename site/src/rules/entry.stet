@@ -49,6 +49,10 @@ pub data Entry {
   may_be_inside_job: Bool = false,
   // This job had leave of unknown length, so none of its months is sure.
   has_unmeasured_leave: Bool = false,
+  // The nurse was moved to its wards, so it isn't a second job beside an earlier one.
+  is_move: Bool = false,
+  // This is a move that took its end from another job, and only says where that job's months went.
+  is_rest_of_job: Bool = false,
 }
 
 // The kind of experience to add up. With no wards, any nursing will do.
@@ -81,14 +85,28 @@ fn Entry.is_put_inside(self, job: Entry) -> Bool {
     and job.period.reach().shared_with(@period.reach()) == @period.reach()
 }
 
+// Whether it's a move, and the job may have begun by then and gone on past its first month.
+pub fn Entry.may_interrupt(self, job: Entry) -> Bool {
+  @is_move
+    and job.activity == :nursing
+    and job.period.start.first <= @period.start.last
+    and @period.start.first < job.period.end.last
+}
+
+// Here the job goes on past that month even at its earliest end, so the move isn't what ended it.
+pub fn Entry.interrupts(self, job: Entry) -> Bool {
+  @may_interrupt(job) and max(@period.start.first, job.period.start.first) < job.period.end.first
+}
+
 pub fn Entry.surely_counts(self, scope: Scope) -> Bool {
-  if @has_unmeasured_leave { return false }
+  if @has_unmeasured_leave or (@is_rest_of_job and scope.wards.is_empty()) { return false }
   is_in_scope = not @wards.is_empty() and @wards.all(ward => scope.wards.has(ward))
   has_hours = @load == :full_time or not scope.is_full_time
   @activity == :nursing and (scope.wards.is_empty() or is_in_scope) and has_hours
 }
 
 pub fn Entry.may_count(self, scope: Scope) -> Bool {
+  if @is_rest_of_job and scope.wards.is_empty() { return false }
   touches_scope = scope.wards.any(ward => @wards.has(ward) or @covered.has(ward))
   may_have_hours = @load != :part_time or not scope.is_full_time
   @may_be_practice() and (scope.wards.is_empty() or touches_scope) and may_have_hours

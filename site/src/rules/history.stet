@@ -197,6 +197,14 @@ fn History.is_in_job(self, month: Month) -> Bool {
   @entries.any(job => job.may_be_practice() and job.period.core().has(month))
 }
 
+// Whether it's a move that may have taken the nurse off a job on these wards, to some other ward.
+pub fn History.moves_away(self, entry: Entry, scope: Scope) -> Bool {
+  not scope.wards.is_empty()
+    and entry.is_move
+    and entry.wards.any(ward => not scope.wards.has(ward))
+    and @entries.any(job => job.surely_counts(scope) and entry.may_interrupt(job))
+}
+
 fn History.effect_of(self, entry: Entry, scope: Scope) -> Effect {
   if entry.surely_counts(scope) { return :adds }
   if entry.may_count(scope) { return :may_add }
@@ -240,11 +248,16 @@ pub fn History.parts(self, scope: Scope) -> List<Part> {
     }
   }
 
-  // All other nursing counts toward nursing as a whole.
+  // All other nursing counts toward nursing as a whole, unless it's just a part of another job.
   claim every i, entry in @entries {
     if scope.wards.is_empty() and not scope.is_full_time and not entry.has_unmeasured_leave {
-      (result[i].effect == :adds) == (entry.activity == :nursing)
+      (result[i].effect == :adds) == (entry.activity == :nursing and not entry.is_rest_of_job)
     }
+  }
+
+  // No move takes a month off nursing as a whole, and nor does a second job take one off a ward.
+  claim every i, entry in @entries {
+    if result[i].moves_away { entry.is_move and not scope.wards.is_empty() }
   }
 
   // Time that may have been spent on another ward never props up the lowest total for this one.
@@ -278,7 +291,8 @@ pub fn History.parts(self, scope: Scope) -> List<Part> {
       (result[i].effect == :adds)
         == (entry.activity == :nursing
           and entry.load == :full_time
-          and not entry.has_unmeasured_leave)
+          and not entry.has_unmeasured_leave
+          and not entry.is_rest_of_job)
     }
   }
 
@@ -293,12 +307,35 @@ pub fn History.parts(self, scope: Scope) -> List<Part> {
     (result[i].effect is :adds | :may_add)
       == ((entry.activity is :nursing | :unnamed_work)
         and not (scope.is_full_time and entry.load == :part_time)
-        and (scope.wards.is_empty()
+        and ((scope.wards.is_empty() and not entry.is_rest_of_job)
           or (any ward in entry.wards { scope.wards.has(ward) })
           or (any ward in entry.covered { scope.wards.has(ward) })))
   }
 
-  @entries.map(entry => Part { period: entry.period, effect: @effect_of(entry, scope) })
+  @entries.map(entry => Part {
+    period: entry.period,
+    effect: @effect_of(entry, scope),
+    moves_away: @moves_away(entry, scope),
+  })
+}
+
+// Whatever the real dates were, a lowest total has none of the months that a move took from a job.
+pub proof fn months_on_another_ward_never_count(
+  history: History,
+  scope: Scope,
+  real: [Run],
+  job: Int,
+  move: Int,
+  month: Month,
+) {
+  spec entries = history.entries
+
+  require history.allows(real), 0 <= job < entries.size, 0 <= move < entries.size
+  require not scope.wards.is_empty(), entries[job].surely_counts(scope)
+  require entries[move].is_move, entries[move].wards.any(ward => not scope.wards.has(ward))
+  require real[job].first <= real[move].first < month <= min(real[job].last, real[move].last)
+
+  claim worked(history.parts(scope), real, false, month, month + 1) == 0
 }
 
 pub fn History.total(self, scope: Scope) -> Total {

@@ -88,6 +88,15 @@ pub fn Period.reach(self) -> Run {
   Run(@start.first, @end.last)
 }
 
+// The months that a lowest total may rest on. Those of a stated length may lie anywhere in its
+// reach.
+pub fn Period.relied_on(self) -> Run {
+  Run(
+    min(@start.last, @end.first - @length.least + 1),
+    max(@end.first, @start.last + @length.least - 1),
+  )
+}
+
 // Whether the two ran side by side. Periods that may just have met, with one ending as the other
 // began, didn't.
 pub fn Period.runs_beside(self, other: Period) -> Bool {

@@ -125,7 +125,8 @@ spec fn are_narrowed(after: [Part], before: [Part], begun: Int) -> Bool {
 proof fn narrowing_keeps_floor(after: [Part], before: [Part], begun: Int, from: Int, to: Int) {
   require are_narrowed(after, before, begun), from <= begun
   require every at, part in after {
-    if part.is_among(:leave) { before[at].is_among(:leave) }
+    (part.effect is not (:removes | :may_remove) or before[at].effect is :removes | :may_remove)
+      and (not part.moves_away or before[at].moves_away)
   }
 
   spec real = earliest(after)
@@ -154,9 +155,12 @@ proof fn narrowing_keeps_ceiling(after: [Part], before: [Part], begun: Int, from
   if from < to { narrowing_keeps_ceiling(after, before, begun, from, to - 1) }
 }
 
-// With every date exact, and no doubt about which jobs count, there's just one total.
+// With every date exact, and no doubt about which jobs count or were interrupted, there's just one
+// total.
 pub proof fn exact_dates_give_one_total(history: History, scope: Scope) {
-  require every part in history.parts(scope) { part.effect != :may_add and part.period.is_exact() }
+  require every part in history.parts(scope) {
+    part.effect != :may_add and not part.moves_away and part.period.is_exact()
+  }
 
   require every entry in history.entries { not entry.may_be_inside_job }
 

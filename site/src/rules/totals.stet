@@ -12,7 +12,9 @@ import ./truth { employed_count, is_possible, possible_count, removable_count, s
 // and leave `may_remove` if they don't say whether it was taken from a job.
 pub type Effect = adds | may_add | removes | may_remove | no_effect
 
-pub data Part { period: Period, effect: Effect }
+// A part that `moves_away` was spent on another ward, apart from its first month. Like leave that
+// may come off, those months leave only the lowest total.
+pub data Part { period: Period, effect: Effect, moves_away: Bool = false }
 
 // No month outside `frame` is counted.
 pub fn lowest(parts: [Part], frame: Run) -> Int {
@@ -41,14 +43,17 @@ pub fn lowest(parts: [Part], frame: Run) -> Int {
 
       // Leave that may run on past the frame still takes no more of it than it lasted.
       var reach = part.period.reach()
-      if part.is_among(:leave) { reach.last = min(reach.last, frame.last) }
+      if part.effect != :adds {
+        reach = Run(part.reach(:away).first, min(reach.last, frame.last))
+      }
+
       if not (frame.first <= reach.first <= month and reach.last == month) { continue }
 
       before = floors[reach.first - frame.first]
       if part.effect == :adds {
         floor = max(floor, before + part.period.length.least - most_leave(parts, reach))
         proof totals_proof.floor_after_job(parts, from, i, before)
-      } else if part.is_among(:leave) {
+      } else if part.is_among(:away) {
         floor = max(floor, before + employed_months(parts, reach) - most_leave(parts, reach))
         proof totals_proof.floor_after_run(parts, from, reach.first, month + 1, before)
       }
@@ -101,10 +106,22 @@ pub fn highest(parts: [Part], frame: Run) -> Int {
   ceilings[frame.length()]
 }
 
-pub type Group = jobs | leave
+pub type Group = jobs | away
 
 pub fn Part.is_among(self, group: Group) -> Bool {
-  if group == :jobs { @effect is :adds | :may_add } else { @effect is :removes | :may_remove }
+  match group {
+    :jobs => @effect is :adds | :may_add
+    :away => @effect is :removes | :may_remove or @moves_away
+  }
+}
+
+// How many months at its start don't count for a group that it's among.
+pub fn Part.skipped(self, group: Group) -> Int {
+  Int(group == :away and @effect is not (:removes | :may_remove))
+}
+
+fn Part.reach(self, group: Group) -> Run {
+  Run(@period.start.first + @skipped(group), @period.end.last)
 }
 
 fn is_sure(parts: [Part], month: Month) -> Bool {
@@ -121,7 +138,7 @@ fn may_be_worked(parts: [Part], month: Month) -> Bool {
 }
 
 fn may_be_removed(parts: [Part], month: Month) -> Bool {
-  parts.any(part => part.is_among(:leave) and part.period.reach().has(month))
+  parts.any(part => part.is_among(:away) and part.reach(:away).has(month))
 }
 
 fn employed_months(parts: [Part], run: Run) -> Int {
@@ -137,7 +154,7 @@ fn employed_months(parts: [Part], run: Run) -> Int {
 
 // Leave takes no more of `run` than it can reach, and no more than it lasted.
 fn most_leave(parts: [Part], run: Run) -> Int {
-  min(removable_months(parts, run), longest_end_to_end(parts, :leave, run))
+  min(removable_months(parts, run), longest_end_to_end(parts, :away, run))
 }
 
 fn removable_months(parts: [Part], run: Run) -> Int {
@@ -158,7 +175,8 @@ fn longest_end_to_end(parts: [Part], group: Group, run: Run) -> Int {
   var sum = 0
   for part in parts {
     if part.is_among(group) {
-      sum += part.period.reach().shared_with(run).length().clamp(0, max(0, part.period.length.most))
+      longest = part.period.length.most - part.skipped(group)
+      sum += min(part.reach(group).shared_with(run).length(), longest)
     }
   }
 

@@ -5,9 +5,9 @@ import ./truth { employed_count, is_possible, possible_count, removable_count, s
 
 // The most months of a range that one part of a group can cover.
 pub spec fn room(part: Part, group: Group, from: Int, to: Int) -> Int {
-  period = part.period
-  shared = min(to, period.end.last + 1) - max(from, period.start.first)
-  if part.is_among(group) { max(0, min(shared, period.length.most)) } else { 0 }
+  (period, skipped) = (part.period, part.skipped(group))
+  shared = min(to, period.end.last + 1) - max(from, period.start.first + skipped)
+  if part.is_among(group) { max(0, min(shared, period.length.most - skipped)) } else { 0 }
 }
 
 spec fn total_room(parts: [Part], group: Group, from: Int, to: Int) -> Int {
@@ -42,7 +42,7 @@ pub proof fn floor_after_job(parts: [Part], from: Int, i: Int, floor: Int) {
 
   spec first = parts[i].period.start.first
   spec to = parts[i].period.end.last + 1
-  spec away = min(removable_count(parts, first, to), total_room(parts, :leave, first, to))
+  spec away = min(removable_count(parts, first, to), total_room(parts, :away, first, to))
   spec raised = floor + parts[i].period.length.least - away
 
   require from <= first <= to, is_floor(parts, from, first, floor)
@@ -59,7 +59,7 @@ pub proof fn floor_after_job(parts: [Part], from: Int, i: Int, floor: Int) {
 
 // The months of a range that were surely in a job add to what came before it, less any leave.
 pub proof fn floor_after_run(parts: [Part], from: Int, first: Int, to: Int, floor: Int) {
-  spec away = min(removable_count(parts, first, to), total_room(parts, :leave, first, to))
+  spec away = min(removable_count(parts, first, to), total_room(parts, :away, first, to))
   spec raised = floor + employed_count(parts, first, to) - away
 
   require from <= first <= to, is_floor(parts, from, first, floor)
@@ -112,7 +112,7 @@ pub proof fn ceiling_after_run(parts: [Part], from: Int, first: Int, to: Int, ce
 proof fn job_is_worked(parts: [Part], real: [Run], i: Int, from: Int, to: Int) {
   require is_possible(parts, real), 0 <= i < parts.size, parts[i].effect == :adds
   require from <= to, from <= real[i].first
-  claim worked(parts, real, false, from, to) + covered(parts, real, :leave, parts.size, from, to)
+  claim worked(parts, real, false, from, to) + covered(parts, real, :away, parts.size, from, to)
     >= min(to, real[i].last + 1) - real[i].first
   decreases to - from
 
@@ -122,7 +122,7 @@ proof fn job_is_worked(parts: [Part], real: [Run], i: Int, from: Int, to: Int) {
 // So was each month that was surely in some job.
 proof fn employed_is_worked(parts: [Part], real: [Run], from: Int, to: Int) {
   require is_possible(parts, real), from <= to
-  claim worked(parts, real, false, from, to) + covered(parts, real, :leave, parts.size, from, to)
+  claim worked(parts, real, false, from, to) + covered(parts, real, :away, parts.size, from, to)
     >= employed_count(parts, from, to)
   decreases to - from
 
@@ -142,17 +142,17 @@ proof fn leave_is_not_worked(parts: [Part], real: [Run], i: Int, from: Int, to: 
 proof fn leave_fits(parts: [Part], real: [Run], from: Int, to: Int) {
   require is_possible(parts, real), from <= to
 
-  spec away = covered(parts, real, :leave, parts.size, from, to)
+  spec away = covered(parts, real, :away, parts.size, from, to)
   claim away <= removable_count(parts, from, to)
-  claim away <= total_room(parts, :leave, from, to)
+  claim away <= total_room(parts, :away, from, to)
 
-  covered_fits(parts, real, :leave, parts.size, from, to)
+  covered_fits(parts, real, :away, parts.size, from, to)
 }
 
 // The months that a group covers, among the first n parts.
 spec fn covered(parts: [Part], real: [Run], group: Group, n: Int, from: Int, to: Int) -> Int {
   range_list(from, to).count(month => any i in 0..min(n, min(parts.size, real.size)) {
-    parts[i].is_among(group) and real[i].first <= month <= real[i].last
+    parts[i].is_among(group) and real[i].first + parts[i].skipped(group) <= month <= real[i].last
   })
 }
 
@@ -171,7 +171,8 @@ proof fn covered_fits(parts: [Part], real: [Run], group: Group, n: Int, from: In
 proof fn one_more_covers(parts: [Part], real: [Run], group: Group, i: Int, from: Int, to: Int) {
   require real.size == parts.size, 0 <= i < parts.size, from <= to
 
-  spec shared = max(0, min(to, real[i].last + 1) - max(from, real[i].first))
+  spec first = real[i].first + parts[i].skipped(group)
+  spec shared = max(0, min(to, real[i].last + 1) - max(from, first))
   spec added = if parts[i].is_among(group) { shared } else { 0 }
   claim covered(parts, real, group, i + 1, from, to)
     <= covered(parts, real, group, i, from, to) + added

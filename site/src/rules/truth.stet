@@ -8,8 +8,8 @@ pub spec fn is_possible(parts: [Part], truth: [Run]) -> Bool {
 }
 
 // The real total, from `from` to just before `to`. It counts months and not jobs, so a month that
-// was worked in two jobs is counted once. If it's `generous`, the jobs that may add do, and the
-// leave that may come off doesn't.
+// was worked in two jobs is counted once. If it's `generous`, the jobs that may add do, and
+// neither a move nor the leave that may come off takes anything.
 pub spec fn worked(parts: [Part], truth: [Run], generous: Bool, from: Int, to: Int) -> Int {
   range_list(from, to).count(month => is_worked(parts, truth, generous, month))
 }
@@ -17,12 +17,19 @@ pub spec fn worked(parts: [Part], truth: [Run], generous: Bool, from: Int, to: I
 spec fn is_worked(parts: [Part], truth: [Run], generous: Bool, month: Int) -> Bool {
   if is_in(parts, truth, :removes, month) { return false }
   if not generous and is_in(parts, truth, :may_remove, month) { return false }
+  if not generous and has_moved(parts, truth, month) { return false }
   is_in(parts, truth, :adds, month) or (generous and is_in(parts, truth, :may_add, month))
 }
 
 spec fn is_in(parts: [Part], truth: [Run], effect: Effect, month: Int) -> Bool {
   any i in 0..min(parts.size, truth.size) {
     parts[i].effect == effect and truth[i].first <= month <= truth[i].last
+  }
+}
+
+spec fn has_moved(parts: [Part], truth: [Run], month: Int) -> Bool {
+  any i in 0..min(parts.size, truth.size) {
+    parts[i].moves_away and truth[i].first < month <= truth[i].last
   }
 }
 
@@ -39,7 +46,9 @@ spec fn in_reach(parts: [Part], effect: Effect, month: Int) -> Bool {
 }
 
 spec fn may_be_away(parts: [Part], month: Int) -> Bool {
-  in_reach(parts, :removes, month) or in_reach(parts, :may_remove, month)
+  in_reach(parts, :removes, month) or in_reach(parts, :may_remove, month) or any part in parts {
+    part.moves_away and part.period.start.first < month <= part.period.end.last
+  }
 }
 
 // The months that were worked however the dates are read.

@@ -12,7 +12,7 @@ pub view Notes(passage: Passage) {
   story = findings.story
 
   <div class="notes">
-    for at, hint in passage.reading.hints key at {
+    for at, hint in story.hints_on(passage) key at {
       <p class="note hint"><Icon name={icons.pencil_line}/>{wording.advice_for(hint, passage)}</p>
     }
     for overlap in findings.overlaps key (overlap.job, overlap.other) {
