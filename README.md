@@ -185,6 +185,12 @@ two jobs. A move in a job's last month or vague end needs an end of its own, and
 return is told in another paragraph. An undated move is missed outside its job's paragraph, and "I
 was assigned to the ER for a year" is only a claim.
 
+**Dated personal time that may have been inside a job comes off the lowest totals,** with a hint.
+"From March 2020", with no end, it may last to that job's end. Nothing comes off for study or a job
+search, or with words such as "while working", "kept working" or "also". *Limit:* any dated sentence
+about family or illness may be taken for personal time, and "in 2020" it may be the whole year.
+Undated personal time takes nothing off.
+
 **A job that's given both full-time and part-time hours adds only to the highest full-time total.**
 The hours of study, of other people, or of what the nurse "also" did aren't the job's. *Limit:* that
 takes in its months before a dated change, and a change in another paragraph is missed.

@@ -24,6 +24,7 @@ pub type Hint =
   | open_leave(Span)
   | open_move(Span)
   | moved_away(Span, Ward)
+  | personal_time
 
 pub data Reading {
   pieces: List<Piece>,

@@ -9,6 +9,7 @@ import ./job_hours { hours_of }
 import ./lengths { is_extended, time_away, time_in_job }
 import ./moves { tells_of_move }
 import ./open_leave { gives_first_month }
+import ./personal { is_beside_work }
 import ./pieces {
   Piece, has_cue, has_date, has_word, phrase_around, phrases_of, wards_in, word_at, wording_at,
 }
@@ -22,7 +23,7 @@ pub data Stint {
   end: Span?,
   is_during: Bool,
   is_ongoing: Bool,
-  // This is leave with a first month, or a move, that has no end and no whole length.
+  // This is time away with a first month, or a move, that has no end and no whole length.
   is_open: Bool = false,
   // Its two dates aren't its own start and end, but it lies somewhere between them.
   is_bounded: Bool = false,
@@ -52,13 +53,12 @@ pub fn stint_of(draft: Draft, today: Month) -> Stint {
   is_ongoing = draft.end is none and not draft.is_during and goes_on(draft)
   length = stated_length(draft, activity)
   is_move = activity == :nursing and draft.is_move()
-  is_open = draft.end is none
-    and not is_ongoing
-    and if activity == :leave {
-      (length is none or is_extended(draft.own)) and gives_first_month(draft)
-    } else {
-      is_move and length is none and not has_word(draft.own, within)
-    }
+  is_beside = activity == :personal and is_beside_work(draft)
+  is_open = draft.end is none and not is_ongoing and match activity {
+    :leave => (length is none or is_extended(draft.own)) and gives_first_month(draft)
+    :personal => length is none and not is_beside and gives_first_month(draft) and is_from(draft)
+    else => is_move and length is none and not has_word(draft.own, within)
+  }
 
   // An open period is as short as it can be until the statement's jobs are known.
   lasted = if is_open and not draft.is_during {
@@ -75,7 +75,15 @@ pub fn stint_of(draft: Draft, today: Month) -> Stint {
   wards: List<Ward> = if activity == :nursing { wards_of(draft) } else { [] }
   covered: List<Ward> = if activity == :nursing { covered_by(draft) } else { [] }
   Stint {
-    entry: Entry { period, activity, wards, covered, load: hours?.load else :unknown, is_move },
+    entry: Entry {
+      period,
+      activity,
+      wards,
+      covered,
+      load: hours?.load else :unknown,
+      is_move,
+      is_beside_work: is_beside,
+    },
     hours,
     start: draft.start?.span,
     end: draft.end?.span,
@@ -85,6 +93,12 @@ pub fn stint_of(draft: Draft, today: Month) -> Stint {
     is_bounded: bounded is not none,
     is_measured: length is not none and activity is :leave | :study,
   }
+}
+
+// Personal time "from March 2020" goes on, but "in March 2020" it may be just an event.
+fn is_from(draft: Draft) -> Bool {
+  date = draft.own.find_where(piece => piece.span == draft.start?.span) else return false
+  word_at(draft.own, date - 1) is "from" | "starting"
 }
 
 fn context_of(draft: Draft) -> List<Piece> {

@@ -150,7 +150,7 @@ spec fn is_evidence_for(evidence: History, whole: History, job: Int) -> Bool {
           not kept.may_be_practice()
         })
         and evidence.is_leave_from_job(kept) == whole.is_leave_from_job(told)
-        and evidence.may_be_leave_from_job(kept) == whole.may_be_leave_from_job(told)
+        and evidence.may_be_away_from_job(kept) == whole.may_be_away_from_job(told)
     }
 }
 
@@ -161,7 +161,7 @@ fn set_other_jobs_aside(edit history: History, job: Int) {
   spec whole = history
   history.entries = List.filled_by(history.entries.size, at => as_evidence(history, at, job))
   prove every at, kept in history.entries {
-    history.may_be_leave_from_job(kept) == whole.may_be_leave_from_job(whole.entries[at])
+    history.may_be_away_from_job(kept) == whole.may_be_away_from_job(whole.entries[at])
       and history.is_leave_from_job(kept) == whole.is_leave_from_job(whole.entries[at])
   } by {
     same_leave_comes_off(history, whole, kept, whole.entries[at])
@@ -178,7 +178,7 @@ fn as_evidence(whole: History, at: Int, job: Int) -> Entry {
   Entry {
     ..told,
     is_inside_job: whole.is_leave_from_job(told),
-    may_be_inside_job: whole.may_be_leave_from_job(told),
+    may_be_inside_job: whole.may_be_away_from_job(told),
   }
 }
 

@@ -1,6 +1,7 @@
 // Personal time whose dates fall inside a job.
 import ../rules/months as calendar { full_name, year_of }
-import ./helpers { Dates, from_to, icu_months, months, one_of, status_of }
+import ./checks { checks_of }
+import ./helpers { Dates, from_to, hints, icu_months, months, one_of, status_of, told }
 
 const job = "I worked in the ICU from January 2019 to December 2022."
 const four_years = "four years of ICU experience"
@@ -67,4 +68,21 @@ test "what the nurse did beside her job changes no total" (dates: Dates, pick: u
     text = "I worked in the ICU {dates.words()}.\n\n{from_to(first, first + 9)} I {did}."
     expect (text, months(text)) == (text, (dates.length(), dates.length()))
   }
+}
+
+test "a hint says why months came off, and is given only if some did" {
+  expect hints("{job}\n\nFrom March 2020 to February 2021 I stayed at home.") == [
+    "This personal time may have been taken from a job, so it comes off the lowest totals. If you kept working, write “while working”.",
+  ]
+  expect hints("{job}\n\nFrom December 2022 to June 2023 I stayed at home.") == []
+}
+
+test "personal time in one month takes just that month" {
+  expect months("{job}\n\nIn March 2021 I was hospitalized.") == (47, 48)
+}
+
+test "personal time comes off what's said of one job" {
+  text = "I worked in the ICU for four years, from January 2019 to December 2022.\n\n"
+    + "From March 2020 to February 2021 I stayed at home."
+  expect checks_of(told(text)).map(it => it.status()) == [:undecided]
 }

@@ -117,6 +117,13 @@ pub fn Story.hints_on(self, passage: Passage) -> List<Hint> {
   var hints = copy passage.reading.hints
   for stint in passage.reading.stints {
     entry = stint.entry
+    if entry.activity == :personal
+        and @history.may_be_away_from_job(entry)
+        and @relies_on(entry.period.reach(), Scope {})
+        and not hints.has(:personal_time) {
+      hints.push(:personal_time)
+    }
+
     date = stint.start else stint.end else continue
     away = Run(entry.period.start.first + 1, entry.period.end.last)
     for ward in Ward.all {

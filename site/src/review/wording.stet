@@ -56,6 +56,7 @@ pub fn advice_for(hint: Hint, passage: Passage) -> Text {
     :open_leave(span) => "When did the leave that began in “{passage.quote(span)}” end? Give its last month or its length, or the rest of the job counts only toward the highest totals."
     :open_move(span) => "The move in “{passage.quote(span)}” has no end, so it runs to the end of the job that it began in. If it didn't, give its last month."
     :moved_away(span, ward) => "The months after the move in “{passage.quote(span)}” come off the lowest total for {name_of(ward)}. If this was a second job, write “also”."
+    :personal_time => "This personal time may have been taken from a job, so it comes off the lowest totals. If you kept working, write “while working”."
   }
 }
 

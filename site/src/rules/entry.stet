@@ -45,8 +45,10 @@ pub data Entry {
   load: Load = :unknown,
   // This is leave that the words put inside a job, though its dates may not show that.
   is_inside_job: Bool = false,
-  // This is leave that may have been inside a job which has been set aside.
+  // This is time away that may have been inside a job which has been set aside.
   may_be_inside_job: Bool = false,
+  // This is personal time that didn't keep the nurse from a job.
+  is_beside_work: Bool = false,
   // This job had leave of unknown length, so none of its months is sure.
   has_unmeasured_leave: Bool = false,
   // The nurse was moved to its wards, so it isn't a second job beside an earlier one.
@@ -73,6 +75,15 @@ pub fn Entry.may_be_practice(self) -> Bool {
   claim result == (@activity is not (:other_work | :study | :leave | :personal))
 
   @activity is :nursing | :unnamed_work
+}
+
+pub fn Entry.is_time_away(self) -> Bool {
+  // The claims about what comes off a job go by this, so it has its own.
+  claim result
+    == (@activity is not (:nursing | :unnamed_work | :other_work | :study)
+      and not (@activity == :personal and @is_beside_work))
+
+  @activity == :leave or (@activity == :personal and not @is_beside_work)
 }
 
 pub fn Entry.runs_beside(self, other: Entry) -> Bool {

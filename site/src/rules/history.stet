@@ -85,19 +85,20 @@ spec fn only_meets(job: Period, run: Run) -> Bool {
     or (run.last <= job.start.last and run.last < job.end.last)
 }
 
-// Leave that comes off, or that would if the vague dates turned out one way.
-pub fn History.may_be_leave_from_job(self, entry: Entry) -> Bool {
-  claim if result { entry.activity == :leave }
+// Leave that comes off, or that would if the vague dates turned out one way. Personal time is
+// never more than that, since the nurse may have worked through it.
+pub fn History.may_be_away_from_job(self, entry: Entry) -> Bool {
+  claim if result { entry.is_time_away() }
   claim if @is_leave_from_job(entry) { result }
 
-  // Exact dates leave no doubt.
-  claim if entry.period.is_exact() and not entry.may_be_inside_job {
+  // Exact dates leave no doubt about leave.
+  claim if entry.activity == :leave and entry.period.is_exact() and not entry.may_be_inside_job {
     if every job in @entries { job.period.is_exact() } { result == @is_leave_from_job(entry) }
   }
 
-  // Any other leave at most met a job, whatever the real dates were.
+  // Any other time away at most met a job, whatever the real dates were.
   claim every job in @entries {
-    if entry.activity == :leave and not result and job.may_be_practice() {
+    if entry.is_time_away() and not result and job.may_be_practice() {
       every away: Run {
         every employed: Run {
           if entry.period.allows(away) and job.period.allows(employed) {
@@ -108,7 +109,7 @@ pub fn History.may_be_leave_from_job(self, entry: Entry) -> Bool {
     }
   }
 
-  if entry.activity != :leave { return false }
+  if not entry.is_time_away() { return false }
   entry.is_inside_job or entry.may_be_inside_job or not @is_surely_between_jobs(entry.period)
 }
 
@@ -135,13 +136,14 @@ pub proof fn same_leave_comes_off(fewer: History, whole: History, marked: Entry,
   require fewer.today == whole.today
   require every job in fewer.entries { not job.may_be_practice() or whole.entries.has(job) }
   require marked.period == told.period, (marked.activity == :leave) == (told.activity == :leave)
-  require if told.activity == :leave {
+  require marked.is_time_away() == told.is_time_away()
+  require if told.is_time_away() {
     marked.is_inside_job == whole.is_leave_from_job(told)
-      and marked.may_be_inside_job == whole.may_be_leave_from_job(told)
+      and marked.may_be_inside_job == whole.may_be_away_from_job(told)
   }
 
   claim fewer.is_leave_from_job(marked) == whole.is_leave_from_job(told)
-  claim fewer.may_be_leave_from_job(marked) == whole.may_be_leave_from_job(told)
+  claim fewer.may_be_away_from_job(marked) == whole.may_be_away_from_job(told)
 }
 
 // Leave that comes off, though there's no telling which job it was taken from.
@@ -209,7 +211,7 @@ fn History.effect_of(self, entry: Entry, scope: Scope) -> Effect {
   if entry.surely_counts(scope) { return :adds }
   if entry.may_count(scope) { return :may_add }
   if @is_leave_from_job(entry) { return :removes }
-  if @may_be_leave_from_job(entry) { :may_remove } else { :no_effect }
+  if @may_be_away_from_job(entry) { :may_remove } else { :no_effect }
 }
 
 pub fn History.parts(self, scope: Scope) -> List<Part> {
@@ -230,9 +232,9 @@ pub fn History.parts(self, scope: Scope) -> List<Part> {
   // Whether leave comes off doesn't depend on the ward or the hours.
   claim every i, entry in @entries { (result[i].effect == :removes) == @is_leave_from_job(entry) }
 
-  // The lowest total is without all the leave that may come off.
+  // The lowest total is without all the leave and personal time that may come off.
   claim every i, entry in @entries {
-    (result[i].effect is :removes | :may_remove) == @may_be_leave_from_job(entry)
+    (result[i].effect is :removes | :may_remove) == @may_be_away_from_job(entry)
   }
 
   // Leave that's said to be inside a job always comes off.

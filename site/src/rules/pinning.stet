@@ -81,8 +81,8 @@ pub proof fn supported_claims_stand(before: History, after: History, scope: Scop
   }
 
   prove every at in 0..before.entries.size {
-    if after.may_be_leave_from_job(after.entries[at]) {
-      before.may_be_leave_from_job(before.entries[at])
+    if after.may_be_away_from_job(after.entries[at]) {
+      before.may_be_away_from_job(before.entries[at])
     }
   }
 
@@ -162,13 +162,16 @@ pub proof fn exact_dates_give_one_total(history: History, scope: Scope) {
     part.effect != :may_add and not part.moves_away and part.period.is_exact()
   }
 
-  require every entry in history.entries { not entry.may_be_inside_job }
+  require every entry in history.entries {
+    not entry.may_be_inside_job
+      and (entry.activity == :leave or not history.may_be_away_from_job(entry))
+  }
 
   claim history.total(scope).lowest == history.total(scope).highest
 
   prove every entry in history.entries { entry.period.is_exact() }
   prove every entry in history.entries {
-    history.may_be_leave_from_job(entry) == history.is_leave_from_job(entry)
+    history.may_be_away_from_job(entry) == history.is_leave_from_job(entry)
   }
 
   prove every part in history.parts(scope) { part.effect != :may_remove }

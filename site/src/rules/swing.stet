@@ -8,9 +8,9 @@ import ./pinning { Edge, window_of, with_date_pinned }
 // How many months the total moves between one reading of an entry's date and another.
 pub fn swing(history: History, scope: Scope, entry: Int, edge: Edge) -> Int {
   // Most dates have nothing to do with a given ward, and this runs at every key. But the date of
-  // some leave or a move may put it inside a job.
+  // some time away or a move may put it inside a job.
   told = history.entries[entry]
-  if not told.may_count(scope) and told.activity != :leave and not history.moves_away(told, scope) {
+  if not told.may_count(scope) and not told.is_time_away() and not history.moves_away(told, scope) {
     return 0
   }
 

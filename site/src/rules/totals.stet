@@ -9,7 +9,7 @@ import ./totals_proof { is_ceiling, is_floor, room }
 import ./truth { employed_count, is_possible, possible_count, removable_count, sure_count, worked }
 
 // What a period does to one total. A job `may_add` if the words don't say whether it qualifies,
-// and leave `may_remove` if they don't say whether it was taken from a job.
+// and time away `may_remove` if they don't say whether it was taken from a job.
 pub type Effect = adds | may_add | removes | may_remove | no_effect
 
 // A part that `moves_away` was spent on another ward, apart from its first month. Like leave that
