@@ -110,9 +110,14 @@ Each of these goes by keywords, so each has a limit.
 "I resigned" put it before or after. With several jobs, it goes with the one in its sentence, or
 else the one told last. A stated length comes off both totals, with days and weeks rounded each way,
 to a month at the least. With no date or length, the job adds only to the highest totals, and a hint
-asks for the dates. *Limit:* undated leave in a paragraph of its own comes off no job, and "after
-that" is always taken to mean after the job. Where leave meets other leave or another vague period,
-the range may be wider than it has to be.
+asks for the dates. *Limit:* "after that" is always taken to mean after the job. Where leave meets
+other leave or another vague period, the range may be wider than it has to be.
+
+**Undated leave in a paragraph with no job takes its length off every lowest total.** With no
+length, the job that was told last before it adds only to the highest totals, and if that's a move,
+so does the job that it interrupts. A hint says which. Words such as "after that" put it outside the
+jobs. *Limit:* they do so even after a job that's still going on. Leave that's told in two
+paragraphs comes off twice, and with no length and no job before it, it comes off nothing.
 
 **Leave that's given just one month, inside a job, lasts from that month to anywhere up to the job's
 end,** whichever paragraph it's in. The job's earlier months stay sure, its later ones add only to

@@ -7,13 +7,31 @@ import ./leave_words { Remark, Side, remarks_on_leave }
 import ./pieces { Piece, has_cue, nearest_first, wards_in }
 import ./stints { Stint }
 
+// Leave that has no period, and no job in its paragraph. `dates` are any that its clause has.
+pub data UndatedLeave { length: Length?, dates: List<Run> }
+
+pub fn UndatedLeave.may_be_from(self, job: Entry) -> Bool { are_within_reach(@dates, job) }
+
 // Adds a stint for each job's undated leave, or else marks the job if that leave has no length.
-pub fn place_leave(edit stints: List<Stint>, sentences: [List<Piece>], today: Month) {
+// Returns the leave that has to be set against another paragraph's job.
+pub fn place_leave(
+  edit stints: List<Stint>,
+  sentences: [List<Piece>],
+  today: Month,
+) -> List<UndatedLeave> {
   remarks = remarks_on_leave(sentences)
   dated = remarks.filter(remark => dated_as(remark, stints, today) is not none)
   measured = remarks.filter(remark => remark.length() is not none)
   told_apart = measured.filter(remark => not dated.any(it => it.cue() == remark.cue()))
   for remark in dated { measure(edit stints, remark, told_apart, today) }
+
+  jobless = remarks
+    .filter(remark => job_of(remark, stints) is none and dated_as(remark, stints, today) is none)
+    .filter(remark => remark.may_be_from_a_job() and not is_repeat(remark, dated, measured))
+    .map(remark => UndatedLeave {
+      length: remark.length(),
+      dates: dates_in(clause_of(remark, today)),
+    })
 
   var undated = Map<Int, List<Length?>>()
   for remark in remarks {
@@ -34,6 +52,8 @@ pub fn place_leave(edit stints: List<Stint>, sentences: [List<Piece>], today: Mo
       none => stints[job].entry.has_unmeasured_leave = true
     }
   }
+
+  jobless
 }
 
 // Gives open leave its length, if that's told apart from it, as in "The leave lasted six months".
@@ -50,9 +70,9 @@ fn measure(edit stints: List<Stint>, remark: Remark, measured: [Remark], today: 
 // It's the last job before the remark, or else the next. But one whose date or ward is in the
 // remark's sentence comes first.
 fn job_of(remark: Remark, stints: [Stint]) -> Int? {
-  jobs = List.filled_by(stints.size, at => at).filter(at => {
-    stints[at].entry.activity is :nursing | :unnamed_work | :other_work and not stints[at].is_open
-  })
+  jobs = List
+    .filled_by(stints.size, at => at)
+    .filter(at => { stints[at].entry.is_job() and not stints[at].is_open })
 
   jobs.min_by(at => {
     distance = stints[at].position() - remark.cue().span.from
@@ -87,11 +107,17 @@ fn falls_inside(remark: Remark, side: Side?, job: Stint, today: Month) -> Bool {
   is_open = job.position() < offset and (job.is_ongoing or offset < (job.end?.from else 0))
   if side == :before or (side == :after and not is_open) { return false }
 
-  // "I married in 2014 and took a break" is no part of a job that began in 2015.
-  (clause, reach) = (clause_of(remark, today), job.entry.period.reach())
-  has_date_of(clause, job) or not clause.any(piece => {
-    piece.meaning is :date(run) and run.shared_with(reach).is_empty()
-  })
+  clause = clause_of(remark, today)
+  has_date_of(clause, job) or are_within_reach(dates_in(clause), job.entry)
+}
+
+fn dates_in(clause: [Piece]) -> List<Run> {
+  clause.filter_map(piece => if piece.meaning is :date(run) { some(run) } else { none })
+}
+
+// "I married in 2014 and took a break" is no part of a job that began in 2015.
+fn are_within_reach(dates: [Run], job: Entry) -> Bool {
+  dates.all(date => not date.shared_with(job.period.reach()).is_empty())
 }
 
 // Whether another remark says more about the same leave. That's so if the later one says "the

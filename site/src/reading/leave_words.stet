@@ -122,6 +122,19 @@ pub fn Remark.side_of(self, job: Int, sentences: [List<Piece>]) -> Side? {
   }
 }
 
+const before_a_verb = word_set("i can could may must")
+
+// With no job in its paragraph, it isn't in "After that I took a break", "I will need leave" or "I
+// can leave at any time".
+pub fn Remark.may_be_from_a_job(self) -> Bool {
+  is_verb = @cue().text == "leave" and before_a_verb.has(word_at(@sentence, @at - 1))
+  if is_verb or has_cue(@sentence[@from..@at], [:plan]) { return false }
+  match @stated_side(0) {
+    some(side) => side == :inside
+    none => not comes_next(@sentence)
+  }
+}
+
 // The nearest word that says anything decides, and those that lead up to the leave come first.
 fn Remark.stated_side(self, first: Int) -> Side? {
   for at in reverse first..@at {

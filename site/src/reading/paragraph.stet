@@ -4,7 +4,7 @@ import ../rules/months { Month }
 import ./assertions { Assertion, assertions_in, take_assertions }
 import ./bare_numbers { with_units_carried_on }
 import ./drafts { Draft, drafts_of }
-import ./leave { place_leave }
+import ./leave { UndatedLeave, place_leave }
 import ./moves { rest_of_job }
 import ./open_leave { to_end_of_job }
 import ./pieces { Piece, has_cue, has_word, sentences_of }
@@ -20,6 +20,8 @@ pub type Hint =
   | several_wards
   | no_dates
   | undated_leave
+  | leave_off_every_total
+  | leave_from_last_job
   | unmeasured_leave
   | open_leave(Span)
   | open_move(Span)
@@ -31,6 +33,9 @@ pub data Reading {
   stints: List<Stint> = [],
   assertions: List<Assertion> = [],
   hints: List<Hint> = [],
+  undated_leave: List<UndatedLeave> = [],
+  // How much of that may have been taken from a job, which only the whole statement shows.
+  months_of_undated_leave: Size = 0,
 }
 
 pub fn read_paragraph(text: Str, today: Month) -> Reading {
@@ -45,7 +50,7 @@ pub fn read_paragraph(text: Str, today: Month) -> Reading {
     reading.hints.push(:no_dates)
   }
 
-  place_leave(edit reading.stints, sentences, today)
+  reading.undated_leave = place_leave(edit reading.stints, sentences, today)
   is_leave_read = drafts.any(draft => not draft.may_be_job())
     or reading.stints.any(stint => stint.entry.is_inside_job)
   if reading.stints.any(stint => stint.entry.has_unmeasured_leave) {
@@ -106,6 +111,7 @@ pub fn stretched(open: Entry, jobs: [Entry], today: Month) -> Entry? {
 // Only what was open has changed, and each assertion is still about the same job.
 pub spec fn Reading.is_settled_from(self, told: Reading, jobs: [Entry], today: Month) -> Bool {
   @stints == told.stints.filter_map(stint => settled(stint, jobs, today))
+    and @months_of_undated_leave == told.months_of_undated_leave
     and @assertions.size == told.assertions.size
     and every at, before in told.assertions {
       after = @assertions[at]

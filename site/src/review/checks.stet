@@ -138,6 +138,7 @@ fn outcome_of(assertion: Assertion, take evidence: History, first_entry: Int) ->
 // move is still one.
 spec fn is_evidence_for(evidence: History, whole: History, job: Int) -> Bool {
   evidence.today == whole.today
+    and evidence.undated_leave == whole.undated_leave
     and evidence.entries.size == whole.entries.size
     and every at, told in whole.entries {
       kept = evidence.entries[at]

@@ -75,10 +75,14 @@ test "days and weeks that measure something else leave its end open" {
     "after a three-day stay in hospital",
     "and gave birth two weeks later",
     "and had therapy two days a week",
-    "and took five days of sick leave",
   )
   text = "{job}.\n\nI went on maternity leave in March 2021, {remark}."
   expect icu_months(text) == (26, 50)
+}
+
+test "so do those of other leave, which has no dates and takes off a month of its own" {
+  text = "{job}.\n\nI went on maternity leave in March 2021, and took five days of sick leave."
+  expect icu_months(text) == (26 - 1, 50)
 }
 
 test "days and weeks are still no job's length, and a roster isn't leave" {

@@ -89,7 +89,7 @@ test "leave that the words put before or after the job takes nothing off it" {
     "After {leave}, {job}.",
     "I took {leave}. Then {job}.",
     "I married in 2017 and took {leave}. {job}.",
-    "{job}.\n\nI took {leave}.",
+    "{job}.\n\nAfter that I took {leave}.",
   )
   expect icu_months(text) == (51, 51)
 }

@@ -6,6 +6,7 @@ import ../rules/entry { Entry, Scope, Ward }
 import ../rules/history { History }
 import ../rules/months { Month, Run }
 import ../statement { Paragraph }
+import ./undated_leave { place_undated_leave }
 
 pub data Passage { key id: Int, text: Text, reading: Reading }
 
@@ -20,6 +21,7 @@ pub type Story {
   // The history that's counted is just what's drawn beside the paragraphs.
   claim @history.entries == entries_in(@passages)
   claim @history.entries == @sources.map(it => it.stint.entry)
+  claim @history.undated_leave == @passages.sum(it => Int(it.reading.months_of_undated_leave))
 
 pub spec fn entries_in(passages: [Passage]) -> [Entry] {
   passages.flat_map(passage => passage.reading.stints.map(stint => stint.entry))
@@ -47,16 +49,17 @@ pub proof fn entries_are_in_order(passages: [Passage]) {
 }
 
 pub fn Story.new(paragraphs: [Paragraph], today: Month) -> Story {
-  passages = paragraphs.map(it => Passage {
+  var passages = paragraphs.map(it => Passage {
     id: it.id,
     text: it.text,
     reading: read_paragraph(it.text, today),
   })
 
+  place_undated_leave(edit passages)
   joined(passages, today)
 }
 
-// Takes the paragraphs as each was read alone. The proofs begin here.
+// Takes the paragraphs as they were read, with their undated leave placed. The proofs begin here.
 fn joined(take passages: List<Passage>, today: Month) -> Story {
   spec told = old passages
   spec every_job = entries_in(told).filter(entry => entry.may_be_practice())
@@ -80,7 +83,11 @@ fn joined(take passages: List<Passage>, today: Month) -> Story {
   proof sources_have_entries(passages)
   Story {
     passages,
-    history: History { entries: sources.map(it => it.stint.entry), today },
+    history: History {
+      entries: sources.map(it => it.stint.entry),
+      today,
+      undated_leave: passages.sum(it => Int(it.reading.months_of_undated_leave)),
+    },
     sources,
   }
 }

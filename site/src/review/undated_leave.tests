@@ -1,6 +1,7 @@
 // Leave that has no dates, and no job in its paragraph.
 import ../rules/entry { Scope }
-import ./helpers { Dates, icu_months, months, one_of, status_of, told, unexplained_months }
+import ./checks { checks_of }
+import ./helpers { Dates, hints, icu_months, months, one_of, status_of, told, unexplained_months }
 
 const job = "I worked in the ICU from January 2019 to December 2022."
 
@@ -64,4 +65,51 @@ test "with no length, it does what it would in the paragraph of the job before i
     expect (apart, months(apart), icu_months(apart))
       == (apart, months(together), icu_months(together))
   }
+}
+
+test "a hint says what it took off" {
+  (leave, hint) = each(
+    (
+      "I took six months of leave",
+      "This leave has no dates, so its length comes off every lowest total.",
+    ),
+    ("I took leave", "When was this leave? Give its dates or its length, or the job before it"),
+    ("Then I took leave", "This leave has no dates, so it hasn't been taken off any job."),
+  )
+  expect hints("{job}\n\n{leave}.") is [only] and only.starts_with(hint)
+}
+
+test "two spells add up, days are rounded up, and one that's mentioned twice comes off once" {
+  leave = each(
+    "I took 105 days of maternity leave",
+    "I took three months of maternity leave and a month of sick leave",
+    "I took a month of leave.\n\nI took three months of leave",
+    "I took maternity leave. The leave lasted four months",
+    "My son was born in 2021, and I took four months off",
+  )
+  expect (leave, icu_months("{job}\n\n{leave}.")) == (leave, (44, 48))
+}
+
+test "leave that wasn't taken, or wasn't from the job, takes nothing off" {
+  remark = each(
+    "I never took sick leave",
+    "I will need two weeks of leave",
+    "I can leave Manila at any time",
+    "Before that I took a career break",
+    "I married in 2014 and took {each("a break", "six months off")}",
+    "I worked in a call center throughout 2023.\n\nI took maternity leave",
+  )
+  expect (remark, icu_months("{job}\n\n{remark}.")) == (remark, (48, 48))
+}
+
+test "a move doesn't shield its job from the leave that's told after it" {
+  move = each("In January 2021 I moved to the ER", "Throughout 2021 I was assigned to the ER")
+  text = "{job}\n\n{move}.\n\nI took maternity leave."
+  expect months(text) == (0, 48) and months(text, ward: :emergency).0 == 0
+}
+
+test "it comes off what's said of one job" {
+  text = "I worked in the ICU for four years, from January 2019 to December 2022.\n\n"
+    + "I took a month of leave."
+  expect checks_of(told(text)).map(it => it.status()) == [:undecided]
 }

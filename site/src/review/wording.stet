@@ -52,6 +52,9 @@ pub fn advice_for(hint: Hint, passage: Passage) -> Text {
     :several_wards => "This job is shared between wards, so none of them is sure of its months. Give each ward its own dates."
     :no_dates => "If this is a job, give its dates, as in “from March 2018 to June 2020”."
     :undated_leave => "This leave has no dates, so it hasn't been taken off any job."
+    :leave_off_every_total =>
+      "This leave has no dates, so its length comes off every lowest total. Give its dates."
+    :leave_from_last_job => "When was this leave? Give its dates or its length, or the job before it counts only toward the highest totals."
     :unmeasured_leave => "When was this leave? Give its dates or its length, or the job counts only toward the highest totals."
     :open_leave(span) => "When did the leave that began in “{passage.quote(span)}” end? Give its last month or its length, or the rest of the job counts only toward the highest totals."
     :open_move(span) => "The move in “{passage.quote(span)}” has no end, so it runs to the end of the job that it began in. If it didn't, give its last month."

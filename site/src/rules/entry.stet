@@ -77,6 +77,8 @@ pub fn Entry.may_be_practice(self) -> Bool {
   @activity is :nursing | :unnamed_work
 }
 
+pub fn Entry.is_job(self) -> Bool { @activity is :nursing | :unnamed_work | :other_work }
+
 pub fn Entry.is_time_away(self) -> Bool {
   // The claims about what comes off a job go by this, so it has its own.
   claim result

@@ -5,7 +5,8 @@ import ./period { Period }
 import ./totals { Effect, Part }
 import ./truth { is_possible, possible_count, sure_count, worked }
 
-pub data History { entries: List<Entry>, today: Month }
+// `undated_leave` is the months of leave that may have been taken from any of the jobs.
+pub data History { entries: List<Entry>, today: Month, undated_leave: Size = 0 }
 
 pub data Total { lowest: Int, highest: Int }
 
@@ -345,14 +346,14 @@ pub fn History.total(self, scope: Scope) -> Total {
   spec from = @career().first
   claim every real: List<Run> {
     if is_possible(counted, real) {
-      result.lowest <= worked(counted, real, false, from, @today + 1)
+      result.lowest <= max(0, worked(counted, real, false, from, @today + 1) - @undated_leave)
         and result.highest >= worked(counted, real, true, from, @today + 1)
     }
   }
 
   // However many jobs there are, each calendar month up to today adds one month at the most.
   claim result.highest <= possible_count(counted, from, @today + 1)
-  claim result.lowest >= sure_count(counted, from, @today + 1)
+  claim result.lowest >= sure_count(counted, from, @today + 1) - @undated_leave
   claim 0 <= result.lowest <= result.highest
 
   // Some real total lies between the two, since each period may have been as early as it can be.
@@ -361,7 +362,10 @@ pub fn History.total(self, scope: Scope) -> Total {
     counted.map(part => Run(part.period.start.first, part.period.end.first)),
   )
   (parts, career) = (@parts(scope), @career())
-  Total { lowest: totals.lowest(parts, career), highest: totals.highest(parts, career) }
+  Total {
+    lowest: max(0, totals.lowest(parts, career) - @undated_leave),
+    highest: totals.highest(parts, career),
+  }
 }
 
 pub fn History.verdict(self, scope: Scope, needed: Int) -> Verdict {

@@ -60,6 +60,7 @@ pub fn with_date_pinned(take history: History, entry: Int, edge: Edge, month: Mo
 // It's the same history, but more may be known of its dates.
 spec fn is_more_exact(after: History, before: History) -> Bool {
   after.today == before.today
+    and after.undated_leave == before.undated_leave
     and after.entries.size == before.entries.size
     and every at, entry in after.entries {
       entry == Entry { ..before.entries[at], period: entry.period }
@@ -74,8 +75,9 @@ pub proof fn supported_claims_stand(before: History, after: History, scope: Scop
   spec from = before.career().first
   spec to = before.today + 1
 
-  // Months that were sure stay in the lowest total.
-  claim after.total(scope).lowest >= sure_count(before.parts(scope), from, to)
+  // Months that were sure stay in the lowest total, less any undated leave.
+  claim after.total(scope).lowest
+    >= sure_count(before.parts(scope), from, to) - before.undated_leave
   claim if before.verdict(scope, needed) == :supported {
     after.verdict(scope, needed) != :unsupported
   }
@@ -166,6 +168,8 @@ pub proof fn exact_dates_give_one_total(history: History, scope: Scope) {
     not entry.may_be_inside_job
       and (entry.activity == :leave or not history.may_be_away_from_job(entry))
   }
+
+  require history.undated_leave == 0
 
   claim history.total(scope).lowest == history.total(scope).highest
 
