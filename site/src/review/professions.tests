@@ -1,5 +1,5 @@
 // Time in a hospital that wasn't spent as a nurse.
-import ./helpers { labels, months }
+import ./helpers { Dates, icu_months, labels, months, one_of }
 
 const when = "from January 2019 to December 2022"
 
@@ -22,4 +22,78 @@ test "being a patient, or sending out a CV, is personal time" {
 
 test "a colleague's title changes nothing" {
   expect months("I worked in the ICU {when}. I worked closely with the pharmacist.") == (48, 48)
+}
+
+const titles: List<Text> = [
+  "pharmacist", "midwife", "registered midwife", "medical technologist", "physical therapist",
+  "physiotherapist", "radiographer", "dietitian", "social worker", "paramedic", "doctor",
+  "billing clerk", "dialysis technician", "nursing aide",
+]
+
+const places: List<Text> = [
+  "in the ICU",
+  "at Makati Medical Center",
+  "on the neuro ward",
+  "in a clinic",
+]
+
+test "a job under another title adds no nursing, wherever the title stands" (
+  dates: Dates,
+  picks: (u8, u8),
+) {
+  (title, place, time) = (one_of(titles, picks.0), one_of(places, picks.1), dates.words())
+  for text in [
+    "I worked as a {title} {place} {time}.",
+    "{time} I was a {title} {place}.",
+    "I worked {place} {time}, as a {title}.",
+    "I started {place} {time}, as a {title}.",
+    "I worked {place} {time} as the {title} under the head nurse.",
+    "I worked {place} {time}. I was a {title}.",
+    "I worked {place} {time}. It was busy. My role was {title}.",
+    "I was a {title}. I worked {place} {time}.",
+    "{title}, {place}, {time}",
+    "{title}\n{place}, {time}",
+    "{place}, {time}\n{title}",
+  ] {
+    expect (text, labels(text), months(text)) == (text, ["Work outside nursing"], (0, 0))
+  }
+}
+
+test "a title that isn't this job's leaves it nursing" (dates: Dates, pick: u8) {
+  (title, job) = (one_of(titles, pick), "I worked in the ICU {dates.words()}")
+  for text in [
+    "{job} with a {title}.",
+    "{job}, alongside the surgeon, {title} and chaplain.",
+    "{job}, where I assisted the {title}.",
+    "{job}, as well as a {title} could ask.",
+    "{job}. The {title} taught me a lot.",
+    "{job}. My supervisor was a {title}.",
+    "{job}. I was not a {title}.",
+    "{job}. Before that I was a {title}.",
+    "{job}. I later became a {title}.",
+    "{job}. I am also a {title}.",
+    "I was a {title}. Then {job}.",
+  ] {
+    expect (text, icu_months(text)) == (text, (dates.length(), dates.length()))
+  }
+}
+
+test "a patient's or an applicant's time at a hospital adds no nursing" (dates: Dates, pick: u8) {
+  place = one_of(places, pick)
+  for did in [
+    "was {place} with pneumonia",
+    "was {place} with severe COVID-19",
+    "stayed {place} with appendicitis",
+    "was {place} as a patient",
+    "sent my résumé to hospitals",
+    "was submitting applications to clinics",
+    "applied at several hospitals",
+  ] {
+    for text in ["I {did} {dates.words()}.", "{dates.words()} I {did}."] {
+      expect (text, labels(text), months(text)) == (text, ["Personal time"], (0, 0))
+    }
+
+    beside_job = "I was a staff nurse {dates.words()}. I {did}."
+    expect (beside_job, labels(beside_job)) == (beside_job, ["Nursing"])
+  }
 }
