@@ -205,10 +205,17 @@ whatever ward or hospital is named. Supervising those students is work, and so i
 between" wards. *Limit:* a relative is a word for kin after "my" or "our", or such as "an aunt". So
 one who's only given by name, or a friend, is taken for a patient.
 
-**A job that's sought or denied adds nothing.** "Looking for a nursing job" is personal time. "I
-could not find work", "I was away from the ward" and dates after "except" are leave. *Limit:* any
-other time at a hospital is taken for nursing, even under a title that the page doesn't know, such
-as "pharmacist" or "midwife", or one that's given only in the next sentence.
+**A job that's sought or denied adds nothing.** "Looking for a nursing job", "I sent my CV to
+hospitals" and being "in the ICU with pneumonia" are personal time. "I could not find work", "I was
+away from the ward" and dates after "except" are leave. *Limit:* any other time at a hospital is
+taken for nursing, as with an illness that the page doesn't know.
+
+**A pharmacist, a midwife, a clerk or the like works outside nursing,** whatever ward is named. The
+title has to be the writer's own, as after "as" or "I was", or in a résumé's heading, so a
+colleague's changes nothing. A nurse-midwife is a nurse. Where the job's own clause has no nursing
+title, one in an undated sentence beside it counts too, unless it has a word such as "also",
+"before" or "later". *Limit:* a title that isn't in vocabulary.txt is missed, and so is one in
+another paragraph. A second role that's told without "also" is taken for the job's.
 
 **A job doesn't take a ward that was only studied, applied to or denied,** or that's in the heading
 of a résumé's next entry. *Limit:* a heading begins at its post, so a line above that goes with the
@@ -258,8 +265,8 @@ It's in site/src.
 
 - rules/ has the months, totals, verdicts, gaps and pinning. truth.stet defines what a total means.
 - reading/ turns a paragraph into periods and claims. To teach it a ward's name or a phrase, add
-  that to vocabulary.txt. The words for conditions, relatives and patients are in conditions.stet,
-  family.stet and postings.stet.
+  that to vocabulary.txt. The words for conditions, relatives, patients and illnesses are in
+  conditions.stet, family.stet, postings.stet and activity.stet.
 - review/ applies the rules to a whole statement, and words the results.
 - desk.stet and findings.stet hold the state, and views/ draws it.
 

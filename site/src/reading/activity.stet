@@ -3,6 +3,8 @@ import ../rules/entry { Activity }
 import ./pieces {
   Piece, adds_leave, has_cue, has_date, has_length, nearest_first, phrases_of, wards_in, word_at,
 }
+import ./postings { patients }
+import ./titles { gives_other_title, has_nursing_title }
 import ./tokens { word_set }
 
 // The phrase that has the date decides, or else the nearest one that says anything. So "I worked
@@ -12,8 +14,10 @@ pub fn stated_activity(clause: [Piece]) -> Activity? {
     nearest_first(clause).filter(phrase => not (has_date(clause) and is_interruption(phrase)))
   stated = phrases.filter_map(phrase => activity_in(phrase))
   nearest = try stated.first()
+  if nearest == :unnamed_work and is_for_placement(clause) { return :study }
+  if nearest is :nursing | :unnamed_work and gives_other_title(clause) { return :other_work }
   if nearest != :unnamed_work { return nearest }
-  if is_for_placement(clause) { :study } else { kind_of_work(clause) }
+  kind_of_work(clause.filter(piece => not piece.is_cue([:profession])))
 }
 
 // Finds "during my clinical rotations" or "as part of my RLE".
@@ -44,6 +48,24 @@ fn tells_of_job(piece: Piece) -> Bool {
 fn seeks_job(phrase: [Piece]) -> Bool {
   has_cue(phrase[..(phrase.find_where(tells_of_job) else phrase.size)], [:seeking])
     and not phrase.any(piece => piece.text == "worked")
+}
+
+const illnesses = word_set("""
+  pneumonia covid dengue sepsis stroke cancer tuberculosis tb typhoid malaria influenza flu fever
+  infection injury injuries fracture attack failure asthma complications eclampsia preeclampsia
+  """)
+
+// This is "I was in the ICU with pneumonia", but not "with pneumonia patients".
+pub fn is_patient(phrase: [Piece]) -> Bool {
+  at = phrase.find_where(piece => piece.word() == "with") else return false
+  if has_cue(phrase, [:work, :role, :title]) or phrase.any(piece => patients.has(piece.text)) {
+    return false
+  }
+
+  // A place or a date comes just before it, unlike in "I dealt with sepsis".
+  word_at(phrase, at - 1) is "" | "," | "unit" and phrase[at..].any(piece => {
+    illnesses.has(piece.word()) or ["itis", "emia", "osis"].any(it => piece.word().ends_with(it))
+  })
 }
 
 const denials = word_set("not never no unable away")
@@ -91,11 +113,12 @@ fn activity_in(phrase: [Piece]) -> Activity? {
   if has_cue(phrase, [:leave]) or denies_job(phrase) { return :leave }
   if has_cue(phrase, [:study]) { return :study }
   if is_family_care(phrase) or seeks_job(phrase) { return :personal }
+  if has_cue(phrase, [:profession]) and not has_nursing_title(phrase) { return :other_work }
   if has_cue(phrase, [:role]) { return :nursing }
   if has_cue(phrase, [:other_work]) { return :other_work }
   if has_cue(phrase, [:work]) { return :unnamed_work }
   if has_cue(phrase, [:course]) { return :study }
-  if has_cue(phrase, [:personal]) { return :personal }
+  if has_cue(phrase, [:personal]) or is_patient(phrase) { return :personal }
   joins_ward = has_cue(phrase, [:start, :move]) and not wards_in(phrase).is_empty()
   if joins_ward or has_cue(phrase, [:title]) { return :nursing }
   if has_cue(phrase, [:relative]) { :personal } else { none }

@@ -108,6 +108,7 @@ fn mention_in(clause: [Piece], first: Int, last: Int, today: Month) -> Mention {
 // Being "a licensed nurse since 2014" isn't a job, though being "a licensed ICU nurse" is.
 fn is_credential(phrase: [Piece]) -> Bool {
   is_post = has_cue(phrase, [:title]) and implied_activity(phrase) == :nursing
+    or has_cue(phrase, [:profession]) and implied_activity(phrase) == :other_work
   is_activity = is_post or has_cue(phrase, [:work, :role, :start, :study, :course])
   has_cue(phrase, [:milestone, :appointment]) and not is_activity
 }

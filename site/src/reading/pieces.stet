@@ -8,6 +8,7 @@ import ./dates { connectors, date_at, earliest_after, latest_before }
 import ./family { relative_at }
 import ./hours { Hours, hours_at }
 import ./postings { patients }
+import ./titles { without_others_titles }
 import ./tokens { Found, Span, Token, text_at, tokens_of, word_set }
 import ./vocabulary { Cue, is_case_of, term_at }
 import ./ward_names { with_unknown_wards }
@@ -110,6 +111,7 @@ pub fn sentences_of(text: Str) -> List<List<Piece>> {
 
   sentences
     .filter(sentence => not sentence.is_empty())
+    .map(sentence => without_others_titles(sentence))
     .map(sentence => with_days_off(without_passing_wards(with_unknown_wards(sentence, is_nursing))))
 }
 
@@ -223,6 +225,8 @@ fn meaning_at(tokens: [Token], at: Int, earlier: [Piece]) -> Found<Meaning> {
     return Found { value: :cue(:course), next: at + 1 }
   }
 
+  if after_application(tokens, at) is some(next) { return Found { value: :cue(:seeking), next } }
+
   term = term_at(tokens, at)
   if relative_at(tokens, at) is some(kin) and (kin.value == :family_care or term is none) {
     return Found { value: :cue(kin.value), next: kin.next }
@@ -242,6 +246,17 @@ fn meaning_at(tokens: [Token], at: Int, earlier: [Piece]) -> Found<Meaning> {
     :ward(ward) => Found { value: :ward(ward), next: found.next }
     :cue(cue) => Found { value: :cue(cue), next: found.next }
   }
+}
+
+const sending = word_set("sent sending submitted submitting emailed emailing")
+const applications = word_set("cv cvs resume resumes résumé résumés application applications")
+
+// Reads "sent my CV" or "sending out applications".
+fn after_application(tokens: [Token], at: Int) -> Int? {
+  if not sending.has(tokens[at].text) { return none }
+  [1, 2, 3]
+    .first_where(ahead => applications.has(text_at(tokens, at + ahead)))
+    .map(it => at + it + 1)
 }
 
 const teaching = word_set("""

@@ -1,5 +1,5 @@
 // Tells the wards that a nurse was posted to from the others that a clause names.
-import ./activity { denies_job, is_for_placement, stated_activity }
+import ./activity { denies_job, is_for_placement, is_patient, stated_activity }
 import ./pieces { Piece, has_cue, phrase_around, word_at, wording_at }
 import ./tokens { word_set }
 
@@ -36,7 +36,7 @@ fn is_outside_work(clause: [Piece], ward: Int) -> Bool {
   has_cue(words, [:placement]) or is_for_placement(clause)
 }
 
-// Nor is one that was studied, applied to or never worked in.
+// Nor is one that was studied, applied to, stayed in as a patient or never worked in.
 fn is_only_mentioned(clause: [Piece], ward: Int) -> Bool {
   (from, to) = phrase_around(clause, ward)
   words = clause[from..to]
@@ -45,6 +45,8 @@ fn is_only_mentioned(clause: [Piece], ward: Int) -> Bool {
     some(:study) => not has_cue(words, [:move])
     some(:leave) => denies_job(words) or has_cue(clause[max(from, ward - 3)..ward], [:not_working])
     some(:personal) => has_cue(clause[from..ward], [:seeking])
+      or is_patient(words)
+      or words.any(piece => piece.text == "as a patient")
     none => words.any(piece => piece.text.starts_with("certif"))
     else => false
   }

@@ -13,6 +13,7 @@ import ./personal { is_beside_work }
 import ./pieces {
   Piece, has_cue, has_date, has_word, phrase_around, phrases_of, wards_in, word_at, wording_at,
 }
+import ./titles { gives_other_title, has_nursing_title }
 import ./tokens { Span, word_set }
 
 // An entry, with where its dates are written. A date that was worked out has no span.
@@ -118,8 +119,20 @@ fn activity_of(draft: Draft) -> Activity? {
   match own {
     none => stated_activity(context) else implied_activity(context)
     some(:unnamed_work) => kind_of_work(context)
+    some(:nursing) if has_other_title(draft) => :other_work
     else => own
   }
+}
+
+// A ward or a hospital gives way to "I was a billing clerk" in a sentence beside it.
+fn has_other_title(draft: Draft) -> Bool {
+  if has_nursing_title(draft.own) { return false }
+  for sentence in draft.trailing {
+    if has_nursing_title(sentence) { return false }
+    if gives_other_title(sentence) { return true }
+  }
+
+  gives_other_title(draft.leading + draft.own)
 }
 
 const employer_words = word_set("at")

@@ -16,6 +16,7 @@ pub type Cue =
   | cover
   | floating
   | other_work
+  | profession
   | study
   | placement
   | course
@@ -39,6 +40,7 @@ pub type Cue =
 // Some cues are a special case of another.
 pub table is_case_of(cue: Cue, wider: Cue) -> Bool {
   :special_role | :role           => true
+  :profession   | :other_work     => true
   :placement    | :study          => true
   :floating     | :work or :cover => true
   :seeking      | :personal       => true

@@ -53,12 +53,21 @@ cover: cover, covered, covering, relieved, relieving, relief, pulled, helped out
 cover: helped in, filled in, filling in
 floating: float, floated, floating, floater
 
-other_work: call center, call centre, contact center, bpo, customer service, sales, cashier, retail
-other_work: restaurant, store, shop, business, farm, receptionist, secretary, clerk, teacher, tutor
-other_work: instructor, lecturer, virtual assistant, medical coder, medical coding, transcriptionist
-other_work: medical representative, caregiver, carer, nursing assistant, nursing aide, nurse aide
-other_work: nursing attendant, care assistant, healthcare assistant, ward assistant, orderly, porter
-other_work: technician, phlebotomist, outside nursing, outside of nursing, non nursing, non clinical
+other_work: call center, call centre, contact center, bpo, customer service, sales, retail
+other_work: restaurant, store, shop, business, farm, medical coding
+other_work: outside nursing, outside of nursing, non nursing, non clinical
+
+# These titles are work outside nursing, unless they're a colleague's.
+profession: cashier, receptionist, secretary, clerk, teacher, tutor, instructor, lecturer
+profession: virtual assistant, medical coder, transcriptionist, medical representative, caregiver
+profession: carer, nursing assistant, nursing aide, nurse aide, nursing attendant, care assistant
+profession: healthcare assistant, ward assistant, orderly, porter, technician, phlebotomist
+profession: pharmacist, pharmacy assistant, midwife, technologist, medtech, med tech, radtech
+profession: rad tech, therapist, physiotherapist, radiographer, sonographer, perfusionist
+profession: dietitian, dietician, nutritionist, social worker, psychologist, counselor, counsellor
+profession: paramedic, emt, doctor, physician, surgeon, dentist, optometrist, pathologist
+profession: radiologist, anesthesiologist, audiologist, laboratory scientist, medical assistant
+profession: dental assistant, encoder, accountant, cleaner, janitor, security guard, driver
 
 study: study, studied, studying, studies, student, student nurse, nursing school, intern
 study: internship, trainee, practicum, observer, observership, took up nursing
@@ -71,7 +80,7 @@ placement: related learning experience, related learning experiences
 # These mean study only if nothing says that it was a job.
 course: course, training, trained, degree, bsn, msn, bachelor, master, masters, diploma, classes
 course: review, reviewed, reviewing, prepared for, preparing for, nclex, ielts, oet, exam, exams
-course: my rotation, my rotations, bs nursing
+course: my rotation, my rotations, bs nursing, doctor of
 school: university, college, school, academy
 school: hospital college, hospital colleges, hospital school, medical center college
 
@@ -90,12 +99,13 @@ personal: my baby, my newborn, my husband, my wife, my grandmother, my grandfath
 personal: my sick, my ill, my elderly, my first child, at home
 personal: was confined, visa, recovering from, recovered from, illness, was ill, was sick
 personal: dialysis patient, cancer patient
-personal: was a patient, was admitted, hospitalized, traveled, travelled, traveling, travelling
+personal: was a patient, as a patient, was admitted, hospitalized, traveled, travelled
+personal: traveling, travelling
 
 # A job that's named after one of these is one that the nurse didn't have yet.
 seeking: looking for, looked for, searching for, searched for, seeking, job hunting, job search
 seeking: applying for, applying to, applied for jobs, applied to hospitals, waiting for, waited for
-seeking: waiting to, waited to
+seeking: waiting to, waited to, applying at, applied at, applied for work, applied to several
 
 # These say which end of a period a lone date is. A move ends one job and starts the next.
 start: joined, joining, started, starting, began, hired, enrolled, entered, rejoined, commenced

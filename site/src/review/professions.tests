@@ -73,6 +73,7 @@ test "a title that isn't this job's leaves it nursing" (dates: Dates, pick: u8) 
     "{job}. I later became a {title}.",
     "{job}. I am also a {title}.",
     "I was a {title}. Then {job}.",
+    "I began my career as a {title}. {job}.",
   ] {
     expect (text, icu_months(text)) == (text, (dates.length(), dates.length()))
   }
@@ -96,4 +97,29 @@ test "a patient's or an applicant's time at a hospital adds no nursing" (dates: 
     beside_job = "I was a staff nurse {dates.words()}. I {did}."
     expect (beside_job, labels(beside_job)) == (beside_job, ["Nursing"])
   }
+}
+
+test "a nurse-midwife is a nurse" {
+  title =
+    each("nurse-midwife", "registered nurse-midwife", "staff nurse and midwife", "nurse/midwife")
+  text = each(
+    "I worked as a {title} in the delivery room {when}.",
+    "I worked in the delivery room {when}. I was a {title}.",
+  )
+  expect (text, months(text, ward: :maternity)) == (text, (48, 48))
+}
+
+test "words that only look like a title or a patient's stay leave a job nursing" {
+  text = each(
+    "After working as a midwife, I worked in the ICU {when}.",
+    "I was a caregiver before joining the ICU {when}.",
+    "I was an ICU nurse {when}. I was a clinical instructor.",
+    "I worked in the ICU {when}. I served as secretary of the union.",
+    "Doctor's Hospital, ICU, {when}",
+    "ICU, {when}\n• Assisted physician in intubation\n• Doctor's orders",
+    "I was in the ICU with pneumonia patients {when}.",
+    "I worked in the ICU with COVID {when}.",
+    "{when} I was in the ICU dealing with sepsis.",
+  )
+  expect (text, icu_months(text)) == (text, (48, 48))
 }

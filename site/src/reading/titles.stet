@@ -1,0 +1,106 @@
+// Tells the title that a job was held under from the other titles that are named near it.
+import ./pieces { Piece, has_cue, has_word, phrase_around, word_at, wording_at }
+import ./tokens { word_set }
+
+// A colleague's title is just a word, and so is the "midwife" of a nurse-midwife. The ward
+// of a "dialysis technician" is no nursing job's.
+pub fn without_others_titles(sentence: [Piece]) -> List<Piece> {
+  List.filled_by(sentence.size, at => {
+    piece = sentence[at]
+    if piece.ward() is not none and sentence.get(at + 1)?.is_cue([:profession]) == true {
+      return Piece { ..piece, meaning: :cue(:false_friend) }
+    }
+
+    if not piece.is_cue([:profession]) { return piece }
+    if is_own_title(sentence, at) and not is_nurse_midwife(sentence, at) { return piece }
+    Piece { ..piece, meaning: :word(piece.text) }
+  })
+}
+
+fn is_nurse_midwife(sentence: [Piece], at: Int) -> Bool {
+  before = sentence[..at].last_where(piece => not is_joint(piece))
+  after = sentence[at + 1..].first_where(piece => not is_joint(piece))
+  sentence[at].text == "midwife"
+    and (before?.is_cue([:role, :title]) == true or after?.is_cue([:role, :title]) == true)
+}
+
+fn is_joint(piece: Piece) -> Bool { piece.text is "and" | "&" | "/" | "-" | "a" | "registered" }
+
+const posts = word_set("job post position role title capacity work duties")
+const company = word_set("i with alongside under beside")
+
+// These are "as a pharmacist", "I was a billing clerk" and a résumé's heading.
+fn is_own_title(words: [Piece], at: Int) -> Bool {
+  next = wording_at(words, at + 1)
+  if next is "orders" | "rounds" | "notes" | "hospital" { return false }
+
+  var from = at
+  while from > 0 and describes_title(words[from - 1]) { from -= 1 }
+  has_article = word_at(words, from - 1) is "a" | "an" | "the"
+  opener = from - 1 - Int(has_article)
+  match wording_at(words, opener) {
+    "as" => word_at(words, opener - 1) is not ("such" | "well")
+    "was" | "am" | "is" | "been" | "became" | "appointed" => is_about_nurse(words[..opener])
+    "i'm" => true
+    "of" => posts.has(wording_at(words, opener - 1))
+    "to" => wording_at(words, opener - 1) == "promoted"
+    "and" | "&" | "/" if has_cue(words[max(0, opener - 1)..opener], [:role, :title, :profession]) =>
+      is_own_title(words, opener - 1)
+    "(" => not has_article
+    "" | "," | "-" | ":" | "|" | "•" => not has_article and not has_word(words[..from], company)
+    else => posts.has(next) or (words[opener].is_date() and not has_article)
+  }
+}
+
+const before_a_title = word_set("""
+  a an the my our their his her i i'm as was am is been not never and or but of to for from in on at
+  by with alongside under beside , - : | • ( / & assist help call notify inform
+  """)
+const like_verbs = word_set("billing accounting admitting filing nursing")
+
+fn describes_title(piece: Piece) -> Bool {
+  :word(word) = piece.meaning else return piece.meaning is :ward(_) | :hours(_)
+    or piece.is_cue([:workplace, :milestone, :other_work])
+
+  is_verb = (word.ends_with("ed") or word.ends_with("ing")) and not like_verbs.has(word)
+  not is_verb and not before_a_title.has(word)
+}
+
+const before_a_verb = word_set("have had was also then later now first once still")
+
+// Given the words before a verb, says whether its subject is the nurse or her post.
+fn is_about_nurse(lead: [Piece]) -> Bool {
+  subject = lead.last_where(
+    piece => not before_a_verb.has(piece.word()) and piece.word() != "there"
+  ) else return true
+  subject.text is "i" | "i've" | "and" | "but" or posts.has(subject.text) or subject.is_date()
+}
+
+pub fn has_nursing_title(words: [Piece]) -> Bool {
+  for at, piece in words {
+    if piece.is_cue([:role, :title]) and is_own_title(words, at) { return true }
+  }
+
+  false
+}
+
+const other_times = word_set("""
+  also too before after then later now once formerly previously earlier originally eventually
+  afterward afterwards career out
+  """)
+
+// Whether these words give their job a title outside nursing. "Before that I was a midwife" and "I
+// am also a midwife" don't, and nor does "I served as secretary of the union".
+pub fn gives_other_title(words: [Piece]) -> Bool {
+  if not has_cue(words, [:profession]) or has_nursing_title(words) { return false }
+  date = words.find_where(piece => piece.is_date()) else 0
+  for at, piece in words {
+    if not piece.is_cue([:profession]) or word_at(words, at + 1) is "of" | "to" { continue }
+    (from, to) = phrase_around(words, at)
+    is_earlier =
+      word_at(words, to) == "before" and wording_at(words, to + 1) is "that" | "this" | "joining"
+    if not is_earlier and not has_word(words[from..max(to, date)], other_times) { return true }
+  }
+
+  false
+}
