@@ -137,8 +137,14 @@ or three years" may be either, and a claim of that needs all three. *Limit:* of 
 weeks", only the eight is read.
 
 **A job takes only its own length.** "After five years as a staff nurse, I joined the ICU in 2019"
-still needs an end, and "six months between 2018 and 2022" lasts six months. *Limit:* a contract's
-length is taken as served, unless the nurse gives the date of leaving, and "on and off" is missed.
+still needs an end, and "six months between 2018 and 2022" lasts six months. "Throughout 2019 or
+2020" lasts one year. *Limit:* that's any twelve months in a row in those years, and there's no
+prompt for it.
+
+**A job that was worked "on and off", or left early with no date, adds only to the highest totals,**
+and a hint asks for its dates. Leaving early is "I left early", "I did not finish it" or leaving
+after less than its length. *Limit:* the words have to be in the job's paragraph, and in other words
+a contract is taken as served. The job still explains all the months that it spans.
 
 **A claim runs on to its ward and its hours,** past "assigned to", a list of adjectives, or a comma
 before words such as "specifically in" or "full-time". A line break ends no sentence that plainly

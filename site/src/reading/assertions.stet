@@ -100,7 +100,7 @@ pub fn take_assertions(edit sentence: List<Piece>) -> List<Assertion> {
     // A bare number goes the way of the amount that it carries on.
     amount = phrase.first_where(piece => piece.amount() is not none)
     if amount?.is_carried_on == false { is_career = is_about_career(phrase, sentence) }
-    if amount is none or not is_career or not may_be_about_nursing(phrase) {
+    if amount is none or not is_career or not may_be_about_nursing(phrase) or says_when(phrase) {
       rest.extend(phrase)
       continue
     }
@@ -119,6 +119,11 @@ fn with_opening_joined(phrases: [List<Piece>]) -> List<List<Piece>> {
   joined = opening + next
   is_subject = (word_at(opening, 0) is "in" | "as") and has_amount(next) and not has_date(joined)
   if is_subject { [joined] + phrases[2..] } else { phrases }
+}
+
+// "I left after six months" claims nothing, and is still needed for the job before it.
+fn says_when(phrase: [Piece]) -> Bool {
+  word_at(phrase, 0) == "after" and assertions_in(phrase, none).is_empty()
 }
 
 const time_limits = word_set("since before after")

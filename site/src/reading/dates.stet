@@ -1,6 +1,7 @@
 // Reads one date, as the run of months that it could mean.
 import ../rules/months { Run, month_of, whole_year }
-import ./tokens { Found, Token, month_number, text_at, word_set }
+import ../rules/period { Length }
+import ./tokens { Found, Token, month_number, text_at, tokens_of, word_set }
 
 // A `yearless` date, as in "March to June 2021", has its months in the year 0.
 pub type Date = known(Run) | yearless(Run)
@@ -67,6 +68,19 @@ fn plain_date_at(tokens: [Token], at: Int) -> Found<Date>? {
   }
 
   known(Run(min(earlier.first, later.first), max(earlier.last, later.last)), other.next)
+}
+
+// Given a date's text, says how long the time that it names is. That's a year for "2019 or 2020"
+// and for "around 2019".
+pub fn length_of_one(text: Str) -> Length? {
+  lengths = text.split_text(" or ").list().filter_map(choice => {
+    tokens = tokens_of(choice)
+    match (try plain_date_at(tokens, Int(hedges.has(text_at(tokens, 0))))).value {
+      :known(run) | :yearless(run) => some(run.length())
+    }
+  })
+
+  Length { least: try lengths.min(), most: try lengths.max() }
 }
 
 fn known(run: Run, next: Int) -> Found<Date> { Found { value: :known(run), next } }

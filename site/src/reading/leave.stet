@@ -49,7 +49,7 @@ pub fn place_leave(
   for job, lengths in undated {
     match leave_within(stints[job], lengths, today) {
       some(leave) => stints.push(leave)
-      none => stints[job].entry.has_unmeasured_leave = true
+      none => stints[job].entry.has_unmeasured_break = true
     }
   }
 

@@ -60,6 +60,6 @@ pub fn rest_of_job(move: Entry, jobs: [Entry]) -> Entry? {
     ..move,
     period: between(start, end) else panic("each of those jobs ends after it starts"),
     is_rest_of_job: true,
-    has_unmeasured_leave: move.has_unmeasured_leave or left.any(job => job.has_unmeasured_leave),
+    has_unmeasured_break: move.has_unmeasured_break or left.any(job => job.has_unmeasured_break),
   }
 }

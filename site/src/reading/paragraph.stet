@@ -18,6 +18,7 @@ pub type Hint =
   | no_role
   | no_ward
   | several_wards
+  | broken_service
   | no_dates
   | undated_leave
   | leave_off_every_total
@@ -53,7 +54,7 @@ pub fn read_paragraph(text: Str, today: Month) -> Reading {
   reading.undated_leave = place_leave(edit reading.stints, sentences, today)
   is_leave_read = drafts.any(draft => not draft.may_be_job())
     or reading.stints.any(stint => stint.entry.is_inside_job)
-  if reading.stints.any(stint => stint.entry.has_unmeasured_leave) {
+  if reading.stints.any(stint => stint.entry.has_unmeasured_break and not stint.is_broken) {
     reading.hints.push(:unmeasured_leave)
   } else if has_cue(reading.pieces, [:leave]) and not is_leave_read {
     reading.hints.push(:undated_leave)
@@ -176,6 +177,7 @@ fn hints_for(stint: Stint) -> List<Hint> {
   if entry.activity == :unnamed_work { hints.push(:no_role) }
   if entry.activity == :nursing and entry.wards.is_empty() { hints.push(:no_ward) }
   if entry.wards.size > 1 { hints.push(:several_wards) }
+  if stint.is_broken { hints.push(:broken_service) }
   hints
 }
 

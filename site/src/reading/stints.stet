@@ -3,6 +3,8 @@ import ../rules/entry { Activity, Entry, Ward }
 import ../rules/months { Month, Run }
 import ../rules/period { Length, Period, between, ending, fitted, starting }
 import ./activity { implied_activity, kind_of_work, stated_activity }
+import ./broken_service { is_broken }
+import ./dates { length_of_one }
 import ./drafts { Draft }
 import ./hours { Hours }
 import ./job_hours { hours_of }
@@ -30,6 +32,8 @@ pub data Stint {
   is_bounded: Bool = false,
   // This is leave or study whose length is stated.
   is_measured: Bool = false,
+  // This job was worked on and off, or was left early with no date.
+  is_broken: Bool = false,
 }
 
 // "I worked there in 2019" could be one month or twelve, and no single month would settle it.
@@ -68,13 +72,15 @@ pub fn stint_of(draft: Draft, today: Month) -> Stint {
     length
   }
 
-  bounded = somewhere_between(draft, length)
+  bounded = one_of_several(draft) else somewhere_between(draft, length)
   period = bounded else period_of(draft, lasted, is_ongoing, today) else fail Unread.out_of_order
   if period.start.first > today { fail Unread.in_future }
 
   hours = hours_of(draft)
   wards: List<Ward> = if activity == :nursing { wards_of(draft) } else { [] }
   covered: List<Ward> = if activity == :nursing { covered_by(draft) } else { [] }
+  has_break = activity is :nursing | :unnamed_work
+    and is_broken(draft, max(period.length.least, period.core().length()))
   Stint {
     entry: Entry {
       period,
@@ -82,6 +88,7 @@ pub fn stint_of(draft: Draft, today: Month) -> Stint {
       wards,
       covered,
       load: hours?.load else :unknown,
+      has_unmeasured_break: has_break,
       is_move,
       is_beside_work: is_beside,
     },
@@ -93,6 +100,7 @@ pub fn stint_of(draft: Draft, today: Month) -> Stint {
     is_open,
     is_bounded: bounded is not none,
     is_measured: length is not none and activity is :leave | :study,
+    is_broken: has_break,
   }
 }
 
@@ -193,6 +201,16 @@ fn stated_length(draft: Draft, activity: Activity) -> Length? {
     :study => time_away(words) else first_amount
     else => if draft.start is none { first_amount } else { time_in_job(words) }
   }
+}
+
+// "Throughout 2019 or 2020" fills one of those years.
+fn one_of_several(draft: Draft) -> Period? {
+  date = try draft.start
+  if date.span != draft.end?.span { return none }
+  piece = try draft.own.first_where(it => it.span == date.span)
+  whole = Run(date.months.first, (try draft.end).months.last)
+  length = try length_of_one(piece.text)
+  if length.least < whole.length() { fitted(whole, whole, length) } else { none }
 }
 
 // "Six months between 2018 and 2022" is too short to have run from the one to the other.

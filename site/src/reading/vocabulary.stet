@@ -33,6 +33,8 @@ pub type Cue =
   | move
   | end
   | finish
+  | on_and_off
+  | unfinished
   | milestone
   | plan
   | false_friend

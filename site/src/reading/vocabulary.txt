@@ -115,6 +115,11 @@ move: moved, moving, transferred, transferring, switched, reassigned
 end: left, leaving, resigned, resigning, quit, ended, ending, retired, laid off
 finish: graduated, graduating, finished, completed
 
+# With one of these, a job wasn't worked for all of its months.
+on_and_off: on and off, off and on, on & off, intermittently, intermittent work, sporadically
+unfinished: not finish, not complete, never finished, never completed, cut short, terminated early
+unfinished: broke my contract, broke the contract
+
 # A date beside one of these is an event or a hope, and not a period.
 milestone: born, married, passed, passing, licensed, license, licence, certified, certificate
 milestone: certification, awarded, award, named, received, obtained, earned, qualified, registered

@@ -31,6 +31,7 @@ test "a job whose months aren't all known to be worked is sure of none" (dates: 
     "{contract}, which was cut short.",
     "{contract}, but left before it ended.",
     "{contract}, and left after six months.",
+    "{contract}. I left after six months.",
     "My ICU contract ran {when}, but I left early.",
   ] {
     expect (text, icu_months(text), months(text)) == (text, (0, length), (0, length))

@@ -26,7 +26,7 @@ pub fn place_undated_leave(edit passages: List<Passage>) {
       for edit passage in passages {
         for edit stint in passage.reading.stints {
           if stint.entry == last or last.interrupts(stint.entry) {
-            stint.entry.has_unmeasured_leave = true
+            stint.entry.has_unmeasured_break = true
           }
         }
       }

@@ -50,6 +50,7 @@ pub fn advice_for(hint: Hint, passage: Passage) -> Text {
       "Was this nursing? Name the role or the ward, or it counts only toward the highest total."
     :no_ward => "This counts as nursing. Name the ward to have it count toward that ward too."
     :several_wards => "This job is shared between wards, so none of them is sure of its months. Give each ward its own dates."
+    :broken_service => "Which months did you work in this job? Give the dates of each spell, or the date that you left, or it counts only toward the highest totals."
     :no_dates => "If this is a job, give its dates, as in “from March 2018 to June 2020”."
     :undated_leave => "This leave has no dates, so it hasn't been taken off any job."
     :leave_off_every_total =>

@@ -49,8 +49,8 @@ pub data Entry {
   may_be_inside_job: Bool = false,
   // This is personal time that didn't keep the nurse from a job.
   is_beside_work: Bool = false,
-  // This job had leave of unknown length, so none of its months is sure.
-  has_unmeasured_leave: Bool = false,
+  // This job had leave or another break of unknown length, so none of its months is sure.
+  has_unmeasured_break: Bool = false,
   // The nurse was moved to its wards, so it isn't a second job beside an earlier one.
   is_move: Bool = false,
   // This is a move that took its end from another job, and only says where that job's months went.
@@ -112,7 +112,7 @@ pub fn Entry.interrupts(self, job: Entry) -> Bool {
 }
 
 pub fn Entry.surely_counts(self, scope: Scope) -> Bool {
-  if @has_unmeasured_leave or (@is_rest_of_job and scope.wards.is_empty()) { return false }
+  if @has_unmeasured_break or (@is_rest_of_job and scope.wards.is_empty()) { return false }
   is_in_scope = not @wards.is_empty() and @wards.all(ward => scope.wards.has(ward))
   has_hours = @load == :full_time or not scope.is_full_time
   @activity == :nursing and (scope.wards.is_empty() or is_in_scope) and has_hours

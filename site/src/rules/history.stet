@@ -243,9 +243,9 @@ pub fn History.parts(self, scope: Scope) -> List<Part> {
     if entry.activity == :leave and entry.is_inside_job { result[i].effect == :removes }
   }
 
-  // A job with leave of unknown length adds to no lowest total, but still to the highest.
+  // A job with a break of unknown length adds to no lowest total, but still to the highest.
   claim every i, entry in @entries {
-    if entry.activity == :nursing and entry.has_unmeasured_leave {
+    if entry.activity == :nursing and entry.has_unmeasured_break {
       result[i].effect == :may_add
         or (result[i].effect == :no_effect and not entry.may_count(scope))
     }
@@ -253,7 +253,7 @@ pub fn History.parts(self, scope: Scope) -> List<Part> {
 
   // All other nursing counts toward nursing as a whole, unless it's just a part of another job.
   claim every i, entry in @entries {
-    if scope.wards.is_empty() and not scope.is_full_time and not entry.has_unmeasured_leave {
+    if scope.wards.is_empty() and not scope.is_full_time and not entry.has_unmeasured_break {
       (result[i].effect == :adds) == (entry.activity == :nursing and not entry.is_rest_of_job)
     }
   }
@@ -271,17 +271,17 @@ pub fn History.parts(self, scope: Scope) -> List<Part> {
   }
 
   // But nursing on just that ward always counts, unless it has to be full-time and may not be, or
-  // it had leave of unknown length.
+  // it had a break of unknown length.
   claim every i, entry in @entries {
     if entry.activity == :nursing and entry.wards is [ward] and scope.wards.has(ward) {
       (result[i].effect == :adds)
-        == ((entry.load == :full_time or not scope.is_full_time) and not entry.has_unmeasured_leave)
+        == ((entry.load == :full_time or not scope.is_full_time) and not entry.has_unmeasured_break)
     }
   }
 
   // A job that's shared between wards counts toward those wards taken together.
   claim every i, entry in @entries {
-    if entry.activity == :nursing and entry.wards.size > 0 and not entry.has_unmeasured_leave {
+    if entry.activity == :nursing and entry.wards.size > 0 and not entry.has_unmeasured_break {
       if every ward in entry.wards { scope.wards.has(ward) } {
         (result[i].effect == :adds) == (entry.load == :full_time or not scope.is_full_time)
       }
@@ -294,7 +294,7 @@ pub fn History.parts(self, scope: Scope) -> List<Part> {
       (result[i].effect == :adds)
         == (entry.activity == :nursing
           and entry.load == :full_time
-          and not entry.has_unmeasured_leave
+          and not entry.has_unmeasured_break
           and not entry.is_rest_of_job)
     }
   }
