@@ -1,5 +1,6 @@
 // Claims that name several wards, which are added together.
-import ./helpers { check_of, status_of }
+import ./checks { Status }
+import ./helpers { Dates, check_of, status_of }
 import ./wording { reason_for }
 
 const er = "I worked in the ER from January 2019 to December 2022."
@@ -22,4 +23,31 @@ test "a short job on the second ward is enough" {
   jobs = "I worked in the ER from January 2019 to October 2022. "
     + "I worked in the ICU from November 2022 to December 2022."
   expect status_of(jobs, "four years in the ICU and the ER") == :supported
+}
+
+// What's known of the nurse's time in the ICU, and the most that a claim of both wards can then be.
+table InIcu | words: Str                     | best: Status {
+  absent    | ""                             | :unsupported
+  covered   | "I sometimes covered the ICU." | :undecided
+  one_month | "\n\nI worked in the ICU throughout January 2024." | :supported
+}
+
+test "no claim of several wards is supported unless the nurse was surely on each" (
+  dates: Dates,
+  in_icu: InIcu,
+  is_met: Bool,
+) {
+  jobs = "I worked full-time in the ER {dates.words()}. {in_icu.words}"
+  needed = if is_met { dates.length() } else { dates.length() + 2 }
+  for wards in ["the ICU and the ER", "ER and ICU", "both the ER and intensive care", "ICU & ER"] {
+    expect (wards, status_of(jobs, "{needed} months in {wards}"))
+      == (wards, if is_met { in_icu.best } else { :unsupported })
+  }
+
+  for wards in ["the ICU or the ER", "ICU, dialysis or ER", "ICU/ER"] {
+    expect (wards, status_of(jobs, "{needed} months in {wards}"))
+      == (wards, if is_met { Status.supported } else { :unsupported })
+  }
+
+  expect status_of(jobs, "{needed} months in the ER, the ICU and dialysis") == :unsupported
 }
