@@ -57,7 +57,8 @@ and claims that were read from each paragraph, and stop at the values that the p
   it's about one job, against that job alone with all the same leave taken off.
 - **A claim that's checked is supported exactly when the lowest total meets it,** and unsupported
   exactly when the highest falls short. Those are the totals that go with its status. With "each",
-  every ward that was read from the claim has to meet it.
+  every ward that was read from the claim has to meet it. With "and", each also needs a month, in
+  its lowest total to be supported, and in its highest not to be unsupported.
 - **A claim in which the page found a condition is never supported.** It's marked as not checked.
 
 **Gaps and overlaps**
@@ -176,6 +177,10 @@ gives no job its ward.
 
 **"Each" needs every ward that's named to meet the amount.** Without it, even with "both", the wards
 are added together. *Limit:* if the page doesn't know one of them, the claim is not checked.
+
+**Wards that are joined by "and" need a month each,** and the note names any that has none. A list
+with "or" in it doesn't, and nor does "ICU/ER". *Limit:* a job that's shared between the wards is sure of no
+month in either, so alone it leaves the claim "Not yet supported".
 
 **Any name before "ward", "unit" or "department" is a ward,** and so is a step-down unit, even with
 "ICU" in its name. These count under "Other wards", and share a job with any ward beside them. A

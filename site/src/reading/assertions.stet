@@ -23,6 +23,8 @@ pub data Assertion {
   conditions: List<Condition> = [],
   // Every ward of the scope has to meet it alone.
   is_for_each: Bool = false,
+  // Its wards are joined by "and", so each needs a month.
+  needs_every_ward: Bool = false,
 }
 
 // Reads the rest of the assertion's sentence. One with a condition grows to cover all of its words.
@@ -86,7 +88,20 @@ pub fn Assertion.scopes(self) -> List<Scope> {
   }
 
   scope = @scope else return []
-  if @is_for_each { scope.wards.map(ward => Scope { ..scope, wards: [ward] }) } else { [scope] }
+  if @is_for_each { scope.by_ward() } else { [scope] }
+}
+
+// The totals that need a month each.
+pub fn Assertion.joined_scopes(self) -> List<Scope> {
+  claim if @scope is none or not @needs_every_ward { result.is_empty() }
+  claim if @scope is some(whole) and @needs_every_ward {
+    result.size == whole.wards.size and every i, ward in whole.wards {
+      result[i].wards == [ward] and result[i].is_full_time == whole.is_full_time
+    }
+  }
+
+  scope = @scope else return []
+  if @needs_every_ward { scope.by_ward() } else { [] }
 }
 
 const lead_ins = word_set(", ; and but including with i i've have also")
@@ -177,10 +192,22 @@ pub fn assertions_in(phrase: [Piece], stint: Int?) -> List<Assertion> {
       needed: amount.needed(),
       scope: if is_known { some(scope) } else { none },
       stint,
+      needs_every_ward: scope.wards.size > 1
+        and are_joined(if wards_in(after).is_empty() { before } else { after }),
     })
   }
 
   found
+}
+
+const joints = word_set("and & , plus well")
+
+// The wards of "the ICU and the ER" are, but not those of "the ICU or the ER".
+fn are_joined(words: [Piece]) -> Bool {
+  first = words.find_where(piece => piece.ward() is not none) else return false
+  last = words.find_last_where(piece => piece.ward() is not none) else return false
+  between = words[first..last]
+  has_word(between, joints) and not between.any(piece => piece.word() == "or")
 }
 
 const small_words =

@@ -20,20 +20,33 @@ pub type Check {
   claim if @outcome is some(outcome) { outcome.is_sound(@needed) }
 
 // `evidence` is the history that the claim was tested against. If it's for each of several wards,
-// `scope` is the one that decides it.
+// `scope` is the one that decides it. If its wards are joined by "and", `shares` has each one's
+// total.
 pub data Outcome {
   scope: Scope,
   is_for_each: Bool,
   is_about_one_job: Bool,
   evidence: History,
   total: Total,
+  shares: List<Share>,
   verdict: Verdict,
 }
 
+pub data Share { scope: Scope, total: Total }
+
 spec fn Outcome.is_sound(self, needed: Int) -> Bool {
   @total == @evidence.total(@scope)
-    and (@verdict == :supported) == (needed <= @total.lowest)
-    and (@verdict == :unsupported) == (@total.highest < needed)
+    and @shares.all(share => share.total == @evidence.total(share.scope))
+    and (@verdict == :supported) == @is_met(needed)
+    and (@verdict == :unsupported) == @falls_short(needed)
+}
+
+spec fn Outcome.is_met(self, needed: Int) -> Bool {
+  needed <= @total.lowest and every share in @shares { share.total.lowest >= 1 }
+}
+
+spec fn Outcome.falls_short(self, needed: Int) -> Bool {
+  @total.highest < needed or any share in @shares { share.total.highest < 1 }
 }
 
 // Its evidence is the whole history, or else the one job that the assertion is about.
@@ -45,11 +58,15 @@ spec fn Outcome.rests_on(self, whole: History, assertion: Assertion, first_entry
 }
 
 // It's supported exactly when each total that it's about meets it at the lowest, and unsupported
-// exactly when one of them falls short even at the highest.
+// exactly when one of them falls short even at the highest. A ward that's joined by "and" has to
+// meet one month.
 spec fn Outcome.decides(self, assertion: Assertion) -> Bool {
   (scopes, needed) = (assertion.scopes(), assertion.needed)
-  is_met = every scope in scopes { @evidence.total(scope).lowest >= needed }
-  falls_short = any scope in scopes { @evidence.total(scope).highest < needed }
+  joined = assertion.joined_scopes()
+  is_met = (every scope in scopes { @evidence.total(scope).lowest >= needed })
+    and (every scope in joined { @evidence.total(scope).lowest >= 1 })
+  falls_short = (any scope in scopes { @evidence.total(scope).highest < needed })
+    or (any scope in joined { @evidence.total(scope).highest < 1 })
   scopes.has(@scope)
     and (@verdict == :supported) == is_met
     and (@verdict == :unsupported) == falls_short
@@ -124,13 +141,24 @@ fn outcome_of(assertion: Assertion, take evidence: History, first_entry: Int) ->
   if not assertion.conditions.is_empty() { return none }
   if assertion.stint is some(stint) { set_other_jobs_aside(edit evidence, first_entry + stint) }
   scope = try evidence.weakest(assertion.scopes(), assertion.needed)
+  shares = assertion.joined_scopes().map(ward => Share { scope: ward, total: evidence.total(ward) })
   Outcome {
     scope,
     is_for_each: assertion.is_for_each,
     is_about_one_job: assertion.stint is not none,
     total: evidence.total(scope),
-    verdict: evidence.verdict(scope, assertion.needed),
+    verdict: with_every_ward(evidence.verdict(scope, assertion.needed), shares),
+    shares,
     evidence,
+  }
+}
+
+fn with_every_ward(verdict: Verdict, shares: [Share]) -> Verdict {
+  if shares.any(share => share.total.highest < 1) { return :unsupported }
+  if verdict == :supported and shares.any(share => share.total.lowest < 1) {
+    :undecided
+  } else {
+    verdict
   }
 }
 
@@ -200,11 +228,13 @@ pub fn Check.status(self) -> Status {
       and (result == :unsupported) == (outcome.verdict == :unsupported)
   }
 
-  claim if @outcome?.total is some(total) {
-    (result == :supported) == (@needed <= total.lowest)
-      and (result == :undecided) == (total.lowest < @needed <= total.highest)
-      and (result == :unsupported) == (total.highest < @needed)
+  claim if @outcome is some(outcome) {
+    (result == :supported) == outcome.is_met(@needed)
+      and (result == :unsupported) == outcome.falls_short(@needed)
   }
+
+  // Whatever its wards, no claim is supported unless its lowest total meets it.
+  claim if result == :supported { @outcome?.total is some(total) and @needed <= total.lowest }
 
   match @outcome?.verdict {
     some(:supported) => :supported

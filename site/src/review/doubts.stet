@@ -5,7 +5,7 @@ import ../rules/months { Month, Run, full_name }
 import ../rules/pinning { Edge, window_of }
 import ../rules/swing { swing }
 import ../statement { Statement }
-import ./checks { Check }
+import ./checks { Check, Outcome }
 import ./story { Story }
 
 pub data Doubt {
@@ -71,14 +71,25 @@ fn stakes_in(checks: [Check], entry: Int, edge: Edge) -> List<(Text, Int)> {
     outcome = check.outcome else continue
     if outcome.verdict != :undecided { continue }
 
-    // Claims about the same part of the whole career have the same swing, which is slow to find.
-    known = if outcome.is_about_one_job { none } else { career_swings.get(outcome.scope) }
-    months = known else swing(outcome.evidence, outcome.scope, entry, edge)
-    if not outcome.is_about_one_job { career_swings[outcome.scope] = months }
+    var months = 0
+    for scope in unmet_scopes(outcome, check.needed) {
+      // Claims about the same part of the whole career have the same swing, which is slow to find.
+      known = if outcome.is_about_one_job { none } else { career_swings.get(scope) }
+      moved = known else swing(outcome.evidence, scope, entry, edge)
+      if not outcome.is_about_one_job { career_swings[scope] = moved }
+      months = max(months, moved)
+    }
+
     if months > 0 { stakes.push((check.quote, months)) }
   }
 
   stakes
+}
+
+// A claim may be waiting only for a sure month on one of its wards.
+fn unmet_scopes(outcome: Outcome, needed: Int) -> List<Scope> {
+  wards = outcome.shares.filter(share => share.total.lowest == 0).map(share => share.scope)
+  if outcome.total.lowest < needed { wards + [outcome.scope] } else { wards }
 }
 
 // Writes a month in place of the vague date. It does nothing if those words have since changed.

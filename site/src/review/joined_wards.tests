@@ -1,6 +1,7 @@
 // Claims that name several wards, which are added together.
-import ./checks { Status }
-import ./helpers { Dates, check_of, status_of }
+import ./checks { Status, checks_of }
+import ./doubts { doubts_of }
+import ./helpers { Dates, check_of, status_of, told }
 import ./wording { reason_for }
 
 const er = "I worked in the ER from January 2019 to December 2022."
@@ -50,4 +51,28 @@ test "no claim of several wards is supported unless the nurse was surely on each
   }
 
   expect status_of(jobs, "{needed} months in the ER, the ICU and dialysis") == :unsupported
+}
+
+test "the note names each ward that has no month, or no sure one" {
+  figures = "It needs 4 yr. The dates give 4 yr."
+  expect note_on(er, "four years in the ER, the NICU and dialysis")
+    == "{figures} Each ward needs a month, and there's none in neonatal ICU or dialysis."
+  expect note_on("{er} I sometimes covered the ICU.", "four years in the ER and the ICU")
+    == "{figures} Each ward needs a month, and none is sure in intensive care."
+}
+
+test "a full-time claim needs a full-time month on each ward" {
+  jobs =
+    "I worked full-time in the ER from 2010 to 2020. I worked part-time in the ICU throughout 2021."
+  expect status_of(jobs, "four years in the ICU and the ER") == :supported
+  expect status_of(jobs, "four years of full-time work in the ICU and the ER") == :unsupported
+}
+
+test "a claim that waits only for one ward's month depends on no other ward's date" {
+  story = told(
+    "I worked in the ER from 2010 to May 2020. I worked in the ICU from early 2021 to April 2021.\n\n"
+      + "I took a month of leave.\n\nI have four years in the ICU and the ER."
+  )
+  expect doubts_of(story, checks_of(story)).map(it => (it.quote, it.waiting_claim is not none))
+    == [("early 2021", true), ("2010", false)]
 }

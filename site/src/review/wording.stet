@@ -5,7 +5,7 @@ import ../reading/stints { Stint, Unread }
 import ../reading/tokens { Span }
 import ../rules/entry { Ward }
 import ../rules/gaps { Overlap }
-import ../rules/history { History }
+import ../rules/history { History, Total }
 import ../rules/months { Run, in_brief, in_words, short_name }
 import ./checks { Check, Outcome }
 import ./doubts { Doubt }
@@ -87,10 +87,32 @@ pub fn subject_of(outcome: Outcome) -> Text {
 }
 
 pub fn reason_for(outcome: Outcome, needed: Int) -> Text {
+  figures = figures_for(outcome, needed)
+  (absent, unsure) =
+    (wards_where(outcome, it => it.highest == 0), wards_where(outcome, it => it.lowest == 0))
+  if absent != "" {
+    return "{figures} Each ward needs a month, and there's none in {absent}."
+  }
+
+  if unsure != "" {
+    return "{figures} Each ward needs a month, and none is sure in {unsure}."
+  }
+
+  figures
+}
+
+fn wards_where(outcome: Outcome, passes: fn(Total) -> Bool) -> Text {
+  outcome.shares
+    .filter(it => passes(it.total))
+    .flat_map(it => it.scope.wards.map(name_of))
+    .join(" or ")
+}
+
+fn figures_for(outcome: Outcome, needed: Int) -> Text {
   (lowest, highest) = (outcome.total.lowest, outcome.total.highest)
   if highest == 0 { return "No job with dates counts toward this." }
   figures = "It needs {in_brief(needed)}. The dates give {range_in_brief(lowest, highest)}"
-  if outcome.verdict != :unsupported { return "{figures}." }
+  if highest >= needed { return "{figures}." }
   "{figures}, {if lowest < highest { "at least " } else { "" }}{in_words(needed - highest)} short."
 }
 

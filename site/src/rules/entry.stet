@@ -65,6 +65,8 @@ pub fn Scope.label(self) -> Text {
   if @is_full_time { "{place}, full-time" } else { place }
 }
 
+pub fn Scope.by_ward(self) -> List<Scope> { @wards.map(ward => Scope { ..self, wards: [ward] }) }
+
 pub fn Entry.label(self) -> Text {
   if @activity != :nursing or @wards.is_empty() { return @activity.label }
   @wards.map(ward => ward.label).join(" / ")
