@@ -1,6 +1,6 @@
 // A claim that names a part of the one before it.
-import ./checks { Status, checks_of }
-import ./helpers { told }
+import ./checks { Outcome, Status, checks_of }
+import ./helpers { one_of, told }
 
 const jobs = "I worked part-time in the ICU from January 2015 to December 2016.\n\n"
   + "I worked full-time in the ER from January 2017 to December 2022."
@@ -17,4 +17,47 @@ test "'including' takes on the claim's full-time" {
 test "and its conditions" {
   expect statuses("I have five years of recent experience, including two years in the ICU")
     == [:unchecked, :unchecked]
+}
+
+// All that the page makes of each claim but the first, apart from its quote.
+fn later_outcomes(sentence: Str) -> List<Outcome?> {
+  checks_of(told("{jobs}\n\n{sentence}."))[1..].map(it => it.outcome)
+}
+
+const kinds: List<Text> = [
+  "nursing",
+  "full-time",
+  "recent",
+  "paid",
+  "continuous full-time",
+  "overseas",
+]
+
+type Count = Int where 1 <= it <= 8
+
+test "a part of a claim is judged as if it had repeated the claim's words" (
+  count: Count,
+  pick: u8,
+) {
+  kind = one_of(kinds, pick)
+  whole = "I have nine years of {kind} experience"
+  (icu, er) = ("{count} years of {kind} ICU experience", "two years of {kind} ER experience")
+  expected = later_outcomes("{whole}. I have {icu}. I have {er}")
+  expect expected.size == 2
+  for parts in [
+    ", including {count} years in the ICU and two years in the ER",
+    " including {count} in the ICU and two in the ER",
+    ", which includes {count} years in the ICU, and two years in the ER",
+    ", of which {count} were in the ICU and two in the ER",
+    ", {count} of them in the ICU and two in the ER",
+    ". This includes {count} years in the ICU and two years in the ER",
+  ] {
+    expect (parts, later_outcomes(whole + parts)) == (parts, expected)
+  }
+
+  // A claim that's only told next takes on nothing.
+  for joint in [" and", ". I have", ", including ward rounds. I have"] {
+    expect (joint, later_outcomes("{whole}{joint} {count} years in the ICU"))
+      == (joint, later_outcomes("I have a year in the ER. I have {count} years in the ICU"))
+  }
 }
