@@ -161,8 +161,11 @@ paragraph.
 That's a date, or a keyword for when, continuity, pay, registration, setting or country, in the
 claim, in a phrase that carries it on, or in the opening of its sentence. A hospital's name isn't a
 condition, and nor is the pay or place that's given with a job's own dates. *Limit:* a condition
-in other words, or in another sentence, is missed, and "including two years in the ICU" doesn't take
-on those of the claim before it.
+in other words, or in another sentence, is missed.
+
+**"Including two years in the ICU" takes on the conditions and the "full-time" of the claim before
+it.** So do "of which", "two of them" and "This includes", and each later claim in the same list.
+*Limit:* it doesn't take that claim's ward, and a part that's only put in brackets takes nothing.
 
 **A bare number with a ward, which carries on a claim, is a claim of its own in the same unit,** as
 in "three years in ICU and two in ER". That's the first unit of the amount just before it. *Limit:*

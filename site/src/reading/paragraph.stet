@@ -4,6 +4,7 @@ import ../rules/months { Month }
 import ./assertions { Assertion, assertions_in, take_assertions }
 import ./bare_numbers { with_units_carried_on }
 import ./drafts { Draft, drafts_of }
+import ./including { pass_on_to_parts }
 import ./leave { UndatedLeave, place_leave }
 import ./moves { rest_of_job }
 import ./open_leave { to_end_of_job }
@@ -60,12 +61,16 @@ pub fn read_paragraph(text: Str, today: Month) -> Reading {
     reading.hints.push(:undated_leave)
   }
 
+  // A claim's span begins at its amount until it's qualified.
+  reading.assertions.sort_by(assertion => assertion.span.from)
+  amounts = reading.assertions.map(assertion => assertion.span.from)
   for edit assertion in reading.assertions {
     sentence = sentences.last_where(it => it[0].span.from <= assertion.span.from)
       else panic("it has a sentence")
     assertion.qualify(sentence)
   }
 
+  pass_on_to_parts(edit reading.assertions, amounts, sentences)
   reading.assertions.sort_by(assertion => assertion.span.from)
   reading
 }

@@ -1,6 +1,7 @@
 // A claim that names a part of the one before it.
 import ./checks { Outcome, Status, checks_of }
 import ./helpers { one_of, told }
+import ./wording { why_unchecked }
 
 const jobs = "I worked part-time in the ICU from January 2015 to December 2016.\n\n"
   + "I worked full-time in the ER from January 2017 to December 2022."
@@ -60,4 +61,20 @@ test "a part of a claim is judged as if it had repeated the claim's words" (
     expect (joint, later_outcomes("{whole}{joint} {count} years in the ICU"))
       == (joint, later_outcomes("I have a year in the ER. I have {count} years in the ICU"))
   }
+}
+
+test "the part's note names the condition, once" {
+  story = told(
+    each(
+      "I have five years of recent experience, including two years in the ICU.",
+      "In recent years I have had five years of work, including two years in the ICU.",
+    )
+  )
+  expect why_unchecked(checks_of(story)[1], story.passages[0])
+    == "The page doesn't test when it was (“recent”)."
+}
+
+test "a claim that isn't checked still passes on its full-time" {
+  expect statuses("I have five years of full-time wound care, including two years in the ICU")
+    == [:unchecked, :unsupported]
 }

@@ -1,0 +1,47 @@
+// "Including two years in the ICU" is a part of the claim before it, and says all that that did.
+import ./assertions { Assertion }
+import ./pieces { Piece, word_at }
+
+// `amounts` has the offset of each assertion's amount, in order.
+pub fn pass_on_to_parts(
+  edit assertions: List<Assertion>,
+  amounts: [Int],
+  sentences: [List<Piece>],
+) {
+  for at in 1..assertions.size {
+    told = sentences.find_last_where(it => it[0].span.from <= amounts[at])
+      else panic("it has a sentence")
+    sentence = sentences[told]
+    marker = marker_before(sentence, amounts[at]) else continue
+    offset = sentence[marker].span.from
+
+    // "This includes" looks back to the sentence before.
+    looks_back = sentence[..marker].all(it => it.word() is "this" | "that" | "these" | "it")
+    begun = sentences[if looks_back { max(0, told - 1) } else { told }]
+    whole = amounts.find_last_where(amount => begun[0].span.from <= amount < offset) else continue
+
+    // A claim that the page doesn't track has no scope to give its hours.
+    is_full_time = assertions[whole].scope?.is_full_time else begun.any(piece => {
+      piece.span.from < offset and piece.meaning is :hours(hours) and hours.load == :full_time
+    })
+
+    added = assertions[whole].conditions.filter(it => not assertions[at].conditions.has(it))
+    assertions[at].conditions.append(added)
+    if is_full_time and edit assertions[at].scope is some(scope) { scope.is_full_time = true }
+  }
+}
+
+// The position of the words that make this amount a part. A new "I have" ends their reach.
+fn marker_before(sentence: [Piece], amount: Int) -> Int? {
+  for at in reverse 0..sentence.size {
+    piece = sentence[at]
+    if piece.span.from > amount { continue }
+    if piece.word() is "i" | "i've" and word_at(sentence, at - 1) != "which" { return none }
+    is_marker = piece.word() is "including" | "includes" | "include" | "included"
+      or (piece.word() == "which" and word_at(sentence, at - 1) == "of")
+      or ["of them", "of which", "of those"].any(ending => piece.text.ends_with(ending))
+    if is_marker { return at }
+  }
+
+  none
+}
