@@ -187,3 +187,8 @@ test "leave in the year that a job ended may have been taken from it" {
   expect icu_months(text) == (48, 54)
   expect status_of(text, "over four years in intensive care") == :undecided
 }
+
+test "a length that opens its sentence is still the leave's" {
+  work = "I worked in the ICU from January 2019 to December 2022"
+  expect icu_months("{work}. For three months I was on maternity leave.") == (45, 45)
+}
