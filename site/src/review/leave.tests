@@ -1,4 +1,4 @@
-import ./helpers { Dates, icu_months, months, one_of, status_of }
+import ./helpers { Dates, hints, icu_months, months, one_of, status_of }
 
 const job = "I worked in the ICU from January 2019 to March 2023"
 
@@ -191,4 +191,21 @@ test "leave in the year that a job ended may have been taken from it" {
 test "a length that opens its sentence is still the leave's" {
   work = "I worked in the ICU from January 2019 to December 2022"
   expect icu_months("{work}. For three months I was on maternity leave.") == (45, 45)
+}
+
+test "leave reads the same with its length at either end of the sentence" (
+  dates: Dates,
+  away: Away,
+  pick: u8,
+) {
+  did = "I {one_of(["was on", "took"], pick / 8)} {one_of(kinds, pick)}"
+  for length in ["{away} months", "about {away} months", "{away} weeks", "{away * 15} days"] {
+    for lead in [". ", ".\n\n", ", and ", ". Then ", ". My son was born, and "] {
+      work = "I worked in the ICU {dates.words()}{lead}"
+      at_end = "{work}{did} for {length}."
+      for text in ["{work}for {length} {did}.", "{work}for {length}, {did}."] {
+        expect (text, icu_months(text), hints(text)) == (text, icu_months(at_end), hints(at_end))
+      }
+    }
+  }
 }
