@@ -173,7 +173,7 @@ it's missed if it has no ward, as in "two in wound care", if it's in another sen
 something else has been counted, as in "and two children".
 
 **An amount that opens its sentence is read as if it came at the end,** as in "For six years I have
-been an ICU nurse". So is one that opens a later clause. *Limit:* it needs "for" or words such as
+been an ICU nurse" or "For three months I was on leave". So is one that opens a later clause. *Limit:* it needs "for" or words such as
 "the past" before it, or else "I" just after it, so "After six years…" is no claim. With a date in
 its sentence, it's that job's length, or is missed, as it would be at the end. Like any claim, it
 gives no job its ward.

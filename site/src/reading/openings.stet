@@ -9,7 +9,7 @@ import ./tokens { word_set }
 pub fn with_openings_last(written: [Piece]) -> List<Piece> {
   var sentence: List<Piece> = written
   for at in reverse 0..sentence.size {
-    if sentence[at].amount() is none { continue }
+    if sentence[at].length() is none { continue }
     sentence = with_opening_last(sentence, at) else continue
   }
 

@@ -8,6 +8,7 @@ import ./including { pass_on_to_parts }
 import ./leave { UndatedLeave, place_leave }
 import ./moves { rest_of_job }
 import ./open_leave { to_end_of_job }
+import ./openings { with_openings_last }
 import ./pieces { Piece, has_cue, has_word, sentences_of }
 import ./stints { Stint, Unread, phrases_on_length, stint_of }
 import ./tokens { Span, word_set }
@@ -52,7 +53,8 @@ pub fn read_paragraph(text: Str, today: Month) -> Reading {
     reading.hints.push(:no_dates)
   }
 
-  reading.undated_leave = place_leave(edit reading.stints, sentences, today)
+  reworded = sentences.map(sentence => with_openings_last(sentence))
+  reading.undated_leave = place_leave(edit reading.stints, reworded, today)
   is_leave_read = drafts.any(draft => not draft.may_be_job())
     or reading.stints.any(stint => stint.entry.is_inside_job)
   if reading.stints.any(stint => stint.entry.has_unmeasured_break and not stint.is_broken) {
