@@ -1,5 +1,6 @@
 import ../rules/months { month_of }
 import ./checks { Status, checks_of }
+import ./wording { stakes_of }
 
 fn story_of(statement: Statement) -> Story { Story(statement.paragraphs, month_of(2026, 6)) }
 
@@ -74,4 +75,16 @@ test "a stale prompt leaves the text alone" {
   var edited = Statement(1, "", "The ER, 2010 to May 2015")
   pin(edit edited, doubt, doubt.window.first)
   expect edited.text() == "The ER, 2010 to May 2015"
+}
+
+test "no claim depends on the month of leave that's inside its job either way" {
+  statement = Statement(
+    1,
+    "",
+    "I worked in the ICU from January 2019 to December 2022.\n\n"
+      + "I took 105 days of maternity leave in 2021.\n\nI have 45 months in the ICU.",
+  )
+  expect checks_of(story_of(statement))[0].status() == :undecided
+  expect doubts_in(statement).map(stakes_of)
+    == ["It leaves the total as it is, but may hide a gap or an overlap."]
 }
