@@ -88,3 +88,31 @@ test "no claim depends on the month of leave that's inside its job either way" {
   expect doubts_in(statement).map(stakes_of)
     == ["It leaves the total as it is, but may hide a gap or an overlap."]
 }
+
+type Days = Int where 1 <= it <= 200
+type Ending = Int where 0 <= it <= 30
+
+test "a date is said to move the total by just what two answers to it differ by" (
+  days: Days,
+  ending: Ending,
+  pick: u8,
+) {
+  job = "I worked in the ICU from January 2019 to {full_name(month_of(2020, 10) + ending)}."
+  months = 1 + days / 30
+  told = [
+    "I took {days} days of maternity leave in 2021.",
+    "I took about {months} months of leave in 2021.",
+    "I stayed at home for about {months} months in 2021.",
+    "In 2021 I spent {months} or {months + 2} months in the ER.",
+  ][pick % 4]
+  statement = Statement(1, "", "{job}\n\n{told}")
+  [doubt] = doubts_in(statement) else panic("it has one vague date")
+  totals = List.filled_by(doubt.window.length(), at => {
+    var answered = copy statement
+    pin(edit answered, doubt, doubt.window.first + at)
+    story_of(answered).history.total(Scope {})
+  })
+
+  moves = totals.flat_map(a => totals.map(b => max(a.lowest - b.lowest, a.highest - b.highest)))
+  expect (statement.text(), some(doubt.total_swing)) == (statement.text(), moves.max())
+}
