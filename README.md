@@ -94,7 +94,7 @@ These are **only tested**.
   range may be wider than it has to be, as when one vague date ends a job and starts the next.
 - The choice of date to pin down, how far it moves a total, and writing the answer into its
   sentence. That an answer doesn't widen the range is tested on a few sentences only, and the third
-  open question is an exception. For leave in days, the prompt may overstate the move by a month.
+  open question is an exception.
 - That an overlap is listed when its months aren't sure.
 - Editing, saving, and all that's worded or drawn.
 

@@ -2,7 +2,7 @@
 import ./entry { Scope }
 import ./history { History, Total }
 import ./months { Month }
-import ./period { Period }
+import ./period { Period, starting }
 import ./pinning { Edge, window_of, with_date_pinned }
 
 // How many months the total moves between one reading of an entry's date and another.
@@ -14,8 +14,15 @@ pub fn swing(history: History, scope: Scope, entry: Int, edge: Edge) -> Int {
     return 0
   }
 
+  // An answer takes the place of the year in "105 days in 2021", so they may then run on past it.
+  var asked = copy history
+  if edge == :start and has_length(told.period) {
+    asked.entries[entry].period =
+      starting(told.period.start, told.period.length) else panic("any length fits")
+  }
+
   totals = months_to_try(told.period, edge)
-    .map(month => with_date_pinned(copy history, entry, edge, month).total(scope))
+    .map(month => with_date_pinned(copy asked, entry, edge, month).total(scope))
   max(spread(totals.map(it => it.lowest)), spread(totals.map(it => it.highest)))
 }
 
@@ -25,11 +32,12 @@ fn months_to_try(period: Period, edge: Edge) -> List<Month> {
   claim result.size > 0 and every month in result { window_of(period, edge).has(month) }
 
   window = window_of(period, edge)
-  if period.length.least == 1 and period.length.most >= period.reach().length() {
-    return [window.first, window.last]
-  }
-
+  if not has_length(period) { return [window.first, window.last] }
   List.filled_by(window.length(), at => window.first + at)
+}
+
+fn has_length(period: Period) -> Bool {
+  period.length.least > 1 or period.length.most < period.reach().length()
 }
 
 fn spread(counts: [Int]) -> Int {
