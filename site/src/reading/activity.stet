@@ -2,6 +2,7 @@
 import ../rules/entry { Activity }
 import ./pieces {
   Piece, adds_leave, has_cue, has_date, has_length, nearest_first, phrases_of, wards_in, word_at,
+  wording_at,
 }
 import ./postings { patients }
 import ./titles { gives_other_title, has_nursing_title }
@@ -55,8 +56,13 @@ const illnesses = word_set("""
   infection injury injuries fracture attack failure asthma complications eclampsia preeclampsia
   """)
 
-// This is "I was in the ICU with pneumonia", but not "with pneumonia patients".
+// These are "in the ICU with pneumonia" and "as a patient", but not "with pneumonia patients".
 pub fn is_patient(phrase: [Piece]) -> Bool {
+  if phrase.find_where(piece => piece.word() == "patient") is some(noun)
+      and word_at(phrase, noun - 2) == "as" {
+    return wording_at(phrase, noun + 1) is "" | "in" | "at" | "from" | "for" | "with"
+  }
+
   at = phrase.find_where(piece => piece.word() == "with") else return false
   if has_cue(phrase, [:work, :role, :title]) or phrase.any(piece => patients.has(piece.text)) {
     return false

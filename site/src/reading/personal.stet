@@ -6,7 +6,8 @@ import ./tokens { word_set }
 // Given a draft of personal time, says whether it was a job search, or she says that she worked on.
 pub fn is_beside_work(draft: Draft) -> Bool {
   at = draft.own.find_where(piece => piece.is_cue([:personal, :family_care, :relative])) else 0
-  is_at_home = draft.own.any(piece => piece.text == "at home" or piece.is_cue([:family_care]))
+  is_at_home =
+    draft.own.any(piece => piece.text is "at home" | "stayed home" or piece.is_cue([:family_care]))
   (draft.own[at].is_cue([:seeking]) and not is_at_home)
     or draft.own[..at].any(piece => piece.word() == "also")
     or ([draft.own] + draft.trailing).any(words => kept_working(words))

@@ -44,9 +44,7 @@ fn is_only_mentioned(clause: [Piece], ward: Int) -> Bool {
   match stated_activity(words) {
     some(:study) => not has_cue(words, [:move])
     some(:leave) => denies_job(words) or has_cue(clause[max(from, ward - 3)..ward], [:not_working])
-    some(:personal) => has_cue(clause[from..ward], [:seeking])
-      or is_patient(words)
-      or words.any(piece => piece.text == "as a patient")
+    some(:personal) => has_cue(clause[from..ward], [:seeking]) or is_patient(words)
     none => words.any(piece => piece.text.starts_with("certif"))
     else => false
   }

@@ -2,8 +2,8 @@
 import ./pieces { Piece, has_cue, has_word, phrase_around, word_at, wording_at }
 import ./tokens { word_set }
 
-// A colleague's title is just a word, and so is the "midwife" of a nurse-midwife. The ward
-// of a "dialysis technician" is no nursing job's.
+// A colleague's title is just a word, and so is the "midwife" of a nurse-midwife. The ward of a
+// "dialysis technician" is no nursing job's.
 pub fn without_others_titles(sentence: [Piece]) -> List<Piece> {
   List.filled_by(sentence.size, at => {
     piece = sentence[at]
@@ -35,9 +35,16 @@ fn is_own_title(words: [Piece], at: Int) -> Bool {
   if next is "orders" | "rounds" | "notes" | "hospital" { return false }
 
   var from = at
-  while from > 0 and describes_title(words[from - 1]) { from -= 1 }
-  has_article = word_at(words, from - 1) is "a" | "an" | "the"
+  while from > 0 and describes_title(words, from - 1) { from -= 1 }
+  has_article = word_at(words, from - 1) is "a" | "an" | "the" | "their" | "his" | "her"
   opener = from - 1 - Int(has_article)
+
+  // These are a "nurse technician" and "a nurse assisting Doctor Reyes".
+  if not has_article and words.get(opener)?.is_cue([:role, :title]) == true {
+    return from == at and is_own_title(words, opener)
+  }
+
+  if not has_article and words[from..at].any(is_verb) { return false }
   match wording_at(words, opener) {
     "as" => word_at(words, opener - 1) is not ("such" | "well")
     "was" | "am" | "is" | "been" | "became" | "appointed" => is_about_nurse(words[..opener])
@@ -48,31 +55,36 @@ fn is_own_title(words: [Piece], at: Int) -> Bool {
       is_own_title(words, opener - 1)
     "(" => not has_article
     "" | "," | "-" | ":" | "|" | "•" => not has_article and not has_word(words[..from], company)
-    else => posts.has(next) or (words[opener].is_date() and not has_article)
+    else => (posts.has(next) and word_at(words, from - 1) != "the")
+      or (words[opener].is_date() and not has_article)
   }
 }
 
 const before_a_title = word_set("""
-  a an the my our their his her i i'm as was am is been not never and or but of to for from in on at
+  a an the my our their his her i i'm as was am is been not never and or but of to for from on at
   by with alongside under beside , - : | • ( / & assist help call notify inform
   """)
-const like_verbs = word_set("billing accounting admitting filing nursing")
 
-fn describes_title(piece: Piece) -> Bool {
-  :word(word) = piece.meaning else return piece.meaning is :ward(_) | :hours(_)
-    or piece.is_cue([:workplace, :milestone, :other_work])
-
-  is_verb = (word.ends_with("ed") or word.ends_with("ing")) and not like_verbs.has(word)
-  not is_verb and not before_a_title.has(word)
+fn describes_title(words: [Piece], at: Int) -> Bool {
+  piece = words[at]
+  if piece.word() == "in" { return word_at(words, at - 1) == "live" }
+  not (before_a_title.has(piece.word())
+    or piece.is_date()
+    or piece.is_cue([:role, :title, :appointment]))
 }
 
-const before_a_verb = word_set("have had was also then later now first once still")
+const like_verbs =
+  word_set("billing accounting admitting filing nursing licensed registered certified trained")
+
+fn is_verb(piece: Piece) -> Bool {
+  (piece.text.ends_with("ed") or piece.text.ends_with("ing")) and not like_verbs.has(piece.text)
+}
+
+const before_a_verb = word_set("have had was also then later now first once still there")
 
 // Given the words before a verb, says whether its subject is the nurse or her post.
 fn is_about_nurse(lead: [Piece]) -> Bool {
-  subject = lead.last_where(
-    piece => not before_a_verb.has(piece.word()) and piece.word() != "there"
-  ) else return true
+  subject = lead.last_where(piece => not before_a_verb.has(piece.word())) else return true
   subject.text is "i" | "i've" | "and" | "but" or posts.has(subject.text) or subject.is_date()
 }
 

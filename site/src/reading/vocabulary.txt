@@ -67,7 +67,8 @@ profession: rad tech, therapist, physiotherapist, radiographer, sonographer, per
 profession: dietitian, dietician, nutritionist, social worker, psychologist, counselor, counsellor
 profession: paramedic, emt, doctor, physician, surgeon, dentist, optometrist, pathologist
 profession: radiologist, anesthesiologist, audiologist, laboratory scientist, medical assistant
-profession: dental assistant, encoder, accountant, cleaner, janitor, security guard, driver
+profession: dental assistant, encoder, accountant, cleaner, janitor, security guard
+profession: speech and language therapist
 
 study: study, studied, studying, studies, student, student nurse, nursing school, intern
 study: internship, trainee, practicum, observer, observership, took up nursing
@@ -97,9 +98,10 @@ not_working: stopped work
 personal: my mother, my father, my parents, my family, my son, my daughter, my child, my children
 personal: my baby, my newborn, my husband, my wife, my grandmother, my grandfather, my lola, my lolo
 personal: my sick, my ill, my elderly, my first child, at home
+personal: stayed home
 personal: was confined, visa, recovering from, recovered from, illness, was ill, was sick
 personal: dialysis patient, cancer patient
-personal: was a patient, as a patient, was admitted, hospitalized, traveled, travelled
+personal: was a patient, was admitted, hospitalized, traveled, travelled
 personal: traveling, travelling
 
 # A job that's named after one of these is one that the nurse didn't have yet.

@@ -98,6 +98,7 @@ test "a date is said to move the total by just what two answers to it differ by"
   pick: u8,
 ) {
   job = "I worked in the ICU from January 2019 to {full_name(month_of(2020, 10) + ending)}."
+
   // A job or personal time that may be just one month gets a hint, and no prompt.
   months = 3 + days / 30
   told = [

@@ -66,6 +66,7 @@ test "a title that isn't this job's leaves it nursing" (dates: Dates, pick: u8) 
     "{job}, alongside the surgeon, {title} and chaplain.",
     "{job}, where I assisted the {title}.",
     "{job}, as well as a {title} could ask.",
+    "{job}. I watched the {title} work.",
     "{job}. The {title} taught me a lot.",
     "{job}. My supervisor was a {title}.",
     "{job}. I was not a {title}.",
@@ -99,6 +100,25 @@ test "a patient's or an applicant's time at a hospital adds no nursing" (dates: 
   }
 }
 
+test "any words may describe a title" {
+  title = each(
+    "a trained caregiver",
+    "a live-in caregiver",
+    "a senior patient care technician",
+    "a nurse technician",
+    "a licensed practising midwife",
+    "a speech and language therapist",
+    "their secretary",
+  )
+  text = each("I worked as {title} in the ICU {when}.", "I was {title} in the ICU {when}.")
+  expect (text, labels(text)) == (text, ["Work outside nursing"])
+}
+
+test "a patient care technician isn't a patient" {
+  expect labels("I worked as a patient care technician in the ICU {when}.")
+    == ["Work outside nursing"]
+}
+
 test "a nurse-midwife is a nurse" {
   title =
     each("nurse-midwife", "registered nurse-midwife", "staff nurse and midwife", "nurse/midwife")
@@ -117,6 +137,8 @@ test "words that only look like a title or a patient's stay leave a job nursing"
     "I worked in the ICU {when}. I served as secretary of the union.",
     "Doctor's Hospital, ICU, {when}",
     "ICU, {when}\n• Assisted physician in intubation\n• Doctor's orders",
+    "I was a nurse assisting Doctor Reyes in the ICU {when}.",
+    "{when} I was in the ICU as a patient educator.",
     "I was in the ICU with pneumonia patients {when}.",
     "I worked in the ICU with COVID {when}.",
     "{when} I was in the ICU dealing with sepsis.",
