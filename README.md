@@ -115,8 +115,7 @@ asks for the dates. *Limit:* "after that" is always taken to mean after the job.
 other leave or another vague period, the range may be wider than it has to be.
 
 **Undated leave in a paragraph with no job takes its length off every lowest total.** With no
-length, the job that was told last before it adds only to the highest totals, and if that's a move,
-so does the job that it interrupts. A hint says which. Words such as "after that" put it outside the
+length, the job that was told last before it adds only to the highest totals, and a hint says which. Words such as "after that" put it outside the
 jobs. *Limit:* they do so even after a job that's still going on. Leave that's told in two
 paragraphs comes off twice, and with no length and no job before it, it comes off nothing.
 
@@ -198,7 +197,8 @@ also worked in the ER" is taken for a second job with no dates, which changes no
 "assigned", "moved", "transferred", "redeployed" or the like, with no "also" before it. If a job on
 another ward may have been going on, the spell's months after its first leave that ward's lowest
 total, and a hint says so. With no end, even "in 2021", it runs to that job's end. A lone "moved" or
-"transferred" in the job's own paragraph ends the job there, and an undated move shares it.
+"transferred" in the job's own paragraph ends the job there, and an undated move shares it. Leave of
+unknown length from the spell is leave from the job too.
 *Limit:* the months come off even if a second job was on the old ward, and they're still shown as in
 two jobs. A move in a job's last month or vague end needs an end of its own, and so does one whose
 return is told in another paragraph. An undated move is missed outside its job's paragraph, and "I

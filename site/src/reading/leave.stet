@@ -10,7 +10,9 @@ import ./stints { Stint }
 // Leave that has no period, and no job in its paragraph. `dates` are any that its clause has.
 pub data UndatedLeave { length: Length?, dates: List<Run> }
 
-pub fn UndatedLeave.may_be_from(self, job: Entry) -> Bool { are_within_reach(@dates, job) }
+pub fn UndatedLeave.may_be_from(self, job: Entry) -> Bool {
+  job.may_be_practice() and are_within_reach(@dates, job)
+}
 
 // Adds a stint for each job's undated leave, or else marks the job if that leave has no length.
 // Returns the leave that has to be set against another paragraph's job.

@@ -2,15 +2,18 @@
 import ../rules/entry { Entry }
 import ../rules/months { Run }
 import ../rules/period { between }
-import ./pieces { Piece, phrase_around }
+import ./pieces { Piece, phrase_around, word_at }
 
 // These are "I was assigned to the ER", but not "I was also assigned to the ER".
 pub fn tells_of_move(words: [Piece]) -> Bool {
   for at, piece in words {
     if piece.word() == "also" { return false }
-    if is_own_ward(piece) and words[phrase_around(words, at).0..at].any(is_word_for_move) {
-      return true
-    }
+    if not is_own_ward(piece) { continue }
+
+    // The verb is a phrase or two back in "I was transferred, at short notice, to the ER".
+    from = phrase_around(words, at).0
+    lead = words[(if word_at(words, from + 1) == "to" { 0 } else { from })..at]
+    if lead.any(is_word_for_move) { return true }
   }
 
   false

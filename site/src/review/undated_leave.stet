@@ -1,40 +1,46 @@
-// Sets the leave that has no dates, and no job in its paragraph, against the statement's jobs.
+// Sets the leave that has no dates against the jobs in other paragraphs.
+import ../reading/leave { UndatedLeave }
 import ../reading/paragraph { Hint }
 import ./story { Passage }
 
 pub fn place_undated_leave(edit passages: List<Passage>) {
-  jobs = passages
-    .flat_map(passage => passage.reading.stints.map(stint => stint.entry))
-    .filter(entry => entry.may_be_practice())
   for at in 0..passages.size {
     for leave in copy passages[at].reading.undated_leave {
-      if leave.length is some(length) {
-        if not jobs.any(job => leave.may_be_from(job)) { continue }
-        passages[at].reading.months_of_undated_leave += length.most
-        explain(edit passages[at], :leave_off_every_total)
-        continue
-      }
+      hint = place(edit passages, at, leave) else continue
+      passages[at].reading.hints.retain(it => it != :undated_leave and it != hint)
+      passages[at].reading.hints.push(hint)
+    }
+  }
 
-      last = passages[..=at]
-          .flat_map(it => it.reading.stints)
-          .last_where(it => it.entry.is_job())?.entry
-        else continue
-      if not last.may_be_practice() or not leave.may_be_from(last) { continue }
-      explain(edit passages[at], :leave_from_last_job)
-
-      // A spell on another ward doesn't stand in for the job that it's a part of.
-      for edit passage in passages {
-        for edit stint in passage.reading.stints {
-          if stint.entry == last or last.interrupts(stint.entry) {
-            stint.entry.has_unmeasured_break = true
-          }
-        }
+  // Leave from a spell on another ward is also leave from the job that the spell is a part of.
+  spells = passages
+    .flat_map(passage => passage.reading.stints)
+    .filter(stint => stint.entry.has_unmeasured_break and not stint.is_broken)
+  for edit passage in passages {
+    for edit stint in passage.reading.stints {
+      if spells.any(spell => spell.entry.interrupts(stint.entry)) {
+        stint.entry.has_unmeasured_break = true
       }
     }
   }
 }
 
-fn explain(edit passage: Passage, hint: Hint) {
-  passage.reading.hints.retain(it => it != :undated_leave and it != hint)
-  passage.reading.hints.push(hint)
+// Takes the leave of the paragraph at this position off the totals, and returns the hint that says
+// so. That's none if it can't have been taken from a nursing job.
+fn place(edit passages: List<Passage>, at: Int, leave: UndatedLeave) -> Hint? {
+  if leave.length is some(length) {
+    if not passages.any(it => it.reading.stints.any(job => leave.may_be_from(job.entry))) {
+      return none
+    }
+
+    passages[at].reading.months_of_undated_leave += length.most
+    return :leave_off_every_total
+  }
+
+  told = try passages[..=at].find_last_where(it => it.reading.stints.any(job => job.entry.is_job()))
+  last = try passages[told].reading.stints.find_last_where(job => job.entry.is_job())
+  edit job = passages[told].reading.stints[last].entry
+  if not leave.may_be_from(job) { return none }
+  job.has_unmeasured_break = true
+  :leave_from_last_job
 }

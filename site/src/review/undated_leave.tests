@@ -104,7 +104,7 @@ test "leave that wasn't taken, or wasn't from the job, takes nothing off" {
 
 test "a move doesn't shield its job from the leave that's told after it" {
   move = each("In January 2021 I moved to the ER", "Throughout 2021 I was assigned to the ER")
-  text = "{job}\n\n{move}.\n\nI took maternity leave."
+  text = "{job}\n\n{move}.{each(" ", "\n\n")}I took maternity leave."
   expect months(text) == (0, 48) and months(text, ward: :emergency).0 == 0
 }
 
