@@ -107,3 +107,14 @@ test "a claim is still drawn halfway through typing 'at my last hospital'" {
   tab = tab_with(["Two years I worked in the ICU at my last"])
   expect tab.texts(css(".claim .verdict")) == ["Not checked"]
 }
+
+test "a claim of two wards names the one that has no month" {
+  tab = tab_with([
+    "I worked in the ER from January 2019 to December 2022.",
+    "I have four years in the ICU and the ER.",
+  ])
+  expect tab.texts(css(".verdict")) == ["Not supported"]
+  expect tab.texts(css(".claim .note")) == [
+    "It needs 4 yr. The dates give 4 yr. Each ward needs a month, and there's none in intensive care.",
+  ]
+}

@@ -23,13 +23,20 @@ pub view Help(on.close) {
         </li>
         <li>
           <strong>"A claim is supported only if the lowest total meets it. "</strong>
-          "“Over four years” needs 49 months, “four years” 48, and “nearly four years” 45."
+          "“Over four years” needs 49 months, “four years” 48, and “nearly four years” 45. "
+          "With “the ICU and the ER”, each ward needs a month."
         </li>
         <li>
           <strong>"Study and leave explain a gap, and add no practice. "</strong>
           "Leave that was taken during a job comes off that job, so give its dates or its length. "
           "With only a starting month, it may have lasted for the rest of the job. "
-          "If vague dates may put it inside a job, it comes off the lowest total."
+          "If it has no dates, or vague ones that may put it inside a job, it comes off the lowest "
+          "total."
+        </li>
+        <li>
+          <strong>"Time away from a ward comes off its lowest total, "</strong>
+          "whether you were moved to another ward or stayed at home. Write “also” if you kept "
+          "working there."
         </li>
         <li>
           <strong>"A claim with a condition isn't checked, "</strong>

@@ -107,3 +107,31 @@ test "105 days of leave between two jobs are drawn as three to four months" {
   expect tab.texts(css(".overview dd")) == ["7 yr 11 mo", "None", "1 mo", "None"]
   expect tab.count(css(".hint")) == 0 and tab.count(css(".gap")) == 0
 }
+
+test "a move, time at home and undated leave each say why the lowest total fell" {
+  tab = tab_with([
+    "I worked in the ICU from January 2019 to December 2022.",
+    "From March 2020 to March 2021 I was assigned to the ER.",
+    "From January to June 2022 I stayed at home.",
+    "I took three months of maternity leave.",
+    "I have four years of ICU experience.",
+  ])
+  expect tab.texts(css(".hint")) == [
+    "The months after the move in “March 2020” come off the lowest total for intensive care. If this was a second job, write “also”.",
+    "This personal time may have been taken from a job, so it comes off the lowest totals. If you kept working, write “while working”.",
+    "This leave has no dates, so its length comes off every lowest total. Give its dates.",
+  ]
+
+  // Of 48 months, 12 were in the ER, 6 at home and 3 on leave.
+  expect tab.texts(css(".claim .note")) == ["It needs 4 yr. The dates give 2 yr 3 mo to 4 yr."]
+  expect tab.texts(css(".overview dd"))[0] == "3 yr 3 mo to 4 yr"
+}
+
+test "a move with no end is drawn to the end of its job" {
+  tab = tab_with([
+    "I worked in the ICU from January 2019 to December 2022.",
+    "In January 2021 I moved to the ER.",
+  ])
+  expect tab.texts(css(".strip .when")) == ["Jan 2019 – Dec 2022", "Jan 2021 – Dec 2022"]
+  expect tab.texts(css(".overview dd"))[0] == "4 yr"
+}
