@@ -21,6 +21,8 @@ pub data Draft {
   is_during: Bool = false,
   is_since: Bool = false,
   stated: Activity?,
+  // It has no verb of its own, and goes on from a move.
+  follows_move: Bool = false,
   // The clauses that have its dates, and the undated sentences on either side of them.
   own: List<Piece>,
   leading: List<Piece> = [],
@@ -110,7 +112,8 @@ fn draft_for(clause: Clause, previous: Draft?) -> Draft {
 
   is_elsewhere = has_word(pieces, new_subjects) or implied_activity(pieces) is not none
   carried = before.own.filter(piece => not is_elsewhere and piece.ward() is not none)
-  Draft { stated: before.stated, own: carried + pieces }
+  follows_move = before.is_move() and not pieces.any(piece => piece.word() is "i" | "also")
+  Draft { stated: before.stated, follows_move, own: carried + pieces }
 }
 
 // A remark after some leave is still about the job that it interrupted, unless it's "It lasted…".
@@ -157,7 +160,7 @@ fn only(date: Written, month: Month) -> Written { Written { ..date, months: Run(
 
 // The words for a move may be in another sentence, if that's what gives the job its ward.
 pub fn Draft.is_move(self) -> Bool {
-  if not wards_in(@own).is_empty() { return tells_of_move(@own) }
+  if not wards_in(@own).is_empty() { return @follows_move or tells_of_move(@own) }
   ([@leading] + @trailing).first_where(it => not wards_in(it).is_empty()) is some(words)
     and tells_of_move(words)
 }

@@ -128,6 +128,8 @@ test "a move may be told in other words, or with a vague date" {
     ("From March 2020 to March 2021 I was moved from the ICU to the COVID ward", 36),
     ("From March 2020 to March 2021 I was assigned to the ER and the ICU", 36),
     ("From March 2020 to March 2021 I was transferred, at short notice, to the ER", 36),
+    ("I was assigned to the ER from March to June 2020, and again from March to June 2021", 42),
+    ("I was assigned to the ER from March to June 2020 and to the OR from March to June 2021", 42),
     ("During 2021 I was assigned to the ER", 37),
     ("In 2021 I spent six months assigned to the ER", 43),
     ("In 2021 I moved to the ER", 25),
