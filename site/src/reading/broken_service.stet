@@ -17,14 +17,13 @@ pub fn is_broken(draft: Draft, months: Int) -> Bool {
   is_planned and told[1..].any(words => was_left_early(words, months, is_contract))
 }
 
-const other_jobs = word_set("also")
-
 // It isn't the job in "I studied on and off" or "weaning patients on and off ventilators".
 fn is_on_and_off(words: [Piece]) -> Bool {
   at = words.find_where(piece => piece.is_cue([:on_and_off])) else return false
   (from, to) = phrase_around(words, at)
   phrase = words[from..to]
-  is_aside = has_cue(phrase, [:cover]) or (has_word(phrase, other_jobs) and not has_date(phrase))
+  is_second_job = phrase.any(piece => piece.word() == "also") and not has_date(phrase)
+  is_aside = is_second_job or has_cue(phrase, [:cover])
   is_about_job(phrase) and not is_aside and not patients.has(wording_at(words, at - 1))
 }
 
@@ -36,7 +35,8 @@ const early = word_set("early prematurely midway halfway partway")
 
 fn was_left_early(words: [Piece], months: Int, is_contract: Bool) -> Bool {
   for at, piece in words {
-    (from, to) = if piece.is_cue([:end, :unfinished]) { phrase_around(words, at) } else { continue }
+    if not piece.is_cue([:end, :unfinished]) { continue }
+    (from, to) = phrase_around(words, at)
     if piece.is_cue([:unfinished]) {
       if is_about_job(words[from..to]) { return true }
     } else if word_at(words, at - 1) is not ("not" | "never") {

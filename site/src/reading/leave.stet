@@ -70,11 +70,11 @@ fn measure(edit stints: List<Stint>, remark: Remark, measured: [Remark], today: 
 }
 
 // It's the last job before the remark, or else the next. But one whose date or ward is in the
-// remark's sentence comes first.
+// remark's sentence comes first. A move with no end can't hold leave until it's been given one.
 fn job_of(remark: Remark, stints: [Stint]) -> Int? {
   jobs = List
     .filled_by(stints.size, at => at)
-    .filter(at => { stints[at].entry.is_job() and not stints[at].is_open })
+    .filter(at => stints[at].entry.is_job() and not stints[at].is_open)
 
   jobs.min_by(at => {
     distance = stints[at].position() - remark.cue().span.from
