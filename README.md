@@ -31,13 +31,25 @@ and claims that were read from each paragraph, and stop at the values that the p
 
 - **A month worked in two jobs counts once.** No month after the current one counts at all.
 - **The real total lies between the lowest and the highest,** however the vague dates turn out. The
-  lowest is at least the number of sure months, and the highest at most the number of possible ones.
+  lowest is at least the number of sure months, less any undated leave, and the highest at most the
+  number of possible ones.
 - **Study and leave add no months of practice,** and nor do personal time and work outside nursing.
-- A job adds to a lowest total exactly when it's known to be nursing and had no leave of unknown
+- A job adds to a lowest total exactly when it's known to be nursing and had no break of unknown
   length. For full-time work, it has to be known to be full-time too. For wards, it has to name one,
   and none outside them, so a job adds nothing to a ward that it shares or only covered.
 - A job adds to a highest total exactly when it may have been nursing. For full-time work, it can't
   be known to be part-time. For wards, it has to name one of them or have covered it.
+- The exception to both is a move that takes its end from its job. It adds only to wards' totals.
+
+**Time away**
+
+- **The months of a move, after its first, never count toward the lowest total for the ward that was
+  left.** That's a job's ward, wherever the job began no later than the move and was still going on.
+- **No move takes a month off all nursing, or off a highest total.**
+- A move that's given its job's end may last to that end, and reaches no further.
+- **Personal time that may have been inside a job comes off the lowest total,** by the rule below
+  for leave, unless it was read as beside work. It never comes off the highest.
+- The months that were found of undated leave come off every lowest total.
 
 **Leave**
 
@@ -48,17 +60,19 @@ and claims that were read from each paragraph, and stop at the values that the p
 - **Leave that may have been inside a job comes off the lowest total.** It stays on only if, however
   the dates turn out, it shares no month with a job but the one in which they meet.
 - Leave that was found to have only a starting month, inside a job in any paragraph, may end in any
-  month that's left of that job, up to today. It's stretched no further, and is counted that way.
-  Every period but leave with only a starting month is counted just as it was read.
+  month that's left of that job, up to today. It's stretched no further, and is counted that way. So
+  is personal time "from" a month. Every period but those, and a move with no end, is counted just
+  as it was read.
 
 **Claims**
 
 - Each claim that was read gets one status. It's tested against the statement's own history, or if
   it's about one job, against that job alone with all the same leave taken off.
-- **A claim that's checked is supported exactly when the lowest total meets it,** and unsupported
-  exactly when the highest falls short. Those are the totals that go with its status. With "each",
-  every ward that was read from the claim has to meet it. With "and", each also needs a month, in
-  its lowest total to be supported, and in its highest not to be unsupported.
+- **A claim is supported only if its lowest total meets it.** For one that's checked that's enough,
+  and it's unsupported exactly when the highest falls short, unless its wards were read as joined by
+  "and". Then each also needs a month, in its lowest total to be supported, and in its highest not
+  to be unsupported. Those are the totals that go with its status. With "each", every ward that was
+  read from the claim has to meet the amount.
 - **A claim in which the page found a condition is never supported.** It's marked as not checked.
 
 **Gaps and overlaps**
@@ -75,26 +89,29 @@ and claims that were read from each paragraph, and stop at the values that the p
 
 - Each month of a vague date is a possible answer, and keeps just the readings that agree with it.
 - However the periods' dates are narrowed, **a supported claim never turns unsupported,** and the
-  months that were sure stay in the lowest total.
+  months that were sure stay in the lowest total, less any undated leave.
 - Nor does the reverse happen, and the highest gains no impossible months, unless an answer shows
   that leave which came off may have fallen between two jobs.
-- With every date exact, and no doubt about which jobs count, a career's two totals are the same.
+- With every date exact, and no doubt about which jobs count, a career's two totals are the same,
+  unless a move, personal time or undated leave comes off the lowest.
 
 A statement is deleted only after a yes. That proof trusts Stet's model of how a page runs. Deleting
 it removes no other, and doesn't free its id for a new one.
 
 These are **only tested**.
 
-- Reading the sentences: which words are dates, wards, hours, study, family care, leave, claims or
-  conditions. The page goes by English keywords, and if it misreads a sentence, the verdict can be
-  wrong.
+- Reading the sentences: which words are dates, wards, hours, titles, moves, study, personal time,
+  leave, breaks, claims or conditions. The page goes by English keywords, and if it misreads a
+  sentence, the verdict can be wrong.
 - Whether the words put some leave inside a job, or give only its starting month, and that it takes
   off no more than its length.
+- Which job undated leave goes with, and that a part of a claim takes on its conditions.
+- That telling of a move with no end leaves all nursing just as it was.
 - That both totals can really happen, where each job has a start and a later end. Otherwise the
   range may be wider than it has to be, as when one vague date ends a job and starts the next.
 - The choice of date to pin down, how far it moves a total, and writing the answer into its
-  sentence. That an answer doesn't widen the range is tested on a few sentences only, and the third
-  open question is an exception.
+  sentence. That an answer doesn't widen the range is tested on a few sentences only, and leave in a
+  job's vague start or end, which is in the table below, is an exception.
 - That an overlap is listed when its months aren't sure.
 - Editing, saving, and all that's worded or drawn.
 
@@ -115,9 +132,10 @@ asks for the dates. *Limit:* "after that" is always taken to mean after the job.
 other leave or another vague period, the range may be wider than it has to be.
 
 **Undated leave in a paragraph with no job takes its length off every lowest total.** With no
-length, the job that was told last before it adds only to the highest totals, and a hint says which. Words such as "after that" put it outside the
-jobs. *Limit:* they do so even after a job that's still going on. Leave that's told in two
-paragraphs comes off twice, and with no length and no job before it, it comes off nothing.
+length, the job that was told last before it adds only to the highest totals, and either way a hint
+says so. Words such as "after that" put it outside the jobs. *Limit:* they do so even after a job
+that's still going on. Leave that's told in two paragraphs comes off twice, and with no length and
+no job before it, it comes off nothing.
 
 **Leave that's given just one month, inside a job, lasts from that month to anywhere up to the job's
 end,** whichever paragraph it's in. The job's earlier months stay sure, its later ones add only to
@@ -172,17 +190,17 @@ it's missed if it has no ward, as in "two in wound care", if it's in another sen
 something else has been counted, as in "and two children".
 
 **An amount that opens its sentence is read as if it came at the end,** as in "For six years I have
-been an ICU nurse" or "For three months I was on leave". So is one that opens a later clause. *Limit:* it needs "for" or words such as
-"the past" before it, or else "I" just after it, so "After six years…" is no claim. With a date in
-its sentence, it's that job's length, or is missed, as it would be at the end. Like any claim, it
-gives no job its ward.
+been an ICU nurse" or "For three months I was on leave". So is one that opens a later clause.
+*Limit:* it needs "for" or words such as "the past" before it, or else "I" just after it, so "After
+six years…" is no claim. With a date in its sentence, it's that job's length, or is missed, as it
+would be at the end. Like any claim, it gives no job its ward.
 
 **"Each" needs every ward that's named to meet the amount.** Without it, even with "both", the wards
 are added together. *Limit:* if the page doesn't know one of them, the claim is not checked.
 
 **Wards that are joined by "and" need a month each,** and the note names any that has none. A list
-with "or" in it doesn't, and nor does "ICU/ER". *Limit:* a job that's shared between the wards is sure of no
-month in either, so alone it leaves the claim "Not yet supported".
+with "or" in it doesn't, and nor does "ICU/ER". *Limit:* a job that's shared between the wards is
+sure of no month in either, so alone it leaves the claim "Not yet supported".
 
 **Any name before "ward", "unit" or "department" is a ward,** and so is a step-down unit, even with
 "ICU" in its name. These count under "Other wards", and share a job with any ward beside them. A
@@ -198,11 +216,13 @@ also worked in the ER" is taken for a second job with no dates, which changes no
 another ward may have been going on, the spell's months after its first leave that ward's lowest
 total, and a hint says so. With no end, even "in 2021", it runs to that job's end. A lone "moved" or
 "transferred" in the job's own paragraph ends the job there, and an undated move shares it. Leave of
-unknown length from the spell is leave from the job too.
-*Limit:* the months come off even if a second job was on the old ward, and they're still shown as in
-two jobs. A move in a job's last month or vague end needs an end of its own, and so does one whose
-return is told in another paragraph. An undated move is missed outside its job's paragraph, and "I
-was assigned to the ER for a year" is only a claim.
+unknown length from the spell is leave from the job too. *Limit:* the months come off even if a
+second job was on the old ward, and they're still shown as in two jobs. A move in a job's last month
+or vague end needs an end of its own, and so does one whose return is told in another paragraph. An
+undated move is missed outside its job's paragraph, and "I was assigned to the ER for a year" is
+only a claim. Where a vague date ends one job and starts the next, as in "I moved to the ER in 2021"
+in the job's own paragraph, the months of that date aren't sure for all nursing until it's pinned
+down.
 
 **Dated personal time that may have been inside a job comes off the lowest totals,** with a hint.
 "From March 2020", with no end, it may last to that job's end. Nothing comes off for study or a job
@@ -240,26 +260,10 @@ before a word such as "patients" or "failure", or after a word for patients or t
 it's given as a place of work, as by "in the ER". A job that names no ward still goes by its
 patients. *Limit:* "patients stabilized in the ER" still shares the job.
 
-## Questions that the brief leaves open
+## Decided questions
 
-The first four can leave a claim supported that an employer would dispute.
-
-1. **Does a dated spell on another ward, or at home, interrupt a job?** Today it runs beside it.
-   Four years in the ICU stay four with "from March 2020 to March 2021 I was assigned to the ER", or
-   a year "at home to care for my mother". Nor does a move end a job that's in another paragraph, or
-   one whose own end may be in the same month. Taking those months off the lowest total would be
-   stricter, but would hold back each nurse who had a second job.
-2. **Should undated leave in a paragraph of its own lower the totals?** Today it only gets a hint.
-   It could come off the lowest total, as leave with vague dates does.
-3. **How long is leave that's given one month, in a job's vague start or end?** If it may have been
-   between jobs, it lasts that month. An answer that puts it inside the job lets it run on, so a
-   supported claim can go back to "Not yet supported". The page could ask for its end at once.
-4. **Is "four years in the ICU and the ER" true of a nurse who was only in the ER?** Today it's
-   supported, since the wards are added together. It could need some time in each.
-5. **Has a job that ends this month ended?** It counts as still going on, so leave that starts this
-   month takes one month off it.
-6. **Which March is "from March to early 2019"?** It's March 2019, which gives the lower total.
-   March 2018 is likelier, but would add a year on a guess.
+The brief left these open. They're now decided, and the other choices and limits above stand. So
+does the rule that leave which may have been inside a job comes off the lowest total.
 
 | Question | What the page does |
 |-|-|
@@ -267,6 +271,10 @@ The first four can leave a claim supported that an employer would dispute.
 | How much is "over four years"? | 49 months. "Four years" and "about four years" need 48. "Nearly" allows a month less for each year, from one month to three. |
 | Does part-time work count? | In full, unless the claim says "full-time", which takes 35 hours a week. Two part-time jobs don't make a full-time one. |
 | Does leave during a job count? | No, it comes off the total, even if there was a second job. Leave that may run past a job's end, and could have begun as it ended, comes off only the lowest total, unless a word such as "during" or "with" puts it inside. The same goes for leave before a job's start. But it has to have room there, so it can't follow a job that's still going on, or be too long for the time before the next, or lie in a year that two jobs fill. Study beside a job takes nothing off. |
+| How long is leave that's given one month, in a job's vague start or end? | If it may have been between jobs, it lasts that month. An answer that puts it inside the job lets it run on, so a supported claim can go back to "Not yet supported". |
+| What if leave is pinned to the two months where jobs meet? | It's between them, and comes off neither, so that answer can raise both totals by two. |
+| Has a job that ends this month ended? | No. It counts as still going on, so leave that starts this month takes one month off it. |
+| Which March is "from March to early 2019"? | March 2019, which gives the lower total. March 2018 is likelier, but would add a year on a guess. |
 | Are NICU, PICU and coronary care "intensive care"? | No. They have their own totals. |
 | What of "five years in wound care", or "as a head nurse"? | It's marked as not checked. But a claim that names a known ward is tested against every job on that ward, whatever hospital it names. |
 | Is "registered nurse" a condition? | It is in "four years as a registered nurse". Before the amount, as in "I have been a registered nurse for ten years", it's taken as a title, and the claim is tested against all nursing. |
