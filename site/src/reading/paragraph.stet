@@ -113,6 +113,10 @@ pub fn Reading.settle_open_ends(edit self, jobs: [Entry], today: Month) {
 }
 
 pub fn stretched(open: Entry, jobs: [Entry], today: Month) -> Entry? {
+  // The claims on settling go by this, so it has its own.
+  claim if open.is_move { result == rest_of_job(open, jobs) }
+  claim if not open.is_move { result == to_end_of_job(open, jobs, today) }
+
   if open.is_move { rest_of_job(open, jobs) } else { to_end_of_job(open, jobs, today) }
 }
 
