@@ -120,6 +120,36 @@ totals, the verdict and the gaps with a count by hand.
 
 It doesn't read dates such as "last year", or claims in hours.
 
+## Employers' requirements
+
+An employer has a name and a list of requirements. Employers are saved in this browser and shared
+by all statements, each of which picks one or none. Deleting one asks first, and keeps its
+statements.
+
+**An experience requirement** asks for 1 to 600 months, in all nursing or in some wards added
+together. It's **Met** if the lowest total reaches that, **Not met** if the highest falls short, and
+otherwise **Not yet met**. A month counts only if one job meets all of its options.
+
+| Option | What counts |
+|-|-|
+| Full-time | Jobs of 35 hours a week or more, as for claims. |
+| Within the last N months | The current month and the N − 1 before it. N is from the amount to 600. |
+| Paid | Jobs that aren't called volunteer or unpaid. One in which the nurse was also hired or paid adds only to the highest total. |
+| After registration | The statement's month of registration, which can't be after the current one, and later months. While it's blank the lowest total is 0, and the highest ignores this option. |
+| Continuous | The longest run of consecutive months that count, across jobs. Any other month breaks it, including leave. Leave without exact dates may have fallen anywhere that its words allow. |
+
+**A gap requirement** allows no gap of over N months, from 0 to 600. It's Not met if a run of
+unexplained months is longer. It's Met if no run of unexplained and possible-gap months is longer,
+provided that there's a dated period and no job was worked on and off or left early undated.
+Otherwise it's Not yet met.
+
+**Who fits** lists every saved statement against one employer. First come those that meet all its
+requirements, next those with none Not met, and then the rest, each group by name.
+
+A claim that says "in the last N years", "paid", "post-registration" or "continuous" is counted by
+the same options. **Dates to pin down** treats a requirement that's Not yet met as it does an
+unsettled claim.
+
 ## How it reads a sentence
 
 Each of these goes by keywords, so each has a limit.
