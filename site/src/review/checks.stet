@@ -166,6 +166,7 @@ fn with_every_ward(verdict: Verdict, shares: [Share]) -> Verdict {
 // move is still one.
 spec fn is_evidence_for(evidence: History, whole: History, job: Int) -> Bool {
   evidence.today == whole.today
+    and evidence.registered == whole.registered
     and evidence.undated_leave == whole.undated_leave
     and evidence.entries.size == whole.entries.size
     and every at, told in whole.entries {

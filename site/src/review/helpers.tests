@@ -54,3 +54,16 @@ pub fn Dates.run(self) -> Run {
 pub fn Dates.words(self) -> Text { from_to(@run().first, @run().last) }
 
 pub fn from_to(first: Int, last: Int) -> Text { "from {full_name(first)} to {full_name(last)}" }
+
+// The tests of requirements and their options take place in March 2027.
+pub fn told_in_2027(text: Str, registered: Int? = none) -> Story {
+  Story(Statement(1, "", text).paragraphs, month_of(2027, 3), registered: registered)
+}
+
+pub fn counted(text: Str, scope: Scope, registered: Int? = none) -> (Int, Int) {
+  total = told_in_2027(text, registered: registered).history.total(scope)
+  (total.lowest, total.highest)
+}
+
+pub const er_job = "I worked in the ER from January 2018 to December 2019."
+pub const icu_job = "I worked in the ICU from January 2021 to December 2024."

@@ -48,7 +48,7 @@ pub proof fn entries_are_in_order(passages: [Passage]) {
   if passages.size > 0 { entries_are_in_order(passages[..passages.size - 1]) }
 }
 
-pub fn Story.new(paragraphs: [Paragraph], today: Month) -> Story {
+pub fn Story.new(paragraphs: [Paragraph], today: Month, registered: Month? = none) -> Story {
   var passages = paragraphs.map(it => Passage {
     id: it.id,
     text: it.text,
@@ -56,14 +56,14 @@ pub fn Story.new(paragraphs: [Paragraph], today: Month) -> Story {
   })
 
   place_undated_leave(edit passages)
-  joined(passages, today)
+  joined(passages, today, registered)
 }
 
 // Takes the paragraphs as they were read, with their undated leave placed. The proofs begin here.
-fn joined(take passages: List<Passage>, today: Month) -> Story {
+fn joined(take passages: List<Passage>, today: Month, registered: Month?) -> Story {
   spec told = old passages
   spec every_job = entries_in(told).filter(entry => entry.may_be_practice())
-  claim result.history.today == today
+  claim result.history.today == today and result.history.registered == registered
 
   // Each paragraph's open leave and moves are set against the jobs of the whole statement.
   claim result.passages.size == told.size and every at, passage in result.passages {
@@ -87,6 +87,7 @@ fn joined(take passages: List<Passage>, today: Month) -> Story {
       entries: sources.map(it => it.stint.entry),
       today,
       undated_leave: passages.sum(it => Int(it.reading.months_of_undated_leave)),
+      registered,
     },
     sources,
   }

@@ -1,3 +1,4 @@
+import ./months { in_words }
 import ./period { Period }
 
 // `hue` is the ward's color on the timelines. The reds are kept for unexplained months.
@@ -58,11 +59,21 @@ pub data Entry {
 }
 
 // The kind of experience to add up. With no wards, any nursing will do.
-pub data Scope { wards: List<Ward> = [], is_full_time: Bool = false }
+pub data Scope {
+  wards: List<Ward> = [],
+  is_full_time: Bool = false,
+  // Only this many months count, ending with the current one.
+  within_last: Int? = none,
+  is_after_registration: Bool = false,
+}
 
 pub fn Scope.label(self) -> Text {
   place = if @wards.is_empty() { "All nursing" } else { @wards.map(ward => ward.label).join(" + ") }
-  if @is_full_time { "{place}, full-time" } else { place }
+  var words: List<Text> = [place]
+  if @is_full_time { words.push("full-time") }
+  if @is_after_registration { words.push("after registration") }
+  if @within_last is some(months) { words.push("within the last {in_words(months)}") }
+  words.join(", ")
 }
 
 pub fn Scope.by_ward(self) -> List<Scope> { @wards.map(ward => Scope { ..self, wards: [ward] }) }

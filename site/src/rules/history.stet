@@ -6,7 +6,12 @@ import ./totals { Effect, Part }
 import ./truth { is_possible, possible_count, sure_count, worked }
 
 // `undated_leave` is the months of leave that may have been taken from any of the jobs.
-pub data History { entries: List<Entry>, today: Month, undated_leave: Size = 0 }
+pub data History {
+  entries: List<Entry>,
+  today: Month,
+  undated_leave: Size = 0,
+  registered: Month? = none,
+}
 
 pub data Total { lowest: Int, highest: Int }
 
@@ -24,6 +29,29 @@ pub fn History.career(self) -> Run {
   claim result.is_empty() or any entry in @entries { result.first == entry.period.start.first }
 
   Run(@entries.map(entry => entry.period.start.first).min() else (@today + 1), @today)
+}
+
+// The months of the career that can count toward a total.
+pub fn History.frame(self, scope: Scope) -> Run {
+  claim result.last == @today and @career().first <= result.first
+  claim every month: Month {
+    result.has(month)
+      == (@career().has(month)
+        and (if scope.within_last is some(months) { @today - month < months })
+        and (if scope.is_after_registration and @registered is some(first) { first <= month }))
+  }
+
+  var frame = @career()
+  if scope.within_last is some(months) { frame.first = max(frame.first, @today - months + 1) }
+  if scope.is_after_registration and @registered is some(month) {
+    frame.first = max(frame.first, month)
+  }
+
+  frame
+}
+
+pub fn History.awaits_registration(self, scope: Scope) -> Bool {
+  scope.is_after_registration and @registered is none
 }
 
 // Leave that was surely taken during a job, and not between two jobs.
@@ -343,7 +371,7 @@ pub proof fn months_on_another_ward_never_count(
 
 pub fn History.total(self, scope: Scope) -> Total {
   spec counted = @parts(scope)
-  spec from = @career().first
+  spec from = @frame(scope).first
   claim every real: List<Run> {
     if is_possible(counted, real) {
       result.lowest <= max(0, worked(counted, real, false, from, @today + 1) - @undated_leave)
@@ -353,7 +381,12 @@ pub fn History.total(self, scope: Scope) -> Total {
 
   // However many jobs there are, each calendar month up to today adds one month at the most.
   claim result.highest <= possible_count(counted, from, @today + 1)
-  claim result.lowest >= sure_count(counted, from, @today + 1) - @undated_leave
+  claim if scope.is_after_registration and @registered is none {
+    result.lowest == 0
+  } else {
+    result.lowest >= sure_count(counted, from, @today + 1) - @undated_leave
+  }
+
   claim 0 <= result.lowest <= result.highest
 
   // Some real total lies between the two, since each period may have been as early as it can be.
@@ -361,11 +394,10 @@ pub fn History.total(self, scope: Scope) -> Total {
     counted,
     counted.map(part => Run(part.period.start.first, part.period.end.first)),
   )
-  (parts, career) = (@parts(scope), @career())
-  Total {
-    lowest: max(0, totals.lowest(parts, career) - @undated_leave),
-    highest: totals.highest(parts, career),
-  }
+  (parts, frame) = (@parts(scope), @frame(scope))
+  highest = totals.highest(parts, frame)
+  if @awaits_registration(scope) { return Total { lowest: 0, highest } }
+  Total { lowest: max(0, totals.lowest(parts, frame) - @undated_leave), highest }
 }
 
 pub fn History.verdict(self, scope: Scope, needed: Int) -> Verdict {
@@ -374,14 +406,14 @@ pub fn History.verdict(self, scope: Scope, needed: Int) -> Verdict {
   // An employer who learns the exact dates never finds that a supported claim was false.
   claim every real: List<Run> {
     if result == :supported and is_possible(@parts(scope), real) {
-      worked(@parts(scope), real, false, @career().first, @today + 1) >= needed
+      worked(@parts(scope), real, false, @frame(scope).first, @today + 1) >= needed
     }
   }
 
   // Nor is a nurse told that a claim is unsupported when the exact dates might bear it out.
   claim every real: List<Run> {
     if result == :unsupported and is_possible(@parts(scope), real) {
-      worked(@parts(scope), real, true, @career().first, @today + 1) < needed
+      worked(@parts(scope), real, true, @frame(scope).first, @today + 1) < needed
     }
   }
 

@@ -88,6 +88,15 @@ pub fn Period.reach(self) -> Run {
   Run(@start.first, @end.last)
 }
 
+// The fewest of its months that fall in this one or later, going by its length.
+pub fn Period.least_from(self, month: Month) -> Int {
+  claim every run: Run {
+    if @allows(run) { result <= run.last + 1 - max(run.first, month) }
+  }
+
+  @length.least - max(0, month - @start.first)
+}
+
 // The months that a lowest total may rest on. Those of a stated length may lie anywhere in its
 // reach.
 pub fn Period.relied_on(self) -> Run {

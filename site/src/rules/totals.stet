@@ -47,11 +47,12 @@ pub fn lowest(parts: [Part], frame: Run) -> Int {
         reach = Run(part.reach(:away).first, min(reach.last, frame.last))
       }
 
-      if not (frame.first <= reach.first <= month and reach.last == month) { continue }
+      reach.first = max(reach.first, frame.first)
+      if not (reach.first <= month and reach.last == month) { continue }
 
       before = floors[reach.first - frame.first]
       if part.effect == :adds {
-        floor = max(floor, before + part.period.length.least - most_leave(parts, reach))
+        floor = max(floor, before + part.period.least_from(frame.first) - most_leave(parts, reach))
         proof totals_proof.floor_after_job(parts, from, i, before)
       } else if part.is_among(:away) {
         floor = max(floor, before + employed_months(parts, reach) - most_leave(parts, reach))
@@ -88,14 +89,14 @@ pub fn highest(parts: [Part], frame: Run) -> Int {
       invariant ceiling <= possible_count(parts, from, month + 1)
       invariant is_ceiling(parts, from, month + 1, ceiling)
 
-      reach = part.period.reach()
-      if not (frame.first <= reach.first <= month and reach.last == month) { continue }
+      reach = Run(max(part.period.start.first, frame.first), part.period.end.last)
+      if not (reach.first <= month and reach.last == month) { continue }
 
       before = ceilings[reach.first - frame.first]
       ceiling = min(ceiling, before + longest_end_to_end(parts, :jobs, reach))
       proof totals_proof.ceiling_after_run(parts, from, reach.first, month + 1, before)
       if part.effect == :removes {
-        ceiling = min(ceiling, before + reach.length() - part.period.length.least)
+        ceiling = min(ceiling, before + reach.length() - part.period.least_from(frame.first))
         proof totals_proof.ceiling_after_leave(parts, from, i, before)
       }
     }

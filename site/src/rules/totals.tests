@@ -82,9 +82,14 @@ fn count_by_hand(parts: [Part], runs: [Run], generous: Bool, frame: Run) -> Int 
   in_job.count(month => frame.has(month) and not away.has(month))
 }
 
-test "every reading of the dates falls between the totals" (a: Sketch, b: Sketch, c: Sketch) {
+test "every reading of the dates falls between the totals" (
+  a: Sketch,
+  b: Sketch,
+  c: Sketch,
+  first: Early,
+) {
   parts = [a.part(), b.part(), c.part()]
-  frame = Run(0, 18)
+  frame = Run(each(0, first), 18)
   expect every_total(parts, false, frame).min() is some(least) and lowest(parts, frame) <= least
   expect every_total(parts, true, frame).max() is some(most) and highest(parts, frame) >= most
 }
@@ -109,6 +114,15 @@ test "for jobs with a start and a later end, both totals can really happen" (
 test "for a job with some leave inside it, both totals can really happen" (away: Sketch) {
   parts = [job(dated(Run(0, 0), Run(30, 32))), leave(away.part().period)]
   frame = Run(0, 40)
+  found = every_total(parts, false, frame)
+  expect found.min() == lowest(parts, frame)
+  expect found.max() == highest(parts, frame)
+}
+
+test "so can they in a frame that cuts through a job or its leave" (vague: Sketch, first: Early) {
+  period = vague.part().period
+  parts: List<Part> = each([job(period)], [job(dated(Run(0, 0), Run(30, 30))), leave(period)])
+  frame = Run(first, 40)
   found = every_total(parts, false, frame)
   expect found.min() == lowest(parts, frame)
   expect found.max() == highest(parts, frame)

@@ -40,10 +40,10 @@ pub proof fn ceiling_after_month(parts: [Part], from: Int, month: Int, ceiling: 
 pub proof fn floor_after_job(parts: [Part], from: Int, i: Int, floor: Int) {
   require 0 <= i < parts.size, parts[i].effect == :adds
 
-  spec first = parts[i].period.start.first
+  spec first = max(from, parts[i].period.start.first)
   spec to = parts[i].period.end.last + 1
   spec away = min(removable_count(parts, first, to), total_room(parts, :away, first, to))
-  spec raised = floor + parts[i].period.length.least - away
+  spec raised = floor + parts[i].period.least_from(from) - away
 
   require from <= first <= to, is_floor(parts, from, first, floor)
 
@@ -78,9 +78,9 @@ pub proof fn floor_after_run(parts: [Part], from: Int, first: Int, to: Int, floo
 pub proof fn ceiling_after_leave(parts: [Part], from: Int, i: Int, ceiling: Int) {
   require 0 <= i < parts.size, parts[i].effect == :removes
 
-  spec first = parts[i].period.start.first
+  spec first = max(from, parts[i].period.start.first)
   spec to = parts[i].period.end.last + 1
-  spec raised = ceiling + to - first - parts[i].period.length.least
+  spec raised = ceiling + to - first - parts[i].period.least_from(from)
 
   require from <= first <= to, is_ceiling(parts, from, first, ceiling)
 
@@ -111,9 +111,9 @@ pub proof fn ceiling_after_run(parts: [Part], from: Int, first: Int, to: Int, ce
 // Each month of a job was either worked, or spent on leave.
 proof fn job_is_worked(parts: [Part], real: [Run], i: Int, from: Int, to: Int) {
   require is_possible(parts, real), 0 <= i < parts.size, parts[i].effect == :adds
-  require from <= to, from <= real[i].first
+  require from <= to
   claim worked(parts, real, false, from, to) + covered(parts, real, :away, parts.size, from, to)
-    >= min(to, real[i].last + 1) - real[i].first
+    >= min(to, real[i].last + 1) - max(from, real[i].first)
   decreases to - from
 
   if from < to { job_is_worked(parts, real, i, from, to - 1) }
@@ -131,8 +131,9 @@ proof fn employed_is_worked(parts: [Part], real: [Run], from: Int, to: Int) {
 
 proof fn leave_is_not_worked(parts: [Part], real: [Run], i: Int, from: Int, to: Int) {
   require is_possible(parts, real), 0 <= i < parts.size, parts[i].effect == :removes
-  require from <= to, from <= real[i].first
-  claim worked(parts, real, true, from, to) + max(0, min(to, real[i].last + 1) - real[i].first)
+  require from <= to
+  claim worked(parts, real, true, from, to)
+      + max(0, min(to, real[i].last + 1) - max(from, real[i].first))
     <= to - from
   decreases to - from
 
