@@ -1,6 +1,6 @@
 // Follows a paragraph from clause to clause, and gathers what's said about each period. A job may
 // start in one sentence, get its hours in the next and end in a third.
-import ../rules/entry { Activity }
+import ../rules/entry { Activity, Pay }
 import ../rules/months { Month, Run }
 import ./activity { implied_activity, stated_activity }
 import ./clauses { Clause, Role, Written, clauses_of }
@@ -23,12 +23,16 @@ pub data Draft {
   stated: Activity?,
   // It has no verb of its own, and goes on from a move.
   follows_move: Bool = false,
+  // It goes on from the clause before, as "and again from 2019" does.
+  has_no_verb: Bool = false,
   // The clauses that have its dates, and the undated sentences on either side of them.
   own: List<Piece>,
   leading: List<Piece> = [],
   trailing: List<List<Piece>> = [],
   // These have dates of their own, as in "In June 2020 I went part-time".
   later_hours: List<Hours> = [],
+  // pay.stet finds this, if the words give it.
+  pay: Pay? = none,
 }
 
 pub fn drafts_of(sentences: [List<Piece>], today: Month) -> List<Draft> {
@@ -113,7 +117,8 @@ fn draft_for(clause: Clause, previous: Draft?) -> Draft {
   is_elsewhere = has_word(pieces, new_subjects) or implied_activity(pieces) is not none
   carried = before.own.filter(piece => not is_elsewhere and piece.ward() is not none)
   follows_move = before.is_move() and not pieces.any(piece => piece.word() is "i" | "also")
-  Draft { stated: before.stated, follows_move, own: carried + pieces }
+  has_no_verb = not pieces.any(piece => piece.word() is "i" | ";")
+  Draft { stated: before.stated, follows_move, has_no_verb, own: carried + pieces }
 }
 
 // A remark after some leave is still about the job that it interrupted, unless it's "It lasted…".
@@ -182,7 +187,7 @@ fn add_move(edit drafts: List<Draft>, take next: Draft, date: Written) {
 }
 
 // Its end was written before its start, for the job that it moved from.
-fn Draft.has_taken_rest(self) -> Bool {
+pub fn Draft.has_taken_rest(self) -> Bool {
   (some(start), some(end)) = (@start, @end) else return false
   end.span.from < start.span.from
 }

@@ -9,6 +9,7 @@ import ./leave { UndatedLeave, place_leave }
 import ./moves { rest_of_job }
 import ./open_leave { to_end_of_job }
 import ./openings { with_openings_last }
+import ./pay { place_pay }
 import ./pieces { Piece, has_cue, has_word, sentences_of }
 import ./stints { Stint, Unread, phrases_on_length, stint_of }
 import ./tokens { Span, word_set }
@@ -30,6 +31,7 @@ pub type Hint =
   | open_move(Span)
   | moved_away(Span, Ward)
   | personal_time
+  | partly_unpaid
 
 pub data Reading {
   pieces: List<Piece>,
@@ -47,7 +49,8 @@ pub fn read_paragraph(text: Str, today: Month) -> Reading {
   var narrative = copy sentences
   for edit sentence in narrative { reading.assertions.append(take_assertions(edit sentence)) }
 
-  drafts = drafts_of(narrative, today)
+  var drafts = drafts_of(narrative, today)
+  place_pay(edit drafts, sentences, today)
   for draft in drafts { reading.add(draft, today) }
   if drafts.is_empty() and reading.assertions.is_empty() and tells_of_job(reading.pieces) {
     reading.hints.push(:no_dates)

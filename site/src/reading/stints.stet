@@ -34,6 +34,8 @@ pub data Stint {
   is_measured: Bool = false,
   // This job was worked on and off, or was left early with no date.
   is_broken: Bool = false,
+  // Its words say whether it was paid.
+  gives_pay: Bool = false,
 }
 
 // "I worked there in 2019" could be one month or twelve, and no single month would settle it.
@@ -88,6 +90,7 @@ pub fn stint_of(draft: Draft, today: Month) -> Stint {
       wards,
       covered,
       load: hours?.load else :unknown,
+      pay: draft.pay else :paid,
       has_unmeasured_break: has_break,
       is_move,
       is_beside_work: is_beside,
@@ -101,6 +104,7 @@ pub fn stint_of(draft: Draft, today: Month) -> Stint {
     is_bounded: bounded is not none,
     is_measured: length is not none and activity is :leave | :study,
     is_broken: has_break,
+    gives_pay: draft.pay is not none,
   }
 }
 

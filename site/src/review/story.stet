@@ -6,6 +6,7 @@ import ../rules/entry { Entry, Scope, Ward }
 import ../rules/history { History }
 import ../rules/months { Month, Run }
 import ../statement { Paragraph }
+import ./pay_of_moves { share_pay_with_moves }
 import ./undated_leave { place_undated_leave }
 
 pub data Passage { key id: Int, text: Text, reading: Reading }
@@ -56,10 +57,12 @@ pub fn Story.new(paragraphs: [Paragraph], today: Month, registered: Month? = non
   })
 
   place_undated_leave(edit passages)
+  share_pay_with_moves(edit passages)
   joined(passages, today, registered)
 }
 
-// Takes the paragraphs as they were read, with their undated leave placed. The proofs begin here.
+// Takes the paragraphs as they were read, with their undated leave and their pay placed. The proofs
+// begin here.
 fn joined(take passages: List<Passage>, today: Month, registered: Month?) -> Story {
   spec told = old passages
   spec every_job = entries_in(told).filter(entry => entry.may_be_practice())
@@ -130,6 +133,10 @@ pub fn Story.hints_on(self, passage: Passage) -> List<Hint> {
         and @relies_on(entry.period.reach(), Scope {})
         and not hints.has(:personal_time) {
       hints.push(:personal_time)
+    }
+
+    if entry.may_be_practice() and entry.pay == :partly_unpaid and not hints.has(:partly_unpaid) {
+      hints.push(:partly_unpaid)
     }
 
     date = stint.start else stint.end else continue

@@ -61,6 +61,7 @@ pub fn advice_for(hint: Hint, passage: Passage) -> Text {
     :open_move(span) => "The move in “{passage.quote(span)}” has no end, so it runs to the end of the job that it began in. If it didn't, give its last month."
     :moved_away(span, ward) => "The months after the move in “{passage.quote(span)}” come off the lowest total for {name_of(ward)}. If this was a second job, write “also”."
     :personal_time => "This personal time may have been taken from a job, so it comes off the lowest totals. If you kept working, write “while working”."
+    :partly_unpaid => "Which months of this job were paid? Tell them as a job with its own dates, or it counts only toward the highest totals of paid work."
   }
 }
 

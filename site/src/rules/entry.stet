@@ -36,6 +36,13 @@ pub table Activity | label: Str {
 
 pub type Load = full_time | part_time | unknown
 
+// A job is taken as paid unless its words say otherwise.
+pub table Pay   | label: Str {
+  paid          | "paid"
+  unpaid        | "unpaid"
+  partly_unpaid | "partly unpaid"
+}
+
 // One dated thing that the nurse did. With several wards, the time in each isn't known.
 pub data Entry {
   period: Period,
@@ -44,6 +51,7 @@ pub data Entry {
   // The nurse covered these now and then, which adds only to their highest totals.
   covered: List<Ward> = [],
   load: Load = :unknown,
+  pay: Pay = :paid,
   // This is leave that the words put inside a job, though its dates may not show that.
   is_inside_job: Bool = false,
   // This is time away that may have been inside a job which has been set aside.
@@ -62,6 +70,7 @@ pub data Entry {
 pub data Scope {
   wards: List<Ward> = [],
   is_full_time: Bool = false,
+  is_paid: Bool = false,
   // Only this many months count, ending with the current one.
   within_last: Int? = none,
   is_after_registration: Bool = false,
@@ -71,6 +80,7 @@ pub fn Scope.label(self) -> Text {
   place = if @wards.is_empty() { "All nursing" } else { @wards.map(ward => ward.label).join(" + ") }
   var words: List<Text> = [place]
   if @is_full_time { words.push("full-time") }
+  if @is_paid { words.push("paid") }
   if @is_after_registration { words.push("after registration") }
   if @within_last is some(months) { words.push("within the last {in_words(months)}") }
   words.join(", ")
@@ -126,6 +136,7 @@ pub fn Entry.interrupts(self, job: Entry) -> Bool {
 
 pub fn Entry.surely_counts(self, scope: Scope) -> Bool {
   if @has_unmeasured_break or (@is_rest_of_job and scope.wards.is_empty()) { return false }
+  if scope.is_paid and @pay != :paid { return false }
   is_in_scope = not @wards.is_empty() and @wards.all(ward => scope.wards.has(ward))
   has_hours = @load == :full_time or not scope.is_full_time
   @activity == :nursing and (scope.wards.is_empty() or is_in_scope) and has_hours
@@ -133,6 +144,7 @@ pub fn Entry.surely_counts(self, scope: Scope) -> Bool {
 
 pub fn Entry.may_count(self, scope: Scope) -> Bool {
   if @is_rest_of_job and scope.wards.is_empty() { return false }
+  if scope.is_paid and @pay == :unpaid { return false }
   touches_scope = scope.wards.any(ward => @wards.has(ward) or @covered.has(ward))
   may_have_hours = @load != :part_time or not scope.is_full_time
   @may_be_practice() and (scope.wards.is_empty() or touches_scope) and may_have_hours

@@ -282,7 +282,8 @@ pub fn History.parts(self, scope: Scope) -> List<Part> {
   // All other nursing counts toward nursing as a whole, unless it's just a part of another job.
   claim every i, entry in @entries {
     if scope.wards.is_empty() and not scope.is_full_time and not entry.has_unmeasured_break {
-      (result[i].effect == :adds) == (entry.activity == :nursing and not entry.is_rest_of_job)
+      (result[i].effect == :adds)
+        == (entry.activity == :nursing and not entry.is_rest_of_job and has_pay_for(entry, scope))
     }
   }
 
@@ -298,12 +299,14 @@ pub fn History.parts(self, scope: Scope) -> List<Part> {
     }
   }
 
-  // But nursing on just that ward always counts, unless it has to be full-time and may not be, or
-  // it had a break of unknown length.
+  // But nursing on just that ward always counts, unless it has to be full-time or paid and may not
+  // be, or it had a break of unknown length.
   claim every i, entry in @entries {
     if entry.activity == :nursing and entry.wards is [ward] and scope.wards.has(ward) {
       (result[i].effect == :adds)
-        == ((entry.load == :full_time or not scope.is_full_time) and not entry.has_unmeasured_break)
+        == ((entry.load == :full_time or not scope.is_full_time)
+          and has_pay_for(entry, scope)
+          and not entry.has_unmeasured_break)
     }
   }
 
@@ -311,7 +314,8 @@ pub fn History.parts(self, scope: Scope) -> List<Part> {
   claim every i, entry in @entries {
     if entry.activity == :nursing and entry.wards.size > 0 and not entry.has_unmeasured_break {
       if every ward in entry.wards { scope.wards.has(ward) } {
-        (result[i].effect == :adds) == (entry.load == :full_time or not scope.is_full_time)
+        (result[i].effect == :adds)
+          == ((entry.load == :full_time or not scope.is_full_time) and has_pay_for(entry, scope))
       }
     }
   }
@@ -322,6 +326,7 @@ pub fn History.parts(self, scope: Scope) -> List<Part> {
       (result[i].effect == :adds)
         == (entry.activity == :nursing
           and entry.load == :full_time
+          and has_pay_for(entry, scope)
           and not entry.has_unmeasured_break
           and not entry.is_rest_of_job)
     }
@@ -333,11 +338,13 @@ pub fn History.parts(self, scope: Scope) -> List<Part> {
   }
 
   // A highest total has all that may have been nursing. For a ward, the job has to name that ward
-  // or have covered it, and for full-time work, it can't be known to be part-time.
+  // or have covered it, and for full-time work, it can't be known to be part-time. For paid work, it
+  // can't be wholly unpaid.
   claim every i, entry in @entries {
     (result[i].effect is :adds | :may_add)
       == ((entry.activity is :nursing | :unnamed_work)
         and not (scope.is_full_time and entry.load == :part_time)
+        and not (scope.is_paid and entry.pay == :unpaid)
         and ((scope.wards.is_empty() and not entry.is_rest_of_job)
           or (any ward in entry.wards { scope.wards.has(ward) })
           or (any ward in entry.covered { scope.wards.has(ward) })))
@@ -349,6 +356,8 @@ pub fn History.parts(self, scope: Scope) -> List<Part> {
     moves_away: @moves_away(entry, scope),
   })
 }
+
+spec fn has_pay_for(job: Entry, scope: Scope) -> Bool { job.pay == :paid or not scope.is_paid }
 
 // Whatever the real dates were, a lowest total has none of the months that a move took from a job.
 pub proof fn months_on_another_ward_never_count(

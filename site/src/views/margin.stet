@@ -21,6 +21,7 @@ view Strip(stint: Stint, passage: Passage) {
       <span class="hours">
         if entry.may_be_practice() {
           {stint.hours?.label else "hours not given"}
+          if entry.pay != :paid { ", {entry.pay.label}" }
         } else {
           "not practice"
         }

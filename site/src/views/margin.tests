@@ -59,3 +59,15 @@ test "a contract that may not have ended is counted only up to now" {
   expect tab.texts(css(".length")) == ["counted up to now"]
   expect tab.texts(css(".overview dd"))[0].ends_with("1 yr 3 mo")
 }
+
+test "a timeline says if its job was unpaid" {
+  tab = tab_with([
+    "I was a volunteer nurse in the ER from January 2018 to December 2018, 40 hours a week.",
+    "I worked in the ICU from 2019 to 2020. I started as a volunteer and was later hired.",
+    "I worked in the ICU from 2021 to 2022, 40 hours a week.",
+  ])
+  expect tab.texts(css(".hours"))
+    == ["40 h a week, unpaid", "hours not given, partly unpaid", "40 h a week"]
+  expect tab.texts(css(".hint")) is [hint]
+    and hint.starts_with("Which months of this job were paid?")
+}
