@@ -8,7 +8,7 @@ import ./pieces { Piece, has_cue, nearest_first, wards_in }
 import ./stints { Stint }
 
 // Leave that has no period, and no job in its paragraph. `dates` are any that its clause has.
-pub data UndatedLeave { length: Length?, dates: List<Run> }
+pub data UndatedLeave { spells: List<Size>, dates: List<Run> }
 
 pub fn UndatedLeave.may_be_from(self, job: Entry) -> Bool {
   job.may_be_practice() and are_within_reach(@dates, job)
@@ -25,17 +25,20 @@ pub fn place_leave(
   dated = remarks.filter(remark => dated_as(remark, stints, today) is not none)
   measured = remarks.filter(remark => remark.length() is not none)
   told_apart = measured.filter(remark => not dated.any(it => it.cue() == remark.cue()))
-  for remark in dated { measure(edit stints, remark, told_apart, today) }
+  for remark in dated {
+    measure(edit stints, remark, told_apart, today)
+    scatter(edit stints, remark, today)
+  }
 
   jobless = remarks
     .filter(remark => job_of(remark, stints) is none and dated_as(remark, stints, today) is none)
     .filter(remark => remark.may_be_from_a_job() and not is_repeat(remark, dated, measured))
     .map(remark => UndatedLeave {
-      length: remark.length(),
+      spells: remark.spells(),
       dates: dates_in(clause_of(remark, today)),
     })
 
-  var undated = Map<Int, List<Length?>>()
+  var undated = Map<Int, List<Remark>>()
   for remark in remarks {
     job = job_of(remark, stints) else continue
     if not stints[job].entry.may_be_practice() { continue }
@@ -44,12 +47,12 @@ pub fn place_leave(
       if side == :inside { confine(edit stints, leave, job) }
     } else if falls_inside(remark, side, stints[job], today)
         and not is_repeat(remark, dated, measured) {
-      undated.get_or_insert(job, []).push(remark.length())
+      undated.get_or_insert(job, []).push(remark)
     }
   }
 
-  for job, lengths in undated {
-    match leave_within(stints[job], lengths, today) {
+  for job, told in undated {
+    match leave_within(stints[job], told, today) {
       some(leave) => stints.push(leave)
       none => stints[job].entry.has_unmeasured_break = true
     }
@@ -67,6 +70,14 @@ fn measure(edit stints: List<Stint>, remark: Remark, measured: [Remark], today: 
   if not stint.is_open { return }
   stint.entry.period = starting(stint.entry.period.start, length) else panic("any length fits")
   (stint.is_open, stint.is_measured) = (false, true)
+}
+
+// "A total of six months of leave in 2021" may have been anywhere in that year, a month at a time.
+fn scatter(edit stints: List<Stint>, remark: Remark, today: Month) {
+  at = dated_as(remark, stints, today) else return
+  if remark.is_a_sum() and (stints[at].is_during or stints[at].is_bounded) {
+    stints[at].entry.spells = remark.spells()
+  }
 }
 
 // It's the last job before the remark, or else the next. But one whose date or ward is in the
@@ -145,19 +156,21 @@ fn confine(edit stints: List<Stint>, leave: Int, job: Int) {
 
 // One spell of leave doesn't overlap another, so their lengths add up. This is none if a length is
 // missing, or the job is too short to hold them.
-fn leave_within(job: Stint, lengths: [Length?], today: Month) -> Stint? {
+fn leave_within(job: Stint, remarks: [Remark], today: Month) -> Stint? {
   var total = Length { least: 0, most: 0 }
-  for stated in lengths {
-    length = try stated
+  for remark in remarks {
+    length = try remark.length()
     total = Length { least: total.least + length.least, most: total.most + length.most }
   }
 
+  spells = remarks.flat_map(remark => remark.spells())
   so_far = Run(job.entry.period.start.first, min(job.entry.period.end.last, today))
   Stint {
     entry: Entry {
       period: try fitted(so_far, so_far, total),
       activity: :leave,
       is_inside_job: true,
+      spells: if spells.size > 1 { spells } else { [] },
     },
     hours: none,
     start: none,

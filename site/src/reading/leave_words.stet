@@ -95,6 +95,24 @@ pub fn Remark.length(self) -> Length? {
   none
 }
 
+// The most months that each of its spells lasted. It has none if it has no length.
+pub fn Remark.spells(self) -> List<Size> {
+  length = @length() else return []
+  if @is_a_sum() { List.filled(length.most, Size(1)) } else { [length.most] }
+}
+
+const sums = word_set("total totaling totalling altogether combined overall cumulative accumulated")
+
+// "Six months of leave in all" may have been taken a month at a time.
+pub fn Remark.is_a_sum(self) -> Bool {
+  for at, piece in @sentence {
+    is_in_all = piece.word() == "all" and word_at(@sentence, at - 1) == "in"
+    if is_in_all or sums.has(piece.word()) or piece.is_cue([:on_and_off]) { return true }
+  }
+
+  false
+}
+
 const repeats = word_set("each twice thrice times every both per annually yearly")
 
 // "Three months of leave for each child" is more than three months.

@@ -39,8 +39,8 @@ pub data Reading {
   assertions: List<Assertion> = [],
   hints: List<Hint> = [],
   undated_leave: List<UndatedLeave> = [],
-  // How much of that may have been taken from a job, which only the whole statement shows.
-  months_of_undated_leave: Size = 0,
+  // The spells of that which may have been taken from a job, as only the whole statement shows.
+  spells_off_any_job: List<Size> = [],
 }
 
 pub fn read_paragraph(text: Str, today: Month) -> Reading {
@@ -126,7 +126,7 @@ pub fn stretched(open: Entry, jobs: [Entry], today: Month) -> Entry? {
 // Only what was open has changed, and each assertion is still about the same job.
 pub spec fn Reading.is_settled_from(self, told: Reading, jobs: [Entry], today: Month) -> Bool {
   @stints == told.stints.filter_map(stint => settled(stint, jobs, today))
-    and @months_of_undated_leave == told.months_of_undated_leave
+    and @spells_off_any_job == told.spells_off_any_job
     and @assertions.size == told.assertions.size
     and every at, before in told.assertions {
       after = @assertions[at]

@@ -52,10 +52,13 @@ fn place(
   }
 
   jobs = List.filled_by(drafts.size, it => it).filter(it => {
-    it != owner and drafts[it].may_be_job() and drafts[it].start is some(start)
-      and (date is none or (date is some(months)
-        and start.months.first <= months.last
-        and months.first < (drafts[it].end?.months.last else today)))
+    it != owner
+      and drafts[it].may_be_job()
+      and drafts[it].start is some(start)
+      and (date is none
+        or (date is some(months)
+          and start.months.first <= months.last
+          and months.first < (drafts[it].end?.months.last else today)))
   })
 
   job = jobs.last_where(it => drafts[it].own[0].span.from < piece.span.from)
@@ -80,7 +83,8 @@ fn stands_alone(draft: Draft) -> Bool {
   has_place = not wards_in(draft.own).is_empty()
     or has_cue(draft.own, [:workplace])
     or draft.own.any(piece => piece.word() is "at" | "with")
-  has_dates = draft.start is not none and (draft.end is not none or draft.is_since or draft.is_during)
+  has_dates =
+    draft.start is not none and (draft.end is not none or draft.is_since or draft.is_during)
   has_place and has_dates and not refers_back(draft.own)
 }
 
@@ -94,11 +98,15 @@ const parts = word_set("""
 fn as_far_as_it_goes(said: Pay, job: Draft, phrase: [Piece], at: Int) -> Pay? {
   is_verb = phrase[at].text is "volunteered" | "volunteering"
   next = word_at(phrase, at + 1)
-  if word_at(phrase, 0) is "after" | "before" and not has_date(phrase) and not is_elsewhere(phrase) {
+  if word_at(phrase, 0) is "after" | "before"
+      and not has_date(phrase)
+      and not is_elsewhere(phrase) {
     return if said == :paid { :paid } else { :partly_unpaid }
   }
 
-  if is_main_phrase(job, phrase) { return if is_verb and next == "to" { :partly_unpaid } else { said } }
+  if is_main_phrase(job, phrase) {
+    return if is_verb and next == "to" { :partly_unpaid } else { said }
+  }
 
   // "I volunteered for night shifts" says nothing of pay.
   is_offer = is_verb and next is "to" | "for" and not has_length(phrase)
@@ -124,8 +132,9 @@ const other_times = word_set("also weekends sundays spare mission missions previ
 fn is_elsewhere(phrase: [Piece]) -> Bool {
   is_volunteering = phrase.any(piece => piece.text.starts_with("volunt"))
   is_other_time = has_word(phrase, other_times)
-    or [("before", "that"), ("after", "that"), ("free", "time"), ("days", "off")]
-      .any(((first, second)) => has_pair(phrase, first, second))
+    or [("before", "that"), ("after", "that"), ("free", "time"), ("days", "off")].any(
+      ((first, second)) => has_pair(phrase, first, second)
+    )
   is_volunteering and is_other_time and not refers_back(phrase)
 }
 

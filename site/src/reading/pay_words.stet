@@ -5,11 +5,11 @@ import ./tokens { word_set }
 
 table pay_for(text: Str) -> Pay? {
   "volunteer" or "volunteer nurse" or "volunteered" or "volunteering" => :unpaid
-  "voluntary" or "voluntarily" or "unpaid" or "unsalaried" or "bono"  => :unpaid
-  "paid" or "pay" or "salary" or "salaried" or "wage" or "wages"      => :paid
-  "payroll" or "compensation" or "compensated" or "remuneration"      => :paid
-  "hired" or "employed" or "employee" or "absorbed" or "regularized"  => :paid
-  else                                                                => none
+  "voluntary" or "voluntarily" or "unpaid" or "unsalaried" or "bono" => :unpaid
+  "paid" or "pay" or "salary" or "salaried" or "wage" or "wages" => :paid
+  "payroll" or "compensation" or "compensated" or "remuneration" => :paid
+  "hired" or "employed" or "employee" or "absorbed" or "regularized" => :paid
+  else => none
 }
 
 const denials = word_set("not never no non without")
@@ -42,7 +42,9 @@ fn is_hiring(piece: Piece) -> Bool {
 // A volunteer who "became a staff nurse", or was "later a staff nurse", was hired.
 fn promotion_at(sentence: [Piece], at: Int) -> Pay? {
   is_promoted = sentence[at].text == "staff nurse"
-    and sentence[max(0, at - 3)..at].any(it => it.is_cue([:appointment]) or it.word() is "then" | "later")
+    and sentence[max(0, at - 3)..at].any(
+      it => it.is_cue([:appointment]) or it.word() is "then" | "later"
+    )
   if is_promoted { :paid } else { none }
 }
 

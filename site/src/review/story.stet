@@ -22,7 +22,7 @@ pub type Story {
   // The history that's counted is just what's drawn beside the paragraphs.
   claim @history.entries == entries_in(@passages)
   claim @history.entries == @sources.map(it => it.stint.entry)
-  claim @history.undated_leave == @passages.sum(it => Int(it.reading.months_of_undated_leave))
+  claim @history.undated_leave == @passages.flat_map(it => it.reading.spells_off_any_job)
 
 pub spec fn entries_in(passages: [Passage]) -> [Entry] {
   passages.flat_map(passage => passage.reading.stints.map(stint => stint.entry))
@@ -89,7 +89,7 @@ fn joined(take passages: List<Passage>, today: Month, registered: Month?) -> Sto
     history: History {
       entries: sources.map(it => it.stint.entry),
       today,
-      undated_leave: passages.sum(it => Int(it.reading.months_of_undated_leave)),
+      undated_leave: passages.flat_map(it => it.reading.spells_off_any_job),
       registered,
     },
     sources,

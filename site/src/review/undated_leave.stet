@@ -28,12 +28,12 @@ pub fn place_undated_leave(edit passages: List<Passage>) {
 // Takes the leave of the paragraph at this position off the totals, and returns the hint that says
 // so. That's none if it can't have been taken from a nursing job.
 fn place(edit passages: List<Passage>, at: Int, leave: UndatedLeave) -> Hint? {
-  if leave.length is some(length) {
+  if not leave.spells.is_empty() {
     if not passages.any(it => it.reading.stints.any(job => leave.may_be_from(job.entry))) {
       return none
     }
 
-    passages[at].reading.months_of_undated_leave += length.most
+    passages[at].reading.spells_off_any_job.extend(leave.spells)
     return :leave_off_every_total
   }
 

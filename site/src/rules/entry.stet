@@ -54,6 +54,8 @@ pub data Entry {
   pay: Pay = :paid,
   // This is leave that the words put inside a job, though its dates may not show that.
   is_inside_job: Bool = false,
+  // This leave came in several spells, anywhere in its reach, each of at most this many months.
+  spells: List<Size> = [],
   // This is time away that may have been inside a job which has been set aside.
   may_be_inside_job: Bool = false,
   // This is personal time that didn't keep the nurse from a job.
@@ -74,6 +76,8 @@ pub data Scope {
   // Only this many months count, ending with the current one.
   within_last: Int? = none,
   is_after_registration: Bool = false,
+  // The total is the longest run of months that count.
+  is_continuous: Bool = false,
 }
 
 pub fn Scope.label(self) -> Text {
@@ -81,6 +85,7 @@ pub fn Scope.label(self) -> Text {
   var words: List<Text> = [place]
   if @is_full_time { words.push("full-time") }
   if @is_paid { words.push("paid") }
+  if @is_continuous { words.push("continuous") }
   if @is_after_registration { words.push("after registration") }
   if @within_last is some(months) { words.push("within the last {in_words(months)}") }
   words.join(", ")

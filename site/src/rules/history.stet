@@ -1,15 +1,16 @@
 // A whole career, and the verdict on a claim about it.
 import ./entry { Entry, Scope }
 import ./months { Month, Run }
-import ./period { Period }
+import ./period { Length, Period, fitted }
+import ./runs
 import ./totals { Effect, Part }
 import ./truth { is_possible, possible_count, sure_count, worked }
 
-// `undated_leave` is the months of leave that may have been taken from any of the jobs.
+// `undated_leave` has the months of each spell of leave that may have been taken from any job.
 pub data History {
   entries: List<Entry>,
   today: Month,
-  undated_leave: Size = 0,
+  undated_leave: List<Size> = [],
   registered: Month? = none,
 }
 
@@ -338,8 +339,8 @@ pub fn History.parts(self, scope: Scope) -> List<Part> {
   }
 
   // A highest total has all that may have been nursing. For a ward, the job has to name that ward
-  // or have covered it, and for full-time work, it can't be known to be part-time. For paid work, it
-  // can't be wholly unpaid.
+  // or have covered it, and for full-time work, it can't be known to be part-time. For paid work,
+  // it can't be wholly unpaid.
   claim every i, entry in @entries {
     (result[i].effect is :adds | :may_add)
       == ((entry.activity is :nursing | :unnamed_work)
@@ -378,12 +379,33 @@ pub proof fn months_on_another_ward_never_count(
   claim worked(history.parts(scope), real, false, month, month + 1) == 0
 }
 
+pub fn History.months_of_undated_leave(self) -> Int {
+  claim result >= 0
+
+  @undated_leave.sum(months => Int(months))
+}
+
 pub fn History.total(self, scope: Scope) -> Total {
+  claim 0 <= result.lowest <= result.highest
+  claim if not scope.is_continuous { result == @months_in(scope) }
+
+  // Asking for a run never adds a month.
+  claim result.lowest <= @months_in(scope).lowest and result.highest <= @months_in(scope).highest
+
+  months = @months_in(scope)
+  if not scope.is_continuous { return months }
+  run = @longest_run(scope)
+  Total { lowest: min(months.lowest, run.lowest), highest: min(months.highest, run.highest) }
+}
+
+// How many months count, whether or not they're in a row.
+pub fn History.months_in(self, scope: Scope) -> Total {
   spec counted = @parts(scope)
   spec from = @frame(scope).first
   claim every real: List<Run> {
     if is_possible(counted, real) {
-      result.lowest <= max(0, worked(counted, real, false, from, @today + 1) - @undated_leave)
+      result.lowest
+          <= max(0, worked(counted, real, false, from, @today + 1) - @months_of_undated_leave())
         and result.highest >= worked(counted, real, true, from, @today + 1)
     }
   }
@@ -393,7 +415,7 @@ pub fn History.total(self, scope: Scope) -> Total {
   claim if scope.is_after_registration and @registered is none {
     result.lowest == 0
   } else {
-    result.lowest >= sure_count(counted, from, @today + 1) - @undated_leave
+    result.lowest >= sure_count(counted, from, @today + 1) - @months_of_undated_leave()
   }
 
   claim 0 <= result.lowest <= result.highest
@@ -406,7 +428,36 @@ pub fn History.total(self, scope: Scope) -> Total {
   (parts, frame) = (@parts(scope), @frame(scope))
   highest = totals.highest(parts, frame)
   if @awaits_registration(scope) { return Total { lowest: 0, highest } }
-  Total { lowest: max(0, totals.lowest(parts, frame) - @undated_leave), highest }
+  Total { lowest: max(0, totals.lowest(parts, frame) - @months_of_undated_leave()), highest }
+}
+
+pub fn History.longest_run(self, scope: Scope) -> Total {
+  (parts, frame) = (@whole_parts(scope), @frame(scope))
+  Total { lowest: runs.lowest(parts + @spells(), frame), highest: runs.highest(parts, frame) }
+}
+
+// A count takes several spells of leave as one, but each of them may break a run. So for a run,
+// that one is set aside, and the spells are added to the lowest.
+pub fn History.whole_parts(self, scope: Scope) -> List<Part> {
+  var parts = @parts(scope)
+  for at, entry in @entries {
+    if not entry.spells.is_empty() and entry.activity == :leave { parts[at].effect = :no_effect }
+  }
+
+  parts
+}
+
+pub fn History.spells(self) -> List<Part> {
+  placed = @entries
+    .filter(entry => not entry.spells.is_empty() and @may_be_away_from_job(entry))
+    .flat_map(entry => spells_in(entry.period.reach(), entry.spells))
+  placed + spells_in(@career(), @undated_leave)
+}
+
+fn spells_in(reach: Run, spells: [Size]) -> List<Part> {
+  spells
+    .filter_map(most => fitted(reach, reach, Length { least: 1, most }))
+    .map(period => Part { period, effect: :may_remove })
 }
 
 pub fn History.verdict(self, scope: Scope, needed: Int) -> Verdict {
@@ -421,7 +472,7 @@ pub fn History.verdict(self, scope: Scope, needed: Int) -> Verdict {
 
   // Nor is a nurse told that a claim is unsupported when the exact dates might bear it out.
   claim every real: List<Run> {
-    if result == :unsupported and is_possible(@parts(scope), real) {
+    if result == :unsupported and not scope.is_continuous and is_possible(@parts(scope), real) {
       worked(@parts(scope), real, true, @frame(scope).first, @today + 1) < needed
     }
   }

@@ -77,7 +77,7 @@ pub proof fn supported_claims_stand(before: History, after: History, scope: Scop
 
   // Months that were sure stay in the lowest total, less any undated leave.
   claim after.total(scope).lowest
-    >= sure_count(before.parts(scope), from, to) - before.undated_leave
+    >= sure_count(before.parts(scope), from, to) - before.months_of_undated_leave()
   claim if before.verdict(scope, needed) == :supported {
     after.verdict(scope, needed) != :unsupported
   }
@@ -169,7 +169,7 @@ pub proof fn exact_dates_give_one_total(history: History, scope: Scope) {
       and (entry.activity == :leave or not history.may_be_away_from_job(entry))
   }
 
-  require history.undated_leave == 0
+  require history.undated_leave.is_empty()
 
   claim history.total(scope).lowest == history.total(scope).highest
 

@@ -121,15 +121,19 @@ pub fn Part.skipped(self, group: Group) -> Int {
   Int(group == :away and @effect is not (:removes | :may_remove))
 }
 
-fn Part.reach(self, group: Group) -> Run {
+pub fn Part.reach(self, group: Group) -> Run {
   Run(@period.start.first + @skipped(group), @period.end.last)
+}
+
+pub fn Part.may_break(self, run: Run) -> Bool {
+  @is_among(:away) and not @reach(:away).shared_with(run).is_empty()
 }
 
 fn is_sure(parts: [Part], month: Month) -> Bool {
   is_employed(parts, month) and not may_be_removed(parts, month)
 }
 
-fn is_employed(parts: [Part], month: Month) -> Bool {
+pub fn is_employed(parts: [Part], month: Month) -> Bool {
   parts.any(part => part.effect == :adds and part.period.core().has(month))
 }
 
@@ -170,7 +174,7 @@ fn removable_months(parts: [Part], run: Run) -> Int {
 }
 
 // How much of `run` a group could fill if none of its parts overlapped.
-fn longest_end_to_end(parts: [Part], group: Group, run: Run) -> Int {
+pub fn longest_end_to_end(parts: [Part], group: Group, run: Run) -> Int {
   claim result == parts.sum(part => room(part, group, run.first, run.last + 1))
 
   var sum = 0

@@ -14,7 +14,21 @@ pub spec fn worked(parts: [Part], truth: [Run], generous: Bool, from: Int, to: I
   range_list(from, to).count(month => is_worked(parts, truth, generous, month))
 }
 
-spec fn is_worked(parts: [Part], truth: [Run], generous: Bool, month: Int) -> Bool {
+// Whether these months are in the frame, and every one of them was worked.
+pub spec fn is_unbroken(parts: [Part], truth: [Run], generous: Bool, frame: Run, run: Run) -> Bool {
+  frame.first <= run.first
+    and run.last <= frame.last
+    and every month in run.first..=run.last { is_worked(parts, truth, generous, month) }
+}
+
+// Whether this many months in a row were worked, somewhere in the frame.
+pub spec fn has_run(parts: [Part], truth: [Run], generous: Bool, frame: Run, months: Int) -> Bool {
+  months <= 0 or any first in frame.first..=frame.last + 1 - months {
+    every month in first..first + months { is_worked(parts, truth, generous, month) }
+  }
+}
+
+pub spec fn is_worked(parts: [Part], truth: [Run], generous: Bool, month: Int) -> Bool {
   if is_in(parts, truth, :removes, month) { return false }
   if not generous and is_in(parts, truth, :may_remove, month) { return false }
   if not generous and has_moved(parts, truth, month) { return false }
