@@ -32,7 +32,7 @@ pub data Stint {
   is_bounded: Bool = false,
   // This is leave or study whose length is stated.
   is_measured: Bool = false,
-  // This job was worked on and off, or was left early with no date.
+  // This nursing job was worked on and off, or was left early with no date.
   is_broken: Bool = false,
   // Its words say whether it was paid.
   gives_pay: Bool = false,
@@ -81,8 +81,9 @@ pub fn stint_of(draft: Draft, today: Month) -> Stint {
   hours = hours_of(draft)
   wards: List<Ward> = if activity == :nursing { wards_of(draft) } else { [] }
   covered: List<Ward> = if activity == :nursing { covered_by(draft) } else { [] }
-  has_break = activity is :nursing | :unnamed_work
-    and is_broken(draft, max(period.length.least, period.core().length()))
+  may_hide_gap = activity is :nursing | :unnamed_work | :other_work
+    and is_broken(draft, activity, max(period.length.least, period.core().length()))
+  has_break = may_hide_gap and activity != :other_work
   Stint {
     entry: Entry {
       period,
@@ -92,6 +93,7 @@ pub fn stint_of(draft: Draft, today: Month) -> Stint {
       load: hours?.load else :unknown,
       pay: draft.pay else :paid,
       has_unmeasured_break: has_break,
+      may_hide_gap,
       is_move,
       is_beside_work: is_beside,
     },

@@ -3,10 +3,12 @@ import ../reading/conditions { Topic }
 import ../reading/paragraph { Hint }
 import ../reading/stints { Stint, Unread }
 import ../reading/tokens { Span }
-import ../rules/entry { Ward }
-import ../rules/gaps { Overlap }
+import ../rules/entry { Scope, Ward }
+import ../rules/gaps { Overlap, longest_unexplained }
 import ../rules/history { History, Total }
 import ../rules/months { Run, in_brief, in_words, short_name }
+import ../rules/requirement { Requirement }
+import ./assessments { Assessment }
 import ./checks { Check, Outcome }
 import ./doubts { Doubt }
 import ./story { Passage }
@@ -110,11 +112,50 @@ fn wards_where(outcome: Outcome, passes: fn(Total) -> Bool) -> Text {
 }
 
 fn figures_for(outcome: Outcome, needed: Int) -> Text {
-  (lowest, highest) = (outcome.total.lowest, outcome.total.highest)
-  if highest == 0 { return "No job with dates counts toward this." }
-  figures = "It needs {in_brief(needed)}. The dates give {range_in_brief(lowest, highest)}"
+  if outcome.total.highest == 0 { return "No job with dates counts toward this." }
+  compared(outcome.total, outcome.scope, needed)
+}
+
+fn compared(total: Total, scope: Scope, needed: Int) -> Text {
+  (lowest, highest) = (total.lowest, total.highest)
+  need = if scope.is_continuous { "{in_brief(needed)} in a row" } else { in_brief(needed) }
+  figures = "It needs {need}. The dates give {range_in_brief(lowest, highest)}"
   if highest >= needed { return "{figures}." }
   "{figures}, {if lowest < highest { "at least " } else { "" }}{in_words(needed - highest)} short."
+}
+
+pub fn title_of(requirement: Requirement) -> Text {
+  match requirement {
+    :experience(asked) => "{in_words(asked.needed)}: {asked.scope.label()}"
+    :no_gap_over(0) => "No gaps"
+    :no_gap_over(limit) => "No gap over {in_words(limit)}"
+  }
+}
+
+pub fn note_on(found: Assessment, history: History) -> Text {
+  match found.requirement {
+    :experience(asked) =>
+      compared(found.total, asked.scope, asked.needed) + ask_for_registration(history, asked.scope)
+    :no_gap_over(limit) => note_on_gaps(found.total, limit, history)
+  }
+}
+
+fn ask_for_registration(history: History, scope: Scope) -> Text {
+  if history.awaits_registration(scope) { " Give the month of registration." } else { "" }
+}
+
+fn note_on_gaps(longest: Total, limit: Int, history: History) -> Text {
+  if history.entries.is_empty() { return "Nothing has dates yet." }
+  figures = "The longest gap is {range_in_brief(longest.lowest, longest.highest)}."
+  if longest_unexplained(history) is some(gap) and gap.length() > limit {
+    return "{figures} {gap.label()} is unexplained, {in_words(gap.length() - limit)} too long."
+  }
+
+  if history.entries.any(entry => entry.may_hide_gap) {
+    return "{figures} A job that was worked on and off, or left early, may hide a longer one. Give its dates."
+  }
+
+  if longest.highest == 0 { "There's no gap." } else { figures }
 }
 
 pub fn why_unchecked(check: Check, passage: Passage) -> Text {

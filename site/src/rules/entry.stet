@@ -1,3 +1,4 @@
+import json { Json }
 import ./months { in_words }
 import ./period { Period }
 
@@ -22,6 +23,8 @@ pub table Ward     | label: Str         | hue: Int {
   community        | "Community health" | 140
   other            | "Other wards"      | 245
 }
+
+pub Ward is Json
 
 // `unnamed_work` is a job that may or may not have been nursing. `personal` is time spent on
 // family, a job search or a visa, which unlike leave can go on while one works.
@@ -62,6 +65,8 @@ pub data Entry {
   is_beside_work: Bool = false,
   // This job had leave or another break of unknown length, so none of its months is sure.
   has_unmeasured_break: Bool = false,
+  // This job was worked on and off, or left early with no date, so any of its months may be a gap.
+  may_hide_gap: Bool = false,
   // The nurse was moved to its wards, so it isn't a second job beside an earlier one.
   is_move: Bool = false,
   // This is a move that took its end from another job, and only says where that job's months went.
@@ -79,6 +84,8 @@ pub data Scope {
   // The total is the longest run of months that count.
   is_continuous: Bool = false,
 }
+
+pub Scope is Json
 
 pub fn Scope.label(self) -> Text {
   place = if @wards.is_empty() { "All nursing" } else { @wards.map(ward => ward.label).join(" + ") }

@@ -1,6 +1,6 @@
 // The months that a history leaves out, and the months that it describes twice.
 import ./entry { Entry }
-import ./history { History }
+import ./history { History, Total }
 import ./months { Month, Run }
 import ./period { Period }
 
@@ -37,6 +37,20 @@ pub fn doubtful(history: History) -> List<Run> {
     is_sure = history.entries.any(entry => entry.period.core().has(month))
     is_within_reach(history, month) and not is_sure
   })
+}
+
+pub fn longest_unexplained(history: History) -> Run? {
+  unexplained(history).max_by(gap => gap.length())
+}
+
+// The length of the longest gap, without the possible gaps and with them.
+pub fn longest(history: History) -> Total {
+  marked = unexplained(history) + doubtful(history)
+  joined = history.career().runs_where(month => marked.any(gap => gap.has(month)))
+  Total {
+    lowest: longest_unexplained(history)?.length() else 0,
+    highest: joined.map(gap => gap.length()).max() else 0,
+  }
 }
 
 // An employer who learns the exact dates never finds a gap that the page didn't mark in some way.
