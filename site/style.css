@@ -35,6 +35,9 @@ html, body { background: var(--desk) }
   color: var(--muted-foreground);
 }
 
+.refusal { color: var(--gap-color) }
+.refusal:empty { display: none }
+
 .note > svg { flex: none; margin-top: 0.15em }
 
 .padded { display: grid; grid-template-columns: minmax(0, 1fr); gap: 0.625rem; padding: 1rem }
@@ -50,6 +53,10 @@ button.quote {
 .is-undecided { --tone: var(--vague-color) }
 .is-unsupported { --tone: var(--gap-color) }
 .is-unchecked { --tone: var(--muted-foreground) }
+
+@media screen {
+  .print-only { display: none }
+}
 
 @media print {
   :root { --desk: white; --paper: white; print-color-adjust: exact }

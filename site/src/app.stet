@@ -7,6 +7,7 @@ import ./views/claims { Claims }
 import ./views/experience { Experience }
 import ./views/overview { Overview }
 import ./views/pins { Pins }
+import ./views/requirements { Requirements }
 import ./views/sheet { Sheet }
 import ./views/toolbar { Toolbar }
 
@@ -22,7 +23,7 @@ view Page() {
     <main>
       <Overview/>
       <div on.keydown={handle_undo_keys(event)}><Sheet/></div>
-      <aside><Pins/><Claims/><Experience/></aside>
+      <aside><Pins/><Requirements/><Claims/><Experience/></aside>
     </main>
     <dialog.ConfirmDialog/>
     <toasts.ToastList/>

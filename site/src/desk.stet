@@ -1,7 +1,10 @@
-// The page's state: the saved statements, the one that's open, and its undo history.
+// The page's state: the saved statements and employers, the open statement, and its undo history.
 import json { Json }
 import storage
 import extra/undo { History }
+import ./employer { Employer }
+import ./rules/months { Month }
+import ./rules/requirement { Requirement }
 import ./sample
 import ./statement { Caret, Statement }
 
@@ -9,7 +12,14 @@ import ./statement { Caret, Statement }
 const typing_pause = 2s
 
 // The newest statement is first. Every id below `used_below` has been given out.
-data Shelf { statements: List<Statement>, used_below: Int = 1 }
+data Shelf {
+  statements: List<Statement>,
+  used_below: Int = 1,
+  employers: List<Employer> = [],
+  // How many employers have ever been added. Each takes the next number as its id.
+  employers_added: Int = 0,
+}
+
 Shelf is Json
 
 fn Shelf.next_id(self) -> Int {
@@ -28,9 +38,38 @@ fn Shelf.remove(edit self, id: Int) {
   @statements.retain(it => it.id != id)
 }
 
+fn Shelf.add(edit self, take statement: Statement) -> Int {
+  fresh = @next_id()
+  @statements.insert(0, Statement { ..statement, id: fresh })
+  fresh
+}
+
+fn Shelf.add_employer(edit self, name: Str, requirements: [Requirement]) -> Int {
+  @employers_added += 1
+  @employers.push(Employer { id: @employers_added, name, requirements })
+  @employers_added
+}
+
+// The example's employer is added too, unless it's there already.
+fn Shelf.add_example(edit self) -> Int {
+  known = @employers.first_where(it => it.name == sample.employer_name)?.id
+  picked = known else @add_employer(sample.employer_name, sample.requirements)
+  @add(Statement {
+    ..Statement(0, sample.name, sample.text),
+    employer: picked,
+    registered: sample.registered,
+  })
+}
+
+fn first_shelf() -> Shelf {
+  var first = Shelf { statements: [] }
+  _ = first.add_example()
+  first
+}
+
 live shelf = storage.slot(
   "statements",
-  Shelf { statements: [Statement(1, sample.name, sample.text)] },
+  first_shelf(),
   area: :unsent,
   // Undo would otherwise erase what another tab has written.
   on.outside_change: forget_steps(),
@@ -48,6 +87,9 @@ pub live open = @statements.first_where(it => it.id == @open_id.value)
   else @statements.first()
   else Statement(@shelf.value.next_id(), "", "")
 
+pub live employers = @shelf.value.employers
+pub live employer = @employers.first_where(it => it.id == @open.employer)
+
 pub live can_undo = @steps.can_undo()
 pub live can_redo = @steps.can_redo()
 
@@ -63,15 +105,11 @@ pub fn switch_to(id: Int) {
   forget_steps()
 }
 
-pub fn create(name: Str, text: Str) {
-  id = @shelf.change(shelf => {
-    fresh = shelf.next_id()
-    shelf.statements.insert(0, Statement(fresh, name, text))
-    fresh
-  })
-
-  switch_to(id)
+pub fn create() {
+  switch_to(@shelf.change(shelf => shelf.add(Statement(0, "", ""))))
 }
+
+pub fn create_example() { switch_to(@shelf.change(shelf => shelf.add_example())) }
 
 pub fn delete(id: Int) {
   @shelf.change(shelf => shelf.remove(id))
@@ -131,6 +169,10 @@ pub fn type_in(paragraph: Int, text: Str) {
 
 pub fn rename(name: Str) { save(Statement { ..@open, name }) }
 
+pub fn pick_employer(id: Int?) { save(Statement { ..@open, employer: id }) }
+
+pub fn set_registration(month: Month?) { save(Statement { ..@open, registered: month }) }
+
 pub fn undo() {
   var earlier = copy @open
   if @steps.undo(edit earlier) { restore(earlier) }
@@ -141,7 +183,7 @@ pub fn redo() {
   if @steps.redo(edit later) { restore(later) }
 }
 
-// Renaming isn't a step, so the name stays as it is.
+// Only the paragraphs have steps, so the name, the employer and the registration stay as they are.
 fn restore(version: Statement) {
   @last_key = none
   save(Statement { ..@open, paragraphs: version.paragraphs })

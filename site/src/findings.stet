@@ -2,6 +2,7 @@
 import locale
 import time
 import ./desk
+import ./review/assessments { assess }
 import ./review/axis { Axis }
 import ./review/checks { checks_of }
 import ./review/doubts { Doubt, doubts_of }
@@ -11,8 +12,9 @@ import ./rules/months { Month, month_of }
 
 pub var today = this_month()
 
-pub live story = Story(desk.open.paragraphs, @today)
+pub live story = Story(desk.open.paragraphs, @today, registered: desk.open.registered)
 pub live claims = checks_of(@story)
+pub live assessments = assess(@story.history, desk.employer?.requirements else [])
 pub live vague_dates = doubts_of(@story, @claims)
 pub live axis = Axis(@story.history)
 pub live unexplained = gaps.unexplained(@story.history)

@@ -1,5 +1,8 @@
 // The statement that a first visit shows. It has one of everything that the page can find, and
 // its people and places are made up.
+import ./rules/entry { Scope }
+import ./rules/months { month_of }
+import ./rules/requirement { Experience, Requirement }
 
 pub const name = "Luz Villareal (example)"
 
@@ -17,3 +20,19 @@ pub const text = [
   "I was on maternity leave from October 2024 to February 2025. Since March 2025 I have been a "
     + "senior nurse in cardiac care at Pasig Riverside Hospital, 40 hours a week.",
 ].join("\n\n")
+
+pub const registered = month_of(2016, 1)
+
+pub const employer_name = "Eastmere Hospital (example)"
+
+pub const requirements: List<Requirement> = [
+  :experience(Experience {
+    needed: 60,
+    scope: Scope { is_full_time: true, is_paid: true, is_after_registration: true },
+  }),
+  :experience(Experience {
+    needed: 24,
+    scope: Scope { wards: [:intensive_care], within_last: 60 },
+  }),
+  :no_gap_over(3),
+]

@@ -1,10 +1,19 @@
-// A nurse's statement, which is all that the page saves, and the ways to edit it.
+// A nurse's statement, as the page saves it, and the ways to edit it.
 import json { Json }
+import ./rules/months { Month }
 
 pub data Paragraph { key id: Int, text: Text }
 pub Paragraph is Json
 
-pub data Statement { key id: Int, name: Text, paragraphs: List<Paragraph> }
+pub data Statement {
+  key id: Int,
+  name: Text,
+  paragraphs: List<Paragraph>,
+  // The id of the employer that it's checked against.
+  employer: Int? = none,
+  registered: Month? = none,
+}
+
 pub Statement is Json
 
 // Where the caret goes after an edit: in this paragraph, after this text.

@@ -12,6 +12,7 @@ pub type GapLimit = Int where 0 <= it <= most_months
 
 pub data Experience { needed: Amount, scope: Scope }
   where needed <= (scope.within_last else most_months) <= most_months
+
 pub Experience is Json
 
 pub type Requirement = experience(Experience) | no_gap_over(GapLimit)

@@ -40,7 +40,7 @@ view Claim(check: Check) {
   </article>
 }
 
-view StatusIcon(status: Status) {
+pub view StatusIcon(status: Status) {
   match status {
     :supported => <Icon name={icons.circle_check}/>
     :undecided => <Icon name={icons.circle_dashed}/>
@@ -49,8 +49,8 @@ view StatusIcon(status: Status) {
   }
 }
 
-// The claim is supported when the solid part reaches the line.
-view Meter(total: Total, needed: Int) {
+// The amount is met when the solid part reaches the line.
+pub view Meter(total: Total, needed: Int) {
   percent_a_month = 90.0 / F64(max(total.highest, needed))
 
   <div class="meter" aria-hidden="true">

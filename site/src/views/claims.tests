@@ -16,7 +16,7 @@ test "the example has a claim with each verdict" {
   ]
 
   // At 1.5% a month, these are 46, 49 and 60 months.
-  expect [".lowest", ".needed", ".highest"].map(part => place_of(tab, ".is-undecided {part}"))
+  expect [".lowest", ".needed", ".highest"].map(part => place_of(tab, ".claim.is-undecided {part}"))
     == ["69", "73.5", "90"]
 }
 

@@ -3,7 +3,6 @@ import icons { Icon }
 import widgets/dialog
 import widgets/menus { Menu, MenuItem, RadioItem }
 import ../desk
-import ../sample
 
 pub view ShelfMenu() {
   <Menu class="ghost" aria-label="Statements">
@@ -16,7 +15,7 @@ pub view ShelfMenu() {
       </RadioItem>
     }
     <hr/>
-    <MenuItem on.click={desk.create(sample.name, sample.text)}>"Open a fresh example"</MenuItem>
+    <MenuItem on.click={desk.create_example()}>"Open a fresh example"</MenuItem>
     <MenuItem on.click={ask_to_delete(desk.open.id, desk.open.title())}>
       "Delete this statement…"
     </MenuItem>
@@ -25,7 +24,7 @@ pub view ShelfMenu() {
 
 pub view NewButton() {
   fn begin() {
-    desk.create("", "")
+    desk.create()
     Window.focus("name")
   }
 

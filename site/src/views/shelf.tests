@@ -1,5 +1,6 @@
 import test_tabs { BrowserTab, open_tab }
 import ../helpers { paragraphs }
+import ../sample
 
 with test_tabs
 
