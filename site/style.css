@@ -42,6 +42,8 @@ html, body { background: var(--desk) }
 
 .padded { display: grid; grid-template-columns: minmax(0, 1fr); gap: 0.625rem; padding: 1rem }
 
+dialog.roomy { width: min(36rem, 100vw - 1rem); max-width: none }
+
 button.quote {
   padding: 0;
   font: 1.0625rem / 1.3 var(--font-prose);

@@ -14,8 +14,9 @@ import ./views/toolbar { Toolbar }
 // What's shown depends on the browser's storage and on today's date, so it can't be drawn ahead.
 const config = site.Config { base: "./", render: :in_browser }
 
-// Undo doesn't bring back a whole statement, so the page always asks first.
+// Undo doesn't bring back a whole statement or an employer, so the page always asks first.
 claim before desk.delete(_) { dialog.confirm returned true }
+claim before desk.delete_employer(_) { dialog.confirm returned true }
 
 view Page() {
   <div class="page">

@@ -50,6 +50,31 @@ fn Shelf.add_employer(edit self, name: Str, requirements: [Requirement]) -> Int 
   @employers_added
 }
 
+// One that another tab has deleted meanwhile is added again, so that the edit isn't lost.
+fn Shelf.save_employer(edit self, id: Int?, name: Str, requirements: [Requirement]) {
+  match @employers.find_where(it => it.id == id) {
+    some(at) => @employers[at] = Employer { ..@employers[at], name, requirements }
+    none => _ = @add_employer(name, requirements)
+  }
+}
+
+fn Shelf.remove_employer(edit self, id: Int) {
+  claim @employers == (old @employers).filter(it => it.id != id)
+  claim @employers_added == old @employers_added
+
+  // Every statement is kept as it was, except that none has this employer.
+  claim @statements.size == (old @statements).size and every at, before in old @statements {
+    @statements[at] == Statement { ..before, employer: @statements[at].employer }
+      and (@statements[at].employer is none) == (before.employer is none or before.employer == id)
+      and (@statements[at].employer is none or @statements[at].employer == before.employer)
+  }
+
+  @employers.retain(it => it.id != id)
+  for edit statement in @statements {
+    if statement.employer == id { statement.employer = none }
+  }
+}
+
 // The example's employer is added too, unless it's there already.
 fn Shelf.add_example(edit self) -> Int {
   known = @employers.first_where(it => it.name == sample.employer_name)?.id
@@ -115,6 +140,13 @@ pub fn delete(id: Int) {
   @shelf.change(shelf => shelf.remove(id))
   forget_steps()
 }
+
+// With no id, it adds one.
+pub fn save_employer(id: Int?, name: Str, requirements: [Requirement]) {
+  @shelf.change(shelf => shelf.save_employer(id, name, requirements))
+}
+
+pub fn delete_employer(id: Int) { @shelf.change(shelf => shelf.remove_employer(id)) }
 
 fn save(changed: Statement) {
   @shelf.change(shelf => {

@@ -1,5 +1,5 @@
 // In a page test, it's March 2027.
-import test_tabs { BrowserTab, css, open_tab }
+import test_tabs { BrowserTab, css, open_tab, role }
 
 pub fn paragraphs(tab: BrowserTab) -> List<Text> {
   List.filled_by(tab.count(css("textarea")), at => tab.value("Paragraph {at + 1}"))
@@ -10,6 +10,22 @@ pub fn tab_with(texts: [Str]) -> BrowserTab {
   tab = open_tab("/")
   for at in 0..6 { tab.type("Paragraph {at + 1}", texts.get(at) else "") }
   tab
+}
+
+// Adds an employer, which may want this many months in intensive care.
+pub fn add_employer(tab: BrowserTab, name: Str, months: Int? = none) {
+  tab.click("Employers")
+  tab.click("Add an employer")
+  tab.type("Employer's name", name)
+  if months is some(needed) {
+    tab.click("Add experience")
+    tab.type("Months needed", "{needed}")
+    tab.type("Wards, added together", "intensive")
+    tab.click(role(:option, "Intensive care"))
+  }
+
+  tab.click("Save")
+  tab.click("Close")
 }
 
 // Where a part of a drawing is, as "left+width" in percent.

@@ -1,4 +1,5 @@
 // The open statement's employer, and how the statement does against each of its requirements.
+import icons { Icon }
 import ../desk
 import ../findings
 import ../review/assessments { Assessment }
@@ -6,9 +7,12 @@ import ../review/checks { Status }
 import ../review/wording
 import ../rules/requirement { Result }
 import ./claims { Meter, StatusIcon }
+import ./employers { Employers }
 import ./registration { Registration }
 
 pub view Requirements() {
+  var shows_employers = false
+
   <section class="panel padded" class.screen-only={desk.employer is none} aria-label="Requirements">
     <h2>"Requirements" <small class="print-only">{desk.employer?.name else ""}</small></h2>
     <div class="choices">
@@ -21,6 +25,11 @@ pub view Requirements() {
       </label>
       <Registration key={desk.open.id}/>
     </div>
+    <div class="row screen-only">
+      <button class="small" on.click={@shows_employers = true}>
+        <Icon name={icons.hospital}/>"Employers"
+      </button>
+    </div>
     if desk.employer is none {
       <p class="note">"Pick an employer to check this statement against its requirements."</p>
     } else if findings.assessments.is_empty() {
@@ -28,6 +37,7 @@ pub view Requirements() {
     }
     for at, found in findings.assessments key at { <Card found={found}/> }
   </section>
+  if @shows_employers { <Employers on.close={@shows_employers = false}/> }
 }
 
 // A result is drawn as the claim's status that's like it.
