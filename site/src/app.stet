@@ -24,7 +24,8 @@ view Page() {
     <main>
       <Overview/>
       <div on.keydown={handle_undo_keys(event)}><Sheet/></div>
-      <aside><Pins/><Requirements/><Claims/><Experience/></aside>
+      <Requirements/>
+      <aside><Pins/><Claims/><Experience/></aside>
     </main>
     <dialog.ConfirmDialog/>
     <toasts.ToastList/>

@@ -15,7 +15,7 @@ pub var today = this_month()
 pub live story = Story(desk.open.paragraphs, @today, registered: desk.open.registered)
 pub live claims = checks_of(@story)
 pub live assessments = assess(@story.history, desk.employer?.requirements else [])
-pub live vague_dates = doubts_of(@story, @claims)
+pub live vague_dates = doubts_of(@story, @claims, assessments: @assessments)
 pub live axis = Axis(@story.history)
 pub live unexplained = gaps.unexplained(@story.history)
 pub live doubtful = gaps.doubtful(@story.history)

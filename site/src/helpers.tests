@@ -5,9 +5,10 @@ pub fn paragraphs(tab: BrowserTab) -> List<Text> {
   List.filled_by(tab.count(css("textarea")), at => tab.value("Paragraph {at + 1}"))
 }
 
-// Opens the page, and types these paragraphs over the example's six.
+// Opens the page, and types these paragraphs over the example's six, with no employer picked.
 pub fn tab_with(texts: [Str]) -> BrowserTab {
   tab = open_tab("/")
+  tab.type("Employer", "None")
   for at in 0..6 { tab.type("Paragraph {at + 1}", texts.get(at) else "") }
   tab
 }

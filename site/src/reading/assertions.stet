@@ -5,6 +5,7 @@ import ./activity { stated_activity }
 import ./conditions { Condition, conditions_in, is_window }
 import ./extent { extent_of, is_claimed, list_goes_on, shared_conditions }
 import ./openings { with_opening_last, with_openings_last }
+import ./options { with_option }
 import ./pieces {
   Piece, has_amount, has_cue, has_date, has_word, phrase_around, phrases_of, wards_in, word_at,
 }
@@ -50,6 +51,7 @@ pub fn Assertion.qualify(edit self, written: [Piece]) {
     })
   }
 
+  if @stint is none { @read_without_options(written) }
   if says_each(words) {
     @is_for_each = true
 
@@ -63,6 +65,27 @@ pub fn Assertion.qualify(edit self, written: [Piece]) {
   last = quoted.last_where(piece => not small_words.has(piece.word()) or piece.word() == ")")
     else sentence[amount]
   @span = first.span.through(last.span)
+}
+
+// Words such as "in the last five years" would otherwise hide the ward after them, or pass for a
+// field that the page doesn't track.
+fn Assertion.read_without_options(edit self, sentence: [Piece]) {
+  wordings = @conditions.filter_map(it => it.wording)
+  if wordings.is_empty() { return }
+  var rest = sentence.filter(piece => not wordings.any(it => it.words.has(piece)))
+  plain = take_assertions(edit rest).first_where(it => it.span.from == @span.from)
+  (@scope, @needs_every_ward) = (plain?.scope, plain?.needs_every_ward else false)
+}
+
+// Moves the conditions that the page can test into the scope.
+pub fn Assertion.apply_options(edit self) {
+  claim @conditions == (old @conditions).filter(it => it.wording is none)
+
+  for wording in @conditions.filter_map(it => it.wording) {
+    @scope = @scope.map(scope => with_option(scope, wording.option))
+  }
+
+  @conditions.retain(it => it.wording is none)
 }
 
 fn Assertion.amount_in(self, sentence: [Piece]) -> Int {
@@ -80,10 +103,10 @@ pub fn Assertion.scopes(self) -> List<Scope> {
   claim if @scope is none { result.is_empty() }
   claim if @scope is some(whole) and not @is_for_each { result == [whole] }
 
-  // With "each", no ward is left out, and none loses the claim's hours.
+  // With "each", no ward is left out, and none loses the claim's hours or its other options.
   claim if @scope is some(whole) and @is_for_each {
     result.size == whole.wards.size and every i, ward in whole.wards {
-      result[i].wards == [ward] and result[i].is_full_time == whole.is_full_time
+      result[i].wards == [ward] and result[i] == Scope { ..whole, wards: result[i].wards }
     }
   }
 
@@ -96,7 +119,7 @@ pub fn Assertion.joined_scopes(self) -> List<Scope> {
   claim if @scope is none or not @needs_every_ward { result.is_empty() }
   claim if @scope is some(whole) and @needs_every_ward {
     result.size == whole.wards.size and every i, ward in whole.wards {
-      result[i].wards == [ward] and result[i].is_full_time == whole.is_full_time
+      result[i].wards == [ward] and result[i] == Scope { ..whole, wards: result[i].wards }
     }
   }
 

@@ -1,4 +1,5 @@
-// Finds the conditions that a claim may have and that the page doesn't test, such as "recent".
+// Finds the conditions that a claim may have, such as "recent" or "paid".
+import ./options { Wording, option_at }
 import ./pieces { Piece, word_at, wording_at }
 import ./tokens { Span, word_set }
 
@@ -11,7 +12,8 @@ pub table Topic | label: Str {
   country       | "the country"
 }
 
-pub data Condition { topic: Topic, span: Span }
+// It has a `wording` if it's one that the page can test.
+pub data Condition { topic: Topic, span: Span, wording: Wording? }
 
 table topic_of(text: Str) -> Topic? {
   "recent" or "recently" or "current" or "latest" or "last" or "past" => :when
@@ -47,10 +49,13 @@ pub fn conditions_in(pieces: [Piece], amount: Int) -> List<Condition> {
     // "I have been a registered nurse" only says what the nurse is.
     is_title =
       topic == :registration and pieces[at..min(at + 3, pieces.size)].any(it => it.is_cue([:title]))
-    if is_title and not pieces[..at].any(it => it.span.from == amount) { continue }
+    wording = option_at(pieces, at, topic, amount)
+    if is_title and wording is none and not pieces[..at].any(it => it.span.from == amount) {
+      continue
+    }
 
     last = if is_window(pieces, at + 1) { pieces[at + 1] } else { piece }
-    found.push(Condition { topic, span: piece.span.through(last.span) })
+    found.push(Condition { topic, span: piece.span.through(last.span), wording })
   }
 
   found

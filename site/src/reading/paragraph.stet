@@ -76,6 +76,7 @@ pub fn read_paragraph(text: Str, today: Month) -> Reading {
   }
 
   pass_on_to_parts(edit reading.assertions, amounts, sentences)
+  for edit assertion in reading.assertions { assertion.apply_options() }
   reading.assertions.sort_by(assertion => assertion.span.from)
   reading
 }

@@ -1,32 +1,42 @@
-import ./checks { Status, checks_of }
+import ./checks { Check, Status, checks_of }
 import ./helpers { Dates, check_of, one_of, status_of, told }
 
 const icu = "I worked in the ICU from January 2012 to March 2016."
 
-test "a claim with a condition isn't checked, and is quoted whole" {
+test "a claim with a condition that can't be tested isn't checked, and is quoted whole" {
   (jobs, words) = each(
-    (icu, "two years of ICU experience in the last five years"),
     (icu, "two years in the ICU since 2021"),
-    (icu, "four consecutive years in the ICU"),
     (icu, "four years of ward experience"),
-    (icu, "four years as a registered nurse"),
     (icu, "three years of recent ICU experience"),
     (icu, "been an ICU nurse for the past four years"),
+    ("I was a school nurse from January 2012 to March 2016.", "four years of hospital experience"),
+  )
+  expect status_of(jobs, words) == :unchecked
+  expect check_of(jobs, words).quote == words
+}
+
+test "one with a condition that can be is quoted whole too, and is held to it" {
+  (jobs, words, status) = each(
+    (icu, "two years of ICU experience in the last five years", Status.unsupported),
+    (icu, "four consecutive years in the ICU", Status.supported),
+    (icu, "four years as a registered nurse", Status.undecided),
     (
       "I worked in the ICU from January 2012 to March 2014. I worked in the ICU from January 2018 to March 2020.",
       "four years of continuous ICU experience",
+      Status.unsupported,
     ),
     (
       "I was a volunteer nurse in the ICU from January 2012 to March 2016.",
       "four years of paid ICU experience",
+      Status.unsupported,
     ),
-    ("I was a school nurse from January 2012 to March 2016.", "four years of hospital experience"),
     (
       "I worked in the ICU from January 2019 to March 2023. I was licensed in June 2021.",
       "four years of post-registration experience",
+      Status.undecided,
     ),
   )
-  expect status_of(jobs, words) == :unchecked
+  expect status_of(jobs, words) == status
   expect check_of(jobs, words).quote == words
 }
 
@@ -50,7 +60,25 @@ const circumstances: List<Text> = [
   "in a government hospital", "at the bedside", "while abroad", "in Saudi Arabia",
 ]
 
-test "a condition stops any claim from being checked, wherever it stands" (
+// The options that a condition gives its claim. It's none if the claim isn't checked.
+table options_for(condition: Str) -> Str? {
+  "continuous" or "uninterrupted" or "without a break" => "continuous"
+  "paid" or "salaried"                        => "paid"
+  "continuous, paid" or "paid and continuous" => "paid, continuous"
+  "post-licensure" or "after registration" or "since I was licensed" => "after registration"
+  "in the last five years"                    => "within the last 5 years"
+  "within the past decade"                    => "within the last 10 years"
+  "over the past 3 years"                     => "within the last 3 years"
+  else                                        => none
+}
+
+fn expect_held_to(condition: Str, check: Check, plain: Check, quote: Str) {
+  expect check.quote == quote
+  expect (quote, check.outcome?.scope.label())
+    == (quote, options_for(condition).map(it => "{plain.outcome?.scope.label() else ""}, {it}"))
+}
+
+test "a condition is applied, or else stops its claim from being checked, wherever it stands" (
   dates: Dates,
   needed: Needed,
   picks: (u8, u8, u8),
@@ -61,17 +89,17 @@ test "a condition stops any claim from being checked, wherever it stands" (
   plain = "{needed} months of {subject}"
   expect status_of(job, plain) == if needed <= dates.length() { :supported } else { :unsupported }
 
-  for words in [
-    "{needed} months of {adjective} {subject}",
-    "{plain} {circumstance}",
-    "{plain}, {circumstance}",
+  for (condition, words) in [
+    (adjective, "{needed} months of {adjective} {subject}"),
+    (circumstance, "{plain} {circumstance}"),
+    (circumstance, "{plain}, {circumstance}"),
   ] {
-    expect (check_of(job, words).quote, status_of(job, words)) == (words, :unchecked)
+    expect_held_to(condition, check_of(job, words), check_of(job, plain), words)
   }
 
   for sentence in ["{circumstance} I gained {plain}", "{circumstance}, I gained {plain}"] {
-    checks = checks_of(told("{job}\n\n{sentence}."))
-    expect checks.map(it => (it.quote, it.status())) == [(sentence, :unchecked)]
+    [check] = checks_of(told("{job}\n\n{sentence}.")) else panic("there isn't just one claim")
+    expect_held_to(circumstance, check, check_of(job, plain), sentence)
   }
 }
 
@@ -107,14 +135,21 @@ test "words that put no condition on a claim leave it checked" {
 
 test "a condition is its own claim's, unless it opens the sentence" {
   (sentence, statuses) = each(
-    ("I have four years in the ICU and two years of paid ER work", [Status.supported, :unchecked]),
+    (
+      "I have four years in the ICU and two years of unpaid ER work",
+      [Status.supported, :unchecked],
+    ),
+    (
+      "I have four years in the ICU and two years of post-registration ICU work",
+      [Status.supported, :undecided],
+    ),
     (
       "I have two years of recent ER work and four years in the ICU",
       [Status.unchecked, :supported],
     ),
     (
       "In the last five years I have gained one year in the ER and two years in the ICU",
-      [Status.unchecked, :unchecked],
+      [Status.unsupported, :unsupported],
     ),
   )
   expect checks_of(told("{icu}\n\n{sentence}.")).map(it => it.status()) == statuses
@@ -128,6 +163,8 @@ test "with 'each', a ward that's surely short outweighs one that may be" {
 }
 
 test "what's said of one job may have a condition too" {
-  checks = checks_of(told("{icu} I had four years of {each("paid", "continuous")} work there."))
-  expect checks.map(it => it.status()) == [:unchecked]
+  kind = each("paid", "continuous", "unpaid")
+  checks = checks_of(told("{icu} I had four years of {kind} work there."))
+  expect checks.map(it => it.outcome?.scope.options().join(", "))
+    == [options_for(kind).map(it => Text(it))]
 }

@@ -3,8 +3,10 @@ import ../reading/tokens { Span }
 import ../rules/entry { Scope }
 import ../rules/months { Month, Run, full_name }
 import ../rules/pinning { Edge, window_of }
-import ../rules/swing { swing }
+import ../rules/requirement { Requirement }
+import ../rules/swing { gap_swing, swing }
 import ../statement { Statement }
+import ./assessments { Assessment }
 import ./checks { Check, Outcome }
 import ./story { Story }
 
@@ -16,20 +18,24 @@ pub data Doubt {
   subject: Text,
   edge: Edge,
   window: Run,
-  // How many months it can move the undecided claims, and the total of all nursing.
+  // How many months it can move the undecided claims and requirements, and the total of all
+  // nursing.
   claim_swing: Int,
   total_swing: Int,
-  // The undecided claim that depends on it most.
-  waiting_claim: Text?,
+  // The one of those that depends on it most.
+  waiting: Waiting?,
 }
+
+// A claim is given by its quote.
+pub type Waiting = assertion(Text) | requirement(Requirement)
 
 // Its paragraph and its offset there, which tell it from the others.
 pub fn Doubt.place(self) -> (Int, Int) { (@paragraph, @span.from) }
 
-pub fn doubts_of(story: Story, checks: [Check]) -> List<Doubt> {
+pub fn doubts_of(story: Story, checks: [Check], assessments: [Assessment] = []) -> List<Doubt> {
   var all = List<Doubt>()
   for entry in 0..story.sources.size {
-    all.append(Edge.all.filter_map(edge => doubt_about(story, checks, entry, edge)))
+    all.append(Edge.all.filter_map(edge => doubt_about(story, checks, assessments, entry, edge)))
   }
 
   // The date of a move is both an end and a start, and is asked for once.
@@ -41,7 +47,13 @@ pub fn doubts_of(story: Story, checks: [Check]) -> List<Doubt> {
   doubts
 }
 
-fn doubt_about(story: Story, checks: [Check], entry: Int, edge: Edge) -> Doubt? {
+fn doubt_about(
+  story: Story,
+  checks: [Check],
+  assessments: [Assessment],
+  entry: Int,
+  edge: Edge,
+) -> Doubt? {
   (paragraph, stint) = (story.sources[entry].paragraph, story.sources[entry].stint)
   if stint.is_bounded { return none }
   span = try (if edge == :start { stint.start } else { stint.end })
@@ -50,7 +62,7 @@ fn doubt_about(story: Story, checks: [Check], entry: Int, edge: Edge) -> Doubt? 
     return none
   }
 
-  stakes = stakes_in(checks, entry, edge)
+  stakes = stakes_in(checks, entry, edge) + stakes_in_requirements(story, assessments, entry, edge)
   Doubt {
     paragraph,
     span,
@@ -60,13 +72,13 @@ fn doubt_about(story: Story, checks: [Check], entry: Int, edge: Edge) -> Doubt? 
     window,
     claim_swing: stakes.sum(it => it.1),
     total_swing: swing(story.history, Scope {}, entry, edge),
-    waiting_claim: stakes.max_by(it => it.1).map(it => it.0),
+    waiting: stakes.max_by(it => it.1)?.0,
   }
 }
 
 // The undecided claims that depend on a date, each with how many months it can move their total.
-fn stakes_in(checks: [Check], entry: Int, edge: Edge) -> List<(Text, Int)> {
-  var stakes = List<(Text, Int)>(), career_swings = Map<Scope, Int>()
+fn stakes_in(checks: [Check], entry: Int, edge: Edge) -> List<(Waiting, Int)> {
+  var stakes = List<(Waiting, Int)>(), career_swings = Map<Scope, Int>()
   for check in checks {
     outcome = check.outcome else continue
     if outcome.verdict != :undecided { continue }
@@ -80,10 +92,26 @@ fn stakes_in(checks: [Check], entry: Int, edge: Edge) -> List<(Text, Int)> {
       months = max(months, moved)
     }
 
-    if months > 0 { stakes.push((check.quote, months)) }
+    if months > 0 { stakes.push((:assertion(check.quote), months)) }
   }
 
   stakes
+}
+
+fn stakes_in_requirements(
+  story: Story,
+  assessments: [Assessment],
+  entry: Int,
+  edge: Edge,
+) -> List<(Waiting, Int)> {
+  assessments.filter(it => it.result == :not_yet_met).filter_map(found => {
+    months = match found.requirement {
+      :experience(asked) => swing(story.history, asked.scope, entry, edge)
+      :no_gap_over(limit) => gap_swing(story.history, limit, entry, edge)
+    }
+
+    if months > 0 { some((Waiting.requirement(found.requirement), months)) } else { none }
+  })
 }
 
 // A claim may be waiting only for a sure month on one of its wards.

@@ -1,5 +1,8 @@
 import ../rules/months { month_of }
+import ../rules/requirement { Experience }
+import ./assessments { assess }
 import ./checks { Status, checks_of }
+import ./helpers { er_job, told_in_2027 }
 import ./wording { stakes_of }
 
 fn story_of(statement: Statement) -> Story { Story(statement.paragraphs, month_of(2026, 6)) }
@@ -117,4 +120,33 @@ test "a date is said to move the total by just what two answers to it differ by"
 
   moves = totals.flat_map(a => totals.map(b => max(a.lowest - b.lowest, a.highest - b.highest)))
   expect (statement.text(), some(doubt.total_swing)) == (statement.text(), moves.max())
+}
+
+fn doubts_for(text: Str, asked: Requirement) -> List<Doubt> {
+  story = told_in_2027(text)
+  doubts_of(story, [], assessments: assess(story.history, [asked]))
+}
+
+test "a requirement that's not yet met asks for its date, and the answer settles it" {
+  var statement = Statement(1, "", "{er_job}\n\nI worked in the ICU from 2020 to December 2022.")
+  asked = Requirement.experience(Experience { needed: 36, scope: Scope { is_continuous: true } })
+  [doubt] = doubts_for(statement.text(), asked) else panic("it has one vague date")
+  expect (doubt.quote, stakes_of(doubt))
+    == ("2020", "The requirement “3 years: All nursing, continuous” depends on it.")
+
+  (month, result, months) = each((1, "Met", 60), (2, "Not met", 35))
+  pin(edit statement, doubt, month_of(2020, month))
+  expect assess(told_in_2027(statement.text()).history, [asked])
+      .map(it => (it.result.label, it.total.lowest, it.total.highest))
+    == [(result, months, months)]
+}
+
+test "a gap limit waits only for the dates of gaps that may be too long" {
+  text = "I worked in the ER from 2010 to late 2015. I worked in dialysis from January 2016 to "
+    + "December 2019. I have worked in the ICU since 2020."
+  expect doubts_for(text, :no_gap_over(6)).map(it => (it.quote, it.claim_swing))
+    == [("2020", 5), ("2010", 0), ("late 2015", 0)]
+
+  // One that's settled waits for nothing.
+  expect doubts_for(text, :no_gap_over(11)).all(it => it.waiting is none)
 }

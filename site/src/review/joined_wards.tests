@@ -73,6 +73,6 @@ test "a claim that waits only for one ward's month depends on no other ward's da
     "I worked in the ER from 2010 to May 2020. I worked in the ICU from early 2021 to April 2021.\n\n"
       + "I took a month of leave.\n\nI have four years in the ICU and the ER."
   )
-  expect doubts_of(story, checks_of(story)).map(it => (it.quote, it.waiting_claim is not none))
+  expect doubts_of(story, checks_of(story)).map(it => (it.quote, it.waiting is not none))
     == [("early 2021", true), ("2010", false)]
 }

@@ -8,7 +8,8 @@ const fragments: List<Text> = (
   "I worked in the ICU from 2019 to March 2023|.|.\n\n|,|and|or|I|was|a|the|as|with|in|from|until|for|"
     + "2021|June 2020|2019 or 2020|throughout|three months|105 days|I moved to|assigned to|returned to|"
     + "ER|ICU|also|stayed at home|while working|I took leave|after|before|pharmacist|nurse|midwife|"
-    + "pneumonia|patient|sent my CV|on and off|contract|left|early|I have two years|including|of them|full-time"
+    + "pneumonia|patient|sent my CV|on and off|contract|left|early|I have two years|including|of them|full-time|"
+    + "paid|unpaid|volunteer|hired|continuous|in the last|five years|registration|registered nurse|in all"
 ).split('|')
   .list()
   .map(part => Text(part))

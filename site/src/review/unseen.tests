@@ -46,7 +46,8 @@ test "an amount that opens its sentence is a claim" {
 test "it's read past an aside, and up to the next claim" {
   expect verdicts("For five years, as a staff nurse, I worked in the ICU")
     == [("five years, as a staff nurse", :unsupported)]
-  expect verdicts("For four years, without a break, I was an ICU nurse") is [(_, :unchecked)]
+  expect verdicts("For four years, without a break, I was an ICU nurse") is [(_, :supported)]
+  expect verdicts("For four years, without pay, I was an ICU nurse") is [(_, :unchecked)]
   expect verdicts("For six years I have been a nurse with one year in ER")
     == [("six years", :unsupported), ("one year in ER", :supported)]
 }

@@ -85,23 +85,33 @@ fn shortened(quote: Str) -> Text {
 }
 
 pub fn subject_of(outcome: Outcome) -> Text {
-  if outcome.is_for_each { return "{outcome.scope.label()}, the least of its wards" }
-  if outcome.is_about_one_job { "This job alone" } else { outcome.scope.label() }
+  // The note gives its other options.
+  label = Scope { wards: outcome.scope.wards, is_full_time: outcome.scope.is_full_time }.label()
+  if outcome.is_for_each { return "{label}, the least of its wards" }
+  if outcome.is_about_one_job { "This job alone" } else { label }
 }
 
 pub fn reason_for(outcome: Outcome, needed: Int) -> Text {
-  figures = figures_for(outcome, needed)
+  options = outcome.scope.options()
+  applied = if options.is_empty() { "" } else { " Counted: {options.join(", ")}." }
+  figures_for(outcome, needed)
+    + missing_wards(outcome)
+    + applied
+    + ask_for_registration(outcome.evidence, outcome.scope)
+}
+
+fn missing_wards(outcome: Outcome) -> Text {
   (absent, unsure) =
     (wards_where(outcome, it => it.highest == 0), wards_where(outcome, it => it.lowest == 0))
   if absent != "" {
-    return "{figures} Each ward needs a month, and there's none in {absent}."
+    return " Each ward needs a month, and there's none in {absent}."
   }
 
   if unsure != "" {
-    return "{figures} Each ward needs a month, and none is sure in {unsure}."
+    return " Each ward needs a month, and none is sure in {unsure}."
   }
 
-  figures
+  ""
 }
 
 fn wards_where(outcome: Outcome, passes: fn(Total) -> Bool) -> Text {
@@ -173,7 +183,11 @@ pub fn why_unchecked(check: Check, passage: Passage) -> Text {
 }
 
 pub fn stakes_of(doubt: Doubt) -> Text {
-  if doubt.waiting_claim is some(quote) { return "The claim of “{quote}” depends on it." }
+  if doubt.waiting is some(:assertion(quote)) { return "The claim of “{quote}” depends on it." }
+  if doubt.waiting is some(:requirement(asked)) {
+    return "The requirement “{title_of(asked)}” depends on it."
+  }
+
   if doubt.total_swing == 0 {
     return "It leaves the total as it is, but may hide a gap or an overlap."
   }

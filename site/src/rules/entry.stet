@@ -89,13 +89,18 @@ pub Scope is Json
 
 pub fn Scope.label(self) -> Text {
   place = if @wards.is_empty() { "All nursing" } else { @wards.map(ward => ward.label).join(" + ") }
-  var words: List<Text> = [place]
-  if @is_full_time { words.push("full-time") }
+  hours = if @is_full_time { "{place}, full-time" } else { place }
+  ([hours] + @options()).join(", ")
+}
+
+// The words for all that it asks besides wards and hours.
+pub fn Scope.options(self) -> List<Text> {
+  var words = List<Text>()
   if @is_paid { words.push("paid") }
   if @is_continuous { words.push("continuous") }
   if @is_after_registration { words.push("after registration") }
   if @within_last is some(months) { words.push("within the last {in_words(months)}") }
-  words.join(", ")
+  words
 }
 
 pub fn Scope.by_ward(self) -> List<Scope> { @wards.map(ward => Scope { ..self, wards: [ward] }) }

@@ -43,13 +43,17 @@ pub fn longest_unexplained(history: History) -> Run? {
   unexplained(history).max_by(gap => gap.length())
 }
 
+// The unexplained months, each with any possible gap that's beside it.
+pub fn at_their_widest(history: History) -> List<Run> {
+  marked = unexplained(history) + doubtful(history)
+  history.career().runs_where(month => marked.any(gap => gap.has(month)))
+}
+
 // The length of the longest gap, without the possible gaps and with them.
 pub fn longest(history: History) -> Total {
-  marked = unexplained(history) + doubtful(history)
-  joined = history.career().runs_where(month => marked.any(gap => gap.has(month)))
   Total {
     lowest: longest_unexplained(history)?.length() else 0,
-    highest: joined.map(gap => gap.length()).max() else 0,
+    highest: at_their_widest(history).map(gap => gap.length()).max() else 0,
   }
 }
 

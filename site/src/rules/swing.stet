@@ -1,7 +1,8 @@
 // How much a total depends on one vague date.
 import ./entry { Scope }
+import ./gaps
 import ./history { History, Total }
-import ./months { Month }
+import ./months { Month, Run }
 import ./period { Period, starting }
 import ./pinning { Edge, window_of, with_date_pinned }
 
@@ -14,6 +15,22 @@ pub fn swing(history: History, scope: Scope, entry: Int, edge: Edge) -> Int {
     return 0
   }
 
+  swing_of(history, entry, edge, answered => answered.total(scope))
+}
+
+// The same for the months by which the gaps run over a limit.
+pub fn gap_swing(history: History, limit: Int, entry: Int, edge: Edge) -> Int {
+  swing_of(history, entry, edge, answered => Total {
+    lowest: months_over(limit, gaps.unexplained(answered)),
+    highest: months_over(limit, gaps.at_their_widest(answered)),
+  })
+}
+
+fn months_over(limit: Int, runs: [Run]) -> Int { runs.sum(run => max(0, run.length() - limit)) }
+
+fn swing_of(history: History, entry: Int, edge: Edge, total_of: fn(History) -> Total) -> Int {
+  told = history.entries[entry]
+
   // An answer takes the place of the year in "105 days in 2021", so they may then run on past it.
   var asked = copy history
   if edge == :start and has_length(told.period) {
@@ -22,7 +39,7 @@ pub fn swing(history: History, scope: Scope, entry: Int, edge: Edge) -> Int {
   }
 
   totals = months_to_try(told.period, edge)
-    .map(month => with_date_pinned(copy asked, entry, edge, month).total(scope))
+    .map(month => total_of(with_date_pinned(copy asked, entry, edge, month)))
   max(spread(totals.map(it => it.lowest)), spread(totals.map(it => it.highest)))
 }
 

@@ -65,12 +65,16 @@ test "a claim with conditions is quoted whole, and its note names them" {
   tab = tab_with([
     "I worked in the ICU from January 2012 to March 2016.",
     "I have two years of paid ICU experience in the last five years.",
+    "I have two years of unpaid ICU experience since 2020.",
   ])
-  expect tab.texts(css(".verdict")) == ["Not checked"]
-  expect tab.texts(css(".claim .quote"))
-    == ["“two years of paid ICU experience in the last five years”"]
+  expect tab.texts(css(".verdict")) == ["Not supported", "Not checked"]
+  expect tab.texts(css(".claim .quote")) == [
+    "“two years of paid ICU experience in the last five years”",
+    "“two years of unpaid ICU experience since 2020”",
+  ]
   expect tab.texts(css(".claim .note")) == [
-    "The page doesn't test when it was (“last five years”) or pay (“paid”). Check this one by hand.",
+    "No job with dates counts toward this. Counted: paid, within the last 5 years.",
+    "The page doesn't test when it was (“2020”) or pay (“unpaid”). Check this one by hand.",
   ]
 }
 

@@ -14,6 +14,7 @@ pub view EmployerForm(saved: Employer?, on.close) {
   var name: Text = saved?.name else ""
   var rows = rows_of(saved)
   var next_row = saved?.requirements.size else 0
+
   // Nothing is called wrong until the first try at saving.
   var was_sent = false
   live has_name = not unicode.trim(@name).is_empty()
@@ -40,6 +41,7 @@ pub view EmployerForm(saved: Employer?, on.close) {
   }
 
   title = if saved is none { "Add an employer" } else { "Edit the employer" }
+
   <AlertDialog class="roomy" aria-label={title} on.close={on.close()}>
     <form on.submit={save()}>
       <h2>{title}</h2>
@@ -124,14 +126,17 @@ view Fields(edit row: Row, number: Int, is_checked: Bool, on.remove) {
         </label>
       }
     </div>
-    <p class="note refusal" role="alert">if @refusal is some(why) { {why.advice} }</p>
+    <p class="note refusal" role="alert">
+      if @refusal is some(why) { {why.advice} }
+    </p>
     if not @row.is_gap {
       <Wards wards={edit @row.scope.wards} id={@row.id}/>
       <div class="row options">
         <label><input type="checkbox" checked={edit @row.scope.is_full_time}/>"Full-time"</label>
         <label><input type="checkbox" checked={edit @row.scope.is_paid}/>"Paid"</label>
         <label>
-          <input type="checkbox" checked={edit @row.scope.is_after_registration}/>"After registration"
+          <input type="checkbox" checked={edit @row.scope.is_after_registration}/>
+          "After registration"
         </label>
         <label><input type="checkbox" checked={edit @row.scope.is_continuous}/>"Continuous"</label>
       </div>

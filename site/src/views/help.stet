@@ -39,8 +39,17 @@ pub view Help(on.close) {
           "working there."
         </li>
         <li>
-          <strong>"A claim with a condition isn't checked, "</strong>
-          "as when it says “recent”, “continuous”, “paid” or “abroad”."
+          <strong>"A claim or a requirement can ask for "</strong>
+          "paid, continuous or post-registration work, or work in the last few years. A job is "
+          "paid unless you call it volunteer or unpaid, and any leave breaks a continuous run."
+        </li>
+        <li>
+          <strong>"A claim with any other condition isn't checked, "</strong>
+          "as when it says “recent”, “unpaid” or “abroad”."
+        </li>
+        <li>
+          <strong>"An employer's requirement is met "</strong>
+          "only if it would be however the vague dates turn out."
         </li>
         <li>
           <strong>"Part-time months count in full, "</strong>

@@ -1,5 +1,6 @@
 import test_tabs { css, open_tab }
 import ../helpers { tab_with }
+import ../sample
 
 with test_tabs
 
@@ -43,4 +44,14 @@ test "a double click answers only one question" {
   tab = tab_with(["I worked in the ER from 2015 to 2018."])
   tab.double_click("June 2015")
   expect tab.value("Paragraph 1") == "I worked in the ER from June 2015 to 2018."
+}
+
+test "the prompt names a requirement that's waiting for a date" {
+  tab = tab_with(["I worked in the ICU from January 2021 to 2024."])
+  tab.type("Employer", sample.employer_name)
+  expect tab.texts(css(".question")) == [
+    "Which month did it end? The requirement “2 years: Intensive care, within the last 5 years” depends on it.",
+  ]
+  tab.click("March 2024")
+  expect tab.texts(css(".result"))[1] == "Met"
 }

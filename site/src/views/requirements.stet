@@ -3,19 +3,20 @@ import icons { Icon }
 import ../desk
 import ../findings
 import ../review/assessments { Assessment }
-import ../review/checks { Status }
 import ../review/wording
-import ../rules/requirement { Result }
-import ./claims { Meter, StatusIcon }
+import ./claims { Meter }
 import ./employers { Employers }
 import ./registration { Registration }
+import ./results { Badge, look_of }
+import ./who_fits { WhoFits }
 
 pub view Requirements() {
   var shows_employers = false
+  var shows_fits = false
 
   <section class="panel padded" class.screen-only={desk.employer is none} aria-label="Requirements">
-    <h2>"Requirements" <small class="print-only">{desk.employer?.name else ""}</small></h2>
-    <div class="choices">
+    <header>
+      <h2>"Requirements" <small class="print-only">{desk.employer?.name else ""}</small></h2>
       <label class="screen-only">
         "Employer"
         <select value={desk.employer?.id} on.change={desk.pick_employer(value)}>
@@ -24,34 +25,29 @@ pub view Requirements() {
         </select>
       </label>
       <Registration key={desk.open.id}/>
-    </div>
-    <div class="row screen-only">
-      <button class="small" on.click={@shows_employers = true}>
-        <Icon name={icons.hospital}/>"Employers"
-      </button>
-    </div>
-    if desk.employer is none {
-      <p class="note">"Pick an employer to check this statement against its requirements."</p>
-    } else if findings.assessments.is_empty() {
+      <div class="row screen-only">
+        <button class="small" on.click={@shows_employers = true}>
+          <Icon name={icons.hospital}/>"Employers"
+        </button>
+        <button class="small" on.click={@shows_fits = true}>
+          <Icon name={icons.user_check}/>"Who fits"
+        </button>
+      </div>
+    </header>
+    if desk.employer is not none and findings.assessments.is_empty() {
       <p class="note">"This employer has no requirements yet."</p>
     }
-    for at, found in findings.assessments key at { <Card found={found}/> }
+    <div class="cards">
+      for at, found in findings.assessments key at { <Card found={found}/> }
+    </div>
   </section>
   if @shows_employers { <Employers on.close={@shows_employers = false}/> }
-}
-
-// A result is drawn as the claim's status that's like it.
-pub table look_of(result: Result) -> Status {
-  :met         => :supported
-  :not_yet_met => :undecided
-  :not_met     => :unsupported
+  if @shows_fits { <WhoFits on.close={@shows_fits = false}/> }
 }
 
 view Card(found: Assessment) {
-  look = look_of(found.result)
-
-  <article class="requirement is-{look.name}">
-    <strong class="result"><StatusIcon status={look}/>{found.result.label}</strong>
+  <article class="requirement is-{look_of(found.result).name}">
+    <Badge result={found.result}/>
     <h3>{wording.title_of(found.requirement)}</h3>
     if found.requirement is :experience(asked) {
       <Meter total={found.total} needed={asked.needed}/>

@@ -1,0 +1,39 @@
+// Ranks the saved statements against one employer.
+import ../rules/months { Month }
+import ../rules/requirement { Requirement, Result }
+import ../statement { Statement }
+import ./story { Story }
+
+// `worst` is met if it meets them all, and not met if any is.
+pub data Fit { key id: Int, name: Text, met: Int, worst: Result }
+
+// Statements that fit alike stay in the order that they're given.
+pub fn ranked(statements: [Statement], requirements: [Requirement], today: Month) -> List<Fit> {
+  best_first(statements.map(statement => {
+    history = Story(statement.paragraphs, today, registered: statement.registered).history
+    fit_of(statement, requirements.map(asked => asked.result_in(history)))
+  }))
+}
+
+fn best_first(fits: [Fit]) -> List<Fit> {
+  claim is_permutation(result, fits)
+  claim every at in 1..result.size {
+    (result[at].worst != :met or result[at - 1].worst == :met)
+      and (result[at - 1].worst != :not_met or result[at].worst == :not_met)
+  }
+
+  fits.sorted_by(fit => Int(fit.worst))
+}
+
+fn fit_of(statement: Statement, results: [Result]) -> Fit {
+  claim result.id == statement.id and result.met == results.count(it => it == :met)
+  claim (result.worst == :met) == results.all(it => it == :met)
+  claim (result.worst == :not_met) == results.any(it => it == :not_met)
+
+  Fit {
+    id: statement.id,
+    name: statement.title(),
+    met: results.count(it => it == :met),
+    worst: results.max_by(it => Int(it)) else :met,
+  }
+}

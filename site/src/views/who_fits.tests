@@ -1,0 +1,101 @@
+import test_tabs { BrowserTab, css, open_tab }
+import ../helpers { add_employer, paragraphs }
+import ../sample
+
+with test_tabs
+
+fn add_nurse(tab: BrowserTab, name: Str, text: Str) {
+  tab.click("New statement")
+  tab.type("Nurse's name", name)
+  tab.type("Paragraph 1", text)
+}
+
+fn lines(tab: BrowserTab) -> List<Text> {
+  tab.texts(css("dialog td")).chunks(3).list().map(cells => cells.join(" | "))
+}
+
+const bea = "I worked in the ICU from 2020 to December 2021."
+
+test "those who meet all come first, then those who may, and choosing one opens it" {
+  tab = open_tab("/")
+  tab.click("Statements")
+  tab.click("Delete this statement…")
+  tab.click("Delete")
+  add_employer(tab, "Al Noor", months: 24)
+  for (name, text) in [
+    ("Bea", bea),
+    ("Cora", "I worked in the ICU from January 2020 to December 2021."),
+    ("Ana", "I worked in the ER from January 2018 to December 2019."),
+  ] {
+    add_nurse(tab, name, text)
+    tab.type("Employer", "Al Noor")
+  }
+
+  for _ in 0..2 {
+    tab.reload()
+    tab.click("Who fits")
+    expect lines(tab)
+      == ["Cora | 1 of 1 | Met", "Bea | 0 of 1 | Not yet met", "Ana | 0 of 1 | Not met"]
+  }
+
+  tab.click("Bea")
+  expect paragraphs(tab) == [bea] and tab.count(css("dialog")) == 0
+
+  tab.click("Employers")
+  tab.click("Delete Al Noor")
+  tab.click("Delete")
+  tab.click("Close")
+  for name in ["Ana", "Bea", "Cora"] {
+    tab.click("Statements")
+    tab.click(name)
+    expect (tab.value("Nurse's name"), tab.value("Employer")) == (name, "")
+  }
+}
+
+test "each group is by name, however many it meets, and each nurse has her own registration" {
+  tab = open_tab("/")
+  career = "I have worked full-time in the ICU since January 2018."
+  for (name, text, registered) in [
+    ("Zeny", career, "January 2018"),
+    ("Mae", career, ""),
+    ("élla", career, "March 2018"),
+    ("Ana", "I worked in the ER from January 2018 to December 2019.", ""),
+  ] {
+    add_nurse(tab, name, text)
+    tab.type("Month of registration", registered)
+  }
+
+  tab.click("Who fits")
+  expect lines(tab) == [
+    "élla | 3 of 3 | Met",
+    "Zeny | 3 of 3 | Met",
+    "Mae | 2 of 3 | Not yet met",
+    "Ana | 0 of 3 | Not met",
+    "{sample.name} | 1 of 3 | Not met",
+  ]
+}
+
+test "with no requirements, it asks for some" {
+  tab = open_tab("/")
+  add_employer(tab, "Al Noor")
+  tab.click("Who fits")
+  tab.type("Employer to fit", "Al Noor")
+  expect lines(tab) == []
+  expect tab.is_visible("This employer has no requirements yet. Add some to see who fits.")
+
+  tab.click("Edit its requirements")
+  tab.click("Add a gap limit")
+  tab.type("Longest gap, in months", "9")
+  tab.click("Save")
+  expect lines(tab) == ["{sample.name} | 1 of 1 | Met"]
+}
+
+test "the list and the form fit a phone" {
+  tab = open_tab("/")
+  tab.resize(360, 780)
+  tab.click("Who fits")
+  (dialog, result) = (tab.bounding_box(css("dialog")), tab.bounding_box(css("dialog .result")))
+  expect result.x + result.width <= dialog.x + dialog.width <= 360.0
+  tab.click("Edit its requirements")
+  expect not tab.overflows_horizontally(css("dialog:has(form)"))
+}
