@@ -73,7 +73,8 @@ fn Assertion.read_without_options(edit self, sentence: [Piece]) {
   wordings = @conditions.filter_map(it => it.wording)
   if wordings.is_empty() { return }
   var rest = sentence.filter(piece => not wordings.any(it => it.words.has(piece)))
-  plain = take_assertions(edit rest).first_where(it => it.span.from == @span.from)
+  found = take_assertions(edit rest)
+  plain: read Assertion? = found.first_where(it => it.span.from == @span.from)
   (@scope, @needs_every_ward) = (plain?.scope, plain?.needs_every_ward else false)
 }
 

@@ -3,8 +3,9 @@ import ./entry { Entry, Scope }
 import ./months { Month, Run }
 import ./period { Length, Period, fitted }
 import ./runs
+import ./runs_proof { floor_is_below_ceiling, is_run_ceiling, is_run_floor }
 import ./totals { Effect, Part }
-import ./truth { is_possible, possible_count, sure_count, worked }
+import ./truth { earliest, is_possible, possible_count, sure_count, worked }
 
 // `undated_leave` has the months of each spell of leave that may have been taken from any job.
 pub data History {
@@ -389,8 +390,11 @@ pub fn History.total(self, scope: Scope) -> Total {
   claim 0 <= result.lowest <= result.highest
   claim if not scope.is_continuous { result == @months_in(scope) }
 
-  // Asking for a run never adds a month.
-  claim result.lowest <= @months_in(scope).lowest and result.highest <= @months_in(scope).highest
+  // A run is no longer than all the months that count.
+  claim if scope.is_continuous {
+    result.lowest == min(@months_in(scope).lowest, @longest_run(scope).lowest)
+      and result.highest == min(@months_in(scope).highest, @longest_run(scope).highest)
+  }
 
   months = @months_in(scope)
   if not scope.is_continuous { return months }
@@ -421,10 +425,7 @@ pub fn History.months_in(self, scope: Scope) -> Total {
   claim 0 <= result.lowest <= result.highest
 
   // Some real total lies between the two, since each period may have been as early as it can be.
-  prove is_possible(
-    counted,
-    counted.map(part => Run(part.period.start.first, part.period.end.first)),
-  )
+  prove is_possible(counted, earliest(counted))
   (parts, frame) = (@parts(scope), @frame(scope))
   highest = totals.highest(parts, frame)
   if @awaits_registration(scope) { return Total { lowest: 0, highest } }
@@ -432,22 +433,43 @@ pub fn History.months_in(self, scope: Scope) -> Total {
 }
 
 pub fn History.longest_run(self, scope: Scope) -> Total {
+  claim is_run_floor(@whole_parts(scope) + @spells(), @frame(scope), result.lowest)
+  claim is_run_ceiling(@whole_parts(scope), @frame(scope), result.highest)
+  claim 0 <= result.lowest <= result.highest
+  claim @entries.size + @spells().size <= Size.max_items()
+
   (parts, frame) = (@whole_parts(scope), @frame(scope))
-  Total { lowest: runs.lowest(parts + @spells(), frame), highest: runs.highest(parts, frame) }
+  (lowest, highest) = (runs.lowest(parts + @spells(), frame), runs.highest(parts, frame))
+  proof floor_is_below_ceiling(
+    parts,
+    @spells(),
+    parts,
+    earliest(parts),
+    (frame, frame),
+    lowest,
+    highest,
+  )
+  Total { lowest, highest }
 }
 
 // A count takes several spells of leave as one, but each of them may break a run. So for a run,
 // that one is set aside, and the spells are added to the lowest.
 pub fn History.whole_parts(self, scope: Scope) -> List<Part> {
-  var parts = @parts(scope)
-  for at, entry in @entries {
-    if not entry.spells.is_empty() and entry.activity == :leave { parts[at].effect = :no_effect }
+  claim result.size == @entries.size and every at, part in @parts(scope) {
+    is_set_aside = @entries[at].activity == :leave and @entries[at].spells.size > 0
+    result[at] == Part { ..part, effect: if is_set_aside { :no_effect } else { part.effect } }
   }
 
-  parts
+  parts = @parts(scope)
+  List.filled_by(parts.size, at => {
+    is_in_spells = @entries[at].activity == :leave and not @entries[at].spells.is_empty()
+    if is_in_spells { Part { ..parts[at], effect: :no_effect } } else { parts[at] }
+  })
 }
 
 pub fn History.spells(self) -> List<Part> {
+  claim every part in result { part.effect == :may_remove }
+
   placed = @entries
     .filter(entry => not entry.spells.is_empty() and @may_be_away_from_job(entry))
     .flat_map(entry => spells_in(entry.period.reach(), entry.spells))
@@ -455,6 +477,8 @@ pub fn History.spells(self) -> List<Part> {
 }
 
 fn spells_in(reach: Run, spells: [Size]) -> List<Part> {
+  claim every part in result { part.effect == :may_remove }
+
   spells
     .filter_map(most => fitted(reach, reach, Length { least: 1, most }))
     .map(period => Part { period, effect: :may_remove })

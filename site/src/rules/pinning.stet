@@ -3,8 +3,9 @@ import ./entry { Entry, Scope }
 import ./history { History }
 import ./months { Month, Run }
 import ./period { Period, fitted }
+import ./runs_proof { floor_is_below_ceiling }
 import ./totals { Part }
-import ./truth { is_possible, possible_count, sure_count, worked }
+import ./truth { earliest, is_possible, possible_count, sure_count, worked }
 
 pub type Edge = start | end
 
@@ -60,6 +61,7 @@ pub fn with_date_pinned(take history: History, entry: Int, edge: Edge, month: Mo
 // It's the same history, but more may be known of its dates.
 spec fn is_more_exact(after: History, before: History) -> Bool {
   after.today == before.today
+    and after.registered == before.registered
     and after.undated_leave == before.undated_leave
     and after.entries.size == before.entries.size
     and every at, entry in after.entries {
@@ -72,12 +74,13 @@ spec fn is_more_exact(after: History, before: History) -> Bool {
 pub proof fn supported_claims_stand(before: History, after: History, scope: Scope, needed: Int) {
   require is_more_exact(after, before)
 
-  spec from = before.career().first
+  spec from = before.frame(scope).first
   spec to = before.today + 1
 
   // Months that were sure stay in the lowest total, less any undated leave.
-  claim after.total(scope).lowest
-    >= sure_count(before.parts(scope), from, to) - before.months_of_undated_leave()
+  claim before.awaits_registration(scope)
+    or after.months_in(scope).lowest
+      >= sure_count(before.parts(scope), from, to) - before.months_of_undated_leave()
   claim if before.verdict(scope, needed) == :supported {
     after.verdict(scope, needed) != :unsupported
   }
@@ -88,7 +91,8 @@ pub proof fn supported_claims_stand(before: History, after: History, scope: Scop
     }
   }
 
-  narrowing_keeps_floor(after.parts(scope), before.parts(scope), after.career().first, from, to)
+  narrowing_keeps_floor(after.parts(scope), before.parts(scope), after.frame(scope).first, from, to)
+  run_is_no_longer(before, after, scope, earliest(after.parts(scope)))
 }
 
 // An answer may show that some leave fell between two jobs. This is about any number that don't.
@@ -98,7 +102,7 @@ pub proof fn unsupported_claims_stand(before: History, after: History, scope: Sc
     if before.is_leave_from_job(told) { after.is_leave_from_job(after.entries[at]) }
   }
 
-  spec from = before.career().first
+  spec from = before.frame(scope).first
   spec to = before.today + 1
 
   // The highest total gains no months that were impossible.
@@ -107,25 +111,50 @@ pub proof fn unsupported_claims_stand(before: History, after: History, scope: Sc
     after.verdict(scope, needed) != :supported
   }
 
-  narrowing_keeps_ceiling(after.parts(scope), before.parts(scope), after.career().first, from, to)
+  narrowing_keeps_ceiling(
+    after.parts(scope),
+    before.parts(scope),
+    after.frame(scope).first,
+    from,
+    to,
+  )
+  run_is_no_longer(after, before, scope, earliest(after.parts(scope)))
 }
 
-spec fn earliest(parts: [Part]) -> [Run] {
-  parts.map(part => Run(part.period.start.first, part.period.end.first))
+// The lowest run of one history is no longer than the highest of another, if they share a reading
+// and the other takes off no leave that the first doesn't.
+proof fn run_is_no_longer(strict: History, lax: History, scope: Scope, real: [Run]) {
+  require is_more_exact(strict, lax) or is_more_exact(lax, strict)
+  require strict.allows(real), lax.allows(real)
+  require every at, entry in lax.entries {
+    if lax.is_leave_from_job(entry) { strict.may_be_away_from_job(strict.entries[at]) }
+  }
+
+  claim strict.longest_run(scope).lowest <= lax.longest_run(scope).highest
+
+  floor_is_below_ceiling(
+    strict.whole_parts(scope),
+    strict.spells(),
+    lax.whole_parts(scope),
+    real,
+    (strict.frame(scope), lax.frame(scope)),
+    strict.longest_run(scope).lowest,
+    lax.longest_run(scope).highest,
+  )
 }
 
-// `begun` is where the narrower career begins.
-spec fn are_narrowed(after: [Part], before: [Part], begun: Int) -> Bool {
+// `begun` is where the narrower frame begins, and `from` where the wider one does.
+spec fn are_narrowed(after: [Part], before: [Part], begun: Int, from: Int) -> Bool {
   after.size == before.size and every at, part in after {
     (part.effect == :adds) == (before[at].effect == :adds)
       and (part.effect == :may_add) == (before[at].effect == :may_add)
       and is_narrowed(part.period, before[at].period)
-      and begun <= part.period.start.first
+      and begun <= max(from, part.period.start.first)
   }
 }
 
 proof fn narrowing_keeps_floor(after: [Part], before: [Part], begun: Int, from: Int, to: Int) {
-  require are_narrowed(after, before, begun), from <= begun
+  require are_narrowed(after, before, begun, from), from <= begun
   require every at, part in after {
     (part.effect is not (:removes | :may_remove) or before[at].effect is :removes | :may_remove)
       and (not part.moves_away or before[at].moves_away)
@@ -142,7 +171,7 @@ proof fn narrowing_keeps_floor(after: [Part], before: [Part], begun: Int, from: 
 }
 
 proof fn narrowing_keeps_ceiling(after: [Part], before: [Part], begun: Int, from: Int, to: Int) {
-  require are_narrowed(after, before, begun), from <= begun
+  require are_narrowed(after, before, begun, from), from <= begun
   require every at, part in after {
     if before[at].effect == :removes { part.effect == :removes }
   }
@@ -169,9 +198,9 @@ pub proof fn exact_dates_give_one_total(history: History, scope: Scope) {
       and (entry.activity == :leave or not history.may_be_away_from_job(entry))
   }
 
-  require history.undated_leave.is_empty()
+  require history.undated_leave.is_empty(), not history.awaits_registration(scope)
 
-  claim history.total(scope).lowest == history.total(scope).highest
+  claim history.months_in(scope).lowest == history.months_in(scope).highest
 
   prove every entry in history.entries { entry.period.is_exact() }
   prove every entry in history.entries {

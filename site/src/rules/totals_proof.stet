@@ -10,7 +10,7 @@ pub spec fn room(part: Part, group: Group, from: Int, to: Int) -> Int {
   if part.is_among(group) { max(0, min(shared, period.length.most - skipped)) } else { 0 }
 }
 
-spec fn total_room(parts: [Part], group: Group, from: Int, to: Int) -> Int {
+pub spec fn total_room(parts: [Part], group: Group, from: Int, to: Int) -> Int {
   parts.sum(part => room(part, group, from, to))
 }
 

@@ -7,6 +7,11 @@ pub spec fn is_possible(parts: [Part], truth: [Run]) -> Bool {
   truth.size == parts.size and every i in 0..parts.size { parts[i].period.allows(truth[i]) }
 }
 
+// The truth in which each part was as early as it can be.
+pub spec fn earliest(parts: [Part]) -> [Run] {
+  parts.map(part => Run(part.period.start.first, part.period.end.first))
+}
+
 // The real total, from `from` to just before `to`. It counts months and not jobs, so a month that
 // was worked in two jobs is counted once. If it's `generous`, the jobs that may add do, and
 // neither a move nor the leave that may come off takes anything.
@@ -35,7 +40,7 @@ pub spec fn is_worked(parts: [Part], truth: [Run], generous: Bool, month: Int) -
   is_in(parts, truth, :adds, month) or (generous and is_in(parts, truth, :may_add, month))
 }
 
-spec fn is_in(parts: [Part], truth: [Run], effect: Effect, month: Int) -> Bool {
+pub spec fn is_in(parts: [Part], truth: [Run], effect: Effect, month: Int) -> Bool {
   any i in 0..min(parts.size, truth.size) {
     parts[i].effect == effect and truth[i].first <= month <= truth[i].last
   }
