@@ -40,11 +40,28 @@ pub fn doubtful(history: History) -> List<Run> {
 }
 
 pub fn longest_unexplained(history: History) -> Run? {
+  claim (result is none) == unexplained(history).is_empty()
+  claim if result is some(found) {
+    unexplained(history).has(found)
+      and every gap in unexplained(history) { gap.length() <= found.length() }
+  }
+
   unexplained(history).max_by(gap => gap.length())
 }
 
 // The unexplained months, each with any possible gap that's beside it.
 pub fn at_their_widest(history: History) -> List<Run> {
+  claim every month: Month {
+    result.any(gap => gap.has(month))
+      == (unexplained(history).any(gap => gap.has(month))
+        or doubtful(history).any(gap => gap.has(month)))
+  }
+
+  // No gap is cut in two, which would make it seem shorter.
+  claim every later in 0..result.size {
+    every earlier in 0..later { result[earlier].last + 1 < result[later].first }
+  }
+
   marked = unexplained(history) + doubtful(history)
   history.career().runs_where(month => marked.any(gap => gap.has(month)))
 }

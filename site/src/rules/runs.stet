@@ -163,8 +163,7 @@ fn leaves_room(parts: [Part], at: Int, run: Run) -> Bool {
   (period, shared) = (part.period, part.period.reach().shared_with(run))
   prove every real: List<Run> {
     if is_possible(parts, real) and part.effect == :removes {
-      not is_worked(parts, real, true, max(run.first, real[at].first))
-        or real[at].last < run.first
+      not is_worked(parts, real, true, max(run.first, real[at].first)) or real[at].last < run.first
     }
   }
 

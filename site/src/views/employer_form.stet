@@ -58,6 +58,7 @@ pub view EmployerForm(saved: Employer?, on.close) {
         if @was_sent and not @has_name { "Give the employer a name." }
       </p>
       for at, row in @rows {
+        // allow(old-index): a row has a key, by which its place is found again if it moves.
         <Fields
           row={edit @rows[at]}
           number={at + 1}
