@@ -3,7 +3,9 @@
 import ../rules/entry { Scope }
 import ../rules/gaps
 import ../rules/months { Run, full_name, month_of, year_of }
+import ../rules/requirement { Experience, Requirement }
 import ../statement { Statement }
+import ./assessments { assess }
 import ./checks { checks_of }
 import ./doubts { doubts_of, pin }
 import ./story { Story }
@@ -13,6 +15,7 @@ const today = month_of(2026, 6)
 table Kind | words: Str {
   icu      | "I worked in the ICU"
   er       | "I worked in the ER"
+  unpaid   | "I volunteered in the ICU"
   study    | "I was studying"
   leave    | "I was on leave"
 }
@@ -81,9 +84,9 @@ fn marked(runs: [Run]) -> List<Int> { calendar.filter(month => runs.any(run => r
 
 // With no date left to pin down, the page has to be exactly right.
 fn expect_agreement(story: Story, spells: [Spell], needed: Int, is_exact: Bool) {
-  in_icu = really_worked(spells, [:icu])
+  in_icu = really_worked(spells, [:icu, :unpaid])
   for (scope, real) in [
-    (Scope {}, really_worked(spells, [:icu, :er])),
+    (Scope {}, really_worked(spells, [:icu, :er, :unpaid])),
     (Scope { wards: [:intensive_care] }, in_icu),
   ] {
     total = story.history.total(scope)
@@ -103,25 +106,90 @@ fn expect_agreement(story: Story, spells: [Spell], needed: Int, is_exact: Bool) 
   expect sure.all(month => idle.has(month))
     and idle.all(month => sure.has(month) != possible.has(month))
 
-  twice = calendar.filter(month => kinds_in(spells, month).count(kind => kind is :icu | :er) > 1)
+  twice = calendar.filter(
+    month => kinds_in(spells, month).count(kind => kind is :icu | :er | :unpaid) > 1
+  )
   doubled = marked(gaps.doubled(story.history))
   expect doubled.all(month => twice.has(month))
   if is_exact { expect possible == [] and doubled == twice }
+}
+
+type Lately = Int where 70 <= it <= 140
+
+data Wish { in_icu: Bool, is_paid: Bool, is_continuous: Bool, within_last: Lately?, since: Delay? }
+
+fn Wish.registered(self) -> Int? { @since.map(delay => month_of(2016, 1) + delay) }
+
+fn Wish.requirement(self, needed: Int) -> Requirement {
+  scope = Scope {
+    wards: if @in_icu { [:intensive_care] } else { [] },
+    is_paid: @is_paid,
+    is_continuous: @is_continuous,
+    is_after_registration: @since is not none,
+    within_last: @within_last.map(months => Int(months)),
+  }
+
+  :experience(Experience { needed, scope })
+}
+
+fn Wish.counts(self, spells: [Spell], month: Int) -> Bool {
+  kinds = kinds_in(spells, month)
+  kinds.any(
+    kind => kind == :icu or (kind == :er and not @in_icu) or (kind == :unpaid and not @is_paid)
+  )
+    and not kinds.has(:leave)
+    and today - month < (@within_last else 600)
+    and month >= (@registered() else 0)
+}
+
+fn longest_streak(passes: fn(Int) -> Bool) -> Int {
+  var streak = 0, longest = 0
+  for month in calendar {
+    streak = if passes(month) { streak + 1 } else { 0 }
+    longest = max(longest, streak)
+  }
+
+  longest
+}
+
+// The gap limit is as many months as the experience needs.
+fn expect_true_results(story: Story, spells: [Spell], wish: Wish, needed: Int, is_exact: Bool) {
+  months = if wish.is_continuous {
+    longest_streak(month => wish.counts(spells, month))
+  } else {
+    calendar.count(month => wish.counts(spells, month))
+  }
+
+  gap = longest_streak(
+    month => kinds_in(spells, month).is_empty() and spells.any(spell => spell.run.last < month)
+  )
+  found = assess(story.history, [wish.requirement(needed), :no_gap_over(needed)])
+  for at, (real, is_met) in [(months, months >= needed), (gap, gap <= needed)] {
+    (total, result) = (found[at].total, found[at].result)
+    expect total.lowest <= real <= total.highest
+    if is_exact { expect total.lowest == total.highest }
+    if result != :not_yet_met or (is_exact and not spells.is_empty()) {
+      expect result == if is_met { :met } else { :not_met }
+    }
+  }
 }
 
 test "at every answer the page agrees with the real career, and at the last it's exact" (
   career: Career,
   extra: Delay,
   pick: u8,
+  wish: Wish,
 ) {
+  set_time_limit(120s)
   (spells, needed) = (spells_of(career), 2 + extra)
   sentences = spells.map(spell => spell.sentence) + ["I have {needed} months in the ICU."]
   var statement = Statement(1, "", sentences.join("\n\n"))
   for answered in 0..=2 * spells.size {
-    story = Story(statement.paragraphs, today)
+    story = Story(statement.paragraphs, today, registered: wish.registered())
     doubts = doubts_of(story, checks_of(story))
     expect answered + doubts.size <= 2 * spells.size
     expect_agreement(story, spells, needed, doubts.is_empty())
+    expect_true_results(story, spells, wish, needed, doubts.is_empty())
     if doubts.is_empty() { break }
 
     doubt = doubts[pick % doubts.size]
