@@ -96,7 +96,7 @@ const parts = word_set("""
 // Words that may be about just some of a job leave it partly unpaid, which overstates neither
 // total. It's none for words about some other volunteering.
 fn as_far_as_it_goes(said: Pay, job: Draft, phrase: [Piece], at: Int) -> Pay? {
-  is_verb = phrase[at].text is "volunteered" | "volunteering"
+  is_verb = phrase[at].text is "volunteered" | "volunteering" or word_at(phrase, at - 1) == "i"
   next = word_at(phrase, at + 1)
   if word_at(phrase, 0) is "after" | "before"
       and not has_date(phrase)
@@ -108,9 +108,10 @@ fn as_far_as_it_goes(said: Pay, job: Draft, phrase: [Piece], at: Int) -> Pay? {
     return if is_verb and next == "to" { :partly_unpaid } else { said }
   }
 
-  // "I volunteered for night shifts" says nothing of pay.
+  // "I volunteered for night shifts" says nothing of pay, nor "I am a volunteer" of a job that's over.
   is_offer = is_verb and next is "to" | "for" and not has_length(phrase)
-  if is_offer or is_elsewhere(phrase) { return none }
+  is_present = has_pair(phrase, "i", "am") or has_pair(phrase, "i", "volunteer")
+  if is_offer or is_elsewhere(phrase) or (is_present and job.end is not none) { return none }
   is_part = has_word(phrase, parts)
     or phrase.any(piece => piece.word() == "also")
     or (has_length(phrase) and job.end is not none)

@@ -17,7 +17,7 @@ const after_a_denial = word_set("a an any as be been being get receive even on t
 
 // `earlier` is the sentence before, which "It was unpaid" is about.
 pub fn pay_at(sentence: [Piece], at: Int, earlier: [Piece]) -> Pay? {
-  said = try (pay_for(sentence[at].text) else promotion_at(sentence, at))
+  said = try (pay_for(sentence[at].text) else idiom_at(sentence, at))
   (from, to) = phrase_around(sentence, at)
   (lead, rest) = (sentence[from..at], sentence[at + 1..to])
   if has_cue(lead, [:plan]) or is_someone_elses(lead, rest) or is_for_extras(rest) { return none }
@@ -39,8 +39,12 @@ fn is_hiring(piece: Piece) -> Bool {
   piece.is_cue([:start, :work, :role]) or piece.text is "employee" | "absorbed" | "regularized"
 }
 
-// A volunteer who "became a staff nurse", or was "later a staff nurse", was hired.
-fn promotion_at(sentence: [Piece], at: Int) -> Pay? {
+// A volunteer who was "taken on as staff", "became a staff nurse" or was "later a staff nurse" was hired.
+fn idiom_at(sentence: [Piece], at: Int) -> Pay? {
+  pair = (wording_at(sentence, at - 1), sentence[at].text)
+  if pair is ("for", "free") and not has_cue(sentence[..at], [:workplace]) { return :unpaid }
+  if pair is ("as", "staff") { return :paid }
+
   is_promoted = sentence[at].text == "staff nurse"
     and sentence[max(0, at - 3)..at].any(
       it => it.is_cue([:appointment]) or it.word() is "then" | "later"
@@ -49,20 +53,21 @@ fn promotion_at(sentence: [Piece], at: Int) -> Pay? {
 }
 
 const leading = word_set("supervised supervising mentored trained taught led coordinated managed")
-const others = word_set("nurses staff workers doctors coordinator")
+const others = word_set("nurses staff workers doctors coordinator patients hospital")
 
 // These are "I supervised a volunteer", "with volunteer nurses" and "my sister was a volunteer".
 fn is_someone_elses(lead: [Piece], rest: [Piece]) -> Bool {
   near = lead[max(0, lead.size - 3)..]
   if near.any(piece => piece.word() is "as" | "one") { return false }
   subject = near.find_last_where(piece => piece.word() == "i") else 0
-  near[subject..].any(piece => leading.has(piece.text) or piece.is_cue([:relative, :personal]))
+  near[subject..].any(piece => leading.has(piece.text) or piece.is_cue([:relative, :personal]) or piece.text is "patients" | "who")
+    or (word_at(lead, lead.size - 2), word_at(lead, lead.size - 1)) is ("with", "a") and rest.is_empty()
     or others.has(wording_at(rest, 0))
 }
 
-const extras = word_set("overtime extra increase raise rise cut")
+const extras = word_set("overtime extra increase raise rise cut wages well enough much time")
 
-// Given the words that follow, finds "unpaid overtime" and "an unpaid internship".
+// Given the words that follow, finds "unpaid overtime", "not paid on time" and "an unpaid internship".
 fn is_for_extras(rest: [Piece]) -> Bool {
   has_word(rest[..min(2, rest.size)], extras) or has_cue(rest[..min(1, rest.size)], [:study])
 }

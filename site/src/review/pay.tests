@@ -34,6 +34,8 @@ test "a job that's called volunteer or unpaid doesn't count" {
     "{er_job} It was unpaid.",
     "{er_job} I wasn't paid.",
     "{er_job} I received no salary.",
+    "{er_job} I worked for free.",
+    "{er_job} They did not pay me.",
     "{er_job} I was a volunteer, and paid a training fee.",
     "{er_job} I was a volunteer, and was never hired.",
     "{er_job} I was a volunteer. I have two years of paid experience.",
@@ -55,6 +57,7 @@ test "one in which she was also hired or paid adds only to the highest total" {
     "{er_job} From January to June 2018 I was unpaid.",
     "I worked in the ER {dates}, first as a volunteer and then as a staff nurse.",
     "I volunteered in the ER {dates}. I was hired in January 2019.",
+    "I volunteered in the ER {dates}. I was later taken on as staff.",
     "I volunteered in the ER {dates}. In January 2019 I became a paid staff nurse.",
     "I volunteered in the ER {dates}. I was paid for the last six months.",
   ] {
@@ -82,6 +85,13 @@ test "nor does other volunteering, or other people's" {
     "I supervised volunteers.",
     "I trained volunteer nurses.",
     "My sister was a volunteer there.",
+    "I worked with a volunteer.",
+    "I cared for patients who could not pay.",
+    "I cared for voluntary patients.",
+    "I was not paid well.",
+    "My salary was not paid on time.",
+    "I am a Red Cross volunteer.",
+    "I volunteer at my church.",
     "I was not a volunteer.",
     "I often worked unpaid overtime.",
     "I volunteered for night shifts.",
