@@ -31,7 +31,9 @@ const conjunctions = word_set("since after before while when")
 fn start_of(sentence: [Piece], amount: Int) -> Int {
   if word_at(sentence, amount - 1) == "with" { return amount }
   from = phrase_around(sentence, amount).0
-  opens = prepositions.has(sentence[0].word()) or (from == 1 and topic_at(sentence, 0) is not none)
+  opens = prepositions.has(sentence[0].word())
+    or (from == 1 and topic_at(sentence, 0) is not none)
+    or (sentence[0].word() is "of" | "out" and [3, 4].any(at => is_window(sentence, at)))
   own_words = if conjunctions.has(sentence[0].word()) and word_at(sentence, 1) == "i" {
     2
   } else {
@@ -79,10 +81,15 @@ fn goes_on(sentence: [Piece], amount: Int, from: Int) -> Bool {
     return true
   }
 
-  // These are "of paid and continuous experience" and "here and abroad".
+  // These are "of paid and continuous experience", "here and abroad" and ", post-registration".
   noun = sentence[amount..to].find_where(piece => nouns.has(piece.text))
-  (noun is some(at) and amount + at > from)
-    or (to == from + 2 and topic_at(sentence, from + 1) is not none)
+  word = from + 1 + Int(word_at(sentence, from + 1) == "post")
+  if noun is some(at) and amount + at > from { return true }
+  if to == word + 1 and topic_at(sentence, word) is not none { return true }
+
+  // In "of continuous, full-time, paid experience", the noun is yet to come.
+  is_adjective = noun is none and to == from + 2 and word_at(sentence, amount + 1) == "of"
+  is_adjective and to < sentence.size and goes_on(sentence, amount, to)
 }
 
 // What follows is about the use of the experience, as in "to offer a hospital abroad".

@@ -52,7 +52,10 @@ pub fn option_at(pieces: [Piece], at: Int, topic: Topic, amount: Int) -> Wording
 
 // Reads "in the last five years", "within the past year", and "two years in the last five".
 fn window_at(pieces: [Piece], at: Int, amount: Int) -> (Option, Int, Int)? {
-  if pieces[at].word() is not ("last" | "past" | "recent") { return none }
+  if pieces[at].word() is not ("last" | "past" | "recent" | "previous" | "preceding") {
+    return none
+  }
+
   var from = at - Int(word_at(pieces, at - 1) == "most")
   from -= 1 + Int(word_at(pieces, from - 1) == "the")
   if word_at(pieces, from) is not ("in" | "within" | "over" | "during" | "of") { return none }
@@ -126,6 +129,7 @@ fn describes_work(pieces: [Piece], at: Int) -> Bool {
   next = pieces.get(at + 1) else return true
   after_an_adjective.has(next.text)
     or next.meaning is :ward(_) | :unknown_ward | :hours(_)
+    or (next.word() != "" and pieces.get(at + 2)?.ward() is not none)
     or next.is_cue([:work, :role, :title, :workplace])
     or (next.word() is "since" | "after" and pieces[at].word() != "straight")
 }
@@ -146,7 +150,7 @@ fn registration_at(pieces: [Piece], at: Int, amount: Int) -> (Int, Int)? {
   }
 
   var from = at - 1
-  while before_registering.has(word_at(pieces, from)) { from -= 1 }
+  while before_registering.has(wording_at(pieces, from)) { from -= 1 }
   if word_at(pieces, from) is "post" | "after" | "since" | "following" { return (from, at + 1) }
 
   // Another word before it, as in "a UK registered nurse", may name some other register.

@@ -108,7 +108,8 @@ fn as_far_as_it_goes(said: Pay, job: Draft, phrase: [Piece], at: Int) -> Pay? {
     return if is_verb and next == "to" { :partly_unpaid } else { said }
   }
 
-  // "I volunteered for night shifts" says nothing of pay, nor "I am a volunteer" of a job that's over.
+  // "I volunteered for night shifts" says nothing of pay, nor "I am a volunteer" of a job that's
+  // over.
   is_offer = is_verb and next is "to" | "for" and not has_length(phrase)
   is_present = has_pair(phrase, "i", "am") or has_pair(phrase, "i", "volunteer")
   if is_offer or is_elsewhere(phrase) or (is_present and job.end is not none) { return none }

@@ -39,7 +39,8 @@ fn is_hiring(piece: Piece) -> Bool {
   piece.is_cue([:start, :work, :role]) or piece.text is "employee" | "absorbed" | "regularized"
 }
 
-// A volunteer who was "taken on as staff", "became a staff nurse" or was "later a staff nurse" was hired.
+// A volunteer who was "taken on as staff", "became a staff nurse" or was "later a staff nurse" was
+// hired.
 fn idiom_at(sentence: [Piece], at: Int) -> Pay? {
   pair = (wording_at(sentence, at - 1), sentence[at].text)
   if pair is ("for", "free") and not has_cue(sentence[..at], [:workplace]) { return :unpaid }
@@ -60,14 +61,20 @@ fn is_someone_elses(lead: [Piece], rest: [Piece]) -> Bool {
   near = lead[max(0, lead.size - 3)..]
   if near.any(piece => piece.word() is "as" | "one") { return false }
   subject = near.find_last_where(piece => piece.word() == "i") else 0
-  near[subject..].any(piece => leading.has(piece.text) or piece.is_cue([:relative, :personal]) or piece.text is "patients" | "who")
-    or (word_at(lead, lead.size - 2), word_at(lead, lead.size - 1)) is ("with", "a") and rest.is_empty()
+  near[subject..].any(
+    piece => leading.has(piece.text)
+      or piece.is_cue([:relative, :personal])
+      or piece.text is "patients" | "who"
+  )
+    or (word_at(lead, lead.size - 2), word_at(lead, lead.size - 1)) is ("with", "a")
+      and rest.is_empty()
     or others.has(wording_at(rest, 0))
 }
 
 const extras = word_set("overtime extra increase raise rise cut wages well enough much time")
 
-// Given the words that follow, finds "unpaid overtime", "not paid on time" and "an unpaid internship".
+// Given the words that follow, finds "unpaid overtime", "not paid on time" and "an unpaid
+// internship".
 fn is_for_extras(rest: [Piece]) -> Bool {
   has_word(rest[..min(2, rest.size)], extras) or has_cue(rest[..min(1, rest.size)], [:study])
 }

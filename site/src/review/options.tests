@@ -43,7 +43,7 @@ test "one after registration waits for the month" {
 const icu = Scope { wards: [:intensive_care] }
 
 test "words that plainly say the same are read the same" {
-  for (scope, wordings) in [
+  cases: List<(Scope, List<Text>)> = [
     (
       Scope { ..icu, within_last: 60 },
       [
@@ -53,6 +53,8 @@ test "words that plainly say the same are read the same" {
         "I have two years in the ICU during the most recent five years",
         "Over the past five years, I have worked in the ICU for two years",
         "In the last five years I have gained two years of ICU experience",
+        "Of the last five years, I spent two years in the ICU",
+        "I have two years of ICU experience in the preceding five years",
       ],
     ),
     (
@@ -74,6 +76,8 @@ test "words that plainly say the same are read the same" {
         "I have two years in the ICU since I was licensed",
         "I have two years as a registered nurse in the ICU",
         "I have two years as a licensed ICU nurse",
+        "I have two years of ICU experience, post-registration",
+        "I have two years in the ICU since I became a registered nurse",
         "Since becoming a registered nurse, I have gained two years in the ICU",
       ],
     ),
@@ -85,10 +89,13 @@ test "words that plainly say the same are read the same" {
         "I have two years of paid and full-time ICU experience",
         "I have two years of full-time ICU experience, all paid",
         "I have two years of full-time ICU work with pay",
+        "I have two years of solid, full-time, paid ICU experience",
+        "I have two years of full-time paid adult ICU experience",
         "I am an ICU nurse with two years of paid full-time experience",
       ],
     ),
-  ] {
+  ]
+  for (scope, wordings) in cases {
     for sentence in wordings {
       expect (sentence, check(sentence).outcome?.scope) == (sentence, some(scope))
     }
@@ -110,6 +117,7 @@ test "any other condition leaves a claim unchecked, and so does a field that isn
     "of ICU experience with gaps",
     "of ICU experience with continuous monitoring",
     "of continuous hospital experience",
+    "of continuous, full-time, recent ICU experience",
     "of pre-registration ICU experience",
     "of ICU experience before registration",
     "of ICU experience after registration in the UK",
