@@ -75,10 +75,6 @@ pub proof fn met_limits_leave_no_longer_gap(
   spec marked = gaps.at_their_widest(history)
   claim gap.last - gap.first + 1 <= limit
 
-  prove every month in gap.first..=gap.last { marked.any(run => run.has(month)) } by {
-    gaps.no_gap_is_missed(history, real, month)
-  }
-
   one_run_has_all(marked, gap.first, gap.last)
 }
 
@@ -108,8 +104,6 @@ pub proof fn unmet_limits_have_a_longer_gap(history: History, limit: GapLimit, r
 proof fn unexplained_is_real(history: History, real: [Run], gap: Run) {
   require history.allows(real), gaps.unexplained(history).has(gap), gap.first <= gap.last
   claim is_real_gap(history, real, gap)
-
-  prove every month in gap.first..=gap.last { gaps.unexplained(history).any(it => it.has(month)) }
 
   prove every run in real {
     run.last < gap.first

@@ -13,17 +13,11 @@ pub fn lowest(parts: [Part], frame: Run) -> Int {
     invariant best >= 0 and is_run_floor(parts, frame, best)
 
     for window in windows_in(parts, stretch) {
-      invariant best >= 0 and is_run_floor(parts, frame, best)
-
       if window.length() > best { best = max(best, run_in_sure_months(parts, frame, window)) }
     }
   }
 
-  for at in 0..parts.size {
-    invariant best >= 0 and is_run_floor(parts, frame, best)
-
-    best = max(best, run_in_job(parts, frame, at))
-  }
+  for at in 0..parts.size { best = max(best, run_in_job(parts, frame, at)) }
 
   best
 }
@@ -105,11 +99,7 @@ pub fn highest(parts: [Part], frame: Run) -> Int {
     invariant longest >= 0 and none_is_longer(parts, frame, last, longest)
     invariant first <= last and none_begins_before(parts, frame, first, last)
 
-    while first <= last and not may_be_unbroken(parts, Run(first, last)) {
-      invariant first <= last + 1 and none_begins_before(parts, frame, first, last)
-
-      first += 1
-    }
+    while first <= last and not may_be_unbroken(parts, Run(first, last)) { first += 1 }
 
     longest = max(longest, last + 1 - first)
   }

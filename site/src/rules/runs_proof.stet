@@ -2,7 +2,7 @@
 import ./months { Run }
 import ./totals { Part }
 import ./totals_proof { ceiling_after_run, room, total_room }
-import ./truth { has_run, is_in, is_possible, is_unbroken, is_worked, worked }
+import ./truth { has_run, is_in, is_possible, is_unbroken, is_worked }
 
 // However the dates are read, this many months in a row were worked.
 pub spec fn is_run_floor(parts: [Part], frame: Run, months: Int) -> Bool {
@@ -45,9 +45,9 @@ pub proof fn piece_is_worked(
   spec end = to - months + 1
   claim has_run(parts, real, false, frame, months)
 
-  prove total_room(parts, :away, window.first, window.last + 1) >= 0
-  prove from < end
   spoiled_fits(parts, real, window, months, parts.size, from, end)
+
+  // Fewer starts are spoiled than there are.
   prove spoiled(parts, real, months, parts.size, from, end) < end - from
   one_is_left(parts, real, months, from, end)
 }
@@ -111,21 +111,12 @@ proof fn one_more_spoils(parts: [Part], real: [Run], months: Int, i: Int, from: 
   if from < to { one_more_spoils(parts, real, months, i, from, to - 1) }
 }
 
-pub proof fn run_is_counted(parts: [Part], real: [Run], generous: Bool, from: Int, to: Int) {
-  require from <= to, every month in from..to { is_worked(parts, real, generous, month) }
-  claim worked(parts, real, generous, from, to) == to - from
-  decreases to - from
-
-  if from < to { run_is_counted(parts, real, generous, from, to - 1) }
-}
-
 // Months that were all worked are no more than the jobs have room for.
 pub proof fn run_fits_jobs(parts: [Part], real: [Run], from: Int, to: Int) {
   require is_possible(parts, real), from <= to
   require every month in from..to { is_worked(parts, real, true, month) }
   claim to - from <= total_room(parts, :jobs, from, to)
 
-  run_is_counted(parts, real, true, from, to)
   ceiling_after_run(parts, from, from, to, 0)
 }
 
@@ -153,14 +144,7 @@ pub proof fn floor_is_below_ceiling(
   claim floor <= ceiling
 
   prove is_possible(strict + spells, whole)
-  prove has_run(strict + spells, whole, false, frames.0, floor)
-  prove every month: Int {
-    if frames.0.first <= month and is_worked(strict + spells, whole, false, month) {
-      frames.1.first <= month and is_worked(lax, real, true, month)
-    }
-  }
 
-  prove has_run(lax, real, true, frames.1, floor)
   no_run_is_longer(lax, real, frames.1, floor, ceiling)
 }
 
