@@ -2,7 +2,8 @@
 
 An editor for a nurse's career statement. It reads the dates, wards and weekly hours out of
 ordinary sentences, draws a timeline beside each paragraph, marks gaps and overlaps, and tests
-claims such as "over four years in intensive care" against the jobs that are described.
+claims such as "over four years in intensive care" against the jobs that are described. It also
+checks a nurse against an employer's requirements.
 
 It runs in the browser and has no server. It's written in Stet, whose pages are experimental, and
 has been tried only in Chromium.
@@ -19,8 +20,10 @@ The first visit shows an example. Choose **New statement**, and type or paste yo
 - **Dates to pin down** asks first for the vague date that most affects an unsettled claim, and
   writes your answer into the sentence.
 - **Explain**, on a gap, adds a sentence that has the gap's dates.
-- Copy the statement as plain text, or print it with its checks. Statements are saved in this
-  browser alone, so copy any that you need to keep.
+- Under **Requirements**, pick the statement's employer and give the month of registration.
+  **Employers** adds, edits and deletes them, and **Who fits** ranks all your statements against one.
+- Copy the statement as plain text, or print it with its checks and results. Statements and
+  employers are saved in this browser alone, so copy any that you need to keep.
 
 ## Its rules
 
@@ -32,13 +35,19 @@ and claims that were read from each paragraph, and stop at the values that the p
 - **A month worked in two jobs counts once.** No month after the current one counts at all.
 - **The real total lies between the lowest and the highest,** however the vague dates turn out. The
   lowest is at least the number of sure months, less any undated leave, and the highest at most the
-  number of possible ones.
+  number of possible ones. A total within the last N months, or after registration, has just those
+  months. While it waits for the month of registration, its lowest is 0.
+- **A continuous total is no more than the same total without that option.** However the dates turn
+  out, some run is as long as its lowest. None is longer than its highest, unless that's been held
+  down to the highest number of months in all.
 - **Study and leave add no months of practice,** and nor do personal time and work outside nursing.
 - A job adds to a lowest total exactly when it's known to be nursing and had no break of unknown
-  length. For full-time work, it has to be known to be full-time too. For wards, it has to name one,
-  and none outside them, so a job adds nothing to a ward that it shares or only covered.
+  length. For full-time work, it has to be known to be full-time too, and for paid work, to have no
+  unpaid part. For wards, it has to name one, and none outside them, so a job adds nothing to a ward
+  that it shares or only covered.
 - A job adds to a highest total exactly when it may have been nursing. For full-time work, it can't
-  be known to be part-time. For wards, it has to name one of them or have covered it.
+  be known to be part-time, and for paid work, it can't be wholly unpaid. For wards, it has to name
+  one of them or have covered it.
 - The exception to both is a move that takes its end from its job. It adds only to wards' totals.
 
 **Time away**
@@ -49,7 +58,7 @@ and claims that were read from each paragraph, and stop at the values that the p
 - A move that's given its job's end may last to that end, and reaches no further.
 - **Personal time that may have been inside a job comes off the lowest total,** by the rule below
   for leave, unless it was read as beside work. It never comes off the highest.
-- The months that were found of undated leave come off every lowest total.
+- The months that were found of undated leave come off every lowest count of months.
 
 **Leave**
 
@@ -73,7 +82,21 @@ and claims that were read from each paragraph, and stop at the values that the p
   "and". Then each also needs a month, in its lowest total to be supported, and in its highest not
   to be unsupported. Those are the totals that go with its status. With "each", every ward that was
   read from the claim has to meet the amount.
-- **A claim in which the page found a condition is never supported.** It's marked as not checked.
+- **A claim in which the page found a condition that it can't test is never supported.** It's marked
+  as not checked.
+
+**Requirements**
+
+- Each gets one result. For experience, it's Met exactly when its lowest total reaches the amount,
+  and Not met exactly when its highest falls short. Those are the totals that go with its result,
+  and a claim with the same wards and options has the same ones.
+- **Experience is Met only if it's met however the vague dates turn out, and Not met only if it's
+  met in none of those ways.** None after registration is Met while that month is blank.
+- **If a gap limit is Met, no real gap is longer.** It's never Met with nothing dated, or with a job
+  that was read as on and off or left early. **If it's Not met, its longest unexplained run is a real
+  gap that's too long.**
+- Who fits keeps every statement's line, and puts those that meet all first and those with any Not
+  met last.
 
 **Gaps and overlaps**
 
@@ -89,20 +112,29 @@ and claims that were read from each paragraph, and stop at the values that the p
 
 - Each month of a vague date is a possible answer, and keeps just the readings that agree with it.
 - However the periods' dates are narrowed, **a supported claim never turns unsupported,** and the
-  months that were sure stay in the lowest total, less any undated leave.
+  months that were sure stay in the lowest count of months, less any undated leave, unless that
+  waits for the month of registration.
 - Nor does the reverse happen, and the highest gains no impossible months, unless an answer shows
   that leave which came off may have fallen between two jobs.
 - With every date exact, and no doubt about which jobs count, a career's two totals are the same,
-  unless a move, personal time or undated leave comes off the lowest.
+  unless a move, personal time or undated leave comes off the lowest, or it waits for the month of
+  registration. For a continuous total, that's only tested.
 
-A statement is deleted only after a yes. That proof trusts Stet's model of how a page runs. Deleting
-it removes no other, and doesn't free its id for a new one.
+A statement or an employer is deleted only after a yes. That proof trusts Stet's model of how a page
+runs. Deleting a statement removes no other, and doesn't free its id for a new one. Deleting an
+employer removes no other, and changes no statement but to leave its own with none picked.
 
 These are **only tested**.
 
 - Reading the sentences: which words are dates, wards, hours, titles, moves, study, personal time,
-  leave, breaks, claims or conditions. The page goes by English keywords, and if it misreads a
-  sentence, the verdict can be wrong.
+  leave, breaks, pay, claims or conditions, and which options a claim's words give it. The page goes
+  by English keywords, and if it misreads a sentence, the verdict can be wrong.
+- How many spells some leave came in, where each may have fallen, and that a move shares its job's
+  pay.
+- That a continuous total's range is no wider than it has to be, for a job with one spell of leave or
+  for jobs with two dates each. With undated leave in its own paragraph, the lowest takes it to have
+  cut every run, so it may be lower than any that could really happen.
+- That a gap limit is Met or Not met whenever it can be, the form's refusals, and the order by name.
 - Whether the words put some leave inside a job, or give only its starting month, and that it takes
   off no more than its length.
 - Which job undated leave goes with, and that a part of a claim takes on its conditions.
@@ -116,7 +148,7 @@ These are **only tested**.
 - Editing, saving, and all that's worded or drawn.
 
 One test makes up careers, tells them vaguely and answers each prompt. At every step it compares the
-totals, the verdict and the gaps with a count by hand.
+totals, the verdict, the requirements' results and the gaps with a count by hand.
 
 It doesn't read dates such as "last year", or claims in hours.
 
@@ -204,11 +236,30 @@ plans, as in "a BSN graduate with six years of ICU experience". *Limit:* there i
 as "experience" or "work". "I worked there for six years" is missed, unless it's in its job's
 paragraph.
 
-**A claim with a condition is not checked.** It's quoted whole, and its note names the condition.
-That's a date, or a keyword for when, continuity, pay, registration, setting or country, in the
-claim, in a phrase that carries it on, or in the opening of its sentence. A hospital's name isn't a
-condition, and nor is the pay or place that's given with a job's own dates. *Limit:* a condition
-in other words, or in another sentence, is missed.
+**A job that's called volunteer, voluntary or unpaid isn't paid work,** and its timeline says so. So
+is one "without pay". It's partly unpaid, with a hint, if the nurse was also hired or paid in it, or
+if the words may be about a part of it, as "at first" is. Unpaid leave or overtime, other people's
+volunteering and what the nurse "also" volunteered for change nothing. A move within a job has that
+job's pay, and one that may outlast an unpaid job is partly unpaid. *Limit:* the words have to be in
+the job's paragraph. **A job that's unpaid in any other words, such as "for an allowance only", is
+taken as paid.** A partly unpaid job has no sure paid month, even if the month of hiring is given,
+until its two parts are told as two jobs.
+
+**Each mention of leave is one spell,** so six undated months may cut a run once. With "in total",
+"in all" or the like, they may have been taken a month at a time. *Limit:* "I took six months of sick
+leave" is one spell even if it was several, which can overstate a continuous total.
+
+**A claim takes the options that it plainly states,** and its note lists them. These are "in the last
+five years" or "within the past year"; "paid" or "salaried"; "post-registration", "since I was
+licensed" or "as a registered nurse"; and "continuous", "consecutive", "in a row" or "without a
+break". *Limit:* a hedge, as in "mostly paid", leaves it not checked. So do "post-qualification" and
+"for the past four years", whose years are its only amount.
+
+**A claim with any other condition is not checked.** It's quoted whole, and its note names that
+condition. That's a date, or a keyword for when, continuity, pay, registration, setting or country,
+in the claim, in a phrase that carries it on, or in the opening of its sentence. A hospital's name
+isn't a condition, and nor is the pay or place that's given with a job's own dates. *Limit:* a
+condition in other words, or in another sentence, is missed.
 
 **"Including two years in the ICU" takes on the conditions and the "full-time" of the claim before
 it.** So do "of which", "two of them" and "This includes", and each later claim in the same list.
@@ -307,22 +358,27 @@ does the rule that leave which may have been inside a job comes off the lowest t
 | Which March is "from March to early 2019"? | March 2019, which gives the lower total. March 2018 is likelier, but would add a year on a guess. |
 | Are NICU, PICU and coronary care "intensive care"? | No. They have their own totals. |
 | What of "five years in wound care", or "as a head nurse"? | It's marked as not checked. But a claim that names a known ward is tested against every job on that ward, whatever hospital it names. |
-| Is "registered nurse" a condition? | It is in "four years as a registered nurse". Before the amount, as in "I have been a registered nurse for ten years", it's taken as a title, and the claim is tested against all nursing. |
+| Is "registered nurse" a condition? | It is in "four years as a registered nurse", which counts from the month of registration. Before the amount, as in "I have been a registered nurse for ten years", it's taken as a title, and the claim is tested against all nursing. |
 | What does "summer" or "early 2020" mean? | March to August, and January to April. "Around 2020" is 2019 to 2021, "the late 2010s" 2016 to 2019, and 03/04/2020 is March or April. |
 | Is the time since the last job a gap? | Yes. The time before the first period isn't. |
+| Does work outside nursing that was "on and off" hold up a gap limit? | Yes, since it may hide a gap too. |
+| Does each of a requirement's wards need a month? | No. They're only added together, unlike those that a claim joins by "and". |
+| Does "I was licensed in June 2021" give the month of registration? | No. Only its field does. A month that's refused there leaves the saved one in use. |
+| Does choosing a statement in Who fits pick that employer for it? | No, it only opens it. |
 
 ## The code
 
 It's in site/src.
 
-- rules/ has the months, totals, verdicts, gaps and pinning. truth.stet defines what a total means.
+- rules/ has the months, totals, runs, verdicts, requirements, gaps and pinning. truth.stet defines
+  what a total means.
 - reading/ turns a paragraph into periods and claims. To teach it a ward's name or a phrase, add
-  that to vocabulary.txt. The words for conditions, relatives, patients and illnesses are in
-  conditions.stet, family.stet, postings.stet and activity.stet.
+  that to vocabulary.txt. The words for conditions, options, pay, relatives, patients and illnesses
+  are in conditions.stet, options.stet, pay_words.stet, family.stet, postings.stet and activity.stet.
 - review/ applies the rules to a whole statement, and words the results.
 - desk.stet and findings.stet hold the state, and views/ draws it.
 
-It uses Stet's look, icons, sortable list, data table, undo, menus, dialogs, toasts and tooltips.
-It leaves out code_view's field, which is made for code and whose marks have no kinds; shortcuts,
-which leaves Ctrl+Z to each field, where here it has to span paragraphs; and panes, which fill a
-fixed space, where this page scrolls as a whole.
+It uses Stet's look, icons, sortable list, data table, undo, menus, dialogs, toasts, tooltips and
+MultiSelect. It leaves out code_view's field, which is made for code and whose marks have no kinds;
+shortcuts, which leaves Ctrl+Z to each field, where here it has to span paragraphs; and panes, which
+fill a fixed space, where this page scrolls as a whole.

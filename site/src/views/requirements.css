@@ -4,7 +4,7 @@
 }
 
 header { display: flex; flex-wrap: wrap; align-items: center; gap: 0.5rem 1.25rem }
-header h2 { flex: 1 0 auto }
+header h2 { flex: 1 1 auto }
 
 header :global(label) {
   display: flex;
