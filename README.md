@@ -33,10 +33,10 @@ and claims that were read from each paragraph, and stop at the values that the p
 **Totals**
 
 - **A month worked in two jobs counts once.** No month after the current one counts at all.
-- **The real total lies between the lowest and the highest,** however the vague dates turn out. The
-  lowest is at least the number of sure months, less any undated leave, and the highest at most the
-  number of possible ones. A total within the last N months, or after registration, has just those
-  months. While it waits for the month of registration, its lowest is 0.
+- **The real total lies between the lowest and the highest,** however the vague dates turn out.
+  Unless it's continuous, the lowest is at least the number of sure months, less any undated leave,
+  and the highest at most the number of possible ones. A total within the last N months, or after
+  registration, has just those months. While it waits for the month of registration, its lowest is 0.
 - **A continuous total is no more than the same total without that option.** However the dates turn
   out, some run is as long as its lowest. None is longer than its highest, unless that's been held
   down to the highest number of months in all.
@@ -89,7 +89,7 @@ and claims that were read from each paragraph, and stop at the values that the p
 
 - Each gets one result. For experience, it's Met exactly when its lowest total reaches the amount,
   and Not met exactly when its highest falls short. Those are the totals that go with its result,
-  and a claim with the same wards and options has the same ones.
+  and a claim about the whole career with the same wards and options has the same ones.
 - **Experience is Met only if it's met however the vague dates turn out, and Not met only if it's
   met in none of those ways.** None after registration is Met while that month is blank.
 - **If a gap limit is Met, no real gap is longer.** It's never Met with nothing dated, or with a job
