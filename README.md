@@ -182,6 +182,30 @@ A claim that says "in the last N years", "paid", "post-registration" or "continu
 the same options. **Dates to pin down** treats a requirement that's Not yet met as it does an
 unsettled claim.
 
+### When it will be met
+
+Where an experience requirement isn't Met, its note ends with the first month in which it will be,
+if the current work goes on. In Who fits, a nurse who doesn't meet all the requirements gets "Ready
+in" the first month in which she'll meet them all at once, gap limits included. Both look up to 24
+months past the current one, and otherwise say nothing. Gap requirements and claims get no month.
+
+These months assume the following.
+
+- **A job that's told as still going on carries on,** as with "since" or "to the present", with the
+  same wards, hours and pay. One with a stated end stops there, even if that's in the future.
+- **A job that hasn't begun adds nothing,** since it isn't current work.
+- **It has to be Met, and not just possible.** So the month is for the lowest total, and pinning a
+  date down may bring it forward. There's none after registration while that month is blank, and
+  none from a job that adds only to the highest totals.
+- **Time away that may not be over carries on too.** That's leave "since" a month, and leave or a
+  move that has only a starting month. So give its end. No other leave is taken unless it's dated.
+- **The past stays in the past.** A job "since 2027" has begun by today, and undated leave in a job's
+  paragraph has been taken. Opened in the month that it named, the page no longer knows that, so it
+  may ask for those dates before it says Met. Undated leave in its own paragraph comes off every
+  lowest total, as it does today.
+- **"The last N months" move with the month,** so older work drops out as new work comes in. A
+  requirement that's Met today may not be by then, and "Ready in" allows for that.
+
 ## How it reads a sentence
 
 Each of these goes by keywords, so each has a limit.
@@ -344,7 +368,9 @@ patients. *Limit:* "patients stabilized in the ER" still shares the job.
 ## Decided questions
 
 The brief left these open. They're now decided, and the other choices and limits above stand. So
-does the rule that leave which may have been inside a job comes off the lowest total.
+does the rule that leave which may have been inside a job comes off the lowest total. So do the
+choices on "for the past four years" and the like, "as a registered nurse", moves in a volunteer
+job, other work that was on and off, and choosing a statement in Who fits.
 
 | Question | What the page does |
 |-|-|
