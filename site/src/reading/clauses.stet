@@ -8,8 +8,8 @@ import ./postings { with_wards_marked }
 import ./tokens { Span }
 import ./vocabulary { Cue }
 
-// A date, and where it's written.
-pub data Written { months: Run, span: Span }
+// A date, and where it's written. "The present" has this month, but isn't a stated end.
+pub data Written { months: Run, span: Span, is_present: Bool }
 
 // What a lone date marks. An `event`, such as passing an exam, is no part of a period.
 pub type Role =
@@ -115,7 +115,7 @@ fn is_credential(phrase: [Piece]) -> Bool {
 
 fn written(piece: Piece, today: Month) -> Written {
   months = if piece.meaning is :date(run) { run } else { Run(today, today) }
-  Written { months, span: piece.span }
+  Written { months, span: piece.span, is_present: piece.meaning is :present }
 }
 
 table role_after(second_last: Str, last: Str) -> Role? {

@@ -26,6 +26,8 @@ pub data Stint {
   end: Span?,
   is_during: Bool,
   is_ongoing: Bool,
+  // It's ongoing, or else runs "to the present", so it ends this month only as yet.
+  carries_on: Bool = false,
   // This is time away with a first month, or a move, that has no end and no whole length.
   is_open: Bool = false,
   // Its two dates aren't its own start and end, but it lies somewhere between them.
@@ -102,6 +104,7 @@ pub fn stint_of(draft: Draft, today: Month) -> Stint {
     end: draft.end?.span,
     is_during: draft.is_during and draft.end is none,
     is_ongoing,
+    carries_on: is_ongoing or (draft.end?.is_present == true and bounded is none),
     is_open,
     is_bounded: bounded is not none,
     is_measured: length is not none and activity is :leave | :study,

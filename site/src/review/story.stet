@@ -50,6 +50,12 @@ pub proof fn entries_are_in_order(passages: [Passage]) {
 }
 
 pub fn Story.new(paragraphs: [Paragraph], today: Month, registered: Month? = none) -> Story {
+  var passages = passages_of(paragraphs, today)
+  share_pay_with_moves(edit passages)
+  joined(passages, today, registered)
+}
+
+pub fn passages_of(paragraphs: [Paragraph], today: Month) -> List<Passage> {
   var passages = paragraphs.map(it => Passage {
     id: it.id,
     text: it.text,
@@ -57,13 +63,12 @@ pub fn Story.new(paragraphs: [Paragraph], today: Month, registered: Month? = non
   })
 
   place_undated_leave(edit passages)
-  share_pay_with_moves(edit passages)
-  joined(passages, today, registered)
+  passages
 }
 
 // Takes the paragraphs as they were read, with their undated leave and their pay placed. The proofs
 // begin here.
-fn joined(take passages: List<Passage>, today: Month, registered: Month?) -> Story {
+pub fn joined(take passages: List<Passage>, today: Month, registered: Month?) -> Story {
   spec told = old passages
   spec every_job = entries_in(told).filter(entry => entry.may_be_practice())
   claim result.history.today == today and result.history.registered == registered

@@ -1,0 +1,140 @@
+import ../rules/entry { Scope }
+import ../rules/months { full_name, month_of }
+import ../rules/requirement { Experience }
+import ./helpers { er_job, told_in_2027 }
+
+fn when_all(text: Str, requirements: [Requirement], registered: Int? = none) -> Text {
+  month = month_of_meeting(told_in_2027(text, registered: registered), requirements)
+  month.map(it => full_name(it)) else "never"
+}
+
+fn months_of(needed: Int, scope: Scope) -> Requirement { :experience(Experience { needed, scope }) }
+
+fn when(text: Str, needed: Int, scope: Scope, registered: Int? = none) -> Text {
+  when_all(text, [months_of(needed, scope)], registered: registered)
+}
+
+const icu = "I have worked in the ICU since January 2026."
+const in_icu = Scope { wards: [:intensive_care] }
+const in_er = Scope { wards: [:emergency] }
+const in_a_row = Scope { is_continuous: true }
+
+test "a job that's told as still going on carries on" {
+  text = each(
+    icu,
+    "I worked in the ICU from January 2026 to the present.",
+    "ICU nurse, January 2026 - present",
+    "I joined the ICU in January 2026 and have worked there until now.",
+    "I started in the ICU in January 2026. I still work there.",
+    "I have worked in the ICU for 15 months up to now.",
+  )
+  expect when(text, 24, in_icu) == "December 2027"
+}
+
+test "it looks from one month ahead to 24" {
+  expect [16, 39, 40].map(needed => when(icu, needed, in_icu))
+    == ["April 2027", "March 2029", "never"]
+}
+
+test "only the current ward gains months" {
+  text = "I worked in the ICU from January 2026 to December 2026.\n\n"
+    + "I have worked in the ER since January 2027."
+  expect when(text, 24, Scope {}) == "December 2027"
+  expect when(text, 6, in_er) == "June 2027"
+  expect when(text, 24, in_icu) == "never"
+}
+
+test "a job stops at its stated end, whether that's in the future or this month" {
+  contract = "I am on a contract in the ICU from January 2026 to December 2027."
+  expect [24, 25].map(needed => when(contract, needed, in_icu)) == ["December 2027", "never"]
+  expect when("I worked in the ICU from January 2026 to March 2027.", 16, in_icu) == "never"
+
+  vague = "I am on a contract in the ICU from January 2026 to 2028."
+  expect [25, 26].map(needed => when(vague, needed, in_icu)) == ["January 2028", "never"]
+}
+
+test "a job keeps its hours and its pay" {
+  full_time = Scope { is_full_time: true }
+  expect when(icu.replace(".", ", 40 hours a week."), 24, full_time) == "December 2027"
+  expect when(icu.replace(".", ", 16 hours a week."), 24, full_time) == "never"
+  expect when(icu, 24, full_time) == "never"
+  expect when(icu.replace("worked", "volunteered"), 1, Scope { is_paid: true }) == "never"
+}
+
+test "months after registration need that month" {
+  scope = Scope { is_after_registration: true }
+  expect when(icu, 12, scope, registered: month_of(2026, 7)) == "June 2027"
+  expect when(icu, 12, scope) == "never"
+}
+
+test "a job that hasn't begun adds nothing" {
+  next = "I am on a contract in the ER from June 2027 to December 2028."
+  expect when("{icu}\n\n{next}", 1, in_er) == "never"
+  expect when("{er_job}\n\n{next}", 25, Scope {}) == "never"
+}
+
+test "two current jobs add one month at a time" {
+  expect when("{icu}\n\nI have also worked in the ER since June 2026.", 24, Scope {})
+    == "December 2027"
+}
+
+test "a vague start is taken at its latest, which is no later than today" {
+  expect when("I have worked in the ICU since 2026.", 12, in_icu) == "November 2027"
+  expect when("I have worked in the ICU since 2027.", 6, in_icu) == "August 2027"
+}
+
+test "older work drops out of the last N months" {
+  text = "I worked in the ICU from April 2025 to September 2025.\n\n"
+    + "I have worked in the ICU since October 2026."
+  expect when(text, 13, in_icu) == "April 2027"
+  expect when(text, 13, Scope { ..in_icu, within_last: 24 }) == "October 2027"
+}
+
+test "leave that's over stays in the past" {
+  text = "{icu} During that time I took three months of maternity leave."
+  expect when(text, 24, in_icu) == "March 2028"
+  expect when(text, 12, Scope { within_last: 12 }) == "March 2028"
+  expect when("{icu}\n\nI took three months of maternity leave.", 24, in_icu) == "March 2028"
+
+  // At worst it ended in February 2027, since a month later it would leave all of 2026 unbroken.
+  expect when(text, 12, in_a_row) == "February 2028"
+}
+
+test "leave with an end in the future puts the month off" {
+  text = "{icu}\n\nI am on maternity leave from February 2027 to June 2027."
+  expect when(text, 24, in_icu) == "May 2028"
+  expect when(text, 14, in_a_row) == "August 2028"
+}
+
+test "time away that may not be over adds no months" {
+  away = each(
+    "I have been on leave since February 2027.",
+    "I was on leave from February 2027 to the present.",
+    "I went on maternity leave in February 2027.",
+    "I took maternity leave.",
+  )
+  expect when("{icu}\n\n{away}", 16, Scope {}) == "never"
+}
+
+test "a move with no end takes the coming months, even if it was only this month" {
+  text = "{icu}\n\nI was transferred to the ER in {each("January", "March")} 2027."
+  expect when(text, 16, in_icu) == "never"
+  expect when(text, 24, Scope {}) == "December 2027"
+  expect when(text, 6, in_er) == if text.contains("March") { "August 2027" } else { "June 2027" }
+}
+
+test "and a move within a volunteer job stays unpaid" {
+  text = "I have volunteered in the ICU since January 2026.\n\n"
+    + "I have been assigned to the ER since March 2027."
+  expect when(text, 6, in_er) == "August 2027"
+  expect when(text, 6, Scope { is_paid: true }) == "never"
+}
+
+test "several requirements have to be met in the same month" {
+  text = "I worked in the ER from January 2025 to December 2025.\n\n{icu}"
+
+  // The ER's twelve months are all within the last 36 up to December 2027.
+  er = months_of(12, Scope { ..in_er, within_last: 36 })
+  expect when_all(text, [er, months_of(24, in_icu)]) == "December 2027"
+  expect when_all(text, [er, months_of(25, in_icu)]) == "never"
+}
