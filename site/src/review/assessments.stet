@@ -1,6 +1,9 @@
 // Tests a statement against each of an employer's requirements.
 import ../rules/history { History, Total }
+import ../rules/months { Month }
 import ../rules/requirement { Requirement, Result }
+import ./outlook { month_of_meeting }
+import ./story { Story }
 
 pub data Assessment { requirement: Requirement, total: Total, result: Result }
 
@@ -17,4 +20,10 @@ pub fn assess(history: History, requirements: [Requirement]) -> List<Assessment>
     total: asked.total_in(history),
     result: asked.result_in(history),
   })
+}
+
+// When experience that isn't met will be, if the current work goes on.
+pub fn Assessment.month_ahead(self, story: Story) -> Month? {
+  if @result == :met or @requirement is not :experience(_) { return none }
+  month_of_meeting(story, [@requirement])
 }

@@ -6,9 +6,9 @@ import ./wording { note_on }
 
 // Its result, and the note that goes with it.
 fn judged(text: Str, asked: Requirement, registered: Int? = none) -> (Result, Text) {
-  history = told_in_2027(text, registered: registered).history
-  [found] = assess(history, [asked]) else panic("it has one requirement")
-  (found.result, note_on(found, history))
+  story = told_in_2027(text, registered: registered)
+  [found] = assess(story.history, [asked]) else panic("it has one requirement")
+  (found.result, note_on(found, story))
 }
 
 fn months_of(needed: Int, scope: Scope) -> Requirement { :experience(Experience { needed, scope }) }
@@ -40,6 +40,31 @@ test "the note asks for a missing month of registration" {
   expect judged(er_job, asked, registered: month_of(2018, 7))
     == (:not_met, "It needs 2 yr. The dates give 1 yr 6 mo, 6 months short.")
   expect judged(er_job, asked, registered: month_of(2018, 1)).0 == :met
+}
+
+const still_in_icu = "I have worked in the ICU since January 2026."
+
+test "the note ends with the month in which it will be met" {
+  text = each(still_in_icu, "I worked in the ICU from January 2026 to the present.")
+  expect judged(text, months_of(24, in_icu))
+    == (
+      :not_met,
+      "It needs 2 yr. The dates give 1 yr 3 mo, 9 months short. "
+        + "If the current work goes on, it will be met in December 2027.",
+    )
+  expect judged(text, months_of(15, in_icu))
+    == (:met, "It needs 1 yr 3 mo. The dates give 1 yr 3 mo.")
+  expect judged(text, months_of(40, in_icu))
+    == (:not_met, "It needs 3 yr 4 mo. The dates give 1 yr 3 mo, 2 years 1 month short.")
+}
+
+test "so does that of one that's not yet met" {
+  expect judged("I have worked in the ICU since 2026.", months_of(12, in_icu))
+    == (
+      :not_yet_met,
+      "It needs 1 yr. The dates give 4 mo to 1 yr 3 mo. "
+        + "If the current work goes on, it will be met in November 2027.",
+    )
 }
 
 const with_gap = "{er_job}\n\nI have worked in the ICU since October 2020."

@@ -6,12 +6,12 @@ import ../reading/tokens { Span }
 import ../rules/entry { Scope, Ward }
 import ../rules/gaps { Overlap, longest_unexplained }
 import ../rules/history { History, Total }
-import ../rules/months { Run, in_brief, in_words, short_name }
+import ../rules/months { Run, full_name, in_brief, in_words, short_name }
 import ../rules/requirement { Requirement }
 import ./assessments { Assessment }
 import ./checks { Check, Outcome }
 import ./doubts { Doubt }
-import ./story { Passage }
+import ./story { Passage, Story }
 
 pub fn range_in_brief(lowest: Int, highest: Int) -> Text {
   if lowest == highest { in_brief(lowest) } else { "{in_brief(lowest)} to {in_brief(highest)}" }
@@ -142,12 +142,16 @@ pub fn title_of(requirement: Requirement) -> Text {
   }
 }
 
-pub fn note_on(found: Assessment, history: History) -> Text {
-  match found.requirement {
+pub fn note_on(found: Assessment, story: Story) -> Text {
+  history = story.history
+  note = match found.requirement {
     :experience(asked) =>
       compared(found.total, asked.scope, asked.needed) + ask_for_registration(history, asked.scope)
     :no_gap_over(limit) => note_on_gaps(found.total, limit, history)
   }
+
+  month = found.month_ahead(story) else return note
+  "{note} If the current work goes on, it will be met in {full_name(month)}."
 }
 
 fn ask_for_registration(history: History, scope: Scope) -> Text {

@@ -52,6 +52,6 @@ view Card(found: Assessment) {
     if found.requirement is :experience(asked) {
       <Meter total={found.total} needed={asked.needed}/>
     }
-    <p class="note">{wording.note_on(found, findings.story.history)}</p>
+    <p class="note">{wording.note_on(found, findings.story)}</p>
   </article>
 }

@@ -1,5 +1,5 @@
 import test_tabs { css, open_blank_tab, open_tab }
-import ../helpers { paragraphs }
+import ../helpers { add_employer, paragraphs, tab_with }
 import ../sample
 
 with test_tabs
@@ -86,4 +86,23 @@ test "a printout has the results, and a copy doesn't" {
   expect ["Not yet met", "Registered in January 2016."].all(it => tab.is_visible(it))
   expect tab.is_visible(css("h2 small", text: sample.employer_name))
   expect not tab.is_visible(css("select"))
+}
+
+test "the month in which it will be met follows the text, and is printed but not copied" {
+  (job, claimed) = ("I have worked in the ICU since January 2026.", "I have two years in the ICU.")
+  tab = tab_with([job.replace("January", "March"), claimed])
+  add_employer(tab, "Al Noor", months: 24)
+  tab.type("Employer", "Al Noor")
+  expect tab.texts(css(".requirement .note"))[0].ends_with("it will be met in February 2028.")
+
+  tab.type("Paragraph 1", job)
+  figures = "It needs 2 yr. The dates give 1 yr 3 mo, 9 months short."
+  note = "{figures} If the current work goes on, it will be met in December 2027."
+  expect tab.texts(css(".requirement .note")) == [note]
+  expect tab.texts(css(".claim .note")) == [figures]
+
+  tab.click("Copy the statement")
+  expect tab.copied() == "{job}\n\n{claimed}"
+  tab.set_printing(true)
+  expect tab.is_visible(note)
 }
