@@ -2,17 +2,23 @@
 import ../rules/months { Month }
 import ../rules/requirement { Requirement, Result }
 import ../statement { Statement }
+import ./outlook { month_of_meeting }
 import ./story { Story }
 
-// `worst` is met if it meets them all, and not met if any is.
-pub data Fit { key id: Int, name: Text, met: Int, worst: Result }
+// `worst` is met if it meets them all, and not met if any is. One that doesn't meet them all may
+// have a month in which it will.
+pub data Fit { key id: Int, name: Text, met: Int, worst: Result, ready_in: Month? = none }
 
 // Statements that fit alike stay in the order that they're given.
 pub fn ranked(statements: [Statement], requirements: [Requirement], today: Month) -> List<Fit> {
-  best_first(statements.map(statement => {
-    history = Story(statement.paragraphs, today, registered: statement.registered).history
-    fit_of(statement, requirements.map(asked => asked.result_in(history)))
-  }))
+  best_first(statements.map(statement => line_for(statement, requirements, today)))
+}
+
+fn line_for(statement: Statement, requirements: [Requirement], today: Month) -> Fit {
+  story = Story(statement.paragraphs, today, registered: statement.registered)
+  fit = fit_of(statement, requirements.map(asked => asked.result_in(story.history)))
+  if fit.worst == :met { return fit }
+  Fit { ..fit, ready_in: month_of_meeting(story, requirements) }
 }
 
 fn best_first(fits: [Fit]) -> List<Fit> {

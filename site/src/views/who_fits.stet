@@ -6,13 +6,14 @@ import widgets/dialog { Dialog }
 import ../desk
 import ../findings
 import ../review/fits { ranked }
+import ../rules/months { Month, full_name }
 import ../rules/requirement { Requirement, Result }
 import ./employer_form { EmployerForm }
 import ./results { Badge }
 
 const usual = Query {}
 
-data Line { id: Int, name: Text, met: Int, result: Result }
+data Line { id: Int, name: Text, met: Int, result: Result, ready_in: Month? }
 pub Line is fields.Fields
 
 pub view WhoFits(on.close) {
@@ -55,8 +56,14 @@ view Ranking(requirements: [Requirement], on.open) {
     statements
   }
 
-  live lines = ranked(@by_name, requirements, findings.today)
-    .map(fit => Line { id: fit.id, name: fit.name, met: fit.met, result: fit.worst })
+  live lines = ranked(@by_name, requirements, findings.today).map(fit => Line {
+    id: fit.id,
+    name: fit.name,
+    met: fit.met,
+    result: fit.worst,
+    ready_in: fit.ready_in,
+  })
+
   live columns = [
     column("name", "Nurse", sortable: false),
     column("met", "Meets", sortable: false, numeric: true),
@@ -74,7 +81,12 @@ view Ranking(requirements: [Requirement], on.open) {
       match field {
         "name" => <button class="link" on.click={open(line.id)}>{line.name}</button>
         "met" => "{line.met} of {requirements.size}"
-        else => <Badge result={line.result}/>
+        else => {
+          <Badge result={line.result}/>
+          if line.ready_in is some(month) {
+            <p class="note ready">"Ready in {full_name(month)}"</p>
+          }
+        }
       }
     }
   </Table>

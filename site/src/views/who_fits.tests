@@ -75,6 +75,46 @@ test "each group is by name, however many it meets, and each nurse has her own r
   ]
 }
 
+const er_job = "I worked in the ER from January 2018 to December 2019."
+const icu_job = "I have worked in the ICU since January 2026."
+
+test "a nurse who'll meet them all gets the month, and keeps her place" {
+  tab = open_tab("/")
+  tab.click("Statements")
+  tab.click("Delete this statement…")
+  tab.click("Delete")
+  add_employer(tab, "Al Noor", months: 18)
+  for (name, text) in [("Cora", er_job), ("Bea", icu_job), ("Ana", er_job)] {
+    add_nurse(tab, name, text)
+    if name == "Cora" {
+      tab.click("Add a paragraph")
+      tab.type("Paragraph 2", icu_job)
+    }
+  }
+
+  tab.type("Employer", "Al Noor")
+  tab.click("Who fits")
+  tab.click("Edit its requirements")
+  tab.click("Add experience")
+  tab.type(css("#months-1"), "24")
+  tab.click("Save")
+  expect lines(tab) == [
+    "Ana | 1 of 2 | Not met",
+    "Bea | 0 of 2 | Not met Ready in December 2027",
+    "Cora | 1 of 2 | Not met Ready in June 2027",
+  ]
+
+  tab.click("Edit its requirements")
+  tab.click("Add a gap limit")
+  tab.type("Longest gap, in months", "6")
+  tab.click("Save")
+  expect lines(tab) == [
+    "Ana | 1 of 3 | Not met",
+    "Bea | 1 of 3 | Not met Ready in December 2027",
+    "Cora | 1 of 3 | Not met",
+  ]
+}
+
 test "with no requirements, it asks for some" {
   tab = open_tab("/")
   add_employer(tab, "Al Noor")
@@ -98,4 +138,18 @@ test "the list and the form fit a phone" {
   expect result.x + result.width <= dialog.x + dialog.width <= 360.0
   tab.click("Edit its requirements")
   expect not tab.overflows_horizontally(css("dialog:has(form)"))
+}
+
+test "and so does the longest month, beside a long name" {
+  tab = open_tab("/")
+  add_employer(tab, "Al Noor", months: 21)
+  add_nurse(tab, "Maria Concepcion Dimaculangan-Villareal", icu_job)
+  tab.type("Employer", "Al Noor")
+  tab.resize(320, 700)
+  tab.click("Who fits")
+  expect tab.texts(css(".ready")) == ["Ready in September 2027"]
+  (dialog, ready) = (tab.bounding_box(css("dialog")), tab.bounding_box(css(".ready")))
+  expect ready.x + ready.width <= dialog.x + dialog.width <= 320.0
+  expect not tab.overflows_horizontally(css(".ready"))
+  expect not tab.overflows_horizontally(css("dialog :has(> table)"))
 }
