@@ -193,7 +193,13 @@ These months assume the following.
 
 - **A job that's told as still going on carries on,** as with "since" or "to the present", with the
   same wards, hours and pay. One with a stated end stops there, even if that's in the future.
+  That includes "my contract ends in June 2027" and "I will resign in June 2027", which stop the
+  current jobs in their paragraph, or with none there, all of them. *Limit:* an end in other words
+  is missed, and so is one that's only a length, as in "since 2026, on a two-year contract".
 - **A job that hasn't begun adds nothing,** since it isn't current work.
+- **Dated time away that hasn't begun comes off,** as in "I will be on leave from June to August
+  2027". A move that hasn't begun takes months from its old ward, and adds none to the new. *Limit:*
+  a wish, as with "I hope to" or "I plan to", changes nothing, and nor does leave with only an end.
 - **It has to be Met, and not just possible.** So the month is for the lowest total, and pinning a
   date down may bring it forward. There's none after registration while that month is blank, and
   none from a job that adds only to the highest totals.

@@ -1,5 +1,6 @@
 // Carries a statement's current work on, to find when it will meet some requirements.
 import ../reading/paragraph { Reading }
+import ../reading/plans { plans_in }
 import ../reading/stints { Stint }
 import ../rules/history { History }
 import ../rules/months { Month, Run }
@@ -36,7 +37,31 @@ fn Outlook.new(story: Story) -> Outlook {
   // A move in this month is a part of a job only once that job goes on.
   carry_on(edit passages, today + months_ahead)
   share_pay_with_moves(edit passages)
+  for at in 0..passages.size { follow_plans(edit passages, at, today) }
   Outlook { passages: passages.map(without_words), today, registered: story.history.registered }
+}
+
+// An end is that of its own paragraph's current jobs, or with none there, of them all.
+fn follow_plans(edit passages: List<Passage>, at: Int, today: Month) {
+  if not passages[at].reading.pieces.any(it => it.meaning is :date(run) and today <= run.last) {
+    return
+  }
+
+  told = copy passages[at].reading.stints
+  plans = plans_in(passages[at].text, today, today + months_ahead)
+  passages[at].reading.stints.extend(plans.away)
+
+  unread = plans.ends.filter(date => not told.any(stint => stint.end == date.span))
+  end = unread.map(date => date.months).min_by(months => months.first) else return
+  has_own_job = told.any(stint => may_be_current_work(stint, today))
+  for other in 0..passages.size {
+    if has_own_job and other != at { continue }
+    for edit stint in passages[other].reading.stints {
+      if not (stint.carries_on and stint.entry.is_job()) { continue }
+      set_end(edit stint, Run(max(end.first, today), end.last))
+      stint.carries_on = false
+    }
+  }
 }
 
 // It's copied for each month, and the words are most of it.
@@ -64,9 +89,11 @@ fn Outlook.history_in(self, month: Month) -> History {
 fn carry_on(edit passages: List<Passage>, month: Month) {
   for edit passage in passages {
     for edit stint in passage.reading.stints {
-      if not stint.carries_on { continue }
-      stint.entry.period =
-        between(stint.entry.period.start, Run(month, month)) else panic("it began by today")
+      if stint.carries_on { set_end(edit stint, Run(month, month)) }
     }
   }
+}
+
+fn set_end(edit stint: Stint, end: Run) {
+  stint.entry.period = between(stint.entry.period.start, end) else panic("it began by today")
 }

@@ -53,6 +53,36 @@ test "a job stops at its stated end, whether that's in the future or this month"
   expect [25, 26].map(needed => when(vague, needed, in_icu)) == ["January 2028", "never"]
 }
 
+test "so it does if it's also told as still going on" {
+  job = each(icu, "I worked in the ICU from January 2026 to the present.")
+  end = each(
+    " My contract ends in June 2027.",
+    " My contract will end in June 2027.",
+    " My contract expires at the end of June 2027.",
+    " My contract runs until June 2027.",
+    " I will stay until June 2027.",
+    " I will leave in June 2027.",
+    " I'll resign in June 2027.",
+    "\n\nMy contract ends in June 2027.",
+  )
+  expect [18, 19].map(needed => when(job + end, needed, in_icu)) == ["June 2027", "never"]
+}
+
+test "but not at the end of something else, or for a wish" {
+  other = each(
+    " My visa expires in June 2027.",
+    " My license is valid until June 2027.",
+    " I will take the NCLEX in June 2027.",
+    " I hope to leave in June 2027.",
+    " I can leave in June 2027.",
+    " I will move to Dubai in June 2027, if I'm hired.",
+    " I hope to work in Dubai from June 2027.",
+    " I also work in the ER on a contract from January 2027 to June 2027.",
+    "\n\nI have also worked in the ER since January 2027. My contract there ends in June 2027.",
+  )
+  expect when(icu + other, 24, in_icu) == "December 2027"
+}
+
 test "a job keeps its hours and its pay" {
   full_time = Scope { is_full_time: true }
   expect when(icu.replace(".", ", 40 hours a week."), 24, full_time) == "December 2027"
@@ -106,6 +136,28 @@ test "leave with an end in the future puts the month off" {
   expect when(text, 14, in_a_row) == "August 2028"
 }
 
+test "so does leave that hasn't begun" {
+  leave = each(
+    "I am on maternity leave from June 2027 to August 2027.",
+    "I will be on maternity leave from June to August 2027.",
+  )
+  text = icu + each(" ", "\n\n") + leave
+  expect [17, 18, 24].map(needed => when(text, needed, in_icu))
+    == ["May 2027", "September 2027", "March 2028"]
+}
+
+test "if that has no end, nothing after it is sure" {
+  leave = each("I will go on leave in June 2027.", "I will be on leave from June 2027 onward.")
+  expect [17, 18].map(needed => when("{icu} {leave}", needed, in_icu)) == ["May 2027", "never"]
+}
+
+test "a move that hasn't begun takes months from the ward, and adds none to the next" {
+  text = icu + each(" ", "\n\n") + "I will transfer to the ER in June 2027."
+  expect [18, 19].map(needed => when(text, needed, in_icu)) == ["June 2027", "never"]
+  expect when(text, 24, Scope {}) == "December 2027"
+  expect when(text, 1, in_er) == "never"
+}
+
 test "time away that may not be over adds no months" {
   away = each(
     "I have been on leave since February 2027.",
@@ -137,4 +189,20 @@ test "several requirements have to be met in the same month" {
   er = months_of(12, Scope { ..in_er, within_last: 36 })
   expect when_all(text, [er, months_of(24, in_icu)]) == "December 2027"
   expect when_all(text, [er, months_of(25, in_icu)]) == "never"
+}
+
+const fragments: List<Text> = (
+  "I have worked in the ICU since 2026|I worked in the ER from March 2027|to the present|.|.\n\n|,|"
+    + "and|I|will|am|in|from|until|since|between|for|to|onward|2027|March 2027|June 2027|early 2028|"
+    + "2031|three months|my contract|ends|leave|on leave|moved to|transfer to|assigned to|ER|returned"
+).split('|')
+  .list()
+  .map(part => Text(part))
+
+type Picks = List<u8> where it.size <= 30
+
+test "any jumble of words about what's ahead gives a month in range, or none" (picks: Picks) {
+  story = told_in_2027("{icu} {picks.map(pick => fragments[pick % fragments.size]).join(" ")}")
+  month = month_of_meeting(story, [months_of(18, in_icu)]) else return
+  expect month_of(2027, 4) <= month <= month_of(2029, 3)
 }
