@@ -16,9 +16,13 @@ pub fn ranked(statements: [Statement], requirements: [Requirement], today: Month
 
 fn line_for(statement: Statement, requirements: [Requirement], today: Month) -> Fit {
   story = Story(statement.paragraphs, today, registered: statement.registered)
-  fit = fit_of(statement, requirements.map(asked => asked.result_in(story.history)))
+  results = requirements.map(asked => (asked, asked.result_in(story.history)))
+  fit = fit_of(statement, results.map(it => it.1))
   if fit.worst == :met { return fit }
-  Fit { ..fit, ready_in: month_of_meeting(story, requirements) }
+
+  // Most months are ruled out by a requirement that's not met today, so those are tried first.
+  hardest_first = results.sorted_by(it => -Int(it.1)).map(it => it.0)
+  Fit { ..fit, ready_in: month_of_meeting(story, hardest_first) }
 }
 
 fn best_first(fits: [Fit]) -> List<Fit> {
