@@ -1,5 +1,5 @@
 // What a paragraph says is yet to come. None of it counts today, but it limits the work ahead.
-import ../rules/entry { Entry }
+import ../rules/entry { Entry, Scope }
 import ../rules/months { Month }
 import ./clauses { Clause, Written, clauses_of }
 import ./drafts { drafts_of }
@@ -14,6 +14,12 @@ pub data Plans { ends: List<Written>, away: List<Stint> }
 
 // Nothing that begins after `horizon` is read.
 pub fn plans_in(text: Str, today: Month, horizon: Month) -> Plans {
+  // A plan never adds a month to a lowest total.
+  claim every stint in result.away {
+    today < stint.entry.period.start.first
+      and every scope: Scope { not stint.entry.surely_counts(scope) }
+  }
+
   sentences = sentences_of(text).map(sentence => as_if_done(sentence))
   ends = sentences
     .flat_map(sentence => clauses_of(sentence, today))

@@ -24,6 +24,13 @@ pub fn assess(history: History, requirements: [Requirement]) -> List<Assessment>
 
 // When experience that isn't met will be, if the current work goes on.
 pub fn Assessment.month_ahead(self, story: Story) -> Month? {
+  claim if result is some(month) { 1 <= month - story.history.today <= 24 }
+  claim if @result == :met or @requirement is :no_gap_over(_) {
+    result is none
+  } else {
+    result == month_of_meeting(story, [@requirement])
+  }
+
   if @result == :met or @requirement is not :experience(_) { return none }
   month_of_meeting(story, [@requirement])
 }

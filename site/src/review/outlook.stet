@@ -2,6 +2,7 @@
 import ../reading/paragraph { Reading }
 import ../reading/plans { plans_in }
 import ../reading/stints { Stint }
+import ../rules/entry { Entry }
 import ../rules/history { History }
 import ../rules/months { Month, Run }
 import ../rules/period { between }
@@ -14,10 +15,43 @@ const months_ahead = 24
 
 // The first coming month in which they'll all be met at once.
 pub fn month_of_meeting(story: Story, requirements: [Requirement]) -> Month? {
-  claim if result is some(month) { 1 <= month - story.history.today <= 24 }
+  spec today = story.history.today
+  claim if result is some(month) { 1 <= month - today <= 24 }
+  claim if story.sources.any(it => may_be_current_work(it.stint, today)) {
+    is_first_month(result, story, requirements)
+  } else {
+    result is none
+  }
 
   if not story.sources.any(it => may_be_current_work(it.stint, story.history.today)) { return none }
   Outlook(story).first_month_meeting(requirements)
+}
+
+// They're all met in that month and in no earlier one, or if it's none, in none of the next 24.
+pub spec fn is_first_month(found: Month?, story: Story, requirements: [Requirement]) -> Bool {
+  (outlook, today) = (Outlook(story), story.history.today)
+  (if found is some(month) { are_met(outlook.history_in(month), requirements) })
+    and every month in today + 1..(found else (today + 25)) {
+      not are_met(outlook.history_in(month), requirements)
+    }
+}
+
+pub proof fn order_makes_no_difference(
+  found: Month?,
+  story: Story,
+  some_order: [Requirement],
+  other_order: [Requirement],
+) {
+  require is_permutation(some_order, other_order)
+  claim is_first_month(found, story, some_order) == is_first_month(found, story, other_order)
+
+  prove every history: History {
+    are_met(history, some_order) == are_met(history, other_order)
+  }
+}
+
+spec fn are_met(history: History, requirements: [Requirement]) -> Bool {
+  every asked in requirements { asked.result_in(history) == :met }
 }
 
 fn may_be_current_work(stint: Stint, today: Month) -> Bool {
@@ -30,6 +64,8 @@ fn may_be_current_work(stint: Stint, today: Month) -> Bool {
 type Outlook { passages: List<Passage>, today: Month, registered: Month? }
 
 fn Outlook.new(story: Story) -> Outlook {
+  claim result.today == story.history.today and result.registered == story.history.registered
+
   today = story.history.today
   paragraphs = story.passages.map(it => Paragraph { id: it.id, text: it.text })
   var passages = passages_of(paragraphs, today)
@@ -58,8 +94,7 @@ fn follow_plans(edit passages: List<Passage>, at: Int, today: Month) {
     if has_own_job and other != at { continue }
     for edit stint in passages[other].reading.stints {
       if not (stint.carries_on and stint.entry.is_job()) { continue }
-      set_end(edit stint, Run(max(end.first, today), end.last))
-      stint.carries_on = false
+      stint = Stint { ..with_end(stint, Run(max(end.first, today), end.last)), carries_on: false }
     }
   }
 }
@@ -72,6 +107,14 @@ fn without_words(passage: Passage) -> Passage {
 
 // A total can fall as well as rise, and a gap can open, so each month is tried in turn.
 fn Outlook.first_month_meeting(self, requirements: [Requirement]) -> Month? {
+  claim if result is some(month) {
+    @today < month <= @today + 24 and are_met(@history_in(month), requirements)
+  }
+
+  claim every month in @today + 1..(result else (@today + 25)) {
+    not are_met(@history_in(month), requirements)
+  }
+
   for month in @today + 1..=@today + months_ahead {
     history = @history_in(month)
     if requirements.all(asked => asked.result_in(history) == :met) { return month }
@@ -81,19 +124,41 @@ fn Outlook.first_month_meeting(self, requirements: [Requirement]) -> Month? {
 }
 
 fn Outlook.history_in(self, month: Month) -> History {
+  claim result.today == month and result.registered == @registered
+
   var passages = copy @passages
   carry_on(edit passages, month)
   joined(passages, month, @registered).history
 }
 
 fn carry_on(edit passages: List<Passage>, month: Month) {
+  claim passages.size == old passages.size and every at, before in old passages {
+    passages[at].reading.stints == before.reading.stints.map(stint => carried_on(stint, month))
+      and passages[at].reading.spells_off_any_job == before.reading.spells_off_any_job
+  }
+
   for edit passage in passages {
-    for edit stint in passage.reading.stints {
-      if stint.carries_on { set_end(edit stint, Run(month, month)) }
-    }
+    passage.reading.stints = passage.reading.stints.map(stint => carried_on(stint, month))
   }
 }
 
-fn set_end(edit stint: Stint, end: Run) {
-  stint.entry.period = between(stint.entry.period.start, end) else panic("it began by today")
+fn carried_on(stint: Stint, month: Month) -> Stint {
+  spec start = stint.entry.period.start
+
+  // No job runs past a stated end.
+  claim if not stint.carries_on { result == stint }
+
+  // One that's still going on keeps its wards, hours and pay, and its start never slides later.
+  claim if stint.carries_on {
+    result == Stint { ..stint, entry: Entry { ..stint.entry, period: result.entry.period } }
+      and result.entry.period.start == Run(start.first, min(start.last, month))
+      and result.entry.period.end == Run(month, month)
+  }
+
+  if stint.carries_on { with_end(stint, Run(month, month)) } else { stint }
+}
+
+fn with_end(stint: Stint, end: Run) -> Stint {
+  period = between(stint.entry.period.start, end) else panic("it began by today")
+  Stint { ..stint, entry: Entry { ..stint.entry, period } }
 }
