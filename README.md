@@ -3,7 +3,8 @@
 An editor for a nurse's career statement. It reads the dates, wards and weekly hours out of
 ordinary sentences, draws a timeline beside each paragraph, marks gaps and overlaps, and tests
 claims such as "over four years in intensive care" against the jobs that are described. It also
-checks a nurse against an employer's requirements.
+checks a nurse against an employer's requirements, and says when she'll meet those that she's short
+of.
 
 It runs in the browser and has no server. It's written in Stet, whose pages are experimental, and
 has been tried only in Chromium.
@@ -96,7 +97,18 @@ and claims that were read from each paragraph, and stop at the values that the p
   that was read as on and off or left early. **If it's Not met, its longest unexplained run is a real
   gap that's too long.**
 - Who fits keeps every statement's line, and puts those that meet all first and those with any Not
-  met last.
+  met last. That goes by today's results alone.
+
+**The months ahead**
+
+- **A month that's named is from 1 to 24 months after the current one.** A requirement that's Met
+  gets none, and nor does a gap limit, or a nurse in Who fits who meets them all.
+- **It's the first in which the requirement is Met, or for "Ready in" all of them are,** by the rules
+  above, in the history that's been worked out for that month. For a nurse with current work, a note
+  names no month only if none of the 24 will do. Putting those histories together is only tested,
+  and so is that Who fits leaves out no month.
+- Carrying a job on to a month changes only its end. What wasn't read as still going on stays as it
+  is.
 
 **Gaps and overlaps**
 
@@ -129,6 +141,7 @@ These are **only tested**.
 - Reading the sentences: which words are dates, wards, hours, titles, moves, study, personal time,
   leave, breaks, pay, claims or conditions, and which options a claim's words give it. The page goes
   by English keywords, and if it misreads a sentence, the verdict can be wrong.
+- Which jobs are still going on, and which ends, leave and moves are yet to come.
 - How many spells some leave came in, where each may have fallen, and that a move shares its job's
   pay.
 - That a continuous total's range is no wider than it has to be, for a job with one spell of leave or
@@ -148,7 +161,8 @@ These are **only tested**.
 - Editing, saving, and all that's worded or drawn.
 
 One test makes up careers, tells them vaguely and answers each prompt. At every step it compares the
-totals, the verdict, the requirements' results and the gaps with a count by hand.
+totals, the verdict, the requirements' results and the gaps with a count by hand. Another does so
+for the month in which the requirements will be met.
 
 It doesn't read dates such as "last year", or claims in hours.
 
@@ -195,7 +209,8 @@ These months assume the following.
   same wards, hours and pay. One with a stated end stops there, even if that's in the future.
   That includes "my contract ends in June 2027" and "I will resign in June 2027", which stop the
   current jobs in their paragraph, or with none there, all of them. *Limit:* an end in other words
-  is missed, and so is one that's only a length, as in "since 2026, on a two-year contract".
+  is missed, and so is one that's only a length, as in "since 2026, on a two-year contract". A move
+  "since" a month, in a paragraph of its own, carries on past the end of the contract that it left.
 - **A job that hasn't begun adds nothing,** since it isn't current work.
 - **Dated time away that hasn't begun comes off,** as in "I will be on leave from June to August
   2027". A move that hasn't begun takes months from its old ward, and adds none to the new. *Limit:*
@@ -407,7 +422,8 @@ It's in site/src.
 - reading/ turns a paragraph into periods and claims. To teach it a ward's name or a phrase, add
   that to vocabulary.txt. The words for conditions, options, pay, relatives, patients and illnesses
   are in conditions.stet, options.stet, pay_words.stet, family.stet, postings.stet and activity.stet.
-- review/ applies the rules to a whole statement, and words the results.
+- review/ applies the rules to a whole statement, and words the results. outlook.stet carries the
+  current work on, as far as the plans that reading/plans.stet finds allow.
 - desk.stet and findings.stet hold the state, and views/ draws it.
 
 It uses Stet's look, icons, sortable list, data table, undo, menus, dialogs, toasts, tooltips and

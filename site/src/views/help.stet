@@ -49,7 +49,8 @@ pub view Help(on.close) {
         </li>
         <li>
           <strong>"An employer's requirement is met "</strong>
-          "only if it would be however the vague dates turn out."
+          "only if it would be however the vague dates turn out. A month in which it will be met "
+          "takes your current jobs to go on, up to any end that you've given."
         </li>
         <li>
           <strong>"Part-time months count in full, "</strong>
