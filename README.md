@@ -28,19 +28,25 @@ The first visit shows an example. Choose **New statement**, and type or paste yo
 
 ## Its rules
 
-These are **proved**, whenever the calculations return an answer. The proofs begin with the periods
-and claims that were read from each paragraph, and stop at the values that the page draws.
+These are **proved**, whenever the calculations return an answer. The proofs are about the counting.
+They begin with the periods and claims that were read from each paragraph, and stop at the values
+that the page draws. **Reading the sentences is only tested, so a misread one can make a false claim
+Supported, or a requirement Met.** REVIEWS.md has examples.
+
+A *sure* month is one that counts however the vague dates turn out, and a *possible* month is one
+that may. A *move* is a spell on another ward, and a *run* is some months in a row.
 
 **Totals**
 
 - **A month worked in two jobs counts once.** No month after the current one counts at all.
 - **The real total lies between the lowest and the highest,** however the vague dates turn out.
   Unless it's continuous, the lowest is at least the number of sure months, less any undated leave,
-  and the highest at most the number of possible ones. A total within the last N months, or after
-  registration, has just those months. While it waits for the month of registration, its lowest is 0.
+  and the highest at most the number of possible ones.
+- A total within the last N months, or after registration, has just those months. One after
+  registration has a lowest of 0 while that month is blank.
 - **A continuous total is no more than the same total without that option.** However the dates turn
-  out, some run is as long as its lowest. None is longer than its highest, unless that's been held
-  down to the highest number of months in all.
+  out, some run is as long as its lowest, and none is longer than its highest, unless too few months
+  count in all. That undated leave, or leave in several spells, breaks a run is only tested.
 - **Study and leave add no months of practice,** and nor do personal time and work outside nursing.
 - A job adds to a lowest total exactly when it's known to be nursing and had no break of unknown
   length. For full-time work, it has to be known to be full-time too, and for paid work, to have no
@@ -59,7 +65,7 @@ and claims that were read from each paragraph, and stop at the values that the p
 - A move that's given its job's end may last to that end, and reaches no further.
 - **Personal time that may have been inside a job comes off the lowest total,** by the rule below
   for leave, unless it was read as beside work. It never comes off the highest.
-- The months that were found of undated leave come off every lowest count of months.
+- Undated leave comes off every lowest count of months. Finding it and adding it up are only tested.
 
 **Leave**
 
@@ -78,10 +84,11 @@ and claims that were read from each paragraph, and stop at the values that the p
 
 - Each claim that was read gets one status. It's tested against the statement's own history, or if
   it's about one job, against that job alone with all the same leave taken off.
-- **A claim is supported only if its lowest total meets it.** For one that's checked that's enough,
-  and it's unsupported exactly when the highest falls short, unless its wards were read as joined by
-  "and". Then each also needs a month, in its lowest total to be supported, and in its highest not
-  to be unsupported. Those are the totals that go with its status. With "each", every ward that was
+- **A claim is supported only if its lowest total meets it.** Apart from the next rule, that's
+  enough for one that's checked, and it's unsupported exactly when even the highest falls short.
+  Those are the totals that go with its status.
+- Wards that are joined by "and" also need a month each. The claim isn't supported while one has a
+  lowest total of 0, and is unsupported if one has a highest of 0. With "each", every ward that was
   read from the claim has to meet the amount.
 - **A claim in which the page found a condition that it can't test is never supported.** It's marked
   as not checked.
@@ -96,19 +103,20 @@ and claims that were read from each paragraph, and stop at the values that the p
 - **If a gap limit is Met, no real gap is longer.** It's never Met with nothing dated, or with a job
   that was read as on and off or left early. **If it's Not met, its longest unexplained run is a real
   gap that's too long.**
-- Who fits keeps every statement's line, and puts those that meet all first and those with any Not
-  met last. That goes by today's results alone.
+- Who fits puts the nurses who meet all the requirements first, and those with any Not met last.
+  That goes by today's results alone.
 
 **The months ahead**
 
 - **A month that's named is from 1 to 24 months after the current one.** A requirement that's Met
   gets none, and nor does a gap limit, or a nurse in Who fits who meets them all.
-- **It's the first in which the requirement is Met, or for "Ready in" all of them are,** by the rules
-  above, in the history that's been worked out for that month. For a nurse with current work, a note
-  names no month only if none of the 24 will do. Putting those histories together is only tested,
-  and so is that Who fits leaves out no month.
-- Carrying a job on to a month changes only its end. What wasn't read as still going on stays as it
-  is.
+- The page forecasts a nurse's history for each of those months. It names the first whose forecast
+  has the requirement Met, or for "Ready in", all of them. If she has current work, a note names no
+  month only when no forecast has it Met.
+- **That the forecasts are right is only tested, and so is the month itself.** That includes which
+  jobs go on, that each stops at its stated end, and that leave and moves ahead come off. One step
+  is proved: carrying a job on to a month keeps its wards, hours and pay, and skips any that wasn't
+  read as still going on.
 
 **Gaps and overlaps**
 
@@ -123,11 +131,13 @@ and claims that were read from each paragraph, and stop at the values that the p
 **Pinning a date down**
 
 - Each month of a vague date is a possible answer, and keeps just the readings that agree with it.
-- However the periods' dates are narrowed, **a supported claim never turns unsupported,** and the
-  months that were sure stay in the lowest count of months, less any undated leave, unless that
-  waits for the month of registration.
-- Nor does the reverse happen, and the highest gains no impossible months, unless an answer shows
-  that leave which came off may have fallen between two jobs.
+- **Making dates more exact never turns a supported claim unsupported,** though it may go back to
+  "Not yet supported". The page writes your answer into its sentence and reads that again, and it's
+  only tested that this changes nothing but the date.
+- Months that were sure stay in the lowest count of months, less any undated leave, unless that
+  count is waiting for the month of registration.
+- An unsupported claim never turns supported, and the highest total gains no impossible months,
+  unless an answer shows that leave which came off may have fallen between two jobs.
 - With every date exact, and no doubt about which jobs count, a career's two totals are the same,
   unless a move, personal time or undated leave comes off the lowest, or it waits for the month of
   registration. For a continuous total, that's only tested.
@@ -140,8 +150,9 @@ These are **only tested**.
 
 - Reading the sentences: which words are dates, wards, hours, titles, moves, study, personal time,
   leave, breaks, pay, claims or conditions, and which options a claim's words give it. The page goes
-  by English keywords, and if it misreads a sentence, the verdict can be wrong.
-- Which jobs are still going on, and which ends, leave and moves are yet to come.
+  by English keywords.
+- That the rules are given the right statement, employer, month of registration and current month,
+  and that Who fits lists every statement and leaves out no "Ready in".
 - How many spells some leave came in, where each may have fallen, and that a move shares its job's
   pay.
 - That a continuous total's range is no wider than it has to be, for a job with one spell of leave or
