@@ -89,3 +89,106 @@ README.md names these limits or assumptions. Each was tried, and can mislead an 
   four years of experience. All of it was in the ICU."
 - **Should any dated sentence about family come off a job?** ICU / "My mother has been a nurse since
   1995, and she inspired me." has a lowest total of 0 and no month. A hint does say why.
+
+## 8 January 2027, again, at 696b839
+
+**What was tried.** This looked where the review above didn't: at ways of writing dates, hours and
+amounts, at pasted résumés, and at the editor and its forms. About 280 short statements were read,
+and every case below was then seen in Chromium, in a release build. These showed no fault:
+splitting, joining and pasting around emoji; double clicks; each reason under Explain; the text that
+a prompt's answer writes, but for bug 2; editing and removing an employer's rows; the print layout;
+deleting the last statement; and a menu of 80 statements. Storage that's cut short is set aside and
+not overwritten, though the page doesn't say so. With 40 vague jobs, a key takes 0.7 s. The tests of
+the proved rules pass as JavaScript too. The nine bugs above are still open, and aren't repeated.
+
+In the cases, it's March 2027. A slash starts a new paragraph, and ⏎ is a line break. **Job** is "I
+worked in the ICU from January 2020 to December 2024", which is 60 months. **Four** is the claim "I
+have four years of ICU experience." The employer wants 48 months of intensive care.
+
+### Bugs, worst first
+
+1. **Pasting a résumé cuts its entries apart, after any line that ends in a point.** A paste should
+   be read as the same lines are when they're typed, with each entry's lines together.
+   - Paste "ER Nurse ⏎ Asian Hospital, Inc. ⏎ January 2020 - December 2024 ⏎ ICU Nurse ⏎ Manila
+     Doctors, Inc. ⏎ January 2025 - June 2025" / Four. That's 6 months of intensive care. The page
+     gives the ER job's dates to the ICU: 5 yr, **Supported** and **Met**. The only hint is on the
+     last dates.
+   - Paste "ICU Nurse, January 2020 - December 2024 ⏎ • Monitored ventilated patients. ⏎ • Unpaid
+     volunteer post." / "I have four years of paid ICU experience." It's **Supported**, with no
+     hint. Typed with Shift+Enter, it's rightly Not supported, and copying that statement and
+     pasting it into a new one makes it Supported.
+
+2. **"The end of June 2024", "late June 2024", "early…" and "mid-…" are misread, and the prompt then
+   spoils the sentence.** Each names one month.
+   - "I worked in the ICU from January 2020 to the end of June 2024." / Four. That's 54 months,
+     Supported and Met. The page gives 11 to 13 months, **Not supported**, **Not met** and a false
+     gap of 3 years 5 months, with no hint. It asks which month of 2020 "the end" was, and December
+     rewrites her text as "from January 2020 to **December 2020 of June 2024**".
+   - "I have worked in the ICU since late January 2020." is 87 months. The page gives **1 mo**, with
+     no hint or prompt. So it does with "mid-January".
+   - "I worked in the ICU from January 2020 until the end of March 2020." is 3 months. The page
+     gives 10 to 12, and "I have nine months of ICU experience" is **Supported**.
+
+3. **Hours that may be, or are, under 35 a week count as surely full-time.** Take Job, with each
+   ending below, / "I have four years of full-time ICU experience." Each is **Supported**, and a
+   requirement of 48 full-time months is **Met**, with no hint.
+   - ", between 20 and 40 hours a week", ", up to 40 hours a week" or ", two or three 12-hour shifts
+     a week". These should be Not yet supported, as "20 to 40 hours a week" is.
+   - ", less than 35 hours a week" or ", less than full-time". These should be Not supported.
+   - ", two days a week. I am available for full-time work." That's no word on the job's hours.
+
+   It errs the other way too. ", 3 x 12 hours a week" is shown as 12 hours and ", 5 x 8-hour shifts
+   a week" as 8, so both have a highest full-time total of 0, where they should have 60 sure months.
+
+4. **A job with no ward takes, for all of its months, a ward that's only mentioned.** None of these
+   has four sure years on the ward. Each is **Supported**, with no hint.
+   - "Staff Nurse, January 2020 - December 2024 ⏎ • Responded to emergency situations" / "I have
+     four years of ER experience."
+   - "I worked as a company nurse from January 2020 to December 2024. I coordinated with the ICU." /
+     Four. So it is for a school nurse, with "My dream is the ICU."
+   - "I have worked at Makati Medical Center since January 2018. I recently joined the ICU." / Four
+     gives 9 yr 3 mo and **Met**, as does "Last month I joined the ICU."
+
+5. **Some common ways of writing a range give wrong totals that look sure.**
+   - "ICU Staff Nurse, 15-01-2020 - 25-03-2021" / Four. That's 15 months, as it is with slashes. The
+     page reads 2020 to 2025: 4 yr 2 mo to 6 yr, **Supported** and **Met**. A hint asks only about
+     "2021".
+   - "ICU Staff Nurse, 15-Jan-2020 to 25-Mar-2024" is 51 months. The page gives two jobs of a month
+     each, and **Not met**, with no hint. So it does with "Jan 2020 -- Mar 2024" and "From: Jan 2020
+     To: Mar 2024".
+   - Job, then "I was on leave from January 2021 to March of the following year." / Four. That's 15
+     months off, which leaves 45. The page ends the leave in March 2021: 4 yr 9 mo, **Supported**
+     and **Met**, with no hint. If it can't read that end, it should ask for it.
+
+6. **Work for a part of each year counts for the whole of it.** "I worked in the ICU every summer
+   from 2018 to 2023." / Four. That's 36 months at the most, even by README.md's long summer, and
+   with "for three months each year" it's 18. Both give 4 yr 2 mo to 6 yr, **Supported** and
+   **Met**, with no hint and no gap between the summers.
+
+7. **Something that she did on the side wipes out a nursing job.** Job, with ", while running a small
+   online business" or ", and helped at our family store", / Four. That's 60 months. The page calls
+   it all "Work outside nursing": 0 mo, **Not supported** and **Not met**, with no hint.
+
+8. **A claim about other work is supported by ICU months.** After Job alone, these are all
+   **Supported**. They should be Not checked or Not supported.
+   - "My wound care experience is four years." and "Wound care experience: 4 years". README.md says
+     that wound care isn't checked, and "I have four years of wound care experience" isn't.
+   - "I have four years of non-ICU experience." and "…of nursing experience outside the ICU."
+
+9. **Some plain claims get no status at all.** After Job, "I bring a decade of ICU experience." should
+   be Not supported, since README.md says that experience which a nurse brings is a claim. Nothing
+   is listed under Claims. Nor is it for "I have ten solid years of ICU experience" or "I have ten
+   and a half (10.5) years of ICU experience".
+
+10. **A sum of money is taken for a year.** Job, with ", earning 2000 riyals a month", should give 60
+    months. The page adds an ICU job in the year 2000, gives 5 yr 1 mo to 6 yr, and marks 19 more
+    years as unexplained. A hint asks which months of "2000" she worked.
+
+### For the owner to decide
+
+- **Should the employer's form save a ward that was typed but not picked?** Type "Intensive care"
+  under Wards, and click Save. It's saved as all nursing with no warning, so an ER nurse is Met.
+- **Should "ICU" find Intensive care in that form?** It offers only Neonatal ICU and Pediatric ICU,
+  and Enter picks the first.
+- **Should the month of registration take "2010-11"?** It takes "2018-07", but refuses "2010-11" and
+  "2005-07", and says to give a month and a year.
