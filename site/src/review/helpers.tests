@@ -67,3 +67,18 @@ pub fn counted(text: Str, scope: Scope, registered: Int? = none) -> (Int, Int) {
 
 pub const er_job = "I worked in the ER from January 2018 to December 2019."
 pub const icu_job = "I worked in the ICU from January 2021 to December 2024."
+
+// This is 15 months in March 2027.
+pub const current_job = "I have worked in the ICU since January 2026."
+pub const four_years_in_icu = "I have four years of ICU experience."
+
+pub fn on_ward(ward: Ward) -> Scope { Scope { wards: [ward] } }
+
+pub fn statuses_in_2027(text: Str) -> List<Status> {
+  checks_of(told_in_2027(text)).map(check => check.status())
+}
+
+pub fn hints_in_2027(text: Str) -> List<Text> {
+  story = told_in_2027(text)
+  story.passages.flat_map(it => story.hints_on(it).map(hint => advice_for(hint, it)))
+}
