@@ -242,6 +242,12 @@ These months assume the following.
 
 Each of these goes by keywords, so each has a limit.
 
+**A pasted résumé's lines stay together up to the next blank line,** as when they're typed. A résumé
+is known by a bullet, or by a job's dates on a line with no word such as "I", "my" or "was". Prose
+above it, or with no résumé, is divided after each line that ends in a point. *Limit:* an entry with
+no bullet, whose dates are in a sentence, is divided as prose is. Prose straight under an entry stays
+with that entry.
+
 **Leave in a job's paragraph falls inside that job,** unless words such as "after that", "then" or
 "I resigned" put it before or after. With several jobs, it goes with the one in its sentence, or
 else the one told last. A stated length comes off both totals, with days and weeks rounded each way,

@@ -1,5 +1,6 @@
 // A nurse's statement, as the page saves it, and the ways to edit it.
 import json { Json }
+import ./reading/resumes { start_of_resume }
 import ./rules/months { Month }
 
 pub data Paragraph { key id: Int, text: Text }
@@ -28,26 +29,32 @@ pub fn Statement.new(id: Int, name: Str, text: Str) -> Statement {
   }
 }
 
-// Blank lines divide paragraphs. Text from a word processor has none, so a line that ends with a
-// full stop ends its paragraph too. The lines of a résumé's entry stay together.
+// Blank lines divide paragraphs. Text from a word processor has none, so a line of prose that ends
+// with a full stop ends its paragraph too. The lines of a résumé stay together.
 fn paragraphs_in(text: Str) -> List<Text> {
-  var texts: List<Text> = [""], is_ended = false
+  var blocks: List<List<Text>> = [[]], is_ended = false
   for at, line in text.replace("\r\n", "\n").split('\n').list() {
     if at > 0 and line.is_blank() {
       is_ended = true
       continue
     }
 
-    if is_ended {
-      texts.push(line)
+    if is_ended { blocks.push([]) }
+    is_ended = false
+    edit parts = blocks[blocks.size - 1]
+    if parts.last() is some(last) and not last.trim().ends_with(".") {
+      parts[parts.size - 1].add("\n{line}")
     } else {
-      texts[texts.size - 1].add(if at == 0 { line } else { "\n{line}" })
+      parts.push(line)
     }
-
-    is_ended = line.trim().ends_with(".")
   }
 
-  texts
+  blocks.flat_map(parts => with_resume_joined(parts))
+}
+
+fn with_resume_joined(parts: [Text]) -> List<Text> {
+  from = start_of_resume(parts) else return parts
+  parts[..from] + [parts[from..].join("\n")]
 }
 
 pub fn Statement.title(self) -> Text {

@@ -110,6 +110,8 @@ test "prose is divided from the résumé under it, but not from its own bullets"
   (summary, job) = ("I am an ICU nurse.", "I worked in the ER from 2015 to 2018.")
   entry = "Staff Nurse\nAsian Hospital, Inc.\n2019 - 2021"
   expect pasted("{summary}\n{entry}") == [summary, entry]
+  profile = "Ana Reyes, RN\nCompassionate ICU nurse."
+  expect pasted("{profile}\n{entry}") == [profile, entry]
   bulleted = "{job}\n• Triaged patients.\n• I was unpaid."
   expect pasted("{summary}\n{bulleted}") == [summary, bulleted]
 }
