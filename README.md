@@ -248,6 +248,10 @@ above it, or with no résumé, is divided after each line that ends in a point. 
 no bullet, whose dates are in a sentence, is divided as prose is. Prose straight under an entry stays
 with that entry.
 
+**"Early", "mid", "late", "the start of" or "the end of", before a month's name, means just that
+month.** Before a season, it means that whole season. *Limit:* "the end of my contract", "late last
+year" and "the end of 06/2024" aren't read as a job's end, so a hint asks for it.
+
 **Leave in a job's paragraph falls inside that job,** unless words such as "after that", "then" or
 "I resigned" put it before or after. With several jobs, it goes with the one in its sentence, or
 else the one told last. A stated length comes off both totals, with days and weeks rounded each way,

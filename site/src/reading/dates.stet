@@ -138,15 +138,49 @@ fn worded_date_at(tokens: [Token], at: Int) -> Found<Date>? {
   }
 }
 
-fn months_at(tokens: [Token], at: Int) -> Found<Run>? {
-  if part_of_year(text_at(tokens, at), text_at(tokens, at + 1)) is some((first, last, words)) {
-    return Found { value: Run(month_of(0, first), month_of(0, last)), next: at + words }
+// The last word decides, so "the end of June" is June, and "late summer" is the summer.
+fn months_at(tokens: [Token], start: Int) -> Found<Run>? {
+  is_two_parts = text_at(tokens, start) is "early" | "mid"
+    and text_at(tokens, start + 1) is "to" | "or"
+    and text_at(tokens, start + 2) is "mid" | "late"
+  if is_two_parts and month_at(tokens, start + 3) is some(month) { return month }
+
+  var part: Found<Run>? = none, at = start
+  for _ in 0..2 {
+    (first, last, words) = part_of_year(text_at(tokens, at), text_at(tokens, at + 1)) else break
+    part = Found { value: Run(month_of(0, first), month_of(0, last)), next: at + words }
+    at += words + Int(text_at(tokens, at + words) is "of" | "in")
+    at += Int(text_at(tokens, at) == "the")
   }
 
+  month_at(tokens, at) else part
+}
+
+fn month_at(tokens: [Token], at: Int) -> Found<Run>? {
   after_day = skip_day(tokens, at)
   name_position = after_day + Int(after_day > at and text_at(tokens, after_day) == "of")
   month = month_of(0, try month_number(text_at(tokens, name_position)))
   Found { value: Run(month, month), next: skip_day(tokens, name_position + 1) }
+}
+
+const after_a_date = word_set("""
+  . , ; : ( ) - ! ? i and but or then when where while before after in at on as with for to full part
+  """)
+
+// Given where a vague date with no year stops, says where its words end. It's none if they go on to
+// name some other time, as in "the end of my contract" or "late last year".
+pub fn end_of_yearless(tokens: [Token], next: Int) -> Int? {
+  at = next + Int(text_at(tokens, next) is "of" | "in")
+  year = at + 1 + Int(text_at(tokens, at + 1) == "same")
+  if text_at(tokens, at) is "the" | "that" and text_at(tokens, year) == "year" { return year + 1 }
+
+  word = text_at(tokens, next)
+  is_timed = word == "in" and [0, 1, 2].any(ahead => names_time(text_at(tokens, at + ahead)))
+  if (word is "" | "\n" or after_a_date.has(word)) and not is_timed { next } else { none }
+}
+
+fn names_time(word: Str) -> Bool {
+  word is "year" | "contract" | "pandemic" or word.to_int() is not none
 }
 
 fn skip_day(tokens: [Token], at: Int) -> Int {

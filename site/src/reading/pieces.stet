@@ -4,7 +4,7 @@ import ../rules/entry { Ward }
 import ../rules/months { Run }
 import ../rules/period { Length }
 import ./amounts { Amount, amount_at, is_rate, short_length_at }
-import ./dates { connectors, date_at, earliest_after, latest_before }
+import ./dates { connectors, date_at, earliest_after, end_of_yearless, latest_before }
 import ./family { relative_at }
 import ./hours { Hours, hours_at }
 import ./postings { patients }
@@ -331,11 +331,11 @@ fn full_date_at(tokens: [Token], at: Int, earlier: [Piece]) -> Found<Run>? {
   }
 
   :date(start) = (try earlier.get(earlier.size - 2)).meaning else return none
-  if connectors.has(text_at(tokens, at - 1)) {
-    Found { value: earliest_after(months, start), next }
-  } else {
-    none
-  }
+  if not connectors.has(text_at(tokens, at - 1)) { return none }
+
+  // A prompt's answer is written over a vague date, so that has to take in all of its words.
+  end = if months.length() == 1 { next } else { try end_of_yearless(tokens, next) }
+  Found { value: earliest_after(months, start), next: end }
 }
 
 // Reads the end of "to the present", "until now" or "to date".

@@ -28,6 +28,10 @@ test "the end of March isn't the end of the year" {
   expect statuses_in_2027("{text}\n\nI have nine months of ICU experience.") == [:unsupported]
 }
 
+test "two parts of a month aren't a range" {
+  expect counted("I have worked in the ICU since mid-to-late January 2020.", in_icu) == (87, 87)
+}
+
 test "a part of a year is still vague" {
   expect counted("From early 2020 to the end of 2021 I worked in the ICU.", in_icu) == (19, 24)
 }
