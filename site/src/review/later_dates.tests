@@ -1,6 +1,9 @@
 // Dates that come after a job's own, in the same sentence.
 import ../rules/entry { Scope }
-import ./helpers { counted, four_years_in_icu, on_ward, statuses_in_2027 }
+import ../rules/months { full_name }
+import ./helpers {
+  Dates, from_to, hints_in_2027, one_of, counted, four_years_in_icu, on_ward, statuses_in_2027,
+}
 
 const in_icu = on_ward(:intensive_care)
 const job = "I worked in the ICU from January 2020 to December 2021"
@@ -18,4 +21,66 @@ test "what she did after a job isn't more of it" {
 
 test "a second spell in it is" {
   expect counted("{job}, and again from January 2023 to June 2023.", in_icu) == (30, 30)
+}
+
+const jobs: List<Text> = [
+  "I worked in the ICU WHEN",
+  "I was an ICU nurse WHEN",
+  "WHEN I was in the ICU",
+  "ICU, WHEN",
+]
+
+const joints: List<Text> = [", and", " and", ", but", "; I", ", and I", ", then", ", and then I"]
+
+// Most of these are in no list of the page's, and some have a word that it knows.
+const other_doings: List<Text> = [
+  "have been a homemaker",
+  "was a full-time mother",
+  "a housewife",
+  "lived in Dubai",
+  "have been in Canada",
+  "have lived near the hospital",
+  "kept bees",
+  "sang in a choir",
+  "have been raising goats",
+  "have missed the ICU",
+]
+
+test "later dates whose words tell of no work add nothing, and get a hint" (
+  dates: Dates,
+  picks: (u8, u8, u8),
+) {
+  (work, next) = (one_of(jobs, picks.0).replace("WHEN", dates.words()), dates.run().last + 1)
+  (joint, did) = (one_of(joints, picks.1), one_of(other_doings, picks.2))
+  whole = (dates.length(), dates.length())
+  for when in ["since {full_name(next)}", "since 2005", from_to(next, next + 11)] {
+    for remark in ["", " I cared for ICU patients."] {
+      text = "{work}{joint} {did} {when}.{remark}"
+      expect (text, counted(text, Scope {}), counted(text, in_icu)) == (text, whole, whole)
+      expect (text, hints_in_2027(text).size) == (text, 1)
+    }
+  }
+}
+
+test "those whose words tell of more work still count" (dates: Dates, pick: u8) {
+  (work, next) = (one_of(jobs, pick).replace("WHEN", dates.words()), dates.run().last + 1)
+  for more in [
+    "and again",
+    "and",
+    "and then part-time",
+    "and was there again",
+    "and then in the ER",
+    "and at Makati Medical Center",
+    "and was in the ER",
+    "and cared for dialysis patients",
+    "and worked in the OR",
+  ] {
+    text = "{work}, {more} {from_to(next, next + 11)}."
+    expect (text, counted(text, Scope {})) == (text, (dates.length() + 12, dates.length() + 12))
+  }
+}
+
+test "a remark after them is still about the job" {
+  text = "{job}, and have been a housewife since January 2022. It was on-and-off work."
+  expect counted(text, Scope {}) == (0, 24)
 }
