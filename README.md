@@ -282,6 +282,12 @@ of personal time, or as a claim, and "working days" aren't read at all.
 or three years" may be either, and a claim of that needs all three. *Limit:* of "six to eight
 weeks", only the eight is read.
 
+**A job stops at its stated end.** Later dates in its sentence are practice only if their words tell
+of more work: with no verb, as in "and again" or "and at St. Luke's", or with a word for work, or with
+one such as "was" and a ward or a hospital. Any others, as in "and have been a housewife since 2022",
+add nothing and get a hint. *Limit:* work in other words, such as "and as a preceptor", is left out
+too, and "and in Canada", with no verb, is taken for more work.
+
 **A job takes only its own length.** "After five years as a staff nurse, I joined the ICU in 2019"
 still needs an end, and "six months between 2018 and 2022" lasts six months. "Throughout 2019 or
 2020" lasts one year. *Limit:* that's any twelve months in a row in those years, and there's no

@@ -4,6 +4,7 @@ import ../rules/entry { Activity, Pay }
 import ../rules/months { Month, Run }
 import ./activity { implied_activity, stated_activity }
 import ./clauses { Clause, Role, Written, clauses_of }
+import ./doings { dated_doing }
 import ./hours { Hours }
 import ./job_hours { hours_in, is_second_job }
 import ./lengths { time_in_job }
@@ -11,8 +12,8 @@ import ./moves { tells_of_move }
 import ./pieces {
   Piece, has_amount, has_cue, has_length, has_word, nearest_first, wards_in, word_at,
 }
-import ./stints { refers_back }
-import ./tokens { word_set }
+import ./stints { may_be_practice, refers_back }
+import ./tokens { Span, word_set }
 
 pub data Draft {
   start: Written? = none,
@@ -25,6 +26,8 @@ pub data Draft {
   follows_move: Bool = false,
   // It goes on from the clause before, as "and again from 2019" does.
   has_no_verb: Bool = false,
+  // Its words tell of no job of the nurse's, so it's never practice.
+  is_aside: Bool = false,
   // The clauses that have its dates, and the undated sentences on either side of them.
   own: List<Piece>,
   leading: List<Piece> = [],
@@ -35,14 +38,25 @@ pub data Draft {
   pay: Pay? = none,
 }
 
+// An aside may turn out to be study or leave. If it doesn't, the rest is read as though it weren't
+// there, so that it takes none of a job's details, and it comes last.
 pub fn drafts_of(sentences: [List<Piece>], today: Month) -> List<Draft> {
+  drafts = gather(sentences, [], today)
+  asides = drafts.filter(draft => draft.is_aside and may_be_practice(draft))
+  if asides.is_empty() { return drafts }
+  gather(sentences, asides.filter_map(it => (it.start else it.end)?.span), today) + asides
+}
+
+// Skips the clauses that have these dates.
+fn gather(sentences: [List<Piece>], skipped: [Span], today: Month) -> List<Draft> {
   var drafts = List<Draft>(), leading = List<Piece>()
   for sentence in sentences {
     var previous: Draft? = none
     for clause in clauses_of(sentence, today) {
-      draft = draft_for(clause, previous)
+      draft = Draft { ..draft_for(clause, previous), is_aside: is_aside(clause, previous) }
       add_later_hours(edit drafts, clause, today)
       match clause.mention {
+        :range(date, _) | :lone(_, date) if skipped.has(date.span) => {}
         :range(start, end) => drafts.push(Draft { ..draft, start, end })
         :lone(:event, _) => continue
         :lone(role, date) => add_lone_date(edit drafts, draft, role, date)
@@ -97,6 +111,12 @@ fn add_later_hours(edit drafts: List<Draft>, clause: Clause, today: Month) {
   if date.months.first < (drafts[at].end?.months.last else today) {
     drafts[at].later_hours.append(hours_in(clause.pieces))
   }
+}
+
+fn is_aside(clause: Clause, previous: Draft?) -> Bool {
+  before = previous else return false
+  doing = dated_doing(clause.pieces, before.may_be_job())
+  doing == :other or (doing == :silent and before.is_aside)
 }
 
 const exceptions = word_set("except excluding")

@@ -54,6 +54,7 @@ fn place(
   jobs = List.filled_by(drafts.size, it => it).filter(it => {
     it != owner
       and drafts[it].may_be_job()
+      and not drafts[it].is_aside
       and drafts[it].start is some(start)
       and (date is none
         or (date is some(months)

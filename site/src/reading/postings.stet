@@ -73,7 +73,7 @@ const treatments = word_set("""
   calls codes treatment treatments therapy replacement procedures surgery surgeries deliveries
   medications machines sessions monitoring
   """)
-const caring = word_set("""
+pub const caring = word_set("""
   care cared caring looked looking nursed handle handled handling treat treated treating manage
   managed managing monitor monitored monitoring respond responded responding receive received
   receiving admitted admitting provide provided providing perform performed performing administer

@@ -51,14 +51,18 @@ pub fn Stint.has_no_length(self) -> Bool {
 // The offset of its first date, or else of the paragraph.
 pub fn Stint.position(self) -> Int { (@start else @end)?.from else 0 }
 
-pub type Unread = no_start | no_end | out_of_order | no_activity | no_workplace | in_future
+pub type Unread = no_start | no_end | out_of_order | no_activity | no_job | no_workplace | in_future
 
 // "During 2021 I was assigned to the ER" ends in 2021.
 const within = word_set("during month")
 
 pub fn stint_of(draft: Draft, today: Month) -> Stint {
   activity = activity_of(draft) else fail Unread.no_activity
-  if (activity is :nursing | :unnamed_work) and is_summary(draft) { fail Unread.no_workplace }
+  if activity is :nursing | :unnamed_work {
+    if draft.is_aside { fail Unread.no_job }
+    if is_summary(draft) { fail Unread.no_workplace }
+  }
+
   is_ongoing = draft.end is none and not draft.is_during and goes_on(draft)
   length = stated_length(draft, activity)
   is_move = activity == :nursing and draft.is_move()
@@ -121,6 +125,10 @@ fn is_from(draft: Draft) -> Bool {
 
 fn context_of(draft: Draft) -> List<Piece> {
   draft.leading + draft.trailing.flat_map(sentence => sentence)
+}
+
+pub fn may_be_practice(draft: Draft) -> Bool {
+  activity_of(draft) is none | some(:nursing | :unnamed_work)
 }
 
 fn activity_of(draft: Draft) -> Activity? {

@@ -80,6 +80,11 @@ test "those whose words tell of more work still count" (dates: Dates, pick: u8) 
   }
 }
 
+test "a second spell of something else isn't one of the job" {
+  text = "{job}, was a housewife from 2022 to 2023, and again from 2025 to 2026."
+  expect counted(text, Scope {}) == (24, 24)
+}
+
 test "a remark after them is still about the job" {
   text = "{job}, and have been a housewife since January 2022. It was on-and-off work."
   expect counted(text, Scope {}) == (0, 24)

@@ -75,6 +75,7 @@ table remedy_for(reason: Unread) -> Str {
   :no_end       => "When did it end? If it hasn't, write “since” or “to the present”."
   :out_of_order => "It ends before it starts."
   :no_activity  => "Say whether you were nursing, studying, on leave or in other work."
+  :no_job       => "If it was a job of yours, give it a sentence that says “I worked”."
   :no_workplace => "If it's one job, name the ward or the hospital."
   :in_future    => "It's in the future."
 }

@@ -1,0 +1,89 @@
+// Tells the words that put the nurse at work from those that only have a date or name a ward.
+import ./dates { connectors }
+import ./pieces { Piece, has_cue, has_date, has_word, phrases_of }
+import ./postings { caring }
+import ./tokens { word_set }
+
+// A phrase is `silent` if it has no verb, as "and again" and "St. Luke's" haven't.
+pub type Doing = work | other | silent
+
+// What a clause's date is the date of. If it `follows_job` in its sentence, another doing needs no
+// verb, as in "and a housewife since 2022".
+pub fn dated_doing(clause: [Piece], follows_job: Bool) -> Doing {
+  phrases = phrases_of(clause)
+  dated = phrases.find_where(phrase => has_date(phrase)) else return :silent
+  doings = List.filled_by(phrases.size, at => doing_in(phrases[at], follows_job and at == dated))
+  match doings[dated] {
+    :work => :work
+    :other => if doings[dated..].has(:work) { :work } else { :other }
+    :silent if doings.has(:work) => :work
+    :silent if doings.has(:other) and not has_word(phrases[dated], again) => :other
+    :silent => :silent
+  }
+}
+
+const again = word_set("again there")
+
+const subjects = word_set("i i've i'm i'd")
+const being = word_set("am was been being stayed remained spent continued based stationed posted")
+
+// These may come before a phrase's verb, or in place of one.
+const fillers = word_set("""
+  , ; : ( ) - | • * and but then while where when which so again also later once more another both
+  still now currently there here back have had from since between during throughout onward onwards
+  """)
+
+const job_nouns = word_set("""
+  post position role stint spell assignment duty duties nursing practice practiced practised nights
+  """)
+const work_verbs = word_set("""
+  led ran headed supervised staffed triaged scrubbed helped specialized specialised rendered did
+  """)
+
+pub fn doing_in(phrase: [Piece], needs_no_verb: Bool) -> Doing {
+  if has_cue(phrase, [:work, :role, :title, :cover, :start, :appointment, :comeback, :move, :end])
+      or phrase.any(piece => job_nouns.has(piece.text) or piece.text == "patients") {
+    return :work
+  }
+
+  words = without_dates(phrase)
+  first = words.find_where(piece => not is_filler(piece)) else return :silent
+  (verb, rest) = (words[first].word(), words[first..])
+  has_verb = words[..first].any(it => subjects.has(it.word()) or it.word() is "have" | "had")
+    or verb.ends_with("ed")
+  is_placed = has_word(words[..first], being) or caring.has(verb) or work_verbs.has(verb)
+  if not is_placed and not has_verb {
+    if rest.any(is_place) { return :work }
+    return if needs_no_verb and verb is not ("in" | "at" | "on" | "with" | "for") { :other } else { :silent }
+  }
+
+  // An employer's name may be one that the page doesn't know.
+  if is_placed and (verb is "at" | "with" or gives_place(rest)) { :work } else { :other }
+}
+
+fn without_dates(phrase: [Piece]) -> List<Piece> {
+  List.filled_by(phrase.size, at => at).filter_map(at => {
+    is_lead = phrase[at].word() is "in" | "for" | "up" or connectors.has(phrase[at].word())
+    is_timed = phrase[at..min(at + Int(is_lead) + 1, phrase.size)].any(
+      piece => piece.meaning is :date(_) | :present | :amount(_) | :hours(_)
+    )
+    if is_timed { none } else { some(phrase[at]) }
+  })
+}
+
+fn is_filler(piece: Piece) -> Bool {
+  word = piece.word()
+  fillers.has(word) or subjects.has(word) or being.has(word) or piece.is_cue([:on_and_off, :occasional])
+}
+
+fn is_place(piece: Piece) -> Bool { piece.ward() is not none or piece.is_cue([:workplace]) }
+
+const prepositions = word_set("in at on of with for to from near about by")
+
+// These are "in the ICU" and "a part of the ICU", but not "near the ICU" or "a fan of critical care".
+fn gives_place(words: [Piece]) -> Bool {
+  place = words.find_where(is_place) else return false
+  link = words[..place].find_last_where(piece => prepositions.has(piece.word())) else return true
+  words[link].word() is "in" | "at" | "on"
+    or (words[link].word() is "of" | "for" and words[link + 1].word() is "the" | "a" | "an")
+}
