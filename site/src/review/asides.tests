@@ -1,6 +1,9 @@
 // Dated sentences that tell of no job of the nurse's.
 import ../rules/entry { Scope }
-import ./helpers { counted, current_job, four_years_in_icu, on_ward, statuses_in_2027 }
+import ./helpers {
+  Dates, hints_in_2027, one_of, told_in_2027, counted, current_job, four_years_in_icu, on_ward,
+  statuses_in_2027,
+}
 
 const in_icu = on_ward(:intensive_care)
 
@@ -22,4 +25,150 @@ test "nor does a hospital's history" {
 
 test "a member of a ward's team works there" {
   expect counted("I have been a member of the ICU team since 2018.", in_icu) == (100, 111)
+}
+
+const others: List<Text> = [
+  "my sister", "my best friend", "our head nurse", "a colleague of mine", "Dr. Cruz", "she", "they",
+  "the hospital", "Makati Medical Center", "St. Luke's", "my hospital", "it",
+]
+
+const deeds: List<Text> = [
+  "has worked in the ICU", "worked in critical care", "has been an ICU nurse", "has had an ICU",
+  "has served ICU patients", "was assigned to the ICU",
+]
+
+const pursuits: List<Text> = [
+  "have wanted to work in critical care",
+  "have dreamed of being an ICU nurse",
+  "have been hoping for a job in the ICU",
+  "have been interested in critical care",
+  "have been passionate about intensive care",
+  "have admired the ICU at Makati Medical Center",
+  "have lived near the hospital",
+  "have lived in Manila",
+  "have read about critical care",
+  "have been a member of the Critical Care Nurses Association",
+  "have belonged to the Society of Critical Care Medicine",
+  "have served on the board of the Emergency Nurses Association",
+  "have been with the Philippine Society of Critical Care",
+]
+
+// Its date may be written at either end.
+fn datings(words: Str, dates: Dates) -> List<Text> {
+  ["since 2005", dates.words(), "throughout 2009"].flat_map(when => [
+    "{words} {when}.",
+    "{when}, {words}.",
+  ]) + ["{words} until June 2024."]
+}
+
+const careers: List<Text> = [
+  "I have worked in the ICU since January 2026.",
+  "I am an ICU nurse.",
+  "I joined the ICU in January 2018.",
+  "I have worked at Makati Medical Center since January 2020.",
+  "I worked in Dubai from January 2020 to December 2021.",
+  "I was a staff nurse from January 2020 to December 2021.",
+]
+
+fn expect_no_practice(aside: Str, career: Str) {
+  for text in ["{career} {aside}", "{career}\n\n{aside}", "{aside} {career}"] {
+    for scope in [Scope {}, in_icu, on_ward(:emergency)] {
+      expect (text, counted(text, scope).0 <= counted(career, scope).0) == (text, true)
+    }
+  }
+}
+
+test "nothing that's said of someone or something else raises a lowest total" (
+  dates: Dates,
+  picks: (u8, u8, u8),
+) {
+  for aside in datings("{one_of(others, picks.0)} {one_of(deeds, picks.1)}", dates) {
+    expect_no_practice(aside, one_of(careers, picks.2))
+  }
+}
+
+test "nor does anything that the nurse did besides work" (dates: Dates, picks: (u8, u8)) {
+  for aside in datings("I {one_of(pursuits, picks.0)}", dates) {
+    expect_no_practice(aside, one_of(careers, picks.1))
+  }
+}
+
+test "it's no job in a job's own sentence, or on a line of a résumé, either" {
+  text = each(
+    "I am an ICU nurse and have lived in Manila since 2010.",
+    "I have lived in Manila since 2010, and work in the ICU.",
+    "I am an ICU nurse and have been a member of the Nurses Association since 2018.",
+    "I work at Makati Medical Center, which has served Manila since 1969.",
+    "I work at a hospital that has served Manila since 1969.",
+    "I have a sister who has worked in the ICU since 2018.",
+    "My friend worked in the ER from 2010 to 2015 and has worked in the ICU since 2016.",
+    "Member, Critical Care Nurses Association, 2018 - present",
+  )
+  expect (text, counted(text, Scope {}).0) == (text, 0)
+}
+
+test "a job keeps the details that are told after it, and the aside gets a hint" (pick: u8) {
+  aside = "I {one_of(pursuits, pick)} since 2005."
+  for (job, detail) in [
+    ("I worked at PGH from 2020 to 2024.", "I was assigned to the ICU. It was unpaid."),
+    ("I have worked in the ICU since January 2020.", "I left in June 2021."),
+  ] {
+    text = "{job} {aside} {detail}"
+    expect (text, told_in_2027(text).history) == (text, told_in_2027("{job} {detail}").history)
+    expect hints_in_2027(text) is [hint] and hint.starts_with("“2005” isn't counted")
+  }
+}
+
+test "the nurse's own job counts, however she tells it" (dates: Dates) {
+  for words in [
+    "I was in the ICU",
+    "I was part of the ICU team",
+    "I was a member of the ICU staff",
+    "I was a preceptor in the ICU",
+    "I cared for ICU patients",
+    "I held a post in the ICU",
+    "I practised in critical care",
+    "I loved working in the ICU",
+    "I worked in the ICU and mentored new nurses",
+    "I worked in the ICU, where my sister was a doctor,",
+    "I worked in the ICU of a hospital that has 500 beds",
+    "my sister and I worked in the ICU",
+    "my first job was in the ICU",
+    "the hospital employed me in the ICU",
+    "I was a nurse who worked in the ICU",
+    "Staff Nurse I assigned to the ICU,",
+    "Our Lady of Lourdes Hospital, ICU,",
+    "ICU, United Doctors Hospital,",
+    "ICU Nurse, Red Cross Society Hospital,",
+  ] {
+    for text in ["{words} {dates.words()}.", "{dates.words()}, {words}."] {
+      expect (text, counted(text, in_icu)) == (text, (dates.length(), dates.length()))
+    }
+  }
+}
+
+test "in a statement that never says 'I', the nurse may be named" (dates: Dates) {
+  for words in ["Ana Reyes worked in the ICU", "She was an ICU nurse", "Her job was in the ICU"] {
+    text = "{words} {dates.words()}. St. Luke's has served ICU patients since 1969."
+    expect (text, counted(text, in_icu)) == (text, (dates.length(), dates.length()))
+  }
+}
+
+test "an aside with no date doesn't make a job nursing, or full-time" {
+  remark = each(
+    ". My sister is a full-time nurse",
+    ". I wanted to work full-time in a hospital",
+    ". I am a member of the Critical Care Nurses Association",
+    ", where my friend was an ICU nurse",
+  )
+  job = "I worked in Dubai from January 2020 to December 2021"
+  expect (remark, told_in_2027("{job}{remark}.").history) == (remark, told_in_2027(job).history)
+}
+
+test "words that name no job may still give the dates of study or leave" {
+  (text, label) = each(
+    ("I lived in Cebu from 2010 to 2014. I studied nursing there.", "Study"),
+    ("I took maternity leave. I was away from March to June 2021.", "Leave"),
+  )
+  expect told_in_2027(text).history.entries.map(it => it.label()) == [label]
 }
