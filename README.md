@@ -288,6 +288,15 @@ one such as "was" and a ward or a hospital. Any others, as in "and have been a h
 add nothing and get a hint. *Limit:* work in other words, such as "and as a preceptor", is left out
 too, and "and in Canada", with no verb, is taken for more work.
 
+**A dated sentence is practice only if it's about the nurse's own work.** Its subject has to be "I",
+or her job, as in "my contract", or missing, as in a résumé. After "I", it needs a word for work, or
+one such as "was" with a ward or a hospital. A wish or a membership doesn't count, though a member of
+a team or the staff does. The rest add nothing, explain no gap and get a hint. With no date, a wish, a
+membership or another person's work says nothing of her job. *Limit:* her own work in other words is
+left out too, a wish that the page doesn't know ("I have yearned to work") still counts, and so does
+any line of a résumé that names a ward or a hospital. In a statement that never says "I" or "my", a
+name or "she" is taken for the nurse.
+
 **A job takes only its own length.** "After five years as a staff nurse, I joined the ICU in 2019"
 still needs an end, and "six months between 2018 and 2022" lasts six months. "Throughout 2019 or
 2020" lasts one year. *Limit:* that's any twelve months in a row in those years, and there's no

@@ -1,6 +1,6 @@
 // Tells the words that put the nurse at work from those that only have a date or name a ward.
 import ./dates { connectors }
-import ./pieces { Piece, has_cue, has_date, has_word, phrases_of }
+import ./pieces { Piece, has_cue, has_date, has_word, phrases_of, word_at }
 import ./postings { caring }
 import ./tokens { word_set }
 
@@ -15,33 +15,56 @@ pub fn dated_doing(clause: [Piece], follows_job: Bool) -> Doing {
   doings = List.filled_by(phrases.size, at => doing_in(phrases[at], follows_job and at == dated))
   match doings[dated] {
     :work => :work
-    :other => if doings[dated..].has(:work) { :work } else { :other }
+    :other => if shares_date(phrases, dated) { :work } else { :other }
     :silent if doings.has(:work) => :work
     :silent if doings.has(:other) and not has_word(phrases[dated], again) => :other
     :silent => :silent
   }
 }
 
+// Whether work in another phrase has this one's date, as in "I worked in the ICU and led meetings
+// from…". It hasn't in "I am an ICU nurse and have lived here since…".
+fn shares_date(phrases: [List<Piece>], dated: Int) -> Bool {
+  own = phrases[dated]
+  stands_alone = has_subject(own) or own.any(piece => piece.word() is "have" | "then" | "later")
+  goes_on = word_at(own, 0) is "and" | "," | "while" and not stands_alone
+  phrases[(if goes_on { 0 } else { dated })..].any(phrase => {
+    doing_in(phrase, false) == :work and not phrase.any(it => it.text is "am" | "i'm" | "work")
+  })
+}
+
 const again = word_set("again there")
 
-const subjects = word_set("i i've i'm i'd")
-const being = word_set("am was been being stayed remained spent continued based stationed posted")
+const subjects = word_set("i i've i'm i'd she he")
 
-// These may come before a phrase's verb, or in place of one.
-const fillers = word_set("""
-  , ; : ( ) - | • * and but then while where when which so again also later once more another both
-  still now currently there here back have had from since between during throughout onward onwards
+pub fn has_subject(words: [Piece]) -> Bool { has_word(words, subjects) }
+
+const being = word_set("""
+  am i'm was been being stayed remained spent continued based stationed posted placed attached sent
+  connected affiliated
   """)
+
+const openers = word_set("""
+  , ; : ( ) - | • * and but then while where when which so again also later once more another both
+  still now currently there here back from since between during throughout onward onwards
+  """)
+
+// Whether it may come before a phrase's subject and verb, or in place of them.
+pub fn is_opener(piece: Piece) -> Bool {
+  openers.has(piece.word()) or piece.is_cue([:on_and_off, :occasional])
+}
 
 const job_nouns = word_set("""
   post position role stint spell assignment duty duties nursing practice practiced practised nights
+  experience
   """)
 const work_verbs = word_set("""
   led ran headed supervised staffed triaged scrubbed helped specialized specialised rendered did
+  acted functioned
   """)
 
 pub fn doing_in(phrase: [Piece], needs_no_verb: Bool) -> Doing {
-  if has_cue(phrase, [:work, :role, :title, :cover, :start, :appointment, :comeback, :move, :end])
+  if has_cue(phrase, [:work, :role, :title, :cover, :start, :appointment, :comeback, :move, :end, :finish])
       or phrase.any(piece => job_nouns.has(piece.text) or piece.text == "patients") {
     return :work
   }
@@ -49,8 +72,8 @@ pub fn doing_in(phrase: [Piece], needs_no_verb: Bool) -> Doing {
   words = without_dates(phrase)
   first = words.find_where(piece => not is_filler(piece)) else return :silent
   (verb, rest) = (words[first].word(), words[first..])
-  has_verb = words[..first].any(it => subjects.has(it.word()) or it.word() is "have" | "had")
-    or verb.ends_with("ed")
+  has_verb = words[..first].any(it => subjects.has(it.word()) or it.word() is "have" | "has" | "had")
+    or is_past_tense(verb)
   is_placed = has_word(words[..first], being) or caring.has(verb) or work_verbs.has(verb)
   if not is_placed and not has_verb {
     if rest.any(is_place) { return :work }
@@ -61,7 +84,7 @@ pub fn doing_in(phrase: [Piece], needs_no_verb: Bool) -> Doing {
   if is_placed and (verb is "at" | "with" or gives_place(rest)) { :work } else { :other }
 }
 
-fn without_dates(phrase: [Piece]) -> List<Piece> {
+pub fn without_dates(phrase: [Piece]) -> List<Piece> {
   List.filled_by(phrase.size, at => at).filter_map(at => {
     is_lead = phrase[at].word() is "in" | "for" | "up" or connectors.has(phrase[at].word())
     is_timed = phrase[at..min(at + Int(is_lead) + 1, phrase.size)].any(
@@ -73,7 +96,11 @@ fn without_dates(phrase: [Piece]) -> List<Piece> {
 
 fn is_filler(piece: Piece) -> Bool {
   word = piece.word()
-  fillers.has(word) or subjects.has(word) or being.has(word) or piece.is_cue([:on_and_off, :occasional])
+  is_opener(piece) or subjects.has(word) or being.has(word) or word is "have" | "has" | "had"
+}
+
+pub fn is_past_tense(word: Str) -> Bool {
+  word.size > 4 and word.ends_with("ed") and word is not ("united" | "sacred" | "blessed")
 }
 
 fn is_place(piece: Piece) -> Bool { piece.ward() is not none or piece.is_cue([:workplace]) }
@@ -85,5 +112,6 @@ fn gives_place(words: [Piece]) -> Bool {
   place = words.find_where(is_place) else return false
   link = words[..place].find_last_where(piece => prepositions.has(piece.word())) else return true
   words[link].word() is "in" | "at" | "on"
+    or (link == 0 and words[link].word() == "to")
     or (words[link].word() is "of" | "for" and words[link + 1].word() is "the" | "a" | "an")
 }

@@ -4,7 +4,7 @@ import ../rules/entry { Activity, Pay }
 import ../rules/months { Month, Run }
 import ./activity { implied_activity, stated_activity }
 import ./clauses { Clause, Role, Written, clauses_of }
-import ./doings { dated_doing }
+import ./doings { dated_doing, has_subject }
 import ./hours { Hours }
 import ./job_hours { hours_in, is_second_job }
 import ./lengths { time_in_job }
@@ -44,19 +44,20 @@ pub fn drafts_of(sentences: [List<Piece>], today: Month) -> List<Draft> {
   drafts = gather(sentences, [], today)
   asides = drafts.filter(draft => draft.is_aside and may_be_practice(draft))
   if asides.is_empty() { return drafts }
-  gather(sentences, asides.filter_map(it => (it.start else it.end)?.span), today) + asides
+  gather(sentences, asides.filter_map(it => (it.start else it.end)?.span), today)
 }
 
-// Skips the clauses that have these dates.
-fn gather(sentences: [List<Piece>], skipped: [Span], today: Month) -> List<Draft> {
-  var drafts = List<Draft>(), leading = List<Piece>()
+// Sets aside the clauses that have these dates.
+fn gather(sentences: [List<Piece>], set_aside: [Span], today: Month) -> List<Draft> {
+  var drafts = List<Draft>(), asides = List<Draft>(), leading = List<Piece>()
   for sentence in sentences {
     var previous: Draft? = none
     for clause in clauses_of(sentence, today) {
-      draft = Draft { ..draft_for(clause, previous), is_aside: is_aside(clause, previous) }
+      draft = Draft { ..draft_for(clause, previous), is_aside: is_aside(clause.pieces, previous) }
       add_later_hours(edit drafts, clause, today)
       match clause.mention {
-        :range(date, _) | :lone(_, date) if skipped.has(date.span) => {}
+        :range(start, end) if set_aside.has(start.span) => asides.push(Draft { ..draft, start, end })
+        :lone(_, start) if set_aside.has(start.span) => asides.push(Draft { ..draft, start })
         :range(start, end) => drafts.push(Draft { ..draft, start, end })
         :lone(:event, _) => continue
         :lone(role, date) => add_lone_date(edit drafts, draft, role, date)
@@ -71,7 +72,7 @@ fn gather(sentences: [List<Piece>], skipped: [Span], today: Month) -> List<Draft
 
   if not drafts.is_empty() { drafts[0].leading = leading }
   for at in 1..drafts.size { take_heading(edit drafts, at) }
-  drafts
+  drafts + asides
 }
 
 // The undated lines between two dates go with the first, unless they introduce the second.
@@ -113,10 +114,13 @@ fn add_later_hours(edit drafts: List<Draft>, clause: Clause, today: Month) {
   }
 }
 
-fn is_aside(clause: Clause, previous: Draft?) -> Bool {
-  before = previous else return false
-  doing = dated_doing(clause.pieces, before.may_be_job())
-  doing == :other or (doing == :silent and before.is_aside)
+fn is_aside(clause: [Piece], previous: Draft?) -> Bool {
+  if clause.any(piece => piece.is_date() and piece.is_aside) { return true }
+
+  // A résumé's line has no verb to go by.
+  if previous is none and not has_subject(clause) { return false }
+  doing = dated_doing(clause, previous?.may_be_job() == true)
+  doing == :other or (doing == :silent and previous?.is_aside == true)
 }
 
 const exceptions = word_set("except excluding")
@@ -157,7 +161,7 @@ fn add_lone_date(edit drafts: List<Draft>, draft: Draft, role: Role, date: Writt
     // A promotion within a job changes none of its dates.
     :appointment if not drafts.any(it => it.may_be_job()) =>
       drafts.push(Draft { ..draft, start: date })
-    :comeback => add_comeback(edit drafts, draft, date)
+    :comeback if not draft.is_aside => add_comeback(edit drafts, draft, date)
     :move if says_something => add_move(edit drafts, draft, date)
     // With no job that needs an end, "I left for maternity leave" says when the leave began.
     :end if leaves_for_leave(draft.own) and not drafts.any(it => it.is_job_without_end()) =>
@@ -245,7 +249,8 @@ fn cut_move_short(edit drafts: List<Draft>, date: Written) -> Bool {
 }
 
 fn add_end(edit drafts: List<Draft>, ending: Draft, role: Role, date: Written) {
-  if role == :until and ending.may_be_job() and cut_move_short(edit drafts, date) { return }
+  is_own = ending.may_be_job() and not ending.is_aside
+  if role == :until and is_own and cut_move_short(edit drafts, date) { return }
   is_repeated = drafts.last_where(it => it.may_be_job())?.end?.months == date.months
   if role == :end and is_repeated { return }
 
@@ -269,7 +274,7 @@ fn add_end(edit drafts: List<Draft>, ending: Draft, role: Role, date: Written) {
 // Where a job and some leave from it both lack an end, "I left" means the job, and "my leave ended"
 // the leave.
 fn named_by(ending: Draft, role: Role, drafts: [Draft]) -> Int? {
-  if role != :end { return none }
+  if role != :end or ending.is_aside { return none }
   if not ending.own.any(piece => piece.text is "ended" | "ending") {
     at = try drafts.find_last_where(
       it => it.stated != :leave and it.end is none and not it.is_during
@@ -284,6 +289,12 @@ fn named_by(ending: Draft, role: Role, drafts: [Draft]) -> Int? {
 // "I left" ends whatever is open, but "I completed my degree" doesn't end a job.
 fn Draft.can_end_with(self, ending: Draft, role: Role) -> Bool {
   if @end is not none or (@is_during and @gives_length()) { return false }
+
+  // An aside gives no job the end that it lacks, but "I am bonded until June 2027" cuts one short.
+  if ending.is_aside and @may_be_job() and not @is_aside {
+    return @is_since and ending.is_bare() and role != :finish
+  }
+
   if role == :end { return true }
   if ending.stated is none {
     role == :until or not @may_be_job()

@@ -32,6 +32,13 @@ pub fn relative_at(tokens: [Token], at: Int) -> Found<Cue>? {
   Found { value: if is_cared_for { :family_care } else { :relative }, next }
 }
 
+pub fn is_kin(word: Str) -> Bool {
+  stem = stem_of(word)
+  other_relatives.has(stem) or close_family.has(stem.trim_prefix("grand"))
+}
+
+fn stem_of(word: Str) -> Str { word.trim_prefix("step").trim_prefix("god").trim_suffix("s") }
+
 fn after_relative(tokens: [Token], at: Int) -> Int? {
   is_own = text_at(tokens, at) is "my" | "our"
   if not is_own and text_at(tokens, at) is not ("a" | "an") { return none }
@@ -42,7 +49,7 @@ fn after_relative(tokens: [Token], at: Int) -> Int? {
       return none
     }
 
-    stem = word.trim_prefix("step").trim_prefix("god").trim_suffix("s")
+    stem = stem_of(word)
     is_close = close_family.has(stem.trim_prefix("grand"))
     if other_relatives.has(stem)
         or (is_close and (is_own or text_at(tokens, noun + 1) == "member")) {

@@ -1,6 +1,7 @@
 // Everything that the page reads in one paragraph.
 import ../rules/entry { Entry, Ward }
 import ../rules/months { Month }
+import ./asides { with_asides_marked }
 import ./assertions { Assertion, assertions_in, take_assertions }
 import ./bare_numbers { with_units_carried_on }
 import ./drafts { Draft, drafts_of }
@@ -43,13 +44,13 @@ pub data Reading {
   spells_off_any_job: List<Size> = [],
 }
 
-pub fn read_paragraph(text: Str, today: Month) -> Reading {
+pub fn read_paragraph(text: Str, today: Month, is_first_person: Bool = true) -> Reading {
   sentences = sentences_of(text).map(sentence => with_units_carried_on(sentence))
   var reading = Reading { pieces: sentences.flat_map(sentence => sentence) }
   var narrative = copy sentences
   for edit sentence in narrative { reading.assertions.append(take_assertions(edit sentence)) }
 
-  var drafts = drafts_of(narrative, today)
+  var drafts = drafts_of(narrative.map(it => with_asides_marked(it, is_first_person)), today)
   place_pay(edit drafts, sentences, today)
   for draft in drafts { reading.add(draft, today) }
   if drafts.is_empty() and reading.assertions.is_empty() and tells_of_job(reading.pieces) {

@@ -33,6 +33,8 @@ pub data Piece {
   // postings.stet marks a ward that was only covered now and then, or that describes patients.
   is_occasional: Bool = false,
   is_about_patients: Bool = false,
+  // asides.stet marks the words that aren't about the nurse's own work.
+  is_aside: Bool = false,
   // bare_numbers.stet marks an amount that takes its unit from the one before.
   is_carried_on: Bool = false,
 }

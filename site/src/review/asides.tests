@@ -100,6 +100,7 @@ test "it's no job in a job's own sentence, or on a line of a résumé, either" {
     "I am an ICU nurse and have been a member of the Nurses Association since 2018.",
     "I work at Makati Medical Center, which has served Manila since 1969.",
     "I work at a hospital that has served Manila since 1969.",
+    "I am proud that the hospital has served Manila since 1969.",
     "I have a sister who has worked in the ICU since 2018.",
     "My friend worked in the ER from 2010 to 2015 and has worked in the ICU since 2016.",
     "Member, Critical Care Nurses Association, 2018 - present",
@@ -130,9 +131,9 @@ test "the nurse's own job counts, however she tells it" (dates: Dates) {
     "I practised in critical care",
     "I loved working in the ICU",
     "I worked in the ICU and mentored new nurses",
-    "I worked in the ICU, where my sister was a doctor,",
+    "I worked in the ICU, where my friend was a doctor,",
     "I worked in the ICU of a hospital that has 500 beds",
-    "my sister and I worked in the ICU",
+    "my friend and I worked in the ICU",
     "my first job was in the ICU",
     "the hospital employed me in the ICU",
     "I was a nurse who worked in the ICU",

@@ -1,4 +1,5 @@
 // A whole statement as the page reads it. This ties each entry of the history to its words.
+import ../reading/asides { is_in_first_person }
 import ../reading/paragraph { Hint, Reading, read_paragraph, settling_keeps, stretched }
 import ../reading/stints { Stint }
 import ../reading/tokens { Span }
@@ -56,10 +57,11 @@ pub fn Story.new(paragraphs: [Paragraph], today: Month, registered: Month? = non
 }
 
 pub fn passages_of(paragraphs: [Paragraph], today: Month) -> List<Passage> {
+  is_first_person = paragraphs.any(it => is_in_first_person(it.text))
   var passages = paragraphs.map(it => Passage {
     id: it.id,
     text: it.text,
-    reading: read_paragraph(it.text, today),
+    reading: read_paragraph(it.text, today, is_first_person: is_first_person),
   })
 
   place_undated_leave(edit passages)
