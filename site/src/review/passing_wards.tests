@@ -1,6 +1,8 @@
 // Which of the wards that are named with a job it takes, when it's given none of its own.
-import ../rules/entry { Scope }
-import ./helpers { counted, four_years_in_icu, on_ward, statuses_in_2027 }
+import ../rules/entry { Scope, Ward }
+import ./helpers {
+  Dates, hints_in_2027, one_of, counted, four_years_in_icu, on_ward, statuses_in_2027,
+}
 
 const in_icu = on_ward(:intensive_care)
 const heading = "Staff Nurse, January 2020 - December 2024"
@@ -25,4 +27,105 @@ test "the ward that she was assigned to does, and so does her patients'" {
     "{heading}\n• Cared for ICU patients",
   )
   expect statuses_in_2027("{job}\n\n{four_years_in_icu}") == [:supported]
+}
+
+const jobs: List<Text> = [
+  "I worked as a company nurse WHEN. REMARK.",
+  "REMARK. I worked at Makati Medical Center WHEN.",
+  "I was a staff nurse WHEN, and REMARK.",
+  "Staff Nurse, WHEN\n• REMARK",
+]
+
+const names: List<Text> = ["ICU", "ER", "operating room", "dialysis unit", "burn unit"]
+
+const mentions: List<Text> = [
+  "I coordinated with the WARD",
+  "I worked closely with the WARD",
+  "I liaised with WARD nurses",
+  "I sent reports to the WARD",
+  "I referred employees to the WARD",
+  "I received patients from the WARD",
+  "I prepared patients for the WARD",
+  "I ordered WARD supplies",
+  "I once visited the WARD",
+  "I have friends in the WARD",
+  "my dream is the WARD",
+  "the hospital has a large WARD",
+  "my desk was near the WARD",
+  "I responded to emergency situations",
+  "I handled emergency calls",
+  "I gave emergency first aid",
+  "I took part in emergency drills",
+]
+
+const late_arrivals: List<Text> = [
+  "I recently joined the WARD",
+  "last month I joined the WARD",
+  "I was recently assigned to the WARD",
+  "I have lately been working in the WARD",
+  "I have been in the WARD since the pandemic",
+  "I was assigned to the WARD in June",
+]
+
+fn told_with(job: Str, remark: Str, ward: Str, dates: Dates) -> Text {
+  job.replace("WHEN", dates.words()).replace("REMARK", remark).replace("WARD", ward)
+}
+
+test "a ward that's mentioned, or joined partway, gets no sure month, and a hint asks for one" (
+  dates: Dates,
+  picks: (u8, u8),
+) {
+  for job in jobs {
+    text = told_with(job, one_of(mentions + late_arrivals, picks.0), one_of(names, picks.1), dates)
+    sure = Ward.all.filter(ward => ward != :other and counted(text, on_ward(ward)).0 > 0)
+    expect (text, sure, hints_in_2027(text).size) == (text, [], 1)
+    expect (text, counted(text, Scope {})) == (text, (dates.length(), dates.length()))
+  }
+}
+
+test "nor does one that she started in, or came to after something else" {
+  remark = each(
+    "I joined the ICU",
+    "I started in the ICU",
+    "I became an ICU nurse",
+    "After my promotion, I was assigned to the ICU",
+    "I was assigned to the ICU after my promotion",
+  )
+  expect (remark, counted("{heading}\n{remark}.", in_icu)) == (remark, (0, 60))
+}
+
+const postings: List<Text> = [
+  "I was assigned to the ICU",
+  "I worked in the ICU",
+  "I was in the ICU",
+  "I was an ICU nurse",
+  "I was hired as an ICU nurse",
+  "I was part of the ICU team",
+  "my ward was the ICU",
+  "I cared for ICU patients",
+  "I looked after patients in the ICU",
+  "I provided critical care to ventilated patients",
+]
+
+test "the ward that she was posted to is sure, whatever else is mentioned" (
+  dates: Dates,
+  picks: (u8, u8),
+) {
+  mention = one_of(mentions, picks.1).replace("WARD", "ER")
+  for job in jobs {
+    posted = told_with(job, one_of(postings, picks.0), "", dates)
+    for text in [posted, "{posted}\n{mention}."] {
+      expect (text, counted(text, in_icu)) == (text, (dates.length(), dates.length()))
+    }
+  }
+}
+
+test "so is one on a line of its own" {
+  line = each("ICU", "Area: Intensive Care Unit", "Medical ICU, PGH", "• Assigned to the ICU")
+  expect (line, counted("{heading}\n{line}", in_icu)) == (line, (60, 60))
+}
+
+test "a ward that's only mentioned doesn't make a job nursing" {
+  job = "I worked in Dubai from January 2020 to December 2024."
+  expect counted("{job} {each("My dream is", "I coordinated with")} the ICU.", Scope {}) == (0, 60)
 }
