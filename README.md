@@ -417,6 +417,16 @@ another paragraph. A second role that's told without "also" is taken for the job
 of a résumé's next entry. *Limit:* a heading begins at its post, so a line above that goes with the
 entry before, unless a blank line parts them.
 
+**A job takes a ward only if it's given as where the nurse worked, or by her patients.** That's "in
+the ICU" with a word for work or one such as "was", "assigned to the ICU", "an ICU nurse", a résumé's
+heading, or "ICU patients". Any other is only mentioned, as in "I coordinated with the ICU" or
+"emergency situations". For a job with no ward it adds to that ward's highest total alone, and a hint
+asks for the ward. One that she joined or started in after the job's dates were told, or was in
+"recently", "last month" or "after" something, shares the job with other wards. *Limit:* her own ward
+in other words is taken for a mention, and a mention in the same sentence as her own ward may still
+share the job. A job that has a ward with its dates keeps it through a later "I recently joined the
+ICU".
+
 **Where a job names its ward, words about its patients add no other.** That's a ward's name just
 before a word such as "patients" or "failure", or after a word for patients or their care, unless
 it's given as a place of work, as by "in the ER". A job that names no ward still goes by its

@@ -109,7 +109,8 @@ pub fn implied_activity(clause: [Piece]) -> Activity? {
 // Given words about a job, says whether it was nursing.
 pub fn kind_of_work(pieces: [Piece]) -> Activity {
   if has_cue(pieces, [:other_work]) { return :other_work }
-  is_nursing = has_cue(pieces, [:role, :title, :workplace]) or not wards_in(pieces).is_empty()
+  is_nursing = has_cue(pieces, [:role, :title, :workplace])
+    or pieces.any(piece => piece.ward() is not none and not piece.is_passing)
   if is_nursing { :nursing } else { :unnamed_work }
 }
 

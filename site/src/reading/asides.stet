@@ -154,7 +154,7 @@ fn is_nurses_job(lead: [Piece], rest: [Piece], is_first_person: Bool) -> Bool {
     return true
   }
 
-  is_it = lead.size == 1 and owner is "it" | "this" | "that"
+  is_it = (lead.size == 1 or owner == "all") and lead.last()?.word() is some("it" | "this" | "that")
   if is_it and wording_at(after, 0) is "lasted" | "ran" | "runs" | "began" | "ended" { return true }
   if is_it and rest[0].text == "was" and wording_at(after, 1) is "" | "in" | "at" { return true }
   is_being
@@ -190,13 +190,13 @@ fn subject_of_relative(phrase: [Piece]) -> Matter? {
 
 const wishes = word_set("""
   want wanted wanting wish wished wishing hope hoped hoping dream dreamed dreamt dreaming longed
-  aspired aspiring aimed planned intended trying interested
+  aspired aspiring aimed planned intended trying interested keen
   """)
 
 // "I wanted to work in the ICU" is one, but "I worked in the ICU as I had wanted" isn't.
 fn is_wish(phrase: [Piece]) -> Bool {
   at = phrase.find_where(piece => wishes.has(piece.word())) else return false
-  is_verb = word_at(phrase, at + 1) is "to" | "of" | "for" | "about" | "in" | "a" | "an"
+  is_verb = word_at(phrase, at + 1) is "to" | "of" | "for" | "about" | "in" | "on" | "a" | "an"
   is_verb and word_at(phrase, at - 1) != "my" and not names_work(phrase[..at])
 }
 

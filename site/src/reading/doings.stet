@@ -1,6 +1,6 @@
 // Tells the words that put the nurse at work from those that only have a date or name a ward.
 import ./dates { connectors }
-import ./pieces { Piece, has_cue, has_date, has_word, phrases_of, word_at }
+import ./pieces { Piece, has_amount, has_cue, has_date, has_word, phrases_of, word_at }
 import ./postings { caring }
 import ./tokens { word_set }
 
@@ -39,7 +39,7 @@ const subjects = word_set("i i've i'm i'd she he")
 
 pub fn has_subject(words: [Piece]) -> Bool { has_word(words, subjects) }
 
-const being = word_set("""
+pub const being = word_set("""
   am i'm was been being stayed remained spent continued based stationed posted placed attached sent
   connected affiliated
   """)
@@ -74,7 +74,10 @@ pub fn doing_in(phrase: [Piece], needs_no_verb: Bool) -> Doing {
   (verb, rest) = (words[first].word(), words[first..])
   has_verb = words[..first].any(it => subjects.has(it.word()) or it.word() is "have" | "has" | "had")
     or is_past_tense(verb)
-  is_placed = has_word(words[..first], being) or caring.has(verb) or work_verbs.has(verb)
+  is_placed = has_word(words[..first], being)
+    or caring.has(verb)
+    or work_verbs.has(verb)
+    or (has_amount(phrase) and prepositions.has(verb))
   if not is_placed and not has_verb {
     if rest.any(is_place) { return :work }
     return if needs_no_verb and verb is not ("in" | "at" | "on" | "with" | "for") { :other } else { :silent }

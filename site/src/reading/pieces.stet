@@ -30,8 +30,10 @@ pub data Piece {
   meaning: Meaning,
   text: Text,
   span: Span,
-  // postings.stet marks a ward that was only covered now and then, or that describes patients.
+  // postings.stet marks a ward that was only covered now and then, that's only mentioned, or that
+  // describes patients.
   is_occasional: Bool = false,
+  is_passing: Bool = false,
   is_about_patients: Bool = false,
   // asides.stet marks the words that aren't about the nurse's own work.
   is_aside: Bool = false,

@@ -1,10 +1,11 @@
 // Tells the wards that a nurse was posted to from the others that a clause names.
 import ./activity { denies_job, is_for_placement, is_patient, stated_activity }
+import ./mentions { is_posting }
 import ./pieces { Piece, has_cue, phrase_around, word_at, wording_at }
 import ./tokens { word_set }
 
 pub fn with_wards_marked(clause: [Piece]) -> List<Piece> {
-  List.filled_by(clause.size, at => {
+  marked = List.filled_by(clause.size, at => {
     piece = clause[at]
     if piece.ward() is none { return piece }
     if is_outside_work(clause, at) or is_only_mentioned(clause, at) {
@@ -14,9 +15,16 @@ pub fn with_wards_marked(clause: [Piece]) -> List<Piece> {
     Piece {
       ..piece,
       is_occasional: is_occasional(clause, at),
+      is_passing: not is_posting(clause, at),
       is_about_patients: is_about_patients(clause, at),
     }
   })
+
+  // Beside the nurse's own ward, another may share the job, as in "the ER, in turn with the ICU".
+  has_own = marked.any(
+    it => it.ward() is not none and not (it.is_occasional or it.is_passing or it.is_about_patients)
+  )
+  if has_own { marked.map(piece => Piece { ..piece, is_passing: false }) } else { marked }
 }
 
 // The ward of a student's placement, or of a sick relative, is no job's.
@@ -68,7 +76,7 @@ pub const patients = word_set("""
   patient patients case cases client clients adults children babies infants mothers people those
   victims admission admissions transfers referrals
   """)
-const treatments = word_set("""
+pub const treatments = word_set("""
   failure disease diseases injury injuries conditions complications emergencies crises situations
   calls codes treatment treatments therapy replacement procedures surgery surgeries deliveries
   medications machines sessions monitoring

@@ -9,6 +9,7 @@ import ./drafts { Draft }
 import ./hours { Hours }
 import ./job_hours { hours_of }
 import ./lengths { is_extended, time_away, time_in_job }
+import ./mentions { joined_partway }
 import ./moves { tells_of_move }
 import ./open_leave { gives_first_month }
 import ./personal { is_beside_work }
@@ -86,7 +87,7 @@ pub fn stint_of(draft: Draft, today: Month) -> Stint {
 
   hours = hours_of(draft)
   wards: List<Ward> = if activity == :nursing { wards_of(draft) } else { [] }
-  covered: List<Ward> = if activity == :nursing { covered_by(draft) } else { [] }
+  covered: List<Ward> = if activity == :nursing { covered_by(draft, wards) } else { [] }
   may_hide_gap = activity is :nursing | :unnamed_work | :other_work
     and is_broken(draft, activity, max(period.length.least, period.core().length()))
   has_break = may_hide_gap and activity != :other_work
@@ -162,10 +163,13 @@ fn has_other_title(draft: Draft) -> Bool {
 
 const employer_words = word_set("at")
 
+fn names_job(draft: Draft) -> Bool {
+  has_cue(draft.own, [:role, :workplace]) or has_word(draft.own, employer_words)
+}
+
 // "I have been a nurse since 2014" describes no job, and would hide every gap if it counted.
 fn is_summary(draft: Draft) -> Bool {
-  names_job = has_cue(draft.own, [:role, :workplace]) or has_word(draft.own, employer_words)
-  draft.is_since and not names_job and wards_of(draft).is_empty()
+  draft.is_since and not names_job(draft) and wards_of(draft).is_empty()
 }
 
 const present_words = word_set("still currently presently current now since")
@@ -279,10 +283,15 @@ fn wards_of(draft: Draft) -> List<Ward> {
     .flat_map(phrase => phrase)
   has_ward = names_ward(draft, moves)
   own = postings_in(draft.own, has_ward)
-  named =
-    postings_in(if wards_in(own).is_empty() { context_of(draft) } else { own + moves }, has_ward)
-  wards = wards_in(named)
-  has_first_ward = named.any(piece => piece.ward() is not none and not moves.has(piece))
+  told = if wards_in(own).is_empty() { context_of(draft) } else { own + moves }
+
+  // In any words, as in "I later shifted to the ICU", a move is more than a mention.
+  named = told.filter(
+    piece => is_posted(piece, has_ward)
+      or (moves.has(piece) and is_posted(Piece { ..piece, is_passing: false }, has_ward))
+  )
+  (wards, late) = (wards_in(named), moves + late_arrivals(draft))
+  has_first_ward = named.any(piece => piece.ward() is not none and not late.has(piece))
   if wards is [ward] and ward != :other and not has_first_ward {
     wards + [Ward.other]
   } else {
@@ -290,9 +299,20 @@ fn wards_of(draft: Draft) -> List<Ward> {
   }
 }
 
-// A job's patients stand in for its ward only if it names none.
+// The sentences before a job's dates may be what "there" or "I started" is about.
+fn late_arrivals(draft: Draft) -> List<Piece> {
+  later = [phrases_after_start(draft.own).flat_map(phrase => phrase)] + draft.trailing
+  earlier: [Piece] = if names_job(draft) and not refers_back(draft.own) { draft.leading } else { [] }
+  joined_partway(earlier, false) + later.flat_map(words => joined_partway(words, true))
+}
+
 fn postings_in(pieces: [Piece], has_ward: Bool) -> List<Piece> {
-  pieces.filter(piece => not piece.is_occasional and not (has_ward and piece.is_about_patients))
+  pieces.filter(piece => is_posted(piece, has_ward))
+}
+
+// A job's patients stand in for its ward only if it names none.
+fn is_posted(piece: Piece, has_ward: Bool) -> Bool {
+  not (piece.is_occasional or piece.is_passing or (has_ward and piece.is_about_patients))
 }
 
 // To outweigh the patients in the job's own clause, another sentence has to be about the job.
@@ -305,12 +325,11 @@ fn names_ward(draft: Draft, moves: [Piece]) -> Bool {
     .any(piece => piece.ward() is not none and not moves.has(piece))
 }
 
-fn covered_by(draft: Draft) -> List<Ward> {
-  wards_in(
-    (draft.own + context_of(draft)).filter(
-      piece => piece.is_occasional and not piece.is_about_patients
-    )
-  )
+// A job with no ward may have been on one that's only mentioned.
+fn covered_by(draft: Draft, wards: [Ward]) -> List<Ward> {
+  wards_in((draft.own + context_of(draft)).filter(piece => {
+    if piece.is_occasional { not piece.is_about_patients } else { piece.is_passing and wards.is_empty() }
+  }))
 }
 
 // The phrases that come once a clause has given both a date and a job.

@@ -32,11 +32,10 @@ test "the ward that she was assigned to does, and so does her patients'" {
 const jobs: List<Text> = [
   "I worked as a company nurse WHEN. REMARK.",
   "REMARK. I worked at Makati Medical Center WHEN.",
-  "I was a staff nurse WHEN, and REMARK.",
-  "Staff Nurse, WHEN\n• REMARK",
+  "Staff Nurse, WHEN\n• REMARK.",
 ]
 
-const names: List<Text> = ["ICU", "ER", "operating room", "dialysis unit", "burn unit"]
+const names: List<Text> = ["ICU", "ER", "operating room", "dialysis unit", "oncology unit"]
 
 const mentions: List<Text> = [
   "I coordinated with the WARD",
@@ -56,6 +55,8 @@ const mentions: List<Text> = [
   "I handled emergency calls",
   "I gave emergency first aid",
   "I took part in emergency drills",
+  "I stayed calm in an emergency",
+  "I coordinated WARD transfers",
 ]
 
 const late_arrivals: List<Text> = [
@@ -75,7 +76,7 @@ test "a ward that's mentioned, or joined partway, gets no sure month, and a hint
   dates: Dates,
   picks: (u8, u8),
 ) {
-  for job in jobs {
+  for job in jobs + ["I was a staff nurse WHEN, and REMARK."] {
     text = told_with(job, one_of(mentions + late_arrivals, picks.0), one_of(names, picks.1), dates)
     sure = Ward.all.filter(ward => ward != :other and counted(text, on_ward(ward)).0 > 0)
     expect (text, sure, hints_in_2027(text).size) == (text, [], 1)
@@ -123,6 +124,11 @@ test "the ward that she was posted to is sure, whatever else is mentioned" (
 test "so is one on a line of its own" {
   line = each("ICU", "Area: Intensive Care Unit", "Medical ICU, PGH", "• Assigned to the ICU")
   expect (line, counted("{heading}\n{line}", in_icu)) == (line, (60, 60))
+}
+
+test "two kinds of patient still share a job" {
+  text = "{heading}\n• Cared for pediatric and geriatric patients"
+  expect counted(text, on_ward(each(Ward.pediatrics, Ward.elderly_care))) == (0, 60)
 }
 
 test "a ward that's only mentioned doesn't make a job nursing" {
