@@ -225,7 +225,8 @@ These months assume the following.
 - **A job that hasn't begun adds nothing,** since it isn't current work.
 - **Dated time away that hasn't begun comes off,** as in "I will be on leave from June to August
   2027". A move that hasn't begun takes months from its old ward, and adds none to the new. *Limit:*
-  a wish, as with "I hope to" or "I plan to", changes nothing, and nor does leave with only an end.
+  a wish, as with "I hope to" or "I plan to", changes nothing. Leave with only an end is taken to
+  have begun.
 - **It has to be Met, and not just possible.** So the month is for the lowest total, and pinning a
   date down may bring it forward. There's none after registration while that month is blank, and
   none from a job that adds only to the highest totals.
@@ -264,6 +265,12 @@ length, the job that was told last before it adds only to the highest totals, an
 says so. Words such as "after that" put it outside the jobs. *Limit:* they do so even after a job
 that's still going on. Leave that's told in two paragraphs comes off twice, and with no length and
 no job before it, it comes off nothing.
+
+**Leave that the nurse is on now is undated leave from her current job,** in its own paragraph or the
+job's. That's leave with "currently" or "now", or with only an end that hasn't passed, as in "until
+June 2027". With no length, the current job that was told last before it adds only to the highest
+totals, so it's given no month, and a hint asks for the dates. A job that's over keeps its months.
+*Limit:* a second current job is left as it is, and so is one in a later paragraph.
 
 **Leave that's given just one month, inside a job, lasts from that month to anywhere up to the job's
 end,** whichever paragraph it's in. The job's earlier months stay sure, its later ones add only to

@@ -2,16 +2,18 @@
 import ../rules/entry { Entry }
 import ../rules/months { Month, Run }
 import ../rules/period { Length, fitted, starting }
+import ./activity { stated_activity }
 import ./clauses { clauses_of }
 import ./leave_words { Remark, Side, remarks_on_leave }
-import ./pieces { Piece, has_cue, nearest_first, wards_in }
+import ./pieces { Piece, has_cue, nearest_first, wards_in, word_at }
 import ./stints { Stint }
 
 // Leave that has no period, and no job in its paragraph. `dates` are any that its clause has.
-pub data UndatedLeave { spells: List<Size>, dates: List<Run> }
+pub data UndatedLeave { spells: List<Size>, dates: List<Run>, is_current: Bool }
 
-pub fn UndatedLeave.may_be_from(self, job: Entry) -> Bool {
-  job.may_be_practice() and are_within_reach(@dates, job)
+pub fn UndatedLeave.may_be_from(self, job: Stint, today: Month) -> Bool {
+  is_in_time = if @is_current { job.is_current_job(today) } else { are_within_reach(@dates, job.entry) }
+  job.entry.may_be_practice() and is_in_time
 }
 
 // Adds a stint for each job's undated leave, or else marks the job if that leave has no length.
@@ -30,22 +32,25 @@ pub fn place_leave(
     scatter(edit stints, remark, today)
   }
 
+  current = remarks.filter(remark => not dated.has(remark) and is_current(remark, today))
   jobless = remarks
-    .filter(remark => job_of(remark, stints) is none and dated_as(remark, stints, today) is none)
-    .filter(remark => remark.may_be_from_a_job() and not is_repeat(remark, dated, measured))
+    .filter(remark => job_of(remark, stints, current, today) is none and not dated.has(remark))
+    .filter(remark => current.has(remark) or remark.may_be_from_a_job())
+    .filter(remark => not is_repeat(remark, dated, measured))
     .map(remark => UndatedLeave {
       spells: remark.spells(),
       dates: dates_in(clause_of(remark, today)),
+      is_current: current.has(remark),
     })
 
   var undated = Map<Int, List<Remark>>()
   for remark in remarks {
-    job = job_of(remark, stints) else continue
+    job = job_of(remark, stints, current, today) else continue
     if not stints[job].entry.may_be_practice() { continue }
     side = remark.side_of(stints[job].position(), sentences)
     if dated_as(remark, stints, today) is some(leave) {
       if side == :inside { confine(edit stints, leave, job) }
-    } else if falls_inside(remark, side, stints[job], today)
+    } else if (current.has(remark) or falls_inside(remark, side, stints[job], today))
         and not is_repeat(remark, dated, measured) {
       undated.get_or_insert(job, []).push(remark)
     }
@@ -59,6 +64,16 @@ pub fn place_leave(
   }
 
   jobless
+}
+
+// Whether the nurse is on it now: she says so, or gives it only an end that hasn't passed.
+fn is_current(remark: Remark, today: Month) -> Bool {
+  clause = clause_of(remark, today)
+  if clause.any(it => it.is_cue([:plan]) and it.text is not ("will" | "i'll")) { return false }
+  at = clause.find_where(piece => piece.is_date()) else return remark.is_now()
+  if stated_activity(clause) != :leave { return remark.is_now() }
+  [end] = dates_in(clause) else return false
+  today <= end.last and word_at(clause, at - 1) is "until" | "till" | "til" | "through" | "to"
 }
 
 // Gives open leave its length, if that's told apart from it, as in "The leave lasted six months".
@@ -82,10 +97,12 @@ fn scatter(edit stints: List<Stint>, remark: Remark, today: Month) {
 
 // It's the last job before the remark, or else the next. But one whose date or ward is in the
 // remark's sentence comes first. A move with no end can't hold leave until it's been given one.
-fn job_of(remark: Remark, stints: [Stint]) -> Int? {
+// Leave that's `current` can only be from a current job.
+fn job_of(remark: Remark, stints: [Stint], current: [Remark], today: Month) -> Int? {
   jobs = List
     .filled_by(stints.size, at => at)
     .filter(at => stints[at].entry.is_job() and not stints[at].is_open)
+    .filter(at => not current.has(remark) or stints[at].is_current_job(today))
 
   jobs.min_by(at => {
     distance = stints[at].position() - remark.cue().span.from

@@ -1,6 +1,6 @@
 // What the words around a mention of leave say about its length, and about when it fell.
 import ../rules/period { Length }
-import ./pieces { Piece, has_cue, has_word, leave_openers, phrase_around, word_at, wording_at }
+import ./pieces { Piece, has_cue, has_date, has_word, leave_openers, phrase_around, word_at, wording_at }
 import ./tokens { word_set }
 
 // `at` is the position of the word for leave, and its phrase runs from `from` to just before `to`.
@@ -138,6 +138,12 @@ pub fn Remark.side_of(self, job: Int, sentences: [List<Piece>]) -> Side? {
       if sentences.any(it => comes_next(it) and it.any(piece => piece.span.from == job)) => :before
     else => none
   }
+}
+
+// It is in "I am currently on leave" and "Now, I am on leave".
+pub fn Remark.is_now(self) -> Bool {
+  words = @sentence[(if @from == 1 { 0 } else { @from })..@to]
+  words.any(piece => piece.word() is "now" | "currently") and not has_date(words) and not @is_over()
 }
 
 const before_a_verb = word_set("i can could may must")

@@ -49,6 +49,12 @@ pub fn Stint.has_no_length(self) -> Bool {
     and 1 < @entry.period.length.most
 }
 
+// A job that's told as still going on, or that has a start and an end that's yet to come.
+pub fn Stint.is_current_job(self, today: Month) -> Bool {
+  ends_later = today < @entry.period.end.last and not @is_during and not @is_bounded
+  @entry.is_job() and (@carries_on or ends_later)
+}
+
 // The offset of its first date, or else of the paragraph.
 pub fn Stint.position(self) -> Int { (@start else @end)?.from else 0 }
 

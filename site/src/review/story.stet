@@ -64,7 +64,7 @@ pub fn passages_of(paragraphs: [Paragraph], today: Month) -> List<Passage> {
     reading: read_paragraph(it.text, today, is_first_person: is_first_person),
   })
 
-  place_undated_leave(edit passages)
+  place_undated_leave(edit passages, today)
   passages
 }
 

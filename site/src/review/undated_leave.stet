@@ -1,12 +1,14 @@
 // Sets the leave that has no dates against the jobs in other paragraphs.
 import ../reading/leave { UndatedLeave }
 import ../reading/paragraph { Hint }
+import ../reading/stints { Stint }
+import ../rules/months { Month }
 import ./story { Passage }
 
-pub fn place_undated_leave(edit passages: List<Passage>) {
+pub fn place_undated_leave(edit passages: List<Passage>, today: Month) {
   for at in 0..passages.size {
     for leave in copy passages[at].reading.undated_leave {
-      hint = place(edit passages, at, leave) else continue
+      hint = place(edit passages, at, leave, today) else continue
       passages[at].reading.hints.retain(it => it != :undated_leave and it != hint)
       passages[at].reading.hints.push(hint)
     }
@@ -27,9 +29,9 @@ pub fn place_undated_leave(edit passages: List<Passage>) {
 
 // Takes the leave of the paragraph at this position off the totals, and returns the hint that says
 // so. That's none if it can't have been taken from a nursing job.
-fn place(edit passages: List<Passage>, at: Int, leave: UndatedLeave) -> Hint? {
+fn place(edit passages: List<Passage>, at: Int, leave: UndatedLeave, today: Month) -> Hint? {
   if not leave.spells.is_empty() {
-    if not passages.any(it => it.reading.stints.any(job => leave.may_be_from(job.entry))) {
+    if not passages.any(it => it.reading.stints.any(job => leave.may_be_from(job, today))) {
       return none
     }
 
@@ -37,10 +39,17 @@ fn place(edit passages: List<Passage>, at: Int, leave: UndatedLeave) -> Hint? {
     return :leave_off_every_total
   }
 
-  told = try passages[..=at].find_last_where(it => it.reading.stints.any(job => job.entry.is_job()))
-  last = try passages[told].reading.stints.find_last_where(job => job.entry.is_job())
-  edit job = passages[told].reading.stints[last].entry
-  if not leave.may_be_from(job) { return none }
-  job.has_unmeasured_break = true
+  told = try passages[..=at].find_last_where(
+    it => it.reading.stints.any(job => is_in_question(job, leave, today))
+  )
+  last = try passages[told].reading.stints.find_last_where(job => is_in_question(job, leave, today))
+  edit job = passages[told].reading.stints[last]
+  if not leave.may_be_from(job, today) { return none }
+  job.entry.has_unmeasured_break = true
   :leave_from_last_job
+}
+
+// Leave that the nurse is on now passes over the jobs that have ended.
+fn is_in_question(stint: Stint, leave: UndatedLeave, today: Month) -> Bool {
+  if leave.is_current { stint.is_current_job(today) } else { stint.entry.is_job() }
 }
