@@ -272,6 +272,13 @@ June 2027". With no length, the current job that was told last before it adds on
 totals, so it's given no month, and a hint asks for the dates. A job that's over keeps its months.
 *Limit:* a second current job is left as it is, and so is one in a later paragraph.
 
+**A dated resignation ends the current job that was told last before it,** in any paragraph, if that
+had begun by then. That's "I resigned", "retired" or "was laid off", "my contract ended", or "I left"
+or "quit" alone or with a job, a ward or a hospital. One that names a ward ends no job on another, and
+one that repeats the end of the job just before it ends no more. A resignation during a move ends
+that move's job too. *Limit:* outside the job's paragraph, "I left St. Luke's" can't be told from "I
+left Cebu", so it ends nothing and gets a hint.
+
 **Leave that's given just one month, inside a job, lasts from that month to anywhere up to the job's
 end,** whichever paragraph it's in. The job's earlier months stay sure, its later ones add only to
 the highest totals, and a hint asks when the leave ended. A month in a job's vague start is inside

@@ -12,6 +12,7 @@ import ./open_leave { to_end_of_job }
 import ./openings { with_openings_last }
 import ./pay { place_pay }
 import ./pieces { Piece, has_cue, has_word, sentences_of }
+import ./resignations { Resignation, resignations_in }
 import ./stints { Stint, Unread, phrases_on_length, stint_of }
 import ./tokens { Span, word_set }
 
@@ -42,6 +43,7 @@ pub data Reading {
   undated_leave: List<UndatedLeave> = [],
   // The spells of that which may have been taken from a job, as only the whole statement shows.
   spells_off_any_job: List<Size> = [],
+  resignations: List<Resignation> = [],
 }
 
 pub fn read_paragraph(text: Str, today: Month, is_first_person: Bool = true) -> Reading {
@@ -50,7 +52,9 @@ pub fn read_paragraph(text: Str, today: Month, is_first_person: Bool = true) -> 
   var narrative = copy sentences
   for edit sentence in narrative { reading.assertions.append(take_assertions(edit sentence)) }
 
-  var drafts = drafts_of(narrative.map(it => with_asides_marked(it, is_first_person)), today)
+  narrative = narrative.map(sentence => with_asides_marked(sentence, is_first_person))
+  var drafts = drafts_of(narrative, today)
+  reading.resignations = resignations_in(narrative, drafts, today)
   place_pay(edit drafts, sentences, today)
   for draft in drafts { reading.add(draft, today) }
   if drafts.is_empty() and reading.assertions.is_empty() and tells_of_job(reading.pieces) {

@@ -25,6 +25,8 @@ pub data Stint {
   hours: Hours?,
   start: Span?,
   end: Span?,
+  // In place of `end`, the date of a resignation that's told apart from the job.
+  later_end: LaterEnd? = none,
   is_during: Bool,
   is_ongoing: Bool,
   // It's ongoing, or else runs "to the present", so it ends this month only as yet.
@@ -40,6 +42,8 @@ pub data Stint {
   // Its words say whether it was paid.
   gives_pay: Bool = false,
 }
+
+pub data LaterEnd { paragraph: Int, span: Span, quote: Text }
 
 // "I worked there in 2019" could be one month or twelve, and no single month would settle it.
 pub fn Stint.has_no_length(self) -> Bool {

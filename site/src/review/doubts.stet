@@ -54,9 +54,14 @@ fn doubt_about(
   entry: Int,
   edge: Edge,
 ) -> Doubt? {
-  (paragraph, stint) = (story.sources[entry].paragraph, story.sources[entry].stint)
+  (own, stint) = (story.sources[entry].paragraph, story.sources[entry].stint)
   if stint.is_bounded { return none }
-  span = try (if edge == :start { stint.start } else { stint.end })
+  (paragraph, span) = match (edge, stint.later_end) {
+    (:start, _) => (own, try stint.start)
+    (_, some(left)) => (left.paragraph, left.span)
+    else => (own, try stint.end)
+  }
+
   window = window_of(stint.entry.period, edge)
   if window.length() == 1 or window.first > story.history.today or stint.has_no_length() {
     return none

@@ -87,7 +87,13 @@ fn follow_plans(edit passages: List<Passage>, at: Int, today: Month) {
   plans = plans_in(passages[at].text, today, today + months_ahead)
   passages[at].reading.stints.extend(plans.away)
 
-  unread = plans.ends.filter(date => not told.any(stint => stint.end == date.span))
+  resigned = passages
+    .flat_map(passage => passage.reading.stints.filter_map(stint => stint.later_end))
+    .filter(left => left.paragraph == passages[at].id)
+  unread = plans.ends.filter(date => {
+    not told.any(stint => stint.end == date.span) and not resigned.any(it => it.span == date.span)
+  })
+
   end = unread.map(date => date.months).min_by(months => months.first) else return
   has_own_job = told.any(stint => may_be_current_work(stint, today))
   for other in 0..passages.size {

@@ -8,6 +8,7 @@ import ../rules/history { History }
 import ../rules/months { Month, Run }
 import ../statement { Paragraph }
 import ./pay_of_moves { share_pay_with_moves }
+import ./resigning { place_resignations }
 import ./undated_leave { place_undated_leave }
 
 pub data Passage { key id: Int, text: Text, reading: Reading }
@@ -64,6 +65,7 @@ pub fn passages_of(paragraphs: [Paragraph], today: Month) -> List<Passage> {
     reading: read_paragraph(it.text, today, is_first_person: is_first_person),
   })
 
+  place_resignations(edit passages, today)
   place_undated_leave(edit passages, today)
   passages
 }

@@ -19,10 +19,15 @@ pub fn range_in_brief(lowest: Int, highest: Int) -> Text {
 
 // An exact date is shown as the page understood it, and a vague one as it was written.
 pub fn dates_of(stint: Stint, passage: Passage) -> Text {
-  if stint.start is none and stint.end is none { return "during the job" }
+  if stint.start is none and not stint.entry.is_job() and stint.end is none { return "during the job" }
   period = stint.entry.period
   start = date_label(period.start, stint.start, passage)
-  end = if stint.is_ongoing { some("now") } else { date_label(period.end, stint.end, passage) }
+  end = match stint.later_end {
+    some(left) if period.end.length() > 1 => some(left.quote)
+    _ if stint.is_ongoing => some("now")
+    else => date_label(period.end, stint.end, passage)
+  }
+
   match (start, end) {
     (some(first), some(last)) => if first == last { first } else { "{first} – {last}" }
     (some(first), none) => if stint.is_during { "in {first}" } else { "from {first}" }
