@@ -328,8 +328,13 @@ a ward in the next sentence is missed, and the claim is then tested against all 
 
 **Experience that a nurse has, brings or offers is a claim,** even beside words about study or
 plans, as in "a BSN graduate with six years of ICU experience". *Limit:* there it needs a word such
-as "experience" or "work". "I worked there for six years" is missed, unless it's in its job's
-paragraph.
+as "experience" or "work".
+
+**An amount of nursing that no period takes as its length is still a claim.** So "I passed the NCLEX
+in 2024 and have been an ICU nurse for six years" is tested. With "here" or "there" and no job in its
+paragraph, or with "since passing the board exam", it's listed as not checked. *Limit:* it needs a
+word such as "for" or "have" just before it. Beside the date of a job or a move, as in "I moved to
+Dubai in 2015 and have worked in the ICU for six years", it's that job's length.
 
 **A job that's called volunteer, voluntary or unpaid isn't paid work,** and its timeline says so. So
 is one "without pay". It's partly unpaid, with a hint, if the nurse was also hired or paid in it, or

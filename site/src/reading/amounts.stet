@@ -68,9 +68,9 @@ const not_before_amount = word_set("aged ages age every within no than next")
 const not_after_amount = word_set("ago old later earlier")
 
 const before_a_unit =
-  word_set("+ plus - full more consecutive continuous straight uninterrupted unbroken")
+  word_set("+ plus - full solid more consecutive continuous straight uninterrupted unbroken")
 
-const before_a_year = word_set("for spent have has had with took stayed")
+const before_a_year = word_set("for spent have has had with took stayed bring offer")
 
 pub fn amount_at(tokens: [Token], at: Int) -> Found<Amount>? {
   (qualifier, words) = qualifier_of(text_at(tokens, at), text_at(tokens, at + 1))
@@ -274,10 +274,13 @@ pub fn number_at(tokens: [Token], at: Int) -> Found<F64>? {
 
   value = try (ones.find_where(name => name == word).map(n => F64(n)) else word.to_float())
 
-  // Formal letters write "four (4) years".
-  is_repeated = text_at(tokens, at + 1) == "(" and text_at(tokens, at + 3) == ")"
-  next = if is_repeated { at + 4 } else { at + 1 }
-
   // No career or working week needs four digits, and a year has them.
-  if value < 1000.0 { with_fraction(tokens, Found { value, next }) } else { none }
+  if value >= 1000.0 { return none }
+  whole = with_fraction(tokens, Found { value, next: past_figure(tokens, at + 1) })
+  Found { ..whole, next: past_figure(tokens, whole.next) }
+}
+
+// Formal letters write "four (4) years" and "four and a half (4.5) years".
+fn past_figure(tokens: [Token], at: Int) -> Int {
+  if text_at(tokens, at) == "(" and text_at(tokens, at + 2) == ")" { at + 3 } else { at }
 }

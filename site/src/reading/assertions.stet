@@ -40,7 +40,7 @@ pub fn Assertion.qualify(edit self, written: [Piece]) {
   }
 
   words = sentence[from..to]
-  @conditions = if @stint is none {
+  @conditions += if @stint is none {
     shared_conditions(sentence, amount) + conditions_in(words, @span.from)
   } else {
     // For one job, the dates are what's tested. Its pay and place only say which job it is, unless
@@ -182,9 +182,20 @@ fn is_about_career(phrase: [Piece], sentence: [Piece]) -> Bool {
     return not refers_back(phrase)
   }
 
+  // Nor is "I graduated in 2015 and have been an ICU nurse for six years".
+  dated = phrases_of(sentence).filter(it => has_date(it))
+  if has_cue(phrase, [:work, :role, :title]) and dated.all(it => is_about_study(it)) {
+    return not has_date(phrase) and not refers_back(phrase)
+  }
+
   // In "I worked there from 2015 to 2020 and spent two years in the ICU", not all of it was ICU.
   is_afterword = has_cue(sentence, [:work, :role]) and not has_cue(phrase, [:work, :role])
   is_afterword and not has_date(phrase) and not wards_in(phrase).is_empty()
+}
+
+fn is_about_study(phrase: [Piece]) -> Bool {
+  stated = stated_activity(phrase)
+  stated == :study or (stated is none and phrase.any(piece => piece.text == "graduated"))
 }
 
 pub fn may_be_about_nursing(phrase: [Piece]) -> Bool {

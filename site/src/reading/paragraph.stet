@@ -7,6 +7,7 @@ import ./bare_numbers { with_units_carried_on }
 import ./drafts { Draft, drafts_of }
 import ./including { pass_on_to_parts }
 import ./leave { UndatedLeave, place_leave }
+import ./leftovers { Lengths, leftover_assertions }
 import ./moves { rest_of_job }
 import ./open_leave { to_end_of_job }
 import ./openings { with_openings_last }
@@ -56,10 +57,13 @@ pub fn read_paragraph(text: Str, today: Month, is_first_person: Bool = true) -> 
   var drafts = drafts_of(narrative, today)
   reading.resignations = resignations_in(narrative, drafts, today)
   place_pay(edit drafts, sentences, today)
-  for draft in drafts { reading.add(draft, today) }
+  var lengths = Lengths {}
+  for draft in drafts { reading.add(draft, edit lengths, today) }
   if drafts.is_empty() and reading.assertions.is_empty() and tells_of_job(reading.pieces) {
     reading.hints.push(:no_dates)
   }
+
+  reading.assertions.append(leftover_assertions(narrative, lengths))
 
   reworded = sentences.map(sentence => with_openings_last(sentence))
   reading.undated_leave = place_leave(edit reading.stints, reworded, today)
@@ -169,11 +173,15 @@ spec fn settled(stint: Stint, jobs: [Entry], today: Month) -> Stint? {
   }
 }
 
-fn Reading.add(edit self, draft: Draft, today: Month) {
+fn Reading.add(edit self, draft: Draft, edit lengths: Lengths, today: Month) {
+  words = phrases_on_length(draft).flat_map(phrase => phrase)
   stint = stint_of(draft, today) catch unread {
     @hints.push(:unread(unread, dates_of(draft)))
+    if unread == :in_future { lengths.of_jobs.extend(words) }
     return
   }
+
+  if stint.entry.is_job() { lengths.of_jobs.extend(words) } else { lengths.of_others.extend(words) }
 
   // With both of a job's dates given, its stated length is something to check.
   has_both_dates = stint.start is not none and (stint.end is not none or stint.is_ongoing)

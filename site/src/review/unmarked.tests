@@ -50,7 +50,8 @@ test "whatever is around a claim, it gets one mark, and adds no practice" (picks
 }
 
 test "one that the page can't place isn't supported by work elsewhere, or at another time" {
-  words = each("worked in the ICU there for a year", "had a year of ICU work since my degree")
+  words =
+    each("worked in the ICU there for a year", "have a year of ICU experience since my degree")
   expect statuses_in_2027("{current_job}\n\nI {words}.") == [:unchecked]
 }
 
