@@ -51,7 +51,7 @@ fn matters_of(phrases: [List<Piece>], is_first_person: Bool) -> List<Matter> {
   var matters = List<Matter>(), main: Matter? = none
   for at, phrase in phrases {
     before = if phrase[0].word() == "and" { matters.last() } else { main }
-    own = subject_of(phrase, is_first_person)
+    own = subject_of(phrase, is_first_person) else person_named(phrases, at)
     is_work = doing_in(phrase, false) == :work
     matter: Matter = match own else before {
       some(:person) => :person
@@ -66,18 +66,36 @@ fn matters_of(phrases: [List<Piece>], is_first_person: Bool) -> List<Matter> {
     matters.push(matter)
   }
 
-  body = phrases.find_where(it => not without_dates(it).all(is_opener) and not is_side(it)) else 0
+  body = phrases.find_where(it => not is_opening(it) and not is_side(it)) else 0
   for at in 0..body {
-    if without_dates(phrases[at]).all(is_opener) { matters[at] = matters[body] }
+    if is_opening(phrases[at]) { matters[at] = matters[body] }
   }
 
   matters
 }
 
+fn is_opening(phrase: [Piece]) -> Bool {
+  without_dates(phrase).all(is_opener) or phrase[0].text == "serving"
+}
+
+// These are "My sister, a nurse, …" and "…my aunt, an ICU nurse since".
+fn person_named(phrases: [List<Piece>], at: Int) -> Matter? {
+  phrase = phrases[at]
+  is_named = if at == 0 {
+    phrase.size <= 3 and phrase[0].text.cut(' ').0 == "my" and phrase.any(is_person)
+  } else {
+    phrases[at - 1].last()?.is_cue([:relative]) == true
+      and word_at(phrase, 0) == ","
+      and word_at(phrase, 1) is "a" | "an"
+  }
+
+  if is_named { :person } else { none }
+}
+
 const own_pronouns = word_set("i i've i'm i'd i'll we")
 const determiners = word_set("my our the a an this that these his her its their")
 const pronouns = word_set("she he they it this that")
-const verbs = word_set("has have had is are was were works worked serves served began ran runs")
+const verbs = word_set("has have had been is are was were works worked serves served began ran runs")
 
 // It's none for a phrase with no subject, as a résumé's are.
 fn subject_of(phrase: [Piece], is_first_person: Bool) -> Matter? {
@@ -92,7 +110,9 @@ fn subject_of(phrase: [Piece], is_first_person: Bool) -> Matter? {
   if has_word(lead, own_pronouns) or has_word(phrase[..date], own_pronouns) { return :work }
 
   rest = words[(try verb)..]
-  if lead.is_empty() { return none }
+
+  // No "I" goes with "has", so its subject is something that was named before.
+  if lead.is_empty() { return if is_first_person and rest[0].text == "has" { :thing } else { none } }
   if is_nurses_job(lead, rest, is_first_person) { return :work }
   if lead.any(is_person) and not is_heading(lead, rest) { return :person }
 
@@ -190,14 +210,27 @@ fn subject_of_relative(phrase: [Piece]) -> Matter? {
 
 const wishes = word_set("""
   want wanted wanting wish wished wishing hope hoped hoping dream dreamed dreamt dreaming longed
-  aspired aspiring aimed planned intended trying interested keen
+  aspired aspiring aimed planned intended trying interested keen eager determined
   """)
+const aims = word_set("dream wish hope goal aim ambition passion")
 
-// "I wanted to work in the ICU" is one, but "I worked in the ICU as I had wanted" isn't.
+// These are "I wanted to work in the ICU" and "it has been my goal", but not "I worked there as I
+// had wanted" or "I lived my dream".
 fn is_wish(phrase: [Piece]) -> Bool {
-  at = phrase.find_where(piece => wishes.has(piece.word())) else return false
-  is_verb = word_at(phrase, at + 1) is "to" | "of" | "for" | "about" | "in" | "on" | "a" | "an"
-  is_verb and word_at(phrase, at - 1) != "my" and not names_work(phrase[..at])
+  for at, piece in phrase {
+    is_found = if word_at(phrase, at - 1) == "my" {
+      aims.has(piece.word()) and not has_word(phrase, own_pronouns) and wording_at(phrase, at + 1) != "job"
+    } else {
+      // It's no verb in "Good Hope Hospital" or "a determined nurse".
+      is_verb = piece.word().starts_with("want")
+        or word_at(phrase, at + 1) is "to" | "of" | "for" | "about" | "in" | "on" | "since"
+      wishes.has(piece.word()) and is_verb and not names_work(phrase[..at])
+    }
+
+    if is_found { return true }
+  }
+
+  false
 }
 
 fn names_work(words: [Piece]) -> Bool { has_cue(words, [:work, :role, :title]) }

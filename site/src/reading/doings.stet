@@ -12,7 +12,7 @@ pub type Doing = work | other | silent
 pub fn dated_doing(clause: [Piece], follows_job: Bool) -> Doing {
   phrases = phrases_of(clause)
   dated = phrases.find_where(phrase => has_date(phrase)) else return :silent
-  doings = List.filled_by(phrases.size, at => doing_in(phrases[at], follows_job and at == dated))
+  doings = phrases.map(phrase => doing_in(phrase, follows_job))
   match doings[dated] {
     :work => :work
     :other => if shares_date(phrases, dated) { :work } else { :other }
@@ -47,6 +47,7 @@ pub const being = word_set("""
 const openers = word_set("""
   , ; : ( ) - | • * and but then while where when which so again also later once more another both
   still now currently there here back from since between during throughout onward onwards
+  always having briefly &
   """)
 
 // Whether it may come before a phrase's subject and verb, or in place of them.
@@ -55,23 +56,22 @@ pub fn is_opener(piece: Piece) -> Bool {
 }
 
 const job_nouns = word_set("""
-  post position role stint spell assignment duty duties nursing practice practiced practised nights
+  post position role stint spell assignment duty duties practice practiced practised nights
   experience
   """)
 const work_verbs = word_set("""
   led ran headed supervised staffed triaged scrubbed helped specialized specialised rendered did
-  acted functioned
+  acted functioned nursing doing
   """)
 
-pub fn doing_in(phrase: [Piece], needs_no_verb: Bool) -> Doing {
-  if has_cue(phrase, [:work, :role, :title, :cover, :start, :appointment, :comeback, :move, :end, :finish])
-      or phrase.any(piece => job_nouns.has(piece.text) or piece.text == "patients") {
-    return :work
-  }
+const once_more = word_set("a second third time as well")
 
+pub fn doing_in(phrase: [Piece], needs_no_verb: Bool) -> Doing {
+  if has_word_for_work(phrase) { return :work }
   words = without_dates(phrase)
   first = words.find_where(piece => not is_filler(piece)) else return :silent
   (verb, rest) = (words[first].word(), words[first..])
+  if rest.all(piece => once_more.has(piece.word()) or is_opener(piece)) { return :silent }
   has_verb = words[..first].any(it => subjects.has(it.word()) or it.word() is "have" | "has" | "had")
     or is_past_tense(verb)
   is_placed = has_word(words[..first], being)
@@ -85,6 +85,14 @@ pub fn doing_in(phrase: [Piece], needs_no_verb: Bool) -> Doing {
 
   // An employer's name may be one that the page doesn't know.
   if is_placed and (verb is "at" | "with" or gives_place(rest)) { :work } else { :other }
+}
+
+// These tell of none in "I have had no patients" and "I have been retired since".
+fn has_word_for_work(phrase: [Piece]) -> Bool {
+  has_noun = phrase.any(piece => job_nouns.has(piece.text) or piece.text == "patients")
+  has_cue(phrase, [:work, :role, :title, :cover, :start, :appointment, :comeback, :move, :finish])
+    or (has_noun and not phrase.any(piece => piece.word() == "no"))
+    or (has_cue(phrase, [:end]) and not phrase.any(piece => piece.word() == "since"))
 }
 
 pub fn without_dates(phrase: [Piece]) -> List<Piece> {

@@ -114,8 +114,11 @@ fn add_later_hours(edit drafts: List<Draft>, clause: Clause, today: Month) {
   }
 }
 
+const founding = word_set("founded established built opened open operating")
+
 fn is_aside(clause: [Piece], previous: Draft?) -> Bool {
-  if clause.any(piece => piece.is_date() and piece.is_aside) { return true }
+  date = clause.find_where(piece => piece.is_date()) else return false
+  if clause[date].is_aside or founding.has(word_at(clause, date - 2)) { return true }
 
   // A résumé's line has no verb to go by.
   if previous is none and not has_subject(clause) { return false }

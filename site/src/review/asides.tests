@@ -101,6 +101,16 @@ test "it's no job in a job's own sentence, or on a line of a résumé, either" {
     "I work at Makati Medical Center, which has served Manila since 1969.",
     "I work at a hospital that has served Manila since 1969.",
     "I am proud that the hospital has served Manila since 1969.",
+    "My sister, who is a nurse, has worked in an ICU since 2018.",
+    "My sister's been an ICU nurse since 2018.",
+    "I was inspired by my aunt, an ICU nurse since 1998.",
+    "My dream since 2018 has been to work in the ICU.",
+    "Working in the ICU has been my goal since 2018.",
+    "I have wanted, since 2018, to work in the ICU.",
+    "I have loved ICU nursing since 2018.",
+    "I work at a hospital founded in 1969.",
+    "Serving Manila since 1969, the hospital has 500 beds.",
+    "I am a nurse. There has been an ICU at the hospital since 1990.",
     "I have a sister who has worked in the ICU since 2018.",
     "My friend worked in the ER from 2010 to 2015 and has worked in the ICU since 2016.",
     "Member, Critical Care Nurses Association, 2018 - present",
@@ -139,6 +149,8 @@ test "the nurse's own job counts, however she tells it" (dates: Dates) {
     "I was a nurse who worked in the ICU",
     "Staff Nurse I assigned to the ICU,",
     "Our Lady of Lourdes Hospital, ICU,",
+    "Good Hope Hospital, ICU,",
+    "I planned care for patients in the ICU",
     "ICU, United Doctors Hospital,",
     "ICU Nurse, Red Cross Society Hospital,",
   ] {

@@ -41,6 +41,7 @@ const other_doings: List<Text> = [
   "have been in Canada",
   "have lived near the hospital",
   "kept bees",
+  "have had no patients",
   "sang in a choir",
   "have been raising goats",
   "have missed the ICU",
@@ -69,6 +70,8 @@ test "those whose words tell of more work still count" (dates: Dates, pick: u8) 
     "and",
     "and then part-time",
     "and was there again",
+    "and a second time",
+    "and briefly",
     "and then in the ER",
     "and at Makati Medical Center",
     "and was in the ER",
@@ -78,6 +81,12 @@ test "those whose words tell of more work still count" (dates: Dates, pick: u8) 
     text = "{work}, {more} {from_to(next, next + 11)}."
     expect (text, counted(text, Scope {})) == (text, (dates.length() + 12, dates.length() + 12))
   }
+}
+
+test "nor does it matter where in the clause the date stands" {
+  rest =
+    each(", and since 2022, a housewife", "; housewife, 2022 - 2024", ", and retired since 2022")
+  expect (rest, counted("{job}{rest}.", Scope {})) == (rest, (24, 24))
 }
 
 test "a second spell of something else isn't one of the job" {
