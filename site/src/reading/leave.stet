@@ -68,12 +68,14 @@ pub fn place_leave(
 
 // Whether the nurse is on it now: she says so, or gives it only an end that hasn't passed.
 fn is_current(remark: Remark, today: Month) -> Bool {
+  lead = remark.sentence[remark.from..remark.at]
+  if lead.any(it => it.is_cue([:plan]) and it.text is not ("will" | "i'll")) { return false }
+  if remark.is_now() { return true }
+
   clause = clause_of(remark, today)
-  if clause.any(it => it.is_cue([:plan]) and it.text is not ("will" | "i'll")) { return false }
-  at = clause.find_where(piece => piece.is_date()) else return remark.is_now()
-  if stated_activity(clause) != :leave { return remark.is_now() }
+  at = clause.find_where(piece => piece.is_date()) else return false
   [end] = dates_in(clause) else return false
-  today <= end.last and word_at(clause, at - 1) is "until" | "till" | "til" | "through" | "to"
+  stated_activity(clause) == :leave and today <= end.last and word_at(clause, at - 1) is "until" | "till" | "til" | "through" | "to"
 }
 
 // Gives open leave its length, if that's told apart from it, as in "The leave lasted six months".

@@ -61,6 +61,8 @@ test "leave that she's on now leaves no month of her current job sure, however i
     "I am currently on {kind}.",
     "I am now on {kind}.",
     "Currently, I am on {kind}.",
+    "I am currently on {kind}, and hope to return soon.",
+    "I am currently on {kind} and will return in {end}.",
     "I am on {kind} until {end}.",
     "I am currently on {kind} till {end}.",
     "Until {end}, I am on {kind}.",
