@@ -244,10 +244,10 @@ These months assume the following.
 Each of these goes by keywords, so each has a limit.
 
 **A pasted résumé's lines stay together up to the next blank line,** as when they're typed. A résumé
-is known by a bullet, or by a job's dates on a line with no word such as "I", "my" or "was". Prose
-above it, or with no résumé, is divided after each line that ends in a point. *Limit:* an entry with
-no bullet, whose dates are in a sentence, is divided as prose is. Prose straight under an entry stays
-with that entry.
+is known by a bullet, by a job's dates on a line with no subject, or by "I worked there" and its
+dates under a post. Prose above it, or with no résumé, is divided after each line that ends in a
+point. *Limit:* an entry with none of those is divided as prose is, and prose straight under an entry
+stays with that entry.
 
 **"Early", "mid", "late", "the start of" or "the end of", before a month's name, means just that
 month.** Before a season, it means that whole season. *Limit:* "the end of my contract", "late last

@@ -97,6 +97,10 @@ const determiners = word_set("my our the a an this that these his her its their"
 const pronouns = word_set("she he they it this that")
 const verbs = word_set("has have had been is are was were works worked serves served began ran runs")
 
+pub fn states_subject(sentence: [Piece]) -> Bool {
+  phrases_of(sentence).any(phrase => subject_of(phrase, true) is not none)
+}
+
 // It's none for a phrase with no subject, as a résumé's are.
 fn subject_of(phrase: [Piece], is_first_person: Bool) -> Matter? {
   if subject_of_relative(phrase) is some(other) { return other }

@@ -1,10 +1,14 @@
 // Tells a résumé's entries from prose, in text that's pasted.
+import ./asides { states_subject }
 import ./pieces { Piece, has_cue, has_date, sentences_of, wards_in }
+import ./stints { refers_back }
 import ./tokens { word_set }
 
 // Given text that's cut after each line that ends in a point, says which part a résumé begins in.
 pub fn start_of_resume(parts: [Text]) -> Int? {
-  first = try parts.find_where(part => is_bullet(part) or gives_dates(part))
+  first = try List
+    .filled_by(parts.size, at => at)
+    .first_where(at => is_bullet(parts[at]) or gives_dates(parts[at]) or dates_heading(parts, at))
 
   // A bullet goes with the line above it, and dates go with the last heading that has a post.
   from = if is_bullet(parts[first]) {
@@ -36,6 +40,12 @@ fn gives_dates(part: Str) -> Bool {
   dates > 1 or (dates == 1 and is_job)
 }
 
+// This is "I worked there from 2020 to 2024", just under a post.
+fn dates_heading(parts: [Text], at: Int) -> Bool {
+  sentences_of(parts[at]).any(sentence => has_date(sentence) and refers_back(sentence))
+    and parts[max(0, at - 1)..=at].any(part => has_post(part))
+}
+
 // A post under the dates may be the next entry's.
 fn has_post(part: Str) -> Bool {
   for line in heading_of(part) {
@@ -52,16 +62,12 @@ fn heading_of(part: Str) -> List<List<Piece>> {
   lines[..(lines.find_where(line => is_prose(line)) else lines.size)]
 }
 
-const prose_words = word_set("""
-  i'm i've i'll my me we you your she he it they this is was are were has have had began ran lasted
-  """)
-
 // The "I" of "Staff Nurse I" is a grade.
-fn is_prose(words: [Piece]) -> Bool {
-  for at, piece in words {
-    is_subject = piece.word() == "i" and words.get(at - 1)?.is_cue([:role, :title]) != true
-    if is_subject or prose_words.has(piece.text.cut(' ').0) { return true }
-  }
+fn is_prose(line: [Piece]) -> Bool {
+  words = List.filled_by(line.size, at => at).filter_map(at => {
+    is_grade = line[at].word() == "i" and line.get(at - 1)?.is_cue([:role, :title]) == true
+    if is_grade { none } else { some(line[at]) }
+  })
 
-  false
+  states_subject(words) or words.any(piece => piece.word() is "my" | "me" | "you" | "your")
 }

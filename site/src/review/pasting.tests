@@ -95,6 +95,8 @@ const prose: List<Text> = [
   "I worked at Makati Medical\nCenter from 2015 to 2018.",
   "My contract ends in June 2027.",
   "The hospital has served Manila since 1969.",
+  "The hospital served Manila from 1969 to 2025.",
+  "Ana worked in the ER from 2010 to 2012.",
   "Thank you for your time.",
   "Ana Reyes, RN\n8 January 2027\nI am applying for your ICU post.",
 ]
@@ -104,6 +106,11 @@ type Picks = List<u8> where 1 <= it.size <= 6
 test "any prose is divided at each line that ends in a point" (picks: Picks) {
   lines = picks.map(pick => one_of(prose, pick))
   expect pasted(lines.join("\n")) == lines
+}
+
+test "an entry's dates may be in a sentence under its heading" {
+  entry = "ICU Nurse\n{each("", "Asian Hospital, Inc.\n")}I worked there from 2020 to 2024.\nIt was unpaid."
+  expect pasted(entry) == [entry]
 }
 
 test "prose is divided from the résumé under it, but not from its own bullets" {
