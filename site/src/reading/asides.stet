@@ -17,6 +17,8 @@ pub fn is_in_first_person(text: Str) -> Bool {
 pub fn with_asides_marked(sentence: [Piece], is_first_person: Bool) -> List<Piece> {
   phrases = phrases_of(sentence)
   matters = matters_of(phrases, is_first_person)
+  if matters.all(matter => matter == :work) { return sentence }
+
   is_dated = List.filled_by(phrases.size, at => at).any(
     at => matters[at] != :work and has_date(phrases[at])
   )

@@ -5,7 +5,7 @@ import ../rules/period { Length, fitted, starting }
 import ./activity { stated_activity }
 import ./clauses { clauses_of }
 import ./leave_words { Remark, Side, remarks_on_leave }
-import ./pieces { Piece, has_cue, nearest_first, wards_in, word_at }
+import ./pieces { Piece, has_cue, has_date, nearest_first, wards_in, word_at }
 import ./stints { Stint }
 
 // Leave that has no period, and no job in its paragraph. `dates` are any that its clause has.
@@ -71,6 +71,7 @@ fn is_current(remark: Remark, today: Month) -> Bool {
   lead = remark.sentence[remark.from..remark.at]
   if lead.any(it => it.is_cue([:plan]) and it.text is not ("will" | "i'll")) { return false }
   if remark.is_now() { return true }
+  if not has_date(remark.sentence) { return false }
 
   clause = clause_of(remark, today)
   at = clause.find_where(piece => piece.is_date()) else return false

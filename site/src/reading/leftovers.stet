@@ -3,17 +3,20 @@
 import ./activity { stated_activity }
 import ./assertions { Assertion, assertions_in, may_be_about_nursing }
 import ./conditions { Condition }
-import ./pieces { Piece, phrases_of, wording_at }
+import ./pieces { Piece, has_amount, phrases_of, wording_at }
 import ./tokens { word_set }
 
-// The words that may give the length of a job, and of any other period.
+// The amounts that may give the length of a job, and of any other period.
 pub data Lengths { of_jobs: List<Piece> = [], of_others: List<Piece> = [] }
 
 const before_a_claim = word_set("for have has had with bring offer spent worked stayed")
 const turns = word_set("since with plus to because")
 
 pub fn leftover_assertions(sentences: [List<Piece>], taken: Lengths) -> List<Assertion> {
-  sentences.flat_map(sentence => phrases_of(sentence)).flat_map(phrase => claimed_in(phrase, taken))
+  sentences
+    .filter(sentence => has_amount(sentence))
+    .flat_map(sentence => phrases_of(sentence))
+    .flat_map(phrase => claimed_in(phrase, taken))
 }
 
 fn claimed_in(phrase: [Piece], taken: Lengths) -> List<Assertion> {

@@ -174,14 +174,14 @@ spec fn settled(stint: Stint, jobs: [Entry], today: Month) -> Stint? {
 }
 
 fn Reading.add(edit self, draft: Draft, edit lengths: Lengths, today: Month) {
-  words = phrases_on_length(draft).flat_map(phrase => phrase)
+  amounts = phrases_on_length(draft).flat_map(it => it.filter(piece => piece.amount() is not none))
   stint = stint_of(draft, today) catch unread {
     @hints.push(:unread(unread, dates_of(draft)))
-    if unread == :in_future { lengths.of_jobs.extend(words) }
+    if unread == :in_future { lengths.of_jobs.extend(amounts) }
     return
   }
 
-  if stint.entry.is_job() { lengths.of_jobs.extend(words) } else { lengths.of_others.extend(words) }
+  if stint.entry.is_job() { lengths.of_jobs.extend(amounts) } else { lengths.of_others.extend(amounts) }
 
   // With both of a job's dates given, its stated length is something to check.
   has_both_dates = stint.start is not none and (stint.end is not none or stint.is_ongoing)

@@ -12,7 +12,8 @@ pub data Resignation { date: Written, wards: List<Ward> }
 
 // One that's yet to come is a plan, and one that a draft has taken is already a job's end.
 pub fn resignations_in(sentences: [List<Piece>], drafts: [Draft], today: Month) -> List<Resignation> {
-  sentences.flat_map(sentence => clauses_of(sentence, today)).filter_map(clause => {
+  endings = sentences.filter(sentence => has_cue(sentence, [:end]))
+  endings.flat_map(sentence => clauses_of(sentence, today)).filter_map(clause => {
     :lone(:end, date) = clause.mention else return none
     is_taken = drafts.any(draft => {
       draft.start == date or (draft.end == date and draft.start is not none and draft.may_be_job())

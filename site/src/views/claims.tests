@@ -122,3 +122,18 @@ test "a claim of two wards names the one that has no month" {
     "It needs 4 yr. The dates give 4 yr. Each ward needs a month, and there's none in intensive care.",
   ]
 }
+
+test "a membership gets a hint and no timeline, and a claim about 'here' is listed" {
+  tab = tab_with([
+    "I have worked in the ICU since January 2026.",
+    "I have been a member of the Critical Care Nurses Association since 2018.",
+    "I have four years of ICU experience. I have been an ICU nurse here for six years.",
+  ])
+  expect tab.texts(css(".strip .length")) == ["1 yr 3 mo"]
+  expect tab.texts(css(".hint")) == [
+    "“2018” isn't counted yet. If it was a job of yours, give it a sentence that says “I worked”.",
+  ]
+  expect tab.texts(css(".verdict")) == ["Not supported", "Not checked"]
+  expect tab.texts(css(".claim .note"))[1]
+    == "The page doesn't test the setting (“here”). Check this one by hand."
+}

@@ -55,3 +55,13 @@ test "the prompt names a requirement that's waiting for a date" {
   tab.click("March 2024")
   expect tab.texts(css(".result"))[1] == "Met"
 }
+
+test "a resignation in its own paragraph ends the job's timeline, and is asked about there" {
+  tab = tab_with(["I have worked in the ICU since January 2026.", "I resigned in late 2026."])
+  expect tab.texts(css(".strip .when")) == ["Jan 2026 – late 2026"]
+  expect tab.texts(css("mark.asked")) == ["late 2026"] and tab.count(css(".hint")) == 0
+  tab.click("October 2026")
+  expect tab.value("Paragraph 1") == "I have worked in the ICU since January 2026."
+  expect tab.value("Paragraph 2") == "I resigned in October 2026."
+  expect tab.texts(css(".strip .length")) == ["10 mo"]
+}

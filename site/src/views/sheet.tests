@@ -1,5 +1,5 @@
-import test_tabs { open_tab, wait }
-import ../helpers { paragraphs }
+import test_tabs { css, open_tab, wait }
+import ../helpers { paragraphs, tab_with }
 
 with test_tabs
 
@@ -53,4 +53,14 @@ test "two tabs keep each other's writing, and neither can undo the other's" {
   second.type("Paragraph 2", "From the second")
   expect paragraphs(first)[..2] == ["From the first", "From the second"]
   expect first.is_disabled("Undo")
+}
+
+test "a pasted résumé stays in one paragraph, and each job keeps its dates" {
+  resume = "ER Nurse\nAsian Hospital, Inc.\nJanuary 2020 - December 2024\n"
+    + "ICU Nurse\nManila Doctors, Inc.\nJanuary 2025 - June 2025"
+  tab = tab_with([])
+  tab.paste("Paragraph 1", resume)
+  expect tab.value("Paragraph 1") == resume
+  expect tab.texts(css(".strip .what")) == ["Emergency", "Intensive care"]
+  expect tab.texts(css(".strip .length")) == ["5 yr", "6 mo"]
 }
