@@ -151,6 +151,8 @@ These are **only tested**.
 - Reading the sentences: which words are dates, wards, hours, titles, moves, study, personal time,
   leave, breaks, pay, claims or conditions, and which options a claim's words give it. The page goes
   by English keywords.
+- That words which tell of no nursing work of her own never raise a lowest total, and that a pasted
+  entry gives the same totals and verdicts as a typed one. Each has limits, which are given below.
 - That the rules are given the right statement, employer, month of registration and current month,
   and that Who fits lists every statement and leaves out no "Ready in".
 - How many spells some leave came in, where each may have fallen, and that a move shares its job's
@@ -161,7 +163,8 @@ These are **only tested**.
 - That a gap limit is Met or Not met whenever it can be, the form's refusals, and the order by name.
 - Whether the words put some leave inside a job, or give only its starting month, and that it takes
   off no more than its length.
-- Which job undated leave goes with, and that a part of a claim takes on its conditions.
+- Which job undated leave or a resignation goes with, and that a part of a claim takes on its
+  conditions.
 - That telling of a move with no end leaves all nursing just as it was.
 - That both totals can really happen, where each job has a start and a later end. Otherwise the
   range may be wider than it has to be, as when one vague date ends a job and starts the next.
@@ -246,8 +249,8 @@ Each of these goes by keywords, so each has a limit.
 **A pasted résumé's lines stay together up to the next blank line,** as when they're typed. A résumé
 is known by a bullet, by a job's dates on a line with no subject, or by "I worked there" and its
 dates under a post. Prose above it, or with no résumé, is divided after each line that ends in a
-point. *Limit:* an entry with none of those is divided as prose is, and prose straight under an entry
-stays with that entry.
+point. *Limit:* an entry with none of those is divided as prose is, and prose straight under an
+entry stays with that entry.
 
 **"Early", "mid", "late", "the start of" or "the end of", before a month's name, means just that
 month.** Before a season, it means that whole season. *Limit:* "the end of my contract", "late last
@@ -266,18 +269,18 @@ says so. Words such as "after that" put it outside the jobs. *Limit:* they do so
 that's still going on. Leave that's told in two paragraphs comes off twice, and with no length and
 no job before it, it comes off nothing.
 
-**Leave that the nurse is on now is undated leave from her current job,** in its own paragraph or the
-job's. That's leave with "currently" or "now", or with only an end that hasn't passed, as in "until
-June 2027". With no length, the current job that was told last before it adds only to the highest
-totals, so it's given no month, and a hint asks for the dates. A job that's over keeps its months.
-*Limit:* a second current job is left as it is, and so is one in a later paragraph.
+**Leave that the nurse is on now is undated leave from her current job,** in its own paragraph or
+the job's. That's leave with "currently" or "now", or with only an end that hasn't passed, as in
+"until June 2027". With no length, the current job that was told last before it adds only to the
+highest totals, so it's given no month, and a hint asks for the dates. A job that's over keeps its
+months. *Limit:* a second current job is left as it is, and so is one in a later paragraph.
 
 **A dated resignation ends the current job that was told last before it,** in any paragraph, if that
-had begun by then. That's "I resigned", "retired" or "was laid off", "my contract ended", or "I left"
-or "quit" alone or with a job, a ward or a hospital. One that names a ward ends no job on another, and
-one that repeats the end of the job just before it ends no more. A resignation during a move ends
-that move's job too. *Limit:* outside the job's paragraph, "I left St. Luke's" can't be told from "I
-left Cebu", so it ends nothing and gets a hint.
+had begun by then. That's "I resigned", "retired" or "was laid off", "my contract ended", or "I
+left" or "quit" alone or with a job, a ward or a hospital. One that names a ward ends no job on
+another, and one that repeats the end of the job just before it ends no more. A resignation during a
+move ends that move's job too. *Limit:* outside the job's paragraph, "I left St. Luke's" can't be
+told from "I left Cebu", so it ends nothing and gets a hint.
 
 **Leave that's given just one month, inside a job, lasts from that month to anywhere up to the job's
 end,** whichever paragraph it's in. The job's earlier months stay sure, its later ones add only to
@@ -297,19 +300,19 @@ or three years" may be either, and a claim of that needs all three. *Limit:* of 
 weeks", only the eight is read.
 
 **A job stops at its stated end.** Later dates in its sentence are practice only if their words tell
-of more work: with no verb, as in "and again" or "and at St. Luke's", or with a word for work, or with
-one such as "was" and a ward or a hospital. Any others, as in "and have been a housewife since 2022",
-add nothing and get a hint. *Limit:* work in other words, such as "and as a preceptor", is left out
-too, and "and in Canada", with no verb, is taken for more work.
+of more work: with no verb, as in "and again" or "and at St. Luke's", or with a word for work, or
+with one such as "was" and a ward or a hospital. Any others, as in "and have been a housewife since
+2022", add nothing and get a hint. *Limit:* work in other words, such as "and as a preceptor", is
+left out too, and "and in Canada", with no verb, is taken for more work.
 
 **A dated sentence is practice only if it's about the nurse's own work.** Its subject has to be "I",
 or her job, as in "my contract", or missing, as in a résumé. After "I", it needs a word for work, or
-one such as "was" with a ward or a hospital. A wish or a membership doesn't count, though a member of
-a team or the staff does. The rest add nothing, explain no gap and get a hint. With no date, a wish, a
-membership or another person's work says nothing of her job. *Limit:* her own work in other words is
-left out too, a wish that the page doesn't know ("I have yearned to work") still counts, and so does
-any line of a résumé that names a ward or a hospital. In a statement that never says "I" or "my", a
-name or "she" is taken for the nurse.
+one such as "was" with a ward or a hospital. A wish or a membership doesn't count, though a member
+of a team or the staff does. The rest add nothing, explain no gap and get a hint. With no date, a
+wish, a membership or another person's work says nothing of her job. *Limit:* her own work in other
+words is left out too, a wish that the page doesn't know ("I have yearned to work") still counts,
+and so does any line of a résumé that names a ward or a hospital. In a statement that never says "I"
+or "my", a name or "she" is taken for the nurse, and once it does, they're someone else.
 
 **A job takes only its own length.** "After five years as a staff nurse, I joined the ICU in 2019"
 still needs an end, and "six months between 2018 and 2022" lasts six months. "Throughout 2019 or
@@ -331,9 +334,9 @@ plans, as in "a BSN graduate with six years of ICU experience". *Limit:* there i
 as "experience" or "work".
 
 **An amount of nursing that no period takes as its length is still a claim.** So "I passed the NCLEX
-in 2024 and have been an ICU nurse for six years" is tested. With "here" or "there" and no job in its
-paragraph, or with "since passing the board exam", it's listed as not checked. *Limit:* it needs a
-word such as "for" or "have" just before it. Beside the date of a job or a move, as in "I moved to
+in 2024 and have been an ICU nurse for six years" is tested. With "here" or "there" and no job in
+its paragraph, or with "since passing the board exam", it's listed as not checked. *Limit:* it needs
+a word such as "for" or "have" just before it. Beside the date of a job or a move, as in "I moved to
 Dubai in 2015 and have worked in the ICU for six years", it's that job's length.
 
 **A job that's called volunteer, voluntary or unpaid isn't paid work,** and its timeline says so. So
@@ -346,11 +349,11 @@ taken as paid.** A partly unpaid job has no sure paid month, even if the month o
 until its two parts are told as two jobs.
 
 **Each mention of leave is one spell,** so six undated months may cut a run once. With "in total",
-"in all" or the like, they may have been taken a month at a time. *Limit:* "I took six months of sick
-leave" is one spell even if it was several, which can overstate a continuous total.
+"in all" or the like, they may have been taken a month at a time. *Limit:* "I took six months of
+sick leave" is one spell even if it was several, which can overstate a continuous total.
 
-**A claim takes the options that it plainly states,** and its note lists them. These are "in the last
-five years" or "within the past year"; "paid" or "salaried"; "post-registration", "since I was
+**A claim takes the options that it plainly states,** and its note lists them. These are "in the
+last five years" or "within the past year"; "paid" or "salaried"; "post-registration", "since I was
 licensed" or "as a registered nurse"; and "continuous", "consecutive", "in a row" or "without a
 break". *Limit:* a hedge, as in "mostly paid", leaves it not checked. So do "post-qualification" and
 "for the past four years", whose years are its only amount.
@@ -437,14 +440,14 @@ of a résumé's next entry. *Limit:* a heading begins at its post, so a line abo
 entry before, unless a blank line parts them.
 
 **A job takes a ward only if it's given as where the nurse worked, or by her patients.** That's "in
-the ICU" with a word for work or one such as "was", "assigned to the ICU", "an ICU nurse", a résumé's
-heading, or "ICU patients". Any other is only mentioned, as in "I coordinated with the ICU" or
-"emergency situations". For a job with no ward it adds to that ward's highest total alone, and a hint
-asks for the ward. One that she joined or started in after the job's dates were told, or was in
-"recently", "last month" or "after" something, shares the job with other wards. *Limit:* her own ward
-in other words is taken for a mention, and a mention in the same sentence as her own ward may still
-share the job. A job that has a ward with its dates keeps it through a later "I recently joined the
-ICU".
+the ICU" with a word for work or one such as "was", "assigned to the ICU", "an ICU nurse", a
+résumé's heading, or "ICU patients". Any other is only mentioned, as in "I coordinated with the ICU"
+or "emergency situations". For a job with no ward it adds to that ward's highest total alone, and a
+hint asks for the ward. One that she joined or started in after the job's dates were told, or was in
+"recently", "last month" or "after" something, shares the job with other wards. *Limit:* her own
+ward in other words is taken for a mention, and a mention in the same sentence as her own ward may
+still share the job. A job that has a ward with its dates keeps it through a later "I recently
+joined the ICU".
 
 **Where a job names its ward, words about its patients add no other.** That's a ward's name just
 before a word such as "patients" or "failure", or after a word for patients or their care, unless
@@ -456,7 +459,9 @@ patients. *Limit:* "patients stabilized in the ER" still shares the job.
 The brief left these open. They're now decided, and the other choices and limits above stand. So
 does the rule that leave which may have been inside a job comes off the lowest total. So do the
 choices on "for the past four years" and the like, "as a registered nurse", moves in a volunteer
-job, other work that was on and off, and choosing a statement in Who fits.
+job, other work that was on and off, and choosing a statement in Who fits. The questions that
+REVIEWS.md puts to the owner are settled too. The page stays as it was on each, but for leave "until"
+a month, and the assumptions and limits under "When it will be met" stand.
 
 | Question | What the page does |
 |-|-|
@@ -487,6 +492,8 @@ It's in site/src.
 - reading/ turns a paragraph into periods and claims. To teach it a ward's name or a phrase, add
   that to vocabulary.txt. The words for conditions, options, pay, relatives, patients and illnesses
   are in conditions.stet, options.stet, pay_words.stet, family.stet, postings.stet and activity.stet.
+  Those for subjects, wishes and memberships are in asides.stet, for being at work in doings.stet,
+  and for a ward that's only mentioned in mentions.stet.
 - review/ applies the rules to a whole statement, and words the results. outlook.stet carries the
   current work on, as far as the plans that reading/plans.stet finds allow.
 - desk.stet and findings.stet hold the state, and views/ draws it.

@@ -8,7 +8,7 @@ import ./tokens { tokens_of, word_set }
 
 type Matter = work | pastime | person | thing
 
-// Where no paragraph says "I", a name or "she" is taken for the nurse.
+// In a statement that has no such paragraph, a name or "she" is taken for the nurse.
 pub fn is_in_first_person(text: Str) -> Bool {
   tokens_of(text).any(token => token.text is "i" | "i've" | "i'm" | "my")
 }

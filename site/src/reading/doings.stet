@@ -66,6 +66,7 @@ const work_verbs = word_set("""
 
 const once_more = word_set("a second third time as well")
 
+// If it `needs_no_verb`, a bare noun such as "a housewife" is another doing.
 pub fn doing_in(phrase: [Piece], needs_no_verb: Bool) -> Doing {
   if has_word_for_work(phrase) { return :work }
   words = without_dates(phrase)

@@ -76,7 +76,8 @@ fn is_current(remark: Remark, today: Month) -> Bool {
   clause = clause_of(remark, today)
   at = clause.find_where(piece => piece.is_date()) else return false
   [end] = dates_in(clause) else return false
-  stated_activity(clause) == :leave and today <= end.last and word_at(clause, at - 1) is "until" | "till" | "til" | "through" | "to"
+  is_end = word_at(clause, at - 1) is "until" | "till" | "til" | "through" | "to"
+  stated_activity(clause) == :leave and today <= end.last and is_end
 }
 
 // Gives open leave its length, if that's told apart from it, as in "The leave lasted six months".

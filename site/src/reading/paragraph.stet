@@ -64,7 +64,6 @@ pub fn read_paragraph(text: Str, today: Month, is_first_person: Bool = true) -> 
   }
 
   reading.assertions.append(leftover_assertions(narrative, lengths))
-
   reworded = sentences.map(sentence => with_openings_last(sentence))
   reading.undated_leave = place_leave(edit reading.stints, reworded, today)
   is_leave_read = drafts.any(draft => not draft.may_be_job())
@@ -173,6 +172,7 @@ spec fn settled(stint: Stint, jobs: [Entry], today: Month) -> Stint? {
   }
 }
 
+// Also notes the amounts that the draft may take as its length.
 fn Reading.add(edit self, draft: Draft, edit lengths: Lengths, today: Month) {
   amounts = phrases_on_length(draft).flat_map(it => it.filter(piece => piece.amount() is not none))
   stint = stint_of(draft, today) catch unread {

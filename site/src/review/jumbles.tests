@@ -17,7 +17,23 @@ const fragments: List<Text> = (
 type Picks = List<u8> where it.size <= 40
 
 test "any jumble of words about time away reads to totals that make sense" (picks: Picks) {
-  text = picks.map(pick => fragments[pick % fragments.size]).join(" ")
+  expect_sense(picks.map(pick => fragments[pick % fragments.size]).join(" "))
+}
+
+const remarks: List<Text> = (
+  "I have worked in the ICU since 2024|Staff Nurse, 2019 - present|.|.\n|.\n\n|\n•|,|and|I|my|me|the|a|"
+    + "has|was|been|who|that|which|it|she|sister|hospital|member|of|with|to|for|in|at|since|until|"
+    + "2025|June 2026|2027|the end of|late|year|resigned|left|ended|currently|on leave|wanted|dream|"
+    + "ER|emergency|patients|recently|joined|assigned to|here|six years|again|Association|worked"
+).split('|')
+  .list()
+  .map(part => Text(part))
+
+test "so does any jumble of remarks, résumés and resignations" (picks: Picks) {
+  expect_sense(picks.map(pick => remarks[pick % remarks.size]).join(" "))
+}
+
+fn expect_sense(text: Str) {
   story = told(text)
   checks = checks_of(story)
   for check in checks {
