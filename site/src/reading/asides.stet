@@ -19,9 +19,8 @@ pub fn with_asides_marked(sentence: [Piece], is_first_person: Bool) -> List<Piec
   matters = matters_of(phrases, is_first_person)
   if matters.all(matter => matter == :work) { return sentence }
 
-  is_dated = List.filled_by(phrases.size, at => at).any(
-    at => matters[at] != :work and has_date(phrases[at])
-  )
+  is_dated =
+    List.filled_by(phrases.size, at => at).any(at => matters[at] != :work and has_date(phrases[at]))
 
   var marked = List<Piece>()
   for at, phrase in phrases {
@@ -97,7 +96,9 @@ fn person_named(phrases: [List<Piece>], at: Int) -> Matter? {
 const own_pronouns = word_set("i i've i'm i'd i'll we")
 const determiners = word_set("my our the a an this that these his her its their")
 const pronouns = word_set("she he they it this that")
-const verbs = word_set("has have had been is are was were works worked serves served began ran runs")
+
+const verbs =
+  word_set("has have had been is are was were works worked serves served began ran runs")
 
 pub fn states_subject(sentence: [Piece]) -> Bool {
   phrases_of(sentence).any(phrase => subject_of(phrase, true) is not none)
@@ -118,7 +119,10 @@ fn subject_of(phrase: [Piece], is_first_person: Bool) -> Matter? {
   rest = words[(try verb)..]
 
   // No "I" goes with "has", so its subject is something that was named before.
-  if lead.is_empty() { return if is_first_person and rest[0].text == "has" { :thing } else { none } }
+  if lead.is_empty() {
+    return if is_first_person and rest[0].text == "has" { :thing } else { none }
+  }
+
   if is_nurses_job(lead, rest, is_first_person) { return :work }
   if lead.any(is_person) and not is_heading(lead, rest) { return :person }
 
@@ -128,7 +132,8 @@ fn subject_of(phrase: [Piece], is_first_person: Bool) -> Matter? {
 
   is_named = lead.all(piece => piece.word() != "" and not determiners.has(piece.word()))
   is_human = has_cue(rest, [:role, :title]) or rest.any(it => it.text is "works" | "worked")
-  if lead[0].word() is "she" | "he" or (is_named and is_human and not pronouns.has(lead[0].word())) {
+  if lead[0].word() is "she" | "he"
+      or (is_named and is_human and not pronouns.has(lead[0].word())) {
     return if is_first_person { :person } else { :work }
   }
 
@@ -225,7 +230,9 @@ const aims = word_set("dream wish hope goal aim ambition passion")
 fn is_wish(phrase: [Piece]) -> Bool {
   for at, piece in phrase {
     is_found = if word_at(phrase, at - 1) == "my" {
-      aims.has(piece.word()) and not has_word(phrase, own_pronouns) and wording_at(phrase, at + 1) != "job"
+      aims.has(piece.word())
+        and not has_word(phrase, own_pronouns)
+        and wording_at(phrase, at + 1) != "job"
     } else {
       // It's no verb in "Good Hope Hospital" or "a determined nurse".
       is_verb = piece.word().starts_with("want")

@@ -73,15 +73,20 @@ pub fn doing_in(phrase: [Piece], needs_no_verb: Bool) -> Doing {
   first = words.find_where(piece => not is_filler(piece)) else return :silent
   (verb, rest) = (words[first].word(), words[first..])
   if rest.all(piece => once_more.has(piece.word()) or is_opener(piece)) { return :silent }
-  has_verb = words[..first].any(it => subjects.has(it.word()) or it.word() is "have" | "has" | "had")
-    or is_past_tense(verb)
+  has_verb = words[..first].any(
+    it => subjects.has(it.word()) or it.word() is "have" | "has" | "had"
+  ) or is_past_tense(verb)
   is_placed = has_word(words[..first], being)
     or caring.has(verb)
     or work_verbs.has(verb)
     or (has_amount(phrase) and prepositions.has(verb))
   if not is_placed and not has_verb {
     if rest.any(is_place) { return :work }
-    return if needs_no_verb and verb is not ("in" | "at" | "on" | "with" | "for") { :other } else { :silent }
+    return if needs_no_verb and verb is not ("in" | "at" | "on" | "with" | "for") {
+      :other
+    } else {
+      :silent
+    }
   }
 
   // An employer's name may be one that the page doesn't know.
@@ -119,7 +124,8 @@ fn is_place(piece: Piece) -> Bool { piece.ward() is not none or piece.is_cue([:w
 
 const prepositions = word_set("in at on of with for to from near about by")
 
-// These are "in the ICU" and "a part of the ICU", but not "near the ICU" or "a fan of critical care".
+// These are "in the ICU" and "a part of the ICU", but not "near the ICU" or "a fan of critical
+// care".
 fn gives_place(words: [Piece]) -> Bool {
   place = words.find_where(is_place) else return false
   link = words[..place].find_last_where(piece => prepositions.has(piece.word())) else return true

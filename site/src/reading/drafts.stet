@@ -56,7 +56,8 @@ fn gather(sentences: [List<Piece>], set_aside: [Span], today: Month) -> List<Dra
       draft = Draft { ..draft_for(clause, previous), is_aside: is_aside(clause.pieces, previous) }
       add_later_hours(edit drafts, clause, today)
       match clause.mention {
-        :range(start, end) if set_aside.has(start.span) => asides.push(Draft { ..draft, start, end })
+        :range(start, end) if set_aside.has(start.span) =>
+          asides.push(Draft { ..draft, start, end })
         :lone(_, start) if set_aside.has(start.span) => asides.push(Draft { ..draft, start })
         :range(start, end) => drafts.push(Draft { ..draft, start, end })
         :lone(:event, _) => continue

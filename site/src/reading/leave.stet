@@ -12,7 +12,12 @@ import ./stints { Stint }
 pub data UndatedLeave { spells: List<Size>, dates: List<Run>, is_current: Bool }
 
 pub fn UndatedLeave.may_be_from(self, job: Stint, today: Month) -> Bool {
-  is_in_time = if @is_current { job.is_current_job(today) } else { are_within_reach(@dates, job.entry) }
+  is_in_time = if @is_current {
+    job.is_current_job(today)
+  } else {
+    are_within_reach(@dates, job.entry)
+  }
+
   job.entry.may_be_practice() and is_in_time
 }
 

@@ -1,6 +1,8 @@
 // What the words around a mention of leave say about its length, and about when it fell.
 import ../rules/period { Length }
-import ./pieces { Piece, has_cue, has_date, has_word, leave_openers, phrase_around, word_at, wording_at }
+import ./pieces {
+  Piece, has_cue, has_date, has_word, leave_openers, phrase_around, word_at, wording_at,
+}
 import ./tokens { word_set }
 
 // `at` is the position of the word for leave, and its phrase runs from `from` to just before `to`.

@@ -1,5 +1,5 @@
-// An amount beside "here", a date or a word for study is left for some period to take as its length.
-// If none does, and it's about nursing, it's still a claim.
+// An amount beside "here", a date or a word for study is left for some period to take as its
+// length. If none does, and it's about nursing, it's still a claim.
 import ./activity { stated_activity }
 import ./assertions { Assertion, assertions_in, may_be_about_nursing }
 import ./conditions { Condition }

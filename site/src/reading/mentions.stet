@@ -96,7 +96,9 @@ fn leads_to_post(clause: [Piece], link: Int) -> Bool {
     "for" | "by" => follows_job or verb == "responsible"
     // Working "with the ICU" is a job only if those are all the words that it has.
     "with" => being.has(verb)
-      or (follows_job and has_date(clause) and not has_cue(lead[..link - 1], [:work, :role, :title]))
+      or (follows_job
+        and has_date(clause)
+        and not has_cue(lead[..link - 1], [:work, :role, :title]))
     else => false
   }
 }

@@ -181,7 +181,11 @@ fn Reading.add(edit self, draft: Draft, edit lengths: Lengths, today: Month) {
     return
   }
 
-  if stint.entry.is_job() { lengths.of_jobs.extend(amounts) } else { lengths.of_others.extend(amounts) }
+  if stint.entry.is_job() {
+    lengths.of_jobs.extend(amounts)
+  } else {
+    lengths.of_others.extend(amounts)
+  }
 
   // With both of a job's dates given, its stated length is something to check.
   has_both_dates = stint.start is not none and (stint.end is not none or stint.is_ongoing)

@@ -24,7 +24,11 @@ pub fn with_wards_marked(clause: [Piece]) -> List<Piece> {
   has_own = marked.any(
     it => it.ward() is not none and not (it.is_occasional or it.is_passing or it.is_about_patients)
   )
-  if has_own and marked.any(it => it.is_passing) { marked.map(piece => Piece { ..piece, is_passing: false }) } else { marked }
+  if has_own and marked.any(it => it.is_passing) {
+    marked.map(piece => Piece { ..piece, is_passing: false })
+  } else {
+    marked
+  }
 }
 
 // The ward of a student's placement, or of a sick relative, is no job's.

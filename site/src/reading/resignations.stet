@@ -11,13 +11,18 @@ import ./tokens { word_set }
 pub data Resignation { date: Written, wards: List<Ward> }
 
 // One that's yet to come is a plan, and one that a draft has taken is already a job's end.
-pub fn resignations_in(sentences: [List<Piece>], drafts: [Draft], today: Month) -> List<Resignation> {
+pub fn resignations_in(
+  sentences: [List<Piece>],
+  drafts: [Draft],
+  today: Month,
+) -> List<Resignation> {
   endings = sentences.filter(sentence => has_cue(sentence, [:end]))
   endings.flat_map(sentence => clauses_of(sentence, today)).filter_map(clause => {
     :lone(:end, date) = clause.mention else return none
     is_taken = drafts.any(draft => {
       draft.start == date or (draft.end == date and draft.start is not none and draft.may_be_job())
     })
+
     if is_taken or today < date.months.first { return none }
 
     words = clause.pieces
@@ -34,7 +39,10 @@ const after_leaving = word_set("in on at to for because early")
 // These are "I resigned", "I left the ICU" and "my contract ended", but not "I quit smoking".
 fn leaves_job(clause: [Piece], verb: Int) -> Bool {
   if clause.any(piece => piece.is_date() and piece.is_aside) { return false }
-  if word_at(clause, verb - 1) is "not" | "never" | "nearly" | "almost" | "considered" { return false }
+  if word_at(clause, verb - 1) is "not" | "never" | "nearly" | "almost" | "considered" {
+    return false
+  }
+
   match clause[verb].text {
     "ended" | "ending" => clause[..verb].any(piece => jobs.has(piece.text))
     "left" | "leaving" | "quit" => {

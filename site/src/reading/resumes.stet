@@ -29,7 +29,9 @@ pub fn start_of_resume(parts: [Text]) -> Int? {
 
 const bullets = word_set("• ◦ ▪ ■ ● ○ ‣ · ➢ ➤ ✓ \u{f0b7} \u{f0a7} - – — *")
 
-fn is_bullet(line: Str) -> Bool { line.trim().char_list().first() is some(c) and bullets.has("{c}") }
+fn is_bullet(line: Str) -> Bool {
+  line.trim().char_list().first() is some(c) and bullets.has("{c}")
+}
 
 // A date by itself may be that of a letter.
 fn gives_dates(part: Str) -> Bool {

@@ -312,7 +312,12 @@ fn wards_of(draft: Draft) -> List<Ward> {
 // The sentences before a job's dates may be what "there" or "I started" is about.
 fn late_arrivals(draft: Draft) -> List<Piece> {
   later = [phrases_after_start(draft.own).flat_map(phrase => phrase)] + draft.trailing
-  earlier: [Piece] = if names_job(draft) and not refers_back(draft.own) { draft.leading } else { [] }
+  earlier: [Piece] = if names_job(draft) and not refers_back(draft.own) {
+    draft.leading
+  } else {
+    []
+  }
+
   joined_partway(earlier, false) + later.flat_map(words => joined_partway(words, true))
 }
 
@@ -338,7 +343,11 @@ fn names_ward(draft: Draft, moves: [Piece]) -> Bool {
 // A job with no ward may have been on one that's only mentioned.
 fn covered_by(draft: Draft, wards: [Ward]) -> List<Ward> {
   wards_in((draft.own + context_of(draft)).filter(piece => {
-    if piece.is_occasional { not piece.is_about_patients } else { piece.is_passing and wards.is_empty() }
+    if piece.is_occasional {
+      not piece.is_about_patients
+    } else {
+      piece.is_passing and wards.is_empty()
+    }
   }))
 }
 

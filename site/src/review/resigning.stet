@@ -34,9 +34,8 @@ fn end_current_job(edit passages: List<Passage>, at: Int, left: Resignation, tod
   if months.last < job.entry.period.start.first { return false }
 
   // To resign during a move is to leave the job that it's a part of.
-  ended = told.filter(
-    it => it == job or (it.is_current_job(today) and job.entry.may_interrupt(it.entry))
-  )
+  ended =
+    told.filter(it => it == job or (it.is_current_job(today) and job.entry.may_interrupt(it.entry)))
   end = LaterEnd { paragraph: passages[at].id, span, quote: passages[at].quote(span) }
   for edit passage in passages[..=at] {
     for position in 0..passage.reading.stints.size {
@@ -57,8 +56,9 @@ fn may_be_left(job: Stint, left: Resignation) -> Bool {
 fn cut_short(edit stints: List<Stint>, at: Int, months: Run, end: LaterEnd) {
   whole = copy stints[at].entry.period
   period = between(whole.start, Run(months.first, min(months.last, whole.end.last))) else return
-  stints[at].entry.period = period
-  stints[at] = Stint { ..stints[at], end: none, later_end: end, is_ongoing: false, carries_on: false }
+  edit job = stints[at]
+  (job.entry.period, job.end, job.later_end) = (period, none, end)
+  (job.is_ongoing, job.carries_on) = (false, false)
 
   // Its undated leave was taken before it ended.
   for leave in 0..stints.size {

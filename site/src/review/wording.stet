@@ -19,7 +19,10 @@ pub fn range_in_brief(lowest: Int, highest: Int) -> Text {
 
 // An exact date is shown as the page understood it, and a vague one as it was written.
 pub fn dates_of(stint: Stint, passage: Passage) -> Text {
-  if stint.start is none and not stint.entry.is_job() and stint.end is none { return "during the job" }
+  if stint.start is none and not stint.entry.is_job() and stint.end is none {
+    return "during the job"
+  }
+
   period = stint.entry.period
   start = date_label(period.start, stint.start, passage)
   end = match stint.later_end {
