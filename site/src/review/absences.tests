@@ -1,24 +1,20 @@
 // A nurse who's on leave from her current job, or has resigned from it.
-import ../rules/entry { Scope }
 import ../rules/months { full_name, month_of }
-import ../rules/requirement { Experience }
 import ../statement { Statement }
 import ./doubts { doubts_of, pin }
 import ./helpers {
-  er_job, icu_job, one_of, counted, current_job, hints_in_2027, on_ward, told_in_2027,
+  current_job, er_job, hints, icu_job, icu_months, in_icu, months_of, nursing_months, one_of, today,
+  told,
 }
 import ./outlook { month_of_meeting }
 import ./wording { dates_of }
 
-const in_icu = on_ward(:intensive_care)
-
 fn month_named(text: Str) -> Text? {
-  asked = Experience { needed: 24, scope: in_icu }
-  month_of_meeting(told_in_2027(text), [:experience(asked)]).map(month => full_name(month))
+  month_of_meeting(told(text), [months_of(24, in_icu)]).map(month => full_name(month))
 }
 
 fn asks_for_leave(text: Str) -> Bool {
-  hints_in_2027(text).any(hint => hint.starts_with("When was this leave? Give its dates"))
+  hints(text).any(hint => hint.starts_with("When was this leave? Give its dates"))
 }
 
 test "a nurse who's on leave is promised no month" {
@@ -27,7 +23,7 @@ test "a nurse who's on leave is promised no month" {
     "\n\nI am on maternity leave until June 2027.",
     " I am on maternity leave until June 2027.",
   )
-  expect counted(text, in_icu) == (0, 15) and asks_for_leave(text)
+  expect icu_months(text) == (0, 15) and asks_for_leave(text)
   expect month_named(text) is none
 }
 
@@ -35,7 +31,7 @@ test "nor is one who has resigned" {
   text = current_job
     + each(" ", "\n\n")
     + each("In October 2026 I resigned to care for my mother.", "I resigned in October 2026.")
-  expect counted(text, in_icu) == (10, 10)
+  expect icu_months(text) == (10, 10)
   expect month_named(text) is none
 }
 
@@ -56,7 +52,7 @@ test "leave that she's on now leaves no month of her current job sure, however i
   picks: (u8, u8),
 ) {
   (job, kind) = (one_of(current_jobs, picks.0), one_of(kinds, picks.1))
-  end = full_name(month_of(2027, 3) + ahead)
+  end = full_name(today + ahead)
   for leave in [
     "I am currently on {kind}.",
     "I am now on {kind}.",
@@ -69,7 +65,7 @@ test "leave that she's on now leaves no month of her current job sure, however i
     "I will be on {kind} until {end}.",
   ] {
     for text in ["{job} {leave}", "{job}\n\n{leave}", "{job}\n\n{er_job}\n\n{leave}"] {
-      expect (text, counted(text, in_icu), month_named(text)) == (text, (0, 15), none)
+      expect (text, icu_months(text), month_named(text)) == (text, (0, 15), none)
       expect (text, asks_for_leave(text)) == (text, true)
     }
   }
@@ -77,7 +73,7 @@ test "leave that she's on now leaves no month of her current job sure, however i
 
 test "it takes nothing from a job that's over" {
   leave = each("I am currently on maternity leave.", "I am on maternity leave until June 2027.")
-  expect counted(icu_job + each(" ", "\n\n") + leave, in_icu) == (48, 48)
+  expect icu_months(icu_job + each(" ", "\n\n") + leave) == (48, 48)
 }
 
 const resignations: List<Text> = [
@@ -99,8 +95,8 @@ test "a resignation ends the current job in its month, in whichever paragraph it
   job = one_of(current_jobs, picks.0)
   left = one_of(resignations, picks.1).replace("WHEN", full_name(month_of(2025, 12) + months))
   for text in ["{job} {left}", "{job}\n\n{left}", "{job}\n\n{er_job}\n\n{left}"] {
-    expect (text, counted(text, in_icu), month_named(text)) == (text, (months, months), none)
-    expect (text, hints_in_2027(text)) == (text, [])
+    expect (text, icu_months(text), month_named(text)) == (text, (months, months), none)
+    expect (text, hints(text)) == (text, [])
   }
 }
 
@@ -112,7 +108,7 @@ test "it ends no job that hadn't begun, was told after it or was on another ward
     "{current_job}\n\nI have also worked in the ER since May 2026.\n\nI resigned in October 2026.",
     "{current_job}\n\nI also worked in the ER from May to October 2026.\n\nI left in October 2026.",
   )
-  expect (text, counted(text, in_icu), month_named(text)) == (text, (15, 15), "December 2027")
+  expect (text, icu_months(text), month_named(text)) == (text, (15, 15), "December 2027")
 }
 
 test "nor does the end of something else" {
@@ -124,21 +120,20 @@ test "nor does the end of something else" {
     "I resigned from the Nurses Association",
     "The pandemic ended",
   )
-  expect (remark, counted("{current_job}\n\n{remark} in October 2026.", in_icu))
-    == (remark, (15, 15))
+  expect (remark, icu_months("{current_job}\n\n{remark} in October 2026.")) == (remark, (15, 15))
 }
 
 test "the job's leave and its moves end with it" {
   left = "I resigned in October 2026."
-  expect counted("{current_job} I took three months of leave.\n\n{left}", in_icu) == (7, 7)
+  expect icu_months("{current_job} I took three months of leave.\n\n{left}") == (7, 7)
   move = each("In June 2026 I moved to the ER.", "I have been assigned to the ER since June 2026.")
-  expect counted("{current_job}\n\n{move}\n\n{left}", Scope {}) == (10, 10)
+  expect nursing_months("{current_job}\n\n{move}\n\n{left}") == (10, 10)
 }
 
 test "a vague resignation is drawn with its job, and is pinned down in its own sentence" {
   var statement = Statement(1, "", "{current_job}\n\nI resigned in late 2026.")
-  story = told_in_2027(statement.text())
-  expect counted(statement.text(), in_icu) == (9, 12)
+  story = told(statement.text())
+  expect icu_months(statement.text()) == (9, 12)
   expect dates_of(story.sources[0].stint, story.passages[0]) == "Jan 2026 – late 2026"
 
   [doubt] = doubts_of(story, []) else panic("it has one vague date")

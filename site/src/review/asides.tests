@@ -1,11 +1,9 @@
 // Dated sentences that tell of no job of the nurse's.
 import ../rules/entry { Scope }
 import ./helpers {
-  Dates, hints_in_2027, one_of, told_in_2027, counted, current_job, four_years_in_icu, on_ward,
-  statuses_in_2027,
+  Dates, counted, current_job, four_years_in_icu, hints, icu_months, in_er, in_icu, nursing_months,
+  one_of, statuses, told,
 }
-
-const in_icu = on_ward(:intensive_care)
 
 test "a membership, a wish and a sister's job add no practice" {
   aside = each(
@@ -14,17 +12,17 @@ test "a membership, a wish and a sister's job add no practice" {
     "My sister has worked in an ICU in London since 2018.",
   )
   text = "{current_job}\n\n{aside}\n\n{four_years_in_icu}"
-  expect counted(text, Scope {}) == (15, 15) and counted(text, in_icu) == (15, 15)
-  expect statuses_in_2027(text) == [:unsupported]
+  expect nursing_months(text) == (15, 15) and icu_months(text) == (15, 15)
+  expect statuses(text) == [:unsupported]
 }
 
 test "nor does a hospital's history" {
   text = current_job + each(" ", "\n\n") + "The hospital has served Manila since 1969."
-  expect counted(text, Scope {}) == (15, 15)
+  expect nursing_months(text) == (15, 15)
 }
 
 test "a member of a ward's team works there" {
-  expect counted("I have been a member of the ICU team since 2018.", in_icu) == (100, 111)
+  expect icu_months("I have been a member of the ICU team since 2018.") == (100, 111)
 }
 
 const others: List<Text> = [
@@ -62,7 +60,7 @@ fn datings(words: Str, dates: Dates) -> List<Text> {
 }
 
 const careers: List<Text> = [
-  "I have worked in the ICU since January 2026.",
+  current_job,
   "I am an ICU nurse.",
   "I joined the ICU in January 2018.",
   "I have worked at Makati Medical Center since January 2020.",
@@ -72,7 +70,7 @@ const careers: List<Text> = [
 
 fn expect_no_practice(aside: Str, career: Str) {
   for text in ["{career} {aside}", "{career}\n\n{aside}", "{aside} {career}"] {
-    for scope in [Scope {}, in_icu, on_ward(:emergency)] {
+    for scope in [Scope {}, in_icu, in_er] {
       expect (text, counted(text, scope).0 <= counted(career, scope).0) == (text, true)
     }
   }
@@ -115,7 +113,7 @@ test "it's no job in a job's own sentence, or on a line of a résumé, either" {
     "My friend worked in the ER from 2010 to 2015 and has worked in the ICU since 2016.",
     "Member, Critical Care Nurses Association, 2018 - present",
   )
-  expect (text, counted(text, Scope {}).0) == (text, 0)
+  expect (text, nursing_months(text).0) == (text, 0)
 }
 
 test "a job keeps the details that are told after it, and the aside gets a hint" (pick: u8) {
@@ -125,8 +123,8 @@ test "a job keeps the details that are told after it, and the aside gets a hint"
     ("I have worked in the ICU since January 2020.", "I left in June 2021."),
   ] {
     text = "{job} {aside} {detail}"
-    expect (text, told_in_2027(text).history) == (text, told_in_2027("{job} {detail}").history)
-    expect hints_in_2027(text) is [hint] and hint.starts_with("“2005” isn't counted")
+    expect (text, told(text).history) == (text, told("{job} {detail}").history)
+    expect hints(text) is [hint] and hint.starts_with("“2005” isn't counted")
   }
 }
 
@@ -155,7 +153,7 @@ test "the nurse's own job counts, however she tells it" (dates: Dates) {
     "ICU Nurse, Red Cross Society Hospital,",
   ] {
     for text in ["{words} {dates.words()}.", "{dates.words()}, {words}."] {
-      expect (text, counted(text, in_icu)) == (text, (dates.length(), dates.length()))
+      expect (text, icu_months(text)) == (text, (dates.length(), dates.length()))
     }
   }
 }
@@ -163,7 +161,7 @@ test "the nurse's own job counts, however she tells it" (dates: Dates) {
 test "in a statement that never says 'I', the nurse may be named" (dates: Dates) {
   for words in ["Ana Reyes worked in the ICU", "She was an ICU nurse", "Her job was in the ICU"] {
     text = "{words} {dates.words()}. St. Luke's has served ICU patients since 1969."
-    expect (text, counted(text, in_icu)) == (text, (dates.length(), dates.length()))
+    expect (text, icu_months(text)) == (text, (dates.length(), dates.length()))
   }
 }
 
@@ -175,7 +173,7 @@ test "an aside with no date doesn't make a job nursing, or full-time" {
     ", where my friend was an ICU nurse",
   )
   job = "I worked in Dubai from January 2020 to December 2021"
-  expect (remark, told_in_2027("{job}{remark}.").history) == (remark, told_in_2027(job).history)
+  expect (remark, told("{job}{remark}.").history) == (remark, told(job).history)
 }
 
 test "words that name no job may still give the dates of study or leave" {
@@ -183,5 +181,5 @@ test "words that name no job may still give the dates of study or leave" {
     ("I lived in Cebu from 2010 to 2014. I studied nursing there.", "Study"),
     ("I took maternity leave. I was away from March to June 2021.", "Leave"),
   )
-  expect told_in_2027(text).history.entries.map(it => it.label()) == [label]
+  expect told(text).history.entries.map(it => it.label()) == [label]
 }

@@ -1,19 +1,15 @@
 import ../rules/entry { Scope }
 import ../rules/months { month_of }
-import ../rules/requirement { Experience }
-import ./helpers { er_job, icu_job, told_in_2027 }
+import ./helpers { current_job, er_job, icu_job, in_icu, months_of, told }
 import ./wording { note_on }
 
 // Its result, and the note that goes with it.
 fn judged(text: Str, asked: Requirement, registered: Int? = none) -> (Result, Text) {
-  story = told_in_2027(text, registered: registered)
+  story = told(text, registered: registered)
   [found] = assess(story.history, [asked]) else panic("it has one requirement")
   (found.result, note_on(found, story))
 }
 
-fn months_of(needed: Int, scope: Scope) -> Requirement { :experience(Experience { needed, scope }) }
-
-const in_icu = Scope { wards: [:intensive_care] }
 const lately = Scope { ..in_icu, within_last: 60 }
 
 test "the lowest total meets a requirement, and the highest falls short of one" {
@@ -42,10 +38,8 @@ test "the note asks for a missing month of registration" {
   expect judged(er_job, asked, registered: month_of(2018, 1)).0 == :met
 }
 
-const still_in_icu = "I have worked in the ICU since January 2026."
-
 test "the note ends with the month in which it will be met" {
-  text = each(still_in_icu, "I worked in the ICU from January 2026 to the present.")
+  text = each(current_job, "I worked in the ICU from January 2026 to the present.")
   expect judged(text, months_of(24, in_icu))
     == (
       :not_met,

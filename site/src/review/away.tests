@@ -1,10 +1,10 @@
 // Time away from nursing, told in words that name a job or a hospital.
 import ../rules/gaps { unexplained }
-import ./helpers { Dates, from_to, icu_months, labels, months, one_of, told }
+import ./helpers { Dates, from_to, icu_months, labels, nursing_months, one_of, told }
 
 test "looking for a nursing job isn't one" {
   text = "From January 2019 to December 2022 I was looking for a nursing job."
-  expect months(text) == (0, 0)
+  expect nursing_months(text) == (0, 0)
 }
 
 test "a college that's named for its hospital is still a college" {
@@ -38,7 +38,7 @@ test "time without a job explains its months and adds none, whatever post is nam
     "was confined in the hospital",
   ] {
     for text in ["I {did} {dates.words()}.", "{dates.words()}, I {did}."] {
-      expect (text, months(text), labels(text).size) == (text, (0, 0), 1)
+      expect (text, nursing_months(text), labels(text).size) == (text, (0, 0), 1)
       expect unexplained(told(text).history).all(gap => gap.first > dates.run().last)
     }
   }
@@ -54,7 +54,7 @@ test "time away from a job comes off it, even if it isn't called leave" (dates: 
     ". I stopped work",
   ] {
     text = "I worked in the ICU {dates.words()}{words} {when}."
-    expect (text, months(text)) == (text, (dates.length() - away, dates.length() - away))
+    expect (text, nursing_months(text)) == (text, (dates.length() - away, dates.length() - away))
   }
 }
 

@@ -1,7 +1,7 @@
 // Jobs that weren't worked for all the months that their dates span.
-import ../rules/months as calendar { full_name, year_of }
+import ../rules/months { full_name, year_of }
 import ./doubts { doubts_of }
-import ./helpers { Dates, hints, icu_months, months, told }
+import ./helpers { Dates, hints, icu_months, nursing_months, told }
 
 test "a job that was worked on and off adds only to the highest totals" {
   expect icu_months("I worked in the ICU on and off from January 2019 to December 2022.") == (0, 48)
@@ -34,7 +34,7 @@ test "a job whose months aren't all known to be worked is sure of none" (dates: 
     "{contract}. I left after six months.",
     "My ICU contract ran {when}, but I left early.",
   ] {
-    expect (text, icu_months(text), months(text)) == (text, (0, length), (0, length))
+    expect (text, icu_months(text), nursing_months(text)) == (text, (0, length), (0, length))
     expect (text, asks_for_dates(text)) == (text, true)
   }
 }

@@ -8,9 +8,8 @@ import ../statement { Statement }
 import ./assessments { assess }
 import ./checks { checks_of }
 import ./doubts { doubts_of, pin }
+import ./helpers { today }
 import ./story { Story }
-
-const today = month_of(2026, 6)
 
 table Kind | words: Str {
   icu      | "I worked in the ICU"
@@ -114,7 +113,7 @@ fn expect_agreement(story: Story, spells: [Spell], needed: Int, is_exact: Bool) 
   if is_exact { expect possible == [] and doubled == twice }
 }
 
-type Lately = Int where 70 <= it <= 140
+type Lately = Int where 79 <= it <= 149
 
 data Wish { in_icu: Bool, is_paid: Bool, is_continuous: Bool, within_last: Lately?, since: Delay? }
 

@@ -1,6 +1,6 @@
 // Leave and study that have a date, and a length in days or weeks.
 import ../rules/gaps { doubtful }
-import ./helpers { hints, icu_months, labels, status_of, told, unexplained_months }
+import ./helpers { hints, icu_months, labels, nursing_months, status_of, told, unexplained_months }
 
 const job = "I worked in the ICU from January 2019 to March 2023"
 
@@ -18,7 +18,7 @@ test "days or weeks of leave or study explain a gap" {
   text = "{job}.\n\nI took {away} from April 2023.\n\nI have worked in the ER since August 2023."
   expect unexplained_months(text) == 0
   expect doubtful(told(text).history).map(run => run.label()) == ["Jul 2023"]
-  expect icu_months(text) == (51, 51) and helpers.months(text) == (86, 86)
+  expect icu_months(text) == (51, 51) and nursing_months(text) == (95, 95)
 }
 
 // Each has LENGTH for "six weeks", or LONG for "six-week".
@@ -60,7 +60,7 @@ test "days and weeks span the whole months on either side, in any wording" (
     shorter = with_length(wording, max(1, days / 30), "month")
     longer = with_length(wording, days.ceil_div(30), "month")
     expect (text, labels(text), hints(text)) == (text, labels(longer), hints(longer))
-    expect (text, helpers.months(text)) == (text, (icu_months(longer).0, icu_months(shorter).1))
+    expect (text, nursing_months(text)) == (text, (icu_months(longer).0, icu_months(shorter).1))
     expect (text, unexplained_months(text)) == (text, unexplained_months(longer))
   }
 }

@@ -2,10 +2,10 @@ import ../rules/months { month_of }
 import ../rules/requirement { Experience }
 import ./assessments { assess }
 import ./checks { Status, checks_of }
-import ./helpers { er_job, told_in_2027 }
+import ./helpers { er_job, today, told }
 import ./wording { stakes_of }
 
-fn story_of(statement: Statement) -> Story { Story(statement.paragraphs, month_of(2026, 6)) }
+fn story_of(statement: Statement) -> Story { Story(statement.paragraphs, today) }
 
 fn doubts_in(statement: Statement) -> List<Doubt> {
   story = story_of(statement)
@@ -39,7 +39,7 @@ test "pinning each date in turn narrows the range, and ends at one figure" {
       "I worked in the ER from early to mid-2018.",
       "I joined the ER around 2015, moved to the ICU in 2018 and left in the summer of 2021.",
       "In 2019 I spent six months in the ER.",
-      "I graduated from nursing school in 2014, and have worked in the ER since 2026.",
+      "I graduated from nursing school in 2014, and have worked in the ER since 2027.",
     ),
   )
 
@@ -123,7 +123,7 @@ test "a date is said to move the total by just what two answers to it differ by"
 }
 
 fn doubts_for(text: Str, asked: Requirement) -> List<Doubt> {
-  story = told_in_2027(text)
+  story = told(text)
   doubts_of(story, [], assessments: assess(story.history, [asked]))
 }
 
@@ -136,7 +136,7 @@ test "a requirement that's not yet met asks for its date, and the answer settles
 
   (month, result, months) = each((1, "Met", 60), (2, "Not met", 35))
   pin(edit statement, doubt, month_of(2020, month))
-  expect assess(told_in_2027(statement.text()).history, [asked])
+  expect assess(told(statement.text()).history, [asked])
       .map(it => (it.result.label, it.total.lowest, it.total.highest))
     == [(result, months, months)]
 }

@@ -1,23 +1,48 @@
-// These read a whole statement, as the page does. In these tests, it's June 2026.
+// These read a whole statement, as the page does. As in a page test, it's March 2027.
 import ../rules/entry { Scope, Ward }
 import ../rules/gaps { unexplained }
-import ../rules/months { Run, full_name, month_of }
+import ../rules/months { Month, Run, full_name, month_of }
+import ../rules/requirement { Experience, Requirement }
 import ../statement { Statement }
 import ./checks { Check, Status, checks_of }
 import ./story { Story }
 import ./wording { advice_for }
 
-pub fn told(text: Str) -> Story { Story(Statement(1, "", text).paragraphs, month_of(2026, 6)) }
+pub const today = month_of(2027, 3)
+
+pub const er_job = "I worked in the ER from January 2018 to December 2019."
+pub const icu_job = "I worked in the ICU from January 2021 to December 2024."
+
+// So far, this is 15 months.
+pub const current_job = "I have worked in the ICU since January 2026."
+pub const four_years_in_icu = "I have four years of ICU experience."
+
+pub fn on_ward(ward: Ward) -> Scope { Scope { wards: [ward] } }
+
+pub const in_icu = on_ward(:intensive_care)
+pub const in_er = on_ward(:emergency)
+
+pub fn months_of(needed: Int, scope: Scope) -> Requirement {
+  :experience(Experience { needed, scope })
+}
+
+pub fn told(text: Str, registered: Month? = none) -> Story {
+  Story(Statement(1, "", text).paragraphs, today, registered: registered)
+}
 
 pub fn labels(text: Str) -> List<Text> { told(text).history.entries.map(entry => entry.label()) }
 
-// The lowest and the highest total, on one ward or else in all nursing.
-pub fn months(text: Str, ward: Ward? = none) -> (Int, Int) {
-  total = told(text).history.total(Scope { wards: Ward.all.filter(it => it == ward) })
+// The lowest and the highest total.
+pub fn counted(text: Str, scope: Scope, registered: Month? = none) -> (Int, Int) {
+  total = told(text, registered: registered).history.total(scope)
   (total.lowest, total.highest)
 }
 
-pub fn icu_months(text: Str) -> (Int, Int) { months(text, ward: :intensive_care) }
+pub fn nursing_months(text: Str) -> (Int, Int) { counted(text, Scope {}) }
+
+pub fn icu_months(text: Str) -> (Int, Int) { counted(text, in_icu) }
+
+pub fn er_months(text: Str) -> (Int, Int) { counted(text, in_er) }
 
 pub fn unexplained_months(text: Str) -> Int {
   unexplained(told(text).history).sum(gap => gap.length())
@@ -27,6 +52,8 @@ pub fn hints(text: Str) -> List<Text> {
   story = told(text)
   story.passages.flat_map(it => story.hints_on(it).map(hint => advice_for(hint, it)))
 }
+
+pub fn statuses(text: Str) -> List<Status> { checks_of(told(text)).map(check => check.status()) }
 
 // Tests "I have …", in a paragraph of its own, against the jobs.
 pub fn check_of(jobs: Str, words: Str) -> Check {
@@ -54,31 +81,3 @@ pub fn Dates.run(self) -> Run {
 pub fn Dates.words(self) -> Text { from_to(@run().first, @run().last) }
 
 pub fn from_to(first: Int, last: Int) -> Text { "from {full_name(first)} to {full_name(last)}" }
-
-// The tests of requirements and their options take place in March 2027.
-pub fn told_in_2027(text: Str, registered: Int? = none) -> Story {
-  Story(Statement(1, "", text).paragraphs, month_of(2027, 3), registered: registered)
-}
-
-pub fn counted(text: Str, scope: Scope, registered: Int? = none) -> (Int, Int) {
-  total = told_in_2027(text, registered: registered).history.total(scope)
-  (total.lowest, total.highest)
-}
-
-pub const er_job = "I worked in the ER from January 2018 to December 2019."
-pub const icu_job = "I worked in the ICU from January 2021 to December 2024."
-
-// This is 15 months in March 2027.
-pub const current_job = "I have worked in the ICU since January 2026."
-pub const four_years_in_icu = "I have four years of ICU experience."
-
-pub fn on_ward(ward: Ward) -> Scope { Scope { wards: [ward] } }
-
-pub fn statuses_in_2027(text: Str) -> List<Status> {
-  checks_of(told_in_2027(text)).map(check => check.status())
-}
-
-pub fn hints_in_2027(text: Str) -> List<Text> {
-  story = told_in_2027(text)
-  story.passages.flat_map(it => story.hints_on(it).map(hint => advice_for(hint, it)))
-}

@@ -1,22 +1,20 @@
 // A claim that names a part of the one before it.
 import ./checks { Outcome, Status, checks_of }
-import ./helpers { one_of, told }
+import ./helpers { one_of, statuses, told }
 import ./wording { why_unchecked }
 
 const jobs = "I worked part-time in the ICU from January 2015 to December 2016.\n\n"
   + "I worked full-time in the ER from January 2017 to December 2022."
 
-fn statuses(sentence: Str) -> List<Status> {
-  checks_of(told("{jobs}\n\n{sentence}.")).map(it => it.status())
-}
+fn statuses_of(sentence: Str) -> List<Status> { statuses("{jobs}\n\n{sentence}.") }
 
 test "'including' takes on the claim's full-time" {
-  expect statuses("I have five years of full-time experience, including two years in the ICU")
+  expect statuses_of("I have five years of full-time experience, including two years in the ICU")
     == [:supported, :unsupported]
 }
 
 test "and its conditions" {
-  expect statuses("I have five years of recent experience, including two years in the ICU")
+  expect statuses_of("I have five years of recent experience, including two years in the ICU")
     == [:unchecked, :unchecked]
 }
 
@@ -75,6 +73,6 @@ test "the part's note names the condition, once" {
 }
 
 test "a claim that isn't checked still passes on its full-time" {
-  expect statuses("I have five years of full-time wound care, including two years in the ICU")
+  expect statuses_of("I have five years of full-time wound care, including two years in the ICU")
     == [:unchecked, :unsupported]
 }

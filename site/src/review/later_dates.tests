@@ -1,11 +1,9 @@
 // Dates that come after a job's own, in the same sentence.
-import ../rules/entry { Scope }
 import ../rules/months { full_name }
 import ./helpers {
-  Dates, from_to, hints_in_2027, one_of, counted, four_years_in_icu, on_ward, statuses_in_2027,
+  Dates, four_years_in_icu, from_to, hints, icu_months, nursing_months, one_of, statuses,
 }
 
-const in_icu = on_ward(:intensive_care)
 const job = "I worked in the ICU from January 2020 to December 2021"
 
 test "what she did after a job isn't more of it" {
@@ -15,12 +13,12 @@ test "what she did after a job isn't more of it" {
     "have lived in Manila since 2010",
   )
   text = "{job}, and {rest}.\n\n{four_years_in_icu}"
-  expect counted(text, Scope {}) == (24, 24) and counted(text, in_icu) == (24, 24)
-  expect statuses_in_2027(text) == [:unsupported]
+  expect nursing_months(text) == (24, 24) and icu_months(text) == (24, 24)
+  expect statuses(text) == [:unsupported]
 }
 
 test "a second spell in it is" {
-  expect counted("{job}, and again from January 2023 to June 2023.", in_icu) == (30, 30)
+  expect icu_months("{job}, and again from January 2023 to June 2023.") == (30, 30)
 }
 
 const jobs: List<Text> = [
@@ -57,8 +55,8 @@ test "later dates whose words tell of no work add nothing, and get a hint" (
   for when in ["since {full_name(next)}", "since 2005", from_to(next, next + 11)] {
     for remark in ["", " I cared for ICU patients."] {
       text = "{work}{joint} {did} {when}.{remark}"
-      expect (text, counted(text, Scope {}), counted(text, in_icu)) == (text, whole, whole)
-      expect (text, hints_in_2027(text).size) == (text, 1)
+      expect (text, nursing_months(text), icu_months(text)) == (text, whole, whole)
+      expect (text, hints(text).size) == (text, 1)
     }
   }
 }
@@ -79,22 +77,22 @@ test "those whose words tell of more work still count" (dates: Dates, pick: u8) 
     "and worked in the OR",
   ] {
     text = "{work}, {more} {from_to(next, next + 11)}."
-    expect (text, counted(text, Scope {})) == (text, (dates.length() + 12, dates.length() + 12))
+    expect (text, nursing_months(text)) == (text, (dates.length() + 12, dates.length() + 12))
   }
 }
 
 test "nor does it matter where in the clause the date stands" {
   rest =
     each(", and since 2022, a housewife", "; housewife, 2022 - 2024", ", and retired since 2022")
-  expect (rest, counted("{job}{rest}.", Scope {})) == (rest, (24, 24))
+  expect (rest, nursing_months("{job}{rest}.")) == (rest, (24, 24))
 }
 
 test "a second spell of something else isn't one of the job" {
   text = "{job}, was a housewife from 2022 to 2023, and again from 2025 to 2026."
-  expect counted(text, Scope {}) == (24, 24)
+  expect nursing_months(text) == (24, 24)
 }
 
 test "a remark after them is still about the job" {
   text = "{job}, and have been a housewife since January 2022. It was on-and-off work."
-  expect counted(text, Scope {}) == (0, 24)
+  expect nursing_months(text) == (0, 24)
 }

@@ -1,4 +1,4 @@
-import ./helpers { Dates, hints, icu_months, months, one_of, status_of }
+import ./helpers { Dates, er_months, hints, icu_months, nursing_months, one_of, status_of }
 
 const job = "I worked in the ICU from January 2019 to March 2023"
 
@@ -69,7 +69,7 @@ test "it comes off both totals of a job with vague dates" (away: Away) {
 test "leave of unknown length takes its own job out of the lowest totals" (dates: Dates, pick: u8) {
   for text in with_leave("I worked in the ICU {dates.words()}", one_of(kinds, pick)) {
     career = "{text}\n\nI worked in the ER throughout 2024."
-    expect (text, months(career)) == (text, (12, 12 + dates.length()))
+    expect (text, nursing_months(career)) == (text, (12, 12 + dates.length()))
   }
 }
 
@@ -134,7 +134,7 @@ test "leave that's said to be in a job comes off it, even in the year that the j
 test "leave comes off the job that it's told with" {
   text = "{job}. I took six months of leave. Throughout 2024 I worked in the ER, with a month off."
   expect icu_months(text) == (45, 45)
-  expect months(text, ward: :emergency) == (11, 11)
+  expect er_months(text) == (11, 11)
   named = "{job}. Throughout 2024 I worked in the ER. While in the ICU I took six months of leave."
   expect icu_months(named) == (45, 45)
   expect icu_months("ICU, January 2019 – March 2023, including a year of leave") == (39, 39)
@@ -148,7 +148,7 @@ test "leave in days or weeks is rounded both ways" {
 test "'after that' is inside a job that hasn't ended yet" {
   leave = "After that I took six months of leave."
   expect icu_months("I joined the ICU in January 2019. {leave} I left in March 2023.") == (45, 45)
-  expect icu_months("I have worked in the ICU since January 2019. {leave}") == (84, 84)
+  expect icu_months("I have worked in the ICU since January 2019. {leave}") == (93, 93)
 }
 
 test "leave in a year that two jobs fill between them comes off" {
@@ -171,12 +171,12 @@ test "leave may be between two jobs only if it fits there" {
 
 test "leave in the month that one job ended and the month that the next began is between them" {
   text = "{job}.\n\nI was on leave from March to April 2023.\n\nI have worked in the ER since April 2023."
-  expect months(text) == (90, 90)
+  expect nursing_months(text) == (99, 99)
 }
 
 test "leave in this year can't have followed a job that's still going on" {
-  text = "I have worked in the ICU since June 2022.{each(" ", "\n\n")}"
-    + "I took three months of maternity leave in 2026."
+  text = "I have worked in the ICU since March 2023.{each(" ", "\n\n")}"
+    + "I took three months of maternity leave in 2027."
   expect icu_months(text) == (46, 49)
   expect status_of(text, "over four years in intensive care") == :undecided
 }

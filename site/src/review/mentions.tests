@@ -1,5 +1,5 @@
 // Wards that are named in a job's paragraph, but aren't where that job was.
-import ./helpers { Dates, icu_months, labels, months, one_of }
+import ./helpers { Dates, icu_months, labels, nursing_months, one_of }
 
 test "a job doesn't take its ward from the next job's heading" {
   text = "Staff Nurse, PGH\nJanuary 2015 - December 2019\n"
@@ -30,7 +30,8 @@ test "a résumé's entries read the same without a blank line between them" (
     })
 
     (joined, apart) = (entries.join("\n"), entries.join("\n\n"))
-    expect (joined, labels(joined), months(joined)) == (joined, labels(apart), months(apart))
+    expect (joined, labels(joined), nursing_months(joined))
+      == (joined, labels(apart), nursing_months(apart))
     expect labels(apart).size == 2
   }
 }

@@ -1,8 +1,9 @@
 // A spell on another ward, which the nurse was moved to during a job.
 import ../rules/entry { Scope }
-import ../rules/months as calendar { full_name, year_of }
-import ./checks { checks_of }
-import ./helpers { Dates, from_to, hints, icu_months, months, one_of, status_of, told }
+import ../rules/months { full_name, year_of }
+import ./helpers {
+  Dates, er_months, from_to, hints, icu_months, nursing_months, one_of, status_of, statuses, told,
+}
 
 const job = "I worked in the ICU from January 2019 to December 2022."
 const four_years = "four years of ICU experience"
@@ -10,7 +11,7 @@ const four_years = "four years of ICU experience"
 test "a year in the ER isn't sure to be one in the ICU" {
   text = "{job}{each(" ", "\n\n")}From March 2020 to March 2021 I was assigned to the ER."
   expect icu_months(text) == (36, 48)
-  expect months(text, ward: :emergency) == (13, 13) and months(text) == (48, 48)
+  expect er_months(text) == (13, 13) and nursing_months(text) == (48, 48)
   expect status_of(text, four_years) == :undecided
 }
 
@@ -23,7 +24,7 @@ test "with 'also', or no word for a move, it's a second job" {
 test "a move with no end runs to the end of the job" {
   text = "{job}\n\nIn January 2021 I moved to the ER."
   expect icu_months(text) == (25, 48)
-  expect months(text, ward: :emergency) == (24, 24) and months(text) == (48, 48)
+  expect er_months(text) == (24, 24) and nursing_months(text) == (48, 48)
   expect status_of(text, four_years) == :undecided
 }
 
@@ -52,8 +53,8 @@ test "just the months in which the nurse was surely on a ward count toward its l
   for spell in spells(one_of(verbs, picks.2), first, last) {
     for text in ["{work}.\n\n{spell}.", "{spell}.\n\n{work}.", "{work}. {spell}."] {
       expect (text, icu_months(text)) == (text, (length - (last - first), length))
-      expect (text, months(text, ward: :emergency)) == (text, (last - first + 1, last - first + 1))
-      expect (text, months(text)) == (text, (length, length))
+      expect (text, er_months(text)) == (text, (last - first + 1, last - first + 1))
+      expect (text, nursing_months(text)) == (text, (length, length))
       both = told(text).history.total(Scope { wards: [:intensive_care, :emergency] })
       expect (text, both.lowest, both.highest) == (text, length, length)
     }
@@ -69,7 +70,7 @@ test "after a move with no end, the old ward is sure of no more months" (
   work = "I worked in the ICU {dates.words()}"
   for text in ["{work}.\n\n{move}.", "{move}.\n\n{work}.", "{work}. {move}."] {
     expect (text, icu_months(text).0) == (text, before + 1)
-    expect (text, months(text, ward: :emergency).0) == (text, dates.length() - before)
+    expect (text, er_months(text).0) == (text, dates.length() - before)
   }
 }
 
@@ -91,7 +92,7 @@ test "no move during a job changes the total for all nursing, however vague the 
       "{work}\n\nIn {full_name(month)} I moved to the ER.",
       "{work}\n\nFrom {year_of(month)} I {verb} to the ER.",
     ] {
-      expect (text, months(text)) == (text, months(work))
+      expect (text, nursing_months(text)) == (text, nursing_months(work))
     }
   }
 }
@@ -118,7 +119,7 @@ test "a move takes nothing from a job that had ended, came later or was on the s
 
 test "a move that follows its job still needs an end" {
   text = "{job}\n\nIn {each("December 2022", "March 2023")} I moved to the ER."
-  expect months(text, ward: :emergency) == (0, 0)
+  expect er_months(text) == (0, 0)
   expect hints(text) is [hint] and hint.contains("When did it end?")
 }
 
@@ -140,7 +141,7 @@ test "a move may be told in other words, or with a vague date" {
 test "coming back to the old ward ends the move" {
   text = "{job}{each(" ", "\n\n")}In January 2021 I {each("moved", "was assigned")} to the ER. "
     + "In January 2022 I returned to the ICU."
-  expect months(text, ward: :emergency) == (13, 13) and months(text) == (48, 48)
+  expect er_months(text) == (13, 13) and nursing_months(text) == (48, 48)
   expect 36 <= icu_months(text).0 <= 37
 }
 
@@ -155,5 +156,5 @@ test "a move with no date may have taken any month of its paragraph's job" {
 test "a move comes off what's said of one job" {
   text = "I worked in the ICU for four years, from January 2019 to December 2022.\n\n"
     + "From March 2020 to March 2021 I was assigned to the ER."
-  expect checks_of(told(text)).map(it => it.status()) == [:undecided]
+  expect statuses(text) == [:undecided]
 }

@@ -1,7 +1,9 @@
 // Leave that's given a month, but no end and no length.
 import ../rules/months { full_name, year_of }
-import ./checks { checks_of }
-import ./helpers { Dates, hints, icu_months, one_of, status_of, told, unexplained_months }
+import ./helpers {
+  Dates, er_months, hints, icu_months, nursing_months, one_of, status_of, statuses,
+  unexplained_months,
+}
 
 const job = "I worked in the ICU from January 2019 to March 2023"
 
@@ -25,13 +27,13 @@ test "leave that's said to have lasted one month takes off just that" {
 test "one month of leave between two jobs comes off neither, and raises no question" {
   joint = each(" ", "\n\n")
   text = "{job}.{joint}In April 2023 I was on leave.{joint}I have worked in the ER since May 2023."
-  expect icu_months(text) == (51, 51) and helpers.months(text, ward: :emergency) == (38, 38)
+  expect icu_months(text) == (51, 51) and er_months(text) == (47, 47)
   expect unexplained_months(text) == 0 and hints(text) == []
 }
 
 test "that holds when the second job's start is vague" {
   text = "{job}. In April 2023 I was on leave. I have worked in the ER since spring 2023."
-  expect helpers.months(text, ward: :emergency) == (37, 40) and hints(text) == []
+  expect er_months(text) == (46, 49) and hints(text) == []
 }
 
 // Ways to say when leave began, and no more.
@@ -75,15 +77,15 @@ test "giving the real dates never moves a total outside its range" (
   first = run.first + picks.0 % run.length()
   last = first + picks.1 % (run.last - first + 1)
   next = "Throughout 2024 I worked in the ER."
-  (real, _) = helpers.months(
+  (real, _) = nursing_months(
     "I worked in the ICU {dates.words()}. I was on leave from {full_name(first)} to {full_name(last)}. {next}"
   )
 
   when = if is_vague { "from {year_of(run.first)} to {year_of(run.last)}" } else { dates.words() }
   jobs = "I worked in the ICU {when}. {next}"
   text = "{jobs}\n\n{one_of(beginnings("leave", full_name(first)), picks.2)}."
-  expect helpers.months(text).0 <= real <= helpers.months(text).1
-  expect helpers.months(text, ward: :emergency) == (12, 12)
+  expect nursing_months(text).0 <= real <= nursing_months(text).1
+  expect er_months(text) == (12, 12)
   expect unexplained_months(text) == unexplained_months(jobs)
 }
 
@@ -131,7 +133,7 @@ test "leave that starts outside any job still needs an end to be counted" {
   expect unexplained_months(text) == 14
   expect hints(text) is [hint]
     and hint.starts_with("“April 2023” isn't counted yet. When did it end?")
-  expect checks_of(told(text)).map(it => it.status()) == [:supported]
+  expect statuses(text) == [:supported]
 }
 
 test "the month in which the nurse came back isn't taken for the start" {
@@ -153,7 +155,7 @@ test "an end or a length in another sentence settles it" {
   (text, left) = each(
     ("{job}. {leave}.", 45),
     ("{job}.\n\n{leave}.", 45),
-    ("I have worked in the ICU since January 2019. {leave}.", 84),
+    ("I have worked in the ICU since January 2019. {leave}.", 93),
   )
   expect icu_months(text) == (left, left) and hints(text) == []
 }
@@ -174,5 +176,5 @@ test "leaving ends the job, and not the leave from it" {
 test "two spells of open leave are each set against their own job" {
   text = "{job}.\n\nThroughout 2024 I worked in the ER.\n\n"
     + "I went on maternity leave in March 2021. I was on leave from June 2023. I went on sick leave in May 2024."
-  expect icu_months(text) == (26, 50) and helpers.months(text, ward: :emergency) == (4, 11)
+  expect icu_months(text) == (26, 50) and er_months(text) == (4, 11)
 }

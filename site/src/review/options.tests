@@ -3,12 +3,12 @@ import ../rules/entry { Scope }
 import ../rules/months { month_of }
 import ../rules/requirement { Experience }
 import ./assessments { assess }
-import ./checks { Check, Status, checks_of }
-import ./helpers { Dates, icu_job, one_of, told_in_2027 }
+import ./checks { Check, checks_of }
+import ./helpers { Dates, icu_job, in_icu, one_of, told }
 import ./wording { reason_for, why_unchecked }
 
 fn check(sentence: Str, registered: Int? = none) -> Check {
-  [only] = checks_of(told_in_2027("{icu_job}\n\n{sentence}.", registered: registered))
+  [only] = checks_of(told("{icu_job}\n\n{sentence}.", registered: registered))
     else panic("“{sentence}” hasn't just one claim")
   only
 }
@@ -40,12 +40,10 @@ test "one after registration waits for the month" {
   expect check(sentence, registered: month_of(2023, 2)).status() == :unsupported
 }
 
-const icu = Scope { wards: [:intensive_care] }
-
 test "words that plainly say the same are read the same" {
   cases: List<(Scope, List<Text>)> = [
     (
-      Scope { ..icu, within_last: 60 },
+      Scope { ..in_icu, within_last: 60 },
       [
         "I have two years of ICU work in the last five",
         "I have two years of ICU experience within the past 60 months",
@@ -58,7 +56,7 @@ test "words that plainly say the same are read the same" {
       ],
     ),
     (
-      Scope { ..icu, is_continuous: true },
+      Scope { ..in_icu, is_continuous: true },
       [
         "I have two consecutive years in the ICU",
         "I have two years in a row in the ICU",
@@ -69,7 +67,7 @@ test "words that plainly say the same are read the same" {
       ],
     ),
     (
-      Scope { ..icu, is_after_registration: true },
+      Scope { ..in_icu, is_after_registration: true },
       [
         "I have two years of post-licensure ICU experience",
         "I have two years of experience after registration in the ICU",
@@ -82,7 +80,7 @@ test "words that plainly say the same are read the same" {
       ],
     ),
     (
-      Scope { ..icu, is_paid: true, is_full_time: true },
+      Scope { ..in_icu, is_paid: true, is_full_time: true },
       [
         "I have two years of paid, full-time ICU experience",
         "I have two years of full-time, salaried ICU work",
@@ -134,7 +132,7 @@ test "any other condition leaves a claim unchecked, and so does a field that isn
 }
 
 test "the note on one of those names only what isn't tested" {
-  story = told_in_2027("I have two years of paid experience abroad.")
+  story = told("I have two years of paid experience abroad.")
   expect why_unchecked(checks_of(story)[0], story.passages[0])
     == "The page doesn't test the country (“abroad”)."
 }
@@ -192,7 +190,7 @@ test "a claim and a requirement that ask the same thing get the same totals" (
     "I worked in the ICU from 2019 to 2021, 40 hours a week.",
     asked.sentence(),
   ].join("\n\n")
-  story = told_in_2027(text, registered: registered?.run().first)
+  story = told(text, registered: registered?.run().first)
   wanted = Experience { needed: asked.needed, scope: asked.scope() }
   expect (text, checks_of(story).map(it => it.outcome?.total))
     == (text, assess(story.history, [:experience(wanted)]).map(it => some(it.total)))

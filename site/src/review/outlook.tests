@@ -1,27 +1,21 @@
 import ../rules/entry { Scope }
 import ../rules/months { full_name, month_of }
-import ../rules/requirement { Experience }
-import ./helpers { er_job, told_in_2027 }
+import ./helpers { current_job, er_job, in_er, in_icu, months_of, told }
 
 fn when_all(text: Str, requirements: [Requirement], registered: Int? = none) -> Text {
-  month = month_of_meeting(told_in_2027(text, registered: registered), requirements)
+  month = month_of_meeting(told(text, registered: registered), requirements)
   month.map(it => full_name(it)) else "never"
 }
-
-fn months_of(needed: Int, scope: Scope) -> Requirement { :experience(Experience { needed, scope }) }
 
 fn when(text: Str, needed: Int, scope: Scope, registered: Int? = none) -> Text {
   when_all(text, [months_of(needed, scope)], registered: registered)
 }
 
-const icu = "I have worked in the ICU since January 2026."
-const in_icu = Scope { wards: [:intensive_care] }
-const in_er = Scope { wards: [:emergency] }
 const in_a_row = Scope { is_continuous: true }
 
 test "a job that's told as still going on carries on" {
   text = each(
-    icu,
+    current_job,
     "I worked in the ICU from January 2026 to the present.",
     "ICU nurse, January 2026 - present",
     "I joined the ICU in January 2026 and have worked there until now.",
@@ -32,7 +26,7 @@ test "a job that's told as still going on carries on" {
 }
 
 test "it looks from one month ahead to 24" {
-  expect [16, 39, 40].map(needed => when(icu, needed, in_icu))
+  expect [16, 39, 40].map(needed => when(current_job, needed, in_icu))
     == ["April 2027", "March 2029", "never"]
 }
 
@@ -54,7 +48,7 @@ test "a job stops at its stated end, whether that's in the future or this month"
 }
 
 test "so it does if it's also told as still going on" {
-  job = each(icu, "I worked in the ICU from January 2026 to the present.")
+  job = each(current_job, "I worked in the ICU from January 2026 to the present.")
   end = each(
     " My contract ends in June 2027.",
     " My contract will end in June 2027.",
@@ -80,31 +74,31 @@ test "but not at the end of something else, or for a wish" {
     " I also work in the ER on a contract from January 2027 to June 2027.",
     "\n\nI have also worked in the ER since January 2027. My contract there ends in June 2027.",
   )
-  expect when(icu + other, 24, in_icu) == "December 2027"
+  expect when(current_job + other, 24, in_icu) == "December 2027"
 }
 
 test "a job keeps its hours and its pay" {
   full_time = Scope { is_full_time: true }
-  expect when(icu.replace(".", ", 40 hours a week."), 24, full_time) == "December 2027"
-  expect when(icu.replace(".", ", 16 hours a week."), 24, full_time) == "never"
-  expect when(icu, 24, full_time) == "never"
-  expect when(icu.replace("worked", "volunteered"), 1, Scope { is_paid: true }) == "never"
+  expect when(current_job.replace(".", ", 40 hours a week."), 24, full_time) == "December 2027"
+  expect when(current_job.replace(".", ", 16 hours a week."), 24, full_time) == "never"
+  expect when(current_job, 24, full_time) == "never"
+  expect when(current_job.replace("worked", "volunteered"), 1, Scope { is_paid: true }) == "never"
 }
 
 test "months after registration need that month" {
   scope = Scope { is_after_registration: true }
-  expect when(icu, 12, scope, registered: month_of(2026, 7)) == "June 2027"
-  expect when(icu, 12, scope) == "never"
+  expect when(current_job, 12, scope, registered: month_of(2026, 7)) == "June 2027"
+  expect when(current_job, 12, scope) == "never"
 }
 
 test "a job that hasn't begun adds nothing" {
   next = "I am on a contract in the ER from June 2027 to December 2028."
-  expect when("{icu}\n\n{next}", 1, in_er) == "never"
+  expect when("{current_job}\n\n{next}", 1, in_er) == "never"
   expect when("{er_job}\n\n{next}", 25, Scope {}) == "never"
 }
 
 test "two current jobs add one month at a time" {
-  expect when("{icu}\n\nI have also worked in the ER since June 2026.", 24, Scope {})
+  expect when("{current_job}\n\nI have also worked in the ER since June 2026.", 24, Scope {})
     == "December 2027"
 }
 
@@ -121,17 +115,18 @@ test "older work drops out of the last N months" {
 }
 
 test "leave that's over stays in the past" {
-  text = "{icu} During that time I took three months of maternity leave."
+  text = "{current_job} During that time I took three months of maternity leave."
   expect when(text, 24, in_icu) == "March 2028"
   expect when(text, 12, Scope { within_last: 12 }) == "March 2028"
-  expect when("{icu}\n\nI took three months of maternity leave.", 24, in_icu) == "March 2028"
+  expect when("{current_job}\n\nI took three months of maternity leave.", 24, in_icu)
+    == "March 2028"
 
   // At worst it ended in February 2027, since a month later it would leave all of 2026 unbroken.
   expect when(text, 12, in_a_row) == "February 2028"
 }
 
 test "leave with an end in the future puts the month off" {
-  text = "{icu}\n\nI am on maternity leave from February 2027 to June 2027."
+  text = "{current_job}\n\nI am on maternity leave from February 2027 to June 2027."
   expect when(text, 24, in_icu) == "May 2028"
   expect when(text, 14, in_a_row) == "August 2028"
 }
@@ -141,18 +136,19 @@ test "so does leave that hasn't begun" {
     "I am on maternity leave from June 2027 to August 2027.",
     "I will be on maternity leave from June to August 2027.",
   )
-  text = icu + each(" ", "\n\n") + leave
+  text = current_job + each(" ", "\n\n") + leave
   expect [17, 18, 24].map(needed => when(text, needed, in_icu))
     == ["May 2027", "September 2027", "March 2028"]
 }
 
 test "if that has no end, nothing after it is sure" {
   leave = each("I will go on leave in June 2027.", "I will be on leave from June 2027 onward.")
-  expect [17, 18].map(needed => when("{icu} {leave}", needed, in_icu)) == ["May 2027", "never"]
+  expect [17, 18].map(needed => when("{current_job} {leave}", needed, in_icu))
+    == ["May 2027", "never"]
 }
 
 test "a move that hasn't begun takes months from the ward, and adds none to the next" {
-  text = icu + each(" ", "\n\n") + "I will transfer to the ER in June 2027."
+  text = current_job + each(" ", "\n\n") + "I will transfer to the ER in June 2027."
   expect [18, 19].map(needed => when(text, needed, in_icu)) == ["June 2027", "never"]
   expect when(text, 24, Scope {}) == "December 2027"
   expect when(text, 1, in_er) == "never"
@@ -165,11 +161,11 @@ test "time away that may not be over adds no months" {
     "I went on maternity leave in February 2027.",
     "I took maternity leave.",
   )
-  expect when("{icu}\n\n{away}", 16, Scope {}) == "never"
+  expect when("{current_job}\n\n{away}", 16, Scope {}) == "never"
 }
 
 test "a move with no end takes the coming months, even if it was only this month" {
-  text = "{icu}\n\nI was transferred to the ER in {each("January", "March")} 2027."
+  text = "{current_job}\n\nI was transferred to the ER in {each("January", "March")} 2027."
   expect when(text, 16, in_icu) == "never"
   expect when(text, 24, Scope {}) == "December 2027"
   expect when(text, 6, in_er) == if text.contains("March") { "August 2027" } else { "June 2027" }
@@ -183,7 +179,7 @@ test "and a move within a volunteer job stays unpaid" {
 }
 
 test "several requirements have to be met in the same month" {
-  text = "I worked in the ER from January 2025 to December 2025.\n\n{icu}"
+  text = "I worked in the ER from January 2025 to December 2025.\n\n{current_job}"
 
   // The ER's twelve months are all within the last 36 up to December 2027.
   er = months_of(12, Scope { ..in_er, within_last: 36 })
@@ -202,7 +198,7 @@ const fragments: List<Text> = (
 type Picks = List<u8> where it.size <= 30
 
 test "any jumble of words about what's ahead gives a month in range, or none" (picks: Picks) {
-  story = told_in_2027("{icu} {picks.map(pick => fragments[pick % fragments.size]).join(" ")}")
+  story = told("{current_job} {picks.map(pick => fragments[pick % fragments.size]).join(" ")}")
   month = month_of_meeting(story, [months_of(18, in_icu)]) else return
   expect month_of(2027, 4) <= month <= month_of(2029, 3)
 }

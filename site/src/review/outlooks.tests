@@ -1,12 +1,10 @@
 // Makes up a career that may still be going on, and counts ahead by hand, with no code from the
 // rules.
 import ../rules/entry { Scope }
-import ../rules/months { full_name, month_of, year_of }
+import ../rules/months { full_name, year_of }
 import ../rules/requirement { Experience, Requirement }
-import ./helpers { told_in_2027 }
+import ./helpers { today, told }
 import ./outlook { month_of_meeting }
-
-const today = month_of(2027, 3)
 
 type Months = Int where 0 <= it <= 30
 type Ending = since | to_the_present | after(Months)
@@ -89,9 +87,9 @@ test "the month is the first by hand, and with vague starts it's one of the righ
   // The page doesn't ask about a nurse who meets them today.
   if by_hand.has(today) { return }
 
-  exact = told_in_2027(jobs.map(job => job.sentence(false)).join("\n\n"))
+  exact = told(jobs.map(job => job.sentence(false)).join("\n\n"))
   expect month_of_meeting(exact, requirements) == by_hand.first()
 
-  vague = told_in_2027(jobs.map(job => job.sentence(true)).join("\n\n"))
+  vague = told(jobs.map(job => job.sentence(true)).join("\n\n"))
   if month_of_meeting(vague, requirements) is some(month) { expect by_hand.has(month) }
 }

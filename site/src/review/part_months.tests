@@ -3,37 +3,33 @@ import ../rules/months { full_name, year_of }
 import ../statement { Statement }
 import ./checks { checks_of }
 import ./doubts { doubts_of, pin }
-import ./helpers {
-  Dates, one_of, counted, four_years_in_icu, on_ward, statuses_in_2027, told_in_2027,
-}
-
-const in_icu = on_ward(:intensive_care)
+import ./helpers { Dates, four_years_in_icu, icu_months, one_of, statuses, told }
 
 test "a job that ran to the end of June has all of its months, and no date to pin down" {
   text = "I worked in the ICU from January 2020 to the end of June 2024.\n\n{four_years_in_icu}"
-  story = told_in_2027(text)
-  expect story.history.entries.size == 1 and counted(text, in_icu) == (54, 54)
-  expect statuses_in_2027(text) == [:supported]
+  story = told(text)
+  expect story.history.entries.size == 1 and icu_months(text) == (54, 54)
+  expect statuses(text) == [:supported]
   expect doubts_of(story, checks_of(story)) == []
 }
 
 test "a job since late January goes on from January" {
   text = "I have worked in the ICU since {each("late January", "mid-January")} 2020."
-  expect counted(text, in_icu) == (87, 87)
+  expect icu_months(text) == (87, 87)
 }
 
 test "the end of March isn't the end of the year" {
   text = "I worked in the ICU from January 2020 until the end of March 2020."
-  expect counted(text, in_icu) == (3, 3)
-  expect statuses_in_2027("{text}\n\nI have nine months of ICU experience.") == [:unsupported]
+  expect icu_months(text) == (3, 3)
+  expect statuses("{text}\n\nI have nine months of ICU experience.") == [:unsupported]
 }
 
 test "two parts of a month aren't a range" {
-  expect counted("I have worked in the ICU since mid-to-late January 2020.", in_icu) == (87, 87)
+  expect icu_months("I have worked in the ICU since mid-to-late January 2020.") == (87, 87)
 }
 
 test "a part of a year is still vague" {
-  expect counted("From early 2020 to the end of 2021 I worked in the ICU.", in_icu) == (19, 24)
+  expect icu_months("From early 2020 to the end of 2021 I worked in the ICU.") == (19, 24)
 }
 
 const parts: List<Text> = [
@@ -58,7 +54,7 @@ test "any part of a month is read just as that month is" (dates: Dates, picks: (
     text = sentence
       .replace("FIRST", one_of(parts, picks.0) + first)
       .replace("LAST", one_of(parts, picks.1) + last)
-    expect (text, told_in_2027(text).history) == (text, told_in_2027(plain).history)
+    expect (text, told(text).history) == (text, told(plain).history)
   }
 }
 
@@ -74,7 +70,7 @@ test "an answer replaces the whole of its date, and nothing else" (dates: Dates,
   for rest in [".", ", 40 hours a week.", " at Makati Medical Center."] {
     lead = "I worked in the ICU from {full_name(dates.run().first)} until "
     text = lead + end + rest
-    for doubt in doubts_of(told_in_2027(text), []) {
+    for doubt in doubts_of(told(text), []) {
       var statement = Statement(1, "", text)
       pin(edit statement, doubt, doubt.window.last)
       expect (text, statement.text()) == (text, lead + full_name(doubt.window.last) + rest)

@@ -1,16 +1,15 @@
 // Which of the wards that are named with a job it takes, when it's given none of its own.
-import ../rules/entry { Scope, Ward }
+import ../rules/entry { Ward }
 import ./helpers {
-  Dates, hints_in_2027, one_of, counted, four_years_in_icu, on_ward, statuses_in_2027,
+  Dates, counted, four_years_in_icu, hints, icu_months, nursing_months, on_ward, one_of, statuses,
 }
 
-const in_icu = on_ward(:intensive_care)
 const heading = "Staff Nurse, January 2020 - December 2024"
 
 test "responding to emergencies isn't working in the ER" {
   text = "{heading}\n• Responded to emergency situations"
-  expect counted(text, Scope {}) == (60, 60)
-  expect statuses_in_2027("{text}\n\nI have four years of ER experience.") == [:undecided]
+  expect nursing_months(text) == (60, 60)
+  expect statuses("{text}\n\nI have four years of ER experience.") == [:undecided]
 }
 
 test "a ward that was only dealt with, or was joined lately, supports no claim" {
@@ -18,7 +17,7 @@ test "a ward that was only dealt with, or was joined lately, supports no claim" 
     "I worked as a company nurse from January 2020 to December 2024. I coordinated with the ICU.",
     "I have worked at Makati Medical Center since January 2018. I recently joined the ICU.",
   )
-  expect statuses_in_2027("{job}\n\n{four_years_in_icu}") == [:undecided]
+  expect statuses("{job}\n\n{four_years_in_icu}") == [:undecided]
 }
 
 test "the ward that she was assigned to does, and so does her patients'" {
@@ -26,7 +25,7 @@ test "the ward that she was assigned to does, and so does her patients'" {
     "I worked at Makati Medical Center from January 2020 to December 2024. I was assigned to the ICU.",
     "{heading}\n• Cared for ICU patients",
   )
-  expect statuses_in_2027("{job}\n\n{four_years_in_icu}") == [:supported]
+  expect statuses("{job}\n\n{four_years_in_icu}") == [:supported]
 }
 
 const jobs: List<Text> = [
@@ -79,8 +78,8 @@ test "a ward that's mentioned, or joined partway, gets no sure month, and a hint
   for job in jobs + ["I was a staff nurse WHEN, and REMARK."] {
     text = told_with(job, one_of(mentions + late_arrivals, picks.0), one_of(names, picks.1), dates)
     sure = Ward.all.filter(ward => ward != :other and counted(text, on_ward(ward)).0 > 0)
-    expect (text, sure, hints_in_2027(text).size) == (text, [], 1)
-    expect (text, counted(text, Scope {})) == (text, (dates.length(), dates.length()))
+    expect (text, sure, hints(text).size) == (text, [], 1)
+    expect (text, nursing_months(text)) == (text, (dates.length(), dates.length()))
   }
 }
 
@@ -92,7 +91,7 @@ test "nor does one that she started in, or came to after something else" {
     "After my promotion, I was assigned to the ICU",
     "I was assigned to the ICU after my promotion",
   )
-  expect (remark, counted("{heading}\n{remark}.", in_icu)) == (remark, (0, 60))
+  expect (remark, icu_months("{heading}\n{remark}.")) == (remark, (0, 60))
 }
 
 const postings: List<Text> = [
@@ -116,14 +115,14 @@ test "the ward that she was posted to is sure, whatever else is mentioned" (
   for job in jobs {
     posted = told_with(job, one_of(postings, picks.0), "", dates)
     for text in [posted, "{posted}\n{mention}."] {
-      expect (text, counted(text, in_icu)) == (text, (dates.length(), dates.length()))
+      expect (text, icu_months(text)) == (text, (dates.length(), dates.length()))
     }
   }
 }
 
 test "so is one on a line of its own" {
   line = each("ICU", "Area: Intensive Care Unit", "Medical ICU, PGH", "• Assigned to the ICU")
-  expect (line, counted("{heading}\n{line}", in_icu)) == (line, (60, 60))
+  expect (line, icu_months("{heading}\n{line}")) == (line, (60, 60))
 }
 
 test "two kinds of patient still share a job" {
@@ -133,5 +132,5 @@ test "two kinds of patient still share a job" {
 
 test "a ward that's only mentioned doesn't make a job nursing" {
   job = "I worked in Dubai from January 2020 to December 2024."
-  expect counted("{job} {each("My dream is", "I coordinated with")} the ICU.", Scope {}) == (0, 60)
+  expect nursing_months("{job} {each("My dream is", "I coordinated with")} the ICU.") == (0, 60)
 }

@@ -1,8 +1,7 @@
 // Text that's pasted, which the page has to divide into paragraphs.
-import ../rules/months { month_of }
 import ../statement { Paragraph, Statement }
 import ./checks { checks_of }
-import ./helpers { Dates, counted, four_years_in_icu, on_ward, one_of, statuses_in_2027 }
+import ./helpers { Dates, er_months, four_years_in_icu, icu_months, one_of, statuses, today }
 import ./story { Story }
 
 fn pasted(text: Str) -> List<Text> {
@@ -14,15 +13,15 @@ fn pasted(text: Str) -> List<Text> {
 test "an employer's name that ends in a point doesn't give its dates to the next job" {
   resume = "ER Nurse\nAsian Hospital, Inc.\nJanuary 2020 - December 2024\n"
     + "ICU Nurse\nManila Doctors, Inc.\nJanuary 2025 - June 2025"
-  expect counted(resume, on_ward(:emergency)) == (60, 60)
-  expect counted(resume, on_ward(:intensive_care)) == (6, 6)
-  expect statuses_in_2027("{resume}\n\n{four_years_in_icu}") == [:unsupported]
+  expect er_months(resume) == (60, 60)
+  expect icu_months(resume) == (6, 6)
+  expect statuses("{resume}\n\n{four_years_in_icu}") == [:unsupported]
 }
 
 test "a bullet that says a post was unpaid stays with that post" {
   entry = "ICU Nurse, January 2020 - December 2024\n• Monitored ventilated patients.\n"
     + "• Unpaid volunteer post."
-  expect statuses_in_2027("{entry}\n\nI have four years of paid ICU experience.") == [:unsupported]
+  expect statuses("{entry}\n\nI have four years of paid ICU experience.") == [:unsupported]
 }
 
 test "prose that's pasted a paragraph to a line is still divided" {
@@ -72,7 +71,7 @@ fn entry_of(layout: Str, bullet: Str, chosen: Choices) -> Text {
 }
 
 fn story_of(texts: [Text]) -> Story {
-  Story(List.filled_by(texts.size, at => Paragraph { id: at, text: texts[at] }), month_of(2027, 3))
+  Story(List.filled_by(texts.size, at => Paragraph { id: at, text: texts[at] }), today)
 }
 
 test "a résumé that's pasted is read just as it is when it's typed" (

@@ -10,10 +10,10 @@ fn by_ward(text: Str) -> List<(Ward, (Int, Int))> {
   })
 }
 
-const icu_job = "From January 2018 to December 2022 I worked in the ICU"
+const five_years_in_icu = "From January 2018 to December 2022 I worked in the ICU"
 
 test "describing the patients doesn't share the job with their wards" {
-  text = icu_job + each(
+  text = five_years_in_icu + each(
     ", caring for patients on dialysis and responding to emergency cases.",
     " at Makati Medical Center, handling adult and geriatric patients with renal failure.",
   )
@@ -68,7 +68,7 @@ test "a second ward still shares the job, even after words about patients" {
     "and was an ER nurse",
     "and handled the ER",
   )
-  expect by_ward("{icu_job}, caring for patients on dialysis, {rest}.")
+  expect by_ward("{five_years_in_icu}, caring for patients on dialysis, {rest}.")
     == [(:intensive_care, (0, 60)), (:emergency, (0, 60))]
 }
 

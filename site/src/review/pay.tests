@@ -1,6 +1,6 @@
 // Which jobs count as paid.
 import ../rules/entry { Scope }
-import ./helpers { counted, er_job }
+import ./helpers { counted, er_job, nursing_months }
 
 const dates = "from January 2018 to December 2019"
 
@@ -13,7 +13,7 @@ fn paid_in_icu(text: Str) -> (Int, Int) {
 test "a month counts only if one job is both paid and full-time" {
   text = "I was a volunteer nurse in the ER from January 2018 to December 2018, 40 hours a week."
     + "\n\nI worked in the ER from July 2018 to December 2019, 16 hours a week."
-  expect counted(text, Scope {}) == (24, 24) and paid(text) == (18, 18)
+  expect nursing_months(text) == (24, 24) and paid(text) == (18, 18)
   expect counted(text, Scope { is_full_time: true }) == (12, 12)
   expect counted(text, Scope { is_full_time: true, is_paid: true }) == (0, 0)
 }
@@ -41,7 +41,7 @@ test "a job that's called volunteer or unpaid doesn't count" {
     "{er_job} I was a volunteer. I have two years of paid experience.",
     "I volunteered in the ER from January to December 2018, and in the ICU from January to December 2019.",
   ] {
-    expect (text, paid(text), counted(text, Scope {})) == (text, (0, 0), (24, 24))
+    expect (text, paid(text), nursing_months(text)) == (text, (0, 0), (24, 24))
   }
 }
 

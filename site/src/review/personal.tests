@@ -1,21 +1,20 @@
 // Personal time whose dates fall inside a job.
-import ../rules/months as calendar { full_name, year_of }
-import ./checks { checks_of }
-import ./helpers { Dates, from_to, hints, icu_months, months, one_of, status_of, told }
+import ../rules/months { full_name, year_of }
+import ./helpers { Dates, from_to, hints, icu_months, nursing_months, one_of, status_of, statuses }
 
 const job = "I worked in the ICU from January 2019 to December 2022."
 const four_years = "four years of ICU experience"
 
 test "a year at home isn't sure to be practice" {
   text = "{job}\n\nFrom March 2020 to February 2021 I stayed at home to care for my mother."
-  expect icu_months(text) == (36, 48) and months(text) == (36, 48)
+  expect icu_months(text) == (36, 48) and nursing_months(text) == (36, 48)
   expect status_of(text, four_years) == :undecided
 }
 
 test "nothing comes off if the nurse kept working, or was looking for a job" {
   did = each("cared for my mother while working", "was looking for a job abroad")
   text = "{job}\n\nFrom March 2020 to February 2021 I {did}."
-  expect icu_months(text) == (48, 48) and months(text) == (48, 48)
+  expect icu_months(text) == (48, 48) and nursing_months(text) == (48, 48)
   expect status_of(text, four_years) == :supported
 }
 
@@ -46,10 +45,10 @@ test "personal time lowers the lowest total as leave would, and leaves the highe
   first = dates.run().first - 12 + picks.0 % (dates.length() + 24)
   work = "I worked in the ICU {dates.words()}."
   for when in datings(first, first + 1 + picks.1 % 12) {
-    (lowest, _) = months("{work}\n\nI was on leave {when}.")
+    (lowest, _) = nursing_months("{work}\n\nI was on leave {when}.")
     for joint in [" ", "\n\n"] {
       text = "{work}{joint}{when} I {one_of(absences, picks.2)}."
-      expect (text, months(text), icu_months(text))
+      expect (text, nursing_months(text), icu_months(text))
         == (text, (lowest, dates.length()), (lowest, dates.length()))
     }
   }
@@ -66,7 +65,7 @@ test "what the nurse did beside her job changes no total" (dates: Dates, pick: u
     "was applying for jobs to support my family",
   ] {
     text = "I worked in the ICU {dates.words()}.\n\n{from_to(first, first + 9)} I {did}."
-    expect (text, months(text)) == (text, (dates.length(), dates.length()))
+    expect (text, nursing_months(text)) == (text, (dates.length(), dates.length()))
   }
 }
 
@@ -78,11 +77,11 @@ test "a hint says why months came off, and is given only if some did" {
 }
 
 test "personal time in one month takes just that month" {
-  expect months("{job}\n\nIn March 2021 I was hospitalized.") == (47, 48)
+  expect nursing_months("{job}\n\nIn March 2021 I was hospitalized.") == (47, 48)
 }
 
 test "personal time comes off what's said of one job" {
   text = "I worked in the ICU for four years, from January 2019 to December 2022.\n\n"
     + "From March 2020 to February 2021 I stayed at home."
-  expect checks_of(told(text)).map(it => it.status()) == [:undecided]
+  expect statuses(text) == [:undecided]
 }

@@ -1,5 +1,5 @@
 import ../rules/gaps { unexplained }
-import ./helpers { Dates, icu_months, labels, months, one_of, told }
+import ./helpers { Dates, icu_months, labels, nursing_months, one_of, told }
 
 fn gaps_in(text: Str) -> List<Text> { unexplained(told(text).history).map(gap => gap.label()) }
 
@@ -8,7 +8,7 @@ test "clinical rotations and OJT are study" {
     each("did my clinical rotations in the ICU", "had my OJT in the ER", "did my ICU rotation")
   text = "From June 2014 to March 2015 I {words} at PGH."
   expect labels(text) == ["Study"]
-  expect months(text) == (0, 0) and gaps_in(text) == ["Apr 2015 – Jun 2026"]
+  expect nursing_months(text) == (0, 0) and gaps_in(text) == ["Apr 2015 – Mar 2027"]
 }
 
 test "caring for a relative is personal time" {
@@ -18,7 +18,7 @@ test "caring for a relative is personal time" {
   )
   text = "From January 2021 to June 2021 I {words}."
   expect labels(text) == ["Personal time"]
-  expect months(text) == (0, 0) and gaps_in(text) == ["Jul 2021 – Jun 2026"]
+  expect nursing_months(text) == (0, 0) and gaps_in(text) == ["Jul 2021 – Mar 2027"]
 }
 
 const places: List<Text> = [
@@ -31,7 +31,7 @@ const places: List<Text> = [
 // What the nurse did adds nothing, whether it has dates of its own or is told beside a job.
 fn expect_no_practice(did: Str, dates: Dates, label: Str) {
   for text in ["I {did} {dates.words()}.", "{dates.words()}, I {did}."] {
-    expect (text, labels(text), months(text)) == (text, [label], (0, 0))
+    expect (text, labels(text), nursing_months(text)) == (text, [label], (0, 0))
     expect unexplained(told(text).history).all(gap => gap.first > dates.run().last)
   }
 

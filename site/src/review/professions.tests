@@ -1,5 +1,5 @@
 // Time in a hospital that wasn't spent as a nurse.
-import ./helpers { Dates, icu_months, labels, months, one_of }
+import ./helpers { Dates, counted, icu_months, labels, nursing_months, on_ward, one_of }
 
 const when = "from January 2019 to December 2022"
 
@@ -9,7 +9,7 @@ test "another profession is work outside nursing" {
     "I worked as a respiratory therapist in the ICU {when}.",
     "I worked at Makati Medical Center {when}. I was a billing clerk.",
   )
-  expect labels(text) == ["Work outside nursing"] and months(text) == (0, 0)
+  expect labels(text) == ["Work outside nursing"] and nursing_months(text) == (0, 0)
 }
 
 test "being a patient, or sending out a CV, is personal time" {
@@ -17,11 +17,12 @@ test "being a patient, or sending out a CV, is personal time" {
     "From January 2021 to March 2021 I was in the ICU with pneumonia.",
     "From January 2019 to December 2019 I sent my CV to hospitals.",
   )
-  expect labels(text) == ["Personal time"] and months(text) == (0, 0)
+  expect labels(text) == ["Personal time"] and nursing_months(text) == (0, 0)
 }
 
 test "a colleague's title changes nothing" {
-  expect months("I worked in the ICU {when}. I worked closely with the pharmacist.") == (48, 48)
+  expect nursing_months("I worked in the ICU {when}. I worked closely with the pharmacist.")
+    == (48, 48)
 }
 
 const titles: List<Text> = [
@@ -55,7 +56,7 @@ test "a job under another title adds no nursing, wherever the title stands" (
     "{title}\n{place}, {time}",
     "{place}, {time}\n{title}",
   ] {
-    expect (text, labels(text), months(text)) == (text, ["Work outside nursing"], (0, 0))
+    expect (text, labels(text), nursing_months(text)) == (text, ["Work outside nursing"], (0, 0))
   }
 }
 
@@ -92,7 +93,7 @@ test "a patient's or an applicant's time at a hospital adds no nursing" (dates: 
     "applied at several hospitals",
   ] {
     for text in ["I {did} {dates.words()}.", "{dates.words()} I {did}."] {
-      expect (text, labels(text), months(text)) == (text, ["Personal time"], (0, 0))
+      expect (text, labels(text), nursing_months(text)) == (text, ["Personal time"], (0, 0))
     }
 
     beside_job = "I was a staff nurse {dates.words()}. I {did}."
@@ -126,7 +127,7 @@ test "a nurse-midwife is a nurse" {
     "I worked as a {title} in the delivery room {when}.",
     "I worked in the delivery room {when}. I was a {title}.",
   )
-  expect (text, months(text, ward: :maternity)) == (text, (48, 48))
+  expect (text, counted(text, on_ward(:maternity))) == (text, (48, 48))
 }
 
 test "words that only look like a title or a patient's stay leave a job nursing" {

@@ -1,13 +1,13 @@
 // The totals that leave out a career's earlier months.
 import ../rules/entry { Scope }
 import ../rules/months { month_of }
-import ./helpers { counted, er_job, icu_job }
+import ./helpers { counted, er_job, icu_job, icu_months }
 
 const last_five_years = Scope { wards: [:intensive_care], within_last: 60 }
 const once_registered = Scope { is_after_registration: true }
 
 test "the last 60 months begin in April 2022" {
-  expect counted(icu_job, Scope { wards: [:intensive_care] }) == (48, 48)
+  expect icu_months(icu_job) == (48, 48)
   expect counted(icu_job, last_five_years) == (33, 33)
   expect counted(icu_job, Scope { within_last: 600 }) == (48, 48)
   expect counted(icu_job, Scope { within_last: 27 }) == (0, 0)

@@ -1,8 +1,8 @@
 // What a claim is about, when that's a few words away from its amount.
-import ./checks { Status, checks_of }
-import ./helpers { Dates, one_of, status_of, told }
+import ./checks { Status }
+import ./helpers { Dates, one_of, status_of, statuses }
 
-const in_er = "I worked in the ER from January 2019 to December 2022, 20 hours a week."
+const part_time_in_er = "I worked in the ER from January 2019 to December 2022, 20 hours a week."
 
 test "part-time years in the ER support no claim about another ward, or about full-time work" {
   words = each(
@@ -11,16 +11,14 @@ test "part-time years in the ER support no claim about another ward, or about fu
     "four years of ICU experience with emergency patients",
     "four years in the ER, full-time",
   )
-  expect status_of(in_er, words) == :unsupported
+  expect status_of(part_time_in_er, words) == :unsupported
 }
 
 test "a ward that narrows another isn't added to it" {
-  expect status_of(in_er, "four years in the pediatric ER") == :unchecked
+  expect status_of(part_time_in_er, "four years in the pediatric ER") == :unchecked
 }
 
-fn statuses(job: Str, sentence: Str) -> List<Status> {
-  checks_of(told("{job}.\n\n{sentence}.")).map(check => check.status())
-}
+fn statuses_after(job: Str, sentence: Str) -> List<Status> { statuses("{job}.\n\n{sentence}.") }
 
 const wards: List<Text> = ["ICU", "ER", "dialysis", "oncology", "operating room"]
 
@@ -40,7 +38,7 @@ test "only a job on a claim's own ward supports it" (dates: Dates, pick: u8) {
     "I have two years of {ward} experience with {other} patients",
   ] {
     for (worked_in, status) in [(ward, Status.supported), (other, Status.unsupported)] {
-      expect (sentence, statuses("I worked in {worked_in} {dates.words()}", sentence))
+      expect (sentence, statuses_after("I worked in {worked_in} {dates.words()}", sentence))
         == (sentence, [status])
     }
   }
@@ -55,7 +53,8 @@ test "only a full-time job supports a claim of full-time work" (dates: Dates) {
   ] {
     for (load, status) in [("full-time", Status.supported), ("part-time", Status.unsupported)] {
       job = "I worked {load} in the ICU {dates.words()}"
-      expect (hours, statuses(job, "I have two years in the ICU, {hours}")) == (hours, [status])
+      expect (hours, statuses_after(job, "I have two years in the ICU, {hours}"))
+        == (hours, [status])
     }
   }
 }
@@ -70,9 +69,9 @@ test "a ward that's another matter leaves a claim about all nursing" {
     " and some ICU experience",
     ", and hope to work in the ICU",
   )
-  expect status_of(in_er, "four years of nursing experience{rest}") == :supported
+  expect status_of(part_time_in_er, "four years of nursing experience{rest}") == :supported
 }
 
 test "a claim that has its ward takes no other from after a comma" {
-  expect status_of(in_er, "four years in the ICU, on top of my ER work") == :unsupported
+  expect status_of(part_time_in_er, "four years in the ICU, on top of my ER work") == :unsupported
 }

@@ -1,7 +1,9 @@
 // Leave that has no dates, and no job in its paragraph.
 import ../rules/entry { Scope }
-import ./checks { checks_of }
-import ./helpers { Dates, hints, icu_months, months, one_of, status_of, told, unexplained_months }
+import ./helpers {
+  Dates, er_months, hints, icu_months, nursing_months, one_of, status_of, statuses, told,
+  unexplained_months,
+}
 
 const job = "I worked in the ICU from January 2019 to December 2022."
 
@@ -62,8 +64,8 @@ test "with no length, it does what it would in the paragraph of the job before i
   for layout in ["{icu}#\n\n{er}", "{icu}\n\n{er}#", "{icu} {er}#"] {
     leave = "I took {one_of(kinds, pick)}."
     (apart, together) = (layout.replace("#", "\n\n{leave}"), layout.replace("#", " {leave}"))
-    expect (apart, months(apart), icu_months(apart))
-      == (apart, months(together), icu_months(together))
+    expect (apart, nursing_months(apart), icu_months(apart))
+      == (apart, nursing_months(together), icu_months(together))
   }
 }
 
@@ -105,11 +107,11 @@ test "leave that wasn't taken, or wasn't from the job, takes nothing off" {
 test "a move doesn't shield its job from the leave that's told after it" {
   move = each("In January 2021 I moved to the ER", "Throughout 2021 I was assigned to the ER")
   text = "{job}\n\n{move}.{each(" ", "\n\n")}I took maternity leave."
-  expect months(text) == (0, 48) and months(text, ward: :emergency).0 == 0
+  expect nursing_months(text) == (0, 48) and er_months(text).0 == 0
 }
 
 test "it comes off what's said of one job" {
   text = "I worked in the ICU for four years, from January 2019 to December 2022.\n\n"
     + "I took a month of leave."
-  expect checks_of(told(text)).map(it => it.status()) == [:undecided]
+  expect statuses(text) == [:undecided]
 }

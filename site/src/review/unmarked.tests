@@ -1,6 +1,6 @@
 // Claims that stand beside words which seem to tie them to a job, a date or some study.
 import ./checks { Status }
-import ./helpers { current_job, one_of, statuses_in_2027, told_in_2027 }
+import ./helpers { current_job, one_of, statuses, told }
 
 test "a plain claim in its own paragraph is listed" {
   (sentence, status) = each(
@@ -8,7 +8,7 @@ test "a plain claim in its own paragraph is listed" {
     ("I passed the NCLEX in 2024 and have been an ICU nurse for six years.", Status.unsupported),
     ("I have five years of experience since passing the board exam.", Status.unchecked),
   )
-  expect statuses_in_2027("{current_job}\n\n{sentence}") == [status]
+  expect statuses("{current_job}\n\n{sentence}") == [status]
 }
 
 const claims: List<Text> = [
@@ -44,15 +44,15 @@ test "whatever is around a claim, it gets one mark, and adds no practice" (picks
   words = one_of(claims, picks.0).replace("#", one_of(amounts, picks.1))
   for setting in settings {
     text = "{current_job}\n\n{setting.replace("CLAIM", words)}"
-    expect (text, statuses_in_2027(text) is [:unsupported | :unchecked]) == (text, true)
-    expect (text, told_in_2027(text).history.entries.count(it => it.may_be_practice())) == (text, 1)
+    expect (text, statuses(text) is [:unsupported | :unchecked]) == (text, true)
+    expect (text, told(text).history.entries.count(it => it.may_be_practice())) == (text, 1)
   }
 }
 
 test "one that the page can't place isn't supported by work elsewhere, or at another time" {
   words =
     each("worked in the ICU there for a year", "have a year of ICU experience since my degree")
-  expect statuses_in_2027("{current_job}\n\nI {words}.") == [:unchecked]
+  expect statuses("{current_job}\n\nI {words}.") == [:unchecked]
 }
 
 test "a length that's no claim still gets no mark" {
@@ -64,5 +64,5 @@ test "a length that's no claim still gets no mark" {
     "I was hospitalized in March 2020 and stayed in the ICU for two months.",
     "I am on a contract in the ER for two years from June 2027.",
   )
-  expect (sentence, statuses_in_2027("{current_job}\n\n{sentence}")) == (sentence, [])
+  expect (sentence, statuses("{current_job}\n\n{sentence}")) == (sentence, [])
 }

@@ -1,8 +1,8 @@
-import ./helpers { Dates, icu_months, months, one_of, status_of }
+import ./helpers { Dates, er_months, icu_months, nursing_months, one_of, status_of }
 
 test "a job on an unknown ward and a known one is shared" {
   text = "I worked in the COVID ward and the ICU from January 2020 to December 2022."
-  expect months(text) == (36, 36)
+  expect nursing_months(text) == (36, 36)
   expect icu_months(text) == (0, 36)
   expect status_of(text, "three years in intensive care") == :undecided
 }
@@ -16,7 +16,7 @@ test "neither occasional cover nor a step-down unit is sure to be intensive care
     "I was a staff nurse {five_years}. Sometimes, I worked in the ICU.",
     "I worked in the ICU step-down unit {five_years}.",
   )
-  expect months(text) == (60, 60)
+  expect nursing_months(text) == (60, 60)
   expect icu_months(text).0 == 0
 }
 
@@ -44,7 +44,7 @@ test "a job that was partly elsewhere is all nursing, and none of it is surely I
     "I worked in {other} {dates.words()}, and later in the ICU.",
     "I worked in the ICU {dates.words()}. I later moved to {other}.",
   ] {
-    expect (text, months(text)) == (text, (dates.length(), dates.length()))
+    expect (text, nursing_months(text)) == (text, (dates.length(), dates.length()))
     expect (text, icu_months(text)) == (text, (0, dates.length()))
   }
 }
@@ -61,8 +61,8 @@ test "occasional cover leaves every lowest total as it was" (dates: Dates, picks
   for joint in [", and", " and", ". I", ". I also"] {
     text = "{job}{joint} {one_of(cover, picks.1)}."
     expect (text, icu_months(text)) == (text, (0, dates.length()))
-    expect (text, months(text, ward: :emergency)) == (text, months(job, ward: :emergency))
-    expect months(text) == months(job)
+    expect (text, er_months(text)) == (text, er_months(job))
+    expect nursing_months(text) == nursing_months(job)
   }
 }
 
@@ -74,7 +74,7 @@ test "a step-down unit is nursing, and none of it is intensive care" {
     "step-down unit of the ICU",
   )
   text = "I worked in the {unit} {five_years}."
-  expect months(text) == (60, 60) and icu_months(text) == (0, 0)
+  expect nursing_months(text) == (60, 60) and icu_months(text) == (0, 0)
 }
 
 test "two wards may share a noun" {
@@ -105,7 +105,7 @@ test "one unknown ward doesn't support a claim about another" {
 }
 
 test "a department is a ward only beside some sign of nursing" {
-  expect months("I worked in the logistics department {five_years}.") == (0, 60)
+  expect nursing_months("I worked in the logistics department {five_years}.") == (0, 60)
   expect icu_months(
     "I worked in the ICU and {each("the endoscopy department", "step-down")} {five_years}."
   ) == (0, 60)

@@ -1,5 +1,6 @@
 import test_tabs { css, open_tab }
 import ../helpers { place_of, tab_with }
+import ../review/helpers as review { current_job }
 
 with test_tabs
 
@@ -125,7 +126,7 @@ test "a claim of two wards names the one that has no month" {
 
 test "a membership gets a hint and no timeline, and a claim about 'here' is listed" {
   tab = tab_with([
-    "I have worked in the ICU since January 2026.",
+    current_job,
     "I have been a member of the Critical Care Nurses Association since 2018.",
     "I have four years of ICU experience. I have been an ICU nurse here for six years.",
   ])

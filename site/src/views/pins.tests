@@ -1,5 +1,6 @@
 import test_tabs { css, open_tab }
 import ../helpers { tab_with }
+import ../review/helpers as review { current_job }
 import ../sample
 
 with test_tabs
@@ -57,11 +58,11 @@ test "the prompt names a requirement that's waiting for a date" {
 }
 
 test "a resignation in its own paragraph ends the job's timeline, and is asked about there" {
-  tab = tab_with(["I have worked in the ICU since January 2026.", "I resigned in late 2026."])
+  tab = tab_with([current_job, "I resigned in late 2026."])
   expect tab.texts(css(".strip .when")) == ["Jan 2026 – late 2026"]
   expect tab.texts(css("mark.asked")) == ["late 2026"] and tab.count(css(".hint")) == 0
   tab.click("October 2026")
-  expect tab.value("Paragraph 1") == "I have worked in the ICU since January 2026."
+  expect tab.value("Paragraph 1") == current_job
   expect tab.value("Paragraph 2") == "I resigned in October 2026."
   expect tab.texts(css(".strip .length")) == ["10 mo"]
 }

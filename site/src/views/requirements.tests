@@ -1,5 +1,6 @@
 import test_tabs { css, open_blank_tab, open_tab }
 import ../helpers { add_employer, paragraphs, tab_with }
+import ../review/helpers as review { current_job }
 import ../sample
 
 with test_tabs
@@ -89,7 +90,7 @@ test "a printout has the results, and a copy doesn't" {
 }
 
 test "the month in which it will be met follows the text, and is printed but not copied" {
-  (job, claimed) = ("I have worked in the ICU since January 2026.", "I have two years in the ICU.")
+  (job, claimed) = (current_job, "I have two years in the ICU.")
   tab = tab_with([job.replace("January", "March"), claimed])
   add_employer(tab, "Al Noor", months: 24)
   tab.type("Employer", "Al Noor")

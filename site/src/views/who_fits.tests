@@ -1,5 +1,6 @@
 import test_tabs { BrowserTab, css, open_tab }
 import ../helpers { add_employer, paragraphs }
+import ../review/helpers as review { current_job, er_job }
 import ../sample
 
 with test_tabs
@@ -25,7 +26,7 @@ test "those who meet all come first, then those who may, and choosing one opens 
   for (name, text) in [
     ("Bea", bea),
     ("Cora", "I worked in the ICU from January 2020 to December 2021."),
-    ("Ana", "I worked in the ER from January 2018 to December 2019."),
+    ("Ana", er_job),
   ] {
     add_nurse(tab, name, text)
     tab.type("Employer", "Al Noor")
@@ -59,7 +60,7 @@ test "each group is by name, however many it meets, and each nurse has her own r
     ("Zeny", career, "January 2018"),
     ("Mae", career, ""),
     ("élla", career, "March 2018"),
-    ("Ana", "I worked in the ER from January 2018 to December 2019.", ""),
+    ("Ana", er_job, ""),
   ] {
     add_nurse(tab, name, text)
     tab.type("Month of registration", registered)
@@ -75,20 +76,17 @@ test "each group is by name, however many it meets, and each nurse has her own r
   ]
 }
 
-const er_job = "I worked in the ER from January 2018 to December 2019."
-const icu_job = "I have worked in the ICU since January 2026."
-
 test "a nurse who'll meet them all gets the month, and keeps her place" {
   tab = open_tab("/")
   tab.click("Statements")
   tab.click("Delete this statement…")
   tab.click("Delete")
   add_employer(tab, "Al Noor", months: 18)
-  for (name, text) in [("Cora", er_job), ("Bea", icu_job), ("Ana", er_job)] {
+  for (name, text) in [("Cora", er_job), ("Bea", current_job), ("Ana", er_job)] {
     add_nurse(tab, name, text)
     if name == "Cora" {
       tab.click("Add a paragraph")
-      tab.type("Paragraph 2", icu_job)
+      tab.type("Paragraph 2", current_job)
     }
   }
 
@@ -143,7 +141,7 @@ test "the list and the form fit a phone" {
 test "and so does the longest month, beside a long name" {
   tab = open_tab("/")
   add_employer(tab, "Al Noor", months: 21)
-  add_nurse(tab, "Maria Concepcion Dimaculangan-Villareal", icu_job)
+  add_nurse(tab, "Maria Concepcion Dimaculangan-Villareal", current_job)
   tab.type("Employer", "Al Noor")
   tab.resize(320, 700)
   tab.click("Who fits")
