@@ -1,4 +1,4 @@
-import ./helpers { dated }
+import ./helpers { dated, every_reading }
 import ./period { Length, Period, fitted }
 import ./totals { Effect }
 
@@ -24,19 +24,9 @@ fn job(first: Int, last: Int) -> Part {
   Part { period: dated(Run(first, first), Run(last, last)), effect: :adds }
 }
 
-// Tries every way to read the dates, and returns the longest run that each gives.
-fn every_run(parts: [Part], generous: Bool, frame: Run, chosen: List<Run> = []) -> List<Int> {
-  next = parts.get(chosen.size) else return [longest_by_hand(parts, chosen, generous, frame)]
-  var found = List<Int>()
-  for first in next.period.start.first..=next.period.start.last {
-    for last in next.period.end.first..=next.period.end.last {
-      if next.period.length.least <= last - first + 1 <= next.period.length.most {
-        found.append(every_run(parts, generous, frame, chosen: chosen + [Run(first, last)]))
-      }
-    }
-  }
-
-  found
+// The longest run that each reading of the dates gives.
+fn every_run(parts: [Part], generous: Bool, frame: Run) -> List<Int> {
+  every_reading(parts).map(runs => longest_by_hand(parts, runs, generous, frame))
 }
 
 fn longest_by_hand(parts: [Part], runs: [Run], generous: Bool, frame: Run) -> Int {

@@ -1,4 +1,4 @@
-import ./helpers { dated, exactly, months_in }
+import ./helpers { dated, every_reading, exactly, months_in }
 import ./months { month_of, whole_year }
 import ./period { Length, fitted }
 
@@ -53,19 +53,8 @@ fn Sketch.part(self) -> Part {
   Part { period, effect: @effect }
 }
 
-// Tries every way to read the dates, and returns the totals that they give.
-fn every_total(parts: [Part], generous: Bool, frame: Run, chosen: List<Run> = []) -> List<Int> {
-  next = parts.get(chosen.size) else return [count_by_hand(parts, chosen, generous, frame)]
-  var found = List<Int>()
-  for first in next.period.start.first..=next.period.start.last {
-    for last in next.period.end.first..=next.period.end.last {
-      if next.period.length.least <= last - first + 1 <= next.period.length.most {
-        found.append(every_total(parts, generous, frame, chosen: chosen + [Run(first, last)]))
-      }
-    }
-  }
-
-  found
+fn every_total(parts: [Part], generous: Bool, frame: Run) -> List<Int> {
+  every_reading(parts).map(runs => count_by_hand(parts, runs, generous, frame))
 }
 
 fn count_by_hand(parts: [Part], runs: [Run], generous: Bool, frame: Run) -> Int {
