@@ -29,6 +29,11 @@ pub fn add_employer(tab: BrowserTab, name: Str, months: Int? = none) {
   tab.click("Close")
 }
 
+// Each row of the Experience table, as "kind | lowest | highest".
+pub fn experience_rows(tab: BrowserTab) -> List<Text> {
+  tab.texts(css(".experience tbody td")).chunks(3).list().map(cells => cells.join(" | "))
+}
+
 // Where a part of a drawing is, as "left+width" in percent.
 pub fn place_of(tab: BrowserTab, selector: Str) -> Text {
   style = tab.attribute(css(selector), "style") else return "nowhere"

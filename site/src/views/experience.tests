@@ -1,15 +1,10 @@
-import test_tabs { BrowserTab, css, open_tab }
-import ../helpers { tab_with }
+import test_tabs { open_tab }
+import ../helpers { experience_rows, tab_with }
 
 with test_tabs
 
-fn rows(tab: BrowserTab) -> List<Text> {
-  cells = tab.texts(css(".experience tbody td"))
-  List.filled_by(cells.size / 3, row => cells[row * 3..row * 3 + 3].join(" | "))
-}
-
 test "the example's totals, by ward" {
-  expect rows(open_tab("/")) == [
+  expect experience_rows(open_tab("/")) == [
     "All nursing | 9 yr 5 mo | 10 yr 7 mo",
     "All nursing, full-time | 9 yr 5 mo | 10 yr 7 mo",
     "Intensive care | 3 yr 10 mo | 5 yr",
@@ -22,7 +17,7 @@ test "the example's totals, by ward" {
 
 test "a job on two wards, with no hours, is sure only as nursing" {
   tab = tab_with(["Throughout 2020 I rotated between the ER and the ICU."])
-  expect rows(tab) == [
+  expect experience_rows(tab) == [
     "All nursing | 1 yr | 1 yr",
     "All nursing, full-time | 0 mo | 1 yr",
     "Intensive care | 0 mo | 1 yr",
@@ -39,6 +34,6 @@ test "a ward that was only covered has no lowest total" {
   tab = tab_with([
     "Throughout 2020 I worked on the neuro ward part-time, and sometimes covered the ICU.",
   ])
-  expect rows(tab)
+  expect experience_rows(tab)
     == ["All nursing | 1 yr | 1 yr", "Other wards | 1 yr | 1 yr", "Intensive care | 0 mo | 1 yr"]
 }

@@ -1,5 +1,6 @@
 import test_tabs { css, open_tab, wait }
 import ../helpers { paragraphs, tab_with }
+import ../review/helpers as review { current_job }
 
 with test_tabs
 
@@ -45,6 +46,18 @@ test "Undo takes back a removal, and then each burst of typing" {
   expect tab.value("Paragraph 1") == "First"
   tab.click("Redo")
   expect tab.value("Paragraph 1") == "Second"
+}
+
+test "Ctrl+Z empties a new paragraph, and either key for Redo brings it back" {
+  tab = open_tab("/")
+  tab.click("New statement")
+  tab.type("Paragraph 1", current_job)
+  for redo in ["ctrl+y", "ctrl+shift+z"] {
+    tab.press_in("Paragraph 1", "ctrl+z")
+    expect paragraphs(tab) == [""]
+    tab.press_in("Paragraph 1", redo)
+    expect paragraphs(tab) == [current_job]
+  }
 }
 
 test "two tabs keep each other's writing, and neither can undo the other's" {

@@ -128,6 +128,23 @@ test "with no requirements, it asks for some" {
   expect lines(tab) == ["{sample.name} | 1 of 1 | Met"]
 }
 
+test "a statement with no name and no gap meets a gap limit of 0" {
+  tab = open_tab("/")
+  add_employer(tab, "Al Noor")
+  add_nurse(tab, "", current_job)
+  tab.type("Employer", "Al Noor")
+  tab.click("Who fits")
+  tab.click("Edit its requirements")
+  tab.click("Add a gap limit")
+  tab.type("Longest gap, in months", "0")
+  tab.click("Save")
+  expect lines(tab) == ["Unnamed statement | 1 of 1 | Met", "{sample.name} | 0 of 1 | Not met"]
+
+  tab.click("Close")
+  expect ["h3", ".result", ".note"].flat_map(part => tab.texts(css(".requirement {part}")))
+    == ["No gaps", "Met", "There's no gap."]
+}
+
 test "the list and the form fit a phone" {
   tab = open_tab("/")
   tab.resize(360, 780)
