@@ -1,10 +1,10 @@
 // Decides what a clause says that the nurse was doing.
 import ../rules/entry { Activity }
+import ./patients { patients }
 import ./pieces {
   Piece, adds_leave, has_cue, has_date, has_length, nearest_first, phrases_of, wards_in, word_at,
   wording_at,
 }
-import ./postings { patients }
 import ./titles { gives_other_title, has_nursing_title }
 import ./tokens { word_set }
 
@@ -86,7 +86,7 @@ pub fn denies_job(phrase: [Piece]) -> Bool {
   job = subject + (phrase[subject..].find_where(tells_of_job) else return false)
   if phrase[job].is_cue([:special_role]) or phrase[job].text == "patients" { return false }
   word = phrase[subject..job].last_where(
-    piece => not after_a_denial.has(piece.word()) and not piece.is_cue([:false_friend])
+    piece => not after_a_denial.has(piece.word()) and not piece.is_ignored()
   )
   word is some(nearest) and denials.has(nearest.word())
 }
@@ -110,7 +110,7 @@ pub fn implied_activity(clause: [Piece]) -> Activity? {
 pub fn kind_of_work(pieces: [Piece]) -> Activity {
   if has_cue(pieces, [:other_work]) { return :other_work }
   is_nursing = has_cue(pieces, [:role, :title, :workplace])
-    or pieces.any(piece => piece.ward() is not none and not piece.is_passing)
+    or pieces.any(piece => piece.ward() is not none and not piece.standing.is_only_mentioned)
   if is_nursing { :nursing } else { :unnamed_work }
 }
 

@@ -1,6 +1,6 @@
 // Reads what the page calls claims, such as "over four years in intensive care". In the code they
 // are assertions, since `claim` is one of Stet's words.
-import ../rules/entry { Scope, Ward }
+import ../rules/entry { Scope }
 import ./activity { stated_activity }
 import ./conditions { Condition, conditions_in, is_window }
 import ./extent { extent_of, is_claimed, list_goes_on, shared_conditions }
@@ -9,10 +9,10 @@ import ./options { with_option }
 import ./pieces {
   Piece, has_amount, has_cue, has_date, has_word, phrase_around, phrases_of, wards_in, word_at,
 }
-import ./postings { with_wards_marked }
 import ./stints { refers_back }
 import ./subjects { subject_of, with_claim_apart, with_subjects_joined }
 import ./tokens { Span, word_set }
+import ./wards { claimed_wards }
 
 // `scope` is none if it's about something that the page doesn't track, such as wound care. `stint`
 // is the position of the one job that it's about, unless it's about the whole career.
@@ -270,12 +270,6 @@ fn scope_of(before: [Piece], after: [Piece]) -> Scope {
   }
 }
 
-// As with a job, the patients' wards count only if no other is named.
-fn claimed_wards(words: [Piece]) -> List<Ward> {
-  posts = wards_in(with_wards_marked(words).filter(piece => not piece.is_about_patients))
-  if posts.is_empty() { wards_in(words) } else { posts }
-}
-
 const plain_words = word_set("""
   a an the my of in as on at for with total all now ' ’ ( ) , experience nursing clinical practice
   professional hands direct patient care setting settings continuous combined post registration
@@ -320,7 +314,7 @@ fn names_specialty(pieces: [Piece]) -> Bool {
 fn is_plain(piece: Piece) -> Bool {
   match piece.meaning {
     :word(word) => plain_words.has(word)
-    :short_length(_) => false
+    :short_length(_) | :ruled_out_ward => false
     :cue(cue) => cue is :title | :role | :work | :workplace
     else => true
   }

@@ -2,8 +2,8 @@
 import ../rules/entry { Activity }
 import ./activity { stated_activity }
 import ./drafts { Draft }
+import ./patients { patients }
 import ./pieces { Piece, has_cue, has_date, has_word, phrase_around, word_at, wording_at }
-import ./postings { patients }
 import ./tokens { word_set }
 
 // `months` is the least that the job lasted, going by its dates or its length.

@@ -4,9 +4,9 @@ import ./activity { implied_activity, stated_activity }
 import ./dates { connectors }
 import ./moves { tells_of_move }
 import ./pieces { Piece, has_cue, nearest_first, opens_phrase, word_at }
-import ./postings { with_wards_marked }
 import ./tokens { Span }
 import ./vocabulary { Cue }
+import ./wards { with_wards_marked }
 
 // A date, and where it's written. "The present" has this month, but isn't a stated end.
 pub data Written { months: Run, span: Span, is_present: Bool }

@@ -1,7 +1,7 @@
 // Tells the words that put the nurse at work from those that only have a date or name a ward.
 import ./dates { connectors }
+import ./patients { caring }
 import ./pieces { Piece, has_amount, has_cue, has_date, has_word, phrases_of, word_at }
-import ./postings { caring }
 import ./tokens { word_set }
 
 // A phrase is `silent` if it has no verb, as "and again" and "St. Luke's" haven't.

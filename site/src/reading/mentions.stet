@@ -1,8 +1,8 @@
 // Tells a ward that's given as where the nurse worked, or whose patients she had, from one that's
 // only mentioned, and from one that she came to partway through a job.
 import ./doings { being, doing_in, has_subject, is_opener }
+import ./patients { patients, treatments }
 import ./pieces { Piece, has_cue, has_date, has_word, phrase_around, word_at, wording_at }
-import ./postings { patients, treatments }
 import ./tokens { month_number, word_set }
 
 const links = word_set("""
@@ -11,8 +11,8 @@ const links = word_set("""
   """)
 const list_words = word_set(", and the")
 
-// It is in "I was in the ICU" and "ICU patients", but not in "I coordinated with the ICU".
-pub fn is_posting(clause: [Piece], ward: Int) -> Bool {
+// It is in "I coordinated with the ICU", but not in "I was in the ICU" or "ICU patients".
+pub fn is_only_mentioned(clause: [Piece], ward: Int) -> Bool {
   (start, to) = phrase_around(clause, ward)
 
   // The preposition is a phrase or two back in "with the doctors, the pharmacy and the ICU".
@@ -22,13 +22,13 @@ pub fn is_posting(clause: [Piece], ward: Int) -> Bool {
   link = link_before(clause, if is_listed { 0 } else { start }, ward)
   from = min(start, phrase_around(clause, link else ward).0)
 
-  if describes_patients(clause, from, link, ward) { return true }
-  if clause[ward].is_aside or describes_thing(clause[from..to], ward - from) { return false }
-  if link is some(at) and not leads_to_post(clause, at) { return false }
+  if describes_patients(clause, from, link, ward) { return false }
+  if clause[ward].is_aside or describes_thing(clause[from..to], ward - from) { return true }
+  if link is some(at) and not leads_to_post(clause, at) { return true }
 
   // A résumé lists duties with any verb, as in "Delivered care in the ICU".
   is_duty = link is some(at) and clause[at].word() == "in" and word_at(clause, at + 1) == "the"
-  (is_duty and not has_subject(clause)) or doing_in(clause[from..to], false) != :other
+  not (is_duty and not has_subject(clause)) and doing_in(clause[from..to], false) == :other
 }
 
 // The preposition that the ward goes with. In "for Makati Hospital ICU", it has none.
@@ -115,7 +115,7 @@ pub fn joined_partway(words: [Piece], follow_dates: Bool) -> List<Piece> {
     to = phrase_around(words, at).1
     is_sequel = words[..to].any(is_arrival)
       or words.first_where(piece => not is_opener(piece))?.word() == "after"
-      or (word_at(words, to) == "after" and not words[at].is_about_patients)
+      or (word_at(words, to) == "after" and not words[at].standing.is_about_patients)
     if says_when(words[..to]) or (follow_dates and is_sequel) { some(words[at]) } else { none }
   })
 }

@@ -3,12 +3,13 @@ import ../rules/entry { Entry }
 import ../rules/months { Run }
 import ../rules/period { between }
 import ./pieces { Piece, phrase_around, word_at }
+import ./wards { may_be_posting }
 
 // These are "I was assigned to the ER", but not "I was also assigned to the ER".
 pub fn tells_of_move(words: [Piece]) -> Bool {
   for at, piece in words {
     if piece.word() == "also" { return false }
-    if not is_own_ward(piece) { continue }
+    if not may_be_posting(piece) { continue }
 
     // The verb is a phrase or two back in "I was transferred, at short notice, to the ER".
     from = phrase_around(words, at).0
@@ -17,10 +18,6 @@ pub fn tells_of_move(words: [Piece]) -> Bool {
   }
 
   false
-}
-
-fn is_own_ward(piece: Piece) -> Bool {
-  piece.ward() is not none and not piece.is_occasional and not piece.is_about_patients
 }
 
 fn is_word_for_move(piece: Piece) -> Bool {

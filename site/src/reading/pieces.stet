@@ -7,11 +7,12 @@ import ./amounts { Amount, amount_at, is_rate, short_length_at }
 import ./dates { connectors, date_at, earliest_after, end_of_yearless, latest_before }
 import ./family { relative_at }
 import ./hours { Hours, hours_at }
-import ./postings { patients }
+import ./patients { patients }
 import ./titles { without_others_titles }
 import ./tokens { Found, Span, Token, text_at, tokens_of, word_set }
 import ./vocabulary { Cue, is_case_of, term_at }
 import ./ward_names { with_unknown_wards }
+import ./wards { Standing, rule_out_wards_elsewhere, rule_out_wards_in_titles }
 
 pub type Meaning =
   | date(Run)
@@ -22,6 +23,8 @@ pub type Meaning =
   | hours(Hours)
   | ward(Ward)
   | unknown_ward
+  // A ward's name that wards.stet has found to be no job's. It's no longer read as a ward.
+  | ruled_out_ward
   | cue(Cue)
   | word(Text)
 
@@ -30,11 +33,8 @@ pub data Piece {
   meaning: Meaning,
   text: Text,
   span: Span,
-  // postings.stet marks a ward that was only covered now and then, that's only mentioned, or that
-  // describes patients.
-  is_occasional: Bool = false,
-  is_passing: Bool = false,
-  is_about_patients: Bool = false,
+  // wards.stet marks how a ward was named.
+  standing: Standing = Standing(),
   // asides.stet marks the words that aren't about the nurse's own work.
   is_aside: Bool = false,
   // bare_numbers.stet marks an amount that takes its unit from the one before.
@@ -53,6 +53,9 @@ pub fn Piece.ward(self) -> Ward? {
     else => none
   }
 }
+
+// Whether it only looks like a cue, or like one of a job's wards.
+pub fn Piece.is_ignored(self) -> Bool { @meaning is :cue(:false_friend) | :ruled_out_ward }
 
 pub fn Piece.amount(self) -> Amount? {
   if @meaning is :amount(amount) { amount } else { none }
@@ -113,10 +116,16 @@ pub fn sentences_of(text: Str) -> List<List<Piece>> {
     }
   }
 
+  sentences.retain(sentence => not sentence.is_empty())
+  for edit sentence in sentences {
+    // This comes first, while each title is still known, and before a longer name takes a ward in.
+    rule_out_wards_in_titles(edit sentence)
+    sentence = with_unknown_wards(without_others_titles(sentence), is_nursing)
+    rule_out_wards_elsewhere(edit sentence)
+    mark_days_off(edit sentence)
+  }
+
   sentences
-    .filter(sentence => not sentence.is_empty())
-    .map(sentence => without_others_titles(sentence))
-    .map(sentence => with_days_off(without_passing_wards(with_unknown_wards(sentence, is_nursing))))
 }
 
 const phrase_openers = word_set(", ; and but then while after before where when which including so")
@@ -224,8 +233,9 @@ fn meaning_at(tokens: [Token], at: Int, earlier: [Piece]) -> Found<Meaning> {
   }
 
   // "My ICU rotation" is read as "my rotation" is.
-  is_own_ward = earlier.last()?.ward() is not none and word_at(earlier, earlier.size - 2) == "my"
-  if tokens[at].text is "rotation" | "rotations" and is_own_ward {
+  follows_my_ward =
+    earlier.last()?.ward() is not none and word_at(earlier, earlier.size - 2) == "my"
+  if tokens[at].text is "rotation" | "rotations" and follows_my_ward {
     return Found { value: :cue(:course), next: at + 1 }
   }
 
@@ -276,7 +286,7 @@ fn is_taught(tokens: [Token], at: Int, next: Int) -> Bool {
 }
 
 // With a date, "six weeks off" and "a six-week break" are leave. A job's "two days off" aren't.
-fn with_days_off(take sentence: List<Piece>) -> List<Piece> {
+fn mark_days_off(edit sentence: List<Piece>) {
   for at in 1..sentence.size {
     if sentence[at - 1].meaning is not :short_length(_)
         or sentence[at].word() is not ("break" | "off") {
@@ -295,28 +305,6 @@ fn with_days_off(take sentence: List<Piece>) -> List<Piece> {
     if is_dated and not is_rate(next, word_at(sentence, at + 2)) {
       sentence[at].meaning = :cue(:leave)
     }
-  }
-
-  sentence
-}
-
-fn without_passing_wards(take sentence: List<Piece>) -> List<Piece> {
-  for at in 0..sentence.size {
-    if sentence[at].ward() is not none and is_in_passing(sentence, at) {
-      sentence[at].meaning = :cue(:false_friend)
-    }
-  }
-
-  sentence
-}
-
-// Nobody worked in the ward of "I took patients to the ICU" or "but not in the ICU".
-fn is_in_passing(sentence: [Piece], ward: Int) -> Bool {
-  at = ward - Int(word_at(sentence, ward - 1) == "the")
-  match (wording_at(sentence, at - 2), word_at(sentence, at - 1)) {
-    ("patient" | "patients" | "them", "to" | "from") => true
-    ("not" | "never", "in" | "on") => true
-    else => false
   }
 }
 

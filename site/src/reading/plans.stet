@@ -3,7 +3,7 @@ import ../rules/entry { Entry, Scope }
 import ../rules/months { Month }
 import ./clauses { Clause, Written, clauses_of }
 import ./drafts { drafts_of }
-import ./pieces { Piece, has_cue, has_word, phrase_around, sentences_of, wording_at }
+import ./pieces { Piece, has_cue, phrase_around, sentences_of, wording_at }
 import ./stints { Stint, stint_of }
 import ./tokens { word_set }
 import ./vocabulary { Cue }

@@ -9,8 +9,6 @@ import ./drafts { Draft }
 import ./hours { Hours }
 import ./job_hours { hours_of }
 import ./lengths { is_extended, time_away, time_in_job }
-import ./mentions { joined_partway }
-import ./moves { tells_of_move }
 import ./open_leave { gives_first_month }
 import ./personal { is_beside_work }
 import ./pieces {
@@ -18,6 +16,7 @@ import ./pieces {
 }
 import ./titles { gives_other_title, has_nursing_title }
 import ./tokens { Span, word_set }
+import ./wards { covered_by, wards_of }
 
 // An entry, with where its dates are written. A date that was worked out has no span.
 pub data Stint {
@@ -134,7 +133,7 @@ fn is_from(draft: Draft) -> Bool {
   word_at(draft.own, date - 1) is "from" | "starting"
 }
 
-fn context_of(draft: Draft) -> List<Piece> {
+pub fn context_of(draft: Draft) -> List<Piece> {
   draft.leading + draft.trailing.flat_map(sentence => sentence)
 }
 
@@ -173,7 +172,7 @@ fn has_other_title(draft: Draft) -> Bool {
 
 const employer_words = word_set("at")
 
-fn names_job(draft: Draft) -> Bool {
+pub fn names_job(draft: Draft) -> Bool {
   has_cue(draft.own, [:role, :workplace]) or has_word(draft.own, employer_words)
 }
 
@@ -275,87 +274,4 @@ fn period_of(draft: Draft, length: Length?, is_ongoing: Bool, today: Month) -> P
     (none, some(end), some(lasted)) => ending(end, lasted)
     else => fail Unread.no_start
   }
-}
-
-const changes =
-  word_set("later eventually then now currently including mostly mainly partly briefly year")
-
-// A ward that's reached by an undated move, as in "I later moved to the ICU", can't claim the
-// whole job. So it shares the job with the ward before it, or else with other wards.
-fn wards_of(draft: Draft) -> List<Ward> {
-  after = phrases_after_start(draft.own) + draft.trailing.flat_map(sentence => phrases_of(sentence))
-  moves = after
-    .filter(phrase => {
-      has_cue(phrase, [:move])
-        or has_word(phrase, changes)
-        or (tells_of_move(phrase) and not wards_in(postings_in(draft.own, true)).is_empty())
-    })
-    .flat_map(phrase => phrase)
-  has_ward = names_ward(draft, moves)
-  own = postings_in(draft.own, has_ward)
-  told = if wards_in(own).is_empty() { context_of(draft) } else { own + moves }
-
-  // In any words, as in "I later shifted to the ICU", a move is more than a mention.
-  named = told.filter(
-    piece => is_posted(piece, has_ward)
-      or (moves.has(piece) and is_posted(Piece { ..piece, is_passing: false }, has_ward))
-  )
-  (wards, late) = (wards_in(named), moves + late_arrivals(draft))
-  has_first_ward = named.any(piece => piece.ward() is not none and not late.has(piece))
-  if wards is [ward] and ward != :other and not has_first_ward {
-    wards + [Ward.other]
-  } else {
-    wards
-  }
-}
-
-// The sentences before a job's dates may be what "there" or "I started" is about.
-fn late_arrivals(draft: Draft) -> List<Piece> {
-  later = [phrases_after_start(draft.own).flat_map(phrase => phrase)] + draft.trailing
-  earlier: [Piece] = if names_job(draft) and not refers_back(draft.own) {
-    draft.leading
-  } else {
-    []
-  }
-
-  joined_partway(earlier, false) + later.flat_map(words => joined_partway(words, true))
-}
-
-fn postings_in(pieces: [Piece], has_ward: Bool) -> List<Piece> {
-  pieces.filter(piece => is_posted(piece, has_ward))
-}
-
-// A job's patients stand in for its ward only if it names none.
-fn is_posted(piece: Piece, has_ward: Bool) -> Bool {
-  not (piece.is_occasional or piece.is_passing or (has_ward and piece.is_about_patients))
-}
-
-// To outweigh the patients in the job's own clause, another sentence has to be about the job.
-fn names_ward(draft: Draft, moves: [Piece]) -> Bool {
-  has_patients = draft.own.any(piece => piece.is_about_patients)
-  remarks = ([draft.leading] + draft.trailing).filter(
-    it => not has_patients or has_cue(it, [:work, :role, :title])
-  )
-  postings_in(draft.own + remarks.flat_map(it => it), true)
-    .any(piece => piece.ward() is not none and not moves.has(piece))
-}
-
-// A job with no ward may have been on one that's only mentioned.
-fn covered_by(draft: Draft, wards: [Ward]) -> List<Ward> {
-  wards_in((draft.own + context_of(draft)).filter(piece => {
-    if piece.is_occasional {
-      not piece.is_about_patients
-    } else {
-      piece.is_passing and wards.is_empty()
-    }
-  }))
-}
-
-// The phrases that come once a clause has given both a date and a job.
-fn phrases_after_start(clause: [Piece]) -> List<List<Piece>> {
-  phrases = phrases_of(clause)
-  dated = phrases.find_where(phrase => has_date(phrase)) else return []
-  job = phrases.find_where(phrase => has_cue(phrase, [:work, :role, :title, :start, :move]))
-    else return []
-  phrases[max(dated, job) + 1..]
 }

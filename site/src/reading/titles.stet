@@ -2,15 +2,10 @@
 import ./pieces { Piece, has_cue, has_word, phrase_around, word_at, wording_at }
 import ./tokens { word_set }
 
-// A colleague's title is just a word, and so is the "midwife" of a nurse-midwife. The ward of a
-// "dialysis technician" is no nursing job's.
+// A colleague's title is just a word, and so is the "midwife" of a nurse-midwife.
 pub fn without_others_titles(sentence: [Piece]) -> List<Piece> {
   List.filled_by(sentence.size, at => {
     piece = sentence[at]
-    if piece.ward() is not none and sentence.get(at + 1)?.is_cue([:profession]) == true {
-      return Piece { ..piece, meaning: :cue(:false_friend) }
-    }
-
     if not piece.is_cue([:profession]) { return piece }
     if is_own_title(sentence, at) and not is_nurse_midwife(sentence, at) { return piece }
     Piece { ..piece, meaning: :word(piece.text) }
