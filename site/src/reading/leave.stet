@@ -121,7 +121,7 @@ fn job_of(remark: Remark, stints: [Stint], current: [Remark], today: Month) -> I
 }
 
 fn has_date_of(pieces: [Piece], stint: Stint) -> Bool {
-  pieces.any(piece => piece.span == stint.start or piece.span == stint.end)
+  pieces.any(piece => piece.span == stint.start or piece.span == stint.end.span())
 }
 
 fn clause_of(remark: Remark, today: Month) -> List<Piece> {
@@ -143,7 +143,8 @@ fn dated_as(remark: Remark, stints: [Stint], today: Month) -> Int? {
 fn falls_inside(remark: Remark, side: Side?, job: Stint, today: Month) -> Bool {
   // "After that" is still inside a job that hasn't ended at that point of the story.
   offset = remark.cue().span.from
-  is_open = job.position() < offset and (job.is_ongoing or offset < (job.end?.from else 0))
+  is_open =
+    job.position() < offset and (job.end is :ongoing or offset < (job.end.span()?.from else 0))
   if side == :before or (side == :after and not is_open) { return false }
 
   clause = clause_of(remark, today)
@@ -175,8 +176,7 @@ fn is_repeat(remark: Remark, dated: [Remark], measured: [Remark]) -> Bool {
 fn confine(edit stints: List<Stint>, leave: Int, job: Int) {
   reach = stints[job].entry.period.reach()
   edit entry = stints[leave].entry
-  (start, end) = (entry.period.start.shared_with(reach), entry.period.end.shared_with(reach))
-  entry.period = fitted(start, end, entry.period.length) else return
+  entry.period = entry.period.within(reach) else return
   entry.is_inside_job = true
 }
 
@@ -200,8 +200,15 @@ fn leave_within(job: Stint, remarks: [Remark], today: Month) -> Stint? {
     },
     hours: none,
     start: none,
-    end: none,
+    end: :worked_out,
     is_during: false,
-    is_ongoing: false,
   }
+}
+
+// Such leave isn't linked to its job, but it may have begun as early as the job did. So it's known
+// by having no start of its own, and the job's first month as its earliest.
+pub fn is_undated_leave_within(leave: Stint, job: Stint) -> Bool {
+  leave.entry.is_inside_job
+    and leave.start is none
+    and leave.entry.period.start.first == job.entry.period.start.first
 }

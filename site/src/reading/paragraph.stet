@@ -68,7 +68,7 @@ pub fn read_paragraph(text: Str, today: Month, is_first_person: Bool = true) -> 
   reading.undated_leave = place_leave(edit reading.stints, reworded, today)
   is_leave_read = drafts.any(draft => not draft.may_be_job())
     or reading.stints.any(stint => stint.entry.is_inside_job)
-  if reading.stints.any(stint => stint.entry.has_unmeasured_break and not stint.is_broken) {
+  if reading.stints.any(stint => stint.has_leave_of_unknown_length()) {
     reading.hints.push(:unmeasured_leave)
   } else if has_cue(reading.pieces, [:leave]) and not is_leave_read {
     reading.hints.push(:undated_leave)
@@ -188,7 +188,7 @@ fn Reading.add(edit self, draft: Draft, edit lengths: Lengths, today: Month) {
   }
 
   // With both of a job's dates given, its stated length is something to check.
-  has_both_dates = stint.start is not none and (stint.end is not none or stint.is_ongoing)
+  has_both_dates = stint.start is not none and stint.end is not :worked_out
   if has_both_dates and not stint.is_bounded and stint.entry.may_be_practice() {
     for phrase in phrases_on_length(draft) {
       @assertions.append(assertions_in(phrase, @stints.size))
@@ -209,7 +209,7 @@ fn hints_for(stint: Stint) -> List<Hint> {
   if entry.activity == :unnamed_work { hints.push(:no_role) }
   if entry.activity == :nursing and entry.wards.is_empty() { hints.push(:no_ward) }
   if entry.wards.size > 1 { hints.push(:several_wards) }
-  if stint.is_broken { hints.push(:broken_service) }
+  if stint.is_broken() { hints.push(:broken_service) }
   hints
 }
 

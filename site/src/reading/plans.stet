@@ -34,15 +34,20 @@ pub fn plans_in(text: Str, today: Month, horizon: Month) -> Plans {
     // "I expect my visa in June" is only an event.
     is_away = entry.is_time_away() and not (entry.activity == :personal and stint.is_during)
     if today < entry.period.start.first and (is_away or entry.is_move) {
-      away.push(Stint {
-        ..stint,
-        entry: Entry { ..entry, has_unmeasured_break: entry.is_move },
-        carries_on: false,
-      })
+      away.push(as_planned(stint))
     }
   }
 
   Plans { ends, away }
+}
+
+fn as_planned(stint: Stint) -> Stint {
+  // A move has to be nursing on its new ward, to take months from the old one. But work that hasn't
+  // begun adds nothing, and an unmeasured break is what keeps a job out of every lowest total.
+  entry = Entry { ..stint.entry, has_unmeasured_break: stint.entry.is_move }
+
+  // One with no end was read as far as the horizon, so a forecast has no need to carry it on.
+  Stint { ..stint, entry, end: :worked_out }
 }
 
 const will = word_set("will i'll")

@@ -18,31 +18,57 @@ import ./titles { gives_other_title, has_nursing_title }
 import ./tokens { Span, word_set }
 import ./wards { covered_by, wards_of }
 
-// An entry, with where its dates are written. A date that was worked out has no span.
+// An entry, with where its dates are written. A start that was worked out has no span.
 pub data Stint {
   entry: Entry,
   hours: Hours?,
   start: Span?,
-  end: Span?,
-  // In place of `end`, the date of a resignation that's told apart from the job.
-  later_end: LaterEnd? = none,
+  end: End,
+  // The whole period lies within `start`, as for "in 2019".
   is_during: Bool,
-  is_ongoing: Bool,
-  // It's ongoing, or else runs "to the present", so it ends this month only as yet.
-  carries_on: Bool = false,
   // This is time away with a first month, or a move, that has no end and no whole length.
   is_open: Bool = false,
   // Its two dates aren't its own start and end, but it lies somewhere between them.
   is_bounded: Bool = false,
   // This is leave or study whose length is stated.
   is_measured: Bool = false,
-  // This nursing job was worked on and off, or was left early with no date.
-  is_broken: Bool = false,
   // Its words say whether it was paid.
   gives_pay: Bool = false,
 }
 
-pub data LaterEnd { paragraph: Int, span: Span, quote: Text }
+// How a stint's end was told. The months in which it may fall are in the entry's period.
+pub type End =
+  | written(Span)
+  // "To the present"
+  | present(Span)
+  // It has no end, and is told as still going on, as with "since 2020".
+  | ongoing
+  // The date of a resignation that's told apart from the job, in any paragraph.
+  | resigned(paragraph: Int, span: Span, quote: Text)
+  // No date stands for it. It follows from a length or another period, or from a forecast.
+  | worked_out
+
+// Whether it ends this month only as yet, so that a forecast moves it on.
+pub fn End.carries_on(self) -> Bool { self is :present(_) | :ongoing }
+
+// Where it's written among the stint's own words. A resignation isn't among those.
+pub fn End.span(self) -> Span? {
+  match self {
+    :written(span) | :present(span) => span
+    else => none
+  }
+}
+
+// The paragraph that it's written in, and where. `own` is the stint's paragraph.
+pub fn End.place(self, own: Int) -> (Int, Span)? {
+  if self is :resigned(paragraph, span, _) { (paragraph, span) } else { (own, try @span()) }
+}
+
+// Gives it another end, which falls in these months. They can't all come before its start.
+pub fn Stint.end_in(edit self, months: Run, take end: End) {
+  @entry.period = between(@entry.period.start, months) else panic("it had begun by then")
+  @end = end
+}
 
 // "I worked there in 2019" could be one month or twelve, and no single month would settle it.
 pub fn Stint.has_no_length(self) -> Bool {
@@ -52,14 +78,35 @@ pub fn Stint.has_no_length(self) -> Bool {
     and 1 < @entry.period.length.most
 }
 
-// A job that's told as still going on, or that has a start and an end that's yet to come.
-pub fn Stint.is_current_job(self, today: Month) -> Bool {
-  ends_later = today < @entry.period.end.last and not @is_during and not @is_bounded
-  @entry.is_job() and (@carries_on or ends_later)
+fn Stint.may_go_past(self, today: Month) -> Bool {
+  @end.carries_on() or today < @entry.period.end.last
 }
 
-// The offset of its first date, or else of the paragraph.
-pub fn Stint.position(self) -> Int { (@start else @end)?.from else 0 }
+// A job that the nurse is known to hold, so that she can resign from it or be on leave from it. It
+// needn't be nursing. One that's only somewhere "in 2027" may already be over, so it isn't one.
+pub fn Stint.is_current_job(self, today: Month) -> Bool {
+  @entry.is_job() and @may_go_past(today) and not @is_during and not @is_bounded
+}
+
+// Work that may add practice after today, which is all that a forecast needs. So this leaves out
+// work outside nursing, and takes in a job that's somewhere "in 2027".
+pub fn Stint.may_be_current_work(self, today: Month) -> Bool {
+  @entry.may_be_practice() and @may_go_past(today)
+}
+
+// This nursing job was worked on and off, or was left early with no date.
+pub fn Stint.is_broken(self) -> Bool { @entry.may_hide_gap and @entry.may_be_practice() }
+
+// A broken job has an unmeasured break too, so only in any other does that show leave.
+pub fn Stint.has_leave_of_unknown_length(self) -> Bool {
+  @entry.has_unmeasured_break and not @is_broken()
+}
+
+// Where its first date is written.
+pub fn Stint.date_span(self) -> Span? { @start else @end.span() }
+
+// The offset of that date, or else of the paragraph.
+pub fn Stint.position(self) -> Int { @date_span()?.from else 0 }
 
 pub type Unread = no_start | no_end | out_of_order | no_activity | no_job | no_workplace | in_future
 
@@ -99,7 +146,12 @@ pub fn stint_of(draft: Draft, today: Month) -> Stint {
   covered: List<Ward> = if activity == :nursing { covered_by(draft, wards) } else { [] }
   may_hide_gap = activity is :nursing | :unnamed_work | :other_work
     and is_broken(draft, activity, max(period.length.least, period.core().length()))
-  has_break = may_hide_gap and activity != :other_work
+  end: End = match draft.end {
+    some(date) if date.is_present and bounded is none => :present(date.span)
+    some(date) => :written(date.span)
+    none => if is_ongoing { :ongoing } else { :worked_out }
+  }
+
   Stint {
     entry: Entry {
       period,
@@ -108,21 +160,18 @@ pub fn stint_of(draft: Draft, today: Month) -> Stint {
       covered,
       load: hours?.load else :unknown,
       pay: draft.pay else :paid,
-      has_unmeasured_break: has_break,
+      has_unmeasured_break: may_hide_gap and activity != :other_work,
       may_hide_gap,
       is_move,
       is_beside_work: is_beside,
     },
     hours,
     start: draft.start?.span,
-    end: draft.end?.span,
+    end,
     is_during: draft.is_during and draft.end is none,
-    is_ongoing,
-    carries_on: is_ongoing or (draft.end?.is_present == true and bounded is none),
     is_open,
     is_bounded: bounded is not none,
     is_measured: length is not none and activity is :leave | :study,
-    is_broken: has_break,
     gives_pay: draft.pay is not none,
   }
 }

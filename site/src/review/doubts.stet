@@ -56,12 +56,7 @@ fn doubt_about(
 ) -> Doubt? {
   (own, stint) = (story.sources[entry].paragraph, story.sources[entry].stint)
   if stint.is_bounded { return none }
-  (paragraph, span) = match (edge, stint.later_end) {
-    (:start, _) => (own, try stint.start)
-    (_, some(left)) => (left.paragraph, left.span)
-    else => (own, try stint.end)
-  }
-
+  (paragraph, span) = if edge == :start { (own, try stint.start) } else { try stint.end.place(own) }
   window = window_of(stint.entry.period, edge)
   if window.length() == 1 or window.first > story.history.today or stint.has_no_length() {
     return none

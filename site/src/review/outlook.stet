@@ -2,10 +2,10 @@
 import ../reading/paragraph { Reading }
 import ../reading/plans { plans_in }
 import ../reading/stints { Stint }
+import ../reading/tokens { Span }
 import ../rules/entry { Entry }
 import ../rules/history { History }
 import ../rules/months { Month, Run }
-import ../rules/period { between }
 import ../rules/requirement { Requirement }
 import ../statement { Paragraph }
 import ./pay_of_moves { share_pay_with_moves }
@@ -17,13 +17,13 @@ const months_ahead = 24
 pub fn month_of_meeting(story: Story, requirements: [Requirement]) -> Month? {
   spec today = story.history.today
   claim if result is some(month) { 1 <= month - today <= 24 }
-  claim if story.sources.any(it => may_be_current_work(it.stint, today)) {
+  claim if story.sources.any(it => it.stint.may_be_current_work(today)) {
     is_first_month(result, story, requirements)
   } else {
     result is none
   }
 
-  if not story.sources.any(it => may_be_current_work(it.stint, story.history.today)) { return none }
+  if not story.sources.any(it => it.stint.may_be_current_work(story.history.today)) { return none }
   Outlook(story).first_month_meeting(requirements)
 }
 
@@ -54,10 +54,6 @@ spec fn are_met(history: History, requirements: [Requirement]) -> Bool {
   every asked in requirements { asked.result_in(history) == :met }
 }
 
-fn may_be_current_work(stint: Stint, today: Month) -> Bool {
-  stint.entry.may_be_practice() and (stint.carries_on or today < stint.entry.period.end.last)
-}
-
 // The paragraphs as they're read today, with their open leave and moves not yet given an end. To
 // read them in a later month would count jobs that haven't begun, and let vague dates slide into
 // the future.
@@ -83,26 +79,26 @@ fn follow_plans(edit passages: List<Passage>, at: Int, today: Month) {
     return
   }
 
-  told = copy passages[at].reading.stints
+  id = passages[at].id
   plans = plans_in(passages[at].text, today, today + months_ahead)
+  unread = plans.ends.filter(date => not is_an_end(passages, id, date.span))
+  has_own_job = passages[at].reading.stints.any(stint => stint.may_be_current_work(today))
   passages[at].reading.stints.extend(plans.away)
 
-  resigned = passages
-    .flat_map(passage => passage.reading.stints.filter_map(stint => stint.later_end))
-    .filter(left => left.paragraph == passages[at].id)
-  unread = plans.ends.filter(date => {
-    not told.any(stint => stint.end == date.span) and not resigned.any(it => it.span == date.span)
-  })
-
   end = unread.map(date => date.months).min_by(months => months.first) else return
-  has_own_job = told.any(stint => may_be_current_work(stint, today))
   for other in 0..passages.size {
     if has_own_job and other != at { continue }
     for edit stint in passages[other].reading.stints {
-      if not (stint.carries_on and stint.entry.is_job()) { continue }
-      stint = Stint { ..with_end(stint, Run(max(end.first, today), end.last)), carries_on: false }
+      if stint.end.carries_on() and stint.entry.is_job() {
+        stint.end_in(Run(max(end.first, today), end.last), :worked_out)
+      }
     }
   }
+}
+
+// Whether the date in this paragraph has already been taken as the end of some period.
+fn is_an_end(passages: [Passage], paragraph: Int, date: Span) -> Bool {
+  passages.any(it => it.reading.stints.any(stint => stint.end.place(it.id) == (paragraph, date)))
 }
 
 // It's copied for each month, and the words are most of it.
@@ -152,19 +148,16 @@ fn carried_on(stint: Stint, month: Month) -> Stint {
   spec start = stint.entry.period.start
 
   // No job runs past a stated end.
-  claim if not stint.carries_on { result == stint }
+  claim if not stint.end.carries_on() { result == stint }
 
   // One that's still going on keeps its wards, hours and pay, and its start never slides later.
-  claim if stint.carries_on {
+  claim if stint.end.carries_on() {
     result == Stint { ..stint, entry: Entry { ..stint.entry, period: result.entry.period } }
       and result.entry.period.start == Run(start.first, min(start.last, month))
       and result.entry.period.end == Run(month, month)
   }
 
-  if stint.carries_on { with_end(stint, Run(month, month)) } else { stint }
-}
-
-fn with_end(stint: Stint, end: Run) -> Stint {
-  period = between(stint.entry.period.start, end) else panic("it began by today")
-  Stint { ..stint, entry: Entry { ..stint.entry, period } }
+  var carried = copy stint
+  if stint.end.carries_on() { carried.end_in(Run(month, month), stint.end) }
+  carried
 }

@@ -1,9 +1,8 @@
 // Ends a current job at a resignation that its own dates don't show, in whichever paragraph.
-import ../reading/paragraph { Hint }
+import ../reading/leave { is_undated_leave_within }
 import ../reading/resignations { Resignation }
-import ../reading/stints { LaterEnd, Stint }
+import ../reading/stints { End, Stint }
 import ../rules/months { Month, Run }
-import ../rules/period { between, fitted }
 import ./story { Passage }
 
 pub fn place_resignations(edit passages: List<Passage>, today: Month) {
@@ -25,7 +24,7 @@ fn end_current_job(edit passages: List<Passage>, at: Int, left: Resignation, tod
 
   // It may only repeat the end of the job just before it.
   if told.last_where(stint => stint.entry.is_job()) is some(last)
-      and not last.carries_on
+      and not last.end.carries_on()
       and last.entry.period.end == months {
     return false
   }
@@ -36,7 +35,7 @@ fn end_current_job(edit passages: List<Passage>, at: Int, left: Resignation, tod
   // To resign during a move is to leave the job that it's a part of.
   ended =
     told.filter(it => it == job or (it.is_current_job(today) and job.entry.may_interrupt(it.entry)))
-  end = LaterEnd { paragraph: passages[at].id, span, quote: passages[at].quote(span) }
+  end = End.resigned(passages[at].id, span, passages[at].quote(span))
   for edit passage in passages[..=at] {
     for position in 0..passage.reading.stints.size {
       if ended.has(passage.reading.stints[position]) {
@@ -53,23 +52,19 @@ fn may_be_left(job: Stint, left: Resignation) -> Bool {
   left.wards.is_empty() or wards.is_empty() or wards.any(ward => left.wards.has(ward))
 }
 
-fn cut_short(edit stints: List<Stint>, at: Int, months: Run, end: LaterEnd) {
-  whole = copy stints[at].entry.period
-  period = between(whole.start, Run(months.first, min(months.last, whole.end.last))) else return
-  edit job = stints[at]
-  (job.entry.period, job.end, job.later_end) = (period, none, end)
-  (job.is_ongoing, job.carries_on) = (false, false)
+fn cut_short(edit stints: List<Stint>, job: Int, months: Run, end: End) {
+  whole = stints[job].entry.period.reach()
+  ending = Run(months.first, min(months.last, whole.last))
+  if ending.last < whole.first { return }
+  stints[job].end_in(ending, end)
 
-  // Its undated leave was taken before it ended.
-  for leave in 0..stints.size {
-    spell = copy stints[leave].entry
-    is_its_own = spell.is_inside_job and spell.period.start.first == whole.start.first
-    if not is_its_own or stints[leave].start is not none { continue }
-    (start, last) =
-      (spell.period.start.shared_with(period.reach()), spell.period.end.shared_with(period.reach()))
-    match fitted(start, last, spell.period.length) {
-      some(within) => stints[leave].entry.period = within
-      none => stints[at].entry.has_unmeasured_break = true
+  // Its undated leave was taken before it ended. If that no longer fits, its length is unknown.
+  reach = stints[job].entry.period.reach()
+  for at in 0..stints.size {
+    if not is_undated_leave_within(stints[at], stints[job]) { continue }
+    match stints[at].entry.period.within(reach) {
+      some(period) => stints[at].entry.period = period
+      none => stints[job].entry.has_unmeasured_break = true
     }
   }
 }

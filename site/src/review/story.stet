@@ -148,7 +148,7 @@ pub fn Story.hints_on(self, passage: Passage) -> List<Hint> {
       hints.push(:partly_unpaid)
     }
 
-    date = stint.start else stint.end else continue
+    date = stint.date_span() else continue
     away = Run(entry.period.start.first + 1, entry.period.end.last)
     for ward in Ward.all {
       scope = Scope { wards: [ward] }

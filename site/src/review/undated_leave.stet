@@ -17,7 +17,7 @@ pub fn place_undated_leave(edit passages: List<Passage>, today: Month) {
   // Leave from a spell on another ward is also leave from the job that the spell is a part of.
   spells = passages
     .flat_map(passage => passage.reading.stints)
-    .filter(stint => stint.entry.has_unmeasured_break and not stint.is_broken)
+    .filter(stint => stint.has_leave_of_unknown_length())
   for edit passage in passages {
     for edit stint in passage.reading.stints {
       if spells.any(spell => spell.entry.interrupts(stint.entry)) {

@@ -19,16 +19,14 @@ pub fn range_in_brief(lowest: Int, highest: Int) -> Text {
 
 // An exact date is shown as the page understood it, and a vague one as it was written.
 pub fn dates_of(stint: Stint, passage: Passage) -> Text {
-  if stint.start is none and not stint.entry.is_job() and stint.end is none {
-    return "during the job"
-  }
+  if stint.date_span() is none and not stint.entry.is_job() { return "during the job" }
 
   period = stint.entry.period
   start = date_label(period.start, stint.start, passage)
-  end = match stint.later_end {
-    some(left) if period.end.length() > 1 => some(left.quote)
-    _ if stint.is_ongoing => some("now")
-    else => date_label(period.end, stint.end, passage)
+  end = match stint.end {
+    :resigned(_, _, quote) if period.end.length() > 1 => some(quote)
+    :ongoing => some("now")
+    else => date_label(period.end, stint.end.span(), passage)
   }
 
   match (start, end) {

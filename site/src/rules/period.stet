@@ -66,6 +66,11 @@ pub fn fitted(start: Run, end: Run, length: Length) -> Period? {
   if 1 <= length.least <= length.most { Period { start: starts, end: ends, length } } else { none }
 }
 
+// Keeps just the readings that lie in these months. It's none if there are none.
+pub fn Period.within(self, months: Run) -> Period? {
+  fitted(@start.shared_with(months), @end.shared_with(months), @length)
+}
+
 // The months that it covers however its dates are read.
 pub fn Period.core(self) -> Run {
   claim every run: Run {

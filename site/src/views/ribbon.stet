@@ -48,7 +48,7 @@ view Segment(source: Source, lane: Int) {
   passage = findings.story.passage(source.paragraph) else return
   tip = "{entry.label()}, {wording.dates_of(source.stint, passage)}"
   has_core = not entry.period.core().is_empty()
-  offset = (source.stint.start else source.stint.end)?.to else 0
+  offset = source.stint.date_span()?.to else 0
 
   <div class="segment" style.--lane={lane}>
     <Bar entry={entry}/>
