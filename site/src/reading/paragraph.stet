@@ -1,10 +1,11 @@
 // Everything that the page reads in one paragraph.
-import ../rules/entry { Entry, Ward }
+import ../rules/entry { Entry }
 import ../rules/months { Month }
 import ./asides { with_asides_marked }
 import ./assertions { Assertion, assertions_in, take_assertions }
 import ./bare_numbers { with_units_carried_on }
 import ./drafts { Draft, drafts_of }
+import ./hints { Hint, describes_job, hint_on_leave, hints_for }
 import ./including { pass_on_to_parts }
 import ./leave { UndatedLeave, place_leave }
 import ./leftovers { Lengths, leftover_assertions }
@@ -12,40 +13,33 @@ import ./moves { rest_of_job }
 import ./open_leave { to_end_of_job }
 import ./openings { with_openings_last }
 import ./pay { place_pay }
-import ./pieces { Piece, has_cue, has_word, sentences_of }
+import ./pieces { Piece, sentences_of }
 import ./resignations { Resignation, resignations_in }
-import ./stints { Stint, Unread, phrases_on_length, stint_of }
-import ./tokens { Span, word_set }
-
-// Something that the nurse could write to be understood better. The span is that of the dates.
-pub type Hint =
-  | unread(Unread, Span)
-  | only_a_year(Span)
-  | no_role
-  | no_ward
-  | several_wards
-  | broken_service
-  | no_dates
-  | undated_leave
-  | leave_off_every_total
-  | leave_from_last_job
-  | unmeasured_leave
-  | open_leave(Span)
-  | open_move(Span)
-  | moved_away(Span, Ward)
-  | personal_time
-  | partly_unpaid
+import ./stints { Stint, phrases_on_length, stint_of }
+import ./tokens { Span }
 
 pub data Reading {
   pieces: List<Piece>,
   stints: List<Stint> = [],
   assertions: List<Assertion> = [],
+  // These go by the paragraph alone, and never change.
   hints: List<Hint> = [],
   undated_leave: List<UndatedLeave> = [],
   // The spells of that which may have been taken from a job, as only the whole statement shows.
   spells_off_any_job: List<Size> = [],
   resignations: List<Resignation> = [],
+  // Each stage that sets the paragraph against the others adds to these.
+  settlements: List<Settlement> = [],
 }
+
+// What the whole statement made of something that a paragraph left open. A span is that of a date.
+pub type Settlement =
+  | resignation_used(Span)
+  | leave_off_every_total
+  | leave_from_last_job
+  | leave_stretched(Span)
+  | move_stretched(Span)
+  | left_out(Span)
 
 pub fn read_paragraph(text: Str, today: Month, is_first_person: Bool = true) -> Reading {
   sentences = sentences_of(text).map(sentence => with_units_carried_on(sentence))
@@ -59,19 +53,15 @@ pub fn read_paragraph(text: Str, today: Month, is_first_person: Bool = true) -> 
   place_pay(edit drafts, sentences, today)
   var lengths = Lengths {}
   for draft in drafts { reading.add(draft, edit lengths, today) }
-  if drafts.is_empty() and reading.assertions.is_empty() and tells_of_job(reading.pieces) {
+  if drafts.is_empty() and reading.assertions.is_empty() and describes_job(reading.pieces) {
     reading.hints.push(:no_dates)
   }
 
   reading.assertions.append(leftover_assertions(narrative, lengths))
   reworded = sentences.map(sentence => with_openings_last(sentence))
   reading.undated_leave = place_leave(edit reading.stints, reworded, today)
-  is_leave_read = drafts.any(draft => not draft.may_be_job())
-    or reading.stints.any(stint => stint.entry.is_inside_job)
-  if reading.stints.any(stint => stint.has_leave_of_unknown_length()) {
-    reading.hints.push(:unmeasured_leave)
-  } else if has_cue(reading.pieces, [:leave]) and not is_leave_read {
-    reading.hints.push(:undated_leave)
+  if hint_on_leave(reading.pieces, drafts, reading.stints) is some(hint) {
+    reading.hints.push(hint)
   }
 
   // A claim's span begins at its amount until it's qualified.
@@ -110,13 +100,12 @@ pub fn Reading.settle_open_ends(edit self, jobs: [Entry], today: Month) {
     date = stint.start else panic("an open period has a start")
     if stretched(stint.entry, jobs, today) is some(entry) {
       @stints.push(Stint { ..stint, entry, is_during: false })
-      @hints.retain(hint => hint != :only_a_year(date))
-      @hints.push(if entry.is_move { :open_move(date) } else { :open_leave(date) })
+      @settlements.push(if entry.is_move { :move_stretched(date) } else { :leave_stretched(date) })
     } else if stint.is_during or stint.is_measured {
       @stints.push(stint)
     } else {
       // Outside a job, nothing bounds leave "from April 2023".
-      @hints.push(:unread(:no_end, date))
+      @settlements.push(:left_out(date))
     }
   }
 
@@ -202,27 +191,8 @@ fn Reading.add(edit self, draft: Draft, edit lengths: Lengths, today: Month) {
   @stints.push(stint)
 }
 
-fn hints_for(stint: Stint) -> List<Hint> {
-  entry = stint.entry
-  var hints = List<Hint>()
-  if stint.has_no_length() and stint.start is some(span) { hints.push(:only_a_year(span)) }
-  if entry.activity == :unnamed_work { hints.push(:no_role) }
-  if entry.activity == :nursing and entry.wards.is_empty() { hints.push(:no_ward) }
-  if entry.wards.size > 1 { hints.push(:several_wards) }
-  if stint.is_broken() { hints.push(:broken_service) }
-  hints
-}
-
 fn dates_of(draft: Draft) -> Span {
   first = draft.start else draft.end else panic("a draft has a date")
   last = draft.end else first
   first.span.through(last.span)
-}
-
-const past_job_words = word_set("was at")
-
-fn tells_of_job(pieces: [Piece]) -> Bool {
-  has_details = pieces.any(piece => piece.meaning is :ward(_) | :unknown_ward | :hours(_))
-    or has_word(pieces, past_job_words)
-  has_details and has_cue(pieces, [:work, :role]) and not has_cue(pieces, [:plan])
 }

@@ -5,6 +5,7 @@ import ../rules/months { Month, Run, full_name, month_of }
 import ../rules/requirement { Experience, Requirement }
 import ../statement { Statement }
 import ./checks { Check, Status, checks_of }
+import ./hints as shown { hints_on }
 import ./story { Story }
 import ./wording { advice_for }
 
@@ -50,7 +51,7 @@ pub fn unexplained_months(text: Str) -> Int {
 
 pub fn hints(text: Str) -> List<Text> {
   story = told(text)
-  story.passages.flat_map(it => story.hints_on(it).map(hint => advice_for(hint, it)))
+  story.passages.flat_map(it => hints_on(story, it).map(hint => advice_for(hint, it)))
 }
 
 pub fn statuses(text: Str) -> List<Status> { checks_of(told(text)).map(check => check.status()) }

@@ -8,10 +8,9 @@ import ./story { Passage }
 pub fn place_resignations(edit passages: List<Passage>, today: Month) {
   for at in 0..passages.size {
     for left in copy passages[at].reading.resignations {
-      if not end_current_job(edit passages, at, left, today) { continue }
-      passages[at].reading.hints.retain(
-        hint => not (hint is :unread(_, span) and span == left.date.span)
-      )
+      if end_current_job(edit passages, at, left, today) {
+        passages[at].reading.settlements.push(:resignation_used(left.date.span))
+      }
     }
   }
 }

@@ -1,11 +1,11 @@
 // A whole statement as the page reads it. This ties each entry of the history to its words.
 import ../reading/asides { is_in_first_person }
-import ../reading/paragraph { Hint, Reading, read_paragraph, settling_keeps, stretched }
+import ../reading/paragraph { Reading, read_paragraph, settling_keeps, stretched }
 import ../reading/stints { Stint }
 import ../reading/tokens { Span }
-import ../rules/entry { Entry, Scope, Ward }
+import ../rules/entry { Entry }
 import ../rules/history { History }
-import ../rules/months { Month, Run }
+import ../rules/months { Month }
 import ../statement { Paragraph }
 import ./pay_of_moves { share_pay_with_moves }
 import ./resigning { place_resignations }
@@ -131,38 +131,3 @@ proof fn sources_have_entries(passages: [Passage]) {
 }
 
 pub fn Story.passage(self, id: Int) -> read Passage? { @passages.first_where(it => it.id == id) }
-
-// A paragraph's own hints, and those that say why it takes months off a job that's told anywhere.
-pub fn Story.hints_on(self, passage: Passage) -> List<Hint> {
-  var hints = copy passage.reading.hints
-  for stint in passage.reading.stints {
-    entry = stint.entry
-    if entry.activity == :personal
-        and @history.may_be_away_from_job(entry)
-        and @relies_on(entry.period.reach(), Scope {})
-        and not hints.has(:personal_time) {
-      hints.push(:personal_time)
-    }
-
-    if entry.may_be_practice() and entry.pay == :partly_unpaid and not hints.has(:partly_unpaid) {
-      hints.push(:partly_unpaid)
-    }
-
-    date = stint.date_span() else continue
-    away = Run(entry.period.start.first + 1, entry.period.end.last)
-    for ward in Ward.all {
-      scope = Scope { wards: [ward] }
-      if @history.moves_away(entry, scope) and @relies_on(away, scope) {
-        hints.push(:moved_away(date, ward))
-      }
-    }
-  }
-
-  hints
-}
-
-fn Story.relies_on(self, months: Run, scope: Scope) -> Bool {
-  @history.entries.any(job => {
-    job.surely_counts(scope) and not job.period.relied_on().shared_with(months).is_empty()
-  })
-}

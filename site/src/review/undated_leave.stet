@@ -1,6 +1,6 @@
 // Sets the leave that has no dates against the jobs in other paragraphs.
 import ../reading/leave { UndatedLeave }
-import ../reading/paragraph { Hint }
+import ../reading/paragraph { Settlement }
 import ../reading/stints { Stint }
 import ../rules/months { Month }
 import ./story { Passage }
@@ -8,9 +8,8 @@ import ./story { Passage }
 pub fn place_undated_leave(edit passages: List<Passage>, today: Month) {
   for at in 0..passages.size {
     for leave in copy passages[at].reading.undated_leave {
-      hint = place(edit passages, at, leave, today) else continue
-      passages[at].reading.hints.retain(it => it != :undated_leave and it != hint)
-      passages[at].reading.hints.push(hint)
+      settlement = place(edit passages, at, leave, today) else continue
+      passages[at].reading.settlements.push(settlement)
     }
   }
 
@@ -27,9 +26,9 @@ pub fn place_undated_leave(edit passages: List<Passage>, today: Month) {
   }
 }
 
-// Takes the leave of the paragraph at this position off the totals, and returns the hint that says
-// so. That's none if it can't have been taken from a nursing job.
-fn place(edit passages: List<Passage>, at: Int, leave: UndatedLeave, today: Month) -> Hint? {
+// Takes the leave of the paragraph at this position off the totals, and says how. That's none
+// if it can't have been taken from a nursing job.
+fn place(edit passages: List<Passage>, at: Int, leave: UndatedLeave, today: Month) -> Settlement? {
   if not leave.spells.is_empty() {
     if not passages.any(it => it.reading.stints.any(job => leave.may_be_from(job, today))) {
       return none

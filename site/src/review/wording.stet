@@ -1,6 +1,6 @@
 // The sentences that the page writes about what it has read.
 import ../reading/conditions { Topic }
-import ../reading/paragraph { Hint }
+import ../reading/hints { Hint }
 import ../reading/stints { Stint, Unread }
 import ../reading/tokens { Span }
 import ../rules/entry { Scope, Ward }

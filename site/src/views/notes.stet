@@ -4,6 +4,7 @@ import widgets/menus { Menu, MenuItem }
 import ../desk
 import ../findings
 import ../review/explaining { Reason, paragraph_above, sentence_for }
+import ../review/hints { hints_on }
 import ../review/story { Passage }
 import ../review/wording
 import ../rules/months { Run, in_words }
@@ -12,7 +13,7 @@ pub view Notes(passage: Passage) {
   story = findings.story
 
   <div class="notes">
-    for at, hint in story.hints_on(passage) key at {
+    for at, hint in hints_on(story, passage) key at {
       <p class="note hint"><Icon name={icons.pencil_line}/>{wording.advice_for(hint, passage)}</p>
     }
     for overlap in findings.overlaps key (overlap.job, overlap.other) {
