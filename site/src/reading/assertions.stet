@@ -17,6 +17,9 @@ import ./wards { claimed_wards }
 // `scope` is none if it's about something that the page doesn't track, such as wound care. `stint`
 // is the position of the one job that it's about, unless it's about the whole career.
 pub data Assertion {
+  // Where its words begin, without its conditions. That's how its amount is found in its sentence.
+  offset: Int,
+  // The words that are quoted and highlighted.
   span: Span,
   needed: Int,
   scope: Scope?,
@@ -41,11 +44,11 @@ pub fn Assertion.qualify(edit self, written: [Piece]) {
 
   words = sentence[from..to]
   @conditions += if @stint is none {
-    shared_conditions(sentence, amount) + conditions_in(words, @span.from)
+    shared_conditions(sentence, amount) + conditions_in(words, @offset)
   } else {
     // For one job, the dates are what's tested. Its pay and place only say which job it is, unless
     // they're claimed apart from those, as in "I had four years of paid work there".
-    conditions_in(words.filter(piece => not piece.is_date()), @span.from).filter(it => {
+    conditions_in(words.filter(piece => not piece.is_date()), @offset).filter(it => {
       is_after = sentence[amount + 1..to].any(piece => piece.span.from == it.span.from)
       it.topic is :when | :continuity or (is_after and not has_date(words))
     })
@@ -72,9 +75,9 @@ pub fn Assertion.qualify(edit self, written: [Piece]) {
 fn Assertion.read_without_options(edit self, sentence: [Piece]) {
   wordings = @conditions.filter_map(it => it.wording)
   if wordings.is_empty() { return }
-  var rest = sentence.filter(piece => not wordings.any(it => it.words.has(piece)))
-  found = take_assertions(edit rest)
-  plain: read Assertion? = found.first_where(it => it.span.from == @span.from)
+  (found, _) =
+    split_off_assertions(sentence.filter(piece => not wordings.any(it => it.words.has(piece))))
+  plain: read Assertion? = found.first_where(it => it.offset == @offset)
   (@scope, @needs_every_ward) = (plain?.scope, plain?.needs_every_ward else false)
 }
 
@@ -90,7 +93,7 @@ pub fn Assertion.apply_options(edit self) {
 }
 
 fn Assertion.amount_in(self, sentence: [Piece]) -> Int {
-  sentence.find_where(piece => piece.span.from == @span.from) else panic("it begins at its amount")
+  sentence.find_where(piece => piece.span.from == @offset) else panic("it begins at its amount")
 }
 
 // The "each" of "two patients each shift" isn't about wards.
@@ -130,9 +133,8 @@ pub fn Assertion.joined_scopes(self) -> List<Scope> {
 
 const lead_ins = word_set(", ; and but including with i i've have also")
 
-// Returns what a sentence asserts about the whole career, and takes those words out of it, so that
-// an assertion is never read as a job that supports it.
-pub fn take_assertions(edit sentence: List<Piece>) -> List<Assertion> {
+// Returns what a sentence asserts about the whole career, and the rest of its words.
+pub fn split_off_assertions(sentence: [Piece]) -> (List<Assertion>, List<Piece>) {
   var found = List<Assertion>(), rest = List<Piece>(), is_career = false
   phrases = with_opening_joined(phrases_of(with_openings_last(sentence)))
   for phrase in with_subjects_joined(phrases).flat_map(it => with_claim_apart(it)) {
@@ -148,8 +150,7 @@ pub fn take_assertions(edit sentence: List<Piece>) -> List<Assertion> {
     if has_date(phrase) { rest.append(without_subject(phrase)) }
   }
 
-  sentence = rest
-  found
+  (found, rest)
 }
 
 // The opening of "In intensive care, I have four years" says what the years were spent on.
@@ -222,8 +223,10 @@ pub fn assertions_in(phrase: [Piece], stint: Int?) -> List<Assertion> {
     scope = scope_of(before, after)
     is_known = stint is not none or is_tracked(before, after)
     last = after.last_where(word => not small_words.has(word.word())) else piece
+    span = piece.span.through(last.span)
     found.push(Assertion {
-      span: piece.span.through(last.span),
+      offset: span.from,
+      span,
       needed: amount.needed(),
       scope: if is_known { some(scope) } else { none },
       stint,

@@ -1,24 +1,21 @@
 // "Including two years in the ICU" is a part of the claim before it, and says all that that did.
 import ./assertions { Assertion }
-import ./pieces { Piece, word_at }
+import ./pieces { Piece, sentence_at, word_at }
 
-// `amounts` has the offset of each assertion's amount, in order.
-pub fn pass_on_to_parts(
-  edit assertions: List<Assertion>,
-  amounts: [Int],
-  sentences: [List<Piece>],
-) {
-  for at in 1..assertions.size {
-    told = sentences.find_last_where(it => it[0].span.from <= amounts[at])
-      else panic("it has a sentence")
+pub fn pass_on_to_parts(edit assertions: List<Assertion>, sentences: [List<Piece>]) {
+  // A part may have parts of its own, so the earlier ones go first.
+  offsets = assertions.map(assertion => assertion.offset)
+  in_order = List.filled_by(offsets.size, at => at).sorted_by(at => offsets[at])
+  for at in in_order {
+    told = sentence_at(sentences, offsets[at])
     sentence = sentences[told]
-    marker = marker_before(sentence, amounts[at]) else continue
+    marker = marker_before(sentence, offsets[at]) else continue
     offset = sentence[marker].span.from
 
     // "This includes" looks back to the sentence before.
     looks_back = sentence[..marker].all(it => it.word() is "this" | "that" | "these" | "it")
     begun = sentences[if looks_back { max(0, told - 1) } else { told }]
-    whole = amounts.find_last_where(amount => begun[0].span.from <= amount < offset) else continue
+    whole = in_order.last_where(it => begun[0].span.from <= offsets[it] < offset) else continue
 
     // A claim that the page doesn't track has no scope to give its hours.
     is_full_time = assertions[whole].scope?.is_full_time else begun.any(piece => {

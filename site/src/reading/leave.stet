@@ -5,6 +5,7 @@ import ../rules/period { Length, fitted, starting }
 import ./activity { stated_activity }
 import ./clauses { clauses_of }
 import ./leave_words { Remark, Side, remarks_on_leave }
+import ./openings { with_openings_last }
 import ./pieces { Piece, has_cue, has_date, nearest_first, wards_in, word_at }
 import ./stints { Stint }
 
@@ -25,9 +26,10 @@ pub fn UndatedLeave.may_be_from(self, job: Stint, today: Month) -> Bool {
 // Returns the leave that has to be set against another paragraph's job.
 pub fn place_leave(
   edit stints: List<Stint>,
-  sentences: [List<Piece>],
+  written: [List<Piece>],
   today: Month,
 ) -> List<UndatedLeave> {
+  sentences = written.map(sentence => with_openings_last(sentence))
   remarks = remarks_on_leave(sentences)
   dated = remarks.filter(remark => dated_as(remark, stints, today) is not none)
   measured = remarks.filter(remark => remark.length() is not none)

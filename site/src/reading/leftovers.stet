@@ -3,11 +3,9 @@
 import ./activity { stated_activity }
 import ./assertions { Assertion, assertions_in, may_be_about_nursing }
 import ./conditions { Condition }
+import ./periods { Lengths }
 import ./pieces { Piece, has_amount, phrases_of, wording_at }
 import ./tokens { word_set }
-
-// The amounts that may give the length of a job, and of any other period.
-pub data Lengths { of_jobs: List<Piece> = [], of_others: List<Piece> = [] }
 
 const before_a_claim = word_set("for have has had with bring offer spent worked stayed")
 const turns = word_set("since with plus to because")

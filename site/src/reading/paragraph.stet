@@ -2,20 +2,19 @@
 import ../rules/entry { Entry }
 import ../rules/months { Month }
 import ./asides { with_asides_marked }
-import ./assertions { Assertion, assertions_in, take_assertions }
+import ./assertions { Assertion, split_off_assertions }
 import ./bare_numbers { with_units_carried_on }
-import ./drafts { Draft, drafts_of }
-import ./hints { Hint, describes_job, hint_on_leave, hints_for }
-import ./including { pass_on_to_parts }
+import ./claims { assertions_of }
+import ./drafts { drafts_of }
+import ./hints { Hint, describes_job, hint_on_leave }
 import ./leave { UndatedLeave, place_leave }
-import ./leftovers { Lengths, leftover_assertions }
 import ./moves { rest_of_job }
 import ./open_leave { to_end_of_job }
-import ./openings { with_openings_last }
 import ./pay { place_pay }
+import ./periods { periods_of }
 import ./pieces { Piece, sentences_of }
 import ./resignations { Resignation, resignations_in }
-import ./stints { Stint, phrases_on_length, stint_of }
+import ./stints { Stint }
 import ./tokens { Span }
 
 pub data Reading {
@@ -42,41 +41,48 @@ pub type Settlement =
   | left_out(Span)
 
 pub fn read_paragraph(text: Str, today: Month, is_first_person: Bool = true) -> Reading {
+  // 1. The sentences, with every word where it was written.
   sentences = sentences_of(text).map(sentence => with_units_carried_on(sentence))
-  var reading = Reading { pieces: sentences.flat_map(sentence => sentence) }
-  var narrative = copy sentences
-  for edit sentence in narrative { reading.assertions.append(take_assertions(edit sentence)) }
+  pieces = sentences.flatten()
 
-  narrative = narrative.map(sentence => with_asides_marked(sentence, is_first_person))
+  // 2. The narrative, which is what's left to tell of periods. The claims about the whole career
+  // come out of it first, so that none is read as a job that supports it.
+  (narrative, on_career) = narrative_of(sentences, is_first_person)
+
+  // 3. The periods. Words about pay may have gone with a claim, so those are sought in the
+  //    sentences.
   var drafts = drafts_of(narrative, today)
-  reading.resignations = resignations_in(narrative, drafts, today)
   place_pay(edit drafts, sentences, today)
-  var lengths = Lengths {}
-  for draft in drafts { reading.add(draft, edit lengths, today) }
-  if drafts.is_empty() and reading.assertions.is_empty() and describes_job(reading.pieces) {
-    reading.hints.push(:no_dates)
+  var periods = periods_of(drafts, today)
+
+  // 4. The leave, which can be put inside a job only once that job has its months.
+  undated_leave = place_leave(edit periods.stints, sentences, today)
+
+  // 5. The claims. Only now is it known which amounts were just the length of some period.
+  assertions = assertions_of(on_career, periods.lengths, narrative, sentences)
+
+  // 6. The hints on the paragraph as a whole, which ask for what no stage has found.
+  var hints = take periods.hints
+  if drafts.is_empty() and on_career.is_empty() and describes_job(pieces) { hints.push(:no_dates) }
+  if hint_on_leave(pieces, drafts, periods.stints) is some(hint) { hints.push(hint) }
+
+  resignations = resignations_in(narrative, drafts, today)
+  Reading { pieces, stints: take periods.stints, assertions, hints, undated_leave, resignations }
+}
+
+// Returns it with the claims that were taken out. The asides are marked in what's left.
+fn narrative_of(
+  sentences: [List<Piece>],
+  is_first_person: Bool,
+) -> (List<List<Piece>>, List<Assertion>) {
+  var narrative = List<List<Piece>>(), on_career = List<Assertion>()
+  for sentence in sentences {
+    (found, rest) = split_off_assertions(sentence)
+    on_career.append(found)
+    narrative.push(with_asides_marked(rest, is_first_person))
   }
 
-  reading.assertions.append(leftover_assertions(narrative, lengths))
-  reworded = sentences.map(sentence => with_openings_last(sentence))
-  reading.undated_leave = place_leave(edit reading.stints, reworded, today)
-  if hint_on_leave(reading.pieces, drafts, reading.stints) is some(hint) {
-    reading.hints.push(hint)
-  }
-
-  // A claim's span begins at its amount until it's qualified.
-  reading.assertions.sort_by(assertion => assertion.span.from)
-  amounts = reading.assertions.map(assertion => assertion.span.from)
-  for edit assertion in reading.assertions {
-    sentence = sentences.last_where(it => it[0].span.from <= assertion.span.from)
-      else panic("it has a sentence")
-    assertion.qualify(sentence)
-  }
-
-  pass_on_to_parts(edit reading.assertions, amounts, sentences)
-  for edit assertion in reading.assertions { assertion.apply_options() }
-  reading.assertions.sort_by(assertion => assertion.span.from)
-  reading
+  (narrative, on_career)
 }
 
 // Takes the whole statement's jobs, since leave or a move may be told in another paragraph.
@@ -159,40 +165,4 @@ spec fn settled(stint: Stint, jobs: [Entry], today: Month) -> Stint? {
     some(entry) => Stint { ..stint, entry, is_during: false }
     none => if stint.is_during or stint.is_measured { stint } else { none }
   }
-}
-
-// Also notes the amounts that the draft may take as its length.
-fn Reading.add(edit self, draft: Draft, edit lengths: Lengths, today: Month) {
-  amounts = phrases_on_length(draft).flat_map(it => it.filter(piece => piece.amount() is not none))
-  stint = stint_of(draft, today) catch unread {
-    @hints.push(:unread(unread, dates_of(draft)))
-    if unread == :in_future { lengths.of_jobs.extend(amounts) }
-    return
-  }
-
-  if stint.entry.is_job() {
-    lengths.of_jobs.extend(amounts)
-  } else {
-    lengths.of_others.extend(amounts)
-  }
-
-  // With both of a job's dates given, its stated length is something to check.
-  has_both_dates = stint.start is not none and stint.end is not :worked_out
-  if has_both_dates and not stint.is_bounded and stint.entry.may_be_practice() {
-    for phrase in phrases_on_length(draft) {
-      @assertions.append(assertions_in(phrase, @stints.size))
-    }
-  }
-
-  for hint in hints_for(stint) {
-    if not @hints.has(hint) { @hints.push(hint) }
-  }
-
-  @stints.push(stint)
-}
-
-fn dates_of(draft: Draft) -> Span {
-  first = draft.start else draft.end else panic("a draft has a date")
-  last = draft.end else first
-  first.span.through(last.span)
 }

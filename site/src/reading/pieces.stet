@@ -128,6 +128,11 @@ pub fn sentences_of(text: Str) -> List<List<Piece>> {
   sentences
 }
 
+// The position of the sentence that has the word at this offset.
+pub fn sentence_at(sentences: [List<Piece>], offset: Int) -> Int {
+  sentences.find_last_where(it => it[0].span.from <= offset) else panic("it has a sentence")
+}
+
 const phrase_openers = word_set(", ; and but then while after before where when which including so")
 const aside_openers = word_set("after before while")
 
