@@ -4,7 +4,7 @@ import ../rules/months { Month, Run }
 import ../rules/period { Length, fitted, starting }
 import ./activity { stated_activity }
 import ./clauses { clauses_of }
-import ./leave_words { Remark, Side, remarks_on_leave }
+import ./leave_words { Remark, remarks_on_leave }
 import ./openings { with_openings_last }
 import ./pieces { Piece, has_cue, has_date, nearest_first, wards_in, word_at }
 import ./stints { Stint }
@@ -22,49 +22,75 @@ pub fn UndatedLeave.may_be_from(self, job: Stint, today: Month) -> Bool {
   job.entry.may_be_practice() and is_in_time
 }
 
-// Adds a stint for each job's undated leave, or else marks the job if that leave has no length.
+// Leave is `dated` if the stint at that position was read from its words. If it wasn't, it's
+// `current` when the nurse is on it now.
+type Timing = dated(Int) | current | undated
+
+// Each is compared with all the others, so its length is read just once.
+data Leave { remark: Remark, timing: Timing, length: Length? }
+
 // Returns the leave that has to be set against another paragraph's job.
 pub fn place_leave(
   edit stints: List<Stint>,
   written: [List<Piece>],
   today: Month,
 ) -> List<UndatedLeave> {
+  if not written.any(sentence => has_cue(sentence, [:leave])) { return [] }
   sentences = written.map(sentence => with_openings_last(sentence))
-  remarks = remarks_on_leave(sentences)
-  dated = remarks.filter(remark => dated_as(remark, stints, today) is not none)
-  measured = remarks.filter(remark => remark.length() is not none)
-  told_apart = measured.filter(remark => not dated.any(it => it.cue() == remark.cue()))
-  for remark in dated {
-    measure(edit stints, remark, told_apart, today)
-    scatter(edit stints, remark, today)
+  told = remarks_on_leave(sentences).map(remark => Leave {
+    remark,
+    timing: timing_of(remark, stints, today),
+    length: remark.length(),
+  })
+
+  // Dated leave is given its length first, since that decides where in a job it can fit.
+  for leave in told {
+    :dated(at) = leave.timing else continue
+    measure(edit stints[at], leave.remark, told)
+    scatter(edit stints[at], leave.remark)
   }
 
-  current = remarks.filter(remark => not dated.has(remark) and is_current(remark, today))
-  jobless = remarks
-    .filter(remark => job_of(remark, stints, current, today) is none and not dated.has(remark))
-    .filter(remark => current.has(remark) or remark.may_be_from_a_job())
-    .filter(remark => not is_repeat(remark, dated, measured))
-    .map(remark => UndatedLeave {
-      spells: remark.spells(),
-      dates: dates_in(clause_of(remark, today)),
-      is_current: current.has(remark),
-    })
+  for leave in told {
+    :dated(at) = leave.timing else continue
+    job = job_of(leave, stints, today) else continue
+    side = leave.remark.side_of(stints[job].position(), sentences)
+    if side == :inside and stints[job].entry.may_be_practice() { confine(edit stints, at, job) }
+  }
 
-  var undated = Map<Int, List<Remark>>()
-  for remark in remarks {
-    job = job_of(remark, stints, current, today) else continue
-    if not stints[job].entry.may_be_practice() { continue }
-    side = remark.side_of(stints[job].position(), sentences)
-    if dated_as(remark, stints, today) is some(leave) {
-      if side == :inside { confine(edit stints, leave, job) }
-    } else if (current.has(remark) or falls_inside(remark, side, stints[job], today))
-        and not is_repeat(remark, dated, measured) {
-      undated.get_or_insert(job, []).push(remark)
+  fresh = told.filter(leave => leave.timing is not :dated(_) and not is_repeat(leave, told))
+  place_undated(edit stints, fresh, sentences, today)
+}
+
+fn timing_of(remark: Remark, stints: [Stint], today: Month) -> Timing {
+  if dated_as(remark, stints, today) is some(at) { return :dated(at) }
+  if is_current(remark, today) { :current } else { :undated }
+}
+
+// Adds a stint for each job's leave, or else marks the job if that leave has no length. Returns the
+// leave that has no job here.
+fn place_undated(
+  edit stints: List<Stint>,
+  undated: [Leave],
+  sentences: [List<Piece>],
+  today: Month,
+) -> List<UndatedLeave> {
+  var by_job = Map<Int, List<Remark>>(), jobless = List<UndatedLeave>()
+  for leave in undated {
+    (remark, is_now) = (leave.remark, leave.timing == :current)
+    match job_of(leave, stints, today) {
+      some(job) => if stints[job].entry.may_be_practice()
+          and (is_now or falls_inside(remark, stints[job], sentences, today)) {
+        by_job.get_or_insert(job, []).push(remark)
+      }
+      none => if is_now or remark.may_be_from_a_job() {
+        dates = dates_in(clause_of(remark, today))
+        jobless.push(UndatedLeave { spells: remark.spells(), dates, is_current: is_now })
+      }
     }
   }
 
-  for job, told in undated {
-    match leave_within(stints[job], told, today) {
+  for job, remarks in by_job {
+    match leave_within(stints[job], remarks, today) {
       some(leave) => stints.push(leave)
       none => stints[job].entry.has_unmeasured_break = true
     }
@@ -88,32 +114,35 @@ fn is_current(remark: Remark, today: Month) -> Bool {
 }
 
 // Gives open leave its length, if that's told apart from it, as in "The leave lasted six months".
-fn measure(edit stints: List<Stint>, remark: Remark, measured: [Remark], today: Month) {
-  length =
-    measured.first_where(it => it.refers_to(remark) or remark.refers_to(it))?.length() else return
-  at = dated_as(remark, stints, today) else return
-  edit stint = stints[at]
+fn measure(edit stint: Stint, remark: Remark, told: [Leave]) {
   if not stint.is_open { return }
+  apart = told.first_where(it => {
+    it.length is not none
+      and it.timing is not :dated(_)
+      and (it.remark.refers_to(remark) or remark.refers_to(it.remark))
+  })
+
+  length = apart?.length else return
   stint.entry.period = starting(stint.entry.period.start, length) else panic("any length fits")
   (stint.is_open, stint.is_measured) = (false, true)
 }
 
 // "A total of six months of leave in 2021" may have been anywhere in that year, a month at a time.
-fn scatter(edit stints: List<Stint>, remark: Remark, today: Month) {
-  at = dated_as(remark, stints, today) else return
-  if remark.is_a_sum() and (stints[at].is_during or stints[at].is_bounded) {
-    stints[at].entry.spells = remark.spells()
+fn scatter(edit stint: Stint, remark: Remark) {
+  if remark.is_a_sum() and (stint.is_during or stint.is_bounded) {
+    stint.entry.spells = remark.spells()
   }
 }
 
 // It's the last job before the remark, or else the next. But one whose date or ward is in the
 // remark's sentence comes first. A move with no end can't hold leave until it's been given one.
-// Leave that's `current` can only be from a current job.
-fn job_of(remark: Remark, stints: [Stint], current: [Remark], today: Month) -> Int? {
+// Current leave can only be from a current job.
+fn job_of(leave: Leave, stints: [Stint], today: Month) -> Int? {
+  remark = leave.remark
   jobs = List
     .filled_by(stints.size, at => at)
     .filter(at => stints[at].entry.is_job() and not stints[at].is_open)
-    .filter(at => not current.has(remark) or stints[at].is_current_job(today))
+    .filter(at => leave.timing != :current or stints[at].is_current_job(today))
 
   jobs.min_by(at => {
     distance = stints[at].position() - remark.cue().span.from
@@ -142,7 +171,9 @@ fn dated_as(remark: Remark, stints: [Stint], today: Month) -> Int? {
   stints.find_where(stint => stint.entry.activity == :leave and has_date_of(clause, stint))
 }
 
-fn falls_inside(remark: Remark, side: Side?, job: Stint, today: Month) -> Bool {
+fn falls_inside(remark: Remark, job: Stint, sentences: [List<Piece>], today: Month) -> Bool {
+  side = remark.side_of(job.position(), sentences)
+
   // "After that" is still inside a job that hasn't ended at that point of the story.
   offset = remark.cue().span.from
   is_open =
@@ -164,10 +195,14 @@ fn are_within_reach(dates: [Run], job: Entry) -> Bool {
 
 // Whether another remark says more about the same leave. That's so if the later one says "the
 // leave", or if it gives the first facts about it.
-fn is_repeat(remark: Remark, dated: [Remark], measured: [Remark]) -> Bool {
-  is_bare = remark.length() is none
-  fuller = dated + measured.filter(_ => is_bare)
-  fuller.any(other => {
+fn is_repeat(leave: Leave, told: [Leave]) -> Bool {
+  (remark, is_bare) = (leave.remark, leave.length is none)
+  told.any(fuller => {
+    if fuller.timing is not :dated(_) and not (is_bare and fuller.length is not none) {
+      return false
+    }
+
+    other = fuller.remark
     is_later = other.cue().span.from > remark.cue().span.from
     is_linked = if is_later { is_bare or other.is_definite() } else { remark.is_definite() }
     is_linked and remark.may_be_same_as(other)
