@@ -2,8 +2,8 @@
 import ../rules/entry { Activity }
 import ./patients { patients }
 import ./pieces {
-  Piece, adds_leave, has_cue, has_date, has_length, nearest_first, phrases_of, wards_in, word_at,
-  wording_at,
+  Piece, adds_leave, has_cue, has_date, has_length, is_sign_of_job, names_work, nearest_first,
+  phrases_of, wards_in, word_at, wording_at,
 }
 import ./titles { gives_other_title, has_nursing_title }
 import ./tokens { word_set }
@@ -19,6 +19,11 @@ pub fn stated_activity(clause: [Piece]) -> Activity? {
   if nearest is :nursing | :unnamed_work and gives_other_title(clause) { return :other_work }
   if nearest != :unnamed_work { return nearest }
   kind_of_work(clause.filter(piece => not piece.is_cue([:profession])))
+}
+
+// Words that say nothing of what the nurse was doing may be about nursing too.
+pub fn may_be_nursing(activity: Activity?) -> Bool {
+  activity is none | some(:nursing | :unnamed_work)
 }
 
 // Finds "during my clinical rotations" or "as part of my RLE".
@@ -41,13 +46,9 @@ fn is_family_care(phrase: [Piece]) -> Bool {
   has_left or not (is_purpose and has_cue(lead, [:work, :role]))
 }
 
-fn tells_of_job(piece: Piece) -> Bool {
-  piece.ward() is not none or piece.is_cue([:work, :role, :title, :workplace])
-}
-
 // "Waiting for a visa to work" does, but "I worked there waiting for a visa" doesn't.
 fn seeks_job(phrase: [Piece]) -> Bool {
-  has_cue(phrase[..(phrase.find_where(tells_of_job) else phrase.size)], [:seeking])
+  has_cue(phrase[..(phrase.find_where(is_sign_of_job) else phrase.size)], [:seeking])
     and not phrase.any(piece => piece.text == "worked")
 }
 
@@ -64,9 +65,7 @@ pub fn is_patient(phrase: [Piece]) -> Bool {
   }
 
   at = phrase.find_where(piece => piece.word() == "with") else return false
-  if has_cue(phrase, [:work, :role, :title]) or phrase.any(piece => patients.has(piece.text)) {
-    return false
-  }
+  if names_work(phrase) or phrase.any(piece => patients.has(piece.text)) { return false }
 
   // A place or a date comes just before it, unlike in "I dealt with sepsis".
   word_at(phrase, at - 1) is "" | "," | "unit" and phrase[at..].any(piece => {
@@ -83,7 +82,7 @@ const after_a_denial = word_set("""
 // These are "I was not a nurse" and "I could not find a job", but not "I never missed work".
 pub fn denies_job(phrase: [Piece]) -> Bool {
   subject = phrase.find_where(piece => piece.word() is "i" | "i've") else return false
-  job = subject + (phrase[subject..].find_where(tells_of_job) else return false)
+  job = subject + (phrase[subject..].find_where(is_sign_of_job) else return false)
   if phrase[job].is_cue([:special_role]) or phrase[job].text == "patients" { return false }
   word = phrase[subject..job].last_where(
     piece => not after_a_denial.has(piece.word()) and not piece.is_ignored()

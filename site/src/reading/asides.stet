@@ -1,9 +1,10 @@
 // Finds the phrases that aren't about the nurse's own work: those about someone or something else,
 // and those about a wish or a membership.
+import ../lists { positions_in }
 import ./assertions { may_be_about_nursing }
 import ./doings { doing_in, is_opener, is_past_tense, without_dates }
 import ./family { is_kin }
-import ./pieces { Piece, has_cue, has_date, has_word, phrases_of, word_at, wording_at }
+import ./pieces { Piece, has_cue, has_date, has_word, names_work, phrases_of, word_at, wording_at }
 import ./tokens { tokens_of, word_set }
 
 type Matter = work | pastime | person | thing
@@ -19,8 +20,7 @@ pub fn with_asides_marked(sentence: [Piece], is_first_person: Bool) -> List<Piec
   matters = matters_of(phrases, is_first_person)
   if matters.all(matter => matter == :work) { return sentence }
 
-  is_dated =
-    List.filled_by(phrases.size, at => at).any(at => matters[at] != :work and has_date(phrases[at]))
+  is_dated = positions_in(phrases).any(at => matters[at] != :work and has_date(phrases[at]))
 
   var marked = List<Piece>()
   for at, phrase in phrases {
@@ -245,8 +245,6 @@ fn is_wish(phrase: [Piece]) -> Bool {
 
   false
 }
-
-fn names_work(words: [Piece]) -> Bool { has_cue(words, [:work, :role, :title]) }
 
 const bodies = word_set("association society federation guild union council league chapter club")
 

@@ -1,13 +1,15 @@
 // Reads what the page calls claims, such as "over four years in intensive care". In the code they
 // are assertions, since `claim` is one of Stet's words.
+import ../lists { positions_in }
 import ../rules/entry { Scope }
-import ./activity { stated_activity }
+import ./activity { may_be_nursing, stated_activity }
 import ./conditions { Condition, conditions_in, is_window }
 import ./extent { extent_of, is_claimed, list_goes_on, shared_conditions }
 import ./openings { with_opening_last, with_openings_last }
 import ./options { with_option }
 import ./pieces {
-  Piece, has_amount, has_cue, has_date, has_word, phrase_around, phrases_of, wards_in, word_at,
+  Piece, has_amount, has_cue, has_date, has_word, is_sign_of_job, names_work, phrase_around,
+  phrases_of, wards_in, word_at,
 }
 import ./stints { refers_back }
 import ./subjects { subject_of, with_claim_apart, with_subjects_joined }
@@ -185,7 +187,7 @@ fn is_about_career(phrase: [Piece], sentence: [Piece]) -> Bool {
 
   // Nor is "I graduated in 2015 and have been an ICU nurse for six years".
   dated = phrases_of(sentence).filter(it => has_date(it))
-  if has_cue(phrase, [:work, :role, :title]) and dated.all(it => is_about_study(it)) {
+  if names_work(phrase) and dated.all(it => is_about_study(it)) {
     return not has_date(phrase) and not refers_back(phrase)
   }
 
@@ -200,7 +202,7 @@ fn is_about_study(phrase: [Piece]) -> Bool {
 }
 
 pub fn may_be_about_nursing(phrase: [Piece]) -> Bool {
-  stated_activity(phrase) is none | some(:nursing | :unnamed_work) and not has_cue(phrase, [:plan])
+  may_be_nursing(stated_activity(phrase)) and not has_cue(phrase, [:plan])
 }
 
 fn without_subject(phrase: [Piece]) -> List<Piece> {
@@ -210,7 +212,7 @@ fn without_subject(phrase: [Piece]) -> List<Piece> {
 
 pub fn assertions_in(phrase: [Piece], stint: Int?) -> List<Assertion> {
   var found = List<Assertion>()
-  claimed = List.filled_by(phrase.size, at => at).filter(at => is_claimed(phrase, at))
+  claimed = positions_in(phrase).filter(at => is_claimed(phrase, at))
   for at, piece in phrase {
     amount = piece.amount() else continue
     if is_window(phrase, at) and not claimed.is_empty() { continue }
@@ -256,8 +258,8 @@ const work_words = word_set("experience nursing practice practiced practised car
 // "I have been married for five years" asserts nothing that an employer would check.
 fn is_about_work(before: [Piece], after: [Piece]) -> Bool {
   both = before + after
-  is_job = has_cue(both, [:work, :role, :title, :workplace]) or has_word(both, work_words)
-  is_job or not wards_in(both).is_empty() or word_at(after, 0) is "in" | "of" | "as" | "at"
+  is_job = both.any(is_sign_of_job) or has_word(both, work_words)
+  is_job or word_at(after, 0) is "in" | "of" | "as" | "at"
 }
 
 const nursing_word = word_set("nursing")

@@ -1,6 +1,6 @@
 // Finds the jobs that weren't worked for all the months that their dates or their length span.
 import ../rules/entry { Activity }
-import ./activity { stated_activity }
+import ./activity { may_be_nursing, stated_activity }
 import ./drafts { Draft }
 import ./patients { patients }
 import ./pieces { Piece, has_cue, has_date, has_word, phrase_around, word_at, wording_at }
@@ -30,7 +30,7 @@ fn is_on_and_off(words: [Piece], job: Activity) -> Bool {
 
 fn is_about_job(phrase: [Piece], job: Activity) -> Bool {
   stated = stated_activity(phrase)
-  stated is none | some(:nursing | :unnamed_work) or stated == job
+  may_be_nursing(stated) or stated == job
 }
 
 const early = word_set("early prematurely midway halfway partway")

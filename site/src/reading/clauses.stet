@@ -50,6 +50,12 @@ pub fn clauses_of(sentence: [Piece], today: Month) -> List<Clause> {
   clauses
 }
 
+// The clause that has this piece of the sentence.
+pub fn clause_with(piece: Piece, sentence: [Piece], today: Month) -> Clause {
+  clauses_of(sentence, today).first_where(clause => clause.pieces.any(it => it.span == piece.span))
+    else panic("a sentence's clauses cover it")
+}
+
 // The positions of the two dates in each range. A lone date is both.
 fn date_groups(sentence: [Piece]) -> List<(Int, Int)> {
   var groups = List<(Int, Int)>(), at = 0

@@ -1,4 +1,5 @@
 // Finds the conditions that a claim may have, such as "recent" or "paid".
+import ../lists { positions_in }
 import ./options { Wording, option_at }
 import ./pieces { Piece, word_at, wording_at }
 import ./tokens { Span, word_set }
@@ -40,7 +41,7 @@ const countries = word_set("""
 
 // The conditions in a claim's words, whose amount is at the offset `amount`.
 pub fn conditions_in(pieces: [Piece], amount: Int) -> List<Condition> {
-  has_employer = List.filled_by(pieces.size, at => at).any(at => is_named_place(pieces, at))
+  has_employer = positions_in(pieces).any(at => is_named_place(pieces, at))
   var found = List<Condition>()
   for at, piece in pieces {
     topic = topic_at(pieces, at) else continue

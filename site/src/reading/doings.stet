@@ -1,4 +1,5 @@
 // Tells the words that put the nurse at work from those that only have a date or name a ward.
+import ../lists { positions_in }
 import ./dates { connectors }
 import ./patients { caring }
 import ./pieces { Piece, has_amount, has_cue, has_date, has_word, phrases_of, word_at }
@@ -102,7 +103,7 @@ fn has_word_for_work(phrase: [Piece]) -> Bool {
 }
 
 pub fn without_dates(phrase: [Piece]) -> List<Piece> {
-  List.filled_by(phrase.size, at => at).filter_map(at => {
+  positions_in(phrase).filter_map(at => {
     is_lead = phrase[at].word() is "in" | "for" | "up" or connectors.has(phrase[at].word())
     is_timed = phrase[at..min(at + Int(is_lead) + 1, phrase.size)].any(
       piece => piece.meaning is :date(_) | :present | :amount(_) | :hours(_)

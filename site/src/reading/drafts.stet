@@ -38,6 +38,12 @@ pub data Draft {
   pay: Pay? = none,
 }
 
+// What its own clauses say or suggest that the nurse was doing.
+pub fn Draft.own_activity(self) -> Activity? { @stated else implied_activity(@own) }
+
+// The position of its start among its own words.
+pub fn Draft.start_position(self) -> Int? { @own.find_where(piece => piece.span == @start?.span) }
+
 // An aside may turn out to be study or leave. If it doesn't, the rest is read as though it weren't
 // there, so that it takes none of a job's details, and it comes last.
 pub fn drafts_of(sentences: [List<Piece>], today: Month) -> List<Draft> {
@@ -94,7 +100,7 @@ fn take_heading(edit drafts: List<Draft>, at: Int) {
   is_next_job = between[from].any(piece => piece.word() == "next") and refers_back(drafts[at].own)
   if not is_under_heading and not is_next_job { return }
 
-  drafts[at].leading = between[from..].flat_map(line => line)
+  drafts[at].leading = between[from..].flatten()
   drafts[at - 1].trailing.truncate(from)
 }
 
@@ -159,7 +165,7 @@ fn add_detail(edit drafts: List<Draft>, sentence: [Piece]) {
 }
 
 fn add_lone_date(edit drafts: List<Draft>, draft: Draft, role: Role, date: Written) {
-  says_something = draft.stated is not none or implied_activity(draft.own) is not none
+  says_something = draft.own_activity() is not none
   match role {
     :start | :since => drafts.push(Draft { ..draft, start: date, is_since: role == :since })
     // A promotion within a job changes none of its dates.
@@ -269,7 +275,7 @@ fn add_end(edit drafts: List<Draft>, ending: Draft, role: Role, date: Written) {
     drafts[at].own.append(ending.own.filter(piece => role != :end or piece.length() is not none))
   } else if role != :finish or ending.gives_length() {
     drafts.push(Draft { ..ending, end: date })
-  } else if (ending.stated else implied_activity(ending.own)) == :study {
+  } else if ending.own_activity() == :study {
     // A graduation is a month of study, from which the wait for a first job can be seen.
     drafts.push(Draft { ..ending, start: date, end: date })
   }
@@ -308,10 +314,8 @@ fn Draft.can_end_with(self, ending: Draft, role: Role) -> Bool {
 }
 
 fn Draft.gives_length(self) -> Bool {
-  is_away = (@stated else implied_activity(@own)) is some(:study | :leave)
+  is_away = @own_activity() is some(:study | :leave)
   if is_away { has_length(@own) } else { has_amount(@own) }
 }
 
-pub fn Draft.may_be_job(self) -> Bool {
-  (@stated else implied_activity(@own)) is not some(:study | :leave | :personal)
-}
+pub fn Draft.may_be_job(self) -> Bool { @own_activity() is not some(:study | :leave | :personal) }

@@ -1,11 +1,12 @@
 // "Including two years in the ICU" is a part of the claim before it, and says all that that did.
+import ../lists { positions_in }
 import ./assertions { Assertion }
 import ./pieces { Piece, sentence_at, word_at }
 
 pub fn pass_on_to_parts(edit assertions: List<Assertion>, sentences: [List<Piece>]) {
   // A part may have parts of its own, so the earlier ones go first.
   offsets = assertions.map(assertion => assertion.offset)
-  in_order = List.filled_by(offsets.size, at => at).sorted_by(at => offsets[at])
+  in_order = positions_in(offsets).sorted_by(at => offsets[at])
   for at in in_order {
     told = sentence_at(sentences, offsets[at])
     sentence = sentences[told]

@@ -1,5 +1,5 @@
 // Settles a job's hours, from all that its paragraph says about them.
-import ./activity { stated_activity }
+import ./activity { may_be_nursing, stated_activity }
 import ./drafts { Draft }
 import ./hours { Hours }
 import ./pieces { Piece, phrase_around, word_at }
@@ -42,7 +42,7 @@ fn are_worked(words: [Piece], hours: Int) -> Bool {
   first = from + (words[from..hours].find_last_where(piece => piece.word() == "i") else 0)
   end = words[hours..to].find_where(piece => reasons.has(piece.word())).map(at => hours + at)
     else to
-  stated_activity(words[first..end]) is none | some(:nursing | :unnamed_work)
+  may_be_nursing(stated_activity(words[first..end]))
     and not other_people.has(word_at(words, hours + 1))
     and not words[first..hours].any(piece => piece.word() is "not" | "never")
 }

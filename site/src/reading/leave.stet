@@ -1,9 +1,10 @@
 // Finds the leave that a paragraph puts inside one of its jobs.
+import ../lists { positions_in }
 import ../rules/entry { Entry }
 import ../rules/months { Month, Run }
 import ../rules/period { Length, fitted, starting }
 import ./activity { stated_activity }
-import ./clauses { clauses_of }
+import ./clauses { clause_with }
 import ./leave_words { Remark, remarks_on_leave }
 import ./openings { with_openings_last }
 import ./pieces { Piece, has_cue, has_date, nearest_first, wards_in, word_at }
@@ -139,8 +140,7 @@ fn scatter(edit stint: Stint, remark: Remark) {
 // Current leave can only be from a current job.
 fn job_of(leave: Leave, stints: [Stint], today: Month) -> Int? {
   remark = leave.remark
-  jobs = List
-    .filled_by(stints.size, at => at)
+  jobs = positions_in(stints)
     .filter(at => stints[at].entry.is_job() and not stints[at].is_open)
     .filter(at => leave.timing != :current or stints[at].is_current_job(today))
 
@@ -156,9 +156,7 @@ fn has_date_of(pieces: [Piece], stint: Stint) -> Bool {
 }
 
 fn clause_of(remark: Remark, today: Month) -> List<Piece> {
-  clause = clauses_of(remark.sentence, today).first_where(it => it.pieces.has(remark.cue()))
-    else panic("a sentence's clauses cover it")
-  clause.pieces
+  clause_with(remark.cue(), remark.sentence, today).pieces
 }
 
 // The stint that was already read from these words. Other leave in that clause is part of it,

@@ -1,4 +1,5 @@
 // Finds how long a dated job, leave or study lasted, among the lengths that are given with it.
+import ../lists { positions_in }
 import ../rules/period { Length }
 import ./amounts { is_rate }
 import ./pieces {
@@ -8,7 +9,7 @@ import ./tokens { word_set }
 
 // `words` are those that may give its length, and they have its date.
 pub fn time_away(words: [Piece]) -> Length? {
-  own = List.filled_by(words.size, at => at).filter(at => {
+  own = positions_in(words).filter(at => {
     words[at].length() is not none and is_about_it(words, at) and not says_when(words, at)
   })
 

@@ -1,8 +1,11 @@
 // Tells a ward that's given as where the nurse worked, or whose patients she had, from one that's
 // only mentioned, and from one that she came to partway through a job.
+import ../lists { positions_in }
 import ./doings { being, doing_in, has_subject, is_opener }
 import ./patients { patients, treatments }
-import ./pieces { Piece, has_cue, has_date, has_word, phrase_around, word_at, wording_at }
+import ./pieces {
+  Piece, has_cue, has_date, has_word, names_work, phrase_around, word_at, wording_at,
+}
 import ./tokens { month_number, word_set }
 
 const links = word_set("""
@@ -76,7 +79,7 @@ fn describes_thing(phrase: [Piece], ward: Int) -> Bool {
   if things.has(noun) or treatments.has(noun) { return true }
   if phrase[ward].text != "emergency" or after_a_ward.has(noun) { return false }
   if phrase.get(ward + 1) is some(next) and not (links.has(noun) or is_opener(next)) {
-    return noun != "" and not has_date(phrase) and not has_cue(phrase, [:work, :role, :title])
+    return noun != "" and not has_date(phrase) and not names_work(phrase)
   }
 
   word_at(phrase, ward - 1) is "an" | "any" | "every"
@@ -95,10 +98,8 @@ fn leads_to_post(clause: [Piece], link: Int) -> Bool {
     "from" => has_cue(lead, [:move, :end])
     "for" | "by" => follows_job or verb == "responsible"
     // Working "with the ICU" is a job only if those are all the words that it has.
-    "with" => being.has(verb)
-      or (follows_job
-        and has_date(clause)
-        and not has_cue(lead[..link - 1], [:work, :role, :title]))
+    "with" =>
+      being.has(verb) or (follows_job and has_date(clause) and not names_work(lead[..link - 1]))
     else => false
   }
 }
@@ -110,7 +111,7 @@ const lately = word_set("""
 // The wards that these undated words put at some time of their own, as "recently" does. If they
 // `follow_dates`, so does joining a ward, or coming to it after something else.
 pub fn joined_partway(words: [Piece], follow_dates: Bool) -> List<Piece> {
-  List.filled_by(words.size, at => at).filter_map(at => {
+  positions_in(words).filter_map(at => {
     if words[at].ward() is none { return none }
     to = phrase_around(words, at).1
     is_sequel = words[..to].any(is_arrival)

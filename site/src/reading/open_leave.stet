@@ -9,7 +9,7 @@ import ./tokens { month_number }
 
 // Given a draft of leave, says whether its one date is the month in which the nurse's leave began.
 pub fn gives_first_month(draft: Draft) -> Bool {
-  date = draft.own.find_where(piece => piece.span == draft.start?.span) else return false
+  date = draft.start_position() else return false
 
   // "For the month of March" gives a length too.
   is_whole = word_at(draft.own, date - 2) == "month" and word_at(draft.own, date - 4) != "in"

@@ -2,7 +2,8 @@
 // grammar reads both. Each piece keeps its span.
 import ./conditions { is_window }
 import ./pieces {
-  Piece, has_amount, has_cue, has_date, has_word, phrase_around, wards_in, word_at, wording_at,
+  Piece, has_amount, has_cue, has_date, has_word, names_work, phrase_around, wards_in, word_at,
+  wording_at,
 }
 import ./tokens { word_set }
 
@@ -83,7 +84,7 @@ fn end_of_body(sentence: [Piece], body: Int) -> Int {
   }
 
   ends.first_where(end => not wards_in(sentence[body..end]).is_empty())
-    else ends.first_where(end => has_cue(sentence[body..end], [:work, :role, :title]))
+    else ends.first_where(end => names_work(sentence[body..end]))
     else ends[0]
 }
 

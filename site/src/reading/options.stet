@@ -2,7 +2,7 @@
 import ../rules/entry { Scope }
 import ./amounts { number_at, unit_of }
 import ./conditions { Topic }
-import ./pieces { Piece, has_word, word_at, wording_at }
+import ./pieces { Piece, has_word, is_sign_of_job, word_at, wording_at }
 import ./tokens { Token, word_set }
 
 pub type Option = paid | continuous | after_registration | within_last(Int)
@@ -128,9 +128,9 @@ const after_an_adjective = word_set("""
 fn describes_work(pieces: [Piece], at: Int) -> Bool {
   next = pieces.get(at + 1) else return true
   after_an_adjective.has(next.text)
-    or next.meaning is :ward(_) | :unknown_ward | :hours(_)
+    or is_sign_of_job(next)
+    or next.meaning is :hours(_)
     or (next.word() != "" and pieces.get(at + 2)?.ward() is not none)
-    or next.is_cue([:work, :role, :title, :workplace])
     or (next.word() is "since" | "after" and pieces[at].word() != "straight")
 }
 

@@ -1,7 +1,8 @@
 // Settles which of a paragraph's jobs each word about pay goes with, and how much of the job.
+import ../lists { positions_in }
 import ../rules/entry { Pay }
 import ../rules/months { Month }
-import ./clauses { Clause, clauses_of }
+import ./clauses { Clause, clause_with }
 import ./drafts { Draft }
 import ./pay_words { pay_at }
 import ./pieces {
@@ -15,9 +16,7 @@ pub fn place_pay(edit drafts: List<Draft>, sentences: [List<Piece>], today: Mont
   for told, sentence in sentences {
     for at, piece in sentence {
       said = pay_at(sentence, at, if told > 0 { sentences[told - 1] } else { [] }) else continue
-      clause = clauses_of(sentence, today).first_where(it => holds(it.pieces, piece))
-        else panic("a sentence's clauses cover it")
-      place(edit drafts, said, sentence, at, clause, today)
+      place(edit drafts, said, sentence, at, clause_with(piece, sentence, today), today)
     }
   }
 
@@ -51,7 +50,7 @@ fn place(
     :undated => if owner is none { none } else { return }
   }
 
-  jobs = List.filled_by(drafts.size, it => it).filter(it => {
+  jobs = positions_in(drafts).filter(it => {
     it != owner
       and drafts[it].may_be_job()
       and not drafts[it].is_aside
@@ -124,7 +123,7 @@ fn as_far_as_it_goes(said: Pay, job: Draft, phrase: [Piece], at: Int) -> Pay? {
 
 // Whether this phrase has the job's date, or is the first in its clause to name a job.
 fn is_main_phrase(draft: Draft, phrase: [Piece]) -> Bool {
-  post = draft.own.first_where(it => it.ward() is not none or it.is_cue([:work, :role, :title]))
+  post = draft.own.first_where(it => it.ward() is not none or it.is_work())
   (has_date(phrase) and phrase.any(piece => holds(draft.own, piece)))
     or (post is some(piece) and holds(phrase, piece))
 }

@@ -1,5 +1,6 @@
 // Turns a paragraph's tokens into pieces that mean something, and groups those into sentences and
 // phrases.
+import ../lists { positions_in }
 import ../rules/entry { Ward }
 import ../rules/months { Run }
 import ../rules/period { Length }
@@ -87,6 +88,16 @@ pub fn Piece.is_cue(self, cues: [Cue]) -> Bool {
 
 pub fn has_cue(pieces: [Piece], cues: [Cue]) -> Bool { pieces.any(piece => piece.is_cue(cues)) }
 
+// It's a word for work, or a nurse's post or title.
+pub fn Piece.is_work(self) -> Bool { @is_cue([:work, :role, :title]) }
+
+pub fn names_work(pieces: [Piece]) -> Bool { pieces.any(piece => piece.is_work()) }
+
+// It's such a word, or a place where a nurse works.
+pub fn is_sign_of_job(piece: Piece) -> Bool {
+  piece.is_work() or piece.ward() is not none or piece.is_cue([:workplace])
+}
+
 pub fn has_date(pieces: [Piece]) -> Bool { pieces.any(piece => piece.is_date()) }
 
 pub fn has_amount(pieces: [Piece]) -> Bool { pieces.any(piece => piece.meaning is :amount(_)) }
@@ -160,7 +171,7 @@ pub fn phrase_around(pieces: [Piece], at: Int) -> (Int, Int) {
 pub fn nearest_first(clause: [Piece]) -> List<List<Piece>> {
   phrases = phrases_of(clause)
   dated = phrases.find_where(phrase => has_date(phrase)) else 0
-  order = List.filled_by(phrases.size, at => at).sorted_by(at => {
+  order = positions_in(phrases).sorted_by(at => {
     is_aside = at != dated and has_word(phrases[at][..1], aside_openers)
     (is_aside, (at - dated).abs())
   })
@@ -300,7 +311,7 @@ fn mark_days_off(edit sentence: List<Piece>) {
 
     (from, to) = phrase_around(sentence, at)
     (lead, next) = (sentence[from..at], word_at(sentence, at + 1))
-    is_in_job = has_cue(lead, [:work, :role, :title]) or not wards_in(lead).is_empty()
+    is_in_job = names_work(lead) or not wards_in(lead).is_empty()
     is_dated = if is_in_job {
       next == "in" and sentence.get(at + 2)?.is_date() == true
     } else {

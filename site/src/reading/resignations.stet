@@ -4,7 +4,7 @@ import ../rules/months { Month }
 import ./clauses { Written, clauses_of }
 import ./doings { is_opener }
 import ./drafts { Draft }
-import ./pieces { Piece, has_cue, wards_in, word_at }
+import ./pieces { Piece, has_cue, is_sign_of_job, wards_in, word_at }
 import ./tokens { word_set }
 
 // `wards` are any that it says she left.
@@ -48,9 +48,7 @@ fn leaves_job(clause: [Piece], verb: Int) -> Bool {
     "left" | "leaving" | "quit" => {
       rest = clause[verb + 1..]
       object = rest[..(rest.find_where(ends_object) else rest.size)]
-      object.is_empty()
-        or object.any(piece => jobs.has(piece.text) or piece.ward() is not none)
-        or has_cue(object, [:work, :role, :title, :workplace])
+      object.is_empty() or object.any(piece => jobs.has(piece.text) or is_sign_of_job(piece))
     }
     else => true
   }

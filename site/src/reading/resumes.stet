@@ -1,4 +1,5 @@
 // Tells a résumé's entries from prose, in text that's pasted.
+import ../lists { positions_in }
 import ./asides { states_subject }
 import ./pieces { Piece, has_cue, has_date, sentences_of, wards_in }
 import ./stints { refers_back }
@@ -6,8 +7,7 @@ import ./tokens { word_set }
 
 // Given text that's cut after each line that ends in a point, says which part a résumé begins in.
 pub fn start_of_resume(parts: [Text]) -> Int? {
-  first = try List
-    .filled_by(parts.size, at => at)
+  first = try positions_in(parts)
     .first_where(at => is_bullet(parts[at]) or gives_dates(parts[at]) or dates_heading(parts, at))
 
   // A bullet goes with the line above it, and dates go with the last heading that has a post.
@@ -35,7 +35,7 @@ fn is_bullet(line: Str) -> Bool {
 
 // A date by itself may be that of a letter.
 fn gives_dates(part: Str) -> Bool {
-  heading = heading_of(part).flat_map(line => line)
+  heading = heading_of(part).flatten()
   dates = heading.count(piece => piece.is_date())
   is_job = not wards_in(heading).is_empty()
     or heading.any(piece => piece.is_cue([:role, :workplace]) or piece.word() == "since")
@@ -66,7 +66,7 @@ fn heading_of(part: Str) -> List<List<Piece>> {
 
 // The "I" of "Staff Nurse I" is a grade.
 fn is_prose(line: [Piece]) -> Bool {
-  words = List.filled_by(line.size, at => at).filter_map(at => {
+  words = positions_in(line).filter_map(at => {
     is_grade = line[at].word() == "i" and line.get(at - 1)?.is_cue([:role, :title]) == true
     if is_grade { none } else { some(line[at]) }
   })

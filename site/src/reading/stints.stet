@@ -2,7 +2,7 @@
 import ../rules/entry { Activity, Entry, Ward }
 import ../rules/months { Month, Run }
 import ../rules/period { Length, Period, between, ending, fitted, starting }
-import ./activity { implied_activity, kind_of_work, stated_activity }
+import ./activity { implied_activity, kind_of_work, may_be_nursing, stated_activity }
 import ./broken_service { is_broken }
 import ./dates { length_of_one }
 import ./drafts { Draft }
@@ -178,21 +178,17 @@ pub fn stint_of(draft: Draft, today: Month) -> Stint {
 
 // Personal time "from March 2020" goes on, but "in March 2020" it may be just an event.
 fn is_from(draft: Draft) -> Bool {
-  date = draft.own.find_where(piece => piece.span == draft.start?.span) else return false
+  date = draft.start_position() else return false
   word_at(draft.own, date - 1) is "from" | "starting"
 }
 
-pub fn context_of(draft: Draft) -> List<Piece> {
-  draft.leading + draft.trailing.flat_map(sentence => sentence)
-}
+pub fn context_of(draft: Draft) -> List<Piece> { draft.leading + draft.trailing.flatten() }
 
-pub fn may_be_practice(draft: Draft) -> Bool {
-  activity_of(draft) is none | some(:nursing | :unnamed_work)
-}
+pub fn may_be_practice(draft: Draft) -> Bool { may_be_nursing(activity_of(draft)) }
 
 fn activity_of(draft: Draft) -> Activity? {
   context = context_of(draft)
-  own = draft.stated else implied_activity(draft.own)
+  own = draft.own_activity()
 
   // A hospital's name alone gives way to "I was an intern there" in the next sentence.
   is_weak = draft.stated is none and wards_in(draft.own).is_empty()
@@ -273,7 +269,7 @@ pub fn phrases_on_length(draft: Draft) -> List<List<Piece>> {
 }
 
 fn stated_length(draft: Draft, activity: Activity) -> Length? {
-  words = phrases_on_length(draft).flat_map(phrase => phrase)
+  words = phrases_on_length(draft).flatten()
   first_amount = words.filter_map(piece => piece.amount()).first()?.length()
   match activity {
     :leave => time_away(words)
@@ -286,7 +282,7 @@ fn stated_length(draft: Draft, activity: Activity) -> Length? {
 fn one_of_several(draft: Draft) -> Period? {
   date = try draft.start
   if date.span != draft.end?.span { return none }
-  piece = try draft.own.first_where(it => it.span == date.span)
+  piece = draft.own[try draft.start_position()]
   whole = Run(date.months.first, (try draft.end).months.last)
   length = try length_of_one(piece.text)
   if length.least < whole.length() { fitted(whole, whole, length) } else { none }
@@ -295,7 +291,7 @@ fn one_of_several(draft: Draft) -> Period? {
 // "Six months between 2018 and 2022" is too short to have run from the one to the other.
 fn somewhere_between(draft: Draft, stated: Length?) -> Period? {
   (start, end, length) = (try draft.start, try draft.end, try stated)
-  at = try draft.own.find_where(piece => piece.span == start.span)
+  at = try draft.start_position()
   whole = try between(start.months, end.months)
   if word_at(draft.own, at - 1) != "between" or whole.core().length() <= length.most { return none }
   if says_how_long(draft.own) { fitted(whole.reach(), whole.reach(), length) } else { none }

@@ -12,7 +12,8 @@ import ./mentions { is_only_mentioned, joined_partway }
 import ./moves { tells_of_move }
 import ./patients { is_about_patients }
 import ./pieces {
-  Piece, has_cue, has_date, has_word, phrase_around, phrases_of, wards_in, word_at, wording_at,
+  Piece, has_cue, has_date, has_word, names_work, phrase_around, phrases_of, wards_in, word_at,
+  wording_at,
 }
 import ./stints { context_of, names_job, refers_back }
 import ./tokens { word_set }
@@ -208,12 +209,12 @@ fn words_on_moves(draft: Draft) -> List<Piece> {
         or has_word(phrase, changes)
         or (tells_of_move(phrase) and draft.own.any(is_plain_posting))
     })
-    .flat_map(phrase => phrase)
+    .flatten()
 }
 
 // The sentences before a job's dates may be what "there" or "I started" is about.
 fn late_arrivals(draft: Draft) -> List<Piece> {
-  later = [phrases_after_start(draft.own).flat_map(phrase => phrase)] + draft.trailing
+  later = [phrases_after_start(draft.own).flatten()] + draft.trailing
   earlier: [Piece] = if names_job(draft) and not refers_back(draft.own) {
     draft.leading
   } else {
@@ -226,12 +227,8 @@ fn late_arrivals(draft: Draft) -> List<Piece> {
 // To outweigh the patients in the job's own clause, another sentence has to be about the job.
 fn names_ward(draft: Draft, moves: [Piece]) -> Bool {
   has_patients = draft.own.any(piece => piece.standing.is_about_patients)
-  remarks = ([draft.leading] + draft.trailing).filter(
-    it => not has_patients or has_cue(it, [:work, :role, :title])
-  )
-  (draft.own + remarks.flat_map(it => it)).any(
-    piece => is_plain_posting(piece) and not moves.has(piece)
-  )
+  remarks = ([draft.leading] + draft.trailing).filter(it => not has_patients or names_work(it))
+  (draft.own + remarks.flatten()).any(piece => is_plain_posting(piece) and not moves.has(piece))
 }
 
 // The phrases that come once a clause has given both a date and a job.

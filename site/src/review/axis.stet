@@ -1,4 +1,5 @@
 // Where months go on a timeline. Every timeline on the page has the same axis.
+import ../lists { positions_in }
 import ../rules/entry { Entry }
 import ../rules/history { History }
 import ../rules/months { Run, month_of, year_of }
@@ -41,8 +42,7 @@ pub fn Axis.ticks(self, most: Int) -> List<Tick> {
 // the top lane is the main line of the career.
 pub fn lanes_of(entries: [Entry]) -> List<Int> {
   var lanes = List.filled(entries.size, 0), placed = List<Int>()
-  longest_first =
-    List.filled_by(entries.size, at => at).sorted_by(at => -entries[at].period.core().length())
+  longest_first = positions_in(entries).sorted_by(at => -entries[at].period.core().length())
   for at in longest_first {
     taken =
       placed.filter(other => entries[other].runs_beside(entries[at])).map(other => lanes[other])
