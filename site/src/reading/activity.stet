@@ -5,6 +5,7 @@ import ./pieces {
   Piece, adds_leave, has_cue, has_date, has_length, is_sign_of_job, names_work, nearest_first,
   phrases_of, wards_in, word_at, wording_at,
 }
+import ./pronouns { first_person }
 import ./titles { gives_other_title, has_nursing_title }
 import ./tokens { word_set }
 
@@ -81,7 +82,7 @@ const after_a_denial = word_set("""
 
 // These are "I was not a nurse" and "I could not find a job", but not "I never missed work".
 pub fn denies_job(phrase: [Piece]) -> Bool {
-  subject = phrase.find_where(piece => piece.word() is "i" | "i've") else return false
+  subject = phrase.find_where(piece => first_person.has(piece.word())) else return false
   job = subject + (phrase[subject..].find_where(is_sign_of_job) else return false)
   if phrase[job].is_cue([:special_role]) or phrase[job].text == "patients" { return false }
   word = phrase[subject..job].last_where(

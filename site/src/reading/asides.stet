@@ -4,14 +4,16 @@ import ../lists { positions_in }
 import ./assertions { may_be_about_nursing }
 import ./doings { doing_in, is_opener, is_past_tense, without_dates }
 import ./family { is_kin }
+import ./job_nouns
 import ./pieces { Piece, has_cue, has_date, has_word, names_work, phrases_of, word_at, wording_at }
+import ./pronouns { own_subjects, signs_of_first_person }
 import ./tokens { tokens_of, word_set }
 
 type Matter = work | pastime | person | thing
 
 // In a statement that has no such paragraph, a name or "she" is taken for the nurse.
 pub fn is_in_first_person(text: Str) -> Bool {
-  tokens_of(text).any(token => token.text is "i" | "i've" | "i'm" | "my")
+  tokens_of(text).any(token => signs_of_first_person.has(token.text))
 }
 
 // Marks each aside. One with no date is left out instead, unless it may describe the workplace.
@@ -93,9 +95,8 @@ fn person_named(phrases: [List<Piece>], at: Int) -> Matter? {
   if is_named { :person } else { none }
 }
 
-const own_pronouns = word_set("i i've i'm i'd i'll we")
 const determiners = word_set("my our the a an this that these his her its their")
-const pronouns = word_set("she he they it this that")
+const third_person = word_set("she he they it this that")
 
 const verbs =
   word_set("has have had been is are was were works worked serves served began ran runs")
@@ -114,7 +115,7 @@ fn subject_of(phrase: [Piece], is_first_person: Bool) -> Matter? {
 
   // It's about the nurse in "When it opened I worked there from…".
   date = phrase.find_where(piece => piece.is_date()) else phrase.size
-  if has_word(lead, own_pronouns) or has_word(phrase[..date], own_pronouns) { return :work }
+  if has_word(lead, own_subjects) or has_word(phrase[..date], own_subjects) { return :work }
 
   rest = words[(try verb)..]
 
@@ -133,7 +134,7 @@ fn subject_of(phrase: [Piece], is_first_person: Bool) -> Matter? {
   is_named = lead.all(piece => piece.word() != "" and not determiners.has(piece.word()))
   is_human = has_cue(rest, [:role, :title]) or rest.any(it => it.text is "works" | "worked")
   if lead[0].word() is "she" | "he"
-      or (is_named and is_human and not pronouns.has(lead[0].word())) {
+      or (is_named and is_human and not third_person.has(lead[0].word())) {
     return if is_first_person { :person } else { :work }
   }
 
@@ -142,7 +143,7 @@ fn subject_of(phrase: [Piece], is_first_person: Bool) -> Matter? {
 
 // Any past tense is a verb after "she" or "the hospital", but not in "nurse assigned to the ICU".
 fn verb_in(words: [Piece]) -> Int? {
-  is_whole = pronouns.has(words[0].word()) or words[0].is_cue([:relative, :personal])
+  is_whole = third_person.has(words[0].word()) or words[0].is_cue([:relative, :personal])
   for at, piece in words {
     has_subject = if at == 1 { is_whole } else { at > 1 and determiners.has(words[0].word()) }
     if verbs.has(piece.text) or (has_subject and is_past_tense(piece.text)) { return at }
@@ -165,10 +166,6 @@ fn is_heading(lead: [Piece], rest: [Piece]) -> Bool {
     or (has_cue(lead, [:workplace]) and word_at(rest, 1) == "as")
 }
 
-const jobs = word_set("""
-  job post position role contract employment work assignment appointment deployment placement project
-  career experience stay rotation time stint service term tenure duty duties shifts hours years dates
-  """)
 const places = word_set("ward unit area department specialty workplace employer")
 
 // These are "my first job was", "the hospital employed me", "the ICU was my ward" and "it lasted".
@@ -193,7 +190,9 @@ fn is_nurses_job(lead: [Piece], rest: [Piece], is_first_person: Bool) -> Bool {
     and after.any(piece => is_job(piece) or places.has(piece.text))
 }
 
-fn is_job(piece: Piece) -> Bool { jobs.has(piece.text) or piece.text == "nursing job" }
+fn is_job(piece: Piece) -> Bool {
+  job_nouns.that_are_subjects.has(piece.text) or piece.text == "nursing job"
+}
 
 const people = word_set("""
   friend friends colleague colleagues classmate coworker mentor preceptor supervisor manager neighbor
@@ -208,7 +207,7 @@ fn is_person(piece: Piece) -> Bool {
 fn subject_of_relative(phrase: [Piece]) -> Matter? {
   date = try phrase.find_where(piece => piece.is_date())
   at = try phrase[..date].find_last_where(piece => piece.word() is "who" | "that" | "which")
-  if has_word(phrase[at..date], own_pronouns) { return none }
+  if has_word(phrase[at..date], own_subjects) { return none }
   if phrase[at].word() == "who" {
     return if at > 0 and is_person(phrase[at - 1]) { :person } else { none }
   }
@@ -231,7 +230,7 @@ fn is_wish(phrase: [Piece]) -> Bool {
   for at, piece in phrase {
     is_found = if word_at(phrase, at - 1) == "my" {
       aims.has(piece.word())
-        and not has_word(phrase, own_pronouns)
+        and not has_word(phrase, own_subjects)
         and wording_at(phrase, at + 1) != "job"
     } else {
       // It's no verb in "Good Hope Hospital" or "a determined nurse".

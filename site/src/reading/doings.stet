@@ -1,8 +1,10 @@
 // Tells the words that put the nurse at work from those that only have a date or name a ward.
 import ../lists { positions_in }
 import ./dates { connectors }
+import ./job_nouns
 import ./patients { caring }
 import ./pieces { Piece, has_amount, has_cue, has_date, has_word, phrases_of, word_at }
+import ./pronouns { prose_subjects }
 import ./tokens { word_set }
 
 // A phrase is `silent` if it has no verb, as "and again" and "St. Luke's" haven't.
@@ -36,9 +38,7 @@ fn shares_date(phrases: [List<Piece>], dated: Int) -> Bool {
 
 const again = word_set("again there")
 
-const subjects = word_set("i i've i'm i'd she he")
-
-pub fn has_subject(words: [Piece]) -> Bool { has_word(words, subjects) }
+pub fn has_subject(words: [Piece]) -> Bool { has_word(words, prose_subjects) }
 
 pub const being = word_set("""
   am i'm was been being stayed remained spent continued based stationed posted placed attached sent
@@ -56,10 +56,6 @@ pub fn is_opener(piece: Piece) -> Bool {
   openers.has(piece.word()) or piece.is_cue([:on_and_off, :occasional])
 }
 
-const job_nouns = word_set("""
-  post position role stint spell assignment duty duties practice practiced practised nights
-  experience
-  """)
 const work_verbs = word_set("""
   led ran headed supervised staffed triaged scrubbed helped specialized specialised rendered did
   acted functioned nursing doing
@@ -75,7 +71,7 @@ pub fn doing_in(phrase: [Piece], needs_no_verb: Bool) -> Doing {
   (verb, rest) = (words[first].word(), words[first..])
   if rest.all(piece => once_more.has(piece.word()) or is_opener(piece)) { return :silent }
   has_verb = words[..first].any(
-    it => subjects.has(it.word()) or it.word() is "have" | "has" | "had"
+    it => prose_subjects.has(it.word()) or it.word() is "have" | "has" | "had"
   ) or is_past_tense(verb)
   is_placed = has_word(words[..first], being)
     or caring.has(verb)
@@ -96,7 +92,8 @@ pub fn doing_in(phrase: [Piece], needs_no_verb: Bool) -> Doing {
 
 // These tell of none in "I have had no patients" and "I have been retired since".
 fn has_word_for_work(phrase: [Piece]) -> Bool {
-  has_noun = phrase.any(piece => job_nouns.has(piece.text) or piece.text == "patients")
+  has_noun =
+    phrase.any(piece => job_nouns.that_show_work.has(piece.text) or piece.text == "patients")
   has_cue(phrase, [:work, :role, :title, :cover, :start, :appointment, :comeback, :move, :finish])
     or (has_noun and not phrase.any(piece => piece.word() == "no"))
     or (has_cue(phrase, [:end]) and not phrase.any(piece => piece.word() == "since"))
@@ -114,7 +111,7 @@ pub fn without_dates(phrase: [Piece]) -> List<Piece> {
 
 fn is_filler(piece: Piece) -> Bool {
   word = piece.word()
-  is_opener(piece) or subjects.has(word) or being.has(word) or word is "have" | "has" | "had"
+  is_opener(piece) or prose_subjects.has(word) or being.has(word) or word is "have" | "has" | "had"
 }
 
 pub fn is_past_tense(word: Str) -> Bool {

@@ -1,5 +1,6 @@
 // How much of a sentence belongs to a claim, and so may put a condition on it.
 import ./conditions { Condition, conditions_in, is_window, topic_at }
+import ./job_nouns
 import ./pieces { Piece, has_cue, phrase_around, word_at }
 import ./tokens { word_set }
 
@@ -66,8 +67,6 @@ fn end_of(sentence: [Piece], amount: Int) -> Int {
   to
 }
 
-const nouns = word_set("experience work practice nursing")
-
 // Whether the phrase that begins at `from` says more about the claim.
 fn goes_on(sentence: [Piece], amount: Int, from: Int) -> Bool {
   (opener, to) = (sentence[from].word(), phrase_around(sentence, from).1)
@@ -82,7 +81,7 @@ fn goes_on(sentence: [Piece], amount: Int, from: Int) -> Bool {
   }
 
   // These are "of paid and continuous experience", "here and abroad" and ", post-registration".
-  noun = sentence[amount..to].find_where(piece => nouns.has(piece.text))
+  noun = sentence[amount..to].find_where(piece => job_nouns.after_conditions.has(piece.text))
   word = from + 1 + Int(word_at(sentence, from + 1) == "post")
   if noun is some(at) and amount + at > from { return true }
   if to == word + 1 and topic_at(sentence, word) is not none { return true }

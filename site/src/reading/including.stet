@@ -2,6 +2,7 @@
 import ../lists { positions_in }
 import ./assertions { Assertion }
 import ./pieces { Piece, sentence_at, word_at }
+import ./pronouns { first_person }
 
 pub fn pass_on_to_parts(edit assertions: List<Assertion>, sentences: [List<Piece>]) {
   // A part may have parts of its own, so the earlier ones go first.
@@ -34,7 +35,7 @@ fn marker_before(sentence: [Piece], amount: Int) -> Int? {
   for at in reverse 0..sentence.size {
     piece = sentence[at]
     if piece.span.from > amount { continue }
-    if piece.word() is "i" | "i've" and word_at(sentence, at - 1) != "which" { return none }
+    if first_person.has(piece.word()) and word_at(sentence, at - 1) != "which" { return none }
     is_marker = piece.word() is "including" | "includes" | "include" | "included"
       or (piece.word() == "which" and word_at(sentence, at - 1) == "of")
       or ["of them", "of which", "of those"].any(ending => piece.text.ends_with(ending))

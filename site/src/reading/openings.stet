@@ -5,6 +5,7 @@ import ./pieces {
   Piece, has_amount, has_cue, has_date, has_word, names_work, phrase_around, wards_in, word_at,
   wording_at,
 }
+import ./pronouns { after_openings }
 import ./tokens { word_set }
 
 pub fn with_openings_last(written: [Piece]) -> List<Piece> {
@@ -17,13 +18,13 @@ pub fn with_openings_last(written: [Piece]) -> List<Piece> {
   sentence
 }
 
-const subjects = word_set("i i've i'd she he we my")
-
 // This is none unless the amount at this position opens the sentence, or a later clause of it.
 pub fn with_opening_last(sentence: [Piece], amount: Int) -> List<Piece>? {
   from = try start_of_opening(sentence, amount)
   end = past_aside(sentence, phrase_around(sentence, amount).1)
-  to = sentence[amount..end].find_where(piece => subjects.has(piece.word())).map(at => amount + at)
+  to = sentence[amount..end]
+      .find_where(piece => after_openings.has(piece.word()))
+      .map(at => amount + at)
     else end
   body = to + Int(word_at(sentence, to) == ",")
 
@@ -50,7 +51,7 @@ fn start_of_opening(sentence: [Piece], amount: Int) -> Int? {
     return none
   }
 
-  is_bare = amount == 0 and subjects.has(word_at(sentence, 1))
+  is_bare = amount == 0 and after_openings.has(word_at(sentence, 1))
   if sentence[from].word() == "for" or is_window(sentence, amount) or is_bare { from } else { none }
 }
 
@@ -61,7 +62,7 @@ fn past_aside(sentence: [Piece], from: Int) -> Int {
   opener = wording_at(sentence, from + 1).cut(' ').0
   if word_at(sentence, from) != "," or not aside_openers.has(opener) { return from }
   to = phrase_around(sentence, from).1
-  has_subject = has_word(sentence[from..min(to + 2, sentence.size)], subjects)
+  has_subject = has_word(sentence[from..min(to + 2, sentence.size)], after_openings)
   if has_subject and wards_in(sentence[from..to]).is_empty() { to } else { from }
 }
 
@@ -89,7 +90,7 @@ fn end_of_body(sentence: [Piece], body: Int) -> Int {
 }
 
 fn is_another_matter(phrase: [Piece]) -> Bool {
-  has_word(phrase, subjects)
+  has_word(phrase, after_openings)
     or has_amount(phrase)
     or has_date(phrase)
     or has_cue(phrase, [:start, :comeback, :move, :end, :plan])

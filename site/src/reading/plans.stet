@@ -3,6 +3,7 @@ import ../rules/entry { Entry, Scope }
 import ../rules/months { Month }
 import ./clauses { Clause, Written, clauses_of }
 import ./drafts { drafts_of }
+import ./job_nouns
 import ./pieces { Piece, has_cue, phrase_around, sentences_of, wording_at }
 import ./stints { Stint, stint_of }
 import ./tokens { word_set }
@@ -51,7 +52,6 @@ fn as_planned(stint: Stint) -> Stint {
 }
 
 const will = word_set("will i'll")
-const job_words = word_set("contract job post position employment stay")
 
 // "I will resign" is read as "I resigned" is. A wish, such as "I hope to", is still no period.
 fn as_if_done(sentence: [Piece]) -> List<Piece> {
@@ -79,7 +79,7 @@ fn cue_of_verb(sentence: [Piece], at: Int) -> Cue? {
   }
 }
 
-fn names_job(words: [Piece]) -> Bool { words.any(piece => job_words.has(piece.text)) }
+fn names_job(words: [Piece]) -> Bool { words.any(piece => job_nouns.that_end.has(piece.text)) }
 
 fn end_in(clause: Clause) -> Written? {
   match clause.mention {

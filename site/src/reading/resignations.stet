@@ -4,6 +4,7 @@ import ../rules/months { Month }
 import ./clauses { Written, clauses_of }
 import ./doings { is_opener }
 import ./drafts { Draft }
+import ./job_nouns
 import ./pieces { Piece, has_cue, is_sign_of_job, wards_in, word_at }
 import ./tokens { word_set }
 
@@ -33,7 +34,6 @@ pub fn resignations_in(
   })
 }
 
-const jobs = word_set("job post position contract employment work nursing employer")
 const after_leaving = word_set("in on at to for because early")
 
 // These are "I resigned", "I left the ICU" and "my contract ended", but not "I quit smoking".
@@ -44,11 +44,12 @@ fn leaves_job(clause: [Piece], verb: Int) -> Bool {
   }
 
   match clause[verb].text {
-    "ended" | "ending" => clause[..verb].any(piece => jobs.has(piece.text))
+    "ended" | "ending" => clause[..verb].any(piece => job_nouns.that_are_left.has(piece.text))
     "left" | "leaving" | "quit" => {
       rest = clause[verb + 1..]
       object = rest[..(rest.find_where(ends_object) else rest.size)]
-      object.is_empty() or object.any(piece => jobs.has(piece.text) or is_sign_of_job(piece))
+      object.is_empty()
+        or object.any(piece => job_nouns.that_are_left.has(piece.text) or is_sign_of_job(piece))
     }
     else => true
   }

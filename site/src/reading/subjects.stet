@@ -1,5 +1,6 @@
 // Keeps a claim together with the words that say what its years were spent on.
 import ./assertions { may_be_about_nursing }
+import ./job_nouns
 import ./pieces { Piece, has_amount, has_cue, has_date, has_word, wards_in, word_at, wording_at }
 import ./tokens { word_set }
 
@@ -40,9 +41,7 @@ fn says_more(phrase: [Piece], later: [List<Piece>]) -> Bool {
   word_at(next, 0) == "," and says_where_or_how(next[1..], not wards_in(subject).is_empty())
 }
 
-const nouns = word_set("experience work practice nursing service care")
-
-fn has_noun(words: [Piece]) -> Bool { words.any(piece => nouns.has(piece.text)) }
+fn has_noun(words: [Piece]) -> Bool { words.any(piece => job_nouns.after_amounts.has(piece.text)) }
 
 const lead_ins = word_set("working specifically entirely exclusively solely wholly primarily")
 

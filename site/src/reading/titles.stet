@@ -1,5 +1,7 @@
 // Tells the title that a job was held under from the other titles that are named near it.
+import ./job_nouns
 import ./pieces { Piece, has_cue, has_word, phrase_around, word_at, wording_at }
+import ./pronouns { first_person }
 import ./tokens { word_set }
 
 // A colleague's title is just a word, and so is the "midwife" of a nurse-midwife.
@@ -21,7 +23,6 @@ fn is_nurse_midwife(sentence: [Piece], at: Int) -> Bool {
 
 fn is_joint(piece: Piece) -> Bool { piece.text is "and" | "&" | "/" | "-" | "a" | "registered" }
 
-const posts = word_set("job post position role title capacity work duties")
 const company = word_set("i with alongside under beside")
 
 // These are "as a pharmacist", "I was a billing clerk" and a résumé's heading.
@@ -44,13 +45,13 @@ fn is_own_title(words: [Piece], at: Int) -> Bool {
     "as" => word_at(words, opener - 1) is not ("such" | "well")
     "was" | "am" | "is" | "been" | "became" | "appointed" => is_about_nurse(words[..opener])
     "i'm" => true
-    "of" => posts.has(wording_at(words, opener - 1))
+    "of" => job_nouns.that_have_titles.has(wording_at(words, opener - 1))
     "to" => wording_at(words, opener - 1) == "promoted"
     "and" | "&" | "/" if has_cue(words[max(0, opener - 1)..opener], [:role, :title, :profession]) =>
       is_own_title(words, opener - 1)
     "(" => not has_article
     "" | "," | "-" | ":" | "|" | "•" => not has_article and not has_word(words[..from], company)
-    else => (posts.has(next) and word_at(words, from - 1) != "the")
+    else => (job_nouns.that_have_titles.has(next) and word_at(words, from - 1) != "the")
       or (words[opener].is_date() and not has_article)
   }
 }
@@ -80,7 +81,10 @@ const before_a_verb = word_set("have had was also then later now first once stil
 // Given the words before a verb, says whether its subject is the nurse or her post.
 fn is_about_nurse(lead: [Piece]) -> Bool {
   subject = lead.last_where(piece => not before_a_verb.has(piece.word())) else return true
-  subject.text is "i" | "i've" | "and" | "but" or posts.has(subject.text) or subject.is_date()
+  first_person.has(subject.text)
+    or subject.text is "and" | "but"
+    or job_nouns.that_have_titles.has(subject.text)
+    or subject.is_date()
 }
 
 pub fn has_nursing_title(words: [Piece]) -> Bool {
