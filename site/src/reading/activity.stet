@@ -74,8 +74,8 @@ pub fn is_patient(phrase: [Piece]) -> Bool {
   })
 }
 
-const denials = word_set("not never no unable away")
-const after_a_denial = word_set("""
+const job_denials = word_set("not never no unable away")
+const between_denial_and_job = word_set("""
   a an the any as in at on to from be been yet longer able find get have practice practise
   practiced practised practicing practising
   """)
@@ -86,9 +86,9 @@ pub fn denies_job(phrase: [Piece]) -> Bool {
   job = subject + (phrase[subject..].find_where(is_sign_of_job) else return false)
   if phrase[job].is_cue([:special_role]) or phrase[job].text == "patients" { return false }
   word = phrase[subject..job].last_where(
-    piece => not after_a_denial.has(piece.word()) and not piece.is_ignored()
+    piece => not between_denial_and_job.has(piece.word()) and not piece.is_ignored()
   )
-  word is some(nearest) and denials.has(nearest.word())
+  word is some(nearest) and job_denials.has(nearest.word())
 }
 
 // "ICU, 2019–2023, including six months of leave" is still a job.

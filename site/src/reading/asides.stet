@@ -54,7 +54,7 @@ fn matters_of(phrases: [List<Piece>], is_first_person: Bool) -> List<Matter> {
   var matters = List<Matter>(), main: Matter? = none
   for at, phrase in phrases {
     before = if phrase[0].word() == "and" { matters.last() } else { main }
-    own = subject_of(phrase, is_first_person) else person_named(phrases, at)
+    own = matter_of_subject(phrase, is_first_person) else person_named(phrases, at)
     is_work = doing_in(phrase, false) == :work
     matter: Matter = match own else before {
       some(:person) => :person
@@ -102,12 +102,12 @@ const verbs =
   word_set("has have had been is are was were works worked serves served began ran runs")
 
 pub fn states_subject(sentence: [Piece]) -> Bool {
-  phrases_of(sentence).any(phrase => subject_of(phrase, true) is not none)
+  phrases_of(sentence).any(phrase => matter_of_subject(phrase, true) is not none)
 }
 
 // It's none for a phrase with no subject, as a résumé's are.
-fn subject_of(phrase: [Piece], is_first_person: Bool) -> Matter? {
-  if subject_of_relative(phrase) is some(other) { return other }
+fn matter_of_subject(phrase: [Piece], is_first_person: Bool) -> Matter? {
+  if matter_of_relative_clause(phrase) is some(other) { return other }
   undated = without_dates(phrase)
   words = undated[(try undated.find_where(piece => not is_opener(piece)))..]
   verb = verb_in(words)
@@ -204,7 +204,7 @@ fn is_person(piece: Piece) -> Bool {
 }
 
 // The date is another's in "a sister who has worked" and "a hospital that has served".
-fn subject_of_relative(phrase: [Piece]) -> Matter? {
+fn matter_of_relative_clause(phrase: [Piece]) -> Matter? {
   date = try phrase.find_where(piece => piece.is_date())
   at = try phrase[..date].find_last_where(piece => piece.word() is "who" | "that" | "which")
   if has_word(phrase[at..date], own_subjects) { return none }

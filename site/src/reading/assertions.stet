@@ -12,7 +12,7 @@ import ./pieces {
   phrases_of, wards_in, word_at,
 }
 import ./stints { refers_back }
-import ./subjects { subject_of, with_claim_apart, with_subjects_joined }
+import ./subjects { spent_on, with_claim_apart, with_subjects_joined }
 import ./tokens { Span, word_set }
 import ./wards { claimed_wards }
 
@@ -66,7 +66,7 @@ pub fn Assertion.qualify(edit self, written: [Piece]) {
 
   if @conditions.is_empty() { return }
   quoted = words.sorted_by(piece => piece.span.from)
-  first = quoted.first_where(piece => not lead_ins.has(piece.word())) else sentence[amount]
+  first = quoted.first_where(piece => not before_a_quote.has(piece.word())) else sentence[amount]
   last = quoted.last_where(piece => not small_words.has(piece.word()) or piece.word() == ")")
     else sentence[amount]
   @span = first.span.through(last.span)
@@ -133,7 +133,7 @@ pub fn Assertion.joined_scopes(self) -> List<Scope> {
   if @needs_every_ward { scope.by_ward() } else { [] }
 }
 
-const lead_ins = word_set(", ; and but including with i i've have also")
+const before_a_quote = word_set(", ; and but including with i i've have also")
 
 // Returns what a sentence asserts about the whole career, and the rest of its words.
 pub fn split_off_assertions(sentence: [Piece]) -> (List<Assertion>, List<Piece>) {
@@ -143,7 +143,10 @@ pub fn split_off_assertions(sentence: [Piece]) -> (List<Assertion>, List<Piece>)
     // A bare number goes the way of the amount that it carries on.
     amount = phrase.first_where(piece => piece.amount() is not none)
     if amount?.is_carried_on == false { is_career = is_about_career(phrase, sentence) }
-    if amount is none or not is_career or not may_be_about_nursing(phrase) or says_when(phrase) {
+    if amount is none
+        or not is_career
+        or not may_be_about_nursing(phrase)
+        or only_dates_an_event(phrase) {
       rest.extend(phrase)
       continue
     }
@@ -164,7 +167,7 @@ fn with_opening_joined(phrases: [List<Piece>]) -> List<List<Piece>> {
 }
 
 // "I left after six months" claims nothing, and is still needed for the job before it.
-fn says_when(phrase: [Piece]) -> Bool {
+fn only_dates_an_event(phrase: [Piece]) -> Bool {
   word_at(phrase, 0) == "after" and assertions_in(phrase, none).is_empty()
 }
 
@@ -217,7 +220,7 @@ pub fn assertions_in(phrase: [Piece], stint: Int?) -> List<Assertion> {
     amount = piece.amount() else continue
     if is_window(phrase, at) and not claimed.is_empty() { continue }
     before = if claimed.any(other => other < at) { phrase[at..at] } else { phrase[..at] }
-    after = subject_of(phrase, at)
+    after = spent_on(phrase, at)
     if amount.qualifier == :under or (stint is none and not is_about_work(before, after)) {
       continue
     }
@@ -240,14 +243,14 @@ pub fn assertions_in(phrase: [Piece], stint: Int?) -> List<Assertion> {
   found
 }
 
-const joints = word_set("and & , plus well")
+const ward_joints = word_set("and & , plus well")
 
 // The wards of "the ICU and the ER" are, but not those of "the ICU or the ER".
 fn are_joined(words: [Piece]) -> Bool {
   first = words.find_where(piece => piece.ward() is not none) else return false
   last = words.find_last_where(piece => piece.ward() is not none) else return false
   between = words[first..last]
-  has_word(between, joints) and not between.any(piece => piece.word() == "or")
+  has_word(between, ward_joints) and not between.any(piece => piece.word() == "or")
 }
 
 const small_words =

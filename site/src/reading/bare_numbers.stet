@@ -22,7 +22,7 @@ pub fn with_units_carried_on(sentence: [Piece]) -> List<Piece> {
       end_of_claim = to
     } else if unit is some(months) and bare_amount_at(tokens, at, months) is some(found) {
       (from, to) = (phrase_around(sentence, at).0, phrase_around(sentence, found.next - 1).1)
-      if carries_on(sentence[from..at], sentence[found.next..to]) {
+      if is_time_on_ward(sentence[from..at], sentence[found.next..to]) {
         pieces.push(Piece {
           meaning: :amount(found.value),
           text: tokens[at..found.next].map(token => token.text).join(" "),
@@ -45,16 +45,16 @@ pub fn with_units_carried_on(sentence: [Piece]) -> List<Piece> {
   pieces
 }
 
-const joints = word_set("""
+const before_a_bare_number = word_set("""
   , ; : ( - & and but then also plus with including by as which another further for only just spent
   have had worked
   """)
 
 // Given the words of its phrase on either side of a number, says whether it's time on a ward.
-fn carries_on(before: [Piece], after: [Piece]) -> Bool {
+fn is_time_on_ward(before: [Piece], after: [Piece]) -> Bool {
   joint = wording_at(before, before.size - 1)
   if after.is_empty() { return joint == "for" and not wards_in(before).is_empty() }
-  joints.has(joint) and not wards_in(after).is_empty() and counts_nothing(after)
+  before_a_bare_number.has(joint) and not wards_in(after).is_empty() and counts_nothing(after)
 }
 
 // Whether the words after a number leave it bare, as "in the ER" does and "ER nurses" doesn't.

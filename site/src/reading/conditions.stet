@@ -84,15 +84,15 @@ pub fn is_window(pieces: [Piece], at: Int) -> Bool {
   is_recent and pieces.get(at)?.amount() is not none
 }
 
-fn is_place(text: Str) -> Bool {
+fn is_kind_of_employer(text: Str) -> Bool {
   text is "hospital" | "clinic" | "medical center" | "medical centre" | "medical city"
 }
 
 // These are all about the employer in "at Al Noor Hospital, a tertiary hospital in Dubai".
 fn describes_place(pieces: [Piece], at: Int) -> Bool {
-  place = at + Int(is_place(wording_at(pieces, at + 1)))
+  place = at + Int(is_kind_of_employer(wording_at(pieces, at + 1)))
   countries.has(pieces[at].text)
-    or (is_place(pieces[place].text) and not is_adjective(pieces, place))
+    or (is_kind_of_employer(pieces[place].text) and not is_adjective(pieces, place))
 }
 
 fn is_adjective(pieces: [Piece], at: Int) -> Bool {
@@ -100,13 +100,13 @@ fn is_adjective(pieces: [Piece], at: Int) -> Bool {
     | "nurse" | "work"
 }
 
-const before_a_name = word_set("a an the at in of with for from ,")
+const before_an_employer = word_set("a an the at in of with for from ,")
 
 // "At Makati Hospital" is one employer, but "in a tertiary hospital" is a setting.
 fn is_named_place(pieces: [Piece], at: Int) -> Bool {
-  if not is_place(pieces[at].text) or is_adjective(pieces, at) { return false }
+  if not is_kind_of_employer(pieces[at].text) or is_adjective(pieces, at) { return false }
   opener = pieces[..at].find_last_where(
-    it => before_a_name.has(it.word()) or it.amount() is not none
+    it => before_an_employer.has(it.word()) or it.amount() is not none
   ) else return at > 0
   is_counted = pieces[max(0, opener - 1)..=opener].any(it => it.amount() is not none)
     and pieces[opener].word() is "of" | ""

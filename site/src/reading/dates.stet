@@ -8,7 +8,7 @@ pub type Date = known(Run) | yearless(Run)
 
 pub const connectors = word_set("to until till til through thru -")
 
-const hedges = word_set("around about approximately approx circa roughly")
+const roughly = word_set("around about approximately approx circa roughly")
 const counted_things = word_set("hours hrs h years months weeks days patients bed beds cases")
 const ordinal_endings = word_set("st nd rd th")
 
@@ -38,7 +38,7 @@ table part_of_year(word: Str, next: Str) -> (Int, Int, Int)? {
 }
 
 pub fn date_at(tokens: [Token], at: Int) -> Found<Date>? {
-  if not hedges.has(text_at(tokens, at)) { return plain_date_at(tokens, at) }
+  if not roughly.has(text_at(tokens, at)) { return plain_date_at(tokens, at) }
   found = try plain_date_at(tokens, at + 1)
   date: Date = match found.value {
     :known(run) => :known(widened(run))
@@ -75,7 +75,7 @@ fn plain_date_at(tokens: [Token], at: Int) -> Found<Date>? {
 pub fn length_of_one(text: Str) -> Length? {
   lengths = text.split_text(" or ").list().filter_map(choice => {
     tokens = tokens_of(choice)
-    match (try plain_date_at(tokens, Int(hedges.has(text_at(tokens, 0))))).value {
+    match (try plain_date_at(tokens, Int(roughly.has(text_at(tokens, 0))))).value {
       :known(run) | :yearless(run) => some(run.length())
     }
   })
@@ -122,7 +122,7 @@ fn decade_at(tokens: [Token], start: Int) -> Found<Date>? {
 
 // Reads "March 2018", "15th March 2018", "March 15, 2018", "Mar '18" or "the summer of 2018".
 fn worded_date_at(tokens: [Token], at: Int) -> Found<Date>? {
-  months = try months_at(tokens, at + Int(text_at(tokens, at) == "the"))
+  months = try months_of_year_at(tokens, at + Int(text_at(tokens, at) == "the"))
   year_position = months.next + Int(text_at(tokens, months.next) is "of" | "," | "in" | "-")
   if text_at(tokens, year_position) is "'" | "’" | "‘"
       and small_number_at(tokens, year_position + 1) is some(short) {
@@ -139,7 +139,7 @@ fn worded_date_at(tokens: [Token], at: Int) -> Found<Date>? {
 }
 
 // The last word decides, so "the end of June" is June, and "late summer" is the summer.
-fn months_at(tokens: [Token], start: Int) -> Found<Run>? {
+fn months_of_year_at(tokens: [Token], start: Int) -> Found<Run>? {
   is_two_parts = text_at(tokens, start) is "early" | "mid"
     and text_at(tokens, start + 1) is "to" | "or"
     and text_at(tokens, start + 2) is "mid" | "late"

@@ -113,8 +113,8 @@ fn add_later_hours(edit drafts: List<Draft>, clause: Clause, today: Month) {
     :undated => return
   }
 
-  names_job = implied_activity(clause.pieces) == :nursing or has_cue(clause.pieces, [:role])
-  if names_job or is_second_job(clause.pieces) { return }
+  is_job_of_its_own = implied_activity(clause.pieces) == :nursing or has_cue(clause.pieces, [:role])
+  if is_job_of_its_own or is_second_job(clause.pieces) { return }
   at = drafts.find_last_where(draft => draft.may_be_job()) else return
   if date.months.first < (drafts[at].end?.months.last else today) {
     drafts[at].later_hours.append(hours_in(clause.pieces))

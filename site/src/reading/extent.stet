@@ -21,7 +21,7 @@ pub fn shared_conditions(sentence: [Piece], amount: Int) -> List<Condition> {
   )
 }
 
-const prepositions = word_set("""
+const condition_openers = word_set("""
   in at on as over within during for from between since after before until while when with without
   both gained
   """)
@@ -32,7 +32,7 @@ const conjunctions = word_set("since after before while when")
 fn start_of(sentence: [Piece], amount: Int) -> Int {
   if word_at(sentence, amount - 1) == "with" { return amount }
   from = phrase_around(sentence, amount).0
-  opens = prepositions.has(sentence[0].word())
+  opens = condition_openers.has(sentence[0].word())
     or (from == 1 and topic_at(sentence, 0) is not none)
     or (sentence[0].word() is "of" | "out" and [3, 4].any(at => is_window(sentence, at)))
   own_words = if conjunctions.has(sentence[0].word()) and word_at(sentence, 1) == "i" {
@@ -41,11 +41,11 @@ fn start_of(sentence: [Piece], amount: Int) -> Int {
     0
   }
 
-  if opens and not stands_alone(sentence, own_words, from) { 0 } else { from }
+  if opens and not has_subject_or_claim(sentence, own_words, from) { 0 } else { from }
 }
 
 // Whether these words have a subject or a claim of their own.
-fn stands_alone(sentence: [Piece], from: Int, to: Int) -> Bool {
+fn has_subject_or_claim(sentence: [Piece], from: Int, to: Int) -> Bool {
   for at in from..to {
     if sentence[at].word() == "i" or is_claimed(sentence, at) { return true }
   }
@@ -59,7 +59,10 @@ pub fn is_claimed(sentence: [Piece], at: Int) -> Bool {
 
 fn end_of(sentence: [Piece], amount: Int) -> Int {
   var to = phrase_around(sentence, amount).1
-  while to < sentence.size and goes_on(sentence, amount, to) { to = phrase_around(sentence, to).1 }
+  while to < sentence.size and adds_to_claim(sentence, amount, to) {
+    to = phrase_around(sentence, to).1
+  }
+
   for at in amount + 1..to {
     if turns_away(sentence, at) { return at }
   }
@@ -68,15 +71,15 @@ fn end_of(sentence: [Piece], amount: Int) -> Int {
 }
 
 // Whether the phrase that begins at `from` says more about the claim.
-fn goes_on(sentence: [Piece], amount: Int, from: Int) -> Bool {
+fn adds_to_claim(sentence: [Piece], amount: Int, from: Int) -> Bool {
   (opener, to) = (sentence[from].word(), phrase_around(sentence, from).1)
   joint = from + Int(opener == ",")
   if conjunctions.has(word_at(sentence, joint)) or opener == "which" {
-    return not stands_alone(sentence, joint + 2, to)
+    return not has_subject_or_claim(sentence, joint + 2, to)
   }
 
-  if opener is not ("," | "and") or stands_alone(sentence, from, to) { return false }
-  if opener == "," and (to == from + 1 or prepositions.has(word_at(sentence, from + 1))) {
+  if opener is not ("," | "and") or has_subject_or_claim(sentence, from, to) { return false }
+  if opener == "," and (to == from + 1 or condition_openers.has(word_at(sentence, from + 1))) {
     return true
   }
 
@@ -88,7 +91,7 @@ fn goes_on(sentence: [Piece], amount: Int, from: Int) -> Bool {
 
   // In "of continuous, full-time, paid experience", the noun is yet to come.
   is_adjective = noun is none and to == from + 2 and word_at(sentence, amount + 1) == "of"
-  is_adjective and to < sentence.size and goes_on(sentence, amount, to)
+  is_adjective and to < sentence.size and adds_to_claim(sentence, amount, to)
 }
 
 // What follows is about the use of the experience, as in "to offer a hospital abroad".
@@ -109,5 +112,5 @@ pub fn list_goes_on(sentence: [Piece], to: Int) -> Bool {
   from = to + Int(word_at(sentence, to) == "," and word_at(sentence, to + 1) == "and")
   if word_at(sentence, from) is not ("," | "and") { return false }
   end = phrase_around(sentence, from).1
-  2 <= end - from <= 4 and not stands_alone(sentence, from, end)
+  2 <= end - from <= 4 and not has_subject_or_claim(sentence, from, end)
 }

@@ -16,7 +16,7 @@ const not_adjectives = word_set("""
   , . ; ( i a an the my and or of in on at as to for from with patient patients ward nursing
   client employer colleague friend
   """)
-const caring = word_set("""
+const caring_for_kin = word_set("""
   care cared caring cares look looked looking nursed nursing nurse tend tended tending attended
   caregiver carer caretaker
   """)
@@ -27,7 +27,7 @@ pub fn relative_at(tokens: [Token], at: Int) -> Found<Cue>? {
   is_looked_after = tokens[at].text == "after" and text_at(tokens, at - 1).starts_with("look")
   next = try after_relative(tokens, at + Int(is_looked_after))
   verb = at - 1 - Int(text_at(tokens, at - 1) is "for" | "of" | "to")
-  is_cared_for = caring.has(text_at(tokens, verb))
+  is_cared_for = caring_for_kin.has(text_at(tokens, verb))
     or text_at(tokens, next) is "nurse" | "private" | "caregiver" | "carer" | "bedside"
   Found { value: if is_cared_for { :family_care } else { :relative }, next }
 }

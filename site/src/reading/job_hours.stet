@@ -30,7 +30,7 @@ pub fn hours_in(words: [Piece]) -> List<Hours> {
   found
 }
 
-const other_people =
+const others_with_hours =
   word_set("nurses staff employees colleagues mother mom mum father parent housewife")
 
 const reasons = word_set("to for because during")
@@ -43,6 +43,6 @@ fn are_worked(words: [Piece], hours: Int) -> Bool {
   end = words[hours..to].find_where(piece => reasons.has(piece.word())).map(at => hours + at)
     else to
   may_be_nursing(stated_activity(words[first..end]))
-    and not other_people.has(word_at(words, hours + 1))
+    and not others_with_hours.has(word_at(words, hours + 1))
     and not words[first..hours].any(piece => piece.word() is "not" | "never")
 }

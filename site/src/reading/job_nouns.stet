@@ -21,8 +21,8 @@ pub const that_show_work =
 
 // "My first job was in the ICU", whose subject isn't the nurse, though it's about her
 pub const that_are_subjects = word_set("""
-  {engagements} {roles} duty stint assignment experience work appointment deployment placement project
-  career stay rotation time service term tenure shifts hours years dates
+  {engagements} {roles} duty stint assignment experience work appointment deployment placement
+  project career stay rotation time service term tenure shifts hours years dates
   """)
 
 const experience = "experience work practice nursing"

@@ -39,9 +39,9 @@ fn remarks_in(sentence: [Piece]) -> List<Remark> {
   remarks
 }
 
-const denials = word_set("no not never without")
+const leave_denials = word_set("no not never without")
 
-const other_people =
+const others_on_leave =
   word_set("colleague colleagues coworker coworkers nurses staff patients who they their")
 
 const covering = word_set("cover covered covering relieved relieving replaced replacing")
@@ -64,7 +64,7 @@ fn Remark.is_own(self) -> Bool {
   lead = @sentence[@from..@at]
   subject = lead.find_last_where(piece => piece.word() is "i" | "my" | "me") else 0
   not lead[subject..].any(
-    it => denials.has(it.text) or other_people.has(it.text) or covering.has(it.text)
+    it => leave_denials.has(it.text) or others_on_leave.has(it.text) or covering.has(it.text)
   )
 }
 
@@ -148,12 +148,12 @@ pub fn Remark.is_now(self) -> Bool {
   words.any(piece => piece.word() is "now" | "currently") and not has_date(words) and not @is_over()
 }
 
-const before_a_verb = word_set("i can could may must")
+const before_leaving = word_set("i can could may must")
 
 // With no job in its paragraph, it isn't in "After that I took a break", "I will need leave" or "I
 // can leave at any time".
 pub fn Remark.may_be_from_a_job(self) -> Bool {
-  is_verb = @cue().text == "leave" and before_a_verb.has(word_at(@sentence, @at - 1))
+  is_verb = @cue().text == "leave" and before_leaving.has(word_at(@sentence, @at - 1))
   if is_verb or has_cue(@sentence[@from..@at], [:plan]) { return false }
   match @stated_side(0) {
     some(side) => side == :inside

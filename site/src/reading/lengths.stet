@@ -10,7 +10,7 @@ import ./tokens { word_set }
 // `words` are those that may give its length, and they have its date.
 pub fn time_away(words: [Piece]) -> Length? {
   own = positions_in(words).filter(at => {
-    words[at].length() is not none and is_about_it(words, at) and not says_when(words, at)
+    words[at].length() is not none and is_about_it(words, at) and not places_its_start(words, at)
   })
 
   found = try (own.first_where(at => has_date(phrase_with(words, at))) else own.first())
@@ -92,7 +92,7 @@ fn ends_it(piece: Piece) -> Bool {
 const landmarks = word_set("before after prior into early pregnant pregnancy gestation notice")
 
 // The lengths in "after two years" and "a month before the birth" say when it began.
-fn says_when(words: [Piece], at: Int) -> Bool {
+fn places_its_start(words: [Piece], at: Int) -> Bool {
   match word_at(words, at - 1 - Int(word_at(words, at - 1) is "a" | "an" | "only" | "just")) {
     "for" | "of" | "lasted" | "lasting" => false
     "at" => true

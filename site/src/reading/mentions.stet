@@ -27,7 +27,7 @@ pub fn is_only_mentioned(clause: [Piece], ward: Int) -> Bool {
 
   if describes_patients(clause, from, link, ward) { return false }
   if clause[ward].is_aside or describes_thing(clause[from..to], ward - from) { return true }
-  if link is some(at) and not leads_to_post(clause, at) { return true }
+  if link is some(at) and not links_to_workplace(clause, at) { return true }
 
   // A résumé lists duties with any verb, as in "Delivered care in the ICU".
   is_duty = link is some(at) and clause[at].word() == "in" and word_at(clause, at + 1) == "the"
@@ -85,16 +85,16 @@ fn describes_thing(phrase: [Piece], ward: Int) -> Bool {
   word_at(phrase, ward - 1) is "an" | "any" | "every"
 }
 
-const sending = word_set("assigned deployed redeployed seconded rotated belonged")
+const posting_verbs = word_set("assigned deployed redeployed seconded rotated belonged")
 
-fn leads_to_post(clause: [Piece], link: Int) -> Bool {
+fn links_to_workplace(clause: [Piece], link: Int) -> Bool {
   (lead, verb) = (clause[..link], wording_at(clause, link - 1))
   follows_job = has_cue(lead[max(0, link - 1)..], [:work, :role, :title, :start])
   match clause[link].word() {
     "in" | "at" | "on" | "of" | "as" | "between" | "within" => true
     "to" => being.has(verb)
       or lead.all(is_opener)
-      or lead.any(it => sending.has(it.text) or it.is_cue([:move, :comeback, :appointment]))
+      or lead.any(it => posting_verbs.has(it.text) or it.is_cue([:move, :comeback, :appointment]))
     "from" => has_cue(lead, [:move, :end])
     "for" | "by" => follows_job or verb == "responsible"
     // Working "with the ICU" is a job only if those are all the words that it has.
@@ -117,7 +117,7 @@ pub fn joined_partway(words: [Piece], follow_dates: Bool) -> List<Piece> {
     is_sequel = words[..to].any(is_arrival)
       or words.first_where(piece => not is_opener(piece))?.word() == "after"
       or (word_at(words, to) == "after" and not words[at].standing.is_about_patients)
-    if says_when(words[..to]) or (follow_dates and is_sequel) { some(words[at]) } else { none }
+    if names_a_time(words[..to]) or (follow_dates and is_sequel) { some(words[at]) } else { none }
   })
 }
 
@@ -127,7 +127,7 @@ fn is_arrival(piece: Piece) -> Bool {
 }
 
 // These are "recently", "last month" and "in June".
-fn says_when(words: [Piece]) -> Bool {
+fn names_a_time(words: [Piece]) -> Bool {
   for at, piece in words {
     is_time = month_number(piece.word()) is not none or piece.word() is "week" | "month" | "year"
     if is_time and word_at(words, at - 1) is "in" | "last" | "this" { return true }

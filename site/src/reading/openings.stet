@@ -21,7 +21,7 @@ pub fn with_openings_last(written: [Piece]) -> List<Piece> {
 // This is none unless the amount at this position opens the sentence, or a later clause of it.
 pub fn with_opening_last(sentence: [Piece], amount: Int) -> List<Piece>? {
   from = try start_of_opening(sentence, amount)
-  end = past_aside(sentence, phrase_around(sentence, amount).1)
+  end = past_insertion(sentence, phrase_around(sentence, amount).1)
   to = sentence[amount..end]
       .find_where(piece => after_openings.has(piece.word()))
       .map(at => amount + at)
@@ -40,13 +40,13 @@ pub fn with_opening_last(sentence: [Piece], amount: Int) -> List<Piece>? {
   sentence[..from] + sentence[body..last] + opening + sentence[last..]
 }
 
-const lead_ins =
+const before_an_opening_amount =
   word_set("for over during in the these my a some total period of past last previous first")
 
 // It begins as "For six years", "Over the past six years" and "Six years I…" do.
 fn start_of_opening(sentence: [Piece], amount: Int) -> Int? {
   var from = amount
-  while lead_ins.has(word_at(sentence, from - 1)) { from -= 1 }
+  while before_an_opening_amount.has(word_at(sentence, from - 1)) { from -= 1 }
   if from > 0 and word_at(sentence, from - 1) is not ("," | ";" | "and" | "but" | "then") {
     return none
   }
@@ -55,12 +55,12 @@ fn start_of_opening(sentence: [Piece], amount: Int) -> Int? {
   if sentence[from].word() == "for" or is_window(sentence, amount) or is_bare { from } else { none }
 }
 
-const aside_openers = word_set("as at in with without while")
+const before_an_insertion = word_set("as at in with without while")
 
 // The opening takes in all of "For six years, as a staff nurse," if a subject follows.
-fn past_aside(sentence: [Piece], from: Int) -> Int {
+fn past_insertion(sentence: [Piece], from: Int) -> Int {
   opener = wording_at(sentence, from + 1).cut(' ').0
-  if word_at(sentence, from) != "," or not aside_openers.has(opener) { return from }
+  if word_at(sentence, from) != "," or not before_an_insertion.has(opener) { return from }
   to = phrase_around(sentence, from).1
   has_subject = has_word(sentence[from..min(to + 2, sentence.size)], after_openings)
   if has_subject and wards_in(sentence[from..to]).is_empty() { to } else { from }

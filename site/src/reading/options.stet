@@ -30,7 +30,7 @@ pub fn option_at(pieces: [Piece], at: Int, topic: Topic, amount: Int) -> Wording
   (option, from, to) = try match topic {
     :when => window_at(pieces, at, amount)
     :continuity => continuity_at(pieces, at, amount).map(((a, b)) => (Option.continuous, a, b))
-    :pay => pay_at(pieces, at).map(((a, b)) => (Option.paid, a, b))
+    :pay => paid_at(pieces, at).map(((a, b)) => (Option.paid, a, b))
     :registration =>
       registration_at(pieces, at, amount).map(((a, b)) => (Option.after_registration, a, b))
     :setting | :country => none
@@ -110,7 +110,7 @@ fn continuity_at(pieces: [Piece], at: Int, amount: Int) -> (Int, Int)? {
   }
 }
 
-fn pay_at(pieces: [Piece], at: Int) -> (Int, Int)? {
+fn paid_at(pieces: [Piece], at: Int) -> (Int, Int)? {
   match (word_at(pieces, at - 1), pieces[at].word()) {
     (_, "paid" | "salaried" | "remunerated" | "compensated") if describes_work(pieces, at) =>
       (at, at + 1)

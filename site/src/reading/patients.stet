@@ -30,14 +30,14 @@ pub fn is_about_patients(clause: [Piece], ward: Int) -> Bool {
       return true
     }
 
-    if is_about_nurse(clause, at) { break }
+    if returns_to_nurse(clause, at) { break }
   }
 
   false
 }
 
 // A verb is the nurse's own, unless it's as in "patients transferred" or "transferred from".
-fn is_about_nurse(clause: [Piece], at: Int) -> Bool {
+fn returns_to_nurse(clause: [Piece], at: Int) -> Bool {
   if clause[at].word() is "i" | "then" | "later" | "eventually" { return true }
   before = wording_at(clause, at - 1)
   is_theirs = patients.has(before) or before is "who" | "were" or word_at(clause, at + 1) == "from"

@@ -21,7 +21,7 @@ pub fn place_pay(edit drafts: List<Draft>, sentences: [List<Piece>], today: Mont
   }
 
   for at in 1..drafts.size {
-    if drafts[at].pay is none { drafts[at].pay = carried_on(drafts[..at], drafts[at]) }
+    if drafts[at].pay is none { drafts[at].pay = inherited_pay(drafts[..at], drafts[at]) }
   }
 }
 
@@ -38,13 +38,13 @@ fn place(
   owner = drafts.find_where(draft => is_told_of(draft, piece))
   if owner is some(job) {
     add_pay(edit drafts[job], as_far_as_it_goes(said, drafts[job], phrase, at - from))
-    if stands_alone(drafts[job]) { return }
+    if is_whole_job(drafts[job]) { return }
   }
 
   // What's left is a claim, or a dated remark such as "I was hired in 2019". Either is about a part
   // of a job, but a claim of paid work is no evidence for itself.
   is_claim = phrase.any(it => it.word() is "experience" | "have")
-  if is_elsewhere(phrase) or (said == :paid and is_claim) { return }
+  if is_other_volunteering(phrase) or (said == :paid and is_claim) { return }
   date = match clause.mention {
     :range(start, _) | :lone(_, start) => some(start.months)
     :undated => if owner is none { none } else { return }
@@ -79,7 +79,7 @@ fn add_pay(edit draft: Draft, said: Pay?) {
 }
 
 // It has all its dates and a place of its own, so it says nothing of another job's pay.
-fn stands_alone(draft: Draft) -> Bool {
+fn is_whole_job(draft: Draft) -> Bool {
   has_place = not wards_in(draft.own).is_empty()
     or has_cue(draft.own, [:workplace])
     or draft.own.any(piece => piece.word() is "at" | "with")
@@ -100,7 +100,7 @@ fn as_far_as_it_goes(said: Pay, job: Draft, phrase: [Piece], at: Int) -> Pay? {
   next = word_at(phrase, at + 1)
   if word_at(phrase, 0) is "after" | "before"
       and not has_date(phrase)
-      and not is_elsewhere(phrase) {
+      and not is_other_volunteering(phrase) {
     return if said == :paid { :paid } else { :partly_unpaid }
   }
 
@@ -112,7 +112,10 @@ fn as_far_as_it_goes(said: Pay, job: Draft, phrase: [Piece], at: Int) -> Pay? {
   // over.
   is_offer = is_verb and next is "to" | "for" and not has_length(phrase)
   is_present = has_pair(phrase, "i", "am") or has_pair(phrase, "i", "volunteer")
-  if is_offer or is_elsewhere(phrase) or (is_present and job.end is not none) { return none }
+  if is_offer or is_other_volunteering(phrase) or (is_present and job.end is not none) {
+    return none
+  }
+
   is_part = has_word(phrase, parts)
     or phrase.any(piece => piece.word() == "also")
     or (has_length(phrase) and job.end is not none)
@@ -128,12 +131,12 @@ fn is_main_phrase(draft: Draft, phrase: [Piece]) -> Bool {
     or (post is some(piece) and holds(phrase, piece))
 }
 
-const other_times = word_set("also weekends sundays spare mission missions previously afterwards")
+const on_the_side = word_set("also weekends sundays spare mission missions previously afterwards")
 
 // These are "I also volunteered at my church" and "Before that I was a volunteer".
-fn is_elsewhere(phrase: [Piece]) -> Bool {
+fn is_other_volunteering(phrase: [Piece]) -> Bool {
   is_volunteering = phrase.any(piece => piece.text.starts_with("volunt"))
-  is_other_time = has_word(phrase, other_times)
+  is_other_time = has_word(phrase, on_the_side)
     or [("before", "that"), ("after", "that"), ("free", "time"), ("days", "off")].any(
       ((first, second)) => has_pair(phrase, first, second)
     )
@@ -150,7 +153,7 @@ fn has_pair(phrase: [Piece], first: Str, second: Str) -> Bool {
 
 // A volunteer is still one in "…and in the ICU from 2020", and in the rest of a job after a move. A
 // move that has an end of its own may have been to a paid job.
-fn carried_on(earlier: [Draft], draft: Draft) -> Pay? {
+fn inherited_pay(earlier: [Draft], draft: Draft) -> Pay? {
   if draft.has_no_verb { return earlier[earlier.size - 1].pay }
   pay = try (try earlier.first_where(job => job.end is not none and job.end == draft.start)).pay
   if pay == :paid or draft.has_taken_rest() or draft.is_since { pay } else { :partly_unpaid }

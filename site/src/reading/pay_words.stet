@@ -12,8 +12,8 @@ table pay_for(text: Str) -> Pay? {
   else => none
 }
 
-const denials = word_set("not never no non without")
-const after_a_denial = word_set("a an any as be been being get receive even on the")
+const pay_denials = word_set("not never no non without")
+const between_denial_and_pay = word_set("a an any as be been being get receive even on the")
 
 // `earlier` is the sentence before, which "It was unpaid" is about.
 pub fn pay_at(sentence: [Piece], at: Int, earlier: [Piece]) -> Pay? {
@@ -30,8 +30,8 @@ pub fn pay_at(sentence: [Piece], at: Int, earlier: [Piece]) -> Pay? {
   is_taken_on = is_hiring(sentence[at]) and rest.any(it => pay_for(it.text) == :unpaid)
   if is_payer or is_taken_on { return none }
 
-  nearest = lead.last_where(piece => not after_a_denial.has(piece.word()))
-  if not denials.has(nearest?.word() else "") { return said }
+  nearest = lead.last_where(piece => not between_denial_and_pay.has(piece.word()))
+  if not pay_denials.has(nearest?.word() else "") { return said }
   if said == :paid and not is_hiring(sentence[at]) { :unpaid } else { none }
 }
 

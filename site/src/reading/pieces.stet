@@ -145,7 +145,7 @@ pub fn sentence_at(sentences: [List<Piece>], offset: Int) -> Int {
 }
 
 const phrase_openers = word_set(", ; and but then while after before where when which including so")
-const aside_openers = word_set("after before while")
+const other_time_openers = word_set("after before while")
 
 // Cuts at commas and conjunctions, each of which begins the next phrase.
 pub fn phrases_of(pieces: [Piece]) -> List<List<Piece>> {
@@ -166,14 +166,14 @@ pub fn phrase_around(pieces: [Piece], at: Int) -> (Int, Int) {
   (from, to)
 }
 
-// A clause's phrases, beginning with the one that has its date. An aside such as "after working
+// A clause's phrases, beginning with the one that has its date. One such as "after working
 // abroad" is about some other time, so it comes last.
 pub fn nearest_first(clause: [Piece]) -> List<List<Piece>> {
   phrases = phrases_of(clause)
   dated = phrases.find_where(phrase => has_date(phrase)) else 0
   order = positions_in(phrases).sorted_by(at => {
-    is_aside = at != dated and has_word(phrases[at][..1], aside_openers)
-    (is_aside, (at - dated).abs())
+    is_other_time = at != dated and has_word(phrases[at][..1], other_time_openers)
+    (is_other_time, (at - dated).abs())
   })
 
   order.map(at => phrases[at])
@@ -278,12 +278,12 @@ fn meaning_at(tokens: [Token], at: Int, earlier: [Piece]) -> Found<Meaning> {
   }
 }
 
-const sending = word_set("sent sending submitted submitting emailed emailing")
+const sending_verbs = word_set("sent sending submitted submitting emailed emailing")
 const applications = word_set("cv cvs resume resumes résumé résumés application applications")
 
 // Reads "sent my CV" or "sending out applications".
 fn after_application(tokens: [Token], at: Int) -> Int? {
-  if not sending.has(tokens[at].text) { return none }
+  if not sending_verbs.has(tokens[at].text) { return none }
   [1, 2, 3]
     .first_where(ahead => applications.has(text_at(tokens, at + ahead)))
     .map(it => at + it + 1)

@@ -74,17 +74,19 @@ fn cue_of_verb(sentence: [Piece], at: Int) -> Cue? {
     "leave" if before is "can" | "could" | "may" | "to" => :plan
     "move" | "transfer" if is_own_act => :move
     "end" | "ends" | "expire" | "expires" | "finish" | "finishes"
-      if names_job(sentence[phrase_around(sentence, at).0..at]) => :end
+      if names_what_ends(sentence[phrase_around(sentence, at).0..at]) => :end
     else => none
   }
 }
 
-fn names_job(words: [Piece]) -> Bool { words.any(piece => job_nouns.that_end.has(piece.text)) }
+fn names_what_ends(words: [Piece]) -> Bool {
+  words.any(piece => job_nouns.that_end.has(piece.text))
+}
 
 fn end_in(clause: Clause) -> Written? {
   match clause.mention {
     :lone(:end, date) => date
-    :lone(:until, date) if names_job(clause.pieces) or has_cue(clause.pieces, [:work]) => date
+    :lone(:until, date) if names_what_ends(clause.pieces) or has_cue(clause.pieces, [:work]) => date
     else => none
   }
 }

@@ -13,7 +13,7 @@ pub const signs_of_first_person = word_set("{i} i'm my")
 // A phrase that has one of these is about her, whoever else it names.
 pub const own_subjects = word_set("{i} i'm i'd i'll we")
 
-// A line with none of these is read as a résumé's. Whether "she" is the nurse is settled elsewhere.
+// A line with none of these is read as a résumé's. asides.stet says who "she" is.
 pub const prose_subjects = word_set("{i} i'm i'd she he")
 
 // These begin the main clause after an opening such as "For six years".

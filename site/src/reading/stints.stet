@@ -120,7 +120,7 @@ pub fn stint_of(draft: Draft, today: Month) -> Stint {
     if is_summary(draft) { fail Unread.no_workplace }
   }
 
-  is_ongoing = draft.end is none and not draft.is_during and goes_on(draft)
+  is_ongoing = draft.end is none and not draft.is_during and is_still_going_on(draft)
   length = stated_length(draft, activity)
   is_move = activity == :nursing and draft.is_move()
   is_beside = activity == :personal and is_beside_work(draft)
@@ -217,13 +217,13 @@ fn has_other_title(draft: Draft) -> Bool {
 
 const employer_words = word_set("at")
 
-pub fn names_job(draft: Draft) -> Bool {
+pub fn names_post_or_employer(draft: Draft) -> Bool {
   has_cue(draft.own, [:role, :workplace]) or has_word(draft.own, employer_words)
 }
 
 // "I have been a nurse since 2014" describes no job, and would hide every gap if it counted.
 fn is_summary(draft: Draft) -> Bool {
-  draft.is_since and not names_job(draft) and wards_of(draft).is_empty()
+  draft.is_since and not names_post_or_employer(draft) and wards_of(draft).is_empty()
 }
 
 const present_words = word_set("still currently presently current now since")
@@ -232,7 +232,7 @@ const onward = word_set("onward onwards")
 const same_place = word_set("there here stayed remained lasted")
 
 // After a job, "I still work there" keeps it going, but "I now work in Dubai" is another job.
-fn goes_on(draft: Draft) -> Bool {
+fn is_still_going_on(draft: Draft) -> Bool {
   is_introduced_so =
     has_cue(draft.leading, [:work, :role]) and has_word(draft.leading, present_words)
   later = ([draft.own] + draft.trailing).flat_map(sentence => phrases_of(sentence))

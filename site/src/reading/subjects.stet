@@ -43,11 +43,11 @@ fn says_more(phrase: [Piece], later: [List<Piece>]) -> Bool {
 
 fn has_noun(words: [Piece]) -> Bool { words.any(piece => job_nouns.after_amounts.has(piece.text)) }
 
-const lead_ins = word_set("working specifically entirely exclusively solely wholly primarily")
+const before_a_place = word_set("working specifically entirely exclusively solely wholly primarily")
 
 // These are "specifically in the ICU" and "working 40 hours a week".
 fn says_where_or_how(words: [Piece], has_ward: Bool) -> Bool {
-  first = words.first_where(piece => not lead_ins.has(piece.text)) else return false
+  first = words.first_where(piece => not before_a_place.has(piece.text)) else return false
   if first.meaning is not :hours(_) and first.word() is not ("in" | "on" | "at" | "as") {
     return false
   }
@@ -84,9 +84,9 @@ const subject_enders = word_set("that has have taught gave made i to")
 const devoting = word_set("devoted dedicated")
 
 // The words of its phrase that say what an amount was spent on.
-pub fn subject_of(phrase: [Piece], amount: Int) -> [Piece] {
+pub fn spent_on(phrase: [Piece], amount: Int) -> [Piece] {
   for at in amount + 1..phrase.size {
-    is_ender = subject_enders.has(phrase[at].word()) and not leads_to_post(phrase, amount, at)
+    is_ender = subject_enders.has(phrase[at].word()) and not says_where_spent(phrase, amount, at)
     if is_ender or phrase[at].meaning is :amount(_) | :date(_) { return phrase[amount + 1..at] }
   }
 
@@ -95,7 +95,7 @@ pub fn subject_of(phrase: [Piece], amount: Int) -> [Piece] {
 
 // The "to" of "assigned to the ICU" and "devoted four years to the ICU" does, unlike that of "bring
 // four years to your ICU".
-fn leads_to_post(phrase: [Piece], amount: Int, at: Int) -> Bool {
+fn says_where_spent(phrase: [Piece], amount: Int, at: Int) -> Bool {
   before = wording_at(phrase, at - 1)
   is_posted = before is "assigned" | "posted" | "deployed" | "attached" or devoting.has(before)
   phrase[at].word() == "to" and (is_posted or devoting.has(word_at(phrase, amount - 1)))

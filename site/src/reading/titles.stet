@@ -43,7 +43,7 @@ fn is_own_title(words: [Piece], at: Int) -> Bool {
   if not has_article and words[from..at].any(is_verb) { return false }
   match wording_at(words, opener) {
     "as" => word_at(words, opener - 1) is not ("such" | "well")
-    "was" | "am" | "is" | "been" | "became" | "appointed" => is_about_nurse(words[..opener])
+    "was" | "am" | "is" | "been" | "became" | "appointed" => has_nurse_as_subject(words[..opener])
     "i'm" => true
     "of" => job_nouns.that_have_titles.has(wording_at(words, opener - 1))
     "to" => wording_at(words, opener - 1) == "promoted"
@@ -76,11 +76,12 @@ fn is_verb(piece: Piece) -> Bool {
   (piece.text.ends_with("ed") or piece.text.ends_with("ing")) and not like_verbs.has(piece.text)
 }
 
-const before_a_verb = word_set("have had was also then later now first once still there")
+const between_subject_and_verb = word_set("have had was also then later now first once still there")
 
 // Given the words before a verb, says whether its subject is the nurse or her post.
-fn is_about_nurse(lead: [Piece]) -> Bool {
-  subject = lead.last_where(piece => not before_a_verb.has(piece.word())) else return true
+fn has_nurse_as_subject(lead: [Piece]) -> Bool {
+  subject =
+    lead.last_where(piece => not between_subject_and_verb.has(piece.word())) else return true
   first_person.has(subject.text)
     or subject.text is "and" | "but"
     or job_nouns.that_have_titles.has(subject.text)
@@ -95,7 +96,7 @@ pub fn has_nursing_title(words: [Piece]) -> Bool {
   false
 }
 
-const other_times = word_set("""
+const of_another_role = word_set("""
   also too before after then later now once formerly previously earlier originally eventually
   afterward afterwards career out
   """)
@@ -110,7 +111,7 @@ pub fn gives_other_title(words: [Piece]) -> Bool {
     (from, to) = phrase_around(words, at)
     is_earlier =
       word_at(words, to) == "before" and wording_at(words, to + 1) is "that" | "this" | "joining"
-    if not is_earlier and not has_word(words[from..max(to, date)], other_times) { return true }
+    if not is_earlier and not has_word(words[from..max(to, date)], of_another_role) { return true }
   }
 
   false

@@ -50,7 +50,7 @@ fn step_down_start(pieces: [Piece]) -> Int? {
   if is_step_down { from } else { none }
 }
 
-const nouns = word_set("ward wards unit units department departments")
+const ward_nouns = word_set("ward wards unit units department departments")
 
 const after_a_name = word_set(
   ", ; : ( ) - / & and or but then at in of on for from since until to as with where while before after between i too"
@@ -64,11 +64,12 @@ fn ends_name(sentence: [Piece], at: Int) -> Bool {
   }
 
   next = word_at(sentence, at + 1)
-  nouns.has(sentence[at].text) and (next == "" or after_a_name.has(next) or next.ends_with("ing"))
+  ward_nouns.has(sentence[at].text)
+    and (next == "" or after_a_name.has(next) or next.ends_with("ing"))
 }
 
 const articles = word_set("the a an")
-const before_a_name = word_set(", / & and in on at to between both")
+const before_a_ward_name = word_set(", / & and in on at to between both")
 
 // These describe a ward without naming one, or else name an office.
 const not_names = word_set("""
@@ -83,7 +84,7 @@ fn is_name(word: Str) -> Bool {
     and not (is_participle
       or not_names.has(word)
       or after_a_name.has(word)
-      or before_a_name.has(word))
+      or before_a_ward_name.has(word))
 }
 
 // Where the name begins that the last piece ends.
@@ -97,7 +98,7 @@ fn name_start(pieces: [Piece]) -> Int? {
   for from in reverse max(0, last - 5)..last {
     if pieces[from].word() is "" | "i" | "was" | "of" | "with" { return none }
     opener = word_at(pieces, from - 1)
-    if from == 0 or before_a_name.has(opener) { return from }
+    if from == 0 or before_a_ward_name.has(opener) { return from }
     if articles.has(opener) {
       return if is_own_place(pieces, from - 1) { from } else { none }
     }

@@ -15,7 +15,7 @@ import ./pieces {
   Piece, has_cue, has_date, has_word, names_work, phrase_around, phrases_of, wards_in, word_at,
   wording_at,
 }
-import ./stints { context_of, names_job, refers_back }
+import ./stints { context_of, names_post_or_employer, refers_back }
 import ./tokens { word_set }
 
 // How a ward was named. Several of these may hold at once.
@@ -215,7 +215,7 @@ fn words_on_moves(draft: Draft) -> List<Piece> {
 // The sentences before a job's dates may be what "there" or "I started" is about.
 fn late_arrivals(draft: Draft) -> List<Piece> {
   later = [phrases_after_start(draft.own).flatten()] + draft.trailing
-  earlier: [Piece] = if names_job(draft) and not refers_back(draft.own) {
+  earlier: [Piece] = if names_post_or_employer(draft) and not refers_back(draft.own) {
     draft.leading
   } else {
     []
