@@ -6,6 +6,7 @@ import ./period { Period }
 
 // The months that nothing can have covered.
 pub fn unexplained(history: History) -> List<Run> {
+  // The brief's rule: study or leave explains a gap, as any other period does.
   claim every month: Month {
     result.any(gap => gap.has(month))
       == (history.career().has(month) and every entry in history.entries {

@@ -249,94 +249,25 @@ pub fn History.parts(self, scope: Scope) -> List<Part> {
   claim result.size == @entries.size
   claim every i, entry in @entries { result[i].period == entry.period }
 
-  // Study, leave and work outside nursing add to neither total.
+  // The brief's rule: study or leave adds no months of practice. Nor does any other time that isn't
+  // nursing. That it explains a gap is claimed by `unexplained`, in gaps.stet.
   claim every i, entry in @entries {
     if entry.activity is :study | :leave | :personal | :other_work {
       result[i].effect is :removes | :may_remove | :no_effect
     }
   }
 
+  // A lowest total has just what's known to be nursing, with no break of unknown length, and with
+  // the hours and pay that are asked for. For wards, the job has to name one, and none outside
+  // them. For nursing as a whole, it can't be just a part of another job.
   claim every i, entry in @entries {
-    if result[i].effect == :removes { entry.activity == :leave }
-  }
-
-  // Whether leave comes off doesn't depend on the ward or the hours.
-  claim every i, entry in @entries { (result[i].effect == :removes) == @is_leave_from_job(entry) }
-
-  // The lowest total is without all the leave and personal time that may come off.
-  claim every i, entry in @entries {
-    (result[i].effect is :removes | :may_remove) == @may_be_away_from_job(entry)
-  }
-
-  // Leave that's said to be inside a job always comes off.
-  claim every i, entry in @entries {
-    if entry.activity == :leave and entry.is_inside_job { result[i].effect == :removes }
-  }
-
-  // A job with a break of unknown length adds to no lowest total, but still to the highest.
-  claim every i, entry in @entries {
-    if entry.activity == :nursing and entry.has_unmeasured_break {
-      result[i].effect == :may_add
-        or (result[i].effect == :no_effect and not entry.may_count(scope))
-    }
-  }
-
-  // All other nursing counts toward nursing as a whole, unless it's just a part of another job.
-  claim every i, entry in @entries {
-    if scope.wards.is_empty() and not scope.is_full_time and not entry.has_unmeasured_break {
-      (result[i].effect == :adds)
-        == (entry.activity == :nursing and not entry.is_rest_of_job and has_pay_for(entry, scope))
-    }
-  }
-
-  // No move takes a month off nursing as a whole, and nor does a second job take one off a ward.
-  claim every i, entry in @entries {
-    if result[i].moves_away { entry.is_move and not scope.wards.is_empty() }
-  }
-
-  // Time that may have been spent on another ward never props up the lowest total for this one.
-  claim every i, entry in @entries {
-    if result[i].effect == :adds and not scope.wards.is_empty() {
-      entry.wards.size > 0 and every ward in entry.wards { scope.wards.has(ward) }
-    }
-  }
-
-  // But nursing on just that ward always counts, unless it has to be full-time or paid and may not
-  // be, or it had a break of unknown length.
-  claim every i, entry in @entries {
-    if entry.activity == :nursing and entry.wards is [ward] and scope.wards.has(ward) {
-      (result[i].effect == :adds)
-        == ((entry.load == :full_time or not scope.is_full_time)
-          and has_pay_for(entry, scope)
-          and not entry.has_unmeasured_break)
-    }
-  }
-
-  // A job that's shared between wards counts toward those wards taken together.
-  claim every i, entry in @entries {
-    if entry.activity == :nursing and entry.wards.size > 0 and not entry.has_unmeasured_break {
-      if every ward in entry.wards { scope.wards.has(ward) } {
-        (result[i].effect == :adds)
-          == ((entry.load == :full_time or not scope.is_full_time) and has_pay_for(entry, scope))
-      }
-    }
-  }
-
-  // Full-time nursing as a whole is sure of just the nursing that's known to be full-time.
-  claim every i, entry in @entries {
-    if scope.wards.is_empty() and scope.is_full_time {
-      (result[i].effect == :adds)
-        == (entry.activity == :nursing
-          and entry.load == :full_time
-          and has_pay_for(entry, scope)
-          and not entry.has_unmeasured_break
-          and not entry.is_rest_of_job)
-    }
-  }
-
-  // Work that may not have been nursing props up no lowest total.
-  claim every i, entry in @entries {
-    if result[i].effect == :adds { entry.activity == :nursing }
+    is_on_its_wards = entry.wards.size > 0 and every ward in entry.wards { scope.wards.has(ward) }
+    (result[i].effect == :adds)
+      == (entry.activity == :nursing
+        and not entry.has_unmeasured_break
+        and (entry.load == :full_time or not scope.is_full_time)
+        and (entry.pay == :paid or not scope.is_paid)
+        and (if scope.wards.is_empty() { not entry.is_rest_of_job } else { is_on_its_wards }))
   }
 
   // A highest total has all that may have been nursing. For a ward, the job has to name that ward
@@ -352,14 +283,25 @@ pub fn History.parts(self, scope: Scope) -> List<Part> {
           or (any ward in entry.covered { scope.wards.has(ward) })))
   }
 
+  // Leave from a job comes off both totals, whatever the ward or the hours.
+  claim every i, entry in @entries { (result[i].effect == :removes) == @is_leave_from_job(entry) }
+
+  // The lowest total is without all the leave and personal time that may come off.
+  claim every i, entry in @entries {
+    (result[i].effect is :removes | :may_remove) == @may_be_away_from_job(entry)
+  }
+
+  // No move takes a month off nursing as a whole, and nor does a second job take one off a ward.
+  claim every i, entry in @entries {
+    if result[i].moves_away { entry.is_move and not scope.wards.is_empty() }
+  }
+
   @entries.map(entry => Part {
     period: entry.period,
     effect: @effect_of(entry, scope),
     moves_away: @moves_away(entry, scope),
   })
 }
-
-spec fn has_pay_for(job: Entry, scope: Scope) -> Bool { job.pay == :paid or not scope.is_paid }
 
 // Whatever the real dates were, a lowest total has none of the months that a move took from a job.
 pub proof fn months_on_another_ward_never_count(
@@ -414,7 +356,8 @@ pub fn History.months_in(self, scope: Scope) -> Total {
     }
   }
 
-  // However many jobs there are, each calendar month up to today adds one month at the most.
+  // The brief's rule: a month worked in two jobs counts only once. However many jobs there are,
+  // each calendar month up to today adds one month at the most.
   claim result.highest <= possible_count(counted, from, @today + 1)
   claim if scope.is_after_registration and @registered is none {
     result.lowest == 0
@@ -485,6 +428,7 @@ fn spells_in(reach: Run, spells: [Size]) -> List<Part> {
 }
 
 pub fn History.verdict(self, scope: Scope, needed: Int) -> Verdict {
+  // The brief's rule: a claim is supported only if the lowest possible total meets it.
   claim (result == :supported) == (@total(scope).lowest >= needed)
 
   // An employer who learns the exact dates never finds that a supported claim was false.
