@@ -31,7 +31,7 @@ The first visit shows an example. Choose **New statement**, and type or paste yo
 These are **proved**, whenever the calculations return an answer. The proofs are about the counting.
 They begin with the periods and claims that were read from each paragraph, and stop at the values
 that the page draws. **Reading the sentences is only tested, so a misread one can make a false claim
-Supported, or a requirement Met.** REVIEWS.md has examples.
+Supported, or a requirement Met.** "Known faults" has examples.
 
 A *sure* month is one that counts however the vague dates turn out, and a *possible* month is one
 that may. A *move* is a spell on another ward, and a *run* is some months in a row.
@@ -456,12 +456,7 @@ patients. *Limit:* "patients stabilized in the ER" still shares the job.
 
 ## Decided questions
 
-The brief left these open. They're now decided, and the other choices and limits above stand. So
-does the rule that leave which may have been inside a job comes off the lowest total. So do the
-choices on "for the past four years" and the like, "as a registered nurse", moves in a volunteer
-job, other work that was on and off, and choosing a statement in Who fits. The questions that
-REVIEWS.md puts to the owner are settled too. The page stays as it was on each, but for leave "until"
-a month, and the assumptions and limits under "When it will be met" stand.
+The brief left these open.
 
 | Question | What the page does |
 |-|-|
@@ -482,6 +477,74 @@ a month, and the assumptions and limits under "When it will be met" stand.
 | Does each of a requirement's wards need a month? | No. They're only added together, unlike those that a claim joins by "and". |
 | Does "I was licensed in June 2021" give the month of registration? | No. Only its field does. A month that's refused there leaves the saved one in use. |
 | Does choosing a statement in Who fits pick that employer for it? | No, it only opens it. |
+
+## Known faults
+
+In these examples it's March 2027, and a slash starts a new paragraph. **ICU** stands for "I have
+worked in the ICU since January 2026", which is 15 months and reaches 24 in December 2027. **Job**
+stands for "I worked in the ICU from January 2020 to December 2024", which is 60 months.
+
+### Faults that overstate experience
+
+- **A sentence about no job of the nurse's can count as practice.** "We have served Manila at this
+  hospital since 1969" gives over 57 years. So does "The hospital dates from 1969 to the present".
+- **Some resignations are missed.** After ICU, "I had to resign in October 2026" and "I resigned as
+  of October 2026" end no job, and get no hint.
+- **A past contract counts in full, though she says when she left it.** "I was on a contract in the
+  ICU from January 2020 to December 2024. I resigned in February 2021" gives 60 months, and not 14.
+  So does "…, but left early, in February 2021". The hint on that date asks the wrong question.
+- **Some dated changes of ward or profession are dropped.** "I have worked in the ICU since January
+  2018. In January 2020 I shifted to the ER" gives over nine years of intensive care, with no hint.
+  So do "I became a clinical instructor", "I was promoted to ER head nurse" and "I was terminated".
+- **Hours that may be under 35 a week can count as surely full-time.** That happens when Job ends in
+  "between 20 and 40 hours a week", "up to 40 hours a week", "two or three 12-hour shifts a week",
+  "less than 35 hours a week" or "less than full-time". It also happens with "two days a week. I am
+  available for full-time work".
+- **Work for a part of each year counts for all of it.** "I worked in the ICU every summer from 2018
+  to 2023" gives 4 yr 2 mo to 6 yr, with no gaps. So does "for three months each year".
+- **Some ranges are misread.** "ICU Staff Nurse, 15-01-2020 - 25-03-2021" is read as 2020 to 2025.
+  Leave "from January 2021 to March of the following year" is taken to end in March 2021.
+- **A claim about other work can be supported by ICU months.** Job supports "My wound care
+  experience is four years" and "Wound care experience: 4 years". It also supports "I have four
+  years of non-ICU experience" and "…of nursing experience outside the ICU".
+- **A sum of money can be taken for a year.** Job, with ", on 2000 riyals a month", adds an ICU job
+  in the year 2000, and a long gap after it.
+
+### Faults that name too early a month
+
+- **A plan is ignored if it may begin this month or earlier.** ICU / "I will be on maternity leave
+  from March 2027 to August 2027" still gets December 2027, and not June 2028. So does ICU / "I will
+  transfer to the ER in summer 2027", which should get no month.
+- **The month can be past a stated end.** "I am on a contract in the ICU from January 2026 to
+  December 2027. I will resign in June 2027" gets December 2027. So does ICU, followed by "My
+  current contract runs from January 2026 to June 2027".
+
+### Faults that understate experience, or name no month
+
+- **The first of two jobs in a sentence can be lost.** "From 2010 to 2011 I was in the ICU, and in
+  the ER from 2012 to 2013" loses its first job, with a hint.
+- **Something that she did on the side can wipe out a job.** Job, with ", while running a small
+  online business" or ", and helped at our family store", is all "Work outside nursing".
+- **Some ranges shrink to a month or two.** "ICU Staff Nurse, 15-Jan-2020 to 25-Mar-2024" does, and
+  so do "Jan 2020 -- Mar 2024" and "From: Jan 2020 To: Mar 2024".
+- **Some full-time hours are read as part-time.** "3 x 12 hours a week" is read as 12 hours, and "5
+  x 8-hour shifts a week" as 8.
+- **Leave that's yet to come can be taken off the past.** ICU, followed by "I will take six months
+  of leave in 2027", gives 9 months, though all of 2026 was worked.
+- **The end of something else can be taken for the job's.** ICU gets no month when it's followed by
+  "My passport is valid until June 2027", or by "My husband's contract in Dubai ends in June 2027".
+- **Some future ends aren't used.** "I started in the ICU in January 2026. My contract ends in
+  December 2027" gives 0 months, and asks when the job ended. ICU / "I have been on leave since
+  February 2027. I will return in June 2027" gets no month and no hint.
+
+### Open questions about the forms
+
+- **Should the employer's form save a ward that was typed but not picked?** Type "Intensive care"
+  under Wards, and click Save. It's saved as all nursing, with no warning, so an ER nurse is Met.
+- **Should "ICU" find Intensive care in that form?** It offers only Neonatal ICU and Pediatric ICU,
+  and Enter picks the first.
+- **Should the month of registration take "2010-11"?** It takes "2018-07", but refuses "2010-11" and
+  "2005-07", and says to give a month and a year.
 
 ## The code
 
