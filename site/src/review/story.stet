@@ -65,6 +65,7 @@ pub fn passages_of(paragraphs: [Paragraph], today: Month) -> List<Passage> {
     reading: read_paragraph(it.text, today, is_first_person: is_first_person),
   })
 
+  // Leave that the nurse is on now comes off a current job, so those that she has left end first.
   place_resignations(edit passages, today)
   place_undated_leave(edit passages, today)
   passages
