@@ -26,6 +26,32 @@ const ten_months_in_icu: List<Text> = [
 
 const ten_months_and_no_month = "It needs 2 yr. The dates give 10 mo, 1 year 2 months short."
 
+test "the example in README.md gets the totals and verdicts that it gives" {
+  tab = tab_with([])
+  tab.paste(
+    "Paragraph 1",
+    """
+      I worked in the ICU from January 2018 to December 2021.
+
+      I was on maternity leave from March to August 2020.
+
+      From July 2021 to 2023 I worked in the ER.
+
+      I have three years of ICU experience. I have two years in the ER. I have six years of experience.
+      """,
+  )
+  expect tab.texts(css(".subject")) == ["Intensive care", "Emergency", "All nursing"]
+  expect tab.texts(css(".claim .note")) == [
+    "It needs 3 yr. The dates give 3 yr 6 mo.",
+    "It needs 2 yr. The dates give 1 yr 7 mo to 2 yr 6 mo.",
+    "It needs 6 yr. The dates give 4 yr 7 mo to 5 yr 6 mo, at least 6 months short.",
+  ]
+  expect tab.texts(css(".verdict")) == ["Supported", "Not yet supported", "Not supported"]
+
+  tab.click("December 2023")
+  expect tab.texts(css(".verdict")) == ["Supported", "Supported", "Not supported"]
+}
+
 test "being laid off or retiring ends the current job" {
   tab = tab_for_employer([current_job, "I {each("was laid off", "retired")} in October 2026."])
   expect experience_rows(tab) == ten_months_in_icu
